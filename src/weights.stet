@@ -1,0 +1,43 @@
+// Weighted points, and what stands in for a group of them.
+import ./space { Position }
+
+// A weighted point. The weight may be positive, negative or zero.
+pub data Source<P: Position> { position: P, weight: F64 }
+
+// A group's total weight of each sign, placed at that weight's center. The signs are kept apart
+// because together they could cancel, which would leave no center, or one far outside the group.
+pub data Totals<P: Position> { positive: Source<P>? = none, negative: Source<P>? = none }
+
+pub fn totals_of<P: Position>(source: Source<P>) -> Totals<P> {
+  Totals {
+    positive: if source.weight > 0.0 { source } else { none },
+    negative: if source.weight < 0.0 { source } else { none },
+  }
+}
+
+pub fn combine<P: Position>(a: Totals<P>, b: Totals<P>) -> Totals<P> {
+  Totals { positive: merge(a.positive, b.positive), negative: merge(a.negative, b.negative) }
+}
+
+pub fn has_overflowed<P: Position>(totals: Totals<P>) -> Bool {
+  [totals.positive, totals.negative].any(
+    side => side is some(total) and not total.weight.is_finite()
+  )
+}
+
+// Merges two weights of the same sign.
+fn merge<P: Position>(first: Source<P>?, second: Source<P>?) -> Source<P>? {
+  a = first else return second
+  b = second else return first
+  weight = a.weight + b.weight
+  share = b.weight / weight
+  position = P.from_axes(axis => between(a.position.along(axis), b.position.along(axis), share))
+  Source { position, weight }
+}
+
+// Returns the number that's a share of the way from a to b. Unlike a sum of weights times
+// coordinates, this doesn't overflow, and it leaves coincident points exactly where they are.
+fn between(a: F64, b: F64, share: F64) -> F64 {
+  // The clamp only undoes rounding, which could put the center just outside its group.
+  (a * (1.0 - share) + b * share).clamp(min(a, b), max(a, b))
+}
