@@ -42,9 +42,12 @@ pub fn offset<P: Position>(from: P, to: P) -> P {
 // from the query. So 0 is the strictest, and larger values are faster and rougher.
 pub type Theta = F64 where it >= 0.0 and it.is_finite()
 
-pub data Square<P: Position> { center: P, half_side: F64 }
+// The corner is the one with the lowest coordinates.
+pub data Square<P: Position> { corner: P, side: F64 }
 
-// Returns the smallest square that's centered on the items and contains all of them.
+// Returns a smallest square that contains all of the items. It starts at their lowest coordinates.
+// If it were centered on them, a thin strip of points would be split lengthwise at every level,
+// into many squares that lie on top of each other.
 pub fn square_around<Item, P: Position>(items: [Item], position_of: fn(Item) -> P) -> Square<P> {
   require not items.is_empty()
 
@@ -55,16 +58,14 @@ pub fn square_around<Item, P: Position>(items: [Item], position_of: fn(Item) -> 
     high = P.from_axes(axis => max(high.along(axis), position.along(axis)))
   }
 
-  // Each is halved first, since their sum could overflow.
-  center = P.from_axes(axis => low.along(axis) / 2.0 + high.along(axis) / 2.0)
-
-  // The center was rounded, so either corner may be the farther one.
-  Square { center, half_side: max(widest_gap(center, low), widest_gap(center, high)) }
+  var side = 0.0
+  for axis in 0..P.axes { side = max(side, high.along(axis) - low.along(axis)) }
+  Square { corner: low, side }
 }
 
 // A square contains its own edges.
 pub fn Square.contains(self, position: P) -> Bool {
-  every axis in 0..P.axes { gap(@center, position, axis) <= @half_side }
+  every axis in 0..P.axes { 0.0 <= @past_corner(position, axis) <= @side }
 }
 
 // Whether the side is less than theta times the distance from the query to the square's nearest
@@ -72,18 +73,25 @@ pub fn Square.contains(self, position: P) -> Bool {
 pub fn Square.looks_small(self, query: P, theta: Theta) -> Bool {
   var limit_squared = 0.0
   for axis in 0..P.axes {
-    scaled = theta * max(gap(@center, query, axis) - @half_side, 0.0)
-    limit_squared += scaled * scaled
+    past = @past_corner(query, axis)
+    scaled_gap = theta * max(max(-past, past - @side), 0.0)
+    limit_squared += scaled_gap * scaled_gap
   }
 
-  side = 2.0 * @half_side
-  side * side < limit_squared
+  @side * @side < limit_squared
 }
 
-fn gap<P: Position>(a: P, b: P, axis: Int) -> F64 { (b.along(axis) - a.along(axis)).abs() }
+// Numbers the quarters of a square, or the eighths of a cube, with one bit for each axis.
+internal fn Square.quadrant_of(self, position: P) -> Int {
+  var quadrant = 0
+  for axis in 0..P.axes {
+    // A midpoint could round to an edge. This separates opposite edges however close they are.
+    quadrant |= Int(2.0 * @past_corner(position, axis) >= @side) << axis
+  }
 
-fn widest_gap<P: Position>(a: P, b: P) -> F64 {
-  var widest = 0.0
-  for axis in 0..P.axes { widest = max(widest, gap(a, b, axis)) }
-  widest
+  quadrant
+}
+
+fn Square.past_corner(self, position: P, axis: Int) -> F64 {
+  position.along(axis) - @corner.along(axis)
 }

@@ -1,20 +1,23 @@
-const unit_square = Square { center: vec2(0.5, 0.5), half_side: 0.5 }
+const unit_square = Square { corner: vec2(0.0, 0.0), side: 1.0 }
 
 test "the square around some points is as wide as their widest axis" {
   square = square_around([vec3(0.0, 1.0, 5.0), vec3(2.0, 1.0, -3.0), vec3(1.0, 2.0, 0.0)], p => p)
-  expect square == Square { center: vec3(1.0, 1.5, 1.0), half_side: 4.0 }
+  expect square == Square { corner: vec3(0.0, 1.0, -3.0), side: 8.0 }
 }
 
 test "the square around any finite points contains them" (drawn: List<Vec3<F64>>) {
   points = drawn.filter(point => point.is_finite())
   if points.is_empty() { return }
   square = square_around(points, p => p)
-  expect square.half_side.is_finite() and points.all(point => square.contains(point))
+  expect points.all(point => square.contains(point))
 }
 
-test "a square can span every float" {
-  square = square_around([vec2(F64.min_value(), 0.0), vec2(F64.max_value(), 0.0)], p => p)
-  expect square == Square { center: vec2(0.0, 0.0), half_side: F64.max_value() }
+test "two points get different quadrants, however near or far apart they are" {
+  (low, high) = each((0.0, 5e-324), (1.0, 1.0.nextafter(2.0)), (F64.min_value(), F64.max_value()))
+  (a, b) = (vec2(low, 0.0), vec2(high, 0.0))
+  square = square_around([a, b], p => p)
+  expect square.contains(a) and square.contains(b)
+  expect square.quadrant_of(a) != square.quadrant_of(b)
 }
 
 test "a square contains its edges, and nothing beyond them" {
@@ -34,5 +37,5 @@ test "distance is measured to the nearest point of the square" {
 
 test "a square never looks small from inside, or at a theta of 0" (theta: Theta, query: Vec2<F64>) {
   expect not unit_square.looks_small(vec2(each(0.0, 0.3, 1.0), each(0.0, 1.0)), theta)
-  expect not Square { center: vec2(0.0, 0.0), half_side: each(0.0, 1.0) }.looks_small(query, 0.0)
+  expect not Square { corner: vec2(0.0, 0.0), side: each(0.0, 1.0) }.looks_small(query, 0.0)
 }
