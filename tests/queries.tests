@@ -1,0 +1,125 @@
+// These see only what a user of the package does.
+import farpoints { Answer, Position, QueryNotFinite, Source, Square, Summable, Totals, Tree }
+import vectors { Vec2, Vec3, vec2, vec3 }
+import ../src/samples { Sample }
+
+fn source(x: F64, y: F64, weight: F64 = 1.0) -> Source<Vec2<F64>> {
+  Source { position: vec2(x, y), weight }
+}
+
+fn just_weight(_offset: Vec2<F64>, weight: F64) -> F64 { weight }
+
+fn glow(offset: Vec3<F64>, weight: F64) -> F64 { weight / (0.01 + offset.length()) }
+
+// The plain version: the influence of each other source, with no tree.
+fn direct_terms(sources: [Source<Vec3<F64>>], position: Vec3<F64>, own: Int?) -> List<F64> {
+  var terms = List<F64>()
+  for index, other in sources {
+    if index != own { terms.push(glow(other.position - position, other.weight)) }
+  }
+
+  terms
+}
+
+// A group's center cancels the first-order error, so what's left shrinks as theta squared. At a
+// theta of 0, only the order of the additions differs.
+fn check_against_direct(sum: F64, terms: [F64], theta: F64) {
+  expect (sum - terms.sum()).abs() <= (1e-13 + 0.75 * theta * theta) * terms.sum(term => term.abs())
+}
+
+test "sums approach the direct sum as theta falls, and match it at 0" (sample: Sample, x: i8) {
+  sources = samples.sources<Vec3<F64>>(sample)
+  tree = Tree.new(sources)
+  position = vec3(F64(x) / 4.0, 1.0, 1.0)
+  for theta in [0.0, 0.01, 0.1, 0.5] {
+    sum = tree.influence_at(position, theta, glow).sum
+    check_against_direct(sum, direct_terms(sources, position, none), theta)
+    for own in 0..sources.size by 100 {
+      terms = direct_terms(sources, sources[own].position, own)
+      check_against_direct(tree.influence_on(own, theta, glow).sum, terms, theta)
+    }
+  }
+}
+
+test "the sum can be worked out again from the record" (sample: Sample, x: i8) {
+  tree = Tree.new(samples.sources<Vec3<F64>>(sample))
+  position = vec3(F64(x) / 4.0, 1.0, 1.0)
+  answer = tree.influence_at(position, 1.0, glow)
+  var listed = answer.exact.map(index => tree.sources()[index])
+  for group in answer.approximated {
+    if group.totals.positive is some(total) { listed.push(total) }
+    if group.totals.negative is some(total) { listed.push(total) }
+  }
+
+  expect answer.sum == direct_terms(listed, position, none).sum()
+}
+
+test "a distant dipole is one group, and its two signs still tell" {
+  tree = Tree.new([source(100.0, 0.0, 1.0), source(101.0, 0.0, -1.0)])
+  answer = tree.influence_at(vec2(0.0, 0.0), 0.5, (offset, weight) => weight / offset.length())
+  expect answer.sum == 1.0 / 100.0 - 1.0 / 101.0
+  expect answer.exact.is_empty() and answer.approximated.size == 1
+
+  group = answer.approximated[0]
+  expect group.members == [0, 1]
+  expect group.square == Square { corner: vec2(100.0, 0.0), side: 1.0 }
+  expect group.totals == Totals { positive: tree.sources()[0], negative: tree.sources()[1] }
+}
+
+test "the offset points from the query to the source, in F64 and in F32" {
+  flat = Tree.new([source(1.0, 1.0), source(4.0, 5.0, 2.0)])
+  expect flat.influence_on(0, 0.5, (offset, weight) => offset * weight).sum == vec2(6.0, 8.0)
+
+  solid = Tree.new([Source { position: vec3<F32>(1.0, 2.0, 3.0), weight: 1.0 }])
+  origin = vec3<F32>(1.0, 1.0, 1.0)
+  expect solid.influence_at(origin, 0.5, (offset, _) => offset).sum == vec3<F32>(0.0, 1.0, 2.0)
+  expect solid.influence_at(origin, 0.5, (offset, _) => offset.z).sum == 2.0
+}
+
+test "coincident sources influence each other, but not themselves" {
+  tree = Tree.new(List.filled_by(20, index => source(3.0, 3.0, F64(index + 1))))
+  (index, theta) = (each(0..20), each(0.0, 1e9))
+  expect tree.influence_on(index, theta, just_weight).sum == F64(210 - (index + 1))
+  expect tree.influence_at(vec2(3.0, 3.0), theta, just_weight).sum == 210.0
+}
+
+test "with no other sources, the sum is zero" {
+  nothing = Answer<Vec2<F64>, F64> { sum: 0.0, exact: [], approximated: [] }
+  expect Tree<Vec2<F64>>.new([]).influence_at(vec2(1.0, 2.0), 0.5, just_weight) == nothing
+  expect Tree.new([source(1.0, 2.0)]).influence_on(0, 0.5, just_weight) == nothing
+}
+
+test "a lone source is exact, however far away it is" {
+  tree = Tree.new([source(1e6, 0.0)])
+  answer = tree.influence_at(vec2(0.0, 0.0), 0.5, just_weight)
+  expect answer.exact == [0] and answer.approximated.is_empty()
+}
+
+data Tally { calls: Int, weight: F64 }
+
+Tally is Summable {
+  fn zero() -> Tally { Tally { calls: 0, weight: 0.0 } }
+  fn plus(self, other: Tally) -> Tally {
+    Tally { calls: @calls + other.calls, weight: @weight + other.weight }
+  }
+}
+
+test "a law can return the caller's own type, and is applied far fewer times than there are sources" {
+  tree = Tree.new(List.filled_by(10_000, index => source(F64(index % 100), F64(index / 100))))
+  tally = tree.influence_on(5050, 0.5, (_, weight) => Tally { calls: 1, weight }).sum
+  expect tally.weight == 9999.0 and tally.calls < 250
+}
+
+test "numbers that aren't finite are refused" {
+  bad = each(F64.nan(), F64.infinity(), -F64.infinity())
+  good = source(0.0, 0.0)
+  expect Tree.new([good, each(source(bad, 0.0), source(0.0, bad))]) fails :position_not_finite(1)
+  expect Tree.new([good, good, source(1.0, 1.0, bad)]) fails :weight_not_finite(2)
+  expect Tree.new([good]).influence_at(vec2(0.0, bad), 0.5, just_weight) fails QueryNotFinite {}
+  expect farpoints.Theta.of(bad) is none and farpoints.Theta.of(-0.1) is none
+}
+
+test "weights whose total overflows are refused" {
+  heavy = source(0.0, 0.0, each(1e308, -1e308))
+  expect Tree.new([heavy, heavy]) fails :too_heavy
+}
