@@ -8,6 +8,7 @@
 
 pub module
 
+import parallel
 import ./src/layout { Layout }
 import ./src/space
 import ./src/sums
@@ -96,6 +97,30 @@ pub fn Tree.influence_on<P: Position, S: Summable>(
   @answer(@query_on(index, theta), law)
 }
 
+// Returns influence_at's sum for each position. It uses every core, and keeps no records.
+pub fn Tree.sums_at<P: Position, S: Summable>(
+  self,
+  positions: [P],
+  theta: Theta,
+  law: pure fn(P, F64) -> S,
+) -> List<S> fails QueryNotFinite {
+  parallel.map(positions, position => @sum(query_at(position, theta), law))
+}
+
+// Returns influence_on's sum for each source. It uses every core, and keeps no records.
+pub fn Tree.sums_on_sources<P: Position, S: Summable>(
+  self,
+  theta: Theta,
+  law: pure fn(P, F64) -> S,
+) -> List<S> {
+  // Neighbors open the same squares, so going in the tree's order keeps those in the cache.
+  in_tree_order = parallel.map(@layout.order, index => @sum(@query_on(index, theta), law))
+
+  var by_index = List.filled(in_tree_order.size, S.zero())
+  for slot, index in @layout.order { by_index[index] = in_tree_order[slot] }
+  by_index
+}
+
 fn query_at<P: Position>(position: P, theta: Theta) -> Query<P> {
   if not space.is_finite(position) { fail QueryNotFinite {} }
   Query { position, theta }
@@ -118,6 +143,10 @@ fn Tree.answer<P: Position, S: Summable>(
     approximated: plan.groups.map(at => @group(at)),
     exact: plan.singles,
   }
+}
+
+fn Tree.sum<P: Position, S: Summable>(self, query: Query<P>, law: pure fn(P, F64) -> S) -> S {
+  @add_up(walk.plan(@layout, query), query.position, law)
 }
 
 fn Tree.group(self, at: Int) -> Group<P> {

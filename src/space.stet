@@ -5,7 +5,7 @@ import vectors { Vec2, Vec3, vec2, vec3 }
 pub trait Position: Plain {
   const axes: Int
   along(self, axis: Int) -> F64 uses nothing
-  from_axes(coordinate: fn(Int) -> F64) -> Self
+  from_axes(coordinate: fn(Int) -> F64) -> Self uses nothing
 }
 
 pub Vec2<T: Float + Ordered> is Position {

@@ -123,3 +123,17 @@ test "weights whose total overflows are refused" {
   heavy = source(0.0, 0.0, each(1e308, -1e308))
   expect Tree.new([heavy, heavy]) fails :too_heavy
 }
+
+test "many sums at once are exactly the sums of single queries, in order" (sample: Sample) {
+  tree = Tree.new(samples.sources<Vec3<F64>>(sample))
+  positions = tree.sources().map(other => other.position * 1.5)
+  expect tree.sums_at(positions, 0.7, glow)
+    == positions.map(at => tree.influence_at(at, 0.7, glow).sum)
+  expect tree.sums_on_sources(0.7, glow)
+    == List.filled_by(sample.count, index => tree.influence_on(index, 0.7, glow).sum)
+}
+
+test "one position that isn't finite fails the whole batch" {
+  positions = [vec2(0.0, 0.0), vec2(F64.nan(), 0.0)]
+  expect Tree.new([source(1.0, 1.0)]).sums_at(positions, 0.5, just_weight) fails QueryNotFinite {}
+}
