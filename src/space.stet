@@ -74,7 +74,7 @@ pub fn Square.looks_small(self, query: P, theta: Theta) -> Bool {
   var limit_squared = 0.0
   for axis in 0..P.axes {
     past = @past_corner(query, axis)
-    scaled_gap = theta * max(max(-past, past - @side), 0.0)
+    scaled_gap = theta * (past - past.clamp(0.0, @side))
     limit_squared += scaled_gap * scaled_gap
   }
 
