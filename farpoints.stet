@@ -56,6 +56,9 @@ QueryNotFinite is Shown {
 
 // Builds a tree. From then on, a source is known by its index in this list.
 pub fn Tree.new(take sources: List<Source<P>>) -> Tree<P> fails InvalidSources {
+  claim terminates
+  claim if succeeds { identical(result.sources(), old sources) }
+
   for index, source in sources {
     if not space.is_finite(source.position) { fail :position_not_finite(index) }
     if not source.weight.is_finite() { fail :weight_not_finite(index) }

@@ -50,17 +50,31 @@ pub data Square<P: Position> { corner: P, side: F64 }
 // into many squares that lie on top of each other.
 pub fn square_around<Item, P: Position>(items: [Item], position_of: fn(Item) -> P) -> Square<P> {
   require not items.is_empty()
+  proved require every item in items { is_finite(position_of(item)) }
+  claim every item in items { result.contains(position_of(item)) }
 
   var low = position_of(items[0]), high = low
-  for item in items {
+  for at, item in items {
+    invariant is_finite(low) and is_finite(high)
+    invariant every done in items[..at] { is_between(low, position_of(done), high) }
+
     position = position_of(item)
     low = P.from_axes(axis => min(low.along(axis), position.along(axis)))
     high = P.from_axes(axis => max(high.along(axis), position.along(axis)))
   }
 
   var side = 0.0
-  for axis in 0..P.axes { side = max(side, high.along(axis) - low.along(axis)) }
+  for axis in 0..P.axes {
+    invariant side >= 0.0 and every done in 0..axis { high.along(done) - low.along(done) <= side }
+
+    side = max(side, high.along(axis) - low.along(axis))
+  }
+
   Square { corner: low, side }
+}
+
+spec fn is_between<P: Position>(low: P, position: P, high: P) -> Bool {
+  every axis in 0..P.axes { low.along(axis) <= position.along(axis) <= high.along(axis) }
 }
 
 // A square contains its own edges.
@@ -71,6 +85,8 @@ pub fn Square.contains(self, position: P) -> Bool {
 // Whether the side is less than theta times the distance from the query to the square's nearest
 // point. From inside the square that distance is 0, so it never looks small from there.
 pub fn Square.looks_small(self, query: P, theta: Theta) -> Bool {
+  claim if theta == 0.0 or @contains(query) { not result }
+
   var limit_squared = 0.0
   for axis in 0..P.axes {
     past = @past_corner(query, axis)
