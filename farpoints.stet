@@ -35,6 +35,11 @@ pub data Group<P: Position> { square: Square<P>, totals: Totals<P>, members: [In
 // A sum, and what it was made of. `exact` has the indexes of the sources that were taken singly.
 pub data Answer<P: Position, S> { sum: S, exact: List<Int>, approximated: List<Group<P>> }
 
+// How often the record lists a source, whether singly or in a group. This is for claims.
+pub spec fn Answer.times_counted(self, index: Int) -> Int {
+  @exact.count_of(index) + @approximated.sum(group => group.members.count_of(index))
+}
+
 // One infinity or NaN would spoil every group that it's in. Each Int is the index of a source.
 pub type InvalidSources = position_not_finite(Int) | weight_not_finite(Int) | too_heavy
 
@@ -83,6 +88,16 @@ pub fn Tree.influence_at<P: Position, S: Summable>(
   law: pure fn(P, F64) -> S,
 ) -> Answer<P, S> fails QueryNotFinite {
   from self
+  claim fails == not space.is_finite(position)
+  claim if succeeds {
+    every index in 0..@sources().size { result.times_counted(index) == 1 }
+  }
+
+  claim if succeeds {
+    every group in result.approximated { not group.square.contains(position) }
+  }
+
+  claim if succeeds and theta == 0.0 { result.approximated.is_empty() }
 
   @answer(query_at(position, theta), law)
 }
@@ -96,6 +111,10 @@ pub fn Tree.influence_on<P: Position, S: Summable>(
 ) -> Answer<P, S> {
   from self
   require 0 <= index < @sources().size
+  claim result.times_counted(index) == 0
+  claim every other in 0..@sources().size { other == index or result.times_counted(other) == 1 }
+  claim every group in result.approximated { not group.square.contains(@sources()[index].position) }
+  claim if theta == 0.0 { result.approximated.is_empty() }
 
   @answer(@query_on(index, theta), law)
 }
@@ -139,13 +158,19 @@ fn Tree.answer<P: Position, S: Summable>(
   law: pure fn(P, F64) -> S,
 ) -> Answer<P, S> {
   from self
+  proved require query.fits(@layout)
+  claim every index in 0..@sources().size { result.times_counted(index) == Int(index != query.own) }
+  claim every group in result.approximated { not group.square.contains(query.position) }
+  claim if query.theta == 0.0 { result.approximated.is_empty() }
 
   plan = walk.plan(@layout, query)
-  Answer {
-    sum: @add_up(plan, query.position, law),
-    approximated: plan.groups.map(at => @group(at)),
-    exact: plan.singles,
+  approximated = plan.groups.map(at => @group(at))
+  prove every index in 0..@sources().size {
+    approximated.sum(group => group.members.count_of(index))
+      == plan.groups.sum(at => walk.times_in_cell(@layout, at, index))
   }
+
+  Answer { sum: @add_up(plan, query.position, law), exact: plan.singles, approximated }
 }
 
 fn Tree.sum<P: Position, S: Summable>(self, query: Query<P>, law: pure fn(P, F64) -> S) -> S {

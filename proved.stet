@@ -1,12 +1,24 @@
-// Generic code is only proved for the types that it's used with, so this file uses each kind of
-// tree.
+// Generic code is proved for the types that it's used with, so this file uses each kind of tree.
 import vectors { Vec2, Vec3 }
-import ./farpoints { Position, Source, Tree }
+import ./farpoints { Position, Source, Theta, Tree }
 
-pub fn use_quadtree(sources: [Source<Vec2<F64>>]) {
-  _ = Tree.new(sources).sums_on_sources(0.5, (_, weight) => weight)
+pub fn query_each_kind(
+  flat: [Source<Vec2<F64>>],
+  solid: [Source<Vec3<F64>>],
+  flat_f32: [Source<Vec2<F32>>],
+  solid_f32: [Source<Vec3<F32>>],
+  theta: Theta,
+) {
+  query(flat, theta)
+  query(solid, theta)
+  query(flat_f32, theta)
+  query(solid_f32, theta)
 }
 
-pub fn use_octree(sources: [Source<Vec3<F64>>]) {
-  _ = Tree.new(sources).sums_on_sources(0.5, (_, weight) => weight)
+fn query<P: Position>(sources: [Source<P>], theta: Theta) {
+  tree = Tree.new(sources)
+  for index, source in sources {
+    _ = tree.influence_on(index, theta, (_, weight) => weight)
+    _ = tree.influence_at(source.position, theta, (_, weight) => weight)
+  }
 }

@@ -6,6 +6,9 @@ pub trait Position: Plain {
   const axes: Int
   along(self, axis: Int) -> F64 uses nothing
   from_axes(coordinate: fn(Int) -> F64) -> Self uses nothing
+
+  // Takes the coordinates of `other` on the axes that are chosen, and keeps the rest.
+  spliced(self, other: Self, is_chosen: fn(Int) -> Bool) -> Self uses nothing
 }
 
 pub Vec2<T: Float + Ordered> is Position {
@@ -16,6 +19,9 @@ pub Vec2<T: Float + Ordered> is Position {
   }
 
   fn from_axes(coordinate: fn(Int) -> F64) -> Vec2<T> { vec2(T(coordinate(0)), T(coordinate(1))) }
+  fn spliced(self, other: Vec2<T>, is_chosen: fn(Int) -> Bool) -> Vec2<T> {
+    vec2(if is_chosen(0) { other.x } else { @x }, if is_chosen(1) { other.y } else { @y })
+  }
 }
 
 pub Vec3<T: Float + Ordered> is Position {
@@ -27,6 +33,10 @@ pub Vec3<T: Float + Ordered> is Position {
 
   fn from_axes(coordinate: fn(Int) -> F64) -> Vec3<T> {
     vec3(T(coordinate(0)), T(coordinate(1)), T(coordinate(2)))
+  }
+
+  fn spliced(self, other: Vec3<T>, is_chosen: fn(Int) -> Bool) -> Vec3<T> {
+    Vec3.of(@xy().spliced(other.xy(), is_chosen), if is_chosen(2) { other.z } else { @z })
   }
 }
 
@@ -59,8 +69,8 @@ pub fn square_around<Item, P: Position>(items: [Item], position_of: fn(Item) -> 
     invariant every done in items[..at] { is_between(low, position_of(done), high) }
 
     position = position_of(item)
-    low = P.from_axes(axis => min(low.along(axis), position.along(axis)))
-    high = P.from_axes(axis => max(high.along(axis), position.along(axis)))
+    low = low.spliced(position, axis => position.along(axis) < low.along(axis))
+    high = high.spliced(position, axis => position.along(axis) > high.along(axis))
   }
 
   var side = 0.0
