@@ -64,6 +64,12 @@ pub fn Tree.new(take sources: List<Source<P>>) -> Tree<P> fails InvalidSources {
   claim terminates
   claim if succeeds { identical(result.sources(), old sources) }
 
+  spec is_all_finite = every source in old sources {
+    space.is_finite(source.position) and source.weight.is_finite()
+  }
+
+  claim is_all_finite == (succeeds or fails :too_heavy)
+
   for index, source in sources {
     if not space.is_finite(source.position) { fail :position_not_finite(index) }
     if not source.weight.is_finite() { fail :weight_not_finite(index) }

@@ -87,7 +87,7 @@ proof fn reordered_again(
 }
 
 pub fn Layout.new(take sources: List<Source<P>>) -> Layout<P> {
-  require every source in sources { space.is_finite(source.position) }
+  proved require every source in sources { space.is_finite(source.position) }
   claim terminates
   claim identical(result.sources, old sources)
   claim result.cells.size <= 2 * result.sources.size

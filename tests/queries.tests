@@ -137,3 +137,27 @@ test "one position that isn't finite fails the whole batch" {
   positions = [vec2(0.0, 0.0), vec2(F64.nan(), 0.0)]
   expect Tree.new([source(1.0, 1.0)]).sums_at(positions, 0.5, just_weight) fails QueryNotFinite {}
 }
+
+test "no weight is lost, whatever finite floats the positions are" (
+  drawn: List<Vec2<F64>>,
+  theta: farpoints.Theta,
+) {
+  extremes = [F64.min_value(), -1.0, -0.0, 0.0, 5e-324, 1e-170, 1e170, F64.max_value()]
+  var sources = drawn.filter(at => at.is_finite()).map(at => source(at.x, at.y))
+  for x in extremes { sources.extend([source(x, 0.0), source(x, -x)]) }
+
+  sums = Tree.new(sources).sums_on_sources(theta, just_weight)
+  expect sums == List.filled(sources.size, F64(sources.size - 1))
+}
+
+test "each recorded group has its members' totals, and a square that holds them" (sample: Sample) {
+  tree = Tree.new(samples.sources<Vec2<F64>>(sample))
+  for group in tree.influence_at(vec2(0.0, 0.0), 1.0, just_weight).approximated {
+    members = group.members.map(index => tree.sources()[index])
+    expect members.size > 1 and members.all(member => group.square.contains(member.position))
+    expect (group.totals.positive?.weight else 0.0)
+      == members.sum(member => max(member.weight, 0.0))
+    expect (group.totals.negative?.weight else 0.0)
+      == members.sum(member => min(member.weight, 0.0))
+  }
+}
