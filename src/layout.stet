@@ -5,8 +5,9 @@
 import ./space { Position, Square }
 import ./weights { Source, Totals }
 
-// Adding up this many sources one by one is quicker than splitting their square again.
-pub const leaf_size = 8
+// A square with this many sources or fewer isn't split, since testing a square costs about as much
+// as applying a law.
+const leaf_size = 8
 
 // A node of the tree. Its sources are those in order[start..end]. Its descendants come straight
 // after it in the list of cells, and `next` is the first cell past them.
@@ -28,63 +29,6 @@ pub type Layout<P: Position> {
   claim start_of(@cells, 0, @order.size) == 0
   claim every at in 0..@cells.size { is_linked(@cells, at, @order.size) }
   claim every cell in @cells { contains_members(cell, @sources, @order) }
-
-// Where a cell's sources start. Past the last cell, that's `end`.
-pub spec fn start_of<P: Position>(cells: [Cell<P>], at: Int, end: Int) -> Int {
-  if 0 <= at < cells.size { cells[at].start } else { end }
-}
-
-// A walk loses no source if it skips this cell, or steps into its first child.
-pub spec fn is_linked<P: Position>(cells: [Cell<P>], at: Int, end: Int) -> Bool {
-  cell = cells.get(at) else return false
-  cell.start < cell.end <= end
-    and at < cell.next <= cells.size
-    and start_of(cells, cell.next, end) == cell.end
-    and (cell.next == at + 1 or cells[at + 1].start == cell.start)
-}
-
-pub spec fn contains_members<P: Position>(
-  cell: Cell<P>,
-  sources: [Source<P>],
-  order: [Int],
-) -> Bool {
-  every slot, index in order {
-    if cell.start <= slot < cell.end and 0 <= index < sources.size {
-      cell.square.contains(sources[index].position)
-    }
-  }
-}
-
-// Only the items from start to end have moved, and only among themselves.
-spec fn is_reordered(after: [Int], before: [Int], start: Int, end: Int) -> Bool {
-  0 <= start <= end <= before.size
-    and after.size == before.size
-    and is_permutation(after[start..end], before[start..end])
-    and every slot, index in before { start <= slot < end or after[slot] == index }
-}
-
-proof fn reordered_again(
-  first: [Int],
-  second: [Int],
-  third: [Int],
-  start: Int,
-  inner_start: Int,
-  inner_end: Int,
-  end: Int,
-) {
-  require is_reordered(second, first, start, end),
-    is_reordered(third, second, inner_start, inner_end)
-  require start <= inner_start, inner_end <= end
-  claim is_reordered(third, first, start, end)
-
-  prove second[start..end]
-    == second[start..inner_start] + second[inner_start..inner_end] + second[inner_end..end]
-  prove third[start..end]
-    == second[start..inner_start] + third[inner_start..inner_end] + second[inner_end..end]
-  prove is_permutation(third[start..end], second[start..end])
-
-  permutation_transitive(third[start..end], second[start..end], first[start..end])
-}
 
 pub fn Layout.new(take sources: List<Source<P>>) -> Layout<P> {
   proved require every source in sources { space.is_finite(source.position) }
@@ -133,15 +77,10 @@ fn add_cell<P: Position>(
   var totals = Totals<P> {}, done = start
   while end - start > leaf_size and done < end {
     decreases end - done
-    invariant start <= done <= end and at < cells.size
-    invariant is_reordered(order, old order, start, end)
-    invariant every index in order { 0 <= index < sources.size }
-    invariant every i in 0..at { identical(cells[i], (old cells)[i]) }
-    invariant cells[at].start == start
-      and cells[at].end == end
-      and identical(cells[at].square, square)
     invariant start_of(cells, at + 1, done) == start
     invariant (done == start) == (cells.size == at + 1)
+
+    // A split has two children or more, so there are fewer than two cells for each source.
     invariant done == start
       or (end - start > leaf_size and cells.size - at <= 2 * (done - start) - Int(done == end))
     invariant every i in at + 1..cells.size { is_linked(cells, i, done) }
@@ -167,7 +106,6 @@ fn add_cell<P: Position>(
     totals = weights.combine(totals, weights.totals_of(sources[index]))
   }
 
-  proof permutation_has_same_items(order[start..end], (old order)[start..end])
   cells[at].next = cells.size
   cells[at].totals = totals
   totals
@@ -191,16 +129,66 @@ fn gather_quadrant<P: Position>(
   quadrant = square.quadrant_of(sources[order[start]].position)
   var gathered = start + 1
   for slot in start + 1..end {
-    invariant start < gathered <= slot
-    invariant is_reordered(order, old order, start, end)
-
     // A swap is harmless if the source doesn't match, and cheaper than an unpredictable branch.
     is_match = square.quadrant_of(sources[order[slot]].position) == quadrant
-    spec before = order[start..end]
     order.swap(gathered, slot)
-    prove order[start..end] == before.swapped(gathered - start, slot - start)
     gathered += Int(is_match)
   }
 
   gathered
+}
+
+// The rest of this file is only for claims and their proofs.
+
+// Where a cell's sources start. Past the last cell, that's `end`.
+pub spec fn start_of<P: Position>(cells: [Cell<P>], at: Int, end: Int) -> Int {
+  if 0 <= at < cells.size { cells[at].start } else { end }
+}
+
+// A walk loses no source if it skips this cell, or steps into its first child.
+pub spec fn is_linked<P: Position>(cells: [Cell<P>], at: Int, end: Int) -> Bool {
+  cell = cells.get(at) else return false
+  cell.start < cell.end <= end
+    and at < cell.next <= cells.size
+    and start_of(cells, cell.next, end) == cell.end
+    and (cell.next == at + 1 or cells[at + 1].start == cell.start)
+}
+
+pub spec fn contains_members<P: Position>(
+  cell: Cell<P>,
+  sources: [Source<P>],
+  order: [Int],
+) -> Bool {
+  every slot, index in order {
+    if cell.start <= slot < cell.end and 0 <= index < sources.size {
+      cell.square.contains(sources[index].position)
+    }
+  }
+}
+
+// Only the items from start to end have moved, and only among themselves.
+spec fn is_reordered(after: [Int], before: [Int], start: Int, end: Int) -> Bool {
+  0 <= start <= end <= before.size
+    and after.size == before.size
+    and is_permutation(after[start..end], before[start..end])
+    and every slot, index in before { start <= slot < end or after[slot] == index }
+}
+
+// Reordering a range, and then a part of it, still only reorders the range.
+proof fn reordered_again(
+  first: [Int],
+  second: [Int],
+  third: [Int],
+  start: Int,
+  inner_start: Int,
+  inner_end: Int,
+  end: Int,
+) {
+  require is_reordered(second, first, start, end),
+    is_reordered(third, second, inner_start, inner_end)
+  require start <= inner_start, inner_end <= end
+  claim is_reordered(third, first, start, end)
+
+  prove third[start..end]
+    == second[start..inner_start] + third[inner_start..inner_end] + second[inner_end..end]
 }

@@ -31,6 +31,8 @@ pub fn plan<P: Position>(tree: Layout<P>, query: Query<P>) -> Plan {
   while at < tree.cells.size {
     decreases tree.cells.size - at
     invariant 0 <= at <= tree.cells.size
+
+    // The walk goes through `order` from left to right, and has counted just what it has passed.
     invariant every index in 0..tree.sources.size {
       times_counted(tree, groups, singles, index) == times_due(
         tree.order[..layout.start_of(tree.cells, at, tree.order.size)],
@@ -45,6 +47,7 @@ pub fn plan<P: Position>(tree: Layout<P>, query: Query<P>) -> Plan {
 
     // A lone source is always exact, so it isn't recorded as a group.
     if cell.end - cell.start > 1 and cell.square.looks_small(query.position, query.theta) {
+      // A square contains its members, so one that held the query's own source would look large.
       prove if query.own is some(own) { not tree.members(at).has(own) }
       groups.push(at)
       at = cell.next
