@@ -14,3 +14,11 @@
 7. The record tells the truth: the sum is made of what it lists, and nothing else.
 
 ## Other rules
+- Each square is fitted to its own sources, starting at their lowest coordinates, and contains its edges. So recorded squares don't lie on a fixed grid, and neighbors can overlap.
+- A square of 8 sources or fewer isn't split. When it's opened, all of them are taken singly.
+- A square with one source is never recorded as a group.
+- A source of weight 0 is counted like any other. Taken singly, it's passed to the law. In a group, it adds to neither total.
+- `influence_at` and `sums_at` leave no source out, even one that's exactly at the position.
+- One position that isn't finite fails all of a `sums_at`.
+- What the law returns isn't checked, so an infinity or a NaN from it shows in the sum.
+- Sizes are compared as squared F64s. A square wider than about 1e154, or one whose distance times theta is under about 1e-162, is always opened, which is slower but loses no accuracy.

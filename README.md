@@ -1,2 +1,74 @@
 # farpoints
 A Barnes-Hut quadtree and octree for Stet. It adds up the influence of many weighted points under your own falloff law, and saves time by taking distant groups as one.
+
+It suits force layouts, particle sketches and heat maps. Add it to your project with `stet add PATH/TO/THIS/FOLDER local/farpoints`.
+
+```stet
+import local/farpoints { Source, Tree }
+import vectors { Vec2, vec2 }
+
+// The offset goes from the query to the source. The 0.01 keeps the result finite if it's zero.
+fn attraction(offset: Vec2<F64>, weight: F64) -> Vec2<F64> {
+  offset * (weight / (0.01 + offset.length_squared()))
+}
+
+fn main() {
+  positions = List.filled_by(10_000, i => vec2(F64(i % 100), F64(i / 100)))
+  tree = Tree.new(positions.map(position => Source { position, weight: 1.0 }))
+
+  // The force on every point from all the others, at an accuracy setting of 0.5.
+  forces = tree.sums_on_sources(0.5, attraction)
+  Console.print("point 0 is pulled {forces[0].x.to_fixed(1)} to the right")
+
+  // The heat at one spot, with the record of what was approximated.
+  heat = tree.influence_at(vec2(-200.0, 50.0), 0.3, (offset, weight) => weight / offset.length())
+  Console.print("heat: {heat.sum.to_fixed(1)}")
+  for group in heat.approximated {
+    Console.print("{group.members.size} points in a square of side {group.square.side}")
+  }
+}
+```
+
+demo/main.stet draws a heat map and moves particles in 3D. Run it with `stet run demo/main.stet`.
+
+## Calls
+| Call | What it returns |
+|-|-|
+| `Tree.new(sources)` | A quadtree for `Vec2` positions, or an octree for `Vec3`, of F64 or F32. Weights can have either sign. Build a new tree when the points move. |
+| `influence_at(position, theta, law)` | An `Answer`, with the influence of every source at that position. |
+| `influence_on(index, theta, law)` | An `Answer`, with the influence on one source of all the others. |
+| `sums_at(positions, theta, law)` | Just the sum at each position, worked out on all cores. |
+| `sums_on_sources(theta, law)` | Just the sum on each source, worked out on all cores. |
+| `sources()` | The sources, in the order that they were given. |
+
+An `Answer` has the `sum`, the indexes of the sources that were taken singly (`exact`), and the groups that were `approximated`. Each group has its `square`, the indexes of its `members`, and its `totals`: a weight and a center for each sign.
+
+A position or a weight that isn't finite is refused, and so are weights whose total overflows.
+
+**The law** takes an offset and a weight. It returns a float, a `Vec2`, a `Vec3`, or your own type that's `Summable`. A group is passed to it once for each sign that it has, so the result should be proportional to the weight and change smoothly with the offset. A source at the same place as the query has an offset of zero, so soften a law that divides by the distance, or the sum won't be finite.
+
+**Theta** is the accuracy setting, a finite number from 0 up. A square is taken as one if its side is less than theta times the distance to its nearest point. At 0 nothing is approximated, and 0.5 is a good start. The error depends on the law and the points, so compare a few sums with those at 0. Here is gravity on each of 100,000 random points, on four cores, from bench/main.stet:
+
+| Theta | Time in 2D | Error in 2D | Time in 3D | Error in 3D |
+|-|-|-|-|-|
+| 0.25 | 0.43 s | 0.3% | 2.6 s | 0.03% |
+| 0.5 | 0.17 s | 1.0% | 0.66 s | 0.1% |
+| 1 | 0.08 s | 2.7% | 0.26 s | 0.4% |
+
+Building that tree takes under 30 ms. A million points take 10 to 20 times as long. A square that contains the query is always opened, so n points in the very same place cost n² calls of the law. Spread a layout's points out before you start it.
+
+## What's proved
+For quadtrees and octrees, of F64 and F32:
+- An answer's record lists every source exactly once, singly or in one group. The exception is the source that `influence_on` is asked about, which it never lists.
+- Every square in the tree contains its sources, and no square that contains the query is approximated, whatever theta is.
+- At a theta of 0, nothing is approximated.
+- Building a tree always ends, with at most two squares for each source, even if points coincide.
+- A tree keeps the sources that it was given. They're refused for not being finite exactly when one isn't.
+
+## What's only tested
+- The sum is the law applied to just what the record lists, and `sums_at` and `sums_on_sources` give the same sums as single queries.
+- Each group has the right total and center for each sign, and totals that overflow are refused.
+- Only squares that look large are opened.
+- Sums match the direct sum at a theta of 0, apart from rounding, and stay near it for small thetas.
+
+Theta's range and a source's index are checked at run time, and a bad one panics. `Theta.of(x)` tests a number from outside. Some of the package's own indexes are also checked at run time, as is the stack: building recurses once for each level, and the most extreme floats make about 2,100 levels.
