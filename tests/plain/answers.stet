@@ -1,0 +1,53 @@
+// The plain version of the package, which takes one square and one source at a time. The tests hold
+// the fast version to its answers, bit for bit.
+import ../../farpoints { Answer, Group, Position, Source, Summable }
+import ./layout { Layout }
+import ./walk { Query }
+
+pub fn answer<P: Position, S: Summable>(
+  tree: Layout<P>,
+  query: Query<P>,
+  law: pure fn(P, F64) -> S,
+) -> Answer<P, S> {
+  from tree
+  proved require query.fits(tree)
+  claim every index in 0..tree.sources.size {
+    result.times_counted(index) == Int(index != query.own)
+  }
+
+  claim every group in result.approximated { not group.square.contains(query.position) }
+  claim if query.theta == 0.0 { result.approximated.is_empty() }
+
+  plan = walk.plan(tree, query)
+  approximated = plan.groups.map(at => group_at(tree, at))
+  prove every index in 0..tree.sources.size {
+    approximated.sum(group => group.members.count_of(index))
+      == plan.groups.sum(at => walk.times_in_cell(tree, at, index))
+  }
+
+  var sum = S.zero()
+  for index in plan.singles {
+    sum = sum.plus(influence_of(tree.sources[index], query.position, law))
+  }
+
+  for at in plan.groups {
+    totals = tree.cells[at].totals
+    if totals.positive is some(total) { sum = sum.plus(influence_of(total, query.position, law)) }
+    if totals.negative is some(total) { sum = sum.plus(influence_of(total, query.position, law)) }
+  }
+
+  Answer { sum, exact: plan.singles, approximated }
+}
+
+fn group_at<P: Position>(tree: Layout<P>, at: Int) -> Group<P> {
+  cell = tree.cells[at]
+  Group { square: cell.square, totals: cell.totals, members: tree.members(at) }
+}
+
+fn influence_of<P: Position, S: Summable>(
+  source: Source<P>,
+  origin: P,
+  law: pure fn(P, F64) -> S,
+) -> S {
+  law(P.from_axes(axis => source.position.along(axis) - origin.along(axis)), source.weight)
+}

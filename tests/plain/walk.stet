@@ -1,0 +1,95 @@
+// Decides which squares a query takes as one, and which sources it takes singly.
+import ./layout { Layout }
+import ../../src/space { Position, Theta }
+
+// If the query is for one of the sources, `own` is its index.
+pub data Query<P: Position> { position: P, theta: Theta, own: Int? = none }
+
+// A query for a source is made from that source's position.
+pub spec fn Query.fits(self, tree: Layout<P>) -> Bool {
+  own = @own else return true
+  0 <= own < tree.sources.size and identical(@position, tree.sources[own].position)
+}
+
+// `groups` has indexes of cells, and `singles` has indexes of sources.
+pub data Plan { groups: List<Int>, singles: List<Int> }
+
+pub fn plan<P: Position>(tree: Layout<P>, query: Query<P>) -> Plan {
+  proved require query.fits(tree)
+  claim terminates
+  claim every index in result.singles { 0 <= index < tree.sources.size }
+  claim every at in result.groups {
+    0 <= at < tree.cells.size and not tree.cells[at].square.contains(query.position)
+  }
+
+  claim if query.theta == 0.0 { result.groups.is_empty() }
+  claim every index in 0..tree.sources.size {
+    times_counted(tree, result.groups, result.singles, index) == Int(index != query.own)
+  }
+
+  var groups = List<Int>(), singles = List<Int>(), at = 0
+  while at < tree.cells.size {
+    decreases tree.cells.size - at
+    invariant 0 <= at <= tree.cells.size
+
+    // The walk goes through `order` from left to right, and has counted just what it has passed.
+    invariant every index in 0..tree.sources.size {
+      times_counted(tree, groups, singles, index) == times_due(
+        tree.order[..layout.start_of(tree.cells, at, tree.order.size)],
+        query.own,
+        index,
+      )
+    }
+
+    cell = tree.cells[at]
+    prove layout.is_linked(tree.cells, at, tree.order.size)
+    prove tree.order[..cell.end] == tree.order[..cell.start] + tree.members(at)
+
+    // A lone source is always exact, so it isn't recorded as a group.
+    if cell.end - cell.start > 1 and cell.square.looks_small(query.position, query.theta) {
+      // A square contains its members, so one that held the query's own source would look large.
+      prove if query.own is some(own) { not tree.members(at).has(own) }
+      groups.push(at)
+      at = cell.next
+      continue
+    }
+
+    if tree.is_leaf(at) {
+      for done, index in tree.members(at) {
+        invariant every other in 0..tree.sources.size {
+          times_counted(tree, groups, singles, other)
+            == times_due(tree.order[..cell.start + done], query.own, other)
+        }
+
+        if index != query.own { singles.push(index) }
+      }
+    }
+
+    at += 1
+  }
+
+  Plan { groups, singles }
+}
+
+pub spec fn times_counted<P: Position>(
+  tree: Layout<P>,
+  groups: [Int],
+  singles: [Int],
+  index: Int,
+) -> Int {
+  singles.count_of(index) + groups.sum(at => times_in_cell(tree, at, index))
+}
+
+pub spec fn times_in_cell<P: Position>(tree: Layout<P>, at: Int, index: Int) -> Int {
+  cell = tree.cells.get(at) else return 0
+  if cell.start <= cell.end <= tree.order.size {
+    tree.order[cell.start..cell.end].count_of(index)
+  } else {
+    0
+  }
+}
+
+// How often a source should have been counted, once the walk has passed these sources.
+spec fn times_due(passed: [Int], own: Int?, index: Int) -> Int {
+  if index == own { 0 } else { passed.count_of(index) }
+}

@@ -1,0 +1,136 @@
+// Every sum and every record has to be exactly the plain version's.
+import farpoints { Position, Source, Summable, Theta, Tree }
+import vectors { Vec2, Vec3, vec2 }
+import ../src/samples { Sample }
+import ./plain/answers
+import ./plain/layout { Layout }
+import ./plain/walk { Query }
+
+// Compares both batches, and both single queries, at every `stride`th source and position.
+fn compare<P: Position + Equal, S: Summable + Equal>(
+  sources: [Source<P>],
+  positions: [P],
+  theta: Theta,
+  law: pure fn(P, F64) -> S,
+  stride: Int,
+) {
+  (tree, plain) = (Tree.new(sources), Layout.new(sources))
+  on_sources = tree.sums_on_sources(theta, law)
+  expect on_sources.size == sources.size
+  for own in 0..sources.size by stride {
+    expected = answers.answer(plain, Query { position: sources[own].position, theta, own }, law)
+    expect tree.influence_on(own, theta, law) == expected
+    expect on_sources[own] == expected.sum
+  }
+
+  at_positions = tree.sums_at(positions, theta, law)
+  expect at_positions.size == positions.size
+  for at in 0..positions.size by stride {
+    expected = answers.answer(plain, Query { position: positions[at], theta }, law)
+    expect tree.influence_at(positions[at], theta, law) == expected
+    expect at_positions[at] == expected.sum
+  }
+}
+
+// The weights aren't whole here, so that the order of the additions shows in the last bits.
+fn compare_sample<P: Position + Equal, S: Summable + Equal>(
+  sample: Sample,
+  theta: Theta,
+  law: pure fn(P, F64) -> S,
+) {
+  sources =
+    samples.sources<P>(sample).map(source => Source { ..source, weight: source.weight / 7.0 })
+  others = samples.sources<P>(Sample { ..sample, count: sample.count / 2, seed: sample.seed +% 1 })
+  compare(sources, others.map(other => other.position), theta, law, 7)
+}
+
+fn size_of<P: Position>(offset: P) -> F64 {
+  var size = 0.1
+  for axis in 0..P.axes { size += offset.along(axis).abs() }
+  size
+}
+
+fn glow<P: Position>(offset: P, weight: F64) -> F64 { weight / size_of(offset) }
+
+fn pull<P: Position>(offset: P, weight: F64) -> P {
+  P.from_axes(axis => offset.along(axis) * glow(offset, weight))
+}
+
+fn theta_of(setting: u8) -> Theta { [0.0, 0.3, 0.5, 1.0, 2.5, 1e300][setting % 6] }
+
+test "a quadtree of F64 gives the plain answers" (sample: Sample, setting: u8) {
+  compare_sample(sample, theta_of(setting), pull<Vec2<F64>>)
+}
+
+test "an octree of F32 gives the plain answers" (sample: Sample, setting: u8) {
+  compare_sample(sample, theta_of(setting), pull<Vec3<F32>>)
+}
+
+test "a quadtree of F32 gives the plain answers" (sample: Sample, setting: u8) {
+  compare_sample(sample, theta_of(setting), glow<Vec2<F32>>)
+}
+
+test "an octree of F64 gives the plain answers" (sample: Sample, setting: u8) {
+  compare_sample<Vec3<F64>, F32>(sample, theta_of(setting), (at, weight) => F32(glow(at, weight)))
+}
+
+// A caller's own position, with any number of axes.
+data Point<n> { coordinates: [F64; n] }
+
+Point<n> is Position {
+  axes = n
+
+  fn along(self, axis: Int) -> F64 { @coordinates[axis] }
+
+  fn from_axes(coordinate: fn(Int) -> F64) -> Point<n> {
+    var coordinates = [0.0; n]
+    for axis in 0..n { coordinates[axis] = coordinate(axis) }
+    Point { coordinates }
+  }
+
+  fn spliced(self, other: Point<n>, is_chosen: fn(Int) -> Bool) -> Point<n> {
+    Point<n>.from_axes(axis => if is_chosen(axis) { other.along(axis) } else { @along(axis) })
+  }
+}
+
+// A caller's own sum, which changes if any term is added, left out or moved.
+data Digest { bits: u64 }
+
+Digest is Summable {
+  fn zero() -> Digest { Digest { bits: 1 } }
+  fn plus(self, other: Digest) -> Digest {
+    Digest { bits: @bits.rotate_left(5) *% 31 +% other.bits }
+  }
+}
+
+fn digest<P: Position>(offset: P, weight: F64) -> Digest {
+  var bits = weight.bits()
+  for axis in 0..P.axes { bits = bits.rotate_left(9) +% offset.along(axis).bits() }
+  Digest { bits }
+}
+
+test "a caller's own positions and sums give the plain answers" (sample: Sample, setting: u8) {
+  match sample.seed % 3 {
+    0 => compare_sample(sample, theta_of(setting), digest<Point<1>>)
+    1 => compare_sample(sample, theta_of(setting), digest<Point<4>>)
+    else => compare_sample(sample, theta_of(setting), digest<Point<9>>)
+  }
+}
+
+test "any finite floats give the plain answers" (drawn: List<Vec2<F64>>, theta: Theta) {
+  var positions = drawn.filter(at => at.is_finite())
+  for x in [F64.min_value(), -1.0, -0.0, 0.0, 5e-324, 1e-170, 1e170, F64.max_value()] {
+    positions.extend([vec2(x, 0.0), vec2(x, -x)])
+  }
+
+  sources =
+    List.filled_by(positions.size, at => Source { position: positions[at], weight: F64(at).sin() })
+  compare(sources, positions, theta, digest, 1)
+}
+
+test "the deepest tree gives the plain answers" {
+  set_time_limit(120s)
+  positions = List.filled_by(2098, n => vec2(1.0.ldexp(n - 1074), 0.0))
+  sources = positions.map(position => Source { position, weight: 1.0 })
+  compare(sources, positions.first_items(100), 0.5, digest, 97)
+}
