@@ -61,14 +61,13 @@ QueryNotFinite is Shown {
 
 // Builds a tree. From then on, a source is known by its index in this list.
 pub fn Tree.new(take sources: List<Source<P>>) -> Tree<P> fails InvalidSources {
-  claim terminates
-  claim if succeeds { identical(result.sources(), old sources) }
+  tested claim if succeeds { identical(result.sources(), old sources) }
 
   spec is_all_finite = every source in old sources {
     space.is_finite(source.position) and source.weight.is_finite()
   }
 
-  claim is_all_finite == (succeeds or fails :too_heavy)
+  tested claim is_all_finite == (succeeds or fails :too_heavy)
 
   for index, source in sources {
     if not space.is_finite(source.position) { fail :position_not_finite(index) }
@@ -76,7 +75,7 @@ pub fn Tree.new(take sources: List<Source<P>>) -> Tree<P> fails InvalidSources {
   }
 
   tree = Tree { layout: Layout.new(sources) }
-  if tree.layout.cells.first() is some(root) and weights.has_overflowed(root.totals) {
+  if tree.layout.nodes.first() is some(root) and weights.has_overflowed(root.totals[0]) {
     fail :too_heavy
   }
 
@@ -94,16 +93,16 @@ pub fn Tree.influence_at<P: Position, S: Summable>(
   law: pure fn(P, F64) -> S,
 ) -> Answer<P, S> fails QueryNotFinite {
   from self
-  claim fails == not space.is_finite(position)
-  claim if succeeds {
+  tested claim fails == not space.is_finite(position)
+  tested claim if succeeds {
     every index in 0..@sources().size { result.times_counted(index) == 1 }
   }
 
-  claim if succeeds {
+  tested claim if succeeds {
     every group in result.approximated { not group.square.contains(position) }
   }
 
-  claim if succeeds and theta == 0.0 { result.approximated.is_empty() }
+  tested claim if succeeds and theta == 0.0 { result.approximated.is_empty() }
 
   @answer(query_at(position, theta), law)
 }
@@ -117,10 +116,16 @@ pub fn Tree.influence_on<P: Position, S: Summable>(
 ) -> Answer<P, S> {
   from self
   require 0 <= index < @sources().size
-  claim result.times_counted(index) == 0
-  claim every other in 0..@sources().size { other == index or result.times_counted(other) == 1 }
-  claim every group in result.approximated { not group.square.contains(@sources()[index].position) }
-  claim if theta == 0.0 { result.approximated.is_empty() }
+  tested claim result.times_counted(index) == 0
+  tested claim every other in 0..@sources().size {
+    other == index or result.times_counted(other) == 1
+  }
+
+  tested claim every group in result.approximated {
+    not group.square.contains(@sources()[index].position)
+  }
+
+  tested claim if theta == 0.0 { result.approximated.is_empty() }
 
   @answer(@query_on(index, theta), law)
 }
@@ -164,45 +169,51 @@ fn Tree.answer<P: Position, S: Summable>(
   law: pure fn(P, F64) -> S,
 ) -> Answer<P, S> {
   from self
-  proved require query.fits(@layout)
-  claim every index in 0..@sources().size { result.times_counted(index) == Int(index != query.own) }
-  claim every group in result.approximated { not group.square.contains(query.position) }
-  claim if query.theta == 0.0 { result.approximated.is_empty() }
-
-  plan = walk.plan(@layout, query)
-  approximated = plan.groups.map(at => @group(at))
-  prove every index in 0..@sources().size {
-    approximated.sum(group => group.members.count_of(index))
-      == plan.groups.sum(at => walk.times_in_cell(@layout, at, index))
+  tested claim every index in 0..@sources().size {
+    result.times_counted(index) == Int(index != query.own)
   }
 
-  Answer { sum: @add_up(plan, query.position, law), exact: plan.singles, approximated }
+  tested claim every group in result.approximated { not group.square.contains(query.position) }
+  tested claim if query.theta == 0.0 { result.approximated.is_empty() }
+
+  @record(walk.plan(@layout, query), query.position, law)
 }
 
-fn Tree.sum<P: Position, S: Summable>(self, query: Query<P>, law: pure fn(P, F64) -> S) -> S {
-  @add_up(walk.plan(@layout, query), query.position, law)
-}
-
-fn Tree.group(self, at: Int) -> Group<P> {
-  cell = @layout.cells[at]
-  Group { square: cell.square, totals: cell.totals, members: @layout.members(at) }
-}
-
-fn Tree.add_up<P: Position, S: Summable>(
+simd fn Tree.record<P: Position, S: Summable>(
   self,
-  plan: Plan,
+  take plan: Plan,
   origin: P,
   law: pure fn(P, F64) -> S,
-) -> S {
+) -> Answer<P, S> {
+  from self
+
   var sum = S.zero()
   for index in plan.singles {
     sum = sum.plus(influence_of(@layout.sources[index], origin, law))
   }
 
-  for at in plan.groups {
-    totals = @layout.cells[at].totals
+  // Copying the groups out costs less in the same loop, while the law's divisions run.
+  approximated = plan.groups.map(place => {
+    totals = @layout.totals(place)
     if totals.positive is some(total) { sum = sum.plus(influence_of(total, origin, law)) }
     if totals.negative is some(total) { sum = sum.plus(influence_of(total, origin, law)) }
+    Group { square: @layout.square(place), totals, members: @layout.members(place) }
+  })
+
+  Answer { sum, exact: plan.singles, approximated }
+}
+
+fn Tree.sum<P: Position, S: Summable>(self, query: Query<P>, law: pure fn(P, F64) -> S) -> S {
+  plan = walk.plan(@layout, query)
+  var sum = S.zero()
+  for index in plan.singles {
+    sum = sum.plus(influence_of(@layout.sources[index], query.position, law))
+  }
+
+  for place in plan.groups {
+    totals = @layout.totals(place)
+    if totals.positive is some(total) { sum = sum.plus(influence_of(total, query.position, law)) }
+    if totals.negative is some(total) { sum = sum.plus(influence_of(total, query.position, law)) }
   }
 
   sum

@@ -2,193 +2,228 @@
 //
 // Each square is fitted to its own sources, and not cut from a fixed grid. So every split separates
 // some sources, and there's no need for a limit on depth.
-import ./space { Position, Square }
+import ./space { Position, Square, Theta }
 import ./weights { Source, Totals }
 
 // A square with this many sources or fewer isn't split, since testing a square costs about as much
 // as applying a law.
 const leaf_size = 8
 
-// A node of the tree. Its sources are those in order[start..end]. Its descendants come straight
-// after it in the list of cells, and `next` is the first cell past them.
-pub data Cell<P: Position> {
-  square: Square<P>,
-  start: Size,
-  end: Size,
-  next: Size,
-  totals: Totals<P>,
+// How many squares a node holds.
+pub const lanes = 4
+
+pub type Lane = Int where 0 <= it < lanes
+
+// Where a square is: its node's index times `lanes`, plus its lane.
+pub type Place = Int where 0 <= it < 1 << 60
+
+// Squares that have the same parent, laid out so that one vector instruction can work on them all.
+// If a parent has more children than that, as a cube may, the rest are in the next node.
+pub data Node<P: Position> {
+  corners: [P; lanes],
+
+  // This is infinite for a lone source, which is always exact, so that it never looks small.
+  sides: [F64; lanes],
+
+  // How far ahead the node with a square's children is, or 0 for a leaf.
+  children: [Size; lanes],
+
+  // A square's sources are those in order[bounds[lane]..bounds[lane + 1]].
+  bounds: [Size; lanes + 1],
+
+  // These have a bit for each lane. In `split`, the bit after those is set if the next node has
+  // more squares of the same parent.
+  leaves: u8,
+  split: u8,
+
+  totals: [Totals<P>; lanes],
 }
 
 pub type Layout<P: Position> {
   pub readonly sources: List<Source<P>>,
-  pub readonly order: List<Int>,  // Indexes into sources, with each cell's side by side.
-  pub readonly cells: List<Cell<P>>,
+  pub readonly order: List<Int>,      // Indexes into sources, with each square's side by side.
+  pub readonly nodes: List<Node<P>>,  // The first has just the square around all of the sources.
 }
-  claim @order.size == @sources.size and is_permutation(@order, range_list(0, @sources.size))
-  claim every index in @order { 0 <= index < @sources.size }
-  claim start_of(@cells, 0, @order.size) == 0
-  claim every at in 0..@cells.size { is_linked(@cells, at, @order.size) }
-  claim every cell in @cells { contains_members(cell, @sources, @order) }
+  tested claim @order.size == @sources.size and is_permutation(@order, range_list(0, @sources.size))
+  tested claim every node in @nodes {
+    every lane in 0..lanes {
+      every index in node.members(lane, @order) {
+        node.square(lane).contains(@sources[index].position)
+      }
+    }
+  }
 
 pub fn Layout.new(take sources: List<Source<P>>) -> Layout<P> {
   proved require every source in sources { space.is_finite(source.position) }
-  claim terminates
-  claim identical(result.sources, old sources)
-  claim result.cells.size <= 2 * result.sources.size
+  tested claim identical(result.sources, old sources)
+  tested claim result.nodes.sum(node => node.count()) <= 2 * result.sources.size
 
-  var order = List.filled_by(sources.size, index => index), cells = List<Cell<P>>()
+  var order = List.filled_by(sources.size, index => index), nodes = List<Node<P>>()
   if not sources.is_empty() {
-    _ = add_cell(sources, edit order, edit cells, 0, sources.size)
+    nodes.push(Node.empty(sources[0].position))
+    nodes[0].bounds = [0, sources.size, sources.size, sources.size, sources.size]
+    _ = fill_lane(sources, edit order, 0, edit nodes, 0, 0)
   }
 
-  Layout { sources, order, cells }
+  Layout { sources, order, nodes }
 }
 
-// Returns the indexes of a cell's sources.
-pub fn Layout.members(self, at: Int) -> [Int] { @order[@cells[at].start..@cells[at].end] }
+pub inline fn Layout.square(self, place: Place) -> Square<P> {
+  @nodes[place / lanes].square(place % lanes)
+}
 
-pub fn Layout.is_leaf(self, at: Int) -> Bool { @cells[at].next == at + 1 }
+pub inline fn Layout.totals(self, place: Place) -> Totals<P> {
+  @nodes[place / lanes].totals[place % lanes]
+}
 
-// Adds a cell for the sources in order[start..end], and then its descendants. Returns its totals.
-fn add_cell<P: Position>(
+pub inline fn Layout.members(self, place: Place) -> [Int] {
+  @nodes[place / lanes].members(place % lanes, @order)
+}
+
+// The number of lanes that hold a square.
+pub fn Node.count(self) -> Int { ((@leaves | @split) & 0b1111).count_ones() }
+
+pub fn Node.has_more(self) -> Bool { @split >> lanes != 0 }
+
+pub fn Node.square(self, lane: Lane) -> Square<P> {
+  Square { corner: @corners[lane], side: @sides[lane] }
+}
+
+// Returns the indexes of a square's sources.
+pub fn Node.members(self, lane: Lane, order: [Int]) -> [Int] {
+  from order
+
+  order[@bounds[lane]..@bounds[lane + 1]]
+}
+
+// Returns a mask of the squares that look small from a position, as Square.looks_small says.
+pub inline fn Node.small_from(self, position: P, theta: Theta) -> u8 {
+  var limits = [0.0; lanes], small: u8 = 0
+  for axis in 0..P.axes {
+    coordinate = position.along(axis)
+    for lane in 0..lanes {
+      gap = theta * space.gap(coordinate - @corners[lane].along(axis), @sides[lane])
+      limits[lane] += gap * gap
+    }
+  }
+
+  for lane in 0..lanes {
+    small |= if @sides[lane] * @sides[lane] < limits[lane] { u8(1) << lane } else { 0 }
+  }
+
+  small
+}
+
+fn Node.empty(anywhere: P) -> Node<P> {
+  Node {
+    corners: [anywhere; lanes],
+    sides: [F64.infinity(); lanes],
+    children: [0; lanes],
+    bounds: [0; lanes + 1],
+    leaves: 0,
+    split: 0,
+    totals: [Totals<P> {}; lanes],
+  }
+}
+
+// Fits a lane's square to its members, adds its descendants, and returns its totals. `start` is
+// where the members are in the whole order.
+fn fill_lane<P: Position>(
   sources: [Source<P>],
-  edit order: [Int],
-  edit cells: List<Cell<P>>,
-  start: Size,
-  end: Size,
+  edit members: [Int],
+  start: Int,
+  edit nodes: List<Node<P>>,
+  at: Int,
+  lane: Lane,
 ) -> Totals<P> {
-  proved require start < end <= order.size
-  proved require every index in order { 0 <= index < sources.size }
-  proved require every source in sources { space.is_finite(source.position) }
-  decreases end - start
-  claim terminates
-  claim is_reordered(order, old order, start, end)
-  claim every index in order { 0 <= index < sources.size }
-  claim old cells.size < cells.size < old cells.size + 2 * (end - start)
-  claim every i in 0..old cells.size { identical(cells[i], (old cells)[i]) }
-  claim cells[old cells.size].start == start
-  claim every i in old cells.size..cells.size { is_linked(cells, i, end) }
-  claim every i in old cells.size..cells.size { contains_members(cells[i], sources, order) }
+  square = space.square_around(members, index => sources[index].position)
+  var totals = Totals<P> {}
 
-  at = cells.size
-  square = space.square_around(order[start..end], index => sources[index].position)
-  cells.push(Cell { square, start, end, next: at + 1, totals: Totals {} })
-
-  var totals = Totals<P> {}, done = start
-  while end - start > leaf_size and done < end {
-    decreases end - done
-    invariant start_of(cells, at + 1, done) == start
-    invariant (done == start) == (cells.size == at + 1)
-
-    // A split has two children or more, so there are fewer than two cells for each source.
-    invariant done == start
-      or (end - start > leaf_size and cells.size - at <= 2 * (done - start) - Int(done == end))
-    invariant every i in at + 1..cells.size { is_linked(cells, i, done) }
-    invariant every i in at + 1..cells.size { contains_members(cells[i], sources, order) }
-
-    spec before_gather = order
-    child_end = gather_quadrant(sources, edit order, done, end, square)
-    proof reordered_again(old order, before_gather, order, start, done, end, end)
-
-    // Only sources that coincide can all share a quadrant, and no split could separate those.
-    if child_end - done == end - start { break }
-
-    spec before_child = order
-
-    // allow(deep-input): Each level halves the side, and a float can only be halved 2,100 times.
-    totals = weights.combine(totals, add_cell(sources, edit order, edit cells, done, child_end))
-    proof reordered_again(old order, before_child, order, start, done, child_end, end)
-    done = child_end
+  // Sources that coincide have a side of 0, and no split could separate them.
+  if members.size > leaf_size and square.side > 0.0 {
+    nodes[at].children[lane] = nodes.size - at
+    nodes[at].split |= 1 << lane
+    totals = add_children(sources, edit members, start, square, edit nodes)
+  } else {
+    nodes[at].leaves |= 1 << lane
+    for index in members {
+      totals = weights.combine(totals, weights.totals_of(sources[index]))
+    }
   }
 
-  // This is all of a leaf's sources, and none of any other cell's.
-  for index in order[done..end] {
-    totals = weights.combine(totals, weights.totals_of(sources[index]))
-  }
-
-  cells[at].next = cells.size
-  cells[at].totals = totals
+  edit node = nodes[at]
+  node.corners[lane] = square.corner
+  if members.size > 1 { node.sides[lane] = square.side }
+  node.totals[lane] = totals
   totals
 }
 
-// Moves the sources that share a quadrant with the first of order[start..end] up beside it, and
-// returns where they end.
+// Adds the nodes for a square's children, and then their descendants. Returns the square's totals.
+fn add_children<P: Position>(
+  sources: [Source<P>],
+  edit members: [Int],
+  start: Int,
+  square: Square<P>,
+  edit nodes: List<Node<P>>,
+) -> Totals<P> {
+  first = nodes.size
+  count = split(sources, edit members, start, square, edit nodes)
+  var totals = Totals<P> {}
+  for child in 0..count {
+    (at, lane) = (first + child / lanes, child % lanes)
+    (from, to) = (nodes[at].bounds[lane], nodes[at].bounds[lane + 1])
+
+    // allow(deep-input): Each level halves the side, and a float can only be halved 2,100 times.
+    found = fill_lane(sources, edit members[from - start..to - start], from, edit nodes, at, lane)
+    totals = weights.combine(totals, found)
+  }
+
+  totals
+}
+
+// Sorts a square's members by quadrant, and adds nodes that have just the bounds of each quadrant.
+// Returns the number of quadrants that have any members.
+fn split<P: Position>(
+  sources: [Source<P>],
+  edit members: [Int],
+  start: Int,
+  square: Square<P>,
+  edit nodes: List<Node<P>>,
+) -> Int {
+  var count = 0, done = 0
+  while done < members.size {
+    nodes.push(Node.empty(square.corner))
+    edit node = nodes[nodes.size - 1]
+    node.bounds[0] = start + done
+    for lane in 0..lanes {
+      if done < members.size {
+        done += gather_quadrant(sources, edit members[done..], square)
+        count += 1
+      }
+
+      node.bounds[lane + 1] = start + done
+    }
+
+    node.split = u8(done < members.size) << lanes
+  }
+
+  count
+}
+
+// Moves the members that share a quadrant with the first one up beside it, and counts them all.
 fn gather_quadrant<P: Position>(
   sources: [Source<P>],
-  edit order: [Int],
-  start: Size,
-  end: Size,
+  edit members: [Int],
   square: Square<P>,
-) -> Size {
-  proved require start < end <= order.size
-  proved require every index in order { 0 <= index < sources.size }
-  claim start < result <= end
-  claim every index in order { 0 <= index < sources.size }
-  claim is_reordered(order, old order, start, end)
-
-  quadrant = square.quadrant_of(sources[order[start]].position)
-  var gathered = start + 1
-  for slot in start + 1..end {
+) -> Int {
+  quadrant = square.quadrant_of(sources[members[0]].position)
+  var gathered = 1
+  for slot in 1..members.size {
     // A swap is harmless if the source doesn't match, and cheaper than an unpredictable branch.
-    is_match = square.quadrant_of(sources[order[slot]].position) == quadrant
-    order.swap(gathered, slot)
+    is_match = square.quadrant_of(sources[members[slot]].position) == quadrant
+    members.swap(gathered, slot)
     gathered += Int(is_match)
   }
 
   gathered
-}
-
-// The rest of this file is only for claims and their proofs.
-
-// Where a cell's sources start. Past the last cell, that's `end`.
-pub spec fn start_of<P: Position>(cells: [Cell<P>], at: Int, end: Int) -> Int {
-  if 0 <= at < cells.size { cells[at].start } else { end }
-}
-
-// A walk loses no source if it skips this cell, or steps into its first child.
-pub spec fn is_linked<P: Position>(cells: [Cell<P>], at: Int, end: Int) -> Bool {
-  cell = cells.get(at) else return false
-  cell.start < cell.end <= end
-    and at < cell.next <= cells.size
-    and start_of(cells, cell.next, end) == cell.end
-    and (cell.next == at + 1 or cells[at + 1].start == cell.start)
-}
-
-pub spec fn contains_members<P: Position>(
-  cell: Cell<P>,
-  sources: [Source<P>],
-  order: [Int],
-) -> Bool {
-  every slot, index in order {
-    if cell.start <= slot < cell.end and 0 <= index < sources.size {
-      cell.square.contains(sources[index].position)
-    }
-  }
-}
-
-// Only the items from start to end have moved, and only among themselves.
-spec fn is_reordered(after: [Int], before: [Int], start: Int, end: Int) -> Bool {
-  0 <= start <= end <= before.size
-    and after.size == before.size
-    and is_permutation(after[start..end], before[start..end])
-    and every slot, index in before { start <= slot < end or after[slot] == index }
-}
-
-// Reordering a range, and then a part of it, still only reorders the range.
-proof fn reordered_again(
-  first: [Int],
-  second: [Int],
-  third: [Int],
-  start: Int,
-  inner_start: Int,
-  inner_end: Int,
-  end: Int,
-) {
-  require is_reordered(second, first, start, end),
-    is_reordered(third, second, inner_start, inner_end)
-  require start <= inner_start, inner_end <= end
-  claim is_reordered(third, first, start, end)
-
-  prove third[start..end]
-    == second[start..inner_start] + third[inner_start..inner_end] + second[inner_end..end]
 }

@@ -1,76 +1,63 @@
 import vectors { Vec2, Vec3, vec2 }
+import ../tests/plain/layout as plain
 import ./samples { Sample }
 
-fn check_cells<P: Position>(layout: Layout<P>) {
-  expect layout.order.sorted() == List.filled_by(layout.sources.size, index => index)
-  expect layout.cells.size <= 2 * layout.sources.size
-  for at, cell in layout.cells {
-    members = layout.members(at).map(index => layout.sources[index])
-    expect members.all(source => cell.square.contains(source.position))
-    check_total(cell.totals.positive, members.filter(source => source.weight > 0.0))
-    check_total(cell.totals.negative, members.filter(source => source.weight < 0.0))
+// Lists the squares under a node, each before its descendants, which is the plain version's order.
+fn add_places<P: Position>(layout: Layout<P>, at: Size, edit places: List<Place>) {
+  node = layout.nodes[at]
+  for lane in 0..node.count() {
+    places.push(at * lanes + lane)
+    expect (node.split >> lane) & 1 == u8(node.children[lane] > 0)
+    expect (node.leaves >> lane) & 1 == u8(node.children[lane] == 0)
+
+    // allow(deep-input): It's only as deep as the tree.
+    if node.children[lane] > 0 { add_places(layout, at + node.children[lane], edit places) }
+  }
+
+  if node.has_more() { add_places(layout, at + 1, edit places) }
+}
+
+fn check_against_plain<P: Position + Equal>(sources: [Source<P>]) {
+  (layout, expected) = (Layout.new(sources), plain.Layout.new(sources))
+  var places = List<Place>()
+  if not layout.nodes.is_empty() { add_places(layout, 0, edit places) }
+
+  expect layout.order == expected.order
+  expect places.size == expected.cells.size
+    and places.size == layout.nodes.sum(node => node.count())
+  for at, place in places {
+    cell = expected.cells[at]
+    side = if cell.end - cell.start == 1 { F64.infinity() } else { cell.square.side }
+    expect layout.square(place) == Square { corner: cell.square.corner, side }
+    expect layout.totals(place) == cell.totals
+    expect layout.members(place) == expected.members(at)
   }
 }
 
-fn check_total<P: Position>(found: Source<P>?, members: [Source<P>]) {
-  expect (found is none) == members.is_empty()
-  total = found else return
-  expect total.weight == members.sum(source => source.weight)
-  for axis in 0..P.axes {
-    moments = members.map(source => source.weight * source.position.along(axis))
-    error = total.weight * total.position.along(axis) - moments.sum()
-    expect error.abs() <= 1e-13 * moments.sum(moment => moment.abs())
-  }
-}
-
-test "each square contains its sources, and has their totals and centers" (sample: Sample) {
-  check_cells(Layout.new(samples.sources<Vec2<F64>>(sample)))
-  check_cells(Layout.new(samples.sources<Vec3<F64>>(sample)))
-}
-
-test "a square has four children, and a cube has eight" {
-  sample = Sample { shape: :clusters, count: 200, seed: 1 }
-  expect root_children(Layout.new(samples.sources<Vec2<F64>>(sample))) == 4
-  expect root_children(Layout.new(samples.sources<Vec3<F64>>(sample))) == 8
-}
-
-test "a thin strip is only split across its length" {
-  sample = Sample { shape: :strip, count: 200, seed: 1 }
-  expect root_children(Layout.new(samples.sources<Vec3<F64>>(sample))) == 2
-}
-
-fn root_children<P: Position>(layout: Layout<P>) -> Int {
-  var at = 1, count = 0
-  while at < layout.cells.size {
-    at = layout.cells[at].next
-    count += 1
-  }
-
-  count
-}
-
-test "a square is split exactly when it has over 8 sources that don't all coincide" (
-  sample: Sample,
-) {
-  layout = Layout.new(samples.sources<Vec3<F64>>(sample))
-  for at in 0..layout.cells.size {
-    positions = layout.members(at).map(index => layout.sources[index].position)
-    expect layout.is_leaf(at) == (positions.size <= 8 or positions.all(p => p == positions[0]))
-  }
+test "the squares, their totals and their members are the plain version's" (sample: Sample) {
+  check_against_plain(samples.sources<Vec2<F64>>(sample))
+  check_against_plain(samples.sources<Vec3<F32>>(sample))
 }
 
 test "coincident points share one leaf, however many there are" {
   var sources = List.filled(10_000, Source { position: vec2(0.1, each(0.1, 5e-324)), weight: 1.0 })
-  expect Layout.new(sources).cells.size == 1
+  expect Layout.new(sources).nodes.map(node => node.count()) == [1]
   sources.push(Source { position: vec2(0.1, 0.1000001), weight: 1.0 })
-  expect Layout.new(sources).cells.size == 3
+  expect Layout.new(sources).nodes.map(node => node.count()) == [1, 2]
 }
 
-// Each level halves the side, so this is about as deep as floats let a tree get.
-test "a point at every power of two makes a deep tree, but a small one" {
-  sources =
-    List.filled_by(2098, n => Source { position: vec2(1.0.ldexp(n - 1074), 0.0), weight: 1.0 })
-  layout = Layout.new(sources)
-  expect 2000 < layout.cells.size < 2 * 2098
-  expect layout.cells[0].totals.positive?.weight == 2098.0
+test "a node's squares look small just when each would by itself" (
+  sample: Sample,
+  position: Vec3<F64>,
+  theta: Theta,
+) {
+  sources = samples.sources<Vec3<F64>>(sample)
+  for query in [position, sources.first()?.position else position] {
+    for node in Layout.new(sources).nodes {
+      small = node.small_from(query, theta)
+      for lane in 0..lanes {
+        expect (small >> lane) & 1 == u8(node.square(lane).looks_small(query, theta))
+      }
+    }
+  }
 }

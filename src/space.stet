@@ -107,6 +107,13 @@ pub fn Square.looks_small(self, query: P, theta: Theta) -> Bool {
   @side * @side < limit_squared
 }
 
+// Along one axis, how far a square is from a coordinate that's this far past its corner. It's
+// negative before the corner. Each `if` is one vector instruction, which `clamp` isn't.
+pub inline fn gap(past: F64, side: F64) -> F64 {
+  not_before = if past > 0.0 { past } else { 0.0 }
+  past - if not_before < side { not_before } else { side }
+}
+
 // Numbers the quarters of a square, or the eighths of a cube, with one bit for each axis.
 internal fn Square.quadrant_of(self, position: P) -> Int {
   var quadrant = 0

@@ -1,95 +1,88 @@
-// Decides which squares a query takes as one, and which sources it takes singly.
-import ./layout { Layout }
+// Decides which squares one query takes as one, and which sources it takes singly.
+//
+// Which way a square's test goes can't be predicted. So the four squares of a node are tested at
+// once, and the walk works on masks with a bit for each, with as few branches as it can.
+import cpu/simd512
+import ./layout { Layout, Place, lanes }
 import ./space { Position, Theta }
 
 // If the query is for one of the sources, `own` is its index.
 pub data Query<P: Position> { position: P, theta: Theta, own: Int? = none }
 
-// A query for a source is made from that source's position.
-pub spec fn Query.fits(self, tree: Layout<P>) -> Bool {
-  own = @own else return true
-  0 <= own < tree.sources.size and identical(@position, tree.sources[own].position)
-}
+// `singles` has indexes of sources. Both lists are in the tree's order.
+pub data Plan { groups: List<Place>, singles: List<Int> }
 
-// `groups` has indexes of cells, and `singles` has indexes of sources.
-pub data Plan { groups: List<Int>, singles: List<Int> }
+// What's left to do in a node. Its three bytes are masks of the squares to open, those to take as
+// groups, and the leaves to take singly.
+type Work = Int where 0 <= it < 1 << 24
 
-pub fn plan<P: Position>(tree: Layout<P>, query: Query<P>) -> Plan {
-  proved require query.fits(tree)
-  claim terminates
-  claim every index in result.singles { 0 <= index < tree.sources.size }
-  claim every at in result.groups {
-    0 <= at < tree.cells.size and not tree.cells[at].square.contains(query.position)
+// For each mask, the lanes that are set in it, followed by zeros.
+const set_lanes: List<[Place; lanes]> = List.filled_by(1 << lanes, mask => {
+  var found: [Place; lanes] = [0; lanes], count = 0
+  for lane in 0..lanes {
+    if (mask >> lane) & 1 != 0 {
+      found[count] = lane
+      count += 1
+    }
   }
 
-  claim if query.theta == 0.0 { result.groups.is_empty() }
-  claim every index in 0..tree.sources.size {
-    times_counted(tree, result.groups, result.singles, index) == Int(index != query.own)
-  }
+  found
+})
 
-  var groups = List<Int>(), singles = List<Int>(), at = 0
-  while at < tree.cells.size {
-    decreases tree.cells.size - at
-    invariant 0 <= at <= tree.cells.size
+pub simd fn plan<P: Position>(tree: Layout<P>, query: Query<P>) -> Plan {
+  simd512.enable()
+  if tree.nodes.is_empty() { return Plan { groups: [], singles: [] } }
 
-    // The walk goes through `order` from left to right, and has counted just what it has passed.
-    invariant every index in 0..tree.sources.size {
-      times_counted(tree, groups, singles, index) == times_due(
-        tree.order[..layout.start_of(tree.cells, at, tree.order.size)],
-        query.own,
-        index,
-      )
+  var groups = List<Place>(), leaves = List<Place>(), stack = List<(Size, Work)>()
+  groups.reserve(min(lanes * (tree.nodes.size + 1), 512))
+  leaves.reserve(64)
+  stack.reserve(32)
+
+  var at: Size = 0
+  loop {
+    node = tree.nodes[at]
+    small = Int(node.small_from(query.position, query.theta))
+    var work: Work = (Int(node.split) & ~small) | small << 8 | (Int(node.leaves) & ~small) << 16
+
+    // With nothing to open, finish this node and go back up.
+    while work & 0xff == 0 {
+      add_places(edit groups, at, work >> 8)
+      add_places(edit leaves, at, work >> 16)
+      (at, work) = stack.pop()
+        else return Plan { groups, singles: members(tree, leaves, query.own) }
     }
 
-    cell = tree.cells[at]
-    prove layout.is_linked(tree.cells, at, tree.order.size)
-    prove tree.order[..cell.end] == tree.order[..cell.start] + tree.members(at)
+    // The lanes up to the first one to open come before its descendants, and the rest wait.
+    due = ((work ^ (work - 1)) & 0xff) * 0x01_01_01
+    add_places(edit groups, at, (work & due) >> 8)
+    add_places(edit leaves, at, (work & due) >> 16)
+    rest = work & ~due
+    stack.push((at, rest))
+    stack.truncate(stack.size - Int(rest == 0))
 
-    // A lone source is always exact, so it isn't recorded as a group.
-    if cell.end - cell.start > 1 and cell.square.looks_small(query.position, query.theta) {
-      // A square contains its members, so one that held the query's own source would look large.
-      prove if query.own is some(own) { not tree.members(at).has(own) }
-      groups.push(at)
-      at = cell.next
-      continue
-    }
-
-    if tree.is_leaf(at) {
-      for done, index in tree.members(at) {
-        invariant every other in 0..tree.sources.size {
-          times_counted(tree, groups, singles, other)
-            == times_due(tree.order[..cell.start + done], query.own, other)
-        }
-
-        if index != query.own { singles.push(index) }
-      }
-    }
-
-    at += 1
-  }
-
-  Plan { groups, singles }
-}
-
-pub spec fn times_counted<P: Position>(
-  tree: Layout<P>,
-  groups: [Int],
-  singles: [Int],
-  index: Int,
-) -> Int {
-  singles.count_of(index) + groups.sum(at => times_in_cell(tree, at, index))
-}
-
-pub spec fn times_in_cell<P: Position>(tree: Layout<P>, at: Int, index: Int) -> Int {
-  cell = tree.cells.get(at) else return 0
-  if cell.start <= cell.end <= tree.order.size {
-    tree.order[cell.start..cell.end].count_of(index)
-  } else {
-    0
+    lane = work.trailing_zeros()
+    at += if lane < lanes { tree.nodes[at].children[lane] } else { 1 }
   }
 }
 
-// How often a source should have been counted, once the walk has passed these sources.
-spec fn times_due(passed: [Int], own: Int?, index: Int) -> Int {
-  if index == own { 0 } else { passed.count_of(index) }
+// Adds the squares in the low bits of a mask. Adding four and then dropping some needs no branch.
+inline fn add_places(edit places: List<Place>, at: Size, bits: Int) {
+  mask = bits & 0b1111
+  var row = set_lanes[mask]
+  for k in 0..lanes { row[k] += at * lanes }
+  size = places.size + mask.count_ones()
+  places.extend(row)
+  places.truncate(size)
+}
+
+fn members<P: Position>(tree: Layout<P>, leaves: [Place], own: Int?) -> List<Int> {
+  var singles = List<Int>()
+  singles.reserve(8 * leaves.size)
+  for leaf in leaves {
+    for index in tree.members(leaf) {
+      if index != own { singles.push(index) }
+    }
+  }
+
+  singles
 }

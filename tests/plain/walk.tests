@@ -1,5 +1,5 @@
 import vectors { Vec2, Vec3, vec2, vec3 }
-import ./samples { Sample }
+import ../../src/samples { Sample }
 
 fn check_plan<P: Position>(tree: Layout<P>, query: Query<P>) {
   Plan { groups, singles } = plan(tree, query)
