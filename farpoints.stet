@@ -9,6 +9,7 @@
 pub module
 
 import parallel
+import ./src/batch
 import ./src/layout { Layout }
 import ./src/space
 import ./src/sums
@@ -137,7 +138,11 @@ pub fn Tree.sums_at<P: Position, S: Summable>(
   theta: Theta,
   law: pure fn(P, F64) -> S,
 ) -> List<S> fails QueryNotFinite {
-  parallel.map(positions, position => @sum(query_at(position, theta), law))
+  if parallel.find_where(positions, position => not space.is_finite(position)) is not none {
+    fail QueryNotFinite {}
+  }
+
+  batch.sums_at(@layout, positions, theta, law)
 }
 
 // Returns influence_on's sum for each source. It uses every core, and keeps no records.
@@ -146,12 +151,7 @@ pub fn Tree.sums_on_sources<P: Position, S: Summable>(
   theta: Theta,
   law: pure fn(P, F64) -> S,
 ) -> List<S> {
-  // Neighbors open the same squares, so going in the tree's order keeps those in the cache.
-  in_tree_order = parallel.map(@layout.order, index => @sum(@query_on(index, theta), law))
-
-  var by_index = List.filled(in_tree_order.size, S.zero())
-  for slot, index in @layout.order { by_index[index] = in_tree_order[slot] }
-  by_index
+  batch.sums_on_sources(@layout, theta, law)
 }
 
 fn query_at<P: Position>(position: P, theta: Theta) -> Query<P> {
@@ -201,22 +201,6 @@ simd fn Tree.record<P: Position, S: Summable>(
   })
 
   Answer { sum, exact: plan.singles, approximated }
-}
-
-fn Tree.sum<P: Position, S: Summable>(self, query: Query<P>, law: pure fn(P, F64) -> S) -> S {
-  plan = walk.plan(@layout, query)
-  var sum = S.zero()
-  for index in plan.singles {
-    sum = sum.plus(influence_of(@layout.sources[index], query.position, law))
-  }
-
-  for place in plan.groups {
-    totals = @layout.totals(place)
-    if totals.positive is some(total) { sum = sum.plus(influence_of(total, query.position, law)) }
-    if totals.negative is some(total) { sum = sum.plus(influence_of(total, query.position, law)) }
-  }
-
-  sum
 }
 
 fn influence_of<P: Position, S: Summable>(

@@ -114,6 +114,47 @@ pub inline fn Node.small_from(self, position: P, theta: Theta) -> u8 {
   small
 }
 
+// Returns masks of the squares that look small from all of a box, and of those that may from some
+// of it. Rounding never reverses the order of two results, so no position in the box can look
+// farther than its farthest corner, or nearer than its nearest point.
+pub inline fn Node.small_from_box(self, box: [Extent], theta: Theta) -> (u8, u8) {
+  var limits = [0.0; 2 * lanes], sides = [0.0; 2 * lanes], small: u8 = 0
+  for k in 0..2 * lanes { sides[k] = @sides[k % lanes] }
+  for axis in 0..P.axes {
+    extent = box[axis]
+    var corners = [0.0; lanes]
+    for lane in 0..lanes { corners[lane] = @corners[lane].along(axis) }
+    for k in 0..2 * lanes {
+      corner = corners[k % lanes]
+      gap = theta
+        * larger(larger(corner - extent.before[k], extent.after[k] - corner - sides[k]), 0.0)
+      limits[k] = if axis == 0 { gap * gap } else { limits[k] + gap * gap }
+    }
+  }
+
+  for k in 0..2 * lanes {
+    small |= if sides[k] * sides[k] < limits[k] { u8(1) << k } else { 0 }
+  }
+
+  (small & 0b1111, small >> lanes)
+}
+
+// Where a box is on one axis. Each array has the end that's nearest to a square, once for each
+// lane, and then the farthest, so that one vector tests both. They're for a box that's before the
+// square, and for one that's after it.
+pub type Extent { before: [F64; 2 * lanes], after: [F64; 2 * lanes] }
+
+pub fn Extent.new(low: F64, high: F64) -> Extent {
+  Extent {
+    before: [high, high, high, high, low, low, low, low],
+    after: [low, low, low, low, high, high, high, high],
+  }
+}
+
+inline fn larger(a: F64, b: F64) -> F64 {
+  if a > b { a } else { b }
+}
+
 fn Node.empty(anywhere: P) -> Node<P> {
   Node {
     corners: [anywhere; lanes],

@@ -61,3 +61,27 @@ test "a node's squares look small just when each would by itself" (
     }
   }
 }
+
+test "a box's two masks bound what each position in it would find" (
+  sample: Sample,
+  drawn: Vec2<F64>,
+  theta: Theta,
+) {
+  sources = samples.sources<Vec2<F64>>(sample)
+  var positions = sources.first_items(3).map(source => source.position * 1.5)
+  if positions.is_empty() { return }
+  if drawn.is_finite() and sample.seed % 2 == 0 { positions.push(drawn) }
+
+  box = List.filled_by(2, axis => {
+    coordinates = positions.map(position => position.along(axis)).sorted()
+    Extent.new(coordinates[0], coordinates[coordinates.size - 1])
+  })
+
+  for node in Layout.new(sources).nodes {
+    (to_all, to_some) = node.small_from_box(box, theta)
+    for position in positions {
+      small = node.small_from(position, theta)
+      expect to_all & ~small == 0 and small & ~to_some == 0
+    }
+  }
+}

@@ -9,10 +9,25 @@ pub trait Position: Plain {
 
   // Takes the coordinates of `other` on the axes that are chosen, and keeps the rest.
   spliced(self, other: Self, is_chosen: fn(Int) -> Bool) -> Self uses nothing
+
+  // The rest is optional. It lets a batch work on narrower floats than F64, without converting
+  // them.
+  type Coordinate: Float + Ordered = F64
+  coordinate_on(self, axis: Int) -> Self.Coordinate uses nothing { Self.Coordinate(@along(axis)) }
+  from_coordinates(coordinate: fn(Int) -> Self.Coordinate) -> Self uses nothing {
+    Self.from_axes(axis => F64(coordinate(axis)))
+  }
 }
 
 pub Vec2<T: Float + Ordered> is Position {
   axes = 2
+  Coordinate = T
+
+  fn coordinate_on(self, axis: Int) -> T {
+    if axis == 0 { @x } else { @y }
+  }
+
+  fn from_coordinates(coordinate: fn(Int) -> T) -> Vec2<T> { vec2(coordinate(0), coordinate(1)) }
 
   fn along(self, axis: Int) -> F64 {
     F64(if axis == 0 { @x } else { @y })
@@ -26,6 +41,15 @@ pub Vec2<T: Float + Ordered> is Position {
 
 pub Vec3<T: Float + Ordered> is Position {
   axes = 3
+  Coordinate = T
+
+  fn coordinate_on(self, axis: Int) -> T {
+    if axis == 0 { @x } else if axis == 1 { @y } else { @z }
+  }
+
+  fn from_coordinates(coordinate: fn(Int) -> T) -> Vec3<T> {
+    vec3(coordinate(0), coordinate(1), coordinate(2))
+  }
 
   fn along(self, axis: Int) -> F64 {
     F64(if axis == 0 { @x } else if axis == 1 { @y } else { @z })

@@ -4,6 +4,13 @@ import vectors { Vec2, Vec3 }
 pub trait Summable: Plain {
   zero() -> Self uses nothing
   plus(self, other: Self) -> Self uses nothing
+
+  // The rest is optional. A sum that's made of two or three floats can say so, which lets a batch
+  // keep each of them in a vector register, for several queries at once.
+  const float_parts: Int = 0
+  type FloatPart: Float = F64
+  float_part(self, _at: Int) -> Self.FloatPart uses nothing { 0.0 }
+  from_float_parts(_part: fn(Int) -> Self.FloatPart) -> Self uses nothing { Self.zero() }
 }
 
 pub F64 is Summable {
@@ -17,11 +24,65 @@ pub F32 is Summable {
 }
 
 pub Vec2<T: Float> is Summable {
+  float_parts = 2
+  FloatPart = T
+
   fn zero() -> Vec2<T> { Vec2<T>.zero() }
   fn plus(self, other: Vec2<T>) -> Vec2<T> { self + other }
+
+  fn float_part(self, at: Int) -> T {
+    if at == 0 { @x } else { @y }
+  }
+
+  fn from_float_parts(part: fn(Int) -> T) -> Vec2<T> { Vec2 { x: part(0), y: part(1) } }
 }
 
 pub Vec3<T: Float> is Summable {
+  float_parts = 3
+  FloatPart = T
+
   fn zero() -> Vec3<T> { Vec3<T>.zero() }
   fn plus(self, other: Vec3<T>) -> Vec3<T> { self + other }
+
+  fn float_part(self, at: Int) -> T {
+    if at == 0 { @x } else if at == 1 { @y } else { @z }
+  }
+
+  fn from_float_parts(part: fn(Int) -> T) -> Vec3<T> { Vec3 { x: part(0), y: part(1), z: part(2) } }
+}
+
+// Running sums that are updated side by side. An array of records wouldn't be kept in vector
+// registers, so a sum that has float parts gets an array for each.
+pub type SumRow<S: Summable, n> {
+  whole: [S; n],
+  xs: [S.FloatPart; n],
+  ys: [S.FloatPart; n],
+  zs: [S.FloatPart; n],
+}
+
+pub inline fn SumRow.new() -> SumRow<S, n> {
+  zero = S.zero()
+  SumRow {
+    whole: [zero; n],
+    xs: [zero.float_part(0); n],
+    ys: [zero.float_part(1); n],
+    zs: [zero.float_part(2); n],
+  }
+}
+
+pub inline fn SumRow.get(self, k: Int) -> S {
+  if S.float_parts != 2 and S.float_parts != 3 { return @whole[k] }
+  (x, y, z) = (@xs[k], @ys[k], @zs[k])
+  S.from_float_parts(at => if at == 0 { x } else if at == 1 { y } else { z })
+}
+
+pub inline fn SumRow.add(edit self, k: Int, term: S) {
+  sum = @get(k).plus(term)
+  if S.float_parts != 2 and S.float_parts != 3 {
+    @whole[k] = sum
+  } else {
+    @xs[k] = sum.float_part(0)
+    @ys[k] = sum.float_part(1)
+    if S.float_parts == 3 { @zs[k] = sum.float_part(2) }
+  }
 }

@@ -161,3 +161,15 @@ test "each recorded group has its members' totals, and a square that holds them"
       == members.sum(member => min(member.weight, 0.0))
   }
 }
+
+fn apart_only(offset: Vec2<F64>, weight: F64) -> Vec2<F64> {
+  if offset == vec2(0.0, 0.0) { panic("the law was applied to a source and itself") }
+  offset * weight
+}
+
+test "a batch doesn't apply the law to a source and itself, even to drop the result" {
+  tree = Tree.new(List.filled_by(150, index => source(F64(index % 12), F64(index / 12))))
+  theta = each(0.0, 0.5)
+  expect tree.sums_on_sources(theta, apart_only)
+    == List.filled_by(150, index => tree.influence_on(index, theta, apart_only).sum)
+}

@@ -1,0 +1,291 @@
+// Works out the sums for a packet of up to 64 queries at once.
+//
+// Queries that are near each other treat most squares alike. So they share one walk, which lists
+// each term once, with a mask of the queries that it's for. Vector instructions then apply the law
+// for several queries at a time. Each query still gets just the terms that it would get alone, and
+// in the same order, so its sum is the same to the last bit.
+import cpu/simd512
+import ./layout { Extent, Layout, lanes }
+import ./space { Position, Square, Theta }
+import ./sums { SumRow, Summable }
+import ./weights { Source }
+
+const packet_size = 64
+
+// A core takes at most this many packets at a time, and fewer if that would leave other cores idle.
+const most_packets_in_chunk = 16
+
+// How many queries the law is applied for at once.
+const row_size = 8
+
+type Row = Int where 0 <= it < packet_size / row_size
+
+// How many terms are searched at once for those of a row.
+const block_size = 64
+
+// A source or a group's total, and a bit for each query that it influences.
+data Term<P: Position> { source: Source<P>, queries: u64 }
+
+// A leaf's sources, which are order[start..end], and a bit for each query that takes them singly.
+data Leaf { start: Size, end: Size, queries: u64 }
+
+// It can be used again for any number of packets, which saves allocating its lists.
+type Packet<P: Position> {
+  theta: Theta,
+  coordinates: List<[P.Coordinate; packet_size]>,  // A list of the queries' for each axis.
+  box: List<Extent>,                               // Where the queries are, on each axis.
+  leaves: List<Leaf> = [],
+  singles: List<Term<P>> = [],
+  groups: List<Term<P>> = [],
+
+  // For each of those terms, a bit for each row of queries that it has any influence on.
+  single_rows: List<u8> = [],
+  group_rows: List<u8> = [],
+}
+
+// Returns the sum at each position. They have to be finite.
+pub fn sums_at<P: Position, S: Summable>(
+  tree: Layout<P>,
+  positions: [P],
+  theta: Theta,
+  law: pure fn(P, F64) -> S,
+) -> List<S> {
+  var sums = List.filled(positions.size, S.zero())
+  sums.parallel_chunks(chunk_size(sums.size), (start, edit chunk) => {
+    places = positions[start..start + chunk.size]
+    var packet = Packet<P>.new(theta)
+    for first in 0..chunk.size by packet_size {
+      edit part = chunk[first..min(first + packet_size, chunk.size)]
+      packet.add_up(tree, query => places[first + query], none, law, edit part)
+    }
+  })
+
+  sums
+}
+
+// Returns the sum on each source from all the others.
+pub fn sums_on_sources<P: Position, S: Summable>(
+  tree: Layout<P>,
+  theta: Theta,
+  law: pure fn(P, F64) -> S,
+) -> List<S> {
+  // Sources that are side by side in the tree's order are near each other.
+  var in_tree_order = List.filled(tree.order.size, S.zero())
+  in_tree_order.parallel_chunks(chunk_size(tree.order.size), (start, edit chunk) => {
+    var packet = Packet<P>.new(theta)
+    for first in 0..chunk.size by packet_size {
+      edit part = chunk[first..min(first + packet_size, chunk.size)]
+      own = start + first
+      packet.add_up(
+        tree,
+        query => tree.sources[tree.order[own + query]].position,
+        own,
+        law,
+        edit part,
+      )
+    }
+  })
+
+  var by_index = List.filled(in_tree_order.size, S.zero())
+  for slot, index in tree.order { by_index[index] = in_tree_order[slot] }
+  by_index
+}
+
+fn chunk_size(queries: Size) -> Size {
+  packet_size * (queries / 8192).clamp(1, most_packets_in_chunk)
+}
+
+fn Packet.new(theta: Theta) -> Packet<P> {
+  Packet {
+    theta,
+    coordinates: List.filled(P.axes, [P.Coordinate(0.0); packet_size]),
+    box: List.filled(P.axes, Extent.new(0.0, 0.0)),
+  }
+}
+
+// Sets each of `sums` to the sum at `position_of` its index. If the queries are for sources that
+// are side by side in the tree's order, `first_own` is where the first one is.
+fn Packet.add_up<P: Position, S: Summable>(
+  edit self,
+  tree: Layout<P>,
+  position_of: fn(Int) -> P,
+  first_own: Int?,
+  law: pure fn(P, F64) -> S,
+  edit sums: [S],
+) {
+  require 0 < sums.size <= packet_size
+
+  for query in 0..sums.size {
+    position = position_of(query)
+    for axis in 0..P.axes { @coordinates[axis][query] = position.coordinate_on(axis) }
+  }
+
+  for axis in 0..P.axes {
+    var low = @coordinates[axis][0], high = low
+    for x in @coordinates[axis][..sums.size] {
+      low = if x < low { x } else { low }
+      high = if x > high { x } else { high }
+    }
+
+    @box[axis] = Extent.new(F64(low), F64(high))
+  }
+
+  @leaves.clear()
+  @groups.clear()
+  if not tree.nodes.is_empty() { @walk(tree, 0, ~u64(0) >> (packet_size - sums.size)) }
+  list_singles(tree, @leaves, first_own, edit @singles)
+  find_rows(@singles, edit @single_rows)
+  find_rows(@groups, edit @group_rows)
+  @apply(law, edit sums)
+}
+
+// Lists the groups and leaves under a node, for the queries that have opened its parent.
+simd fn Packet.walk(edit self, tree: Layout<P>, first: Size, queries: u64) {
+  simd512.enable()
+  var at = first
+  loop {
+    node = tree.nodes[at]
+    (small_to_all, small_to_some) = node.small_from_box(@box, @theta)
+    for lane in 0..lanes {
+      var grouping = queries
+      if (small_to_all >> lane) & 1 == 0 {
+        grouping = if (small_to_some >> lane) & 1 != 0 {
+          queries & @small_to(node.square(lane))
+        } else {
+          0
+        }
+
+        opening = queries & ~grouping
+        if opening != 0 {
+          if node.children[lane] == 0 {
+            @leaves.push(Leaf {
+              start: node.bounds[lane],
+              end: node.bounds[lane + 1],
+              queries: opening,
+            })
+          } else {
+            // allow(deep-input): It's only as deep as the tree.
+            @walk(tree, at + node.children[lane], opening)
+          }
+        }
+
+        if grouping == 0 { continue }
+      }
+
+      if node.totals[lane].positive is some(source) {
+        @groups.push(Term { source, queries: grouping })
+      }
+
+      if node.totals[lane].negative is some(source) {
+        @groups.push(Term { source, queries: grouping })
+      }
+    }
+
+    if not node.has_more() { return }
+    at += 1
+  }
+}
+
+// Returns a mask of the queries that a square looks small from, as Square.looks_small says.
+inline fn Packet.small_to(self, square: Square<P>) -> u64 {
+  (theta, side) = (@theta, square.side)
+  coordinates = @coordinates[..P.axes]
+  var small: u64 = 0
+  for row in 0..packet_size / row_size {
+    var limits = [0.0; row_size], found: u8 = 0
+    for axis in 0..P.axes {
+      start = square.corner.along(axis)
+      for k in 0..row_size {
+        gap = theta * space.gap(F64(coordinates[axis][row * row_size + k]) - start, side)
+        limits[k] = if axis == 0 { gap * gap } else { limits[k] + gap * gap }
+      }
+    }
+
+    for k in 0..row_size {
+      found |= if side * side < limits[k] { u8(1) << k } else { 0 }
+    }
+
+    small |= u64(found) << (row * row_size)
+  }
+
+  small
+}
+
+simd fn list_singles<P: Position>(
+  tree: Layout<P>,
+  leaves: [Leaf],
+  first_own: Int?,
+  edit singles: List<Term<P>>,
+) {
+  singles.clear()
+  first = first_own else -packet_size
+  for leaf in leaves {
+    for slot in leaf.start..leaf.end {
+      own = slot - first
+      queries = leaf.queries & ~(u64((0 <= own) & (own < packet_size)) << (own & 63))
+      singles.push(Term { source: tree.sources[tree.order[slot]], queries })
+    }
+  }
+}
+
+// Sets a bit for each row of queries that a term is for, and pads the list to whole blocks.
+simd fn find_rows<P: Position>(terms: [Term<P>], edit rows: List<u8>) {
+  rows.clear()
+  rows.grow_to(terms.size.round_up(block_size), 0)
+  for at, term in terms { rows[at] = nonzero_bytes(term.queries) }
+}
+
+// Returns a bit for each byte that isn't 0.
+inline fn nonzero_bytes(bits: u64) -> u8 {
+  tops = (((bits & 0x7f7f_7f7f_7f7f_7f7f) + 0x7f7f_7f7f_7f7f_7f7f) | bits) & 0x8080_8080_8080_8080
+
+  // This moves each byte's top bit into the highest byte, and is meant to drop what overflows.
+  u8((tops *% 0x0002_0408_1020_4081) >> 56)
+}
+
+simd fn Packet.apply<P: Position, S: Summable>(self, law: pure fn(P, F64) -> S, edit sums: [S]) {
+  simd512.enable()
+  for row in 0..sums.size.ceil_div(row_size) {
+    var totals = SumRow<S, row_size>.new()
+    @add_terms(@singles, @single_rows, row, law, edit totals)
+    @add_terms(@groups, @group_rows, row, law, edit totals)
+    for k in 0..min(row_size, sums.size - row * row_size) {
+      sums[row * row_size + k] = totals.get(k)
+    }
+  }
+}
+
+inline fn Packet.add_terms<P: Position, S: Summable>(
+  self,
+  terms: [Term<P>],
+  term_rows: [u8],
+  row: Row,
+  law: pure fn(P, F64) -> S,
+  edit totals: SumRow<S, row_size>,
+) {
+  coordinates = @coordinates[..P.axes]
+  for block in 0..term_rows.size / block_size {
+    start = block * block_size
+    rows = term_rows[start..start + block_size]
+
+    // Many terms are only for other rows. A mask of the rest skips them with no branch to predict.
+    var due: u64 = 0
+    for k in 0..block_size {
+      due |= if rows[k] & (u8(1) << row) != 0 { u64(1) << k } else { 0 }
+    }
+
+    while due != 0 {
+      Term { source, queries } = terms[start + due.trailing_zeros()]
+      due &= due - 1
+      mask = queries >> (row * row_size)
+      for k in 0..row_size {
+        if (mask >> k) & 1 != 0 {
+          offset = P.from_coordinates(
+            axis => source.position.coordinate_on(axis) - coordinates[axis][row * row_size + k]
+          )
+          totals.add(k, law(offset, source.weight))
+        }
+      }
+    }
+  }
+}
