@@ -2,12 +2,19 @@
 //
 // Each square is fitted to its own sources, and not cut from a fixed grid. So every split separates
 // some sources, and there's no need for a limit on depth.
+import parallel
 import ./space { Position, Square, Theta }
 import ./weights { Source, Totals }
 
 // A square with this many sources or fewer isn't split, since testing a square costs about as much
 // as applying a law.
 const leaf_size = 8
+
+// While the tree is built, an index in the order has a quadrant in its top bits, which no list's
+// size can reach.
+const index_bits = 56
+const index_mask = (1 << index_bits) - 1
+const tag_bits = 7
 
 // How many squares a node holds.
 pub const lanes = 4
@@ -53,7 +60,9 @@ pub type Layout<P: Position> {
     }
   }
 
-pub fn Layout.new(take sources: List<Source<P>>) -> Layout<P> {
+// A square of more sources than `most_on_one_core` has its children built on several cores. That
+// doesn't change the tree.
+pub fn Layout.new(take sources: List<Source<P>>, most_on_one_core: Int = 4096) -> Layout<P> {
   proved require every source in sources { space.is_finite(source.position) }
   tested claim identical(result.sources, old sources)
   tested claim result.nodes.sum(node => node.count()) <= 2 * result.sources.size
@@ -62,7 +71,10 @@ pub fn Layout.new(take sources: List<Source<P>>) -> Layout<P> {
   if not sources.is_empty() {
     nodes.push(Node.empty(sources[0].position))
     nodes[0].bounds = [0, sources.size, sources.size, sources.size, sources.size]
-    _ = fill_lane(sources, edit order, 0, edit nodes, 0, 0)
+    subtree = fit_in_parallel(sources, edit order, 0, most_on_one_core)
+    nodes[0].set(0, subtree.root, min(subtree.size(), 1))
+    nodes.reserve_exact(subtree.size())
+    for piece in take subtree.pieces { nodes.append(piece) }
   }
 
   Layout { sources, order, nodes }
@@ -167,70 +179,134 @@ fn Node.empty(anywhere: P) -> Node<P> {
   }
 }
 
-// Fits a lane's square to its members, adds its descendants, and returns its totals. `start` is
-// where the members are in the whole order.
-fn fill_lane<P: Position>(
-  sources: [Source<P>],
-  edit members: [Int],
-  start: Int,
-  edit nodes: List<Node<P>>,
-  at: Int,
-  lane: Lane,
-) -> Totals<P> {
-  square = space.square_around(members, index => sources[index].position)
-  var totals = Totals<P> {}
+// What a parent needs to know of a child.
+data Fitted<P: Position> { square: Square<P>, totals: Totals<P> }
 
-  // Sources that coincide have a side of 0, and no split could separate them.
-  if members.size > leaf_size and square.side > 0.0 {
-    nodes[at].children[lane] = nodes.size - at
-    nodes[at].split |= 1 << lane
-    totals = add_children(sources, edit members, start, square, edit nodes)
-  } else {
-    nodes[at].leaves |= 1 << lane
-    for index in members {
-      totals = weights.combine(totals, weights.totals_of(sources[index]))
-    }
-  }
-
-  edit node = nodes[at]
-  node.corners[lane] = square.corner
-  if members.size > 1 { node.sides[lane] = square.side }
-  node.totals[lane] = totals
-  totals
+// `distance` is how far ahead the child's own children are, or 0 if it's a leaf.
+inline fn Node.set(edit self, lane: Lane, child: Fitted<P>, distance: Size) {
+  @corners[lane] = child.square.corner
+  if @bounds[lane + 1] - @bounds[lane] > 1 { @sides[lane] = child.square.side }
+  @children[lane] = distance
+  @leaves |= u8(distance == 0) << lane
+  @split |= u8(distance != 0) << lane
+  @totals[lane] = child.totals
 }
 
-// Adds the nodes for a square's children, and then their descendants. Returns the square's totals.
-fn add_children<P: Position>(
+// Fits a square to its members, and adds the nodes of its descendants. `start` is where the members
+// are in the whole order.
+simd fn fit<P: Position>(
   sources: [Source<P>],
   edit members: [Int],
   start: Int,
-  square: Square<P>,
   edit nodes: List<Node<P>>,
-) -> Totals<P> {
-  first = nodes.size
-  count = split(sources, edit members, start, square, edit nodes)
+) -> Fitted<P> {
+  square = square_of(sources, members)
   var totals = Totals<P> {}
-  for child in 0..count {
-    (at, lane) = (first + child / lanes, child % lanes)
+  if is_leaf(members.size, square) {
+    for edit member in members {
+      member &= index_mask
+      totals = weights.combine(totals, weights.totals_of(sources[member]))
+    }
+
+    return Fitted { square, totals }
+  }
+
+  first = nodes.size
+  for child in 0..split(sources, edit members, start, square, edit nodes) {
+    (at, lane, next) = (first + child / lanes, child % lanes, nodes.size)
     (from, to) = (nodes[at].bounds[lane], nodes[at].bounds[lane + 1])
 
     // allow(deep-input): Each level halves the side, and a float can only be halved 2,100 times.
-    found = fill_lane(sources, edit members[from - start..to - start], from, edit nodes, at, lane)
-    totals = weights.combine(totals, found)
+    fitted = fit(sources, edit members[from - start..to - start], from, edit nodes)
+    distance = if nodes.size > next { next - at } else { 0 }
+    nodes[at].set(lane, fitted, distance)
+    totals = weights.combine(totals, fitted.totals)
   }
 
-  totals
+  Fitted { square, totals }
+}
+
+// A square and its descendants' nodes, which are in pieces so that they're only joined once.
+data Subtree<P: Position> { root: Fitted<P>, pieces: List<List<Node<P>>> }
+
+fn Subtree.size(self) -> Size { @pieces.sum(piece => piece.size) }
+
+// Does what `fit` does, and gives the children of a large square to other cores.
+fn fit_in_parallel<P: Position>(
+  sources: [Source<P>],
+  edit members: [Int],
+  start: Int,
+  most_on_one_core: Int,
+) -> Subtree<P> {
+  var nodes = List<Node<P>>()
+  if members.size > most_on_one_core {
+    square = square_of(sources, members)
+    if not is_leaf(members.size, square) {
+      count = split(sources, edit members, start, square, edit nodes)
+      bounds = List.filled_by(count + 1, child => if child < count {
+        nodes[child / lanes].bounds[child % lanes] - start
+      } else {
+        members.size
+      })
+
+      // allow(deep-input): It's no deeper than `fit`.
+      children = parallel.map_parts(
+        edit members,
+        bounds,
+        (child, edit part) => fit_in_parallel(
+          sources,
+          edit part,
+          start + bounds[child],
+          most_on_one_core,
+        ),
+      )
+
+      var totals = Totals<P> {}, next = nodes.size
+      for child, subtree in children {
+        at = child / lanes
+        nodes[at].set(child % lanes, subtree.root, if subtree.size() > 0 { next - at } else { 0 })
+        next += subtree.size()
+        totals = weights.combine(totals, subtree.root.totals)
+      }
+
+      var pieces: List<List<Node<P>>> = [nodes]
+      for subtree in take children { pieces.append(subtree.pieces) }
+      return Subtree { root: Fitted { square, totals }, pieces }
+    }
+  }
+
+  nodes.reserve(members.size / 8)
+  root = fit(sources, edit members, start, edit nodes)
+  Subtree { root, pieces: [nodes] }
+}
+
+inline fn square_of<P: Position>(sources: [Source<P>], members: [Int]) -> Square<P> {
+  space.square_around(members, member => sources[member & index_mask].position)
+}
+
+// Sources that coincide have a side of 0, and no split could separate them.
+fn is_leaf<P: Position>(size: Size, square: Square<P>) -> Bool {
+  size <= leaf_size or square.side == 0.0
 }
 
 // Sorts a square's members by quadrant, and adds nodes that have just the bounds of each quadrant.
 // Returns the number of quadrants that have any members.
-fn split<P: Position>(
+simd fn split<P: Position>(
   sources: [Source<P>],
   edit members: [Int],
   start: Int,
   square: Square<P>,
   edit nodes: List<Node<P>>,
 ) -> Int {
+  // It takes a pass for each quadrant, so each member's is worked out once and kept beside its
+  // index.
+  if P.axes <= tag_bits {
+    for edit member in members {
+      index = member & index_mask
+      member = index | square.quadrant_of(sources[index].position) << index_bits
+    }
+  }
+
   var count = 0, done = 0
   while done < members.size {
     nodes.push(Node.empty(square.corner))
@@ -238,7 +314,18 @@ fn split<P: Position>(
     node.bounds[0] = start + done
     for lane in 0..lanes {
       if done < members.size {
-        done += gather_quadrant(sources, edit members[done..], square)
+        done += if count == (1 << P.axes) - 1 {
+          members.size - done
+        } else {
+          gather(edit members[done..], member => {
+            if P.axes <= tag_bits {
+              member >> index_bits
+            } else {
+              square.quadrant_of(sources[member].position)
+            }
+          })
+        }
+
         count += 1
       }
 
@@ -252,16 +339,12 @@ fn split<P: Position>(
 }
 
 // Moves the members that share a quadrant with the first one up beside it, and counts them all.
-fn gather_quadrant<P: Position>(
-  sources: [Source<P>],
-  edit members: [Int],
-  square: Square<P>,
-) -> Int {
-  quadrant = square.quadrant_of(sources[members[0]].position)
+inline fn gather(edit members: [Int], quadrant_of: fn(Int) -> Int) -> Int {
+  quadrant = quadrant_of(members[0])
   var gathered = 1
   for slot in 1..members.size {
     // A swap is harmless if the source doesn't match, and cheaper than an unpredictable branch.
-    is_match = square.quadrant_of(sources[members[slot]].position) == quadrant
+    is_match = quadrant_of(members[slot]) == quadrant
     members.swap(gathered, slot)
     gathered += Int(is_match)
   }

@@ -17,8 +17,8 @@ fn add_places<P: Position>(layout: Layout<P>, at: Size, edit places: List<Place>
   if node.has_more() { add_places(layout, at + 1, edit places) }
 }
 
-fn check_against_plain<P: Position + Equal>(sources: [Source<P>]) {
-  (layout, expected) = (Layout.new(sources), plain.Layout.new(sources))
+fn check_against_plain<P: Position + Equal>(sources: [Source<P>], most_on_one_core: Int) {
+  (layout, expected) = (Layout.new(sources, most_on_one_core), plain.Layout.new(sources))
   var places = List<Place>()
   if not layout.nodes.is_empty() { add_places(layout, 0, edit places) }
 
@@ -35,8 +35,13 @@ fn check_against_plain<P: Position + Equal>(sources: [Source<P>]) {
 }
 
 test "the squares, their totals and their members are the plain version's" (sample: Sample) {
-  check_against_plain(samples.sources<Vec2<F64>>(sample))
-  check_against_plain(samples.sources<Vec3<F32>>(sample))
+  check_against_plain(samples.sources<Vec2<F64>>(sample), 255)
+  check_against_plain(samples.sources<Vec3<F32>>(sample), 255)
+}
+
+test "building parts of a tree on other cores doesn't change it" (sample: Sample, most: u8) {
+  check_against_plain(samples.sources<Vec2<F64>>(sample), most % 32)
+  check_against_plain(samples.sources<Vec3<F32>>(sample), most % 32)
 }
 
 test "coincident points share one leaf, however many there are" {
