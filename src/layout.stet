@@ -115,7 +115,7 @@ pub inline fn Node.small_from(self, position: P, theta: Theta) -> u8 {
     coordinate = position.along(axis)
     for lane in 0..lanes {
       gap = theta * space.gap(coordinate - @corners[lane].along(axis), @sides[lane])
-      limits[lane] += gap * gap
+      limits[lane] = if axis == 0 { gap * gap } else { limits[lane] + gap * gap }
     }
   }
 

@@ -41,13 +41,14 @@ pub simd fn plan<P: Position>(tree: Layout<P>, query: Query<P>) -> Plan {
   var at: Size = 0
   loop {
     node = tree.nodes[at]
+    tree.nodes.prefetch(at)  // The rest of the node will be needed for the record.
     small = Int(node.small_from(query.position, query.theta))
     var work: Work = (Int(node.split) & ~small) | small << 8 | (Int(node.leaves) & ~small) << 16
 
     // With nothing to open, finish this node and go back up.
     while work & 0xff == 0 {
       add_places(edit groups, at, work >> 8)
-      add_places(edit leaves, at, work >> 16)
+      add_leaves(tree, edit leaves, at, work >> 16)
       (at, work) = stack.pop()
         else return Plan { groups, singles: members(tree, leaves, query.own) }
     }
@@ -55,7 +56,7 @@ pub simd fn plan<P: Position>(tree: Layout<P>, query: Query<P>) -> Plan {
     // The lanes up to the first one to open come before its descendants, and the rest wait.
     due = ((work ^ (work - 1)) & 0xff) * 0x01_01_01
     add_places(edit groups, at, (work & due) >> 8)
-    add_places(edit leaves, at, (work & due) >> 16)
+    add_leaves(tree, edit leaves, at, (work & due) >> 16)
     rest = work & ~due
     stack.push((at, rest))
     stack.truncate(stack.size - Int(rest == 0))
@@ -75,11 +76,20 @@ inline fn add_places(edit places: List<Place>, at: Size, bits: Int) {
   places.truncate(size)
 }
 
+// Few nodes have any leaves to take singly, so here a branch pays.
+inline fn add_leaves<P: Position>(tree: Layout<P>, edit leaves: List<Place>, at: Size, mask: Int) {
+  if mask == 0 { return }
+  bounds = tree.nodes[at].bounds
+  for slot in [bounds[0], bounds[lanes / 2], bounds[lanes] - 1] { tree.order.prefetch(slot) }
+  add_places(edit leaves, at, mask)
+}
+
 fn members<P: Position>(tree: Layout<P>, leaves: [Place], own: Int?) -> List<Int> {
   var singles = List<Int>()
   singles.reserve(8 * leaves.size)
   for leaf in leaves {
     for index in tree.members(leaf) {
+      tree.sources.prefetch(index)
       if index != own { singles.push(index) }
     }
   }
