@@ -5,7 +5,7 @@
 // for several queries at a time. Each query still gets just the terms that it would get alone, and
 // in the same order, so its sum is the same to the last bit.
 import cpu/simd512
-import ./layout { Extent, Layout, lanes }
+import ./layout { Extent, Layout, Node, lanes }
 import ./space { Position, Square, Theta }
 import ./sums { SumRow, Summable }
 import ./weights { Source }
@@ -34,6 +34,7 @@ type Packet<P: Position> {
   theta: Theta,
   coordinates: List<[P.Coordinate; packet_size]>,  // A list of the queries' for each axis.
   box: List<Extent>,                               // Where the queries are, on each axis.
+  stack: List<Visit> = [],
   leaves: List<Leaf> = [],
   singles: List<Term<P>> = [],
   groups: List<Term<P>> = [],
@@ -130,60 +131,83 @@ fn Packet.add_up<P: Position, S: Summable>(
     @box[axis] = Extent.new(F64(low), F64(high))
   }
 
-  @leaves.clear()
-  @groups.clear()
-  if not tree.nodes.is_empty() { @walk(tree, 0, ~u64(0) >> (packet_size - sums.size)) }
+  @walk(tree.nodes, ~u64(0) >> (packet_size - sums.size))
   list_singles(tree, @leaves, first_own, edit @singles)
   find_rows(@singles, edit @single_rows)
   find_rows(@groups, edit @group_rows)
   @apply(law, edit sums)
 }
 
-// Lists the groups and leaves under a node, for the queries that have opened its parent.
-simd fn Packet.walk(edit self, tree: Layout<P>, first: Size, queries: u64) {
+// What's left to do in a node, for the queries that have opened its parent. The masks have a bit
+// for each lane, as the node's do.
+data Visit { at: Size, queries: u64, left: u8, small_to_all: u8, small_to_some: u8 }
+
+// Lists the groups and the leaves of each query, in the tree's order.
+simd fn Packet.walk(edit self, nodes: [Node<P>], all_queries: u64) {
   simd512.enable()
-  var at = first
-  loop {
-    node = tree.nodes[at]
-    (small_to_all, small_to_some) = node.small_from_box(@box, @theta)
-    for lane in 0..lanes {
-      var grouping = queries
-      if (small_to_all >> lane) & 1 == 0 {
-        grouping = if (small_to_some >> lane) & 1 != 0 {
-          queries & @small_to(node.square(lane))
-        } else {
-          0
+  var groups = @groups.take(), leaves = @leaves.take(), stack = @stack.take()
+  groups.clear()
+  leaves.clear()
+  var at: Size = 0, queries = all_queries
+  while at < nodes.size {
+    nodes.prefetch(at)
+    found = nodes[at].small_from_box(@box, @theta)
+    var to_all = found.0, to_some = found.1
+    var left = nodes[at].leaves | nodes[at].split
+    loop {
+      if left == 0 {
+        visit = stack.pop() else {
+          at = nodes.size
+          break
         }
 
-        opening = queries & ~grouping
-        if opening != 0 {
-          if node.children[lane] == 0 {
-            @leaves.push(Leaf {
-              start: node.bounds[lane],
-              end: node.bounds[lane + 1],
-              queries: opening,
-            })
-          } else {
-            // allow(deep-input): It's only as deep as the tree.
-            @walk(tree, at + node.children[lane], opening)
-          }
+        (at, queries, left, to_all, to_some) =
+          (visit.at, visit.queries, visit.left, visit.small_to_all, visit.small_to_some)
+      }
+
+      node = nodes[at]
+      lane = left.trailing_zeros()
+      left &= left - 1
+      if lane >= lanes {
+        at += 1
+        break
+      }
+
+      grouping = if (to_all >> lane) & 1 != 0 {
+        queries
+      } else if (to_some >> lane) & 1 != 0 {
+        queries & @small_to(node.square(lane))
+      } else {
+        0
+      }
+
+      if grouping != 0 {
+        if node.totals[lane].positive is some(source) {
+          groups.push(Term { source, queries: grouping })
         }
 
-        if grouping == 0 { continue }
+        if node.totals[lane].negative is some(source) {
+          groups.push(Term { source, queries: grouping })
+        }
       }
 
-      if node.totals[lane].positive is some(source) {
-        @groups.push(Term { source, queries: grouping })
+      opening = queries & ~grouping
+      if opening == 0 { continue }
+      if node.children[lane] == 0 {
+        leaves.push(Leaf { start: node.bounds[lane], end: node.bounds[lane + 1], queries: opening })
+        continue
       }
 
-      if node.totals[lane].negative is some(source) {
-        @groups.push(Term { source, queries: grouping })
+      if left != 0 {
+        stack.push(Visit { at, queries, left, small_to_all: to_all, small_to_some: to_some })
       }
+
+      (at, queries) = (at + node.children[lane], opening)
+      break
     }
-
-    if not node.has_more() { return }
-    at += 1
   }
+
+  (@groups, @leaves, @stack) = (groups, leaves, stack)
 }
 
 // Returns a mask of the queries that a square looks small from, as Square.looks_small says.
