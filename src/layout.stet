@@ -16,6 +16,10 @@ const index_bits = 56
 const index_mask = (1 << index_bits) - 1
 const tag_bits = 7
 
+// A parallel loop takes far more stack than a call, so below this many levels one core goes on
+// alone.
+const parallel_levels = 16
+
 // How many squares a node holds.
 pub const lanes = 4
 
@@ -237,9 +241,10 @@ fn fit_in_parallel<P: Position>(
   edit members: [Int],
   start: Int,
   most_on_one_core: Int,
+  depth: Int = 0,
 ) -> Subtree<P> {
   var nodes = List<Node<P>>()
-  if members.size > most_on_one_core {
+  if members.size > most_on_one_core and depth < parallel_levels {
     square = square_of(sources, members)
     if not is_leaf(members.size, square) {
       count = split(sources, edit members, start, square, edit nodes)
@@ -249,7 +254,7 @@ fn fit_in_parallel<P: Position>(
         members.size
       })
 
-      // allow(deep-input): It's no deeper than `fit`.
+      // allow(deep-input): It stops at parallel_levels.
       children = parallel.map_parts(
         edit members,
         bounds,
@@ -258,6 +263,7 @@ fn fit_in_parallel<P: Position>(
           edit part,
           start + bounds[child],
           most_on_one_core,
+          depth + 1,
         ),
       )
 
