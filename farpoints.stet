@@ -189,24 +189,15 @@ simd fn Tree.record<P: Position, S: Summable>(
 
   var sum = S.zero()
   for index in plan.singles {
-    sum = sum.plus(influence_of(@layout.sources[index], origin, law))
+    sum = sums.plus_source(sum, @layout.sources[index], origin, law)
   }
 
   // Copying the groups out costs less in the same loop, while the law's divisions run.
   approximated = plan.groups.map(place => {
     totals = @layout.totals(place)
-    if totals.positive is some(total) { sum = sum.plus(influence_of(total, origin, law)) }
-    if totals.negative is some(total) { sum = sum.plus(influence_of(total, origin, law)) }
+    sum = sums.plus_totals(sum, totals, origin, law)
     Group { square: @layout.square(place), totals, members: @layout.members(place) }
   })
 
   Answer { sum, exact: plan.singles, approximated }
-}
-
-fn influence_of<P: Position, S: Summable>(
-  source: Source<P>,
-  origin: P,
-  law: pure fn(P, F64) -> S,
-) -> S {
-  law(space.offset(origin, source.position), source.weight)
 }

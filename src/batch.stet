@@ -4,16 +4,22 @@
 // each term once, with a mask of the queries that it's for. Vector instructions then apply the law
 // for several queries at a time. Each query still gets just the terms that it would get alone, and
 // in the same order, so its sum is the same to the last bit.
+import parallel
 import cpu/simd512
 import ./layout { Extent, Layout, Node, lanes }
+import ./nearby
 import ./space { Position, Square, Theta }
-import ./sums { SumRow, Summable }
+import ./sums { SumRow, Summable, plus_source, plus_totals }
+import ./walk { Query }
 import ./weights { Source }
 
 const packet_size = 64
 
-// A core takes at most this many packets at a time, and fewer if that would leave other cores idle.
-const most_packets_in_chunk = 16
+// Fewer positions than this would leave packets mostly empty, once they're shared among the cores.
+const fewest_for_packets = 256
+
+// A core takes at most this many positions at a time.
+const most_in_chunk = 16_384
 
 // How many queries the law is applied for at once.
 const row_size = 8
@@ -51,14 +57,29 @@ pub fn sums_at<P: Position, S: Summable>(
   theta: Theta,
   law: pure fn(P, F64) -> S,
 ) -> List<S> {
+  if positions.size < fewest_for_packets {
+    return parallel.map(positions, position => sum_alone(tree, position, theta, law))
+  }
+
+  // A large chunk of scattered positions has closer neighbors, but there must be enough for all
+  // cores.
+  var size = min(positions.size / 16, most_in_chunk)
+  if size > packet_size { size -= size % packet_size }
+
   var sums = List.filled(positions.size, S.zero())
-  sums.parallel_chunks(chunk_size(sums.size), (start, edit chunk) => {
+  sums.parallel_chunks(size, (start, edit chunk) => {
     places = positions[start..start + chunk.size]
-    var packet = Packet<P>.new(theta)
-    for first in 0..chunk.size by packet_size {
-      edit part = chunk[first..min(first + packet_size, chunk.size)]
-      packet.add_up(tree, query => places[first + query], none, law, edit part)
-    }
+    order = if nearby.is_scattered(places) { nearby.order_of(places) } else { [] }
+
+    add_up(
+      tree,
+      at => places[if order.is_empty() { at } else { order[at] }],
+      none,
+      theta,
+      law,
+      edit chunk,
+    )
+    if not order.is_empty() { chunk.copy_from(by_index(chunk, order)) }
   })
 
   sums
@@ -72,28 +93,52 @@ pub fn sums_on_sources<P: Position, S: Summable>(
 ) -> List<S> {
   // Sources that are side by side in the tree's order are near each other.
   var in_tree_order = List.filled(tree.order.size, S.zero())
-  in_tree_order.parallel_chunks(chunk_size(tree.order.size), (start, edit chunk) => {
-    var packet = Packet<P>.new(theta)
-    for first in 0..chunk.size by packet_size {
-      edit part = chunk[first..min(first + packet_size, chunk.size)]
-      own = start + first
-      packet.add_up(
-        tree,
-        query => tree.sources[tree.order[own + query]].position,
-        own,
-        law,
-        edit part,
-      )
-    }
+  size = packet_size * (tree.order.size / 8192).clamp(1, 16)
+  in_tree_order.parallel_chunks(size, (start, edit chunk) => {
+    add_up(tree, at => tree.sources[tree.order[start + at]].position, start, theta, law, edit chunk)
   })
 
-  var by_index = List.filled(in_tree_order.size, S.zero())
-  for slot, index in tree.order { by_index[index] = in_tree_order[slot] }
-  by_index
+  by_index(in_tree_order, tree.order)
 }
 
-fn chunk_size(queries: Size) -> Size {
-  packet_size * (queries / 8192).clamp(1, most_packets_in_chunk)
+fn sum_alone<P: Position, S: Summable>(
+  tree: Layout<P>,
+  position: P,
+  theta: Theta,
+  law: pure fn(P, F64) -> S,
+) -> S {
+  plan = walk.plan(tree, Query { position, theta })
+  var sum = S.zero()
+  for index in plan.singles { sum = plus_source(sum, tree.sources[index], position, law) }
+  for place in plan.groups { sum = plus_totals(sum, tree.totals(place), position, law) }
+  sum
+}
+
+// Undoes an order. `sums[slot]` is the one for the index `order[slot]`.
+fn by_index<S: Summable>(sums: [S], order: [Int]) -> List<S> {
+  var found = List.filled(sums.size, S.zero())
+  for slot, index in order { found[index] = sums[slot] }
+  found
+}
+
+// Sets each of `sums` to the sum at `position_of` its index. If the queries are for sources that
+// are side by side in the tree's order, `first_own` is where the first one is.
+fn add_up<P: Position, S: Summable>(
+  tree: Layout<P>,
+  position_of: fn(Int) -> P,
+  first_own: Int?,
+  theta: Theta,
+  law: pure fn(P, F64) -> S,
+  edit sums: [S],
+) {
+  var packet = Packet<P>.new(theta)
+  for first in 0..sums.size by packet_size {
+    edit part = sums[first..min(first + packet_size, sums.size)]
+    packet.place(part.size, query => position_of(first + query))
+    packet.walk(tree.nodes, part.size)
+    packet.finish_terms(tree, first_own.map(own => own + first))
+    packet.apply(law, edit part)
+  }
 }
 
 fn Packet.new(theta: Theta) -> Packet<P> {
@@ -104,38 +149,24 @@ fn Packet.new(theta: Theta) -> Packet<P> {
   }
 }
 
-// Sets each of `sums` to the sum at `position_of` its index. If the queries are for sources that
-// are side by side in the tree's order, `first_own` is where the first one is.
-fn Packet.add_up<P: Position, S: Summable>(
-  edit self,
-  tree: Layout<P>,
-  position_of: fn(Int) -> P,
-  first_own: Int?,
-  law: pure fn(P, F64) -> S,
-  edit sums: [S],
-) {
-  require 0 < sums.size <= packet_size
+// Notes where the queries are.
+fn Packet.place(edit self, count: Int, position_of: fn(Int) -> P) {
+  require 0 < count <= packet_size
 
-  for query in 0..sums.size {
+  for query in 0..count {
     position = position_of(query)
     for axis in 0..P.axes { @coordinates[axis][query] = position.coordinate_on(axis) }
   }
 
   for axis in 0..P.axes {
     var low = @coordinates[axis][0], high = low
-    for x in @coordinates[axis][..sums.size] {
+    for x in @coordinates[axis][..count] {
       low = if x < low { x } else { low }
       high = if x > high { x } else { high }
     }
 
     @box[axis] = Extent.new(F64(low), F64(high))
   }
-
-  @walk(tree.nodes, ~u64(0) >> (packet_size - sums.size))
-  list_singles(tree, @leaves, first_own, edit @singles)
-  find_rows(@singles, edit @single_rows)
-  find_rows(@groups, edit @group_rows)
-  @apply(law, edit sums)
 }
 
 // What's left to do in a node, for the queries that have opened its parent. The masks have a bit
@@ -143,12 +174,14 @@ fn Packet.add_up<P: Position, S: Summable>(
 data Visit { at: Size, queries: u64, left: u8, small_to_all: u8, small_to_some: u8 }
 
 // Lists the groups and the leaves of each query, in the tree's order.
-simd fn Packet.walk(edit self, nodes: [Node<P>], all_queries: u64) {
+simd fn Packet.walk(edit self, nodes: [Node<P>], count: Int) {
+  require 0 < count <= packet_size
+
   simd512.enable()
   var groups = @groups.take(), leaves = @leaves.take(), stack = @stack.take()
   groups.clear()
   leaves.clear()
-  var at: Size = 0, queries = all_queries
+  var at: Size = 0, queries = ~u64(0) >> (packet_size - count)
   while at < nodes.size {
     nodes.prefetch(at)
     found = nodes[at].small_from_box(@box, @theta)
@@ -176,7 +209,7 @@ simd fn Packet.walk(edit self, nodes: [Node<P>], all_queries: u64) {
       grouping = if (to_all >> lane) & 1 != 0 {
         queries
       } else if (to_some >> lane) & 1 != 0 {
-        queries & @small_to(node.square(lane))
+        @small_to(node.square(lane), queries)
       } else {
         0
       }
@@ -210,31 +243,43 @@ simd fn Packet.walk(edit self, nodes: [Node<P>], all_queries: u64) {
   (@groups, @leaves, @stack) = (groups, leaves, stack)
 }
 
-// Returns a mask of the queries that a square looks small from, as Square.looks_small says.
-inline fn Packet.small_to(self, square: Square<P>) -> u64 {
-  (theta, side) = (@theta, square.side)
-  coordinates = @coordinates[..P.axes]
-  var small: u64 = 0
-  for row in 0..packet_size / row_size {
-    var limits = [0.0; row_size], found: u8 = 0
-    for axis in 0..P.axes {
-      start = square.corner.along(axis)
-      for k in 0..row_size {
-        gap = theta * space.gap(F64(coordinates[axis][row * row_size + k]) - start, side)
-        limits[k] = if axis == 0 { gap * gap } else { limits[k] + gap * gap }
-      }
-    }
-
-    for k in 0..row_size {
-      found |= if side * side < limits[k] { u8(1) << k } else { 0 }
-    }
-
-    small |= u64(found) << (row * row_size)
+// Returns those of the queries that a square looks small from, as Square.looks_small says.
+inline fn Packet.small_to(self, square: Square<P>, queries: u64) -> u64 {
+  var small: u64 = 0, rows = nonzero_bytes(queries)
+  while rows != 0 {
+    small |= @small_to_row(square, rows.trailing_zeros())
+    rows &= rows - 1
   }
 
-  small
+  small & queries
 }
 
+inline fn Packet.small_to_row(self, square: Square<P>, row: Row) -> u64 {
+  (theta, side, coordinates) = (@theta, square.side, @coordinates[..P.axes])
+  var limits = [0.0; row_size], small: u8 = 0
+  for axis in 0..P.axes {
+    start = square.corner.along(axis)
+    for k in 0..row_size {
+      gap = theta * space.gap(F64(coordinates[axis][row * row_size + k]) - start, side)
+      limits[k] = if axis == 0 { gap * gap } else { limits[k] + gap * gap }
+    }
+  }
+
+  for k in 0..row_size {
+    small |= if side * side < limits[k] { u8(1) << k } else { 0 }
+  }
+
+  u64(small) << (row * row_size)
+}
+
+// Turns the leaves into terms, and finds the rows that each term is for.
+fn Packet.finish_terms(edit self, tree: Layout<P>, first_own: Int?) {
+  list_singles(tree, @leaves, first_own, edit @singles)
+  find_rows(@singles, edit @single_rows)
+  find_rows(@groups, edit @group_rows)
+}
+
+// A source's own query is left out of its mask.
 simd fn list_singles<P: Position>(
   tree: Layout<P>,
   leaves: [Leaf],

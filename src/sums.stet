@@ -1,5 +1,7 @@
-// The things that a law can return.
+// The things that a law can return, and how they're added up.
 import vectors { Vec2, Vec3 }
+import ./space { Position }
+import ./weights { Source, Totals }
 
 pub trait Summable: Plain {
   zero() -> Self uses nothing
@@ -49,6 +51,29 @@ pub Vec3<T: Float> is Summable {
   }
 
   fn from_float_parts(part: fn(Int) -> T) -> Vec3<T> { Vec3 { x: part(0), y: part(1), z: part(2) } }
+}
+
+// Adds a source's influence at `origin`.
+pub inline fn plus_source<P: Position, S: Summable>(
+  sum: S,
+  source: Source<P>,
+  origin: P,
+  law: pure fn(P, F64) -> S,
+) -> S {
+  sum.plus(law(space.offset(origin, source.position), source.weight))
+}
+
+// Adds a group's influence at `origin`, once for each sign that it has.
+pub inline fn plus_totals<P: Position, S: Summable>(
+  sum: S,
+  totals: Totals<P>,
+  origin: P,
+  law: pure fn(P, F64) -> S,
+) -> S {
+  var added = sum
+  if totals.positive is some(total) { added = plus_source(added, total, origin, law) }
+  if totals.negative is some(total) { added = plus_source(added, total, origin, law) }
+  added
 }
 
 // Running sums that are updated side by side. An array of records wouldn't be kept in vector

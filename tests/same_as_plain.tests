@@ -74,6 +74,30 @@ test "an octree of F64 gives the plain answers" (sample: Sample, setting: u8) {
   compare_sample<Vec3<F64>, F32>(sample, theta_of(setting), (at, weight) => F32(glow(at, weight)))
 }
 
+// A batch of fewer than 256 positions doesn't use packets.
+fn compare_many<P: Position + Equal>(sample: Sample, theta: Theta, count: Size) {
+  sources = samples.sources<P>(sample)
+  others = samples.sources<P>(Sample { ..sample, count: 255, seed: sample.seed +% 1 })
+  positions = List.filled_by(
+    count,
+    at => P.from_axes(axis => others[at % 255].position.along(axis) * (1.0 + F64(at / 255) / 8.0)),
+  )
+  compare(sources, positions, theta, digest, 11)
+  compare(sources, positions.sorted_by(position => position.along(1)), theta, digest, 11)
+}
+
+test "many positions give the plain answers, whether they're scattered or not" (
+  sample: Sample,
+  setting: u8,
+) {
+  count = 250 + 4 * Int(sample.seed % 256)
+  match setting % 8 {
+    0 => compare_many<Point<4>>(sample, theta_of(setting / 8), count / 2)
+    1..=3 => compare_many<Vec3<F32>>(sample, theta_of(setting / 8), count)
+    else => compare_many<Vec2<F64>>(sample, theta_of(setting / 8), count)
+  }
+}
+
 // A caller's own position, with any number of axes.
 data Point<n> { coordinates: [F64; n] }
 
@@ -126,6 +150,7 @@ test "any finite floats give the plain answers" (drawn: List<Vec2<F64>>, theta: 
   sources =
     List.filled_by(positions.size, at => Source { position: positions[at], weight: F64(at).sin() })
   compare(sources, positions, theta, digest, 1)
+  compare(sources, List.filled_by(260, at => positions[at % positions.size]), theta, digest, 7)
 }
 
 test "the deepest tree gives the plain answers" {
