@@ -62,13 +62,13 @@ QueryNotFinite is Shown {
 
 // Builds a tree. From then on, a source is known by its index in this list.
 pub fn Tree.new(take sources: List<Source<P>>) -> Tree<P> fails InvalidSources {
-  tested claim if succeeds { identical(result.sources(), old sources) }
+  claim if succeeds { identical(result.sources(), old sources) }
 
   spec is_all_finite = every source in old sources {
     space.is_finite(source.position) and source.weight.is_finite()
   }
 
-  tested claim is_all_finite == (succeeds or fails :too_heavy)
+  claim is_all_finite == (succeeds or fails :too_heavy)
 
   for index, source in sources {
     if not space.is_finite(source.position) { fail :position_not_finite(index) }
@@ -94,16 +94,16 @@ pub fn Tree.influence_at<P: Position, S: Summable>(
   law: pure fn(P, F64) -> S,
 ) -> Answer<P, S> fails QueryNotFinite {
   from self
-  tested claim fails == not space.is_finite(position)
+  claim fails == not space.is_finite(position)
   tested claim if succeeds {
     every index in 0..@sources().size { result.times_counted(index) == 1 }
   }
 
-  tested claim if succeeds {
+  claim if succeeds {
     every group in result.approximated { not group.square.contains(position) }
   }
 
-  tested claim if succeeds and theta == 0.0 { result.approximated.is_empty() }
+  claim if succeeds and theta == 0.0 { result.approximated.is_empty() }
 
   @answer(query_at(position, theta), law)
 }
@@ -122,11 +122,9 @@ pub fn Tree.influence_on<P: Position, S: Summable>(
     other == index or result.times_counted(other) == 1
   }
 
-  tested claim every group in result.approximated {
-    not group.square.contains(@sources()[index].position)
-  }
+  claim every group in result.approximated { not group.square.contains(@sources()[index].position) }
 
-  tested claim if theta == 0.0 { result.approximated.is_empty() }
+  claim if theta == 0.0 { result.approximated.is_empty() }
 
   @answer(@query_on(index, theta), law)
 }
@@ -138,6 +136,8 @@ pub fn Tree.sums_at<P: Position, S: Summable>(
   theta: Theta,
   law: pure fn(P, F64) -> S,
 ) -> List<S> fails QueryNotFinite {
+  claim fails == any position in positions { not space.is_finite(position) }
+
   if parallel.find_where(positions, position => not space.is_finite(position)) is not none {
     fail QueryNotFinite {}
   }
@@ -169,12 +169,13 @@ fn Tree.answer<P: Position, S: Summable>(
   law: pure fn(P, F64) -> S,
 ) -> Answer<P, S> {
   from self
+  proved require query.fits(@layout)
   tested claim every index in 0..@sources().size {
     result.times_counted(index) == Int(index != query.own)
   }
 
-  tested claim every group in result.approximated { not group.square.contains(query.position) }
-  tested claim if query.theta == 0.0 { result.approximated.is_empty() }
+  claim every group in result.approximated { not group.square.contains(query.position) }
+  claim if query.theta == 0.0 { result.approximated.is_empty() }
 
   @record(walk.plan(@layout, query), query.position, law)
 }
@@ -186,6 +187,10 @@ simd fn Tree.record<P: Position, S: Summable>(
   law: pure fn(P, F64) -> S,
 ) -> Answer<P, S> {
   from self
+  claim result.approximated.size == (old plan).groups.size
+  claim every at, place in (old plan).groups {
+    identical(result.approximated[at].square, @layout.square(place))
+  }
 
   var sum = S.zero()
   for index in plan.singles {

@@ -50,13 +50,15 @@ type Packet<P: Position> {
   group_rows: List<u8> = [],
 }
 
-// Returns the sum at each position. They have to be finite.
+// Returns the sum at each position.
 pub fn sums_at<P: Position, S: Summable>(
   tree: Layout<P>,
   positions: [P],
   theta: Theta,
   law: pure fn(P, F64) -> S,
 ) -> List<S> {
+  proved require every position in positions { space.is_finite(position) }
+
   if positions.size < fewest_for_packets {
     return parallel.map(positions, position => sum_alone(tree, position, theta, law))
   }

@@ -68,7 +68,7 @@ pub type Layout<P: Position> {
 // doesn't change the tree.
 pub fn Layout.new(take sources: List<Source<P>>, most_on_one_core: Int = 4096) -> Layout<P> {
   proved require every source in sources { space.is_finite(source.position) }
-  tested claim identical(result.sources, old sources)
+  claim identical(result.sources, old sources)
   tested claim result.nodes.sum(node => node.count()) <= 2 * result.sources.size
 
   var order = List.filled_by(sources.size, index => index), nodes = List<Node<P>>()
@@ -112,8 +112,18 @@ pub fn Node.members(self, lane: Lane, order: [Int]) -> [Int] {
   order[@bounds[lane]..@bounds[lane + 1]]
 }
 
+// A square is only ever taken as one if this holds.
+pub spec fn Node.may_group(self, lane: Lane, position: P, theta: Theta) -> Bool {
+  theta != 0.0 and not @square(lane).contains(position)
+}
+
 // Returns a mask of the squares that look small from a position, as Square.looks_small says.
 pub inline fn Node.small_from(self, position: P, theta: Theta) -> u8 {
+  claim result < 1 << lanes
+  claim every lane in 0..lanes {
+    if (result >> lane) & 1 != 0 { @may_group(lane, position, theta) }
+  }
+
   var limits = [0.0; lanes], small: u8 = 0
   for axis in 0..P.axes {
     coordinate = position.along(axis)
@@ -204,6 +214,9 @@ simd fn fit<P: Position>(
   start: Int,
   edit nodes: List<Node<P>>,
 ) -> Fitted<P> {
+  decreases members.size
+  claim terminates
+
   square = square_of(sources, members)
   var totals = Totals<P> {}
   if is_leaf(members.size, square) {
@@ -219,6 +232,7 @@ simd fn fit<P: Position>(
   for child in 0..split(sources, edit members, start, square, edit nodes) {
     (at, lane, next) = (first + child / lanes, child % lanes, nodes.size)
     (from, to) = (nodes[at].bounds[lane], nodes[at].bounds[lane + 1])
+    if to - from == members.size { panic("a square's opposite edges share a quadrant") }
 
     // allow(deep-input): Each level halves the side, and a float can only be halved 2,100 times.
     fitted = fit(sources, edit members[from - start..to - start], from, edit nodes)
@@ -241,7 +255,7 @@ fn fit_in_parallel<P: Position>(
   edit members: [Int],
   start: Int,
   most_on_one_core: Int,
-  depth: Int = 0,
+  depth: Size = 0,
 ) -> Subtree<P> {
   var nodes = List<Node<P>>()
   if members.size > most_on_one_core and depth < parallel_levels {
@@ -254,7 +268,7 @@ fn fit_in_parallel<P: Position>(
         members.size
       })
 
-      // allow(deep-input): It stops at parallel_levels.
+      // allow(may-not-terminate): It stops at parallel_levels.
       children = parallel.map_parts(
         edit members,
         bounds,
@@ -315,6 +329,8 @@ simd fn split<P: Position>(
 
   var count = 0, done = 0
   while done < members.size {
+    decreases members.size - done
+
     nodes.push(Node.empty(square.corner))
     edit node = nodes[nodes.size - 1]
     node.bounds[0] = start + done

@@ -16,8 +16,10 @@ pub fn is_scattered<P: Position>(positions: [P]) -> Bool {
   steps > spread / 16.0
 }
 
-// Returns the positions' indexes, in order along a Z curve. The positions have to be finite.
+// Returns the positions' indexes, in order along a Z curve.
 pub fn order_of<P: Position>(positions: [P]) -> List<Int> {
+  proved require every position in positions { space.is_finite(position) }
+
   square = space.square_around(positions, position => position)
   bits = 30 / P.axes
   var keyed = List.filled_by(positions.size, index => {

@@ -84,13 +84,19 @@ pub data Square<P: Position> { corner: P, side: F64 }
 // into many squares that lie on top of each other.
 pub fn square_around<Item, P: Position>(items: [Item], position_of: fn(Item) -> P) -> Square<P> {
   require not items.is_empty()
-  proved require every item in items { is_finite(position_of(item)) }
-  claim every item in items { result.contains(position_of(item)) }
+
+  spec are_finite = every item in items { is_finite(position_of(item)) }
+
+  claim if are_finite {
+    every item in items { result.contains(position_of(item)) }
+  }
 
   var low = position_of(items[0]), high = low
   for at, item in items {
-    invariant is_finite(low) and is_finite(high)
-    invariant every done in items[..at] { is_between(low, position_of(done), high) }
+    invariant if are_finite { is_finite(low) and is_finite(high) }
+    invariant if are_finite {
+      every done in items[..at] { is_between(low, position_of(done), high) }
+    }
 
     position = position_of(item)
     low = low.spliced(position, axis => position.along(axis) < low.along(axis))
@@ -99,7 +105,9 @@ pub fn square_around<Item, P: Position>(items: [Item], position_of: fn(Item) -> 
 
   var side = 0.0
   for axis in 0..P.axes {
-    invariant side >= 0.0 and every done in 0..axis { high.along(done) - low.along(done) <= side }
+    invariant if are_finite {
+      side >= 0.0 and every done in 0..axis { high.along(done) - low.along(done) <= side }
+    }
 
     side = max(side, high.along(axis) - low.along(axis))
   }

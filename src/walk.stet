@@ -9,6 +9,12 @@ import ./space { Position, Theta }
 // If the query is for one of the sources, `own` is its index.
 pub data Query<P: Position> { position: P, theta: Theta, own: Int? = none }
 
+// A query for a source is made from that source's position.
+pub spec fn Query.fits(self, tree: Layout<P>) -> Bool {
+  own = @own else return true
+  0 <= own < tree.sources.size and identical(@position, tree.sources[own].position)
+}
+
 // `singles` has indexes of sources. Both lists are in the tree's order.
 pub data Plan { groups: List<Place>, singles: List<Int> }
 
@@ -30,6 +36,8 @@ const set_lanes: List<[Place; lanes]> = List.filled_by(1 << lanes, mask => {
 })
 
 pub simd fn plan<P: Position>(tree: Layout<P>, query: Query<P>) -> Plan {
+  claim every place in result.groups { may_group(tree, place, query) }
+
   simd512.enable()
   if tree.nodes.is_empty() { return Plan { groups: [], singles: [] } }
 
@@ -40,6 +48,9 @@ pub simd fn plan<P: Position>(tree: Layout<P>, query: Query<P>) -> Plan {
 
   var at: Size = 0
   loop {
+    invariant every place in groups { may_group(tree, place, query) }
+    invariant every entry in stack { may_group_all(tree, entry.0, entry.1 >> 8, query) }
+
     node = tree.nodes[at]
     tree.nodes.prefetch(at)  // The rest of the node will be needed for the record.
     small = Int(node.small_from(query.position, query.theta))
@@ -47,6 +58,10 @@ pub simd fn plan<P: Position>(tree: Layout<P>, query: Query<P>) -> Plan {
 
     // With nothing to open, finish this node and go back up.
     while work & 0xff == 0 {
+      invariant may_group_all(tree, at, work >> 8, query)
+      invariant every place in groups { may_group(tree, place, query) }
+      invariant every entry in stack { may_group_all(tree, entry.0, entry.1 >> 8, query) }
+
       add_places(edit groups, at, work >> 8)
       add_leaves(tree, edit leaves, at, work >> 16)
       (at, work) = stack.pop()
@@ -68,6 +83,10 @@ pub simd fn plan<P: Position>(tree: Layout<P>, query: Query<P>) -> Plan {
 
 // Adds the squares in the low bits of a mask. Adding four and then dropping some needs no branch.
 inline fn add_places(edit places: List<Place>, at: Size, bits: Int) {
+  claim every place in places {
+    (old places).has(place) or (place / lanes == at and (bits >> (place % lanes)) & 1 != 0)
+  }
+
   mask = bits & 0b1111
   var row = set_lanes[mask]
   for k in 0..lanes { row[k] += at * lanes }
@@ -95,4 +114,18 @@ fn members<P: Position>(tree: Layout<P>, leaves: [Place], own: Int?) -> List<Int
   }
 
   singles
+}
+
+// The rest of this file is only for claims.
+
+pub spec fn may_group<P: Position>(tree: Layout<P>, place: Place, query: Query<P>) -> Bool {
+  node = tree.nodes.get(place / lanes) else return false
+  node.may_group(place % lanes, query.position, query.theta)
+}
+
+spec fn may_group_all<P: Position>(tree: Layout<P>, at: Int, bits: Int, query: Query<P>) -> Bool {
+  node = tree.nodes.get(at) else return false
+  every lane in 0..lanes {
+    if (bits >> lane) & 1 != 0 { node.may_group(lane, query.position, query.theta) }
+  }
 }
