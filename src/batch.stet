@@ -21,7 +21,7 @@ const fewest_for_packets = 256
 // A core takes at most this many positions at a time.
 const most_in_chunk = 16_384
 
-// How many queries the law is applied for at once.
+// How many queries the law is applied for at once. Each row is one byte of a mask.
 const row_size = 8
 
 type Row = Int where 0 <= it < packet_size / row_size
@@ -95,6 +95,8 @@ pub fn sums_on_sources<P: Position, S: Summable>(
 ) -> List<S> {
   // Sources that are side by side in the tree's order are near each other.
   var in_tree_order = List.filled(tree.order.size, S.zero())
+
+  // Small chunks keep the cores evenly busy, and a packet's lists last for a whole chunk.
   size = packet_size * (tree.order.size / 8192).clamp(1, 16)
   in_tree_order.parallel_chunks(size, (start, edit chunk) => {
     add_up(tree, at => tree.sources[tree.order[start + at]].position, start, theta, law, edit chunk)
@@ -184,11 +186,15 @@ simd fn Packet.walk(edit self, nodes: [Node<P>], count: Int) {
   groups.clear()
   leaves.clear()
   var at: Size = 0, queries = ~u64(0) >> (packet_size - count)
+
+  // allow(may-not-terminate): Each pass goes down to a node that it hasn't been to.
   while at < nodes.size {
     nodes.prefetch(at)
     found = nodes[at].small_from_box(@box, @theta)
     var to_all = found.0, to_some = found.1
     var left = nodes[at].leaves | nodes[at].split
+
+    // Go through the lanes, here and then above, until one leads to another node.
     loop {
       if left == 0 {
         visit = stack.pop() else {

@@ -336,6 +336,7 @@ simd fn split<P: Position>(
     node.bounds[0] = start + done
     for lane in 0..lanes {
       if done < members.size {
+        // If every other quadrant has been gathered, the rest are all in the last one.
         done += if count == (1 << P.axes) - 1 {
           members.size - done
         } else {

@@ -47,6 +47,8 @@ pub simd fn plan<P: Position>(tree: Layout<P>, query: Query<P>) -> Plan {
   stack.reserve(32)
 
   var at: Size = 0
+
+  // allow(may-not-terminate): Each pass goes down to a node that it hasn't been to.
   loop {
     invariant every place in groups { may_group(tree, place, query) }
     invariant every entry in stack { may_group_all(tree, entry.0, entry.1 >> 8, query) }
