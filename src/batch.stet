@@ -21,6 +21,9 @@ const fewest_for_packets = 256
 // A core takes at most this many positions at a time.
 const most_in_chunk = 16_384
 
+// How many sources' sums are worked out before they're put in their places. It only saves memory.
+const slab_size = 65_536
+
 // How many queries the law is applied for at once. Each row is one byte of a mask.
 const row_size = 8
 
@@ -81,7 +84,11 @@ pub fn sums_at<P: Position, S: Summable>(
       law,
       edit chunk,
     )
-    if not order.is_empty() { chunk.copy_from(by_index(chunk, order)) }
+
+    if not order.is_empty() {
+      in_order = copy chunk
+      for slot, index in order { chunk[index] = in_order[slot] }
+    }
   })
 
   sums
@@ -93,16 +100,31 @@ pub fn sums_on_sources<P: Position, S: Summable>(
   theta: Theta,
   law: pure fn(P, F64) -> S,
 ) -> List<S> {
-  // Sources that are side by side in the tree's order are near each other.
-  var in_tree_order = List.filled(tree.order.size, S.zero())
-
   // Small chunks keep the cores evenly busy, and a packet's lists last for a whole chunk.
-  size = packet_size * (tree.order.size / 8192).clamp(1, 16)
-  in_tree_order.parallel_chunks(size, (start, edit chunk) => {
-    add_up(tree, at => tree.sources[tree.order[start + at]].position, start, theta, law, edit chunk)
-  })
+  size = packet_size * (tree.order.size / 8192).clamp(1, 8)
+  var sums = List<S>()
+  var in_tree_order = List.filled(min(tree.order.size, slab_size), S.zero())
+  for first in 0..tree.order.size by slab_size {
+    // Sources that are side by side in the tree's order are near each other.
+    indexes = tree.order[first..min(first + slab_size, tree.order.size)]
+    in_tree_order.truncate(indexes.size)
+    in_tree_order.parallel_chunks(size, (start, edit chunk) => {
+      add_up(
+        tree,
+        at => tree.sources[indexes[start + at]].position,
+        first + start,
+        theta,
+        law,
+        edit chunk,
+      )
+    })
 
-  by_index(in_tree_order, tree.order)
+    // This isn't filled any sooner, so that it's still in the cache for the writes below.
+    sums.grow_to(tree.order.size, S.zero())
+    for slot, index in indexes { sums[index] = in_tree_order[slot] }
+  }
+
+  sums
 }
 
 fn sum_alone<P: Position, S: Summable>(
@@ -116,13 +138,6 @@ fn sum_alone<P: Position, S: Summable>(
   for index in plan.singles { sum = plus_source(sum, tree.sources[index], position, law) }
   for place in plan.groups { sum = plus_totals(sum, tree.totals(place), position, law) }
   sum
-}
-
-// Undoes an order. `sums[slot]` is the one for the index `order[slot]`.
-fn by_index<S: Summable>(sums: [S], order: [Int]) -> List<S> {
-  var found = List.filled(sums.size, S.zero())
-  for slot, index in order { found[index] = sums[slot] }
-  found
 }
 
 // Sets each of `sums` to the sum at `position_of` its index. If the queries are for sources that
