@@ -20,5 +20,7 @@
 - A source of weight 0 is counted like any other. Taken singly, it's passed to the law. In a group, it adds to neither total.
 - `influence_at` and `sums_at` leave no source out, even one that's exactly at the position.
 - One position that isn't finite fails all of a `sums_at`.
+- A sum is added up in its record's order: the single sources, and then each group's positive and negative totals. So it's the same to the last bit in a batch or alone, on any number of cores.
+- A batch never applies the law to a source and itself, so a law that panics at an offset of zero is safe if no two sources coincide.
 - What the law returns isn't checked, so an infinity or a NaN from it shows in the sum.
 - Sizes are compared as squared F64s. A square wider than about 1e154, or one whose distance times theta is under about 1e-162, is always opened, which is slower but loses no accuracy.

@@ -51,24 +51,42 @@ A position or a weight that isn't finite is refused, and so are weights whose to
 
 | Theta | Time in 2D | Error in 2D | Time in 3D | Error in 3D |
 |-|-|-|-|-|
-| 0.25 | 0.43 s | 0.3% | 2.6 s | 0.03% |
-| 0.5 | 0.17 s | 1.0% | 0.66 s | 0.1% |
-| 1 | 0.08 s | 2.7% | 0.26 s | 0.4% |
+| 0.25 | 0.075 s | 0.3% | 0.38 s | 0.03% |
+| 0.5 | 0.033 s | 1.0% | 0.12 s | 0.1% |
+| 1 | 0.017 s | 2.7% | 0.045 s | 0.4% |
 
-Building that tree takes under 30 ms. A million points take 10 to 20 times as long. A square that contains the query is always opened, so n points in the very same place cost n² calls of the law. Spread a layout's points out before you start it.
+Building that tree takes under 10 ms. A million points take 10 to 20 times as long. A square that contains the query is always opened, so n points in the very same place cost n² calls of the law. Spread a layout's points out before you start it.
+
+## Speed
+If you don't need records, use `sums_at` or `sums_on_sources`. They share one walk among nearby queries, and apply the law for eight of them at once. That's fastest if the law is plain arithmetic and square roots, and returns a float, a `Vec2` or a `Vec3`. Give `sums_at` all of your positions in one call, in any order.
+
+bench/jobs.stet times three jobs at a theta of 0.5. These are from four shared cores with AVX-512, and include the caller's own work and lists:
+
+| Job | Time | Peak memory |
+|-|-|-|
+| A force layout of 50,000 nodes in 2D, for 100 steps | 1.2 s | 15 MB |
+| 50,000 bodies under gravity in 3D (F32), for 10 steps | 0.5 s | 14 MB |
+| A heat map of 200,000 sources, on a 2048 by 2048 grid | 0.4 s | 118 MB |
+| Then 200,000 single queries on that map, with records | 1.5 s | No more |
+
+The code is tuned for native builds. It builds for JavaScript and Wasm, but hasn't been timed there, and vector code can be slow in JavaScript.
 
 ## What's proved
 For quadtrees and octrees, of F64 and F32:
-- An answer's record lists every source exactly once, singly or in one group. The exception is the source that `influence_on` is asked about, which it never lists.
-- Every square in the tree contains its sources, and no square that contains the query is approximated, whatever theta is.
-- At a theta of 0, nothing is approximated.
-- Building a tree always ends, with at most two squares for each source, even if points coincide.
-- A tree keeps the sources that it was given. They're refused for not being finite exactly when one isn't.
+- No group in an answer's record has a square that contains the query, whatever theta is.
+- At a theta of 0, an answer's record has no groups.
+- A tree keeps the sources that it was given. They're refused for not being finite exactly when one isn't, and so are a query's positions.
+
+tests/plain has a plain version of the tree, which takes one square and one source at a time. More is proved of that one: its record lists every source exactly once, apart from the one that's asked about; each square contains its sources; and building always ends, with at most two squares for each source.
 
 ## What's only tested
+- Every record and every sum is exactly the plain version's. test/large.sh also checks that on large inputs, with several cores and vector instructions.
+- An answer's record lists every source exactly once, singly or in one group. The exception is the source that `influence_on` is asked about, which it never lists.
+- Every square in the tree contains its sources.
+- Building a tree ends, with at most two squares for each source, even if points coincide. Queries end too.
 - The sum is the law applied to just what the record lists, and `sums_at` and `sums_on_sources` give the same sums as single queries.
 - Each group has the right total and center for each sign, and totals that overflow are refused.
 - Only squares that look large are opened.
 - Sums match the direct sum at a theta of 0, apart from rounding, and stay near it for small thetas.
 
-Theta's range and a source's index are checked at run time, and a bad one panics. `Theta.of(x)` tests a number from outside. Some of the package's own indexes are also checked at run time, as is the stack: building recurses once for each level, and the most extreme floats make about 2,100 levels.
+Theta's range and a source's index are checked at run time, and a bad one panics. `Theta.of(x)` tests a number from outside. Many of the package's own indexes are also checked at run time, as is the stack: building recurses once for each level, and the most extreme floats make about 2,100 levels.
