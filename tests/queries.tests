@@ -173,3 +173,9 @@ test "a batch doesn't apply the law to a source and itself, even to drop the res
   expect tree.sums_on_sources(theta, apart_only)
     == List.filled_by(150, index => tree.influence_on(index, theta, apart_only).sum)
 }
+
+test "weights are refused however early in the tree their total overflows" {
+  (weight, count) = (each(1e308, -1e308), each(3, 9, 40, 5000))
+  sources = List.filled_by(count, index => source(F64(index % 70), F64(index / 70), weight))
+  expect Tree.new(sources) fails :too_heavy
+}
