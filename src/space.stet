@@ -1,4 +1,6 @@
 // Positions and squares, in two or three dimensions. In three, a "square" is a cube.
+part proofs/space
+
 import vectors { Vec2, Vec3, vec2, vec3 }
 
 // Lets the same code serve as a quadtree and as an octree.
@@ -87,9 +89,44 @@ pub fn square_around<Item, P: Position>(items: [Item], position_of: fn(Item) -> 
 
   spec are_finite = every item in items { is_finite(position_of(item)) }
 
+  claim if are_finite { result.is_proper() }
   claim if are_finite {
     every item in items { result.contains(position_of(item)) }
   }
+
+  // Unless the items coincide, a split separates some of them.
+  claim if are_finite and result.side != 0.0 {
+    any item in items {
+      result.quadrant_of(position_of(item)) != result.quadrant_of(position_of(items[0]))
+    }
+  }
+
+  (low, high) = box_around(items, position_of)
+  square = square_from(low, high)
+  proof if are_finite {
+    prove spans(square, high)
+    prove every item in items { square.contains(position_of(item)) } by {
+      holds_between(square, position_of(item), high)
+    }
+
+    if square.side != 0.0 { is_separated(square, high, items, position_of) }
+  }
+
+  square
+}
+
+// Returns the lowest and the highest coordinates.
+inline fn box_around<Item, P: Position>(items: [Item], position_of: fn(Item) -> P) -> (P, P) {
+  require not items.is_empty()
+
+  spec are_finite = every item in items { is_finite(position_of(item)) }
+
+  claim if are_finite { is_finite(result.0) and is_finite(result.1) }
+  claim if are_finite {
+    every item in items { is_between(result.0, position_of(item), result.1) }
+  }
+
+  claim touches(result.0, items, position_of) and touches(result.1, items, position_of)
 
   var low = position_of(items[0]), high = low
   for at, item in items {
@@ -98,26 +135,27 @@ pub fn square_around<Item, P: Position>(items: [Item], position_of: fn(Item) -> 
       every done in items[..at] { is_between(low, position_of(done), high) }
     }
 
+    invariant touches(low, items, position_of) and touches(high, items, position_of)
+
     position = position_of(item)
     low = low.spliced(position, axis => position.along(axis) < low.along(axis))
     high = high.spliced(position, axis => position.along(axis) > high.along(axis))
   }
 
+  (low, high)
+}
+
+inline fn square_from<P: Position>(low: P, high: P) -> Square<P> {
+  claim identical(result.corner, low)
+  claim if is_finite(low) and is_finite(high) { is_widest(result.side, low, high) }
+
   var side = 0.0
-  for axis in 0..P.axes {
-    invariant if are_finite {
-      side >= 0.0 and every done in 0..axis { high.along(done) - low.along(done) <= side }
-    }
-
-    side = max(side, high.along(axis) - low.along(axis))
-  }
-
+  for axis in 0..P.axes { side = max(side, high.along(axis) - low.along(axis)) }
   Square { corner: low, side }
 }
 
-spec fn is_between<P: Position>(low: P, position: P, high: P) -> Bool {
-  every axis in 0..P.axes { low.along(axis) <= position.along(axis) <= high.along(axis) }
-}
+// Its side may still be infinite, if it's too wide for an F64.
+pub spec fn Square.is_proper(self) -> Bool { is_finite(@corner) and @side >= 0.0 }
 
 // A square contains its own edges.
 pub fn Square.contains(self, position: P) -> Bool {
@@ -148,6 +186,8 @@ pub inline fn gap(past: F64, side: F64) -> F64 {
 
 // Numbers the quarters of a square, or the eighths of a cube, with one bit for each axis.
 internal fn Square.quadrant_of(self, position: P) -> Int {
+  claim 0 <= result < 1 << P.axes
+
   var quadrant = 0
   for axis in 0..P.axes {
     // A midpoint could round to an edge. This separates opposite edges however close they are.
