@@ -75,7 +75,7 @@ pub type Layout<P: Position> {
 pub fn Layout.new(take sources: List<Source<P>>, most_on_one_core: Int = 4096) -> Layout<P> {
   proved require every source in sources { space.is_finite(source.position) }
   claim identical(result.sources, old sources)
-  tested claim result.nodes.sum(node => node.count()) <= 2 * result.sources.size
+  claim result.nodes.sum(node => node.count()) <= 2 * result.sources.size
 
   var order = List.filled_by(sources.size, index => index), nodes = List<Node<P>>()
   if not sources.is_empty() {
@@ -425,7 +425,7 @@ fn join<P: Position>(
   proved require is_split(heads, cuts, cuts[0] + members.size)
     and cuts[children.size] == cuts[0] + members.size
     and children.size == cuts.size - 1
-  proved require encloses(square, sources, members)
+  proved require children.size >= 2 and encloses(square, sources, members)
   proved require every child in 0..children.size {
     is_subtree(
       children[child].root,

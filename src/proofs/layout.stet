@@ -39,8 +39,13 @@ spec fn is_subtree<P: Position>(
   start: Int,
 ) -> Bool {
   opaque
-  encloses(root.square, sources, members) and is_forest(below, sources, members, start)
+  encloses(root.square, sources, members)
+    and is_forest(below, sources, members, start)
+    and below.size < members.size
+    and square_count(below) <= 2 * members.size - 2
 }
+
+spec fn square_count<P: Position>(nodes: [Node<P>]) -> Int { nodes.sum(node => node.count()) }
 
 spec fn is_rising(cuts: [Int]) -> Bool {
   cuts.size > 0 and every j in 0..cuts.size {
@@ -112,6 +117,8 @@ spec fn is_built_up_to<P: Position>(
     and 0 <= set < cuts.size
     and heads <= nodes.size
     and members.size == cuts[set] - cuts[0]
+    and nodes.size - heads <= members.size - set
+    and square_count(nodes) <= 2 * members.size - set
     and (every at in 0..heads { is_head(nodes[at], at, cuts, cuts[cuts.size - 1], set) })
     and (every at in heads..nodes.size { is_chained(nodes, at) })
     and every at in 0..nodes.size {
@@ -150,6 +157,7 @@ spec fn was_set<P: Position>(
     and (after.leaves < 1 << lanes) == (before.leaves < 1 << lanes)
     and (after.split < 2 << lanes) == (before.split < 2 << lanes)
     and (every other in 0..lanes { other == lane or is_same_in(before, after, other) })
+    and after.count() <= before.count() + 1
     and after.children[lane] == distance
     and has_bit(after.leaves, lane) == (has_bit(before.leaves, lane) or distance == 0)
     and has_bit(after.split, lane) == (has_bit(before.split, lane) or distance != 0)
@@ -202,6 +210,10 @@ proof fn untagged_joined(sorted: [Int], from: Int, to: Int, earlier: [Int], insi
 proof fn begin<P: Position>(heads: [Node<P>], cuts: [Int], sources: [Source<P>]) {
   require cuts.size > 0, is_split(heads, cuts, cuts[cuts.size - 1])
   claim is_built_up_to(heads, cuts, 0, sources, [])
+
+  prove every at in 0..heads.size { heads[at].count() == 0 } by {
+    prove is_head(heads[at], at, cuts, cuts[cuts.size - 1], 0)
+  }
 }
 
 proof fn next_child<P: Position>(
@@ -336,6 +348,10 @@ proof fn add_child<P: Position>(
 proof fn finish<P: Position>(nodes: [Node<P>], cuts: [Int], sources: [Source<P>], members: [Int]) {
   require is_built_up_to(nodes, cuts, cuts.size - 1, sources, members)
   claim nodes.size > 0 and cuts.size > 1 and is_forest(nodes, sources, members, cuts[0])
+
+  // A split has two children or more, so there are fewer than two squares for each source.
+  claim square_count(nodes) <= 2 * members.size - (cuts.size - 1)
+  claim cuts.size == 2 or nodes.size < members.size
 
   unfold is_built_up_to(nodes, cuts, cuts.size - 1, sources, members)
   (heads, count) = (head_count(cuts), cuts.size - 1)
