@@ -62,6 +62,7 @@ QueryNotFinite is Shown {
 
 // Builds a tree. From then on, a source is known by its index in this list.
 pub fn Tree.new(take sources: List<Source<P>>) -> Tree<P> fails InvalidSources {
+  claim terminates
   claim if succeeds { identical(result.sources(), old sources) }
 
   spec is_all_finite = every source in old sources {

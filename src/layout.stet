@@ -74,6 +74,7 @@ pub type Layout<P: Position> {
 // doesn't change the tree.
 pub fn Layout.new(take sources: List<Source<P>>, most_on_one_core: Int = 4096) -> Layout<P> {
   proved require every source in sources { space.is_finite(source.position) }
+  claim terminates
   claim identical(result.sources, old sources)
   claim result.nodes.sum(node => node.count()) <= 2 * result.sources.size
 
@@ -86,10 +87,10 @@ pub fn Layout.new(take sources: List<Source<P>>, most_on_one_core: Int = 4096) -
     prove is_split(blank, cuts, sources.size)
 
     subtree = fit_in_parallel(FiniteSources { all: sources }, edit order, 0, most_on_one_core)
-    nodes[0].set(0, subtree.root, min(subtree.size(), 1))
+    nodes[0].set(0, subtree.root, min(subtree.size, 1))
     spec (root, top, pieces) = (subtree.root, nodes[0], subtree.pieces)
 
-    nodes.reserve_exact(subtree.size())
+    nodes.reserve_exact(subtree.size)
     for at, piece in take subtree.pieces {
       invariant identical(nodes, [top] + joined(pieces[..at]))
 
@@ -242,6 +243,7 @@ simd fn fit<P: Position>(
   proved require is_ready(sources, members, start)
   decreases members.size
   claim terminates
+  claim never panics except ["deep recursion"]
   claim is_permutation(members, untagged(old members))
   claim nodes.size >= old nodes.size and identical(nodes[..old nodes.size], old nodes)
   claim is_subtree(result, nodes[old nodes.size..], sources, members, start)
@@ -322,13 +324,8 @@ inline fn leaf_totals<P: Position>(sources: [Source<P>], edit members: [Int]) ->
 }
 
 // A square and its descendants' nodes, which are in pieces so that they're only joined once.
-data Subtree<P: Position> { root: Fitted<P>, pieces: List<List<Node<P>>> }
-
-fn Subtree.size(self) -> Size {
-  claim result == joined(@pieces).size
-
-  @pieces.sum(piece => piece.size)
-}
+// `size` is the number of those nodes.
+data Subtree<P: Position> { root: Fitted<P>, pieces: List<List<Node<P>>>, size: Size }
 
 type FiniteSources<P: Position> { all: [Source<P>] }
   claim are_finite(@all)
@@ -346,8 +343,11 @@ fn fit_in_parallel<P: Position>(
 ) -> Subtree<P> {
   require 0 <= start < start + members.size <= finite.all.size
   require every slot in 0..members.size { members[slot] & index_mask < finite.all.size }
+  decreases members.size
+  claim terminates
+  claim never panics except ["deep recursion"]
   claim is_permutation(members, untagged(old members))
-  claim is_subtree(result.root, joined(result.pieces), finite.all, members, start)
+  claim result.is_of(finite.all, members, start)
 
   sources = finite.all
   var nodes = List<Node<P>>()
@@ -358,7 +358,7 @@ fn fit_in_parallel<P: Position>(
       bounds = bounds_of(nodes, count, start, members.size, cuts)
       spec sorted = members
 
-      // allow(may-not-terminate): It stops at parallel_levels.
+      // allow(deep-input): It stops at parallel_levels.
       children = parallel.map_parts(edit members, bounds, (child, edit part) => {
         invariant members[bounds[child]..] == sorted[bounds[child]..]
         invariant is_permutation(members[..bounds[child]], untagged(sorted[..bounds[child]]))
@@ -374,9 +374,7 @@ fn fit_in_parallel<P: Position>(
       })
 
       prove every child in 0..count {
-        is_subtree(
-          children[child].root,
-          joined(children[child].pieces),
+        children[child].is_of(
           sources,
           members[bounds[child]..bounds[child + 1]],
           start + bounds[child],
@@ -390,7 +388,7 @@ fn fit_in_parallel<P: Position>(
 
   nodes.reserve(members.size / 8)
   root = fit(sources, edit members, start, edit nodes)
-  Subtree { root, pieces: [nodes] }
+  Subtree { root, size: nodes.size, pieces: [nodes] }
 }
 
 // Returns where each child starts among its parent's members, and then where the last one ends.
@@ -427,29 +425,28 @@ fn join<P: Position>(
     and children.size == cuts.size - 1
   proved require children.size >= 2 and encloses(square, sources, members)
   proved require every child in 0..children.size {
-    is_subtree(
-      children[child].root,
-      joined(children[child].pieces),
+    children[child].is_of(
       sources,
       members[cuts[child] - cuts[0]..cuts[child + 1] - cuts[0]],
       cuts[child],
     )
   }
 
-  claim is_subtree(result.root, joined(result.pieces), sources, members, cuts[0])
+  claim result.is_of(sources, members, cuts[0])
 
   var nodes = heads, totals = Totals<P> {}, next = nodes.size
   spec var lower: [Node<P>] = []
   proof begin(nodes, cuts, sources)
   for child, subtree in children {
     invariant nodes.size == (old heads).size and next == nodes.size + lower.size
+    invariant lower.size <= cuts[child] - cuts[0]
     invariant identical(lower, children[..child].flat_map(done => joined(done.pieces)))
     invariant is_built_up_to(nodes + lower, cuts, child, sources, members[..cuts[child] - cuts[0]])
 
     at = child / lanes
     spec (before, from, to) = (nodes + lower, cuts[child] - cuts[0], cuts[child + 1] - cuts[0])
-    nodes[at].set(child % lanes, subtree.root, if subtree.size() > 0 { next - at } else { 0 })
-    next += subtree.size()
+    nodes[at].set(child % lanes, subtree.root, if subtree.size > 0 { next - at } else { 0 })
+    next += subtree.size
     totals = weights.combine(totals, subtree.root.totals)
     spec lower = lower + joined(subtree.pieces)
     proof add_child(
@@ -479,7 +476,7 @@ fn join<P: Position>(
     pieces.append(subtree.pieces)
   }
 
-  Subtree { root: Fitted { square, totals }, pieces }
+  Subtree { root: Fitted { square, totals }, pieces, size: next }
 }
 
 inline fn square_of<P: Position>(sources: [Source<P>], members: [Int]) -> Square<P> {

@@ -45,6 +45,12 @@ spec fn is_subtree<P: Position>(
     and square_count(below) <= 2 * members.size - 2
 }
 
+spec fn Subtree.is_of(self, sources: [Source<P>], members: [Int], start: Int) -> Bool {
+  @size == joined(@pieces).size
+    and @size < members.size
+    and is_subtree(@root, joined(@pieces), sources, members, start)
+}
+
 spec fn square_count<P: Position>(nodes: [Node<P>]) -> Int { nodes.sum(node => node.count()) }
 
 spec fn is_rising(cuts: [Int]) -> Bool {
