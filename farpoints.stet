@@ -41,6 +41,11 @@ pub spec fn Answer.times_counted(self, index: Int) -> Int {
   @exact.count_of(index) + @approximated.sum(group => group.members.count_of(index))
 }
 
+// Each group's side is less than theta times its distance from the position.
+pub spec fn Answer.has_only_small_groups(self, position: P, theta: Theta) -> Bool {
+  every group in @approximated { group.square.is_small_from(position, theta) }
+}
+
 // One infinity or NaN would spoil every group that it's in. Each Int is the index of a source.
 pub type InvalidSources = position_not_finite(Int) | weight_not_finite(Int) | too_heavy
 
@@ -104,6 +109,7 @@ pub fn Tree.influence_at<P: Position, S: Summable>(
     every group in result.approximated { not group.square.contains(position) }
   }
 
+  claim if succeeds { result.has_only_small_groups(position, theta) }
   claim if succeeds and theta == 0.0 { result.approximated.is_empty() }
 
   @answer(query_at(position, theta), law)
@@ -125,6 +131,7 @@ pub fn Tree.influence_on<P: Position, S: Summable>(
 
   claim every group in result.approximated { not group.square.contains(@sources()[index].position) }
 
+  claim result.has_only_small_groups(@sources()[index].position, theta)
   claim if theta == 0.0 { result.approximated.is_empty() }
 
   @answer(@query_on(index, theta), law)
@@ -177,8 +184,16 @@ fn Tree.answer<P: Position, S: Summable>(
 
   claim every group in result.approximated { not group.square.contains(query.position) }
   claim if query.theta == 0.0 { result.approximated.is_empty() }
+  claim result.has_only_small_groups(query.position, query.theta)
 
-  @record(walk.plan(@layout, query), query.position, law)
+  answer = @record(walk.plan(@layout, query), query.position, law)
+  prove every group in answer.approximated {
+    query.theta != 0.0 and not group.square.contains(query.position)
+  } by {
+    space.when_never_small(group.square, query.position, query.theta)
+  }
+
+  answer
 }
 
 simd fn Tree.record<P: Position, S: Summable>(

@@ -133,6 +133,8 @@ fn sum_alone<P: Position, S: Summable>(
   theta: Theta,
   law: pure fn(P, F64) -> S,
 ) -> S {
+  proved require space.is_finite(position)
+
   plan = walk.plan(tree, Query { position, theta })
   var sum = S.zero()
   for index in plan.singles { sum = plus_source(sum, tree.sources[index], position, law) }

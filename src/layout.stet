@@ -5,7 +5,7 @@
 part proofs/layout
 
 import parallel
-import ./space { Position, Square, Theta }
+import ./space { Position, Square, Theta, is_endless }
 import ./weights { Source, Totals }
 
 // A square with this many sources or fewer isn't split, since testing a square costs about as much
@@ -61,6 +61,8 @@ pub type Layout<P: Position> {
   pub readonly nodes: List<Node<P>>,  // The first has just the square around all of the sources.
 }
   claim @order.size == @sources.size and is_permutation(@order, range_list(0, @sources.size))
+  claim every source in @sources { space.is_finite(source.position) }
+  claim every node in @nodes { node.is_proper() }
   claim @nodes.is_empty() == @sources.is_empty() and is_forest(@nodes, @sources, @order, 0)
   claim every node in @nodes {
     every lane in 0..lanes {
@@ -101,6 +103,7 @@ pub fn Layout.new(take sources: List<Source<P>>, most_on_one_core: Int = 4096) -
       begin(blank, cuts, sources)
       add_child(blank, cuts, 0, sources, [], top, root, joined(pieces), order, nodes, order)
       finish(nodes, cuts, sources, order)
+      prove every node in nodes { node.is_proper() } by { holds_properly(node, sources, order) }
     }
   }
 
@@ -135,25 +138,31 @@ pub fn Node.members(self, lane: Lane, order: [Int]) -> [Int] {
   order[@bounds[lane]..@bounds[lane + 1]]
 }
 
-// A square is only ever taken as one if this holds.
-pub spec fn Node.may_group(self, lane: Lane, position: P, theta: Theta) -> Bool {
-  theta != 0.0 and not @square(lane).contains(position)
-}
-
-// Returns a mask of the squares that look small from a position, as Square.looks_small says.
+// Returns a mask of the squares that look small from a position.
 pub inline fn Node.small_from(self, position: P, theta: Theta) -> u8 {
+  proved require @is_proper() and space.is_finite(position)
   claim result < 1 << lanes
   claim every lane in 0..lanes {
-    if (result >> lane) & 1 != 0 { @may_group(lane, position, theta) }
+    has_bit(result, lane) == @square(lane).is_small_from(position, theta)
   }
 
   var limits = [0.0; lanes], small: u8 = 0
   for axis in 0..P.axes {
+    invariant axis == 0 or every lane in 0..lanes {
+      identical(limits[lane], @square(lane).limit(position, theta, axis))
+    }
+
     coordinate = position.along(axis)
     for lane in 0..lanes {
       gap = theta * space.gap(coordinate - @corners[lane].along(axis), @sides[lane])
       limits[lane] = if axis == 0 { gap * gap } else { limits[lane] + gap * gap }
     }
+  }
+
+  prove every lane in 0..lanes {
+    @square(lane).is_small_from(position, theta) == (@sides[lane] * @sides[lane] < limits[lane])
+  } by {
+    space.limit_tells(@square(lane), position, theta)
   }
 
   for lane in 0..lanes {
@@ -662,6 +671,11 @@ pub spec fn is_linked<P: Position>(nodes: [Node<P>], at: Int, lane: Int) -> Bool
     and (distance == 0 or spans(nodes, at + distance, from, to))
 }
 
+pub spec fn Node.is_proper(self) -> Bool {
+  opaque
+  every lane in 0..lanes { @square(lane).is_proper() }
+}
+
 pub spec fn Node.holds(self, lane: Int, sources: [Source<P>], members: [Int], start: Int) -> Bool {
   require 0 <= lane < lanes
 
@@ -669,11 +683,6 @@ pub spec fn Node.holds(self, lane: Int, sources: [Source<P>], members: [Int], st
   0 <= from <= to <= members.size
     and (to - from > 1 or is_endless(@sides[lane]))
     and encloses(Square { corner: @corners[lane], side: @sides[lane] }, sources, members[from..to])
-}
-
-pub spec fn is_endless(side: F64) -> Bool {
-  opaque
-  side == F64.infinity()
 }
 
 pub spec fn encloses<P: Position>(square: Square<P>, sources: [Source<P>], members: [Int]) -> Bool {

@@ -1,5 +1,5 @@
 // Positions and squares, in two or three dimensions. In three, a "square" is a cube.
-part proofs/space
+part proofs/fitting, proofs/distance
 
 import vectors { Vec2, Vec3, vec2, vec3 }
 
@@ -163,7 +163,27 @@ pub fn Square.contains(self, position: P) -> Bool {
 }
 
 // Whether the side is less than theta times the distance from the query to the square's nearest
-// point. From inside the square that distance is 0, so it never looks small from there.
+// point. They're compared as squared F64s. This is the rule that the claims use.
+pub spec fn Square.is_small_from(self, query: P, theta: Theta) -> Bool {
+  opaque
+  @side * @side < @reach_squared(query, theta, P.axes)
+}
+
+// Theta times the distance, squared, along the first few axes.
+pub spec fn Square.reach_squared(self, query: P, theta: F64, axes: Int) -> F64 {
+  require axes <= P.axes
+
+  if axes <= 0 { return 0.0 }
+  reach = theta * distance_outside(@past_corner(query, axes - 1), @side)
+  @reach_squared(query, theta, axes - 1) + reach * reach
+}
+
+pub spec fn distance_outside(past: F64, side: F64) -> F64 {
+  if past < 0.0 { -past } else if past > side { past - side } else { 0.0 }
+}
+
+// Tests `is_small_from` in the plainest way. From inside the square the distance is 0, so it never
+// looks small from there.
 pub fn Square.looks_small(self, query: P, theta: Theta) -> Bool {
   claim if theta == 0.0 or @contains(query) { not result }
 

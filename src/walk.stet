@@ -11,7 +11,7 @@ pub data Query<P: Position> { position: P, theta: Theta, own: Int? = none }
 
 // A query for a source is made from that source's position.
 pub spec fn Query.fits(self, tree: Layout<P>) -> Bool {
-  own = @own else return true
+  own = @own else return space.is_finite(@position)
   0 <= own < tree.sources.size and identical(@position, tree.sources[own].position)
 }
 
@@ -36,6 +36,7 @@ const set_lanes: List<[Place; lanes]> = List.filled_by(1 << lanes, mask => {
 })
 
 pub simd fn plan<P: Position>(tree: Layout<P>, query: Query<P>) -> Plan {
+  proved require space.is_finite(query.position)
   claim every place in result.groups { may_group(tree, place, query) }
 
   simd512.enable()
@@ -122,12 +123,12 @@ fn members<P: Position>(tree: Layout<P>, leaves: [Place], own: Int?) -> List<Int
 
 pub spec fn may_group<P: Position>(tree: Layout<P>, place: Place, query: Query<P>) -> Bool {
   node = tree.nodes.get(place / lanes) else return false
-  node.may_group(place % lanes, query.position, query.theta)
+  node.square(place % lanes).is_small_from(query.position, query.theta)
 }
 
 spec fn may_group_all<P: Position>(tree: Layout<P>, at: Int, bits: Int, query: Query<P>) -> Bool {
   node = tree.nodes.get(at) else return false
   every lane in 0..lanes {
-    if (bits >> lane) & 1 != 0 { node.may_group(lane, query.position, query.theta) }
+    if (bits >> lane) & 1 != 0 { node.square(lane).is_small_from(query.position, query.theta) }
   }
 }

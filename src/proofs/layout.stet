@@ -384,3 +384,13 @@ proof fn finish<P: Position>(nodes: [Node<P>], cuts: [Int], sources: [Source<P>]
     )
   }
 }
+
+proof fn holds_properly<P: Position>(node: Node<P>, sources: [Source<P>], order: [Int]) {
+  require every lane in 0..lanes { node.holds(lane, sources, order, 0) }
+  claim node.is_proper()
+
+  prove every lane in 0..lanes { node.square(lane).is_proper() } by {
+    prove node.holds(lane, sources, order, 0)
+    unfold encloses(node.square(lane), sources, order[node.bounds[lane]..node.bounds[lane + 1]])
+  }
+}
