@@ -2,8 +2,11 @@
 //
 // Which way a square's test goes can't be predicted. So the four squares of a node are tested at
 // once, and the walk works on masks with a bit for each, with as few branches as it can.
+part proofs/walk
+
 import cpu/simd512
 import ./layout { Layout, Place, lanes }
+import ./model { Way, lanes_left, opens, taken, takes }
 import ./space { Position, Theta }
 
 // If the query is for one of the sources, `own` is its index.
@@ -35,71 +38,117 @@ const set_lanes: List<[Place; lanes]> = List.filled_by(1 << lanes, mask => {
   found
 })
 
+// Work that waits in a node above. It's for the lanes from `lane` on.
+data Waiting { at: Size, work: Work, lane: ProofOnly<Int> }
+
 pub simd fn plan<P: Position>(tree: Layout<P>, query: Query<P>) -> Plan {
+  spec position = query.position
+  spec theta = query.theta
   proved require space.is_finite(query.position)
-  claim every place in result.groups { may_group(tree, place, query) }
+  claim terminates
+  claim result.groups == taken(tree, position, theta, :as_group, 0, 0)
+  claim result.singles
+    == model.others_in(tree, taken(tree, position, theta, :singly, 0, 0), query.own)
 
   simd512.enable()
   if tree.nodes.is_empty() { return Plan { groups: [], singles: [] } }
 
-  var groups = List<Place>(), leaves = List<Place>(), stack = List<(Size, Work)>()
+  var groups = List<Place>(), leaves = List<Place>(), stack = List<Waiting>()
   groups.reserve(min(lanes * (tree.nodes.size + 1), 512))
   leaves.reserve(64)
   stack.reserve(32)
 
   var at: Size = 0
-
-  // allow(may-not-terminate): Each pass goes down to a node that it hasn't been to.
   loop {
-    invariant every place in groups { may_group(tree, place, query) }
-    invariant every entry in stack { may_group_all(tree, entry.0, entry.1 >> 8, query) }
+    decreases lanes_left(tree, at, 0) + lanes_waiting(tree, stack)
+    invariant at < tree.nodes.size and can_resume(tree, query, stack)
+    invariant is_on_course(tree, query, :as_group, groups, at, 0, stack)
+    invariant is_on_course(tree, query, :singly, leaves, at, 0, stack)
 
-    node = tree.nodes[at]
-    tree.nodes.prefetch(at)  // The rest of the node will be needed for the record.
-    small = Int(node.small_from(query.position, query.theta))
-    var work: Work = (Int(node.split) & ~small) | small << 8 | (Int(node.leaves) & ~small) << 16
+    spec budget = lanes_left(tree, at, 0) + lanes_waiting(tree, stack)
+    spec var from = 0
+    var work = work_in(tree, query, at)
 
     // With nothing to open, finish this node and go back up.
     while work & 0xff == 0 {
-      invariant may_group_all(tree, at, work >> 8, query)
-      invariant every place in groups { may_group(tree, place, query) }
-      invariant every entry in stack { may_group_all(tree, entry.0, entry.1 >> 8, query) }
+      decreases stack.size
+      invariant is_work(tree, query, at, from, work) and can_resume(tree, query, stack)
+      invariant is_on_course(tree, query, :as_group, groups, at, from, stack)
+      invariant is_on_course(tree, query, :singly, leaves, at, from, stack)
+      invariant lanes_left(tree, at, from) + lanes_waiting(tree, stack) <= budget
+
+      proof {
+        finish_node(tree, query, :as_group, groups, at, from, work, stack)
+        finish_node(tree, query, :singly, leaves, at, from, work, stack)
+      }
 
       add_places(edit groups, at, work >> 8)
       add_leaves(tree, edit leaves, at, work >> 16)
-      (at, work) = stack.pop()
-        else return Plan { groups, singles: members(tree, leaves, query.own) }
+      waiting = stack.pop() else return Plan { groups, singles: members(tree, leaves, query.own) }
+      (at, work) = (waiting.at, waiting.work)
+      spec from = waiting.lane
     }
 
     // The lanes up to the first one to open come before its descendants, and the rest wait.
-    due = ((work ^ (work - 1)) & 0xff) * 0x01_01_01
-    add_places(edit groups, at, (work & due) >> 8)
-    add_leaves(tree, edit leaves, at, (work & due) >> 16)
-    rest = work & ~due
-    stack.push((at, rest))
+    (lane, due, rest) = first_to_open(work)
+    spec (above, was_groups, was_leaves) = (stack, groups, leaves)
+    add_places(edit groups, at, due >> 8)
+    add_leaves(tree, edit leaves, at, due >> 16)
+    stack.push(Waiting { at, work: rest, lane: proof_only(lane + 1) })
+    spec entry = stack[above.size]
     stack.truncate(stack.size - Int(rest == 0))
+    proof {
+      open_lane(tree, query, :as_group, was_groups, from, work, above, lane, due, entry, stack)
+      open_lane(tree, query, :singly, was_leaves, from, work, above, lane, due, entry, stack)
+    }
 
-    lane = work.trailing_zeros()
     at += if lane < lanes { tree.nodes[at].children[lane] } else { 1 }
   }
 }
 
-// Adds the squares in the low bits of a mask. Adding four and then dropping some needs no branch.
-inline fn add_places(edit places: List<Place>, at: Size, bits: Int) {
-  claim every place in places {
-    (old places).has(place) or (place / lanes == at and (bits >> (place % lanes)) & 1 != 0)
+inline fn work_in<P: Position>(tree: Layout<P>, query: Query<P>, at: Size) -> Work {
+  proved require at < tree.nodes.size and space.is_finite(query.position)
+  claim is_work(tree, query, at, 0, result)
+
+  node = tree.nodes[at]
+  tree.nodes.prefetch(at)  // The rest of the node will be needed for the record.
+  small = Int(node.small_from(query.position, query.theta))
+  prove every lane in 0..lanes { has_bit(node.split, lane) == (node.children[lane] > 0) } by {
+    model.lane_is_sound(tree, at, lane)
   }
+
+  proof model.lane_is_sound(tree, at, 0)
+  work = (Int(node.split) & ~small) | small << 8 | (Int(node.leaves) & ~small) << 16
+  proof work_bits(node.split, node.leaves, u8(small), work)
+  work
+}
+
+// Returns the first lane to open, the work up to and including it, and the rest.
+inline fn first_to_open(work: Work) -> (Int, Work, Work) {
+  proved require work & 0xff != 0
+  claim is_divided(work, result.0, result.1, result.2) by bits
+
+  due = ((work ^ (work - 1)) & 0xff) * 0x01_01_01
+  (work.trailing_zeros(), work & due, work & ~due)
+}
+
+// Adds the squares in the low bits of a mask. Adding four and then dropping some needs no branch.
+inline fn add_places(edit places: List<Place>, at: Size, bits: Work) {
+  claim places == old places + marked(at, bits)
 
   mask = bits & 0b1111
   var row = set_lanes[mask]
   for k in 0..lanes { row[k] += at * lanes }
+  prove row[..mask.count_ones()] == marked(at, bits) by { cases mask }
   size = places.size + mask.count_ones()
   places.extend(row)
   places.truncate(size)
 }
 
 // Few nodes have any leaves to take singly, so here a branch pays.
-inline fn add_leaves<P: Position>(tree: Layout<P>, edit leaves: List<Place>, at: Size, mask: Int) {
+inline fn add_leaves<P: Position>(tree: Layout<P>, edit leaves: List<Place>, at: Size, mask: Work) {
+  claim leaves == old leaves + marked(at, mask)
+
   if mask == 0 { return }
   bounds = tree.nodes[at].bounds
   for slot in [bounds[0], bounds[lanes / 2], bounds[lanes] - 1] { tree.order.prefetch(slot) }
@@ -107,28 +156,22 @@ inline fn add_leaves<P: Position>(tree: Layout<P>, edit leaves: List<Place>, at:
 }
 
 fn members<P: Position>(tree: Layout<P>, leaves: [Place], own: Int?) -> List<Int> {
+  claim result == model.others_in(tree, leaves, own)
+
   var singles = List<Int>()
   singles.reserve(8 * leaves.size)
-  for leaf in leaves {
-    for index in tree.members(leaf) {
+  for at, leaf in leaves {
+    invariant singles == model.others_in(tree, leaves[..at], own)
+
+    spec before = singles
+    for done, index in tree.members(leaf) {
+      invariant singles
+        == before + model.members_at(tree, leaf)[..done].filter(other => other != own)
+
       tree.sources.prefetch(index)
       if index != own { singles.push(index) }
     }
   }
 
   singles
-}
-
-// The rest of this file is only for claims.
-
-pub spec fn may_group<P: Position>(tree: Layout<P>, place: Place, query: Query<P>) -> Bool {
-  node = tree.nodes.get(place / lanes) else return false
-  node.square(place % lanes).is_small_from(query.position, query.theta)
-}
-
-spec fn may_group_all<P: Position>(tree: Layout<P>, at: Int, bits: Int, query: Query<P>) -> Bool {
-  node = tree.nodes.get(at) else return false
-  every lane in 0..lanes {
-    if (bits >> lane) & 1 != 0 { node.square(lane).is_small_from(query.position, query.theta) }
-  }
 }
