@@ -11,6 +11,7 @@ pub module
 import parallel
 import ./src/batch
 import ./src/layout { Layout }
+import ./src/model
 import ./src/space
 import ./src/sums
 import ./src/walk { Plan, Query }
@@ -101,7 +102,7 @@ pub fn Tree.influence_at<P: Position, S: Summable>(
 ) -> Answer<P, S> fails QueryNotFinite {
   from self
   claim fails == not space.is_finite(position)
-  tested claim if succeeds {
+  claim if succeeds {
     every index in 0..@sources().size { result.times_counted(index) == 1 }
   }
 
@@ -124,10 +125,8 @@ pub fn Tree.influence_on<P: Position, S: Summable>(
 ) -> Answer<P, S> {
   from self
   require 0 <= index < @sources().size
-  tested claim result.times_counted(index) == 0
-  tested claim every other in 0..@sources().size {
-    other == index or result.times_counted(other) == 1
-  }
+  claim result.times_counted(index) == 0
+  claim every other in 0..@sources().size { other == index or result.times_counted(other) == 1 }
 
   claim every group in result.approximated { not group.square.contains(@sources()[index].position) }
 
@@ -178,15 +177,23 @@ fn Tree.answer<P: Position, S: Summable>(
 ) -> Answer<P, S> {
   from self
   proved require query.fits(@layout)
-  tested claim every index in 0..@sources().size {
-    result.times_counted(index) == Int(index != query.own)
-  }
+  claim every index in 0..@sources().size { result.times_counted(index) == Int(index != query.own) }
 
   claim every group in result.approximated { not group.square.contains(query.position) }
   claim if query.theta == 0.0 { result.approximated.is_empty() }
   claim result.has_only_small_groups(query.position, query.theta)
 
-  answer = @record(walk.plan(@layout, query), query.position, law)
+  plan = walk.plan(@layout, query)
+  spec groups = plan.groups
+  answer = @record(plan, query.position, law)
+  prove every index in 0..@sources().size {
+    answer.times_counted(index) == Int(index != query.own)
+  } by {
+    model.counts_each_once(@layout, query.position, query.theta, query.own, index)
+    prove answer.approximated.sum(group => group.members.count_of(index))
+      == model.times_in(@layout, groups, index)
+  }
+
   prove every group in answer.approximated {
     query.theta != 0.0 and not group.square.contains(query.position)
   } by {
@@ -203,9 +210,10 @@ simd fn Tree.record<P: Position, S: Summable>(
   law: pure fn(P, F64) -> S,
 ) -> Answer<P, S> {
   from self
-  claim result.approximated.size == (old plan).groups.size
+  claim result.exact == (old plan).singles and result.approximated.size == (old plan).groups.size
   claim every at, place in (old plan).groups {
     identical(result.approximated[at].square, @layout.square(place))
+      and result.approximated[at].members == model.members_at(@layout, place)
   }
 
   var sum = S.zero()

@@ -126,3 +126,117 @@ pub proof fn lane_is_sound<P: Position>(tree: Layout<P>, at: Int, lane: Int) {
   claim layout.is_chained(tree.nodes, at) and layout.is_linked(tree.nodes, at, lane)
   claim tree.nodes[at].holds(lane, tree.sources, tree.order, 0)
 }
+
+pub spec fn times_in<P: Position>(tree: Layout<P>, places: [Int], index: Int) -> Int {
+  places.sum(place => members_at(tree, place).count_of(index))
+}
+
+// Between them, the squares that are taken from some lanes have just those lanes' sources.
+proof fn takes_each_once<P: Position>(
+  tree: Layout<P>,
+  position: P,
+  theta: Theta,
+  at: Int,
+  lane: Int,
+  index: Int,
+) {
+  require 0 <= at < tree.nodes.size, 0 <= lane <= lanes
+  decreases (tree.nodes.size - at, lanes - lane)
+  claim tree.nodes[at].bounds[lane] <= tree.nodes[at].end <= tree.order.size
+  claim times_in(tree, taken(tree, position, theta, :as_group, at, lane), index)
+      + times_in(tree, taken(tree, position, theta, :singly, at, lane), index)
+    == tree.order[tree.nodes[at].bounds[lane]..tree.nodes[at].end].count_of(index)
+
+  node = tree.nodes[at]
+  lane_is_sound(tree, at, min(lane, lanes - 1))
+  unfold taken(tree, position, theta, :as_group, at, lane)
+  unfold taken(tree, position, theta, :singly, at, lane)
+  if opens(tree, position, theta, at, lane) {
+    takes_each_once(tree, position, theta, at + distance(tree, at, lane), 0, index)
+  }
+
+  if lane < lanes {
+    takes_each_once(tree, position, theta, at, lane + 1, index)
+    (from, to) = (node.bounds[lane], node.bounds[lane + 1])
+    prove tree.order[from..node.end] == tree.order[from..to] + tree.order[to..node.end]
+    prove members_at(tree, at * lanes + lane) == tree.order[from..to]
+  } else {
+    unfold taken(tree, position, theta, :as_group, at, lanes + 1)
+    unfold taken(tree, position, theta, :singly, at, lanes + 1)
+  }
+}
+
+proof fn leaves_out_own<P: Position>(tree: Layout<P>, places: [Int], own: Int?, index: Int) {
+  claim others_in(tree, places, own).count_of(index)
+    == if index == own { 0 } else { times_in(tree, places, index) }
+}
+
+// A square that's taken as a group has two members or more, and they lie in it.
+pub proof fn group_is_sound<P: Position>(tree: Layout<P>, position: P, theta: Theta, place: Int) {
+  require place >= 0, is_small(tree, position, theta, place / lanes, place % lanes)
+  claim members_at(tree, place).size > 1
+  claim layout.encloses(
+    tree.nodes[place / lanes].square(place % lanes),
+    tree.sources,
+    members_at(tree, place),
+  )
+
+  lane_is_sound(tree, place / lanes, place % lanes)
+  square = tree.nodes[place / lanes].square(place % lanes)
+  if space.is_endless(square.side) { space.when_never_small(square, position, theta) }
+}
+
+// A square contains its members, so one that held the query's own source would look large.
+proof fn own_is_in_no_group<P: Position>(tree: Layout<P>, theta: Theta, own: Int, place: Int) {
+  require 0 <= own < tree.sources.size, place >= 0
+  require is_small(tree, tree.sources[own].position, theta, place / lanes, place % lanes)
+  claim members_at(tree, place).count_of(own) == 0
+
+  (position, square) = (tree.sources[own].position, tree.nodes[place / lanes].square(place % lanes))
+  group_is_sound(tree, position, theta, place)
+  unfold layout.encloses(square, tree.sources, members_at(tree, place))
+  if square.contains(position) { space.when_never_small(square, position, theta) }
+}
+
+proof fn once_in_range(size: Int, index: Int) {
+  claim range_list(0, size).count_of(index) == Int(0 <= index < size)
+}
+
+pub proof fn counts_each_once<P: Position>(
+  tree: Layout<P>,
+  position: P,
+  theta: Theta,
+  own: Int?,
+  index: Int,
+) {
+  spec groups = taken(tree, position, theta, :as_group, 0, 0)
+  spec leaves = taken(tree, position, theta, :singly, 0, 0)
+
+  require if own is some(source) {
+    0 <= source < tree.sources.size and identical(position, tree.sources[source].position)
+  }
+
+  claim others_in(tree, leaves, own).count_of(index) + times_in(tree, groups, index)
+    == Int(0 <= index < tree.sources.size and index != own)
+
+  leaves_out_own(tree, leaves, own, index)
+  permutation_count_of(tree.order, range_list(0, tree.sources.size), index)
+  once_in_range(tree.sources.size, index)
+  if tree.nodes.is_empty() {
+    unfold taken(tree, position, theta, :as_group, 0, 0)
+    unfold taken(tree, position, theta, :singly, 0, 0)
+  } else {
+    takes_each_once(tree, position, theta, 0, 0, index)
+    prove tree.order[tree.nodes[0].bounds[0]..tree.nodes[0].end] == tree.order
+  }
+
+  prove times_in(tree, groups, index) + times_in(tree, leaves, index) == tree.order.count_of(index)
+
+  if index == own {
+    prove every place in groups { members_at(tree, place).count_of(index) == 0 } by {
+      own_is_in_no_group(tree, theta, index, place)
+    }
+
+    prove times_in(tree, groups, index) == 0
+  }
+}
