@@ -47,6 +47,15 @@ pub spec fn Answer.has_only_small_groups(self, position: P, theta: Theta) -> Boo
   every group in @approximated { group.square.is_small_from(position, theta) }
 }
 
+// The record lists only sources, and each group has two or more, which lie in its square.
+pub spec fn Answer.is_record_of(self, sources: [Source<P>]) -> Bool {
+  (every index in @exact { 0 <= index < sources.size }) and every group in @approximated {
+    group.members.size > 1 and every index in group.members {
+      0 <= index < sources.size and group.square.contains(sources[index].position)
+    }
+  }
+}
+
 // One infinity or NaN would spoil every group that it's in. Each Int is the index of a source.
 pub type InvalidSources = position_not_finite(Int) | weight_not_finite(Int) | too_heavy
 
@@ -110,6 +119,7 @@ pub fn Tree.influence_at<P: Position, S: Summable>(
     every group in result.approximated { not group.square.contains(position) }
   }
 
+  claim if succeeds { result.is_record_of(@sources()) }
   claim if succeeds { result.has_only_small_groups(position, theta) }
   claim if succeeds and theta == 0.0 { result.approximated.is_empty() }
 
@@ -130,6 +140,7 @@ pub fn Tree.influence_on<P: Position, S: Summable>(
 
   claim every group in result.approximated { not group.square.contains(@sources()[index].position) }
 
+  claim result.is_record_of(@sources())
   claim result.has_only_small_groups(@sources()[index].position, theta)
   claim if theta == 0.0 { result.approximated.is_empty() }
 
@@ -181,6 +192,7 @@ fn Tree.answer<P: Position, S: Summable>(
 
   claim every group in result.approximated { not group.square.contains(query.position) }
   claim if query.theta == 0.0 { result.approximated.is_empty() }
+  claim result.is_record_of(@sources())
   claim result.has_only_small_groups(query.position, query.theta)
 
   plan = walk.plan(@layout, query)
@@ -198,6 +210,16 @@ fn Tree.answer<P: Position, S: Summable>(
     query.theta != 0.0 and not group.square.contains(query.position)
   } by {
     space.when_never_small(group.square, query.position, query.theta)
+  }
+
+  prove every index in answer.exact { 0 <= index < @sources().size } by {
+    model.counts_each_once(@layout, query.position, query.theta, query.own, index)
+  }
+
+  prove every at, group in answer.approximated {
+    group.members.size > 1 and layout.encloses(group.square, @sources(), group.members)
+  } by {
+    model.group_is_sound(@layout, query.position, query.theta, groups[at])
   }
 
   answer
