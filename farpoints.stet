@@ -56,6 +56,20 @@ pub spec fn Answer.is_record_of(self, sources: [Source<P>]) -> Bool {
   }
 }
 
+// The law applied to just what the record lists, and added up in its order.
+pub spec fn Answer.sum_of_record<P: Position, S: Summable>(
+  self,
+  sources: [Source<P>],
+  position: P,
+  law: pure fn(P, F64) -> S,
+) -> S {
+  sums.sum_of(@terms(sources), position, law)
+}
+
+spec fn Answer.terms(self, sources: [Source<P>]) -> [Source<P>] {
+  weights.sources_at(sources, @exact) + @approximated.flat_map(group => group.totals.terms())
+}
+
 // One infinity or NaN would spoil every group that it's in. Each Int is the index of a source.
 pub type InvalidSources = position_not_finite(Int) | weight_not_finite(Int) | too_heavy
 
@@ -110,7 +124,12 @@ pub fn Tree.influence_at<P: Position, S: Summable>(
   law: pure fn(P, F64) -> S,
 ) -> Answer<P, S> fails QueryNotFinite {
   from self
+  claim terminates
   claim fails == not space.is_finite(position)
+  claim if succeeds {
+    identical(result.sum, result.sum_of_record(@sources(), position, law))
+  }
+
   claim if succeeds {
     every index in 0..@sources().size { result.times_counted(index) == 1 }
   }
@@ -135,6 +154,8 @@ pub fn Tree.influence_on<P: Position, S: Summable>(
 ) -> Answer<P, S> {
   from self
   require 0 <= index < @sources().size
+  claim terminates
+  claim identical(result.sum, result.sum_of_record(@sources(), @sources()[index].position, law))
   claim result.times_counted(index) == 0
   claim every other in 0..@sources().size { other == index or result.times_counted(other) == 1 }
 
@@ -155,6 +176,7 @@ pub fn Tree.sums_at<P: Position, S: Summable>(
   law: pure fn(P, F64) -> S,
 ) -> List<S> fails QueryNotFinite {
   claim fails == any position in positions { not space.is_finite(position) }
+  claim if succeeds { result.size == positions.size }
 
   if parallel.find_where(positions, position => not space.is_finite(position)) is not none {
     fail QueryNotFinite {}
@@ -169,6 +191,8 @@ pub fn Tree.sums_on_sources<P: Position, S: Summable>(
   theta: Theta,
   law: pure fn(P, F64) -> S,
 ) -> List<S> {
+  claim result.size == @sources().size
+
   batch.sums_on_sources(@layout, theta, law)
 }
 
@@ -188,6 +212,11 @@ fn Tree.answer<P: Position, S: Summable>(
 ) -> Answer<P, S> {
   from self
   proved require query.fits(@layout)
+  claim identical(result.sum, result.sum_of_record(@sources(), query.position, law))
+  claim identical(
+    result.terms(@sources()),
+    model.terms_for(@layout, query.position, query.theta, query.own),
+  )
   claim every index in 0..@sources().size { result.times_counted(index) == Int(index != query.own) }
 
   claim every group in result.approximated { not group.square.contains(query.position) }
@@ -232,23 +261,48 @@ simd fn Tree.record<P: Position, S: Summable>(
   law: pure fn(P, F64) -> S,
 ) -> Answer<P, S> {
   from self
+  claim identical(result.sum, result.sum_of_record(@sources(), origin, law))
+  claim identical(
+    result.approximated.flat_map(group => group.totals.terms()),
+    model.totals_in(@layout, (old plan).groups),
+  )
   claim result.exact == (old plan).singles and result.approximated.size == (old plan).groups.size
   claim every at, place in (old plan).groups {
     identical(result.approximated[at].square, @layout.square(place))
       and result.approximated[at].members == model.members_at(@layout, place)
   }
 
-  var sum = S.zero()
-  for index in plan.singles {
-    sum = sums.plus_source(sum, @layout.sources[index], origin, law)
-  }
+  var sum = sums.of_sources(@layout.sources, plan.singles, origin, law)
+  spec singles = weights.sources_at(@layout.sources, plan.singles)
 
   // Copying the groups out costs less in the same loop, while the law's divisions run.
-  approximated = plan.groups.map(place => {
+  approximated = List.filled_by(plan.groups.size, at => {
+    invariant identical(
+      sum,
+      sums.sum_of(singles + model.totals_in(@layout, plan.groups[..at]), origin, law),
+    )
+
+    place = plan.groups[at]
     totals = @layout.totals(place)
+    proof sums.one_more_group(
+      singles + model.totals_in(@layout, plan.groups[..at]),
+      totals,
+      origin,
+      law,
+    )
+    prove identical(
+      model.totals_in(@layout, plan.groups[..at + 1]),
+      model.totals_in(@layout, plan.groups[..at]) + totals.terms(),
+    )
     sum = sums.plus_totals(sum, totals, origin, law)
     Group { square: @layout.square(place), totals, members: @layout.members(place) }
   })
 
+  proof flat_map_same(
+    approximated,
+    group => group.totals.terms(),
+    plan.groups,
+    place => model.totals_at(@layout, place),
+  )
   Answer { sum, exact: plan.singles, approximated }
 }

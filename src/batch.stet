@@ -61,6 +61,7 @@ pub fn sums_at<P: Position, S: Summable>(
   law: pure fn(P, F64) -> S,
 ) -> List<S> {
   proved require every position in positions { space.is_finite(position) }
+  claim result.size == positions.size
 
   if positions.size < fewest_for_packets {
     return parallel.map(positions, position => sum_alone(tree, position, theta, law))
@@ -100,6 +101,8 @@ pub fn sums_on_sources<P: Position, S: Summable>(
   theta: Theta,
   law: pure fn(P, F64) -> S,
 ) -> List<S> {
+  claim result.size == tree.sources.size
+
   // Small chunks keep the cores evenly busy, and a packet's lists last for a whole chunk.
   size = packet_size * (tree.order.size / 8192).clamp(1, 8)
   var sums = List<S>()

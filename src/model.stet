@@ -2,6 +2,7 @@
 // are proved to follow it, so what's proved of it here is true of them.
 import ./layout { Layout, lanes }
 import ./space { Position, Theta }
+import ./weights { Source }
 
 // A square that isn't split for a query is taken as a group, or is a leaf that's taken singly.
 pub spec type Way = as_group | singly
@@ -118,6 +119,30 @@ pub spec fn members_at<P: Position>(tree: Layout<P>, place: Int) -> [Int] {
 // The members of some squares, apart from the query's own source.
 pub spec fn others_in<P: Position>(tree: Layout<P>, places: [Int], own: Int?) -> [Int] {
   places.flat_map(place => members_at(tree, place).filter(index => index != own))
+}
+
+pub spec fn totals_at<P: Position>(tree: Layout<P>, place: Int) -> [Source<P>] {
+  if place < 0 { return [] }
+  node = tree.nodes.get(place / lanes) else return []
+  node.totals[place % lanes].terms()
+}
+
+pub spec fn totals_in<P: Position>(tree: Layout<P>, places: [Int]) -> [Source<P>] {
+  places.flat_map(place => totals_at(tree, place))
+}
+
+// All that the law is applied to for a query, in order.
+pub spec fn terms_for<P: Position>(
+  tree: Layout<P>,
+  position: P,
+  theta: Theta,
+  own: Int?,
+) -> [Source<P>] {
+  opaque
+  weights.sources_at(
+    tree.sources,
+    others_in(tree, taken(tree, position, theta, :singly, 0, 0), own),
+  ) + totals_in(tree, taken(tree, position, theta, :as_group, 0, 0))
 }
 
 // What the layout's claims say of one lane.

@@ -71,7 +71,7 @@ pub fn is_finite<P: Position>(position: P) -> Bool {
 }
 
 pub fn offset<P: Position>(from: P, to: P) -> P {
-  P.from_axes(axis => to.along(axis) - from.along(axis))
+  P.from_coordinates(axis => to.coordinate_on(axis) - from.coordinate_on(axis))
 }
 
 // The accuracy setting. A square is taken as one if its side is less than theta times its distance

@@ -53,6 +53,50 @@ pub Vec3<T: Float> is Summable {
   fn from_float_parts(part: fn(Int) -> T) -> Vec3<T> { Vec3 { x: part(0), y: part(1), z: part(2) } }
 }
 
+// Starts at zero, and adds each term's influence at `origin` in turn. This is for claims.
+pub spec fn sum_of<P: Position, S: Summable>(
+  terms: [Source<P>],
+  origin: P,
+  law: pure fn(P, F64) -> S,
+) -> S {
+  term = terms.last() else return S.zero()
+  offset =
+    P.from_coordinates(axis => term.position.coordinate_on(axis) - origin.coordinate_on(axis))
+  sum_of(terms[..terms.size - 1], origin, law).plus(law(offset, term.weight))
+}
+
+pub proof fn one_more<P: Position, S: Summable>(
+  terms: [Source<P>],
+  term: Source<P>,
+  origin: P,
+  law: pure fn(P, F64) -> S,
+) {
+  claim identical(
+    sum_of(terms + [term], origin, law),
+    plus_source(sum_of(terms, origin, law), term, origin, law),
+  )
+}
+
+pub proof fn one_more_group<P: Position, S: Summable>(
+  terms: [Source<P>],
+  totals: Totals<P>,
+  origin: P,
+  law: pure fn(P, F64) -> S,
+) {
+  claim identical(
+    sum_of(terms + totals.terms(), origin, law),
+    plus_totals(sum_of(terms, origin, law), totals, origin, law),
+  )
+
+  first = if totals.positive is some(total) { terms + [total] } else { terms }
+  if totals.positive is some(total) { one_more(terms, total, origin, law) }
+  if totals.negative is some(total) { one_more(first, total, origin, law) }
+  prove identical(
+    terms + totals.terms(),
+    if totals.negative is some(total) { first + [total] } else { first },
+  )
+}
+
 // Adds a source's influence at `origin`.
 pub inline fn plus_source<P: Position, S: Summable>(
   sum: S,
@@ -61,6 +105,30 @@ pub inline fn plus_source<P: Position, S: Summable>(
   law: pure fn(P, F64) -> S,
 ) -> S {
   sum.plus(law(space.offset(origin, source.position), source.weight))
+}
+
+// Adds up the influence of some sources at `origin`.
+pub inline fn of_sources<P: Position, S: Summable>(
+  sources: [Source<P>],
+  indexes: [Int],
+  origin: P,
+  law: pure fn(P, F64) -> S,
+) -> S {
+  claim identical(result, sum_of(weights.sources_at(sources, indexes), origin, law))
+
+  var sum = S.zero()
+  for at, index in indexes {
+    invariant identical(sum, sum_of(weights.sources_at(sources, indexes[..at]), origin, law))
+
+    sum = plus_source(sum, sources[index], origin, law)
+    proof one_more(weights.sources_at(sources, indexes[..at]), sources[index], origin, law)
+    prove identical(
+      weights.sources_at(sources, indexes[..at + 1]),
+      weights.sources_at(sources, indexes[..at]) + [sources[index]],
+    )
+  }
+
+  sum
 }
 
 // Adds a group's influence at `origin`, once for each sign that it has.

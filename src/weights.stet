@@ -8,6 +8,17 @@ pub data Source<P: Position> { position: P, weight: F64 }
 // because together they could cancel, which would leave no center, or one far outside the group.
 pub data Totals<P: Position> { positive: Source<P>? = none, negative: Source<P>? = none }
 
+// What the law is applied to for a group: the positive total and then the negative, if it has them.
+pub spec fn Totals.terms(self) -> [Source<P>] { listed(@positive) + listed(@negative) }
+
+spec fn listed<P: Position>(total: Source<P>?) -> [Source<P>] {
+  if total is some(source) { [source] } else { [] }
+}
+
+pub spec fn sources_at<P: Position>(sources: [Source<P>], indexes: [Int]) -> [Source<P>] {
+  indexes.flat_map(index => listed(sources.get(index)))
+}
+
 pub fn totals_of<P: Position>(source: Source<P>) -> Totals<P> {
   Totals {
     positive: if source.weight > 0.0 { source } else { none },
