@@ -4,14 +4,17 @@
 // each term once, with a mask of the queries that it's for. Vector instructions then apply the law
 // for several queries at a time. Each query still gets just the terms that it would get alone, and
 // in the same order, so its sum is the same to the last bit.
+part proofs/packet_walk
+
 import parallel
 import cpu/simd512
-import ./layout { Extent, Layout, Node, lanes }
+import ./layout { Extent, Layout, lanes }
+import ./model { Way, lanes_left, taken }
 import ./nearby
 import ./space { Position, Square, Theta }
 import ./sums { SumRow, Summable, plus_source, plus_totals }
 import ./walk { Query }
-import ./weights { Source }
+import ./weights { Source, Totals }
 
 const packet_size = 64
 
@@ -51,7 +54,7 @@ type Packet<P: Position> {
   // For each of those terms, a bit for each row of queries that it has any influence on.
   single_rows: List<u8> = [],
   group_rows: List<u8> = [],
-}
+} where coordinates.size == P.axes and box.size == P.axes
 
 // Returns the sum at each position.
 pub fn sums_at<P: Position, S: Summable>(
@@ -77,16 +80,10 @@ pub fn sums_at<P: Position, S: Summable>(
     places = positions[start..start + chunk.size]
     order = if nearby.is_scattered(places) { nearby.order_of(places) } else { [] }
 
-    add_up(
-      tree,
-      at => places[if order.is_empty() { at } else { order[at] }],
-      none,
-      theta,
-      law,
-      edit chunk,
-    )
-
-    if not order.is_empty() {
+    if order.is_empty() {
+      add_up(tree, places, none, theta, law, edit chunk)
+    } else {
+      add_up(tree, order.map(index => places[index]), none, theta, law, edit chunk)
       in_order = copy chunk
       for slot, index in order { chunk[index] = in_order[slot] }
     }
@@ -112,14 +109,8 @@ pub fn sums_on_sources<P: Position, S: Summable>(
     indexes = tree.order[first..min(first + slab_size, tree.order.size)]
     in_tree_order.truncate(indexes.size)
     in_tree_order.parallel_chunks(size, (start, edit chunk) => {
-      add_up(
-        tree,
-        at => tree.sources[indexes[start + at]].position,
-        first + start,
-        theta,
-        law,
-        edit chunk,
-      )
+      positions = indexes[start..start + chunk.size].map(index => tree.sources[index].position)
+      add_up(tree, positions, first + start, theta, law, edit chunk)
     })
 
     // This isn't filled any sooner, so that it's still in the cache for the writes below.
@@ -145,23 +136,26 @@ fn sum_alone<P: Position, S: Summable>(
   sum
 }
 
-// Sets each of `sums` to the sum at `position_of` its index. If the queries are for sources that
-// are side by side in the tree's order, `first_own` is where the first one is.
+// Sets each of `sums` to the sum at its position. If the queries are for sources that are side by
+// side in the tree's order, `first_own` is where the first one is.
 fn add_up<P: Position, S: Summable>(
   tree: Layout<P>,
-  position_of: fn(Int) -> P,
+  positions: [P],
   first_own: Int?,
   theta: Theta,
   law: pure fn(P, F64) -> S,
   edit sums: [S],
 ) {
+  proved require positions.size == sums.size and space.are_finite(positions)
+  claim terminates
+
   var packet = Packet<P>.new(theta)
   for first in 0..sums.size by packet_size {
-    edit part = sums[first..min(first + packet_size, sums.size)]
-    packet.place(part.size, query => position_of(first + query))
-    packet.walk(tree.nodes, part.size)
+    end = min(first + packet_size, sums.size)
+    packet.place(positions[first..end])
+    packet.walk(tree, positions[first..end])
     packet.finish_terms(tree, first_own.map(own => own + first))
-    packet.apply(law, edit part)
+    packet.apply(law, edit sums[first..end])
   }
 }
 
@@ -174,49 +168,102 @@ fn Packet.new(theta: Theta) -> Packet<P> {
 }
 
 // Notes where the queries are.
-fn Packet.place(edit self, count: Int, position_of: fn(Int) -> P) {
-  require 0 < count <= packet_size
+fn Packet.place(edit self, positions: [P]) {
+  require 0 < positions.size <= packet_size
+  proved require space.are_finite(positions)
+  claim @is_at(positions)
 
-  for query in 0..count {
-    position = position_of(query)
+  for query, position in positions {
+    invariant every axis in 0..P.axes { has_axis(@coordinates[axis], positions[..query], axis) }
+
     for axis in 0..P.axes { @coordinates[axis][query] = position.coordinate_on(axis) }
   }
 
   for axis in 0..P.axes {
-    var low = @coordinates[axis][0], high = low
-    for x in @coordinates[axis][..count] {
-      low = if x < low { x } else { low }
-      high = if x > high { x } else { high }
+    invariant every done in 0..axis {
+      every position in positions { @box[done].has(position.along(done)) }
     }
 
-    @box[axis] = Extent.new(F64(low), F64(high))
+    @box[axis] = extent_of<P>(@coordinates[axis][..positions.size])
   }
+
+  prove every query, position in positions { identical(@position(query), position) }
+  prove every position in positions { layout.is_in_box(position, @box) }
+}
+
+inline fn extent_of<P: Position>(coordinates: [P.Coordinate]) -> Extent {
+  proved require coordinates.size > 0 and every x in coordinates { x.is_finite() }
+  claim every x in coordinates { result.has(F64(x)) }
+
+  var low = coordinates[0], high = low
+  for at, x in coordinates {
+    invariant low.is_finite() and high.is_finite()
+    invariant every done in coordinates[..at] { low <= done <= high }
+
+    low = if x < low { x } else { low }
+    high = if x > high { x } else { high }
+  }
+
+  extent = Extent.new(F64(low), F64(high))
+  prove every x in coordinates { extent.has(F64(x)) } by { widening_keeps_order<P>(x, low, high) }
+  extent
 }
 
 // What's left to do in a node, for the queries that have opened its parent. The masks have a bit
-// for each lane, as the node's do.
-data Visit { at: Size, queries: u64, left: u8, small_to_all: u8, small_to_some: u8 }
+// for each lane, as the node's do, and `left` has none before `lane`.
+data Visit {
+  at: Size,
+  queries: u64,
+  left: u8,
+  small_to_all: u8,
+  small_to_some: u8,
+  lane: ProofOnly<Int>,
+}
 
 // Lists the groups and the leaves of each query, in the tree's order.
-simd fn Packet.walk(edit self, nodes: [Node<P>], count: Int) {
-  require 0 < count <= packet_size
+simd fn Packet.walk(edit self, tree: Layout<P>, positions: [P]) {
+  require 0 < positions.size <= packet_size
+  proved require @is_at(positions)
+  claim terminates
+  claim @has_walked(tree, positions)
 
   simd512.enable()
+  nodes = tree.nodes[..]
   var groups = @groups.take(), leaves = @leaves.take(), stack = @stack.take()
   groups.clear()
   leaves.clear()
-  var at: Size = 0, queries = ~u64(0) >> (packet_size - count)
+  stack.clear()
+  var at: Size = 0, queries = ~u64(0) >> (packet_size - positions.size)
 
-  // allow(may-not-terminate): Each pass goes down to a node that it hasn't been to.
+  spec trip = Trip { tree, positions, theta: @theta }
+  spec var marks: [Mark] = []
+  proof set_out(trip, queries)
+
   while at < nodes.size {
+    decreases lanes_left(tree, at, 0) + lanes_waiting(tree, stack)
+    invariant trip.can_resume(stack) and (at < nodes.size or stack.is_empty())
+    invariant trip.is_on_course(marks, at, 0, queries, stack)
+      and are_listed(tree, marks, groups, leaves)
+
     nodes.prefetch(at)
     found = nodes[at].small_from_box(@box, @theta)
     var to_all = found.0, to_some = found.1
     var left = nodes[at].leaves | nodes[at].split
 
+    spec budget = lanes_left(tree, at, 0) + lanes_waiting(tree, stack)
+    spec var from = 0
+    proof enter(trip, @box, at, left, to_all, to_some)
+
     // Go through the lanes, here and then above, until one leads to another node.
     loop {
+      decreases lanes_left(tree, at, from) + lanes_waiting(tree, stack)
+      invariant trip.can_resume(stack) and trip.is_visit(at, from, left, to_all, to_some)
+      invariant trip.is_on_course(marks, at, from, queries, stack)
+        and are_listed(tree, marks, groups, leaves)
+      invariant lanes_left(tree, at, from) + lanes_waiting(tree, stack) <= budget and budget > 0
+
       if left == 0 {
+        proof go_up(trip, marks, at, from, queries, to_all, to_some, stack)
         visit = stack.pop() else {
           at = nodes.size
           break
@@ -224,16 +271,19 @@ simd fn Packet.walk(edit self, nodes: [Node<P>], count: Int) {
 
         (at, queries, left, to_all, to_some) =
           (visit.at, visit.queries, visit.left, visit.small_to_all, visit.small_to_some)
+        spec from = visit.lane
       }
 
-      node = nodes[at]
       lane = left.trailing_zeros()
+      proof go_to_lane(trip, marks, at, from, queries, left, to_all, to_some, stack)
       left &= left - 1
       if lane >= lanes {
+        proof go_to_siblings(trip, marks, at, queries, stack)
         at += 1
         break
       }
 
+      node = nodes[at]
       grouping = if (to_all >> lane) & 1 != 0 {
         queries
       } else if (to_some >> lane) & 1 != 0 {
@@ -242,25 +292,49 @@ simd fn Packet.walk(edit self, nodes: [Node<P>], count: Int) {
         0
       }
 
-      if grouping != 0 {
-        if node.totals[lane].positive is some(source) {
-          groups.push(Term { source, queries: grouping })
-        }
-
-        if node.totals[lane].negative is some(source) {
-          groups.push(Term { source, queries: grouping })
-        }
+      proof divide(trip, self, at, lane, left, to_all, to_some, queries, grouping)
+      opening = queries & ~grouping
+      spec (earlier, above, was_groups, was_leaves) = (marks, stack, groups, leaves)
+      spec mark = Mark {
+        place: at * lanes + lane,
+        grouping,
+        singly: if node.children[lane] == 0 { opening } else { 0 },
       }
 
-      opening = queries & ~grouping
-      if opening == 0 { continue }
-      if node.children[lane] == 0 {
-        leaves.push(Leaf { start: node.bounds[lane], end: node.bounds[lane + 1], queries: opening })
+      spec marks = marks + [mark]
+      spec from = lane + 1
+
+      add_totals(edit groups, node.totals[lane], grouping)
+      if opening == 0 or node.children[lane] == 0 {
+        if opening != 0 {
+          leaves.push(Leaf {
+            start: node.bounds[lane],
+            end: node.bounds[lane + 1],
+            queries: opening,
+          })
+        }
+
+        proof {
+          list(tree, earlier, was_groups, was_leaves, mark, groups, leaves)
+          stay(trip, earlier, at, lane, queries, stack, mark)
+        }
+
         continue
       }
 
-      if left != 0 {
-        stack.push(Visit { at, queries, left, small_to_all: to_all, small_to_some: to_some })
+      visit = Visit {
+        at,
+        queries,
+        left,
+        small_to_all: to_all,
+        small_to_some: to_some,
+        lane: proof_only(lane + 1),
+      }
+
+      if left != 0 { stack.push(visit) }
+      proof {
+        list(tree, earlier, was_groups, was_leaves, mark, groups, leaves)
+        go_down(trip, earlier, visit, lane, above, mark, stack)
       }
 
       (at, queries) = (at + node.children[lane], opening)
@@ -268,24 +342,60 @@ simd fn Packet.walk(edit self, nodes: [Node<P>], count: Int) {
     }
   }
 
+  proof arrive(trip, marks, at, queries, groups, leaves)
   (@groups, @leaves, @stack) = (groups, leaves, stack)
 }
 
-// Returns those of the queries that a square looks small from, as Square.looks_small says.
+inline fn add_totals<P: Position>(edit groups: List<Term<P>>, totals: Totals<P>, queries: u64) {
+  claim identical(groups, old groups + as_terms(totals.terms(), queries))
+
+  if queries == 0 { return }
+  if totals.positive is some(source) { groups.push(Term { source, queries }) }
+  if totals.negative is some(source) { groups.push(Term { source, queries }) }
+}
+
+// Returns those of the queries that a square looks small from.
 inline fn Packet.small_to(self, square: Square<P>, queries: u64) -> u64 {
-  var small: u64 = 0, rows = nonzero_bytes(queries)
-  while rows != 0 {
-    small |= @small_to_row(square, rows.trailing_zeros())
-    rows &= rows - 1
+  claim terminates
+  claim every k in 0..packet_size {
+    has_bit(result, k) == (has_bit(queries, k) and @passes(square, k))
   }
 
+  var small: u64 = 0, rows = nonzero_bytes(queries)
+  while rows != 0 {
+    decreases rows
+    invariant every k in 0..packet_size {
+      if has_bit(small, k) {
+        @passes(square, k)
+      } else {
+        not (has_bit(queries, k) and @passes(square, k)) or has_bit(rows, k / row_size)
+      }
+    }
+
+    spec (was_small, was_rows) = (small, rows)
+    proof lowest_lane(rows)
+    found = @small_to_row(square, rows.trailing_zeros())
+    small |= found
+    rows &= rows - 1
+    proof bits_of(was_small, found)
+  }
+
+  proof bits_of(small, queries)
   small & queries
 }
 
 inline fn Packet.small_to_row(self, square: Square<P>, row: Row) -> u64 {
+  claim every k in 0..packet_size {
+    has_bit(result, k) == (k / row_size == row and @passes(square, k))
+  }
+
   (theta, side, coordinates) = (@theta, square.side, @coordinates[..P.axes])
   var limits = [0.0; row_size], small: u8 = 0
   for axis in 0..P.axes {
+    invariant axis == 0 or every k in 0..row_size {
+      identical(limits[k], square.limit(@position(row * row_size + k), theta, axis))
+    }
+
     start = square.corner.along(axis)
     for k in 0..row_size {
       gap = theta * space.gap(F64(coordinates[axis][row * row_size + k]) - start, side)
@@ -297,6 +407,8 @@ inline fn Packet.small_to_row(self, square: Square<P>, row: Row) -> u64 {
     small |= if side * side < limits[k] { u8(1) << k } else { 0 }
   }
 
+  prove every k in 0..row_size { has_bit(small, k) == @passes(square, row * row_size + k) }
+  proof row_in_place(small, row)
   u64(small) << (row * row_size)
 }
 
@@ -334,6 +446,8 @@ simd fn find_rows<P: Position>(terms: [Term<P>], edit rows: List<u8>) {
 
 // Returns a bit for each byte that isn't 0.
 inline fn nonzero_bytes(bits: u64) -> u8 {
+  claim every k in 0..64 { not has_bit(bits, k) or has_bit(result, k / 8) } by bits
+
   tops = (((bits & 0x7f7f_7f7f_7f7f_7f7f) + 0x7f7f_7f7f_7f7f_7f7f) | bits) & 0x8080_8080_8080_8080
 
   // This moves each byte's top bit into the highest byte, and is meant to drop what overflows.

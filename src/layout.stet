@@ -242,6 +242,8 @@ pub spec fn is_in_box<P: Position>(position: P, box: [Extent]) -> Bool {
 pub type Extent { before: [F64; 2 * lanes], after: [F64; 2 * lanes] }
 
 pub fn Extent.new(low: F64, high: F64) -> Extent {
+  claim every x: F64 { result.has(x) == is_within(x, low, high) }
+
   Extent {
     before: [high, high, high, high, low, low, low, low],
     after: [low, low, low, low, high, high, high, high],

@@ -265,3 +265,32 @@ pub proof fn counts_each_once<P: Position>(
     prove times_in(tree, groups, index) == 0
   }
 }
+
+// No query takes or opens a lane that holds no square.
+pub proof fn skips_unused<P: Position>(
+  tree: Layout<P>,
+  position: P,
+  theta: Theta,
+  way: Way,
+  at: Int,
+  from: Int,
+  to: Int,
+) {
+  require 0 <= at < tree.nodes.size, 0 <= from <= to <= lanes + 1
+  require every lane in from..to {
+    not has_bit(tree.nodes[at].leaves, lane) and not has_bit(tree.nodes[at].split, lane)
+  }
+
+  decreases to - from
+  claim taken(tree, position, theta, way, at, from) == taken(tree, position, theta, way, at, to)
+
+  if from < to {
+    skips_unused(tree, position, theta, way, at, from + 1, to)
+    if from < lanes {
+      lane_is_sound(tree, at, from)
+      space.when_never_small(tree.nodes[at].square(from), position, theta)
+    }
+
+    unfold taken(tree, position, theta, way, at, from)
+  }
+}

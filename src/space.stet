@@ -70,6 +70,10 @@ pub fn is_finite<P: Position>(position: P) -> Bool {
   every axis in 0..P.axes { position.along(axis).is_finite() }
 }
 
+pub spec fn are_finite<P: Position>(positions: [P]) -> Bool {
+  every position in positions { is_finite(position) }
+}
+
 pub fn offset<P: Position>(from: P, to: P) -> P {
   P.from_coordinates(axis => to.coordinate_on(axis) - from.coordinate_on(axis))
 }
@@ -87,15 +91,15 @@ pub data Square<P: Position> { corner: P, side: F64 }
 pub fn square_around<Item, P: Position>(items: [Item], position_of: fn(Item) -> P) -> Square<P> {
   require not items.is_empty()
 
-  spec are_finite = every item in items { is_finite(position_of(item)) }
+  spec is_all_finite = every item in items { is_finite(position_of(item)) }
 
-  claim if are_finite { result.is_proper() }
-  claim if are_finite {
+  claim if is_all_finite { result.is_proper() }
+  claim if is_all_finite {
     every item in items { result.contains(position_of(item)) }
   }
 
   // Unless the items coincide, a split separates some of them.
-  claim if are_finite and result.side != 0.0 {
+  claim if is_all_finite and result.side != 0.0 {
     any item in items {
       result.quadrant_of(position_of(item)) != result.quadrant_of(position_of(items[0]))
     }
@@ -103,7 +107,7 @@ pub fn square_around<Item, P: Position>(items: [Item], position_of: fn(Item) -> 
 
   (low, high) = box_around(items, position_of)
   square = square_from(low, high)
-  proof if are_finite {
+  proof if is_all_finite {
     prove spans(square, high)
     prove every item in items { square.contains(position_of(item)) } by {
       holds_between(square, position_of(item), high)
@@ -119,10 +123,10 @@ pub fn square_around<Item, P: Position>(items: [Item], position_of: fn(Item) -> 
 inline fn box_around<Item, P: Position>(items: [Item], position_of: fn(Item) -> P) -> (P, P) {
   require not items.is_empty()
 
-  spec are_finite = every item in items { is_finite(position_of(item)) }
+  spec is_all_finite = every item in items { is_finite(position_of(item)) }
 
-  claim if are_finite { is_finite(result.0) and is_finite(result.1) }
-  claim if are_finite {
+  claim if is_all_finite { is_finite(result.0) and is_finite(result.1) }
+  claim if is_all_finite {
     every item in items { is_between(result.0, position_of(item), result.1) }
   }
 
@@ -130,8 +134,8 @@ inline fn box_around<Item, P: Position>(items: [Item], position_of: fn(Item) -> 
 
   var low = position_of(items[0]), high = low
   for at, item in items {
-    invariant if are_finite { is_finite(low) and is_finite(high) }
-    invariant if are_finite {
+    invariant if is_all_finite { is_finite(low) and is_finite(high) }
+    invariant if is_all_finite {
       every done in items[..at] { is_between(low, position_of(done), high) }
     }
 

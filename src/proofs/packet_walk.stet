@@ -1,0 +1,630 @@
+// Why a packet's walk follows the model for each of its queries. What a query has been given,
+// what's left in this node and what waits on the stack always make up the model's whole list.
+part of batch
+
+spec fn Packet.position(self, query: Int) -> P {
+  require 0 <= query < packet_size
+
+  P.from_coordinates(axis => @coordinates[axis][query])
+}
+
+spec fn has_axis<P: Position>(
+  coordinates: [P.Coordinate; packet_size],
+  positions: [P],
+  axis: Int,
+) -> Bool {
+  positions.size <= packet_size and every query, position in positions {
+    identical(coordinates[query], position.coordinate_on(axis))
+  }
+}
+
+spec fn Packet.is_at(self, positions: [P]) -> Bool {
+  positions.size <= packet_size
+    and space.are_finite(positions)
+    and (every query, position in positions { identical(@position(query), position) })
+    and every position in positions { layout.is_in_box(position, @box) }
+}
+
+// The vector code's test of a square, for one query.
+spec fn Packet.passes(self, square: Square<P>, query: Int) -> Bool {
+  opaque
+  0 <= query < packet_size
+    and square.side * square.side < square.limit(@position(query), @theta, P.axes)
+}
+
+spec fn Packet.has_walked(self, tree: Layout<P>, positions: [P]) -> Bool {
+  are_in_order(tree, @leaves) and every k, position in positions {
+    identical(
+      terms_of(@groups, k),
+      model.totals_in(tree, taken(tree, position, @theta, :as_group, 0, 0)),
+    )
+      and indexes_of(tree, @leaves, k)
+        == members_in(tree, taken(tree, position, @theta, :singly, 0, 0))
+  }
+}
+
+// One query's share of some terms.
+spec fn terms_of<P: Position>(terms: [Term<P>], query: Int) -> [Source<P>] {
+  terms.flat_map(term => if has_bit(term.queries, query) { [term.source] } else { [] })
+}
+
+spec fn are_in_order<P: Position>(tree: Layout<P>, leaves: [Leaf]) -> Bool {
+  every leaf in leaves { leaf.start <= leaf.end <= tree.order.size }
+}
+
+spec fn indexes_of<P: Position>(tree: Layout<P>, leaves: [Leaf], query: Int) -> [Int] {
+  leaves.flat_map(leaf => leaf.members_for(tree.order, query))
+}
+
+spec fn Leaf.members_for(self, order: [Int], query: Int) -> [Int] {
+  if has_bit(@queries, query) and 0 <= @start <= @end <= order.size {
+    order[@start..@end]
+  } else {
+    []
+  }
+}
+
+spec fn members_in<P: Position>(tree: Layout<P>, places: [Int]) -> [Int] {
+  places.flat_map(place => model.members_at(tree, place))
+}
+
+spec fn as_terms<P: Position>(sources: [Source<P>], queries: u64) -> [Term<P>] {
+  if queries == 0 { [] } else { sources.map(source => Term { source, queries }) }
+}
+
+// A square that the walk has been to, and the queries that took it in each way.
+spec data Mark { place: Int, grouping: u64, singly: u64 }
+
+spec fn places_of(marks: [Mark], way: Way, query: Int) -> [Int] {
+  marks.flat_map(
+    mark => if has_bit(if way is :as_group { mark.grouping } else { mark.singly }, query) {
+      [mark.place]
+    } else {
+      []
+    }
+  )
+}
+
+spec fn are_listed<P: Position>(
+  tree: Layout<P>,
+  marks: [Mark],
+  groups: [Term<P>],
+  leaves: [Leaf],
+) -> Bool {
+  opaque
+  are_in_order(tree, leaves)
+    and every k in 0..packet_size { is_listed(tree, marks, groups, leaves, k) }
+}
+
+spec fn is_listed<P: Position>(
+  tree: Layout<P>,
+  marks: [Mark],
+  groups: [Term<P>],
+  leaves: [Leaf],
+  k: Int,
+) -> Bool {
+  identical(terms_of(groups, k), model.totals_in(tree, places_of(marks, :as_group, k)))
+    and indexes_of(tree, leaves, k) == members_in(tree, places_of(marks, :singly, k))
+}
+
+// What stays the same throughout a walk.
+spec data Trip<P: Position> { tree: Layout<P>, positions: [P], theta: Theta }
+
+spec fn Trip.is_small(self, k: Int, at: Int, lane: Int) -> Bool {
+  position = @positions.get(k) else return false
+  model.is_small(@tree, position, @theta, at, lane)
+}
+
+spec fn Trip.is_visit(self, at: Int, from: Int, left: u8, to_all: u8, to_some: u8) -> Bool {
+  opaque
+  node = @tree.nodes.get(at) else return false
+  0 <= from <= lanes + 1
+    and (every lane in 0..8 {
+      has_bit(left, lane)
+        == (from <= lane <= lanes and (has_bit(node.leaves, lane) or has_bit(node.split, lane)))
+    })
+    and every k in 0..@positions.size {
+      every lane in 0..lanes {
+        if @is_small(k, at, lane) { has_bit(to_some, lane) } else { not has_bit(to_all, lane) }
+      }
+    }
+}
+
+spec fn Trip.can_resume(self, stack: [Visit]) -> Bool {
+  every visit in stack {
+    visit.left != 0
+      and @is_visit(visit.at, visit.lane, visit.left, visit.small_to_all, visit.small_to_some)
+  }
+}
+
+spec fn lanes_waiting<P: Position>(tree: Layout<P>, stack: [Visit]) -> Int {
+  claim result >= 0
+
+  stack.sum(visit => lanes_left(tree, visit.at, visit.lane))
+}
+
+// What query k takes from these lanes, if it's one of `queries`.
+spec fn Trip.due(self, way: Way, k: Int, at: Int, lane: Int, queries: u64) -> [Int] {
+  position = @positions.get(k) else return []
+  if has_bit(queries, k) { taken(@tree, position, @theta, way, at, lane) } else { [] }
+}
+
+spec fn Trip.later(self, way: Way, k: Int, stack: [Visit]) -> [Int] {
+  top = stack.last() else return []
+  @due(way, k, top.at, top.lane, top.queries) + @later(way, k, stack[..stack.size - 1])
+}
+
+// All that a query has been given or is yet to be.
+spec fn Trip.course(
+  self,
+  way: Way,
+  k: Int,
+  marks: [Mark],
+  at: Int,
+  lane: Int,
+  queries: u64,
+  stack: [Visit],
+) -> [Int] {
+  places_of(marks, way, k) + @due(way, k, at, lane, queries) + @later(way, k, stack)
+}
+
+spec fn Trip.is_on_course(
+  self,
+  marks: [Mark],
+  at: Int,
+  lane: Int,
+  queries: u64,
+  stack: [Visit],
+) -> Bool {
+  opaque
+  every way: Way {
+    every k in 0..@positions.size {
+      @course(way, k, marks, at, lane, queries, stack)
+        == taken(@tree, @positions[k], @theta, way, 0, 0)
+    }
+  }
+}
+
+spec fn Trip.is_divided(self, at: Int, lane: Int, queries: u64, grouping: u64) -> Bool {
+  every k in 0..@positions.size {
+    has_bit(grouping, k) == (has_bit(queries, k) and @is_small(k, at, lane))
+  }
+}
+
+proof fn widening_keeps_order<P: Position>(x: P.Coordinate, low: P.Coordinate, high: P.Coordinate) {
+  require x.is_finite(), low.is_finite(), high.is_finite(), low <= x <= high
+  claim layout.is_within(F64(x), F64(low), F64(high))
+}
+
+proof fn bits_of(a: u64, b: u64) {
+  claim every k in 0..64 { has_bit(a | b, k) == (has_bit(a, k) or has_bit(b, k)) } by bits
+  claim every k in 0..64 { has_bit(a & b, k) == (has_bit(a, k) and has_bit(b, k)) } by bits
+  claim every k in 0..64 { has_bit(a & ~b, k) == (has_bit(a, k) and not has_bit(b, k)) } by bits
+}
+
+proof fn lowest_lane(bits: u8) {
+  spec lowest = bits.trailing_zeros()
+
+  require bits != 0
+
+  claim lowest < 8 and has_bit(bits, lowest) and bits & (bits - 1) < bits by bits
+  claim every k in 0..8 { k >= lowest or not has_bit(bits, k) } by bits
+  claim every k in 0..8 {
+    has_bit(bits & (bits - 1), k) == (has_bit(bits, k) and k != lowest)
+  } by bits
+}
+
+proof fn row_in_place(bits: u8, row: Row) {
+  claim every k in 0..64 {
+    has_bit(u64(bits) << (row * row_size), k)
+      == (k / row_size == row and has_bit(bits, k % row_size))
+  } by {
+    cases row
+  }
+}
+
+proof fn set_out<P: Position>(trip: Trip<P>, queries: u64) {
+  require 0 < trip.positions.size <= packet_size,
+    queries == ~u64(0) >> (packet_size - trip.positions.size)
+  claim trip.is_on_course([], 0, 0, queries, []) and are_listed(trip.tree, [], [], [])
+
+  all_set(trip.positions.size)
+}
+
+proof fn all_set(count: Int) {
+  require 0 < count <= 64
+  claim every k in 0..64 { has_bit(~u64(0) >> (64 - count), k) == (k < count) } by bits
+}
+
+proof fn enter<P: Position>(
+  trip: Trip<P>,
+  box: [Extent],
+  at: Int,
+  left: u8,
+  to_all: u8,
+  to_some: u8,
+) {
+  spec node = trip.tree.nodes[at]
+
+  require 0 <= at < trip.tree.nodes.size
+  require left == node.leaves | node.split
+  require every position in trip.positions { layout.is_in_box(position, box) }
+  require every lane in 0..lanes {
+    layout.decides(
+      node.square(lane),
+      box,
+      trip.theta,
+      has_bit(to_all, lane),
+      has_bit(to_some, lane),
+    )
+  }
+
+  claim trip.is_visit(at, 0, left, to_all, to_some) and lanes_left(trip.tree, at, 0) > 0
+
+  model.lane_is_sound(trip.tree, at, 0)
+  used_lanes(node.leaves, node.split)
+  unfold node.is_proper()
+  unfold lanes_left(trip.tree, at, 0)
+  prove every k in 0..trip.positions.size {
+    every lane in 0..lanes {
+      if trip.is_small(k, at, lane) { has_bit(to_some, lane) } else { not has_bit(to_all, lane) }
+    }
+  } by {
+    prove layout.is_in_box(trip.positions[k], box) and node.square(lane).is_proper()
+    unfold layout.decides(
+      node.square(lane),
+      box,
+      trip.theta,
+      has_bit(to_all, lane),
+      has_bit(to_some, lane),
+    )
+  }
+}
+
+proof fn used_lanes(leaves: u8, split: u8) {
+  require leaves < 16, split < 32
+  claim every lane in 0..8 {
+    has_bit(leaves | split, lane)
+      == (lane <= lanes and (has_bit(leaves, lane) or has_bit(split, lane)))
+  } by bits
+}
+
+// With no lanes left in a node, nothing more is due there.
+proof fn is_finished<P: Position>(
+  trip: Trip<P>,
+  way: Way,
+  k: Int,
+  at: Int,
+  from: Int,
+  queries: u64,
+  to_all: u8,
+  to_some: u8,
+) {
+  require trip.is_visit(at, from, 0, to_all, to_some), 0 <= k < trip.positions.size
+  claim trip.due(way, k, at, from, queries) == []
+
+  unfold trip.is_visit(at, from, 0, to_all, to_some)
+  model.skips_unused(trip.tree, trip.positions[k], trip.theta, way, at, from, lanes + 1)
+  unfold taken(trip.tree, trip.positions[k], trip.theta, way, at, lanes + 1)
+}
+
+proof fn go_up<P: Position>(
+  trip: Trip<P>,
+  marks: [Mark],
+  at: Int,
+  from: Int,
+  queries: u64,
+  to_all: u8,
+  to_some: u8,
+  stack: [Visit],
+) {
+  spec next = if stack.last() is some(top) {
+    (top.at, Int(top.lane), top.queries)
+  } else {
+    (trip.tree.nodes.size, 0, queries)
+  }
+
+  spec rest = stack[..max(stack.size - 1, 0)]
+
+  require trip.is_visit(at, from, 0, to_all, to_some),
+    trip.is_on_course(marks, at, from, queries, stack)
+
+  claim trip.is_on_course(marks, next.0, next.1, next.2, rest)
+  claim lanes_left(trip.tree, trip.tree.nodes.size, 0) == 0
+
+  unfold lanes_left(trip.tree, trip.tree.nodes.size, 0)
+  prove every way: Way {
+    every k in 0..trip.positions.size {
+      trip.course(way, k, marks, next.0, next.1, next.2, rest)
+        == trip.course(way, k, marks, at, from, queries, stack)
+    }
+  } by {
+    is_finished(trip, way, k, at, from, queries, to_all, to_some)
+    unfold taken(trip.tree, trip.positions[k], trip.theta, way, trip.tree.nodes.size, 0)
+  }
+}
+
+proof fn go_to_lane<P: Position>(
+  trip: Trip<P>,
+  marks: [Mark],
+  at: Int,
+  from: Int,
+  queries: u64,
+  left: u8,
+  to_all: u8,
+  to_some: u8,
+  stack: [Visit],
+) {
+  spec lane = left.trailing_zeros()
+
+  require left != 0,
+    trip.is_visit(at, from, left, to_all, to_some),
+    trip.is_on_course(marks, at, from, queries, stack)
+
+  claim 0 <= at < trip.tree.nodes.size and lane <= lanes
+  claim has_bit(trip.tree.nodes[at].leaves, lane) or has_bit(trip.tree.nodes[at].split, lane)
+  claim trip.is_visit(at, lane + 1, left & (left - 1), to_all, to_some)
+  claim trip.is_on_course(marks, at, lane, queries, stack)
+  claim lanes_left(trip.tree, at, lane) <= lanes_left(trip.tree, at, from)
+
+  unfold trip.is_visit(at, from, left, to_all, to_some)
+  lowest_lane(left)
+  model.fewer_left_later(trip.tree, at, from, lane)
+  prove every way: Way {
+    every k in 0..trip.positions.size {
+      trip.course(way, k, marks, at, lane, queries, stack)
+        == trip.course(way, k, marks, at, from, queries, stack)
+    }
+  } by {
+    model.skips_unused(trip.tree, trip.positions[k], trip.theta, way, at, from, lane)
+  }
+}
+
+proof fn go_to_siblings<P: Position>(
+  trip: Trip<P>,
+  marks: [Mark],
+  at: Int,
+  queries: u64,
+  stack: [Visit],
+) {
+  require 0 <= at < trip.tree.nodes.size, trip.is_on_course(marks, at, lanes, queries, stack)
+  require has_bit(trip.tree.nodes[at].leaves, lanes) or has_bit(trip.tree.nodes[at].split, lanes)
+  claim at + 1 < trip.tree.nodes.size and trip.is_on_course(marks, at + 1, 0, queries, stack)
+  claim lanes_left(trip.tree, at + 1, 0) < lanes_left(trip.tree, at, lanes)
+
+  model.lane_is_sound(trip.tree, at, 0)
+  prove has_bit(trip.tree.nodes[at].split, lanes)
+  unfold lanes_left(trip.tree, at, lanes)
+  prove every way: Way {
+    every k in 0..trip.positions.size {
+      trip.course(way, k, marks, at + 1, 0, queries, stack)
+        == trip.course(way, k, marks, at, lanes, queries, stack)
+    }
+  } by {
+    unfold taken(trip.tree, trip.positions[k], trip.theta, way, at, lanes)
+    unfold taken(trip.tree, trip.positions[k], trip.theta, way, at, lanes + 1)
+  }
+}
+
+proof fn divide<P: Position>(
+  trip: Trip<P>,
+  packet: Packet<P>,
+  at: Int,
+  lane: Int,
+  left: u8,
+  to_all: u8,
+  to_some: u8,
+  queries: u64,
+  grouping: u64,
+) {
+  spec square = trip.tree.nodes[at].square(lane)
+
+  require 0 <= at < trip.tree.nodes.size, 0 <= lane < lanes
+  require packet.is_at(trip.positions),
+    identical(packet.theta, trip.theta),
+    trip.is_visit(at, lane + 1, left, to_all, to_some)
+  require if has_bit(to_all, lane) {
+    grouping == queries
+  } else if has_bit(to_some, lane) {
+    every k in 0..packet_size {
+      has_bit(grouping, k) == (has_bit(queries, k) and packet.passes(square, k))
+    }
+  } else {
+    grouping == 0
+  }
+
+  claim trip.is_divided(at, lane, queries, grouping)
+
+  unfold trip.is_visit(at, lane + 1, left, to_all, to_some)
+  unfold trip.tree.nodes[at].is_proper()
+  prove every k in 0..trip.positions.size {
+    packet.passes(square, k) == trip.is_small(k, at, lane)
+  } by {
+    space.limit_tells(square, trip.positions[k], trip.theta)
+    unfold packet.passes(square, k)
+  }
+}
+
+spec fn Trip.is_mark(self, at: Int, lane: Int, queries: u64, mark: Mark) -> Bool {
+  node = @tree.nodes.get(at) else return false
+  0 <= lane < lanes
+    and @positions.size <= packet_size
+    and mark.place == at * lanes + lane
+    and (has_bit(node.leaves, lane) or has_bit(node.split, lane))
+    and @is_divided(at, lane, queries, mark.grouping)
+    and mark.singly == if node.children[lane] == 0 { queries & ~mark.grouping } else { 0 }
+}
+
+// A lane gives a query its mark, or else what's below it.
+proof fn take_lane<P: Position>(
+  trip: Trip<P>,
+  way: Way,
+  k: Int,
+  at: Int,
+  lane: Int,
+  queries: u64,
+  mark: Mark,
+) {
+  spec ahead = model.distance(trip.tree, at, lane)
+
+  require trip.is_mark(at, lane, queries, mark), 0 <= k < trip.positions.size
+
+  claim trip.due(way, k, at, lane, queries)
+    == places_of([mark], way, k)
+      + trip.due(way, k, at + ahead, 0, if ahead > 0 { queries & ~mark.grouping } else { 0 })
+      + trip.due(way, k, at, lane + 1, queries)
+
+  model.lane_is_sound(trip.tree, at, lane)
+  bits_of(queries, mark.grouping)
+  unfold taken(trip.tree, trip.positions[k], trip.theta, way, at, lane)
+  cases way, has_bit(queries, k), trip.is_small(k, at, lane), ahead > 0
+}
+
+proof fn stay<P: Position>(
+  trip: Trip<P>,
+  marks: [Mark],
+  at: Int,
+  lane: Int,
+  queries: u64,
+  stack: [Visit],
+  mark: Mark,
+) {
+  require trip.is_mark(at, lane, queries, mark), trip.is_on_course(marks, at, lane, queries, stack)
+  require queries & ~mark.grouping == 0 or model.distance(trip.tree, at, lane) == 0
+  claim trip.is_on_course(marks + [mark], at, lane + 1, queries, stack)
+  claim lanes_left(trip.tree, at, lane + 1) < lanes_left(trip.tree, at, lane)
+
+  unfold lanes_left(trip.tree, at, lane)
+  prove every way: Way {
+    every k in 0..trip.positions.size {
+      trip.course(way, k, marks + [mark], at, lane + 1, queries, stack)
+        == trip.course(way, k, marks, at, lane, queries, stack)
+    }
+  } by {
+    take_lane(trip, way, k, at, lane, queries, mark)
+  }
+}
+
+proof fn go_down<P: Position>(
+  trip: Trip<P>,
+  marks: [Mark],
+  visit: Visit,
+  lane: Int,
+  above: [Visit],
+  mark: Mark,
+  stack: [Visit],
+) {
+  spec at = visit.at
+  spec below = at + model.distance(trip.tree, at, lane)
+  spec opening = visit.queries & ~mark.grouping
+
+  require trip.is_mark(at, lane, visit.queries, mark),
+    trip.is_on_course(marks, at, lane, visit.queries, above),
+    below > at
+  require visit.lane == lane + 1,
+    trip.is_visit(at, lane + 1, visit.left, visit.small_to_all, visit.small_to_some)
+  require stack == if visit.left != 0 { above + [visit] } else { above }
+
+  claim below < trip.tree.nodes.size and trip.is_on_course(marks + [mark], below, 0, opening, stack)
+  claim lanes_left(trip.tree, below, 0) + lanes_waiting(trip.tree, stack)
+    < lanes_left(trip.tree, at, lane) + lanes_waiting(trip.tree, above)
+
+  model.lane_is_sound(trip.tree, at, lane)
+  unfold lanes_left(trip.tree, at, lane)
+  prove every way: Way {
+    every k in 0..trip.positions.size {
+      trip.course(way, k, marks + [mark], below, 0, opening, stack)
+        == trip.course(way, k, marks, at, lane, visit.queries, above)
+    }
+  } by {
+    take_lane(trip, way, k, at, lane, visit.queries, mark)
+    if visit.left == 0 {
+      is_finished(
+        trip,
+        way,
+        k,
+        at,
+        lane + 1,
+        visit.queries,
+        visit.small_to_all,
+        visit.small_to_some,
+      )
+    }
+
+    prove trip.later(way, k, stack)
+      == trip.due(way, k, at, lane + 1, visit.queries) + trip.later(way, k, above)
+  }
+}
+
+proof fn list<P: Position>(
+  tree: Layout<P>,
+  marks: [Mark],
+  was_groups: [Term<P>],
+  was_leaves: [Leaf],
+  mark: Mark,
+  groups: [Term<P>],
+  leaves: [Leaf],
+) {
+  spec node = tree.nodes[mark.place / lanes]
+  spec lane = mark.place % lanes
+
+  require 0 <= mark.place < lanes * tree.nodes.size, are_listed(tree, marks, was_groups, was_leaves)
+  require identical(groups, was_groups + as_terms(node.totals[lane].terms(), mark.grouping))
+  require leaves
+    == if mark.singly == 0 {
+      was_leaves
+    } else {
+      was_leaves
+        + [Leaf { start: node.bounds[lane], end: node.bounds[lane + 1], queries: mark.singly }]
+    }
+
+  claim are_listed(tree, marks + [mark], groups, leaves)
+
+  model.lane_is_sound(tree, mark.place / lanes, lane)
+  unfold are_listed(tree, marks, was_groups, was_leaves)
+  prove every k in 0..packet_size { is_listed(tree, marks + [mark], groups, leaves, k) } by {
+    prove is_listed(tree, marks, was_groups, was_leaves, k)
+    share_of(node.totals[lane].terms(), mark.grouping, k)
+    prove places_of(marks + [mark], :as_group, k)
+      == places_of(marks, :as_group, k) + if has_bit(mark.grouping, k) { [mark.place] } else { [] }
+    prove places_of(marks + [mark], :singly, k)
+      == places_of(marks, :singly, k) + if has_bit(mark.singly, k) { [mark.place] } else { [] }
+    cases has_bit(mark.grouping, k), has_bit(mark.singly, k)
+  }
+}
+
+proof fn share_of<P: Position>(sources: [Source<P>], queries: u64, k: Int) {
+  claim identical(
+    terms_of(as_terms(sources, queries), k),
+    if has_bit(queries, k) { sources } else { [] },
+  )
+}
+
+proof fn arrive<P: Position>(
+  trip: Trip<P>,
+  marks: [Mark],
+  at: Int,
+  queries: u64,
+  groups: [Term<P>],
+  leaves: [Leaf],
+) {
+  require at >= trip.tree.nodes.size, trip.positions.size <= packet_size
+  require trip.is_on_course(marks, at, 0, queries, []), are_listed(trip.tree, marks, groups, leaves)
+  claim are_in_order(trip.tree, leaves)
+  claim every k, position in trip.positions {
+    identical(
+      terms_of(groups, k),
+      model.totals_in(trip.tree, taken(trip.tree, position, trip.theta, :as_group, 0, 0)),
+    )
+      and indexes_of(trip.tree, leaves, k)
+        == members_in(trip.tree, taken(trip.tree, position, trip.theta, :singly, 0, 0))
+  } by {
+    prove is_listed(trip.tree, marks, groups, leaves, k)
+    prove trip.course(:as_group, k, marks, at, 0, queries, [])
+      == taken(trip.tree, position, trip.theta, :as_group, 0, 0)
+    prove trip.course(:singly, k, marks, at, 0, queries, [])
+      == taken(trip.tree, position, trip.theta, :singly, 0, 0)
+    unfold taken(trip.tree, position, trip.theta, :as_group, at, 0)
+    unfold taken(trip.tree, position, trip.theta, :singly, at, 0)
+  }
+}
