@@ -4,7 +4,7 @@
 // each term once, with a mask of the queries that it's for. Vector instructions then apply the law
 // for several queries at a time. Each query still gets just the terms that it would get alone, and
 // in the same order, so its sum is the same to the last bit.
-part proofs/packet_walk
+part proofs/packet_walk, proofs/packet_sums
 
 import parallel
 import cpu/simd512
@@ -12,7 +12,7 @@ import ./layout { Extent, Layout, lanes }
 import ./model { Way, lanes_left, taken }
 import ./nearby
 import ./space { Position, Square, Theta }
-import ./sums { SumRow, Summable, plus_source, plus_totals }
+import ./sums { SumRow, Summable, plus_source, plus_totals, sum_from, sum_of }
 import ./walk { Query }
 import ./weights { Source, Totals }
 
@@ -147,15 +147,67 @@ fn add_up<P: Position, S: Summable>(
   edit sums: [S],
 ) {
   proved require positions.size == sums.size and space.are_finite(positions)
+  proved require first_own is none or (first_own is some(own) and own >= 0)
   claim terminates
+  claim are_sums(sums, tree, positions, first_own, theta, law)
 
   var packet = Packet<P>.new(theta)
-  for first in 0..sums.size by packet_size {
+  for number in 0..sums.size.ceil_div(packet_size) {
+    invariant identical(packet.theta, theta)
+    invariant every at in 0..min(number * packet_size, sums.size) {
+      identical(
+        sums[at],
+        model.sum_for(tree, positions[at], theta, own_of(tree, first_own, at), law),
+      )
+    }
+
+    first = number * packet_size
     end = min(first + packet_size, sums.size)
-    packet.place(positions[first..end])
-    packet.walk(tree, positions[first..end])
-    packet.finish_terms(tree, first_own.map(own => own + first))
-    packet.apply(law, edit sums[first..end])
+    packet.add_up(
+      tree,
+      positions[first..end],
+      first_own.map(own => own + first),
+      law,
+      edit sums[first..end],
+    )
+    prove every at in first..end {
+      identical(
+        sums[first..end][at - first],
+        model.sum_for(tree, positions[at], theta, own_of(tree, first_own, at), law),
+      )
+    }
+  }
+}
+
+// Does the same for one packet's worth.
+fn Packet.add_up<P: Position, S: Summable>(
+  edit self,
+  tree: Layout<P>,
+  positions: [P],
+  first_own: Int?,
+  law: pure fn(P, F64) -> S,
+  edit sums: [S],
+) {
+  proved require 0 < sums.size <= packet_size
+    and positions.size == sums.size
+    and space.are_finite(positions)
+  proved require first_own is none or (first_own is some(own) and own >= 0)
+  claim identical(@theta, old @theta) and are_sums(sums, tree, positions, first_own, @theta, law)
+
+  @place(positions)
+  @walk(tree, positions)
+  list_singles(tree, @leaves, first_own, edit @singles)
+  find_rows(@singles, edit @single_rows)
+  find_rows(@groups, edit @group_rows)
+  @apply(law, edit sums)
+  prove every k, position in positions {
+    identical(
+      terms_of(@singles, k) + terms_of(@groups, k),
+      model.terms_for(tree, position, @theta, own_of(tree, first_own, k)),
+    )
+  } by {
+    filter_members(tree, taken(tree, position, @theta, :singly, 0, 0), own_of(tree, first_own, k))
+    unfold model.terms_for(tree, position, @theta, own_of(tree, first_own, k))
   }
 }
 
@@ -412,41 +464,54 @@ inline fn Packet.small_to_row(self, square: Square<P>, row: Row) -> u64 {
   u64(small) << (row * row_size)
 }
 
-// Turns the leaves into terms, and finds the rows that each term is for.
-fn Packet.finish_terms(edit self, tree: Layout<P>, first_own: Int?) {
-  list_singles(tree, @leaves, first_own, edit @singles)
-  find_rows(@singles, edit @single_rows)
-  find_rows(@groups, edit @group_rows)
-}
-
-// A source's own query is left out of its mask.
+// Turns the leaves into terms. A source's own query is left out of its mask.
 simd fn list_singles<P: Position>(
   tree: Layout<P>,
   leaves: [Leaf],
   first_own: Int?,
   edit singles: List<Term<P>>,
 ) {
+  proved require are_in_order(tree, leaves)
+  proved require first_own is none or (first_own is some(own) and own >= 0)
+  claim are_singles(singles, tree, leaves, first_own)
+
   singles.clear()
   first = first_own else -packet_size
-  for leaf in leaves {
+  for at, leaf in leaves {
+    invariant are_singles(singles, tree, leaves[..at], first_own)
+
+    proof start_leaf(singles, tree, leaves[..at], leaf, first_own)
     for slot in leaf.start..leaf.end {
+      invariant are_singles(singles, tree, leaves[..at] + [Leaf { ..leaf, end: slot }], first_own)
+
       own = slot - first
       queries = leaf.queries & ~(u64((0 <= own) & (own < packet_size)) << (own & 63))
+      proof without_own(leaf.queries, own, queries)
+      proof add_single(singles, tree, leaves[..at], leaf, slot, first_own, queries)
       singles.push(Term { source: tree.sources[tree.order[slot]], queries })
     }
+
+    prove leaves[..at + 1] == leaves[..at] + [Leaf { ..leaf, end: leaf.end }]
   }
 }
 
 // Sets a bit for each row of queries that a term is for, and pads the list to whole blocks.
 simd fn find_rows<P: Position>(terms: [Term<P>], edit rows: List<u8>) {
+  claim are_rows_of(rows, terms)
+
   rows.clear()
   rows.grow_to(terms.size.round_up(block_size), 0)
-  for at, term in terms { rows[at] = nonzero_bytes(term.queries) }
+  for at, term in terms {
+    invariant rows.size % block_size == 0 and rows.size >= terms.size
+    invariant every done in 0..at { has_rows(rows[done], terms[done].queries) }
+
+    rows[at] = nonzero_bytes(term.queries)
+  }
 }
 
 // Returns a bit for each byte that isn't 0.
 inline fn nonzero_bytes(bits: u64) -> u8 {
-  claim every k in 0..64 { not has_bit(bits, k) or has_bit(result, k / 8) } by bits
+  claim has_rows(result, bits) by bits
 
   tops = (((bits & 0x7f7f_7f7f_7f7f_7f7f) + 0x7f7f_7f7f_7f7f_7f7f) | bits) & 0x8080_8080_8080_8080
 
@@ -455,12 +520,23 @@ inline fn nonzero_bytes(bits: u64) -> u8 {
 }
 
 simd fn Packet.apply<P: Position, S: Summable>(self, law: pure fn(P, F64) -> S, edit sums: [S]) {
+  proved require sums.size <= packet_size
+  proved require are_rows_of(@single_rows, @singles) and are_rows_of(@group_rows, @groups)
+  claim every k in 0..sums.size { identical(sums[k], @sum_for(k, law)) }
+
   simd512.enable()
   for row in 0..sums.size.ceil_div(row_size) {
+    invariant every k in 0..min(row * row_size, sums.size) { identical(sums[k], @sum_for(k, law)) }
+
     var totals = SumRow<S, row_size>.new()
+    spec zeros = totals
     @add_terms(@singles, @single_rows, row, law, edit totals)
+    spec halfway = totals
     @add_terms(@groups, @group_rows, row, law, edit totals)
+    proof added_both(self, zeros, halfway, totals, row, law)
     for k in 0..min(row_size, sums.size - row * row_size) {
+      invariant every done in 0..row * row_size + k { identical(sums[done], @sum_for(done, law)) }
+
       sums[row * row_size + k] = totals.get(k)
     }
   }
@@ -474,29 +550,107 @@ inline fn Packet.add_terms<P: Position, S: Summable>(
   law: pure fn(P, F64) -> S,
   edit totals: SumRow<S, row_size>,
 ) {
-  coordinates = @coordinates[..P.axes]
-  for block in 0..term_rows.size / block_size {
-    start = block * block_size
-    rows = term_rows[start..start + block_size]
+  proved require are_rows_of(term_rows, terms)
+  claim terminates
+  claim @has_added(old totals, totals, row, terms, law)
 
-    // Many terms are only for other rows. A mask of the rest skips them with no branch to predict.
-    var due: u64 = 0
-    for k in 0..block_size {
-      due |= if rows[k] & (u8(1) << row) != 0 { u64(1) << k } else { 0 }
+  for block in 0..term_rows.size / block_size {
+    invariant @has_added(old totals, totals, row, terms[..min(block * block_size, terms.size)], law)
+
+    start = block * block_size
+    var due = due_in(term_rows[start..start + block_size], row)
+    spec var passed = 0
+    while due != 0 {
+      decreases due
+      invariant is_due(due, passed, term_rows, start, row)
+      invariant @has_added(old totals, totals, row, terms[..min(start + passed, terms.size)], law)
+
+      next = due.trailing_zeros()
+      term = terms[start + next]
+      proof {
+        lowest_bit(due)
+        pass_over(
+          self,
+          old totals,
+          totals,
+          row,
+          terms,
+          term_rows,
+          start + passed,
+          start + next,
+          law,
+        )
+      }
+
+      spec before = totals
+      due &= due - 1
+      @add_term(term, row, law, edit totals)
+      spec passed = next + 1
+      proof added_one(self, old totals, before, totals, row, terms, start + next, law)
     }
 
-    while due != 0 {
-      Term { source, queries } = terms[start + due.trailing_zeros()]
-      due &= due - 1
-      mask = queries >> (row * row_size)
-      for k in 0..row_size {
-        if (mask >> k) & 1 != 0 {
-          offset = P.from_coordinates(
-            axis => source.position.coordinate_on(axis) - coordinates[axis][row * row_size + k]
-          )
-          totals.add(k, law(offset, source.weight))
-        }
-      }
+    proof pass_over(
+      self,
+      old totals,
+      totals,
+      row,
+      terms,
+      term_rows,
+      start + passed,
+      start + block_size,
+      law,
+    )
+  }
+}
+
+// Many terms are only for other rows. A mask of the rest skips them with no branch to predict.
+inline fn due_in(rows: [u8], row: Row) -> u64 {
+  require rows.size == block_size
+  claim every k in 0..block_size { has_bit(result, k) == has_bit(rows[k], row) }
+
+  var due: u64 = 0
+  for k in 0..block_size {
+    invariant every other in 0..block_size {
+      has_bit(due, other) == (other < k and has_bit(rows[other], row))
+    }
+
+    proof set_bit_if(due, k, rows[k] & (u8(1) << row) != 0)
+    prove (rows[k] & (u8(1) << row) != 0) == has_bit(rows[k], row) by bits
+    due |= if rows[k] & (u8(1) << row) != 0 { u64(1) << k } else { 0 }
+  }
+
+  due
+}
+
+inline fn Packet.add_term<P: Position, S: Summable>(
+  self,
+  term: Term<P>,
+  row: Row,
+  law: pure fn(P, F64) -> S,
+  edit totals: SumRow<S, row_size>,
+) {
+  claim every k in 0..row_size {
+    identical(totals.get(k), @with_term((old totals).get(k), term, row * row_size + k, law))
+  }
+
+  Term { source, queries } = term
+  (coordinates, mask) = (@coordinates[..P.axes], queries >> (row * row_size))
+  proof row_bits(queries, row)
+  for k in 0..row_size {
+    invariant every done in 0..k {
+      identical(
+        totals.get(done),
+        @with_term((old totals).get(done), term, row * row_size + done, law),
+      )
+    }
+
+    invariant every rest in k..row_size { identical(totals.get(rest), (old totals).get(rest)) }
+
+    if (mask >> k) & 1 != 0 {
+      offset = P.from_coordinates(
+        axis => source.position.coordinate_on(axis) - coordinates[axis][row * row_size + k]
+      )
+      totals.add(k, law(offset, source.weight))
     }
   }
 }

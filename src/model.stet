@@ -2,6 +2,7 @@
 // are proved to follow it, so what's proved of it here is true of them.
 import ./layout { Layout, lanes }
 import ./space { Position, Theta }
+import ./sums { Summable }
 import ./weights { Source }
 
 // A square that isn't split for a query is taken as a group, or is a leaf that's taken singly.
@@ -143,6 +144,16 @@ pub spec fn terms_for<P: Position>(
     tree.sources,
     others_in(tree, taken(tree, position, theta, :singly, 0, 0), own),
   ) + totals_in(tree, taken(tree, position, theta, :as_group, 0, 0))
+}
+
+pub spec fn sum_for<P: Position, S: Summable>(
+  tree: Layout<P>,
+  position: P,
+  theta: Theta,
+  own: Int?,
+  law: pure fn(P, F64) -> S,
+) -> S {
+  sums.sum_of(terms_for(tree, position, theta, own), position, law)
 }
 
 // What the layout's claims say of one lane.
@@ -293,4 +304,12 @@ pub proof fn skips_unused<P: Position>(
 
     unfold taken(tree, position, theta, way, at, from)
   }
+}
+
+pub proof fn is_once_in_order<P: Position>(tree: Layout<P>, slot: Int) {
+  require 0 <= slot < tree.order.size
+  claim 0 <= tree.order[slot] < tree.sources.size
+  claim every other in 0..tree.order.size { other == slot or tree.order[other] != tree.order[slot] }
+
+  permutation_distinct(tree.order, range_list(0, tree.sources.size), index => index)
 }

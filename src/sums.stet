@@ -65,6 +65,40 @@ pub spec fn sum_of<P: Position, S: Summable>(
   sum_of(terms[..terms.size - 1], origin, law).plus(law(offset, term.weight))
 }
 
+// Goes on from a sum that has been started.
+pub spec fn sum_from<P: Position, S: Summable>(
+  start: S,
+  terms: [Source<P>],
+  origin: P,
+  law: pure fn(P, F64) -> S,
+) -> S {
+  term = terms.last() else return start
+  plus_source(sum_from(start, terms[..terms.size - 1], origin, law), term, origin, law)
+}
+
+pub proof fn in_two_runs<P: Position, S: Summable>(
+  first: [Source<P>],
+  second: [Source<P>],
+  origin: P,
+  law: pure fn(P, F64) -> S,
+) {
+  decreases (second.size, first.size)
+  claim identical(
+    sum_from(sum_from(S.zero(), first, origin, law), second, origin, law),
+    sum_of(first + second, origin, law),
+  )
+
+  if second.last() is some(term) {
+    in_two_runs(first, second[..second.size - 1], origin, law)
+    one_more(first + second[..second.size - 1], term, origin, law)
+    prove identical(first + second, first + second[..second.size - 1] + [term])
+  } else if first.last() is some(term) {
+    in_two_runs(first[..first.size - 1], second, origin, law)
+    one_more(first[..first.size - 1], term, origin, law)
+    prove identical(first + second, first[..first.size - 1] + [term])
+  }
+}
+
 pub proof fn one_more<P: Position, S: Summable>(
   terms: [Source<P>],
   term: Source<P>,
@@ -170,6 +204,13 @@ pub inline fn SumRow.get(self, k: Int) -> S {
 }
 
 pub inline fn SumRow.add(edit self, k: Int, term: S) {
+  claim 0 <= k < n and every other in 0..n {
+    identical(
+      @get(other),
+      if other == k { (old self).get(k).plus(term) } else { (old self).get(other) },
+    )
+  }
+
   sum = @get(k).plus(term)
   if S.float_parts != 2 and S.float_parts != 3 {
     @whole[k] = sum
