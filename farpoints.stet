@@ -116,6 +116,27 @@ pub fn Tree.new(take sources: List<Source<P>>) -> Tree<P> fails InvalidSources {
 // Returns the sources, in the order that they were given.
 pub fn Tree.sources(self) -> [Source<P>] { @layout.sources }
 
+// These two name a query's sum, so that claims can say that a batch gives the same one.
+pub spec fn Tree.sum_at<P: Position, S: Summable>(
+  self,
+  position: P,
+  theta: Theta,
+  law: pure fn(P, F64) -> S,
+) -> S {
+  model.sum_for(@layout, position, theta, none, law)
+}
+
+pub spec fn Tree.sum_on<P: Position, S: Summable>(
+  self,
+  index: Int,
+  theta: Theta,
+  law: pure fn(P, F64) -> S,
+) -> S {
+  require 0 <= index < @sources().size
+
+  model.sum_for(@layout, @sources()[index].position, theta, index, law)
+}
+
 // Adds up the influence of every source at a position.
 pub fn Tree.influence_at<P: Position, S: Summable>(
   self,
@@ -126,6 +147,7 @@ pub fn Tree.influence_at<P: Position, S: Summable>(
   from self
   claim terminates
   claim fails == not space.is_finite(position)
+  claim if succeeds { identical(result.sum, @sum_at(position, theta, law)) }
   claim if succeeds {
     identical(result.sum, result.sum_of_record(@sources(), position, law))
   }
@@ -155,6 +177,7 @@ pub fn Tree.influence_on<P: Position, S: Summable>(
   from self
   require 0 <= index < @sources().size
   claim terminates
+  claim identical(result.sum, @sum_on(index, theta, law))
   claim identical(result.sum, result.sum_of_record(@sources(), @sources()[index].position, law))
   claim result.times_counted(index) == 0
   claim every other in 0..@sources().size { other == index or result.times_counted(other) == 1 }
@@ -176,7 +199,10 @@ pub fn Tree.sums_at<P: Position, S: Summable>(
   law: pure fn(P, F64) -> S,
 ) -> List<S> fails QueryNotFinite {
   claim fails == any position in positions { not space.is_finite(position) }
-  claim if succeeds { result.size == positions.size }
+  claim if succeeds {
+    result.size == positions.size
+      and every at, position in positions { identical(result[at], @sum_at(position, theta, law)) }
+  }
 
   if parallel.find_where(positions, position => not space.is_finite(position)) is not none {
     fail QueryNotFinite {}
@@ -192,6 +218,7 @@ pub fn Tree.sums_on_sources<P: Position, S: Summable>(
   law: pure fn(P, F64) -> S,
 ) -> List<S> {
   claim result.size == @sources().size
+  claim every index in 0..result.size { identical(result[index], @sum_on(index, theta, law)) }
 
   batch.sums_on_sources(@layout, theta, law)
 }

@@ -64,7 +64,7 @@ pub fn sums_at<P: Position, S: Summable>(
   law: pure fn(P, F64) -> S,
 ) -> List<S> {
   proved require every position in positions { space.is_finite(position) }
-  claim result.size == positions.size
+  claim are_sums(result, tree, positions, none, theta, law)
 
   if positions.size < fewest_for_packets {
     return parallel.map(positions, position => sum_alone(tree, position, theta, law))
@@ -77,19 +77,40 @@ pub fn sums_at<P: Position, S: Summable>(
 
   var sums = List.filled(positions.size, S.zero())
   sums.parallel_chunks(size, (start, edit chunk) => {
-    places = positions[start..start + chunk.size]
-    order = if nearby.is_scattered(places) { nearby.order_of(places) } else { [] }
-
-    if order.is_empty() {
-      add_up(tree, places, none, theta, law, edit chunk)
-    } else {
-      add_up(tree, order.map(index => places[index]), none, theta, law, edit chunk)
-      in_order = copy chunk
-      for slot, index in order { chunk[index] = in_order[slot] }
+    invariant every at in 0..min(start, positions.size) {
+      identical(sums[at], model.sum_for(tree, positions[at], theta, none, law))
     }
+
+    add_up_in_any_order(tree, positions[start..start + chunk.size], theta, law, edit chunk)
   })
 
   sums
+}
+
+fn add_up_in_any_order<P: Position, S: Summable>(
+  tree: Layout<P>,
+  positions: [P],
+  theta: Theta,
+  law: pure fn(P, F64) -> S,
+  edit sums: [S],
+) {
+  proved require positions.size == sums.size and space.are_finite(positions)
+  claim are_sums(sums, tree, positions, none, theta, law)
+
+  if not nearby.is_scattered(positions) {
+    add_up(tree, positions, none, theta, law, edit sums)
+    return
+  }
+
+  order = nearby.order_of(positions)
+  add_up(tree, order.map(index => positions[index]), none, theta, law, edit sums)
+  in_order = copy sums
+  scatter(in_order, order, edit sums)
+  prove every at in 0..sums.size {
+    identical(sums[at], model.sum_for(tree, positions[at], theta, none, law))
+  } by {
+    has_each(order, at)
+  }
 }
 
 // Returns the sum on each source from all the others.
@@ -99,26 +120,89 @@ pub fn sums_on_sources<P: Position, S: Summable>(
   law: pure fn(P, F64) -> S,
 ) -> List<S> {
   claim result.size == tree.sources.size
+  claim every index in 0..result.size { is_sum_on(result[index], tree, index, theta, law) }
 
-  // Small chunks keep the cores evenly busy, and a packet's lists last for a whole chunk.
-  size = packet_size * (tree.order.size / 8192).clamp(1, 8)
   var sums = List<S>()
   var in_tree_order = List.filled(min(tree.order.size, slab_size), S.zero())
-  for first in 0..tree.order.size by slab_size {
-    // Sources that are side by side in the tree's order are near each other.
+  for slab in 0..tree.order.size.ceil_div(slab_size) {
+    spec done = min(slab * slab_size, tree.order.size)
+
+    invariant sums.size == (if slab == 0 { 0 } else { tree.order.size })
+    invariant in_tree_order.size >= min(tree.order.size - done, slab_size)
+    invariant every index in 0..sums.size {
+      not tree.order[..done].has(index) or is_sum_on(sums[index], tree, index, theta, law)
+    }
+
+    first = slab * slab_size
     indexes = tree.order[first..min(first + slab_size, tree.order.size)]
     in_tree_order.truncate(indexes.size)
-    in_tree_order.parallel_chunks(size, (start, edit chunk) => {
-      positions = indexes[start..start + chunk.size].map(index => tree.sources[index].position)
-      add_up(tree, positions, first + start, theta, law, edit chunk)
-    })
+    add_up_slab(tree, first, theta, law, edit in_tree_order)
 
     // This isn't filled any sooner, so that it's still in the cache for the writes below.
     sums.grow_to(tree.order.size, S.zero())
-    for slot, index in indexes { sums[index] = in_tree_order[slot] }
+    scatter(in_tree_order, indexes, edit sums)
+    prove tree.order[..first + indexes.size] == tree.order[..first] + indexes
   }
 
+  prove every index in 0..sums.size { tree.order.has(index) } by { has_each(tree.order, index) }
   sums
+}
+
+// Sets `sums` to those on the sources from `first` on in the tree's order. Sources that are side by
+// side there are near each other.
+fn add_up_slab<P: Position, S: Summable>(
+  tree: Layout<P>,
+  first: Size,
+  theta: Theta,
+  law: pure fn(P, F64) -> S,
+  edit sums: [S],
+) {
+  proved require first + sums.size <= tree.order.size
+  claim every at in 0..sums.size {
+    is_sum_on(sums[at], tree, tree.order[first + at], theta, law)
+  }
+
+  // Small chunks keep the cores evenly busy, and a packet's lists last for a whole chunk.
+  size = packet_size * (tree.order.size / 8192).clamp(1, 8)
+  sums.parallel_chunks(size, (start, edit chunk) => {
+    invariant every at in 0..min(start, sums.size) {
+      is_sum_on(sums[at], tree, tree.order[first + at], theta, law)
+    }
+
+    indexes = tree.order[first + start..first + start + chunk.size]
+    positions = indexes.map(index => tree.sources[index].position)
+    add_up(tree, positions, first + start, theta, law, edit chunk)
+    prove every at in 0..chunk.size {
+      is_sum_on(chunk[at], tree, tree.order[first + start + at], theta, law)
+    }
+  })
+}
+
+// Puts each value at its index.
+inline fn scatter<S: Plain>(values: [S], indexes: [Int], edit out: [S]) {
+  claim every index in 0..out.size {
+    if indexes.has(index) {
+      any slot in 0..min(indexes.size, values.size) {
+        indexes[slot] == index and identical(out[index], values[slot])
+      }
+    } else {
+      identical(out[index], (old out)[index])
+    }
+  }
+
+  for slot, index in indexes {
+    invariant every at in 0..out.size {
+      if indexes[..slot].has(at) {
+        any done in 0..min(slot, values.size) {
+          indexes[done] == at and identical(out[at], values[done])
+        }
+      } else {
+        identical(out[at], (old out)[at])
+      }
+    }
+
+    out[index] = values[slot]
+  }
 }
 
 fn sum_alone<P: Position, S: Summable>(
@@ -128,11 +212,31 @@ fn sum_alone<P: Position, S: Summable>(
   law: pure fn(P, F64) -> S,
 ) -> S {
   proved require space.is_finite(position)
+  claim identical(result, model.sum_for(tree, position, theta, none, law))
 
   plan = walk.plan(tree, Query { position, theta })
-  var sum = S.zero()
-  for index in plan.singles { sum = plus_source(sum, tree.sources[index], position, law) }
-  for place in plan.groups { sum = plus_totals(sum, tree.totals(place), position, law) }
+  var sum = sums.of_sources(tree.sources, plan.singles, position, law)
+  spec singles = weights.sources_at(tree.sources, plan.singles)
+  for at, place in plan.groups {
+    invariant identical(
+      sum,
+      sum_of(singles + model.totals_in(tree, plan.groups[..at]), position, law),
+    )
+
+    proof sums.one_more_group(
+      singles + model.totals_in(tree, plan.groups[..at]),
+      tree.totals(place),
+      position,
+      law,
+    )
+    prove identical(
+      model.totals_in(tree, plan.groups[..at + 1]),
+      model.totals_in(tree, plan.groups[..at]) + tree.totals(place).terms(),
+    )
+    sum = plus_totals(sum, tree.totals(place), position, law)
+  }
+
+  proof unfold model.terms_for(tree, position, theta, none)
   sum
 }
 

@@ -19,6 +19,7 @@ pub fn is_scattered<P: Position>(positions: [P]) -> Bool {
 // Returns the positions' indexes, in order along a Z curve.
 pub fn order_of<P: Position>(positions: [P]) -> List<Int> {
   proved require every position in positions { space.is_finite(position) }
+  claim result.size == positions.size and is_permutation(result, range_list(0, positions.size))
 
   square = space.square_around(positions, position => position)
   bits = 30 / P.axes
@@ -33,7 +34,10 @@ pub fn order_of<P: Position>(positions: [P]) -> List<Int> {
     (key, index)
   })
 
+  spec unsorted = keyed
+  prove unsorted.map(pair => pair.1) == range_list(0, positions.size)
   keyed.sort_by_int(pair => pair.0)
+  proof permutation_map(keyed, unsorted, pair => pair.1)
   keyed.map(pair => pair.1)
 }
 

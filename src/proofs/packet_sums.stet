@@ -302,3 +302,21 @@ proof fn one_more_term<P: Position, S: Summable>(
     if has_bit(terms[at].queries, query) { done + [terms[at].source] } else { done },
   )
 }
+
+spec fn is_sum_on<P: Position, S: Summable>(
+  sum: S,
+  tree: Layout<P>,
+  index: Int,
+  theta: Theta,
+  law: pure fn(P, F64) -> S,
+) -> Bool {
+  source = tree.sources.get(index) else return false
+  identical(sum, model.sum_for(tree, source.position, theta, index, law))
+}
+
+proof fn has_each(order: [Int], index: Int) {
+  require is_permutation(order, range_list(0, order.size)), 0 <= index < order.size
+  claim order.has(index)
+
+  prove range_list(0, order.size)[index] == index
+}
