@@ -8,6 +8,8 @@
 
 pub module
 
+part src/proofs/answers
+
 import parallel
 import ./src/batch
 import ./src/layout { Layout }
@@ -47,12 +49,16 @@ pub spec fn Answer.has_only_small_groups(self, position: P, theta: Theta) -> Boo
   every group in @approximated { group.square.is_small_from(position, theta) }
 }
 
-// The record lists only sources, and each group has two or more, which lie in its square.
+// The record lists only sources, and each group stands for its members.
 pub spec fn Answer.is_record_of(self, sources: [Source<P>]) -> Bool {
-  (every index in @exact { 0 <= index < sources.size }) and every group in @approximated {
-    group.members.size > 1 and every index in group.members {
-      0 <= index < sources.size and group.square.contains(sources[index].position)
-    }
+  (every index in @exact { 0 <= index < sources.size })
+    and every group in @approximated { group.stands_for_members(sources) }
+}
+
+// It has two members or more, and they lie in its square.
+pub spec fn Group.stands_for_members(self, sources: [Source<P>]) -> Bool {
+  @members.size > 1 and every index in @members {
+    0 <= index < sources.size and @square.contains(sources[index].position)
   }
 }
 
@@ -251,31 +257,10 @@ fn Tree.answer<P: Position, S: Summable>(
   claim result.is_record_of(@sources())
   claim result.has_only_small_groups(query.position, query.theta)
 
-  plan = walk.plan(@layout, query)
-  spec groups = plan.groups
-  answer = @record(plan, query.position, law)
-  prove every index in 0..@sources().size {
-    answer.times_counted(index) == Int(index != query.own)
-  } by {
-    model.counts_each_once(@layout, query.position, query.theta, query.own, index)
-    prove answer.approximated.sum(group => group.members.count_of(index))
-      == model.times_in(@layout, groups, index)
-  }
-
-  prove every group in answer.approximated {
-    query.theta != 0.0 and not group.square.contains(query.position)
-  } by {
-    space.when_never_small(group.square, query.position, query.theta)
-  }
-
-  prove every index in answer.exact { 0 <= index < @sources().size } by {
-    model.counts_each_once(@layout, query.position, query.theta, query.own, index)
-  }
-
-  prove every at, group in answer.approximated {
-    group.members.size > 1 and layout.encloses(group.square, @sources(), group.members)
-  } by {
-    model.group_is_sound(@layout, query.position, query.theta, groups[at])
+  answer = @record(walk.plan(@layout, query), query.position, law)
+  proof {
+    counts_each_once(@layout, query, answer)
+    has_sound_groups(@layout, query, answer)
   }
 
   answer
@@ -293,11 +278,7 @@ simd fn Tree.record<P: Position, S: Summable>(
     result.approximated.flat_map(group => group.totals.terms()),
     model.totals_in(@layout, (old plan).groups),
   )
-  claim result.exact == (old plan).singles and result.approximated.size == (old plan).groups.size
-  claim every at, place in (old plan).groups {
-    identical(result.approximated[at].square, @layout.square(place))
-      and result.approximated[at].members == model.members_at(@layout, place)
-  }
+  claim result.lists(@layout, (old plan).singles, (old plan).groups)
 
   var sum = sums.of_sources(@layout.sources, plan.singles, origin, law)
   spec singles = weights.sources_at(@layout.sources, plan.singles)

@@ -433,6 +433,8 @@ fn fit_in_parallel<P: Position>(
         spec (from, to) = (bounds[child], bounds[child + 1])
         spec earlier = members[..from]
         prove part == sorted[from..to]
+
+        // allow(slow-guard): Its scan of the members costs little beside the passes of a split.
         subtree =
           fit_in_parallel(finite, edit part, start + bounds[child], most_on_one_core, depth + 1)
         proof untagged_joined(sorted, from, to, earlier, part)

@@ -238,7 +238,7 @@ proof fn once_in_range(size: Int, index: Int) {
   claim range_list(0, size).count_of(index) == Int(0 <= index < size)
 }
 
-pub proof fn counts_each_once<P: Position>(
+pub proof fn takes_each_source_once<P: Position>(
   tree: Layout<P>,
   position: P,
   theta: Theta,
