@@ -55,9 +55,9 @@ pub spec fn Answer.is_record_of(self, sources: [Source<P>]) -> Bool {
     and every group in @approximated { group.stands_for_members(sources) }
 }
 
-// It has two members or more, and they lie in its square.
+// It has two members or more, which lie in its square, and their signs don't cancel in its totals.
 pub spec fn Group.stands_for_members(self, sources: [Source<P>]) -> Bool {
-  @members.size > 1 and every index in @members {
+  @members.size > 1 and @totals.keep_signs_of(sources, @members) and every index in @members {
     0 <= index < sources.size and @square.contains(sources[index].position)
   }
 }

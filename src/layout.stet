@@ -335,6 +335,7 @@ simd fn fit<P: Position>(
     invariant members[done..] == sorted[done..]
     invariant is_permutation(members[..done], untagged(sorted[..done]))
     invariant is_built_up_to(nodes[first..], cuts, child, sources, members[..done])
+    invariant totals.keep_signs_of(sources, members[..done])
 
     proof next_child(nodes[first..], cuts, child, sources, members[..cuts[child] - start])
     (at, lane, next) = (first + child / lanes, child % lanes, nodes.size)
@@ -348,6 +349,7 @@ simd fn fit<P: Position>(
     spec (below, inside) = (nodes[next..], members[from - start..to - start])
     distance = if nodes.size > next { next - at } else { 0 }
     nodes[at].set(lane, fitted, distance)
+    proof add_weights(totals, sources, earlier, fitted, below, inside, from)
     totals = weights.combine(totals, fitted.totals)
     proof {
       prove members[..to - start] == earlier + inside
@@ -379,12 +381,21 @@ simd fn fit<P: Position>(
 
 // Takes the quadrants off a leaf's members, and adds up their weights.
 inline fn leaf_totals<P: Position>(sources: [Source<P>], edit members: [Int]) -> Totals<P> {
-  claim members == untagged(old members)
+  claim members == untagged(old members) and result.keep_signs_of(sources, members)
 
   var totals = Totals<P> {}
-  for edit member in members {
-    member &= index_mask
-    totals = weights.combine(totals, weights.totals_of(sources[member]))
+  for slot in 0..members.size {
+    invariant members[..slot] == untagged((old members)[..slot])
+      and members[slot..] == (old members)[slot..]
+    invariant totals.keep_signs_of(sources, members[..slot])
+
+    index = members[slot] & index_mask
+    own = weights.totals_of(sources[index])
+    proof weights.keeps_signs_of_one(sources, index)
+    proof weights.combining_keeps_signs(totals, own, sources, members[..slot], [index])
+    members[slot] = index
+    totals = weights.combine(totals, own)
+    prove members[..slot + 1] == members[..slot] + [index]
   }
 
   totals
@@ -509,6 +520,7 @@ fn join<P: Position>(
   for child, subtree in children {
     invariant nodes.size == (old heads).size and next == nodes.size + lower.size
     invariant lower.size <= cuts[child] - cuts[0]
+    invariant totals.keep_signs_of(sources, members[..cuts[child] - cuts[0]])
     invariant identical(lower, children[..child].flat_map(done => joined(done.pieces)))
     invariant is_built_up_to(nodes + lower, cuts, child, sources, members[..cuts[child] - cuts[0]])
 
@@ -516,6 +528,16 @@ fn join<P: Position>(
     spec (before, from, to) = (nodes + lower, cuts[child] - cuts[0], cuts[child + 1] - cuts[0])
     nodes[at].set(child % lanes, subtree.root, if subtree.size > 0 { next - at } else { 0 })
     next += subtree.size
+    prove members[..to] == members[..from] + members[from..to]
+    proof add_weights(
+      totals,
+      sources,
+      members[..from],
+      subtree.root,
+      joined(subtree.pieces),
+      members[from..to],
+      cuts[child],
+    )
     totals = weights.combine(totals, subtree.root.totals)
     spec lower = lower + joined(subtree.pieces)
     proof add_child(
@@ -743,6 +765,7 @@ pub spec fn Node.holds(self, lane: Int, sources: [Source<P>], members: [Int], st
   0 <= from <= to <= members.size
     and (to - from > 1 or is_endless(@sides[lane]))
     and encloses(Square { corner: @corners[lane], side: @sides[lane] }, sources, members[from..to])
+    and @totals[lane].keep_signs_of(sources, members[from..to])
 }
 
 pub spec fn encloses<P: Position>(square: Square<P>, sources: [Source<P>], members: [Int]) -> Bool {

@@ -211,6 +211,10 @@ proof fn leaves_out_own<P: Position>(tree: Layout<P>, places: [Int], own: Int?, 
 pub proof fn group_is_sound<P: Position>(tree: Layout<P>, position: P, theta: Theta, place: Int) {
   require place >= 0, is_small(tree, position, theta, place / lanes, place % lanes)
   claim members_at(tree, place).size > 1
+  claim tree.nodes[place / lanes].totals[place % lanes].keep_signs_of(
+    tree.sources,
+    members_at(tree, place),
+  )
   claim layout.encloses(
     tree.nodes[place / lanes].square(place % lanes),
     tree.sources,

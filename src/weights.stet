@@ -1,4 +1,6 @@
 // Weighted points, and what stands in for a group of them.
+part proofs/signs
+
 import ./space { Position }
 
 // A weighted point. The weight may be positive, negative or zero.
@@ -51,4 +53,35 @@ fn merge<P: Position>(first: Source<P>?, second: Source<P>?) -> Source<P>? {
 fn between(a: F64, b: F64, share: F64) -> F64 {
   // The clamp only undoes rounding, which could put the center just outside its group.
   (a * (1.0 - share) + b * share).clamp(min(a, b), max(a, b))
+}
+
+// The rest of this file is only for claims.
+
+// Neither sign cancels the other. Each has a total just when some member has that sign, and that
+// total is at least as heavy as any one of them.
+pub spec fn Totals.keep_signs_of(self, sources: [Source<P>], members: [Int]) -> Bool {
+  opaque
+  keeps_sign(@positive, :positive, sources, members)
+    and keeps_sign(@negative, :negative, sources, members)
+}
+
+pub spec type Sign = positive | negative
+
+pub spec fn keeps_sign<P: Position>(
+  total: Source<P>?,
+  sign: Sign,
+  sources: [Source<P>],
+  members: [Int],
+) -> Bool {
+  (total is not none) == (any index in members { heaviness(sources.get(index), sign) > 0.0 })
+    and (total is none or heaviness(total, sign) > 0.0)
+    and every index in members {
+      not heaviness(sources.get(index), sign) > heaviness(total, sign)
+    }
+}
+
+// How far a weight is from 0, in the direction of a sign.
+pub spec fn heaviness<P: Position>(source: Source<P>?, sign: Sign) -> F64 {
+  weight = source?.weight else return 0.0
+  if sign is :positive { weight } else { -weight }
 }

@@ -40,6 +40,7 @@ spec fn is_subtree<P: Position>(
 ) -> Bool {
   opaque
   encloses(root.square, sources, members)
+    and root.totals.keep_signs_of(sources, members)
     and is_forest(below, sources, members, start)
     and below.size < members.size
     and square_count(below) <= 2 * members.size - 2
@@ -90,6 +91,8 @@ spec fn is_blank<P: Position>(node: Node<P>, lane: Int) -> Bool {
     and not has_bit(node.split, lane)
     and node.children[lane] == 0
     and is_endless(node.sides[lane])
+    and node.totals[lane].positive is none
+    and node.totals[lane].negative is none
     and is_finite(node.corners[lane])
 }
 
@@ -211,6 +214,21 @@ proof fn untagged_joined(sorted: [Int], from: Int, to: Int, earlier: [Int], insi
   claim is_permutation(earlier + inside, untagged(sorted[..to]))
 
   prove untagged(sorted[..to]) == untagged(sorted[..from]) + untagged(sorted[from..to])
+}
+
+proof fn add_weights<P: Position>(
+  totals: Totals<P>,
+  sources: [Source<P>],
+  earlier: [Int],
+  root: Fitted<P>,
+  below: [Node<P>],
+  inside: [Int],
+  start: Int,
+) {
+  require totals.keep_signs_of(sources, earlier), is_subtree(root, below, sources, inside, start)
+  claim weights.combine(totals, root.totals).keep_signs_of(sources, earlier + inside)
+
+  weights.combining_keeps_signs(totals, root.totals, sources, earlier, inside)
 }
 
 proof fn begin<P: Position>(heads: [Node<P>], cuts: [Int], sources: [Source<P>]) {
