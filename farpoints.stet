@@ -204,6 +204,7 @@ pub fn Tree.sums_at<P: Position, S: Summable>(
   theta: Theta,
   law: pure fn(P, F64) -> S,
 ) -> List<S> fails QueryNotFinite {
+  claim terminates
   claim fails == any position in positions { not space.is_finite(position) }
   claim if succeeds {
     result.size == positions.size
@@ -223,6 +224,7 @@ pub fn Tree.sums_on_sources<P: Position, S: Summable>(
   theta: Theta,
   law: pure fn(P, F64) -> S,
 ) -> List<S> {
+  claim terminates
   claim result.size == @sources().size
   claim every index in 0..result.size { identical(result[index], @sum_on(index, theta, law)) }
 

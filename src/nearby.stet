@@ -1,6 +1,6 @@
 // Orders positions so that those which are side by side are near each other. It only makes a batch
 // faster, since a query's sum doesn't depend on which others share its packet.
-import ./space { Position }
+import ./space { Position, Square }
 
 // One pair of neighbors in this many is measured, to tell if they're near each other already.
 const sample_gap = 31
@@ -20,25 +20,28 @@ pub fn is_scattered<P: Position>(positions: [P]) -> Bool {
 pub fn order_of<P: Position>(positions: [P]) -> List<Int> {
   proved require every position in positions { space.is_finite(position) }
   claim result.size == positions.size and is_permutation(result, range_list(0, positions.size))
+  claim every index in result { 0 <= index < positions.size }
 
   square = space.square_around(positions, position => position)
-  bits = 30 / P.axes
-  var keyed = List.filled_by(positions.size, index => {
-    var key = 0
-    for axis in 0..P.axes {
-      share = (positions[index].along(axis) - square.corner.along(axis)) / square.side
-      cell = (share * F64(1 << bits)).to_int_clamped(0, (1 << bits) - 1)
-      for bit in 0..bits { key |= ((cell >> bit) & 1) << (bit * P.axes + axis) }
-    }
-
-    (key, index)
-  })
-
+  var keyed = List.filled_by(positions.size, index => (key_of(positions[index], square), index))
   spec unsorted = keyed
   prove unsorted.map(pair => pair.1) == range_list(0, positions.size)
   keyed.sort_by_int(pair => pair.0)
   proof permutation_map(keyed, unsorted, pair => pair.1)
   keyed.map(pair => pair.1)
+}
+
+// Returns how far along the square's Z curve a position is.
+inline fn key_of<P: Position>(position: P, square: Square<P>) -> Int {
+  bits = 30 / P.axes
+  var key = 0
+  for axis in 0..P.axes {
+    share = (position.along(axis) - square.corner.along(axis)) / square.side
+    cell = (share * F64(1 << bits)).to_int_clamped(0, (1 << bits) - 1)
+    for bit in 0..bits { key |= ((cell >> bit) & 1) << (bit * P.axes + axis) }
+  }
+
+  key
 }
 
 fn distance<P: Position>(a: P, b: P) -> F64 {
