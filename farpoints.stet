@@ -10,7 +10,6 @@ pub module
 
 part src/proofs/answers
 
-import parallel
 import ./src/batch
 import ./src/layout { Layout }
 import ./src/model
@@ -211,11 +210,7 @@ pub fn Tree.sums_at<P: Position, S: Summable>(
       and every at, position in positions { identical(result[at], @sum_at(position, theta, law)) }
   }
 
-  if parallel.find_where(positions, position => not space.is_finite(position)) is not none {
-    fail QueryNotFinite {}
-  }
-
-  batch.sums_at(@layout, positions, theta, law)
+  batch.sums_at(@layout, positions, theta, law) else fail QueryNotFinite {}
 }
 
 // Returns influence_on's sum for each source. It uses every core, and keeps no records.

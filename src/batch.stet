@@ -56,15 +56,19 @@ type Packet<P: Position> {
   group_rows: List<u8> = [],
 } where coordinates.size == P.axes and box.size == P.axes
 
-// Returns the sum at each position.
+// Returns the sum at each position, or none if any isn't finite.
 pub fn sums_at<P: Position, S: Summable>(
   tree: Layout<P>,
   positions: [P],
   theta: Theta,
   law: pure fn(P, F64) -> S,
-) -> List<S> {
-  proved require every position in positions { space.is_finite(position) }
-  claim are_sums(result, tree, positions, none, theta, law)
+) -> List<S>? {
+  claim (result is not none) == space.are_finite(positions)
+  claim if result is some(found) { are_sums(found, tree, positions, none, theta, law) }
+
+  if parallel.find_where(positions, position => not space.is_finite(position)) is not none {
+    return none
+  }
 
   if positions.size < fewest_for_packets {
     return parallel.map(positions, position => sum_alone(tree, position, theta, law))
@@ -211,7 +215,7 @@ fn sum_alone<P: Position, S: Summable>(
   theta: Theta,
   law: pure fn(P, F64) -> S,
 ) -> S {
-  proved require space.is_finite(position)
+  require space.is_finite(position)
   claim identical(result, model.sum_for(tree, position, theta, none, law))
 
   plan = walk.plan(tree, Query { position, theta })
@@ -326,8 +330,7 @@ fn Packet.new(theta: Theta) -> Packet<P> {
 // Notes where the queries are.
 fn Packet.place(edit self, positions: [P]) {
   require 0 < positions.size <= packet_size
-  proved require space.are_finite(positions)
-  claim @is_at(positions)
+  claim if space.are_finite(positions) { @is_at(positions) }
 
   for query, position in positions {
     invariant every axis in 0..P.axes { has_axis(@coordinates[axis], positions[..query], axis) }
@@ -336,32 +339,44 @@ fn Packet.place(edit self, positions: [P]) {
   }
 
   for axis in 0..P.axes {
-    invariant every done in 0..axis {
-      every position in positions { @box[done].has(position.along(done)) }
+    invariant if space.are_finite(positions) {
+      every done in 0..axis {
+        every position in positions { @box[done].has(position.along(done)) }
+      }
     }
 
     @box[axis] = extent_of<P>(@coordinates[axis][..positions.size])
   }
 
   prove every query, position in positions { identical(@position(query), position) }
-  prove every position in positions { layout.is_in_box(position, @box) }
+  prove if space.are_finite(positions) {
+    every position in positions { layout.is_in_box(position, @box) }
+  }
 }
 
 inline fn extent_of<P: Position>(coordinates: [P.Coordinate]) -> Extent {
-  proved require coordinates.size > 0 and every x in coordinates { x.is_finite() }
-  claim every x in coordinates { result.has(F64(x)) }
+  spec are_finite = every x in coordinates { x.is_finite() }
+
+  claim if are_finite {
+    every x in coordinates { result.has(F64(x)) }
+  }
 
   var low = coordinates[0], high = low
   for at, x in coordinates {
-    invariant low.is_finite() and high.is_finite()
-    invariant every done in coordinates[..at] { low <= done <= high }
+    invariant if are_finite { low.is_finite() and high.is_finite() }
+    invariant if are_finite {
+      every done in coordinates[..at] { low <= done <= high }
+    }
 
     low = if x < low { x } else { low }
     high = if x > high { x } else { high }
   }
 
   extent = Extent.new(F64(low), F64(high))
-  prove every x in coordinates { extent.has(F64(x)) } by { widening_keeps_order<P>(x, low, high) }
+  proof if are_finite {
+    prove every x in coordinates { extent.has(F64(x)) } by { widening_keeps_order<P>(x, low, high) }
+  }
+
   extent
 }
 
@@ -607,6 +622,7 @@ simd fn find_rows<P: Position>(terms: [Term<P>], edit rows: List<u8>) {
   rows.grow_to(terms.size.round_up(block_size), 0)
   for at, term in terms {
     invariant rows.size % block_size == 0 and rows.size >= terms.size
+    invariant every padding in terms.size..rows.size { rows[padding] == 0 }
     invariant every done in 0..at { has_rows(rows[done], terms[done].queries) }
 
     rows[at] = nonzero_bytes(term.queries)
@@ -670,9 +686,10 @@ inline fn Packet.add_terms<P: Position, S: Summable>(
       invariant @has_added(old totals, totals, row, terms[..min(start + passed, terms.size)], law)
 
       next = due.trailing_zeros()
+      proof lowest_bit(due)
+      prove has_bit(term_rows[start + next], row) and start + next < terms.size
       term = terms[start + next]
       proof {
-        lowest_bit(due)
         pass_over(
           self,
           old totals,

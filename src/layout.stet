@@ -75,7 +75,7 @@ pub type Layout<P: Position> {
 // A square of more sources than `most_on_one_core` has its children built on several cores. That
 // doesn't change the tree.
 pub fn Layout.new(take sources: List<Source<P>>, most_on_one_core: Int = 4096) -> Layout<P> {
-  proved require every source in sources { space.is_finite(source.position) }
+  require every at in 0..sources.size { space.is_finite(sources[at].position) }
   claim terminates
   claim identical(result.sources, old sources)
   claim result.nodes.sum(node => node.count()) <= 2 * result.sources.size
@@ -140,10 +140,13 @@ pub fn Node.members(self, lane: Lane, order: [Int]) -> [Int] {
 
 // Returns a mask of the squares that look small from a position.
 pub inline fn Node.small_from(self, position: P, theta: Theta) -> u8 {
-  proved require @is_proper() and space.is_finite(position)
+  spec is_valid = @is_proper() and space.is_finite(position)
+
   claim result < 1 << lanes
-  claim every lane in 0..lanes {
-    has_bit(result, lane) == @square(lane).is_small_from(position, theta)
+  claim if is_valid {
+    every lane in 0..lanes {
+      has_bit(result, lane) == @square(lane).is_small_from(position, theta)
+    }
   }
 
   var limits = [0.0; lanes], small: u8 = 0
@@ -159,10 +162,12 @@ pub inline fn Node.small_from(self, position: P, theta: Theta) -> u8 {
     }
   }
 
-  prove every lane in 0..lanes {
-    @square(lane).is_small_from(position, theta) == (@sides[lane] * @sides[lane] < limits[lane])
-  } by {
-    space.limit_tells(@square(lane), position, theta)
+  proof if is_valid {
+    prove every lane in 0..lanes {
+      @square(lane).is_small_from(position, theta) == (@sides[lane] * @sides[lane] < limits[lane])
+    } by {
+      space.limit_tells(@square(lane), position, theta)
+    }
   }
 
   for lane in 0..lanes {
@@ -299,23 +304,27 @@ inline fn Node.set(edit self, lane: Lane, child: Fitted<P>, distance: Size) {
   @totals[lane] = child.totals
 }
 
+type FiniteSources<P: Position> { all: [Source<P>] }
+  claim are_finite(@all)
+
 // Fits a square to its members, and adds the nodes of its descendants. `start` is where the members
 // are in the whole order.
 simd fn fit<P: Position>(
-  sources: [Source<P>],
+  finite: FiniteSources<P>,
   edit members: [Int],
   start: Int,
   edit nodes: List<Node<P>>,
 ) -> Fitted<P> {
-  proved require is_ready(sources, members, start)
+  proved require is_ready(finite.all, members, start)
   decreases members.size
   claim terminates
   claim never panics except ["deep recursion"]
   claim is_permutation(members, untagged(old members))
   claim nodes.size >= old nodes.size and identical(nodes[..old nodes.size], old nodes)
-  claim is_subtree(result, nodes[old nodes.size..], sources, members, start)
+  claim is_subtree(result, nodes[old nodes.size..], finite.all, members, start)
 
-  square = square_of(sources, members)
+  sources = finite.all
+  square = square_of(finite, members)
   if is_leaf(members.size, square) {
     totals = leaf_totals(sources, edit members)
     proof encloses_reordered(square, sources, untagged(old members), members)
@@ -345,7 +354,7 @@ simd fn fit<P: Position>(
     prove members[from - start..to - start] == sorted[from - start..to - start]
 
     // allow(deep-input): Each level halves the side, and a float can only be halved 2,100 times.
-    fitted = fit(sources, edit members[from - start..to - start], from, edit nodes)
+    fitted = fit(finite, edit members[from - start..to - start], from, edit nodes)
     spec (below, inside) = (nodes[next..], members[from - start..to - start])
     distance = if nodes.size > next { next - at } else { 0 }
     nodes[at].set(lane, fitted, distance)
@@ -405,9 +414,6 @@ inline fn leaf_totals<P: Position>(sources: [Source<P>], edit members: [Int]) ->
 // `size` is the number of those nodes.
 data Subtree<P: Position> { root: Fitted<P>, pieces: List<List<Node<P>>>, size: Size }
 
-type FiniteSources<P: Position> { all: [Source<P>] }
-  claim are_finite(@all)
-
 // Does what `fit` does, and gives the children of a large square to other cores.
 //
 // The prover can't follow a `proved require` round a recursion whose parallel loop edits its items.
@@ -430,7 +436,7 @@ fn fit_in_parallel<P: Position>(
   sources = finite.all
   var nodes = List<Node<P>>()
   if members.size > most_on_one_core and depth < parallel_levels {
-    square = square_of(sources, members)
+    square = square_of(finite, members)
     if not is_leaf(members.size, square) {
       Quadrants { count, cuts } = split(sources, edit members, start, square, edit nodes)
       bounds = bounds_of(nodes, count, start, members.size, cuts)
@@ -467,7 +473,7 @@ fn fit_in_parallel<P: Position>(
   }
 
   nodes.reserve(members.size / 8)
-  root = fit(sources, edit members, start, edit nodes)
+  root = fit(finite, edit members, start, edit nodes)
   Subtree { root, size: nodes.size, pieces: [nodes] }
 }
 
@@ -500,62 +506,64 @@ fn join<P: Position>(
   sources: [Source<P>],
   members: [Int],
 ) -> Subtree<P> {
-  proved require is_split(heads, cuts, cuts[0] + members.size)
-    and cuts[children.size] == cuts[0] + members.size
-    and children.size == cuts.size - 1
-  proved require children.size >= 2 and encloses(square, sources, members)
-  proved require every child in 0..children.size {
-    children[child].is_of(
+  spec are_built = encloses(square, sources, members) and every child in 0..(old children).size {
+    (old children)[child].is_of(
       sources,
       members[cuts[child] - cuts[0]..cuts[child + 1] - cuts[0]],
       cuts[child],
     )
   }
 
-  claim result.is_of(sources, members, cuts[0])
+  proved require children.size >= 2 and cuts.size == children.size + 1
+  proved require is_split(heads, cuts, cuts[0] + members.size)
+  proved require every child in 0..children.size {
+    children[child].size < cuts[child + 1] - cuts[child]
+  }
+
+  claim if are_built { result.is_of(sources, members, cuts[0]) }
 
   var nodes = heads, totals = Totals<P> {}, next = nodes.size
   spec var lower: [Node<P>] = []
   proof begin(nodes, cuts, sources)
   for child, subtree in children {
-    invariant nodes.size == (old heads).size and next == nodes.size + lower.size
-    invariant lower.size <= cuts[child] - cuts[0]
-    invariant totals.keep_signs_of(sources, members[..cuts[child] - cuts[0]])
-    invariant identical(lower, children[..child].flat_map(done => joined(done.pieces)))
-    invariant is_built_up_to(nodes + lower, cuts, child, sources, members[..cuts[child] - cuts[0]])
+    spec done = members[..cuts[child] - cuts[0]]
+
+    invariant nodes.size == (old heads).size and nodes.size <= next <= nodes.size + done.size
+    invariant identical(lower, children[..child].flat_map(built => joined(built.pieces)))
+    invariant if are_built {
+      next == nodes.size + lower.size
+        and totals.keep_signs_of(sources, done)
+        and is_built_up_to(nodes + lower, cuts, child, sources, done)
+    }
 
     at = child / lanes
     spec (before, from, to) = (nodes + lower, cuts[child] - cuts[0], cuts[child + 1] - cuts[0])
     nodes[at].set(child % lanes, subtree.root, if subtree.size > 0 { next - at } else { 0 })
     next += subtree.size
-    prove members[..to] == members[..from] + members[from..to]
-    proof add_weights(
-      totals,
-      sources,
-      members[..from],
-      subtree.root,
-      joined(subtree.pieces),
-      members[from..to],
-      cuts[child],
-    )
+    spec (below, earlier, inside) = (joined(subtree.pieces), members[..from], members[from..to])
+    spec lower = lower + below
+    proof if are_built {
+      prove members[..to] == earlier + inside and subtree.is_of(sources, inside, cuts[child])
+      add_weights(totals, sources, earlier, subtree.root, below, inside, cuts[child])
+      add_child(
+        before,
+        cuts,
+        child,
+        sources,
+        earlier,
+        nodes[at],
+        subtree.root,
+        below,
+        inside,
+        nodes + lower,
+        members[..to],
+      )
+    }
+
     totals = weights.combine(totals, subtree.root.totals)
-    spec lower = lower + joined(subtree.pieces)
-    proof add_child(
-      before,
-      cuts,
-      child,
-      sources,
-      members[..from],
-      nodes[at],
-      subtree.root,
-      joined(subtree.pieces),
-      members[from..to],
-      nodes + lower,
-      members[..to],
-    )
   }
 
-  proof finish(nodes + lower, cuts, sources, members)
+  proof if are_built { finish(nodes + lower, cuts, sources, members) }
   spec top = nodes
   var pieces: List<List<Node<P>>> = [nodes]
   for child, subtree in take children {
@@ -570,11 +578,12 @@ fn join<P: Position>(
   Subtree { root: Fitted { square, totals }, pieces, size: next }
 }
 
-inline fn square_of<P: Position>(sources: [Source<P>], members: [Int]) -> Square<P> {
-  proved require members.size > 0 and are_known(sources, members)
-  claim encloses(result, sources, untagged(members))
-  claim result.side == 0.0 or is_spread(result, sources, members)
+inline fn square_of<P: Position>(finite: FiniteSources<P>, members: [Int]) -> Square<P> {
+  proved require members.size > 0 and are_known(finite.all, members)
+  claim encloses(result, finite.all, untagged(members))
+  claim result.side == 0.0 or is_spread(result, finite.all, members)
 
+  sources = finite.all
   space.square_around(members, member => sources[member & index_mask].position)
 }
 
@@ -595,10 +604,10 @@ simd fn split<P: Position>(
   edit nodes: List<Node<P>>,
 ) -> Quadrants {
   proved require is_ready(sources, members, start)
-  proved require square.is_proper() and is_spread(square, sources, members)
   claim is_permutation(untagged(members), untagged(old members))
   claim is_ready(sources, members, start)
-  claim result.count >= 2 and result.cuts.size == result.count + 1
+  claim result.count >= 1 and result.cuts.size == result.count + 1
+  claim result.count >= 2 or not is_spread(square, sources, old members)
   claim result.cuts[0] == start and result.cuts[result.count] == start + members.size
   claim nodes.size >= old nodes.size and identical(nodes[..old nodes.size], old nodes)
   claim is_split(nodes[old nodes.size..], result.cuts, start + members.size)
@@ -607,9 +616,11 @@ simd fn split<P: Position>(
   // index.
   if P.axes <= tag_bits { tag(sources, edit members, square) }
   spec tagged = members
-  prove any member in members {
+  spec is_mixed = any member in members {
     tag_of(sources, square, member) != tag_of(sources, square, members[0])
   }
+
+  prove is_mixed or not is_spread(square, sources, old members)
 
   var count = 0, done = 0
   spec var cuts: [Int] = [start]
@@ -617,6 +628,7 @@ simd fn split<P: Position>(
     decreases members.size - done
     invariant is_permutation(members, tagged) and (count > 0 or members == tagged)
     invariant is_cut(cuts, count, start, done, members.size)
+    invariant count > 1 or done < members.size or not is_mixed
     invariant nodes.size >= old nodes.size and identical(nodes[..old nodes.size], old nodes)
     invariant nodes.size - old nodes.size == (count + 3) / lanes
     invariant done == members.size or count % lanes == 0
@@ -630,6 +642,7 @@ simd fn split<P: Position>(
     for lane in 0..lanes {
       invariant is_permutation(members, tagged) and (count > 0 or members == tagged)
       invariant is_cut(cuts, count, start, done, members.size)
+      invariant count > 1 or done < members.size or not is_mixed
       invariant cuts.size >= earlier.size and cuts[..earlier.size] == earlier
       invariant count == first + lane or (first < count < first + lane and done == members.size)
       invariant every set in 0..lane + 1 { node.bounds[set] == cuts[min(first + set, count)] }

@@ -153,6 +153,7 @@ pub spec fn sum_for<P: Position, S: Summable>(
   own: Int?,
   law: pure fn(P, F64) -> S,
 ) -> S {
+  opaque
   sums.sum_of(terms_for(tree, position, theta, own), position, law)
 }
 

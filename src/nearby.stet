@@ -18,7 +18,6 @@ pub fn is_scattered<P: Position>(positions: [P]) -> Bool {
 
 // Returns the positions' indexes, in order along a Z curve.
 pub fn order_of<P: Position>(positions: [P]) -> List<Int> {
-  proved require every position in positions { space.is_finite(position) }
   claim result.size == positions.size and is_permutation(result, range_list(0, positions.size))
   claim every index in result { 0 <= index < positions.size }
 

@@ -158,8 +158,10 @@ inline fn square_from<P: Position>(low: P, high: P) -> Square<P> {
   Square { corner: low, side }
 }
 
-// Its side may still be infinite, if it's too wide for an F64.
-pub spec fn Square.is_proper(self) -> Bool { is_finite(@corner) and @side >= 0.0 }
+// A square with an infinite side never looks small, so its corner doesn't matter.
+pub spec fn Square.is_proper(self) -> Bool {
+  @side == F64.infinity() or (is_finite(@corner) and @side >= 0.0)
+}
 
 // A square contains its own edges.
 pub fn Square.contains(self, position: P) -> Bool {

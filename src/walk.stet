@@ -44,7 +44,7 @@ data Waiting { at: Size, work: Work, lane: ProofOnly<Int> }
 pub simd fn plan<P: Position>(tree: Layout<P>, query: Query<P>) -> Plan {
   spec position = query.position
   spec theta = query.theta
-  proved require space.is_finite(query.position)
+  require space.is_finite(query.position)
   claim terminates
   claim result.groups == taken(tree, position, theta, :as_group, 0, 0)
   claim result.singles

@@ -14,7 +14,7 @@ spec fn are_finite<P: Position>(sources: [Source<P>]) -> Bool {
 }
 
 spec fn are_known<P: Position>(sources: [Source<P>], members: [Int]) -> Bool {
-  are_finite(sources) and every member in members { member & index_mask < sources.size }
+  every member in members { member & index_mask < sources.size }
 }
 
 spec fn is_ready<P: Position>(sources: [Source<P>], members: [Int], start: Int) -> Bool {
@@ -67,7 +67,6 @@ spec fn is_cut(cuts: [Int], count: Int, start: Int, done: Int, size: Int) -> Boo
     and cuts[0] == start
     and cuts[count] == start + done
     and count <= done <= size
-    and (count > 1 or done < size)
 }
 
 // The node has the bounds of four children, and is still blank for those from `set` on.
@@ -93,12 +92,6 @@ spec fn is_blank<P: Position>(node: Node<P>, lane: Int) -> Bool {
     and is_endless(node.sides[lane])
     and node.totals[lane].positive is none
     and node.totals[lane].negative is none
-    and is_finite(node.corners[lane])
-}
-
-spec fn is_finite<P: Position>(position: P) -> Bool {
-  opaque
-  space.is_finite(position)
 }
 
 spec fn head_count(cuts: [Int]) -> Int { (cuts.size + lanes - 2) / lanes }
@@ -203,7 +196,7 @@ proof fn encloses_endless<P: Position>(
 }
 
 proof fn encloses_nothing<P: Position>(corner: P, side: F64, sources: [Source<P>], members: [Int]) {
-  require is_finite(corner), is_endless(side), members.size == 0
+  require is_endless(side), members.size == 0
   claim encloses(Square { corner, side }, sources, members)
 }
 

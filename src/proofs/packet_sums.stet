@@ -45,7 +45,8 @@ spec fn has_rows(rows: u8, queries: u64) -> Bool {
 spec fn are_rows_of<P: Position>(rows: [u8], terms: [Term<P>]) -> Bool {
   rows.size % block_size == 0
     and rows.size >= terms.size
-    and every at in 0..terms.size { has_rows(rows[at], terms[at].queries) }
+    and (every at in 0..terms.size { has_rows(rows[at], terms[at].queries) })
+    and every at in terms.size..rows.size { rows[at] == 0 }
 }
 
 // The mask has the block's terms that are for this row, from `passed` on.
