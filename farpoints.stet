@@ -289,16 +289,7 @@ simd fn Tree.record<P: Position, S: Summable>(
 
     place = plan.groups[at]
     totals = @layout.totals(place)
-    proof sums.one_more_group(
-      singles + model.totals_in(@layout, plan.groups[..at]),
-      totals,
-      origin,
-      law,
-    )
-    prove identical(
-      model.totals_in(@layout, plan.groups[..at + 1]),
-      model.totals_in(@layout, plan.groups[..at]) + totals.terms(),
-    )
+    proof model.adds_next_group(@layout, singles, plan.groups, at, totals, origin, law)
     sum = sums.plus_totals(sum, totals, origin, law)
     Group { square: @layout.square(place), totals, members: @layout.members(place) }
   })

@@ -227,17 +227,9 @@ fn sum_alone<P: Position, S: Summable>(
       sum_of(singles + model.totals_in(tree, plan.groups[..at]), position, law),
     )
 
-    proof sums.one_more_group(
-      singles + model.totals_in(tree, plan.groups[..at]),
-      tree.totals(place),
-      position,
-      law,
-    )
-    prove identical(
-      model.totals_in(tree, plan.groups[..at + 1]),
-      model.totals_in(tree, plan.groups[..at]) + tree.totals(place).terms(),
-    )
-    sum = plus_totals(sum, tree.totals(place), position, law)
+    totals = tree.totals(place)
+    proof model.adds_next_group(tree, singles, plan.groups, at, totals, position, law)
+    sum = plus_totals(sum, totals, position, law)
   }
 
   proof unfold model.terms_for(tree, position, theta, none)

@@ -3,7 +3,7 @@
 import ./layout { Layout, lanes }
 import ./space { Position, Theta }
 import ./sums { Summable }
-import ./weights { Source }
+import ./weights { Source, Totals }
 
 // A square that isn't split for a query is taken as a group, or is a leaf that's taken singly.
 pub spec type Way = as_group | singly
@@ -317,4 +317,27 @@ pub proof fn is_once_in_order<P: Position>(tree: Layout<P>, slot: Int) {
   claim every other in 0..tree.order.size { other == slot or tree.order[other] != tree.order[slot] }
 
   permutation_distinct(tree.order, range_list(0, tree.sources.size), index => index)
+}
+
+// The step of a loop that adds each group's totals after the single sources.
+pub proof fn adds_next_group<P: Position, S: Summable>(
+  tree: Layout<P>,
+  singles: [Source<P>],
+  groups: [Int],
+  at: Int,
+  totals: Totals<P>,
+  origin: P,
+  law: pure fn(P, F64) -> S,
+) {
+  spec done = singles + totals_in(tree, groups[..at])
+
+  require 0 <= at < groups.size, identical(totals.terms(), totals_at(tree, groups[at]))
+
+  claim identical(
+    sums.sum_of(singles + totals_in(tree, groups[..at + 1]), origin, law),
+    sums.plus_totals(sums.sum_of(done, origin, law), totals, origin, law),
+  )
+
+  sums.one_more_group(done, totals, origin, law)
+  prove identical(singles + totals_in(tree, groups[..at + 1]), done + totals.terms())
 }
