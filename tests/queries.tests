@@ -179,3 +179,32 @@ test "weights are refused however early in the tree their total overflows" {
   sources = List.filled_by(count, index => source(F64(index % 70), F64(index / 70), weight))
   expect Tree.new(sources) fails :too_heavy
 }
+
+// The plain version shares the code for these, and no claim says where a center is or that a square
+// is no larger than it has to be.
+test "a group's square is the smallest around it, and each center is its sign's weighted mean" (
+  sample: Sample,
+) {
+  tree = Tree.new(samples.sources<Vec3<F64>>(sample))
+  for group in tree.influence_at(vec3(-1.0, 0.0, 0.0), each(0.3, 9.0), glow).approximated {
+    members = group.members.map(index => tree.sources()[index])
+    var low = members[0].position, high = low
+    for member in members {
+      (low, high) = (low.min(member.position), high.max(member.position))
+    }
+
+    widths = high - low
+    expect group.square == Square { corner: low, side: max(widths.x, max(widths.y, widths.z)) }
+
+    for (total, sign) in [(group.totals.positive, 1.0), (group.totals.negative, -1.0)] {
+      center = total?.position else continue
+      var moment = Vec3<F64>.zero(), weight = 0.0
+      for member in members.filter(other => other.weight * sign > 0.0) {
+        moment += member.position * member.weight
+        weight += member.weight
+      }
+
+      expect (center - moment / weight).length() <= 1e-13 * (low.length() + high.length())
+    }
+  }
+}

@@ -141,6 +141,26 @@ test "a caller's own positions and sums give the plain answers" (sample: Sample,
   }
 }
 
+fn check_counts<P: Position>(sample: Sample, theta: Theta) {
+  tree = Tree.new(samples.sources<P>(sample))
+  for own in 0..tree.sources().size by 17 {
+    answer = tree.influence_on(own, theta, digest)
+    var listed = answer.exact + [own]
+    for group in answer.approximated { listed.extend(group.members) }
+    expect listed.sorted() == List.filled_by(sample.count, index => index)
+  }
+}
+
+// Neither version is proved for these, so agreeing with each other isn't enough.
+test "with a caller's own positions, each other source is listed once" (
+  sample: Sample,
+  setting: u8,
+) {
+  check_counts<Point<1>>(sample, theta_of(setting))
+  check_counts<Point<4>>(sample, theta_of(setting))
+  check_counts<Point<9>>(sample, theta_of(setting))
+}
+
 test "any finite floats give the plain answers" (drawn: List<Vec2<F64>>, theta: Theta) {
   var positions = drawn.filter(at => at.is_finite())
   for x in [F64.min_value(), -1.0, -0.0, 0.0, 5e-324, 1e-170, 1e170, F64.max_value()] {
