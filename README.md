@@ -72,21 +72,37 @@ bench/jobs.stet times three jobs at a theta of 0.5. These are from four shared c
 The code is tuned for native builds. It builds for JavaScript and Wasm, but hasn't been timed there, and vector code can be slow in JavaScript.
 
 ## What's proved
-For quadtrees and octrees, of F64 and F32:
-- No group in an answer's record has a square that contains the query, whatever theta is.
-- At a theta of 0, an answer's record has no groups.
+These are proved of the code that you run, for quadtrees and octrees of F64 and F32, and for every law that returns an F64 or a vector like the positions.
+
+**A single query**
+- Its record lists every source exactly once, singly or in one group, and lists nothing else. The exception is the source that `influence_on` is asked about, which it never lists.
+- Its sum is the law applied to just what the record lists, in that order, to the last bit.
+- Each group has two members or more, and they lie in its square. That square looked small at the query's theta, and doesn't contain the query.
+- At a theta of 0, there are no groups.
+- A group has a total for a sign just when one of its members has that sign, and that total is at least as heavy as any such member. So the signs don't cancel.
+
+**A batch**
+- `sums_at` and `sums_on_sources` return one sum for each query, in order, and it's the single query's sum to the last bit. So all of the above is true of what those sums are made of.
+
+**Building, and ending**
+- Building a tree ends, with at most two squares for each source, even if points coincide. Every square contains its sources.
+- Queries and batches end, as long as the law returns.
 - A tree keeps the sources that it was given. They're refused for not being finite exactly when one isn't, and so are a query's positions.
 
-tests/plain has a plain version of the tree, which takes one square and one source at a time. More is proved of that one: its record lists every source exactly once, apart from the one that's asked about; each square contains its sources; and building always ends, with at most two squares for each source.
+**Where the proofs stop**
+- "Contains" and "looked small" are worked out in F64, with its rounding, and an offset in the positions' own floats. Nothing is proved about how near a sum is to the direct one.
+- They take it that a parallel loop gives a plain loop's result, and that the stack doesn't run out. Building recurses once for each level, and the most extreme floats make about 2,100 levels.
+- Your own `Position` or `Summable`, and other result types, are only tested here.
+
+**To rely on one,** put a claim on your own function that calls the package, and `stet prove` proves it for your types. A claim about a sum has to name the law by a parameter of that function. slow/importer.sh has examples. A program that claims nothing has nothing to prove.
+
+The public claims are in farpoints.stet. src/model.stet says what a query takes from a tree, and src/proofs has the reasons why the build and both walks agree with it.
 
 ## What's only tested
-- Every record and every sum is exactly the plain version's. test/large.sh also checks that on large inputs, with several cores and vector instructions.
-- An answer's record lists every source exactly once, singly or in one group. The exception is the source that `influence_on` is asked about, which it never lists.
-- Every square in the tree contains its sources.
-- Building a tree ends, with at most two squares for each source, even if points coincide. Queries end too.
-- The sum is the law applied to just what the record lists, and `sums_at` and `sums_on_sources` give the same sums as single queries.
-- Each group has the right total and center for each sign, and totals that overflow are refused.
-- Only squares that look large are opened.
+- Each group's totals are its members' weights added up, and each center is their weighted mean. Sources are refused as too heavy just when a total overflows.
+- Each square is the smallest around its sources, so a query opens few of them.
 - Sums match the direct sum at a theta of 0, apart from rounding, and stay near it for small thetas.
+- A batch doesn't call the law for a source and itself. It's only proved that no such call is in a sum.
+- Every record and every sum is exactly that of the plain version in tests/plain, which has proofs of its own. test/large.sh also checks that on large inputs, with several cores and vector instructions.
 
-Theta's range and a source's index are checked at run time, and a bad one panics. `Theta.of(x)` tests a number from outside. Many of the package's own indexes are also checked at run time, as is the stack: building recurses once for each level, and the most extreme floats make about 2,100 levels.
+Theta's range and a source's index are checked at run time, and a bad one panics. `Theta.of(x)` tests a number from outside. Many of the package's own indexes are also checked at run time.
