@@ -81,10 +81,6 @@ pub fn sums_at<P: Position, S: Summable>(
 
   var sums = List.filled(positions.size, S.zero())
   sums.parallel_chunks(size, (start, edit chunk) => {
-    invariant every at in 0..min(start, positions.size) {
-      identical(sums[at], model.sum_for(tree, positions[at], theta, none, law))
-    }
-
     add_up_in_any_order(tree, positions[start..start + chunk.size], theta, law, edit chunk)
   })
 
@@ -110,11 +106,6 @@ fn add_up_in_any_order<P: Position, S: Summable>(
   add_up(tree, order.map(index => positions[index]), none, theta, law, edit sums)
   in_order = copy sums
   scatter(in_order, order, edit sums)
-  prove every at in 0..sums.size {
-    identical(sums[at], model.sum_for(tree, positions[at], theta, none, law))
-  } by {
-    has_each(order, at)
-  }
 }
 
 // Returns the sum on each source from all the others.
@@ -132,7 +123,6 @@ pub fn sums_on_sources<P: Position, S: Summable>(
     spec done = min(slab * slab_size, tree.order.size)
 
     invariant sums.size == (if slab == 0 { 0 } else { tree.order.size })
-    invariant in_tree_order.size >= min(tree.order.size - done, slab_size)
     invariant every index in 0..sums.size {
       not tree.order[..done].has(index) or is_sum_on(sums[index], tree, index, theta, law)
     }
@@ -145,10 +135,8 @@ pub fn sums_on_sources<P: Position, S: Summable>(
     // This isn't filled any sooner, so that it's still in the cache for the writes below.
     sums.grow_to(tree.order.size, S.zero())
     scatter(in_tree_order, indexes, edit sums)
-    prove tree.order[..first + indexes.size] == tree.order[..first] + indexes
   }
 
-  prove every index in 0..sums.size { tree.order.has(index) } by { has_each(tree.order, index) }
   sums
 }
 
@@ -176,9 +164,6 @@ fn add_up_slab<P: Position, S: Summable>(
     indexes = tree.order[first + start..first + start + chunk.size]
     positions = indexes.map(index => tree.sources[index].position)
     add_up(tree, positions, first + start, theta, law, edit chunk)
-    prove every at in 0..chunk.size {
-      is_sum_on(chunk[at], tree, tree.order[first + start + at], theta, law)
-    }
   })
 }
 
@@ -194,19 +179,7 @@ inline fn scatter<S: Plain>(values: [S], indexes: [Int], edit out: [S]) {
     }
   }
 
-  for slot, index in indexes {
-    invariant every at in 0..out.size {
-      if indexes[..slot].has(at) {
-        any done in 0..min(slot, values.size) {
-          indexes[done] == at and identical(out[at], values[done])
-        }
-      } else {
-        identical(out[at], (old out)[at])
-      }
-    }
-
-    out[index] = values[slot]
-  }
+  for slot, index in indexes { out[index] = values[slot] }
 }
 
 fn sum_alone<P: Position, S: Summable>(
@@ -253,7 +226,6 @@ fn add_up<P: Position, S: Summable>(
 
   var packet = Packet<P>.new(theta)
   for number in 0..sums.size.ceil_div(packet_size) {
-    invariant identical(packet.theta, theta)
     invariant every at in 0..min(number * packet_size, sums.size) {
       identical(
         sums[at],
@@ -270,12 +242,6 @@ fn add_up<P: Position, S: Summable>(
       law,
       edit sums[first..end],
     )
-    prove every at in first..end {
-      identical(
-        sums[first..end][at - first],
-        model.sum_for(tree, positions[at], theta, own_of(tree, first_own, at), law),
-      )
-    }
   }
 }
 
@@ -307,7 +273,6 @@ fn Packet.add_up<P: Position, S: Summable>(
     )
   } by {
     filter_members(tree, taken(tree, position, @theta, :singly, 0, 0), own_of(tree, first_own, k))
-    unfold model.terms_for(tree, position, @theta, own_of(tree, first_own, k))
   }
 }
 
@@ -364,12 +329,7 @@ inline fn extent_of<P: Position>(coordinates: [P.Coordinate]) -> Extent {
     high = if x > high { x } else { high }
   }
 
-  extent = Extent.new(F64(low), F64(high))
-  proof if are_finite {
-    prove every x in coordinates { extent.has(F64(x)) } by { widening_keeps_order<P>(x, low, high) }
-  }
-
-  extent
+  Extent.new(F64(low), F64(high))
 }
 
 // What's left to do in a node, for the queries that have opened its parent. The masks have a bit
@@ -400,7 +360,6 @@ simd fn Packet.walk(edit self, tree: Layout<P>, positions: [P]) {
 
   spec trip = Trip { tree, positions, theta: @theta }
   spec var marks: [Mark] = []
-  proof set_out(trip, queries)
 
   while at < nodes.size {
     decreases lanes_left(tree, at, 0) + lanes_waiting(tree, stack)
@@ -535,15 +494,10 @@ inline fn Packet.small_to(self, square: Square<P>, queries: u64) -> u64 {
       }
     }
 
-    spec (was_small, was_rows) = (small, rows)
-    proof lowest_lane(rows)
-    found = @small_to_row(square, rows.trailing_zeros())
-    small |= found
+    small |= @small_to_row(square, rows.trailing_zeros())
     rows &= rows - 1
-    proof bits_of(was_small, found)
   }
 
-  proof bits_of(small, queries)
   small & queries
 }
 
@@ -571,7 +525,6 @@ inline fn Packet.small_to_row(self, square: Square<P>, row: Row) -> u64 {
   }
 
   prove every k in 0..row_size { has_bit(small, k) == @passes(square, row * row_size + k) }
-  proof row_in_place(small, row)
   u64(small) << (row * row_size)
 }
 
@@ -589,20 +542,15 @@ simd fn list_singles<P: Position>(
   singles.clear()
   first = first_own else -packet_size
   for at, leaf in leaves {
-    invariant are_singles(singles, tree, leaves[..at], first_own)
-
     proof start_leaf(singles, tree, leaves[..at], leaf, first_own)
     for slot in leaf.start..leaf.end {
       invariant are_singles(singles, tree, leaves[..at] + [Leaf { ..leaf, end: slot }], first_own)
 
       own = slot - first
       queries = leaf.queries & ~(u64((0 <= own) & (own < packet_size)) << (own & 63))
-      proof without_own(leaf.queries, own, queries)
       proof add_single(singles, tree, leaves[..at], leaf, slot, first_own, queries)
       singles.push(Term { source: tree.sources[tree.order[slot]], queries })
     }
-
-    prove leaves[..at + 1] == leaves[..at] + [Leaf { ..leaf, end: leaf.end }]
   }
 }
 
@@ -612,13 +560,7 @@ simd fn find_rows<P: Position>(terms: [Term<P>], edit rows: List<u8>) {
 
   rows.clear()
   rows.grow_to(terms.size.round_up(block_size), 0)
-  for at, term in terms {
-    invariant rows.size % block_size == 0 and rows.size >= terms.size
-    invariant every padding in terms.size..rows.size { rows[padding] == 0 }
-    invariant every done in 0..at { has_rows(rows[done], terms[done].queries) }
-
-    rows[at] = nonzero_bytes(term.queries)
-  }
+  for at, term in terms { rows[at] = nonzero_bytes(term.queries) }
 }
 
 // Returns a bit for each byte that isn't 0.
@@ -638,8 +580,6 @@ simd fn Packet.apply<P: Position, S: Summable>(self, law: pure fn(P, F64) -> S, 
 
   simd512.enable()
   for row in 0..sums.size.ceil_div(row_size) {
-    invariant every k in 0..min(row * row_size, sums.size) { identical(sums[k], @sum_for(k, law)) }
-
     var totals = SumRow<S, row_size>.new()
     spec zeros = totals
     @add_terms(@singles, @single_rows, row, law, edit totals)
@@ -647,8 +587,6 @@ simd fn Packet.apply<P: Position, S: Summable>(self, law: pure fn(P, F64) -> S, 
     @add_terms(@groups, @group_rows, row, law, edit totals)
     proof added_both(self, zeros, halfway, totals, row, law)
     for k in 0..min(row_size, sums.size - row * row_size) {
-      invariant every done in 0..row * row_size + k { identical(sums[done], @sum_for(done, law)) }
-
       sums[row * row_size + k] = totals.get(k)
     }
   }
@@ -667,19 +605,17 @@ inline fn Packet.add_terms<P: Position, S: Summable>(
   claim @has_added(old totals, totals, row, terms, law)
 
   for block in 0..term_rows.size / block_size {
-    invariant @has_added(old totals, totals, row, terms[..min(block * block_size, terms.size)], law)
-
     start = block * block_size
     var due = due_in(term_rows[start..start + block_size], row)
     spec var passed = 0
     while due != 0 {
       decreases due
       invariant is_due(due, passed, term_rows, start, row)
+
+      // Each query of the row has had just its share of the terms that have been passed.
       invariant @has_added(old totals, totals, row, terms[..min(start + passed, terms.size)], law)
 
       next = due.trailing_zeros()
-      proof lowest_bit(due)
-      prove has_bit(term_rows[start + next], row) and start + next < terms.size
       term = terms[start + next]
       proof {
         pass_over(
@@ -723,12 +659,6 @@ inline fn due_in(rows: [u8], row: Row) -> u64 {
 
   var due: u64 = 0
   for k in 0..block_size {
-    invariant every other in 0..block_size {
-      has_bit(due, other) == (other < k and has_bit(rows[other], row))
-    }
-
-    proof set_bit_if(due, k, rows[k] & (u8(1) << row) != 0)
-    prove (rows[k] & (u8(1) << row) != 0) == has_bit(rows[k], row) by bits
     due |= if rows[k] & (u8(1) << row) != 0 { u64(1) << k } else { 0 }
   }
 
@@ -748,7 +678,6 @@ inline fn Packet.add_term<P: Position, S: Summable>(
 
   Term { source, queries } = term
   (coordinates, mask) = (@coordinates[..P.axes], queries >> (row * row_size))
-  proof row_bits(queries, row)
   for k in 0..row_size {
     invariant every done in 0..k {
       identical(

@@ -86,7 +86,6 @@ pub fn Layout.new(take sources: List<Source<P>>, most_on_one_core: Int = 4096) -
     nodes[0].bounds = [0, sources.size, sources.size, sources.size, sources.size]
     spec (blank, cuts) = (nodes, [0, sources.size])
     prove untagged(order) == range_list(0, sources.size)
-    prove is_split(blank, cuts, sources.size)
 
     subtree = fit_in_parallel(FiniteSources { all: sources }, edit order, 0, most_on_one_core)
     nodes[0].set(0, subtree.root, min(subtree.size, 1))
@@ -189,10 +188,6 @@ pub inline fn Node.small_from_box(self, box: [Extent], theta: Theta) -> (u8, u8)
   var limits = [0.0; 2 * lanes], sides = [0.0; 2 * lanes], small: u8 = 0
   for k in 0..2 * lanes { sides[k] = @sides[k % lanes] }
   for axis in 0..P.axes {
-    invariant axis == 0 or every k in 0..2 * lanes {
-      identical(limits[k], box_limit(@square(k % lanes), box, k, theta, axis))
-    }
-
     extent = box[axis]
     var corners = [0.0; lanes]
     for lane in 0..lanes { corners[lane] = @corners[lane].along(axis) }
@@ -327,7 +322,6 @@ simd fn fit<P: Position>(
   square = square_of(finite, members)
   if is_leaf(members.size, square) {
     totals = leaf_totals(sources, edit members)
-    proof encloses_reordered(square, sources, untagged(old members), members)
     return Fitted { square, totals }
   }
 
@@ -340,16 +334,16 @@ simd fn fit<P: Position>(
   for child in 0..count {
     spec done = cuts[child] - start
 
-    invariant first <= nodes.size and identical(nodes[..first], old nodes)
     invariant members[done..] == sorted[done..]
     invariant is_permutation(members[..done], untagged(sorted[..done]))
-    invariant is_built_up_to(nodes[first..], cuts, child, sources, members[..done])
     invariant totals.keep_signs_of(sources, members[..done])
+
+    // The children so far are finished, and the later ones' lanes are still blank.
+    invariant is_built_up_to(nodes[first..], cuts, child, sources, members[..done])
 
     proof next_child(nodes[first..], cuts, child, sources, members[..cuts[child] - start])
     (at, lane, next) = (first + child / lanes, child % lanes, nodes.size)
     (from, to) = (nodes[at].bounds[lane], nodes[at].bounds[lane + 1])
-    prove from == cuts[child] and to == cuts[child + 1]
     spec (before, earlier) = (nodes[first..], members[..from - start])
     prove members[from - start..to - start] == sorted[from - start..to - start]
 
@@ -361,7 +355,6 @@ simd fn fit<P: Position>(
     proof add_weights(totals, sources, earlier, fitted, below, inside, from)
     totals = weights.combine(totals, fitted.totals)
     proof {
-      prove members[..to - start] == earlier + inside
       untagged_joined(sorted, from - start, to - start, earlier, inside)
       add_child(
         before,
@@ -379,12 +372,7 @@ simd fn fit<P: Position>(
     }
   }
 
-  proof {
-    prove members[..cuts[count] - start] == members and sorted[..cuts[count] - start] == sorted
-    finish(nodes[first..], cuts, sources, members)
-    encloses_reordered(square, sources, untagged(old members), members)
-  }
-
+  proof finish(nodes[first..], cuts, sources, members)
   Fitted { square, totals }
 }
 
@@ -394,17 +382,11 @@ inline fn leaf_totals<P: Position>(sources: [Source<P>], edit members: [Int]) ->
 
   var totals = Totals<P> {}
   for slot in 0..members.size {
-    invariant members[..slot] == untagged((old members)[..slot])
-      and members[slot..] == (old members)[slot..]
-    invariant totals.keep_signs_of(sources, members[..slot])
-
     index = members[slot] & index_mask
     own = weights.totals_of(sources[index])
-    proof weights.keeps_signs_of_one(sources, index)
     proof weights.combining_keeps_signs(totals, own, sources, members[..slot], [index])
     members[slot] = index
     totals = weights.combine(totals, own)
-    prove members[..slot + 1] == members[..slot] + [index]
   }
 
   totals
@@ -444,12 +426,12 @@ fn fit_in_parallel<P: Position>(
 
       // allow(deep-input): It stops at parallel_levels.
       children = parallel.map_parts(edit members, bounds, (child, edit part) => {
-        invariant members[bounds[child]..] == sorted[bounds[child]..]
+        // Each pass only reorders its own part.
         invariant is_permutation(members[..bounds[child]], untagged(sorted[..bounds[child]]))
+        invariant members[bounds[child]..] == sorted[bounds[child]..]
 
         spec (from, to) = (bounds[child], bounds[child + 1])
         spec earlier = members[..from]
-        prove part == sorted[from..to]
 
         // allow(slow-guard): Its scan of the members costs little beside the passes of a split.
         subtree =
@@ -628,8 +610,6 @@ simd fn split<P: Position>(
     decreases members.size - done
     invariant is_permutation(members, tagged) and (count > 0 or members == tagged)
     invariant is_cut(cuts, count, start, done, members.size)
-    invariant count > 1 or done < members.size or not is_mixed
-    invariant nodes.size >= old nodes.size and identical(nodes[..old nodes.size], old nodes)
     invariant nodes.size - old nodes.size == (count + 3) / lanes
     invariant done == members.size or count % lanes == 0
     invariant every at in 0..nodes.size - old nodes.size {
@@ -641,9 +621,7 @@ simd fn split<P: Position>(
     node.bounds[0] = start + done
     for lane in 0..lanes {
       invariant is_permutation(members, tagged) and (count > 0 or members == tagged)
-      invariant is_cut(cuts, count, start, done, members.size)
       invariant count > 1 or done < members.size or not is_mixed
-      invariant cuts.size >= earlier.size and cuts[..earlier.size] == earlier
       invariant count == first + lane or (first < count < first + lane and done == members.size)
       invariant every set in 0..lane + 1 { node.bounds[set] == cuts[min(first + set, count)] }
 
@@ -666,7 +644,6 @@ simd fn split<P: Position>(
     nodes.push(node)
   }
 
-  proof permutation_map(members, tagged, member => member & index_mask)
   Quadrants { count, cuts: proof_only(cuts) }
 }
 
@@ -703,7 +680,6 @@ inline fn gather(edit members: [Int], quadrant_of: fn(Int) -> Int) -> Int {
   quadrant = quadrant_of(members[0])
   var gathered = 1
   for slot in 1..members.size {
-    invariant 0 < gathered <= slot and is_permutation(members, old members)
     invariant if gathered == slot {
       members == old members and every done in 0..slot { quadrant_of(members[done]) == quadrant }
     }

@@ -103,11 +103,7 @@ pub proof fn fewer_left_later<P: Position>(tree: Layout<P>, at: Int, from: Int, 
   decreases to - from
   claim lanes_left(tree, at, to) <= lanes_left(tree, at, from)
 
-  if from < to {
-    fewer_left_later(tree, at, from + 1, to)
-    unfold lanes_left(tree, at, from)
-    unfold lanes_left(tree, at, from + 1)
-  }
+  if from < to { fewer_left_later(tree, at, from + 1, to) }
 }
 
 pub spec fn members_at<P: Position>(tree: Layout<P>, place: Int) -> [Int] {
@@ -222,7 +218,6 @@ pub proof fn group_is_sound<P: Position>(tree: Layout<P>, position: P, theta: Th
     members_at(tree, place),
   )
 
-  lane_is_sound(tree, place / lanes, place % lanes)
   square = tree.nodes[place / lanes].square(place % lanes)
   if space.is_endless(square.side) { space.when_never_small(square, position, theta) }
 }
@@ -234,8 +229,6 @@ proof fn own_is_in_no_group<P: Position>(tree: Layout<P>, theta: Theta, own: Int
   claim members_at(tree, place).count_of(own) == 0
 
   (position, square) = (tree.sources[own].position, tree.nodes[place / lanes].square(place % lanes))
-  group_is_sound(tree, position, theta, place)
-  unfold layout.encloses(square, tree.sources, members_at(tree, place))
   if square.contains(position) { space.when_never_small(square, position, theta) }
 }
 
@@ -261,24 +254,13 @@ pub proof fn takes_each_source_once<P: Position>(
     == Int(0 <= index < tree.sources.size and index != own)
 
   leaves_out_own(tree, leaves, own, index)
-  permutation_count_of(tree.order, range_list(0, tree.sources.size), index)
   once_in_range(tree.sources.size, index)
-  if tree.nodes.is_empty() {
-    unfold taken(tree, position, theta, :as_group, 0, 0)
-    unfold taken(tree, position, theta, :singly, 0, 0)
-  } else {
-    takes_each_once(tree, position, theta, 0, 0, index)
-    prove tree.order[tree.nodes[0].bounds[0]..tree.nodes[0].end] == tree.order
-  }
-
-  prove times_in(tree, groups, index) + times_in(tree, leaves, index) == tree.order.count_of(index)
+  if tree.nodes.is_empty() {} else { takes_each_once(tree, position, theta, 0, 0, index) }
 
   if index == own {
     prove every place in groups { members_at(tree, place).count_of(index) == 0 } by {
       own_is_in_no_group(tree, theta, index, place)
     }
-
-    prove times_in(tree, groups, index) == 0
   }
 }
 
@@ -306,8 +288,6 @@ pub proof fn skips_unused<P: Position>(
       lane_is_sound(tree, at, from)
       space.when_never_small(tree.nodes[at].square(from), position, theta)
     }
-
-    unfold taken(tree, position, theta, way, at, from)
   }
 }
 
@@ -315,8 +295,6 @@ pub proof fn is_once_in_order<P: Position>(tree: Layout<P>, slot: Int) {
   require 0 <= slot < tree.order.size
   claim 0 <= tree.order[slot] < tree.sources.size
   claim every other in 0..tree.order.size { other == slot or tree.order[other] != tree.order[slot] }
-
-  permutation_distinct(tree.order, range_list(0, tree.sources.size), index => index)
 }
 
 // The step of a loop that adds each group's totals after the single sources.
@@ -339,5 +317,4 @@ pub proof fn adds_next_group<P: Position, S: Summable>(
   )
 
   sums.one_more_group(done, totals, origin, law)
-  prove identical(singles + totals_in(tree, groups[..at + 1]), done + totals.terms())
 }

@@ -26,7 +26,6 @@ pub fn order_of<P: Position>(positions: [P]) -> List<Int> {
   spec unsorted = keyed
   prove unsorted.map(pair => pair.1) == range_list(0, positions.size)
   keyed.sort_by_int(pair => pair.0)
-  proof permutation_map(keyed, unsorted, pair => pair.1)
   keyed.map(pair => pair.1)
 }
 

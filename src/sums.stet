@@ -91,11 +91,6 @@ pub inline fn of_sources<P: Position, S: Summable>(
     invariant identical(sum, sum_of(weights.sources_at(sources, indexes[..at]), origin, law))
 
     sum = plus_source(sum, sources[index], origin, law)
-    proof one_more(weights.sources_at(sources, indexes[..at]), sources[index], origin, law)
-    prove identical(
-      weights.sources_at(sources, indexes[..at + 1]),
-      weights.sources_at(sources, indexes[..at]) + [sources[index]],
-    )
   }
 
   sum

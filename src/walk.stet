@@ -73,9 +73,11 @@ pub simd fn plan<P: Position>(tree: Layout<P>, query: Query<P>) -> Plan {
     while work & 0xff == 0 {
       decreases stack.size
       invariant is_work(tree, query, at, from, work) and can_resume(tree, query, stack)
+      invariant lanes_left(tree, at, from) + lanes_waiting(tree, stack) <= budget
+
+      // What's listed, what's left here and what waits make up all that the model takes.
       invariant is_on_course(tree, query, :as_group, groups, at, from, stack)
       invariant is_on_course(tree, query, :singly, leaves, at, from, stack)
-      invariant lanes_left(tree, at, from) + lanes_waiting(tree, stack) <= budget
 
       proof {
         finish_node(tree, query, :as_group, groups, at, from, work, stack)
@@ -113,13 +115,7 @@ inline fn work_in<P: Position>(tree: Layout<P>, query: Query<P>, at: Size) -> Wo
   node = tree.nodes[at]
   tree.nodes.prefetch(at)  // The rest of the node will be needed for the record.
   small = Int(node.small_from(query.position, query.theta))
-  prove every lane in 0..lanes { has_bit(node.split, lane) == (node.children[lane] > 0) } by {
-    model.lane_is_sound(tree, at, lane)
-  }
-
-  proof model.lane_is_sound(tree, at, 0)
   work = (Int(node.split) & ~small) | small << 8 | (Int(node.leaves) & ~small) << 16
-  proof work_bits(node.split, node.leaves, u8(small), work)
   work
 }
 

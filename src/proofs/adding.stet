@@ -26,12 +26,8 @@ pub proof fn in_two_runs<P: Position, S: Summable>(
 
   if second.last() is some(term) {
     in_two_runs(first, second[..second.size - 1], origin, law)
-    one_more(first + second[..second.size - 1], term, origin, law)
-    prove identical(first + second, first + second[..second.size - 1] + [term])
   } else if first.last() is some(term) {
     in_two_runs(first[..first.size - 1], second, origin, law)
-    one_more(first[..first.size - 1], term, origin, law)
-    prove identical(first + second, first[..first.size - 1] + [term])
   }
 }
 

@@ -49,7 +49,6 @@ proof fn counts_one<P: Position, S>(
   prove answer.approximated.sum(group => group.members.count_of(index))
     == model.times_in(tree, groups, index)
   prove model.times_in(tree, groups, index) >= 0
-  count_of_positive(answer.exact, index)
 }
 
 proof fn has_sound_groups<P: Position, S>(tree: Layout<P>, query: Query<P>, answer: Answer<P, S>) {
@@ -57,7 +56,6 @@ proof fn has_sound_groups<P: Position, S>(tree: Layout<P>, query: Query<P>, answ
   claim every at, group in answer.approximated { is_sound(group, tree, query) } by {
     place = model.taken(tree, query.position, query.theta, :as_group, 0, 0)[at]
     model.group_is_sound(tree, query.position, query.theta, place)
-    unfold layout.encloses(group.square, tree.sources, model.members_at(tree, place))
     if query.theta == 0.0 or group.square.contains(query.position) {
       space.when_never_small(group.square, query.position, query.theta)
     }

@@ -54,7 +54,6 @@ proof fn bounds_position<P: Position>(
     not passes(square, box, lane, theta)
   }
 
-  unfold square.is_small_from(position, theta)
   if theta == 0.0 {
     space.when_never_small(square, position, theta)
     has_no_limit(square, box, lane, theta, P.axes)

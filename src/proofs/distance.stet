@@ -52,7 +52,6 @@ pub proof fn limit_tells<P: Position>(square: Square<P>, query: P, theta: Theta)
   claim square.is_small_from(query, theta)
     == (square.side * square.side < square.limit(query, theta, P.axes))
 
-  unfold square.is_small_from(query, theta)
   if square.side.is_finite() { limit_is_reach(square, query, theta, P.axes) }
 }
 
@@ -77,7 +76,6 @@ proof fn gap_is_distance(past: F64, side: F64, theta: Theta) {
   claim identical(signed * signed, reach * reach)
 
   (x, y) = (gap(past, side), distance_outside(past, side))
-  prove x == y or x == -y
   same_when_scaled(x, y, theta)
 }
 
@@ -87,12 +85,5 @@ proof fn same_when_scaled(x: F64, y: F64, theta: Theta) {
 
   (a, b) = (theta * x, theta * y)
   prove a == b or a == -b or (a.is_nan() and b.is_nan())
-  if a == 0.0 {
-    prove identical(a * a, 0.0) and identical(b * b, 0.0)
-  } else if a == b {
-    prove identical(a, b)
-  } else if a == -b {
-    prove identical(a, -b)
-    prove identical((-b) * (-b), b * b)
-  }
+  if a == 0.0 {} else if a == b {} else if a == -b { prove identical((-b) * (-b), b * b) }
 }

@@ -205,8 +205,6 @@ proof fn untagged_joined(sorted: [Int], from: Int, to: Int, earlier: [Int], insi
   require is_permutation(earlier, untagged(sorted[..from])),
     is_permutation(inside, untagged(sorted[from..to]))
   claim is_permutation(earlier + inside, untagged(sorted[..to]))
-
-  prove untagged(sorted[..to]) == untagged(sorted[..from]) + untagged(sorted[from..to])
 }
 
 proof fn add_weights<P: Position>(
@@ -228,9 +226,7 @@ proof fn begin<P: Position>(heads: [Node<P>], cuts: [Int], sources: [Source<P>])
   require cuts.size > 0, is_split(heads, cuts, cuts[cuts.size - 1])
   claim is_built_up_to(heads, cuts, 0, sources, [])
 
-  prove every at in 0..heads.size { heads[at].count() == 0 } by {
-    prove is_head(heads[at], at, cuts, cuts[cuts.size - 1], 0)
-  }
+  prove every at in 0..heads.size { heads[at].count() == 0 }
 }
 
 proof fn next_child<P: Position>(
@@ -244,8 +240,6 @@ proof fn next_child<P: Position>(
   claim child / lanes < nodes.size
   claim nodes[child / lanes].bounds[child % lanes] == cuts[child]
   claim nodes[child / lanes].bounds[child % lanes + 1] == cuts[child + 1]
-
-  prove is_head(nodes[child / lanes], child / lanes, cuts, cuts[cuts.size - 1], child)
 }
 
 // A lane stays right when its nodes and its members become part of longer lists.
@@ -268,9 +262,6 @@ proof fn moved<P: Position>(
   require all_members[start - all_start..start - all_start + members.size] == members
   claim is_linked(all_nodes, shift + at, lane)
   claim all_nodes[shift + at].holds(lane, sources, all_members, all_start)
-
-  (from, to) = (nodes[at].bounds[lane], nodes[at].bounds[lane + 1])
-  prove all_members[from - all_start..to - all_start] == members[from - start..to - start]
 }
 
 spec fn has_spans<P: Position>(all_nodes: [Node<P>], shift: Int, nodes: [Node<P>]) -> Bool {
@@ -312,13 +303,10 @@ proof fn add_child<P: Position>(
   prove has_spans(after, 0, before) and has_spans(after, before.size, below)
   prove every at in 0..heads { is_head(after[at], at, cuts, end, child + 1) } by {
     prove is_head(before[at], at, cuts, end, child)
-    cases at == top
   }
 
   prove every at in heads..before.size { is_chained(after, at) } by { prove is_chained(before, at) }
-  prove every at in before.size..after.size { is_chained(after, at) } by {
-    prove is_chained(below, at - before.size)
-  }
+  prove every at in before.size..after.size { is_chained(after, at) }
 
   // The lanes that were finished, the child's own, and those below it.
   prove every at in 0..before.size {
@@ -338,9 +326,6 @@ proof fn add_child<P: Position>(
   if inside.size <= 1 {
     encloses_endless(root.square, head.sides[slot], sources, inside)
   }
-
-  prove is_linked(after, top, slot)
-  prove head.holds(slot, sources, members, start)
 
   prove every at in before.size..after.size {
     every lane in 0..lanes {
@@ -370,13 +355,7 @@ proof fn finish<P: Position>(nodes: [Node<P>], cuts: [Int], sources: [Source<P>]
   claim square_count(nodes) <= 2 * members.size - (cuts.size - 1)
   claim cuts.size == 2 or nodes.size < members.size
 
-  unfold is_built_up_to(nodes, cuts, cuts.size - 1, sources, members)
   (heads, count) = (head_count(cuts), cuts.size - 1)
-  prove is_head(nodes[0], 0, cuts, cuts[count], count)
-  prove every at in 0..heads { is_chained(nodes, at) } by {
-    prove is_head(nodes[at], at, cuts, cuts[count], count)
-    prove if at + 1 < heads { is_head(nodes[at + 1], at + 1, cuts, cuts[count], count) }
-  }
 
   prove every at in 0..heads {
     every lane in 0..lanes {
@@ -385,8 +364,6 @@ proof fn finish<P: Position>(nodes: [Node<P>], cuts: [Int], sources: [Source<P>]
       }
     }
   } by {
-    prove is_head(nodes[at], at, cuts, cuts[count], count)
-    prove nodes[at].bounds[lane] == cuts[count] and nodes[at].bounds[lane + 1] == cuts[count]
     encloses_nothing(
       nodes[at].corners[lane],
       nodes[at].sides[lane],
@@ -399,9 +376,4 @@ proof fn finish<P: Position>(nodes: [Node<P>], cuts: [Int], sources: [Source<P>]
 proof fn holds_properly<P: Position>(node: Node<P>, sources: [Source<P>], order: [Int]) {
   require every lane in 0..lanes { node.holds(lane, sources, order, 0) }
   claim node.is_proper()
-
-  prove every lane in 0..lanes { node.square(lane).is_proper() } by {
-    prove node.holds(lane, sources, order, 0)
-    unfold encloses(node.square(lane), sources, order[node.bounds[lane]..node.bounds[lane + 1]])
-  }
 }

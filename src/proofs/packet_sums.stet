@@ -108,12 +108,6 @@ proof fn filter_members<P: Position>(tree: Layout<P>, places: [Int], own: Int?) 
   claim members_in(tree, places).filter(index => index != own) == model.others_in(tree, places, own)
 }
 
-proof fn without_own(queries: u64, own: Int, left: u64) {
-  require Int.min_value() <= own <= Int.max_value()
-  require left == queries & ~(u64((0 <= own) & (own < packet_size)) << (own & 63))
-  claim every k in 0..64 { has_bit(left, k) == (has_bit(queries, k) and k != own) } by bits
-}
-
 proof fn start_leaf<P: Position>(
   singles: [Term<P>],
   tree: Layout<P>,
@@ -126,8 +120,6 @@ proof fn start_leaf<P: Position>(
   require are_singles(singles, tree, leaves, first_own)
 
   claim are_singles(singles, tree, begun, first_own)
-
-  prove every k in 0..packet_size { indexes_of(tree, begun, k) == indexes_of(tree, leaves, k) }
 }
 
 proof fn add_single<P: Position>(
@@ -168,24 +160,6 @@ proof fn add_single<P: Position>(
       == indexes_of(tree, before, k) + if has_bit(leaf.queries, k) { [index] } else { [] }
     cases has_bit(leaf.queries, k), has_bit(queries, k)
   }
-}
-
-proof fn lowest_bit(bits: u64) {
-  spec lowest = bits.trailing_zeros()
-
-  require bits != 0
-
-  claim lowest < 64 and has_bit(bits, lowest) and bits & (bits - 1) < bits by bits
-  claim every k in 0..64 { k >= lowest or not has_bit(bits, k) } by bits
-  claim every k in 0..64 {
-    has_bit(bits & (bits - 1), k) == (has_bit(bits, k) and k != lowest)
-  } by bits
-}
-
-proof fn row_bits(queries: u64, row: Row) {
-  claim every k in 0..row_size {
-    ((queries >> (row * row_size) >> k) & 1 != 0) == has_bit(queries, row * row_size + k)
-  } by bits
 }
 
 proof fn added_both<P: Position, S: Summable>(
@@ -236,23 +210,8 @@ proof fn pass_over<P: Position, S: Summable>(
   prove every k in 0..row_size {
     identical(terms_of(after, row * row_size + k), terms_of(before, row * row_size + k))
   } by {
-    prove every at in before.size..after.size {
-      not has_bit(terms[at].queries, row * row_size + k)
-    } by {
-      prove has_rows(rows[at], terms[at].queries)
-    }
-
-    has_no_share(terms, before.size, after.size, row * row_size + k)
+    prove every at in before.size..after.size { not has_bit(terms[at].queries, row * row_size + k) }
   }
-}
-
-proof fn has_no_share<P: Position>(terms: [Term<P>], from: Int, to: Int, query: Int) {
-  require 0 <= from <= to <= terms.size,
-    every at in from..to { not has_bit(terms[at].queries, query) }
-  decreases to - from
-  claim identical(terms_of(terms[..to], query), terms_of(terms[..from], query))
-
-  if from < to { has_no_share(terms, from, to - 1, query) }
 }
 
 proof fn added_one<P: Position, S: Summable>(
@@ -271,37 +230,6 @@ proof fn added_one<P: Position, S: Summable>(
   }
 
   claim packet.has_added(start, after, row, terms[..at + 1], law)
-
-  unfold packet.has_added(start, before, row, terms[..at], law)
-  prove every k in 0..row_size {
-    identical(
-      after.get(k),
-      packet.with_terms(start.get(k), terms[..at + 1], row * row_size + k, law),
-    )
-  } by {
-    one_more_term(packet, start.get(k), row * row_size + k, terms, at, law)
-  }
-}
-
-proof fn one_more_term<P: Position, S: Summable>(
-  packet: Packet<P>,
-  start: S,
-  query: Int,
-  terms: [Term<P>],
-  at: Int,
-  law: pure fn(P, F64) -> S,
-) {
-  require 0 <= at < terms.size, 0 <= query < packet_size
-  claim identical(
-    packet.with_terms(start, terms[..at + 1], query, law),
-    packet.with_term(packet.with_terms(start, terms[..at], query, law), terms[at], query, law),
-  )
-
-  done = terms_of(terms[..at], query)
-  prove identical(
-    terms_of(terms[..at + 1], query),
-    if has_bit(terms[at].queries, query) { done + [terms[at].source] } else { done },
-  )
 }
 
 spec fn is_sum_on<P: Position, S: Summable>(
@@ -313,11 +241,4 @@ spec fn is_sum_on<P: Position, S: Summable>(
 ) -> Bool {
   source = tree.sources.get(index) else return false
   identical(sum, model.sum_for(tree, source.position, theta, index, law))
-}
-
-proof fn has_each(order: [Int], index: Int) {
-  require is_permutation(order, range_list(0, order.size)), 0 <= index < order.size
-  claim order.has(index)
-
-  prove range_list(0, order.size)[index] == index
 }

@@ -191,51 +191,6 @@ spec fn Trip.is_divided(self, at: Int, lane: Int, queries: u64, grouping: u64) -
   }
 }
 
-proof fn widening_keeps_order<P: Position>(x: P.Coordinate, low: P.Coordinate, high: P.Coordinate) {
-  require x.is_finite(), low.is_finite(), high.is_finite(), low <= x <= high
-  claim layout.is_within(F64(x), F64(low), F64(high))
-}
-
-proof fn bits_of(a: u64, b: u64) {
-  claim every k in 0..64 { has_bit(a | b, k) == (has_bit(a, k) or has_bit(b, k)) } by bits
-  claim every k in 0..64 { has_bit(a & b, k) == (has_bit(a, k) and has_bit(b, k)) } by bits
-  claim every k in 0..64 { has_bit(a & ~b, k) == (has_bit(a, k) and not has_bit(b, k)) } by bits
-}
-
-proof fn lowest_lane(bits: u8) {
-  spec lowest = bits.trailing_zeros()
-
-  require bits != 0
-
-  claim lowest < 8 and has_bit(bits, lowest) and bits & (bits - 1) < bits by bits
-  claim every k in 0..8 { k >= lowest or not has_bit(bits, k) } by bits
-  claim every k in 0..8 {
-    has_bit(bits & (bits - 1), k) == (has_bit(bits, k) and k != lowest)
-  } by bits
-}
-
-proof fn row_in_place(bits: u8, row: Row) {
-  claim every k in 0..64 {
-    has_bit(u64(bits) << (row * row_size), k)
-      == (k / row_size == row and has_bit(bits, k % row_size))
-  } by {
-    cases row
-  }
-}
-
-proof fn set_out<P: Position>(trip: Trip<P>, queries: u64) {
-  require 0 < trip.positions.size <= packet_size,
-    queries == ~u64(0) >> (packet_size - trip.positions.size)
-  claim trip.is_on_course([], 0, 0, queries, []) and are_listed(trip.tree, [], [], [])
-
-  all_set(trip.positions.size)
-}
-
-proof fn all_set(count: Int) {
-  require 0 < count <= 64
-  claim every k in 0..64 { has_bit(~u64(0) >> (64 - count), k) == (k < count) } by bits
-}
-
 proof fn enter<P: Position>(
   trip: Trip<P>,
   box: [Extent],
@@ -261,23 +216,11 @@ proof fn enter<P: Position>(
 
   claim trip.is_visit(at, 0, left, to_all, to_some) and lanes_left(trip.tree, at, 0) > 0
 
-  model.lane_is_sound(trip.tree, at, 0)
   used_lanes(node.leaves, node.split)
-  unfold node.is_proper()
-  unfold lanes_left(trip.tree, at, 0)
   prove every k in 0..trip.positions.size {
     every lane in 0..lanes {
       if trip.is_small(k, at, lane) { has_bit(to_some, lane) } else { not has_bit(to_all, lane) }
     }
-  } by {
-    prove layout.is_in_box(trip.positions[k], box) and node.square(lane).is_proper()
-    unfold layout.decides(
-      node.square(lane),
-      box,
-      trip.theta,
-      has_bit(to_all, lane),
-      has_bit(to_some, lane),
-    )
   }
 }
 
@@ -303,9 +246,7 @@ proof fn is_finished<P: Position>(
   require trip.is_visit(at, from, 0, to_all, to_some), 0 <= k < trip.positions.size
   claim trip.due(way, k, at, from, queries) == []
 
-  unfold trip.is_visit(at, from, 0, to_all, to_some)
   model.skips_unused(trip.tree, trip.positions[k], trip.theta, way, at, from, lanes + 1)
-  unfold taken(trip.tree, trip.positions[k], trip.theta, way, at, lanes + 1)
 }
 
 proof fn go_up<P: Position>(
@@ -332,7 +273,6 @@ proof fn go_up<P: Position>(
   claim trip.is_on_course(marks, next.0, next.1, next.2, rest)
   claim lanes_left(trip.tree, trip.tree.nodes.size, 0) == 0
 
-  unfold lanes_left(trip.tree, trip.tree.nodes.size, 0)
   prove every way: Way {
     every k in 0..trip.positions.size {
       trip.course(way, k, marks, next.0, next.1, next.2, rest)
@@ -340,7 +280,6 @@ proof fn go_up<P: Position>(
     }
   } by {
     is_finished(trip, way, k, at, from, queries, to_all, to_some)
-    unfold taken(trip.tree, trip.positions[k], trip.theta, way, trip.tree.nodes.size, 0)
   }
 }
 
@@ -367,9 +306,6 @@ proof fn go_to_lane<P: Position>(
   claim trip.is_on_course(marks, at, lane, queries, stack)
   claim lanes_left(trip.tree, at, lane) <= lanes_left(trip.tree, at, from)
 
-  unfold trip.is_visit(at, from, left, to_all, to_some)
-  lowest_lane(left)
-  model.fewer_left_later(trip.tree, at, from, lane)
   prove every way: Way {
     every k in 0..trip.positions.size {
       trip.course(way, k, marks, at, lane, queries, stack)
@@ -392,17 +328,12 @@ proof fn go_to_siblings<P: Position>(
   claim at + 1 < trip.tree.nodes.size and trip.is_on_course(marks, at + 1, 0, queries, stack)
   claim lanes_left(trip.tree, at + 1, 0) < lanes_left(trip.tree, at, lanes)
 
-  model.lane_is_sound(trip.tree, at, 0)
   prove has_bit(trip.tree.nodes[at].split, lanes)
-  unfold lanes_left(trip.tree, at, lanes)
   prove every way: Way {
     every k in 0..trip.positions.size {
       trip.course(way, k, marks, at + 1, 0, queries, stack)
         == trip.course(way, k, marks, at, lanes, queries, stack)
     }
-  } by {
-    unfold taken(trip.tree, trip.positions[k], trip.theta, way, at, lanes)
-    unfold taken(trip.tree, trip.positions[k], trip.theta, way, at, lanes + 1)
   }
 }
 
@@ -435,13 +366,10 @@ proof fn divide<P: Position>(
 
   claim trip.is_divided(at, lane, queries, grouping)
 
-  unfold trip.is_visit(at, lane + 1, left, to_all, to_some)
-  unfold trip.tree.nodes[at].is_proper()
   prove every k in 0..trip.positions.size {
     packet.passes(square, k) == trip.is_small(k, at, lane)
   } by {
     space.limit_tells(square, trip.positions[k], trip.theta)
-    unfold packet.passes(square, k)
   }
 }
 
@@ -453,31 +381,6 @@ spec fn Trip.is_mark(self, at: Int, lane: Int, queries: u64, mark: Mark) -> Bool
     and (has_bit(node.leaves, lane) or has_bit(node.split, lane))
     and @is_divided(at, lane, queries, mark.grouping)
     and mark.singly == if node.children[lane] == 0 { queries & ~mark.grouping } else { 0 }
-}
-
-// A lane gives a query its mark, or else what's below it.
-proof fn take_lane<P: Position>(
-  trip: Trip<P>,
-  way: Way,
-  k: Int,
-  at: Int,
-  lane: Int,
-  queries: u64,
-  mark: Mark,
-) {
-  spec ahead = model.distance(trip.tree, at, lane)
-
-  require trip.is_mark(at, lane, queries, mark), 0 <= k < trip.positions.size
-
-  claim trip.due(way, k, at, lane, queries)
-    == places_of([mark], way, k)
-      + trip.due(way, k, at + ahead, 0, if ahead > 0 { queries & ~mark.grouping } else { 0 })
-      + trip.due(way, k, at, lane + 1, queries)
-
-  model.lane_is_sound(trip.tree, at, lane)
-  bits_of(queries, mark.grouping)
-  unfold taken(trip.tree, trip.positions[k], trip.theta, way, at, lane)
-  cases way, has_bit(queries, k), trip.is_small(k, at, lane), ahead > 0
 }
 
 proof fn stay<P: Position>(
@@ -494,14 +397,11 @@ proof fn stay<P: Position>(
   claim trip.is_on_course(marks + [mark], at, lane + 1, queries, stack)
   claim lanes_left(trip.tree, at, lane + 1) < lanes_left(trip.tree, at, lane)
 
-  unfold lanes_left(trip.tree, at, lane)
   prove every way: Way {
     every k in 0..trip.positions.size {
       trip.course(way, k, marks + [mark], at, lane + 1, queries, stack)
         == trip.course(way, k, marks, at, lane, queries, stack)
     }
-  } by {
-    take_lane(trip, way, k, at, lane, queries, mark)
   }
 }
 
@@ -530,14 +430,12 @@ proof fn go_down<P: Position>(
     < lanes_left(trip.tree, at, lane) + lanes_waiting(trip.tree, above)
 
   model.lane_is_sound(trip.tree, at, lane)
-  unfold lanes_left(trip.tree, at, lane)
   prove every way: Way {
     every k in 0..trip.positions.size {
       trip.course(way, k, marks + [mark], below, 0, opening, stack)
         == trip.course(way, k, marks, at, lane, visit.queries, above)
     }
   } by {
-    take_lane(trip, way, k, at, lane, visit.queries, mark)
     if visit.left == 0 {
       is_finished(
         trip,
@@ -550,9 +448,6 @@ proof fn go_down<P: Position>(
         visit.small_to_some,
       )
     }
-
-    prove trip.later(way, k, stack)
-      == trip.due(way, k, at, lane + 1, visit.queries) + trip.later(way, k, above)
   }
 }
 
@@ -619,12 +514,9 @@ proof fn arrive<P: Position>(
       and indexes_of(trip.tree, leaves, k)
         == members_in(trip.tree, taken(trip.tree, position, trip.theta, :singly, 0, 0))
   } by {
-    prove is_listed(trip.tree, marks, groups, leaves, k)
     prove trip.course(:as_group, k, marks, at, 0, queries, [])
       == taken(trip.tree, position, trip.theta, :as_group, 0, 0)
     prove trip.course(:singly, k, marks, at, 0, queries, [])
       == taken(trip.tree, position, trip.theta, :singly, 0, 0)
-    unfold taken(trip.tree, position, trip.theta, :as_group, at, 0)
-    unfold taken(trip.tree, position, trip.theta, :singly, at, 0)
   }
 }

@@ -76,23 +76,9 @@ spec fn is_on_course<P: Position>(
     == taken(tree, query.position, query.theta, way, 0, 0)
 }
 
-proof fn work_bits(split: u8, leaves: u8, small: u8, work: Work) {
-  require work == (Int(split) & ~Int(small)) | Int(small) << 8 | (Int(leaves) & ~Int(small)) << 16
-  require split < 32, leaves < 16, small < 16
-  claim every lane in 0..8 {
-    is_set(work, lane)
-        == (lane <= lanes and has_bit(split, lane) and not (lane < lanes and has_bit(small, lane)))
-      and is_set(work, 8 + lane) == (lane < lanes and has_bit(small, lane))
-      and is_set(work, 16 + lane)
-        == (lane < lanes and has_bit(leaves, lane) and not has_bit(small, lane))
-  } by bits
-}
-
 proof fn shifted_bits(work: Work, way: Way) {
   claim every lane in 0..lanes {
     is_set(work >> shift_of(way), lane) == is_set(work, shift_of(way) + lane)
-  } by {
-    cases way
   }
 }
 
@@ -145,11 +131,7 @@ proof fn finish_node<P: Position>(
   claim done + marked(at, work >> shift_of(way)) + later(tree, query, way, stack)
     == taken(tree, query.position, query.theta, way, 0, 0)
 
-  unfold is_work(tree, query, at, from, work)
-  prove every lane in 0..8 { not is_set(work, lane) } by bits
-  shifted_bits(work, way)
   pass_lanes(tree, query, way, at, from, lanes + 1, work >> shift_of(way))
-  unfold taken(tree, query.position, query.theta, way, at, lanes + 1)
 }
 
 proof fn open_lane<P: Position>(
@@ -180,22 +162,16 @@ proof fn open_lane<P: Position>(
     < lanes_left(tree, at, from) + lanes_waiting(tree, above)
 
   (position, theta) = (query.position, query.theta)
-  unfold is_work(tree, query, at, from, work)
   prove from <= lane <= lanes and opens(tree, position, theta, at, lane)
   model.lane_is_sound(tree, at, min(lane, lanes - 1))
   prove not takes(tree, position, theta, way, at, lane)
   prove is_work(tree, query, at, lane + 1, entry.work)
   shifted_bits(due, way)
   pass_lanes(tree, query, way, at, from, lane, due >> shift_of(way))
-  unfold taken(tree, position, theta, way, at, lane)
   if entry.work == 0 {
     prove every k in 0..24 { not is_set(entry.work, k) }
     pass_lanes(tree, query, way, at, lane + 1, lanes + 1, 0)
-    unfold taken(tree, position, theta, way, at, lanes + 1)
   }
 
-  prove later(tree, query, way, stack)
-    == taken(tree, position, theta, way, at, lane + 1) + later(tree, query, way, above)
   model.fewer_left_later(tree, at, from, lane)
-  unfold lanes_left(tree, at, lane)
 }
