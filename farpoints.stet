@@ -241,22 +241,23 @@ fn Tree.answer<P: Position, S: Summable>(
   law: pure fn(P, F64) -> S,
 ) -> Answer<P, S> {
   from self
-  proved require query.fits(@layout)
   claim identical(result.sum, result.sum_of_record(@sources(), query.position, law))
   claim identical(
     result.terms(@sources()),
     model.terms_for(@layout, query.position, query.theta, query.own),
   )
-  claim every index in 0..@sources().size { result.times_counted(index) == Int(index != query.own) }
+  claim if query.fits(@layout) {
+    every index in 0..@sources().size { result.times_counted(index) == Int(index != query.own) }
+  }
 
   claim every group in result.approximated { not group.square.contains(query.position) }
   claim if query.theta == 0.0 { result.approximated.is_empty() }
-  claim result.is_record_of(@sources())
+  claim if query.fits(@layout) { result.is_record_of(@sources()) }
   claim result.has_only_small_groups(query.position, query.theta)
 
   answer = @record(walk.plan(@layout, query), query.position, law)
   proof {
-    counts_each_once(@layout, query, answer)
+    if query.fits(@layout) { counts_each_once(@layout, query, answer) }
     has_sound_groups(@layout, query, answer)
   }
 

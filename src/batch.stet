@@ -94,7 +94,7 @@ fn add_up_in_any_order<P: Position, S: Summable>(
   law: pure fn(P, F64) -> S,
   edit sums: [S],
 ) {
-  proved require positions.size == sums.size and space.are_finite(positions)
+  require positions.size == sums.size
   claim are_sums(sums, tree, positions, none, theta, law)
 
   if not nearby.is_scattered(positions) {
@@ -149,7 +149,7 @@ fn add_up_slab<P: Position, S: Summable>(
   law: pure fn(P, F64) -> S,
   edit sums: [S],
 ) {
-  proved require first + sums.size <= tree.order.size
+  require first + sums.size <= tree.order.size
   claim every at in 0..sums.size {
     is_sum_on(sums[at], tree, tree.order[first + at], theta, law)
   }
@@ -219,8 +219,8 @@ fn add_up<P: Position, S: Summable>(
   law: pure fn(P, F64) -> S,
   edit sums: [S],
 ) {
-  proved require positions.size == sums.size and space.are_finite(positions)
-  proved require first_own is none or (first_own is some(own) and own >= 0)
+  require positions.size == sums.size
+  require first_own is none or (first_own is some(own) and own >= 0)
   claim terminates
   claim are_sums(sums, tree, positions, first_own, theta, law)
 
@@ -254,13 +254,10 @@ fn Packet.add_up<P: Position, S: Summable>(
   law: pure fn(P, F64) -> S,
   edit sums: [S],
 ) {
-  proved require 0 < sums.size <= packet_size
-    and positions.size == sums.size
-    and space.are_finite(positions)
-  proved require first_own is none or (first_own is some(own) and own >= 0)
+  require 0 < sums.size <= packet_size and positions.size == sums.size
+  require first_own is none or (first_own is some(own) and own >= 0)
   claim identical(@theta, old @theta) and are_sums(sums, tree, positions, first_own, @theta, law)
 
-  @place(positions)
   @walk(tree, positions)
   list_singles(tree, @leaves, first_own, edit @singles)
   find_rows(@singles, edit @single_rows)
@@ -346,11 +343,12 @@ data Visit {
 // Lists the groups and the leaves of each query, in the tree's order.
 simd fn Packet.walk(edit self, tree: Layout<P>, positions: [P]) {
   require 0 < positions.size <= packet_size
-  proved require @is_at(positions)
+  require every at in 0..positions.size { space.is_finite(positions[at]) }
   claim terminates
-  claim @has_walked(tree, positions)
+  claim @is_at(positions) and @has_walked(tree, positions)
 
   simd512.enable()
+  @place(positions)
   nodes = tree.nodes[..]
   var groups = @groups.take(), leaves = @leaves.take(), stack = @stack.take()
   groups.clear()
@@ -535,20 +533,26 @@ simd fn list_singles<P: Position>(
   first_own: Int?,
   edit singles: List<Term<P>>,
 ) {
-  proved require are_in_order(tree, leaves)
-  proved require first_own is none or (first_own is some(own) and own >= 0)
-  claim are_singles(singles, tree, leaves, first_own)
+  spec is_valid = are_in_order(tree, leaves)
+
+  require first_own is none or (first_own is some(own) and own >= 0)
+  claim if is_valid { are_singles(singles, tree, leaves, first_own) }
 
   singles.clear()
   first = first_own else -packet_size
   for at, leaf in leaves {
-    proof start_leaf(singles, tree, leaves[..at], leaf, first_own)
+    proof if is_valid { start_leaf(singles, tree, leaves[..at], leaf, first_own) }
     for slot in leaf.start..leaf.end {
-      invariant are_singles(singles, tree, leaves[..at] + [Leaf { ..leaf, end: slot }], first_own)
+      invariant if is_valid {
+        are_singles(singles, tree, leaves[..at] + [Leaf { ..leaf, end: slot }], first_own)
+      }
 
       own = slot - first
       queries = leaf.queries & ~(u64((0 <= own) & (own < packet_size)) << (own & 63))
-      proof add_single(singles, tree, leaves[..at], leaf, slot, first_own, queries)
+      proof if is_valid {
+        add_single(singles, tree, leaves[..at], leaf, slot, first_own, queries)
+      }
+
       singles.push(Term { source: tree.sources[tree.order[slot]], queries })
     }
   }
@@ -574,9 +578,14 @@ inline fn nonzero_bytes(bits: u64) -> u8 {
 }
 
 simd fn Packet.apply<P: Position, S: Summable>(self, law: pure fn(P, F64) -> S, edit sums: [S]) {
-  proved require sums.size <= packet_size
-  proved require are_rows_of(@single_rows, @singles) and are_rows_of(@group_rows, @groups)
-  claim every k in 0..sums.size { identical(sums[k], @sum_for(k, law)) }
+  // As a plain `require`, the limit on the size slowed an octree of F32 by 10%.
+  spec is_valid = sums.size <= packet_size
+    and are_rows_of(@single_rows, @singles)
+    and are_rows_of(@group_rows, @groups)
+
+  claim if is_valid {
+    every k in 0..sums.size { identical(sums[k], @sum_for(k, law)) }
+  }
 
   simd512.enable()
   for row in 0..sums.size.ceil_div(row_size) {
@@ -585,7 +594,7 @@ simd fn Packet.apply<P: Position, S: Summable>(self, law: pure fn(P, F64) -> S, 
     @add_terms(@singles, @single_rows, row, law, edit totals)
     spec halfway = totals
     @add_terms(@groups, @group_rows, row, law, edit totals)
-    proof added_both(self, zeros, halfway, totals, row, law)
+    proof if is_valid { added_both(self, zeros, halfway, totals, row, law) }
     for k in 0..min(row_size, sums.size - row * row_size) {
       sums[row * row_size + k] = totals.get(k)
     }
@@ -600,9 +609,10 @@ inline fn Packet.add_terms<P: Position, S: Summable>(
   law: pure fn(P, F64) -> S,
   edit totals: SumRow<S, row_size>,
 ) {
-  proved require are_rows_of(term_rows, terms)
+  spec is_valid = are_rows_of(term_rows, terms)
+
   claim terminates
-  claim @has_added(old totals, totals, row, terms, law)
+  claim if is_valid { @has_added(old totals, totals, row, terms, law) }
 
   for block in 0..term_rows.size / block_size {
     start = block * block_size
@@ -613,11 +623,13 @@ inline fn Packet.add_terms<P: Position, S: Summable>(
       invariant is_due(due, passed, term_rows, start, row)
 
       // Each query of the row has had just its share of the terms that have been passed.
-      invariant @has_added(old totals, totals, row, terms[..min(start + passed, terms.size)], law)
+      invariant if is_valid {
+        @has_added(old totals, totals, row, terms[..min(start + passed, terms.size)], law)
+      }
 
       next = due.trailing_zeros()
       term = terms[start + next]
-      proof {
+      proof if is_valid {
         pass_over(
           self,
           old totals,
@@ -635,20 +647,24 @@ inline fn Packet.add_terms<P: Position, S: Summable>(
       due &= due - 1
       @add_term(term, row, law, edit totals)
       spec passed = next + 1
-      proof added_one(self, old totals, before, totals, row, terms, start + next, law)
+      proof if is_valid {
+        added_one(self, old totals, before, totals, row, terms, start + next, law)
+      }
     }
 
-    proof pass_over(
-      self,
-      old totals,
-      totals,
-      row,
-      terms,
-      term_rows,
-      start + passed,
-      start + block_size,
-      law,
-    )
+    proof if is_valid {
+      pass_over(
+        self,
+        old totals,
+        totals,
+        row,
+        terms,
+        term_rows,
+        start + passed,
+        start + block_size,
+        law,
+      )
+    }
   }
 }
 
