@@ -352,9 +352,10 @@ simd fn fit<P: Position>(
     spec (below, inside) = (nodes[next..], members[from - start..to - start])
     distance = if nodes.size > next { next - at } else { 0 }
     nodes[at].set(lane, fitted, distance)
-    proof add_weights(totals, sources, earlier, fitted, below, inside, from)
+    spec was_totals = totals
     totals = weights.combine(totals, fitted.totals)
     proof {
+      add_weights(was_totals, totals, sources, earlier, fitted, below, inside, from)
       untagged_joined(sorted, from - start, to - start, earlier, inside)
       add_child(
         before,
@@ -384,9 +385,10 @@ inline fn leaf_totals<P: Position>(sources: [Source<P>], edit members: [Int]) ->
   for slot in 0..members.size {
     index = members[slot] & index_mask
     own = weights.totals_of(sources[index])
-    proof weights.combining_keeps_signs(totals, own, sources, members[..slot], [index])
-    members[slot] = index
+    spec was_totals = totals
     totals = weights.combine(totals, own)
+    proof weights.combining_keeps_signs(was_totals, own, totals, sources, members[..slot], [index])
+    members[slot] = index
   }
 
   totals
@@ -524,9 +526,11 @@ fn join<P: Position>(
     next += subtree.size
     spec (below, earlier, inside) = (joined(subtree.pieces), members[..from], members[from..to])
     spec lower = lower + below
+    spec was_totals = totals
+    totals = weights.combine(totals, subtree.root.totals)
     proof if are_built {
       prove members[..to] == earlier + inside and subtree.is_of(sources, inside, cuts[child])
-      add_weights(totals, sources, earlier, subtree.root, below, inside, cuts[child])
+      add_weights(was_totals, totals, sources, earlier, subtree.root, below, inside, cuts[child])
       add_child(
         before,
         cuts,
@@ -541,8 +545,6 @@ fn join<P: Position>(
         members[..to],
       )
     }
-
-    totals = weights.combine(totals, subtree.root.totals)
   }
 
   proof if are_built { finish(nodes + lower, cuts, sources, members) }

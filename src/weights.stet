@@ -29,6 +29,8 @@ pub fn totals_of<P: Position>(source: Source<P>) -> Totals<P> {
 }
 
 pub fn combine<P: Position>(a: Totals<P>, b: Totals<P>) -> Totals<P> {
+  claim result.outweigh(a, b)
+
   Totals { positive: merge(a.positive, b.positive), negative: merge(a.negative, b.negative) }
 }
 
@@ -40,6 +42,8 @@ pub fn has_overflowed<P: Position>(totals: Totals<P>) -> Bool {
 
 // Merges two weights of the same sign.
 fn merge<P: Position>(first: Source<P>?, second: Source<P>?) -> Source<P>? {
+  claim outweighs(result, first, second, :positive) and outweighs(result, first, second, :negative)
+
   a = first else return second
   b = second else return first
   weight = a.weight + b.weight
@@ -63,6 +67,25 @@ pub spec fn Totals.keep_signs_of(self, sources: [Source<P>], members: [Int]) -> 
   opaque
   keeps_sign(@positive, :positive, sources, members)
     and keeps_sign(@negative, :negative, sources, members)
+}
+
+pub spec fn Totals.outweigh(self, a: Totals<P>, b: Totals<P>) -> Bool {
+  outweighs(@positive, a.positive, b.positive, :positive)
+    and outweighs(@negative, a.negative, b.negative, :negative)
+}
+
+// If two weights have this sign, their total is at least as heavy as either.
+spec fn outweighs<P: Position>(
+  total: Source<P>?,
+  a: Source<P>?,
+  b: Source<P>?,
+  sign: Sign,
+) -> Bool {
+  if (a is none or heaviness(a, sign) > 0.0) and (b is none or heaviness(b, sign) > 0.0) {
+    (total is none) == (a is none and b is none)
+      and heaviness(total, sign) >= heaviness(a, sign)
+      and heaviness(total, sign) >= heaviness(b, sign)
+  }
 }
 
 pub spec type Sign = positive | negative

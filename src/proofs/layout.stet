@@ -209,6 +209,7 @@ proof fn untagged_joined(sorted: [Int], from: Int, to: Int, earlier: [Int], insi
 
 proof fn add_weights<P: Position>(
   totals: Totals<P>,
+  combined: Totals<P>,
   sources: [Source<P>],
   earlier: [Int],
   root: Fitted<P>,
@@ -217,9 +218,10 @@ proof fn add_weights<P: Position>(
   start: Int,
 ) {
   require totals.keep_signs_of(sources, earlier), is_subtree(root, below, sources, inside, start)
-  claim weights.combine(totals, root.totals).keep_signs_of(sources, earlier + inside)
+  require combined.outweigh(totals, root.totals)
+  claim combined.keep_signs_of(sources, earlier + inside)
 
-  weights.combining_keeps_signs(totals, root.totals, sources, earlier, inside)
+  weights.combining_keeps_signs(totals, root.totals, combined, sources, earlier, inside)
 }
 
 proof fn begin<P: Position>(heads: [Node<P>], cuts: [Int], sources: [Source<P>]) {
