@@ -1,0 +1,33 @@
+// A caller's own sums and positions, which take only what their traits say that they're given.
+import farpoints { Source, Summable, Tree }
+import vectors { Vec2, vec2 }
+
+fn line(count: Size) -> Tree<Vec2<F64>> {
+  Tree.new(List.filled_by(count, x => Source { position: vec2(F64(x), 0.0), weight: 1.0 }))
+}
+
+data Channels<n> { levels: [F64; n] }
+
+Channels<n> is Summable {
+  float_parts = n
+
+  fn zero() -> Channels<n> { Channels { levels: [0.0; n] } }
+
+  fn plus(self, other: Channels<n>) -> Channels<n> {
+    channels<n>(at => @levels[at] + other.levels[at])
+  }
+
+  fn float_part(self, at: Int) -> F64 { @levels[at] }
+  fn from_float_parts(part: fn(Int) -> F64) -> Channels<n> { channels<n>(part) }
+}
+
+fn channels<n>(level: fn(Int) -> F64) -> Channels<n> {
+  var levels = [0.0; n]
+  for at in 0..n { levels[at] = level(at) }
+  Channels { levels }
+}
+
+test "a batch adds up a sum of two floats that are kept in an array" {
+  sums = line(3).sums_on_sources(0.5, (_, weight) => Channels { levels: [weight, -weight] })
+  expect sums == List.filled(3, Channels { levels: [2.0, -2.0] })
+}
