@@ -13,7 +13,13 @@ pub trait Summable: Plain {
   // keep each of them in a vector register, for several queries at once.
   const float_parts: Int = 0
   type FloatPart: Float = F64
-  float_part(self, _at: Int) -> Self.FloatPart uses nothing { 0.0 }
+
+  float_part(self, at: Int) -> Self.FloatPart uses nothing {
+    require 0 <= at < Self.float_parts
+
+    0.0
+  }
+
   from_float_parts(_part: fn(Int) -> Self.FloatPart) -> Self uses nothing { Self.zero() }
 }
 

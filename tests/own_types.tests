@@ -1,6 +1,7 @@
 // A caller's own sums and positions, which take only what their traits say that they're given.
 import farpoints { Source, Summable, Tree }
 import vectors { Vec2, vec2 }
+import ../src/samples { Sample }
 
 fn line(count: Size) -> Tree<Vec2<F64>> {
   Tree.new(List.filled_by(count, x => Source { position: vec2(F64(x), 0.0), weight: 1.0 }))
@@ -30,4 +31,31 @@ fn channels<n>(level: fn(Int) -> F64) -> Channels<n> {
 test "a batch adds up a sum of two floats that are kept in an array" {
   sums = line(3).sums_on_sources(0.5, (_, weight) => Channels { levels: [weight, -weight] })
   expect sums == List.filled(3, Channels { levels: [2.0, -2.0] })
+}
+
+fn check_batches<S: Summable + Equal>(sample: Sample, law: pure fn(Vec2<F64>, F64) -> S) {
+  tree = Tree.new(samples.sources<Vec2<F64>>(sample))
+  for index, sum in tree.sums_on_sources(0.5, law) {
+    expect sum == tree.influence_on(index, 0.5, law).sum
+  }
+
+  // Fewer than 256 positions would be taken singly.
+  positions = List.filled_by(256, at => vec2(F64(at % 16), F64(at / 16)))
+  sums = tree.sums_at(positions, 0.5, law)
+  for at in 0..positions.size by 9 {
+    expect sums[at] == tree.influence_at(positions[at], 0.5, law).sum
+  }
+}
+
+fn glow<n>(offset: Vec2<F64>, weight: F64) -> Channels<n> {
+  channels<n>(at => weight / (F64(at + 1) + offset.length_squared()))
+}
+
+test "a batch gives single queries' sums, however many floats they have" (sample: Sample) {
+  match sample.seed % 4 {
+    0 => check_batches(sample, glow<1>)
+    1 => check_batches(sample, glow<2>)
+    2 => check_batches(sample, glow<3>)
+    else => check_batches(sample, glow<4>)
+  }
 }
