@@ -128,14 +128,16 @@ pub inline fn SumRow.new() -> SumRow<S, n> {
   zero = S.zero()
   SumRow {
     whole: [zero; n],
-    xs: [zero.float_part(0); n],
-    ys: [zero.float_part(1); n],
-    zs: [zero.float_part(2); n],
+    xs: [if is_in_parts<S>() { zero.float_part(0) } else { 0.0 }; n],
+    ys: [if is_in_parts<S>() { zero.float_part(1) } else { 0.0 }; n],
+    zs: [if S.float_parts == 3 { zero.float_part(2) } else { 0.0 }; n],
   }
 }
 
+inline fn is_in_parts<S: Summable>() -> Bool { S.float_parts == 2 or S.float_parts == 3 }
+
 pub inline fn SumRow.get(self, k: Int) -> S {
-  if S.float_parts != 2 and S.float_parts != 3 { return @whole[k] }
+  if not is_in_parts<S>() { return @whole[k] }
   (x, y, z) = (@xs[k], @ys[k], @zs[k])
   S.from_float_parts(at => if at == 0 { x } else if at == 1 { y } else { z })
 }
@@ -149,7 +151,7 @@ pub inline fn SumRow.add(edit self, k: Int, term: S) {
   }
 
   sum = @get(k).plus(term)
-  if S.float_parts != 2 and S.float_parts != 3 {
+  if not is_in_parts<S>() {
     @whole[k] = sum
   } else {
     @xs[k] = sum.float_part(0)
