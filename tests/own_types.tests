@@ -1,5 +1,7 @@
 // A caller's own sums and positions, which take only what their traits say that they're given.
 import farpoints { Source, Summable, Tree }
+import sim
+import tasks
 import vectors { Vec2, vec2 }
 import ../src/samples { Sample }
 
@@ -58,4 +60,24 @@ test "a batch gives single queries' sums, however many floats they have" (sample
     2 => check_batches(sample, glow<3>)
     else => check_batches(sample, glow<4>)
   }
+}
+
+// Says that it has float parts, and gives neither of the functions for them.
+data Bare { total: F64 }
+
+Bare is Summable {
+  float_parts = 2
+
+  fn zero() -> Bare { Bare { total: 0.0 } }
+  fn plus(self, other: Bare) -> Bare { Bare { total: @total + other.total } }
+}
+
+fn check_panics<S: Summable>(term: S) {
+  sim.allow_panics(1)
+  tree = line(3)
+  expect tasks.isolated(() => tree.sums_on_sources(0.5, (_, _) => term)) fails _
+}
+
+test "a batch panics at a sum that has float parts and no functions for them" {
+  check_panics(Bare { total: 1.0 })
 }
