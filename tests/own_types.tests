@@ -81,3 +81,36 @@ fn check_panics<S: Summable>(term: S) {
 test "a batch panics at a sum that has float parts and no functions for them" {
   check_panics(Bare { total: 1.0 })
 }
+
+data NeverBuilt<n> { total: F64 }
+
+NeverBuilt<n> is Summable {
+  float_parts = n
+
+  fn zero() -> NeverBuilt<n> { NeverBuilt { total: 0.0 } }
+
+  fn plus(self, other: NeverBuilt<n>) -> NeverBuilt<n> {
+    NeverBuilt { total: @total + other.total }
+  }
+
+  fn float_part(self, _at: Int) -> F64 { @total }
+}
+
+data NeverRead<n> { total: F64 }
+
+NeverRead<n> is Summable {
+  float_parts = n
+
+  fn zero() -> NeverRead<n> { NeverRead { total: 0.0 } }
+  fn plus(self, other: NeverRead<n>) -> NeverRead<n> { NeverRead { total: @total + other.total } }
+  fn from_float_parts(part: fn(Int) -> F64) -> NeverRead<n> { NeverRead { total: part(0) } }
+}
+
+test "a batch never makes up an answer for either function that's left out" {
+  match each(0..4) {
+    0 => check_panics(NeverBuilt<2> { total: 1.0 })
+    1 => check_panics(NeverBuilt<3> { total: 1.0 })
+    2 => check_panics(NeverRead<2> { total: 1.0 })
+    else => check_panics(NeverRead<3> { total: 1.0 })
+  }
+}
