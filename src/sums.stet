@@ -10,17 +10,20 @@ pub trait Summable: Plain {
   plus(self, other: Self) -> Self uses nothing
 
   // The rest is optional. A sum that's made of two or three floats can say so, which lets a batch
-  // keep each of them in a vector register, for several queries at once.
+  // keep each of them in a vector register, for several queries at once. It then has to give both
+  // functions, and the parts have to be all that there is to it.
   const float_parts: Int = 0
   type FloatPart: Float = F64
 
   float_part(self, at: Int) -> Self.FloatPart uses nothing {
     require 0 <= at < Self.float_parts
 
-    0.0
+    panic("a Summable that sets float_parts has to give float_part too")
   }
 
-  from_float_parts(_part: fn(Int) -> Self.FloatPart) -> Self uses nothing { Self.zero() }
+  from_float_parts(_part: fn(Int) -> Self.FloatPart) -> Self uses nothing {
+    panic("a Summable that sets float_parts has to give from_float_parts too")
+  }
 }
 
 pub F64 is Summable {
