@@ -1,5 +1,5 @@
 // A caller's own sums and positions, which take only what their traits say that they're given.
-import farpoints { Source, Summable, Tree }
+import farpoints { Position, Source, Summable, Tree }
 import sim
 import tasks
 import vectors { Vec2, vec2 }
@@ -113,4 +113,28 @@ test "a batch never makes up an answer for either function that's left out" {
     2 => check_panics(NeverRead<2> { total: 1.0 })
     else => check_panics(NeverRead<3> { total: 1.0 })
   }
+}
+
+// A position that can't hold an infinity or a NaN.
+data Pixel { x: Int, y: Int }
+
+fn nearest(x: F64) -> Int { x.round().to_int() else panic("a pixel has to be finite") }
+
+Pixel is Position {
+  axes = 2
+
+  fn along(self, axis: Int) -> F64 { F64([@x, @y][axis]) }
+
+  fn from_axes(coordinate: fn(Int) -> F64) -> Pixel {
+    Pixel { x: nearest(coordinate(0)), y: nearest(coordinate(1)) }
+  }
+
+  fn spliced(self, other: Pixel, is_chosen: fn(Int) -> Bool) -> Pixel {
+    Pixel { x: if is_chosen(0) { other.x } else { @x }, y: if is_chosen(1) { other.y } else { @y } }
+  }
+}
+
+test "weights that overflow are refused, even if a position can't hold a NaN" {
+  sources = List.filled_by(40, x => Source { position: Pixel { x, y: 0 }, weight: 1e308 })
+  expect Tree.new(sources) fails :too_heavy
 }
