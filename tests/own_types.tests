@@ -138,3 +138,21 @@ test "weights that overflow are refused, even if a position can't hold a NaN" {
   sources = List.filled_by(40, x => Source { position: Pixel { x, y: 0 }, weight: 1e308 })
   expect Tree.new(sources) fails :too_heavy
 }
+
+// Each weight is light, or so heavy that two of one sign overflow.
+test "sources are refused just when one sign's total overflows, wherever its weights are" (
+  sample: Sample,
+  heavy: List<(u8, Bool)>,
+) {
+  var sources = samples.sources<Pixel>(Sample { ..sample, shape: :lattice })
+  if sources.is_empty() { return }
+  for (at, is_positive) in heavy {
+    sources[Int(at) % sources.size].weight = if is_positive { 1e308 } else { -1e308 }
+  }
+
+  if [1e308, -1e308].any(weight => sources.count(source => source.weight == weight) > 1) {
+    expect Tree.new(sources) fails :too_heavy
+  } else {
+    expect Tree.new(sources) succeeds
+  }
+}
