@@ -47,6 +47,10 @@ fn merge<P: Position>(first: Source<P>?, second: Source<P>?) -> Source<P>? {
   a = first else return second
   b = second else return first
   weight = a.weight + b.weight
+
+  // A total that has overflowed is refused. Its center could be a NaN, which a P may not hold.
+  if not weight.is_finite() { return Source { position: a.position, weight } }
+
   share = b.weight / weight
   position = P.from_axes(axis => between(a.position.along(axis), b.position.along(axis), share))
   Source { position, weight }
