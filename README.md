@@ -91,15 +91,18 @@ These are proved of the code that you run, for quadtrees and octrees of F64 and 
 
 **Where the proofs stop**
 - "Contains" and "looked small" are worked out in F64, with its rounding, and an offset in the positions' own floats. Nothing is proved about how near a sum is to the direct one.
-- They take it that a parallel loop gives a plain loop's result, and that the stack doesn't run out. Building recurses once for each level, and the most extreme floats make about 2,100 levels.
+- They're about calls that return. That the package doesn't panic on good input is only tested.
+- They take it that a parallel loop gives a plain loop's result, and that the stack doesn't run out. Building recurses once for each level, and the most extreme floats make about 2,100 levels, which fit in a native stack of 1 MB.
 - Your own `Position` or `Summable`, and other result types, are only tested here.
 
-**To rely on one,** put a claim on your own function that calls the package, and `stet prove` proves it for your types. A claim about a sum has to name the law by a parameter of that function. slow/importer.sh has examples. A program that claims nothing has nothing to prove.
+**To rely on one,** put a claim on your own function that calls the package, and `stet prove` proves it for your types. A claim about a sum has to name the law by a parameter of that function. slow/importer.sh has examples. Such a proof can fail if your law or your sum's `plus` might overflow or panic.
+
+A program that claims nothing has nothing to prove. One with any claim, even an unrelated one, has to prove that trees are built properly for its positions. That can fail for your own `Position`, so have its `spliced` copy fields, as slow/own_position.sh does, and not go through `from_axes`.
 
 The public claims are in farpoints.stet. src/model.stet says what a query takes from a tree, and src/proofs has the reasons why the build and both walks agree with it.
 
 ## What's only tested
-- Each group's totals are its members' weights added up, and each center is their weighted mean. Sources are refused as too heavy just when a total overflows.
+- Each group's totals are its members' weights added up, and each center is their weighted mean, apart from rounding. Sources are refused as too heavy just when a total overflows.
 - Each square is the smallest around its sources, so a query opens few of them.
 - Sums match the direct sum at a theta of 0, apart from rounding, and stay near it for small thetas.
 - A batch doesn't call the law for a source and itself. It's only proved that no such call is in a sum.

@@ -3,7 +3,8 @@ part proofs/fitting, proofs/distance
 
 import vectors { Vec2, Vec3, vec2, vec3 }
 
-// Lets the same code serve as a quadtree and as an octree.
+// Lets the same code serve as a quadtree and as an octree. It has from 1 to 62 axes, and also has
+// to hold offsets and the centers of groups.
 pub trait Position: Plain {
   const axes: Int
   along(self, axis: Int) -> F64 uses nothing
@@ -13,7 +14,7 @@ pub trait Position: Plain {
   spliced(self, other: Self, is_chosen: fn(Int) -> Bool) -> Self uses nothing
 
   // The rest is optional. It lets a batch work on narrower floats than F64, without converting
-  // them.
+  // them. A Coordinate has to hold each of a position's coordinates exactly.
   type Coordinate: Float + Ordered = F64
   coordinate_on(self, axis: Int) -> Self.Coordinate uses nothing { Self.Coordinate(@along(axis)) }
   from_coordinates(coordinate: fn(Int) -> Self.Coordinate) -> Self uses nothing {
