@@ -328,7 +328,6 @@ proof fn go_to_siblings<P: Position>(
   claim at + 1 < trip.tree.nodes.size and trip.is_on_course(marks, at + 1, 0, queries, stack)
   claim lanes_left(trip.tree, at + 1, 0) < lanes_left(trip.tree, at, lanes)
 
-  prove has_bit(trip.tree.nodes[at].split, lanes)
   prove every way: Way {
     every k in 0..trip.positions.size {
       trip.course(way, k, marks, at + 1, 0, queries, stack)

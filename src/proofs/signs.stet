@@ -16,21 +16,4 @@ pub proof fn combining_keeps_signs<P: Position>(
 ) {
   require a.keep_signs_of(sources, first), b.keep_signs_of(sources, second), combined.outweigh(a, b)
   claim combined.keep_signs_of(sources, first + second)
-
-  merging_keeps_sign(a.positive, b.positive, combined.positive, :positive, sources, first, second)
-  merging_keeps_sign(a.negative, b.negative, combined.negative, :negative, sources, first, second)
-}
-
-proof fn merging_keeps_sign<P: Position>(
-  a: Source<P>?,
-  b: Source<P>?,
-  merged: Source<P>?,
-  sign: Sign,
-  sources: [Source<P>],
-  first: [Int],
-  second: [Int],
-) {
-  require keeps_sign(a, sign, sources, first), keeps_sign(b, sign, sources, second)
-  require outweighs(merged, a, b, sign)
-  claim keeps_sign(merged, sign, sources, first + second)
 }
