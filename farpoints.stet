@@ -13,6 +13,7 @@ part src/proofs/answers
 import ./src/batch
 import ./src/layout { Layout }
 import ./src/model
+import ./src/settings { Settings }
 import ./src/space
 import ./src/sums
 import ./src/walk { Plan, Query }
@@ -128,7 +129,7 @@ pub spec fn Tree.sum_at<P: Position, S: Summable>(
   theta: Theta,
   law: pure fn(P, F64) -> S,
 ) -> S {
-  model.sum_for(@layout, position, theta, none, law)
+  model.sum_for(@layout, position, Settings { theta }, none, law)
 }
 
 pub spec fn Tree.sum_on<P: Position, S: Summable>(
@@ -139,7 +140,7 @@ pub spec fn Tree.sum_on<P: Position, S: Summable>(
 ) -> S {
   require 0 <= index < @sources().size
 
-  model.sum_for(@layout, @sources()[index].position, theta, index, law)
+  model.sum_for(@layout, @sources()[index].position, Settings { theta }, index, law)
 }
 
 // Adds up the influence of every source at a position.
@@ -169,7 +170,7 @@ pub fn Tree.influence_at<P: Position, S: Summable>(
   claim if succeeds { result.has_only_small_groups(position, theta) }
   claim if succeeds and theta == 0.0 { result.approximated.is_empty() }
 
-  @answer(query_at(position, theta), law)
+  @answer(query_at(position, Settings { theta }), law)
 }
 
 // Adds up the influence on one source of all the others, including any at the same position.
@@ -193,7 +194,7 @@ pub fn Tree.influence_on<P: Position, S: Summable>(
   claim result.has_only_small_groups(@sources()[index].position, theta)
   claim if theta == 0.0 { result.approximated.is_empty() }
 
-  @answer(@query_on(index, theta), law)
+  @answer(@query_on(index, Settings { theta }), law)
 }
 
 // Returns influence_at's sum for each position. It uses every core, and keeps no records.
@@ -210,7 +211,7 @@ pub fn Tree.sums_at<P: Position, S: Summable>(
       and every at, position in positions { identical(result[at], @sum_at(position, theta, law)) }
   }
 
-  batch.sums_at(@layout, positions, theta, law) else fail QueryNotFinite {}
+  batch.sums_at(@layout, positions, Settings { theta }, law) else fail QueryNotFinite {}
 }
 
 // Returns influence_on's sum for each source. It uses every core, and keeps no records.
@@ -223,16 +224,16 @@ pub fn Tree.sums_on_sources<P: Position, S: Summable>(
   claim result.size == @sources().size
   claim every index in 0..result.size { identical(result[index], @sum_on(index, theta, law)) }
 
-  batch.sums_on_sources(@layout, theta, law)
+  batch.sums_on_sources(@layout, Settings { theta }, law)
 }
 
-fn query_at<P: Position>(position: P, theta: Theta) -> Query<P> {
+fn query_at<P: Position>(position: P, settings: Settings) -> Query<P> {
   if not space.is_finite(position) { fail QueryNotFinite {} }
-  Query { position, theta }
+  Query { position, settings }
 }
 
-fn Tree.query_on(self, index: Int, theta: Theta) -> Query<P> {
-  Query { position: @layout.sources[index].position, theta, own: index }
+fn Tree.query_on(self, index: Int, settings: Settings) -> Query<P> {
+  Query { position: @layout.sources[index].position, settings, own: index }
 }
 
 fn Tree.answer<P: Position, S: Summable>(
@@ -244,16 +245,16 @@ fn Tree.answer<P: Position, S: Summable>(
   claim identical(result.sum, result.sum_of_record(@sources(), query.position, law))
   claim identical(
     result.terms(@sources()),
-    model.terms_for(@layout, query.position, query.theta, query.own),
+    model.terms_for(@layout, query.position, query.settings, query.own),
   )
   claim if query.fits(@layout) {
     every index in 0..@sources().size { result.times_counted(index) == Int(index != query.own) }
   }
 
   claim every group in result.approximated { not group.square.contains(query.position) }
-  claim if query.theta == 0.0 { result.approximated.is_empty() }
+  claim if query.settings.theta == 0.0 { result.approximated.is_empty() }
   claim if query.fits(@layout) { result.is_record_of(@sources()) }
-  claim result.has_only_small_groups(query.position, query.theta)
+  claim result.has_only_small_groups(query.position, query.settings.theta)
 
   answer = @record(walk.plan(@layout, query), query.position, law)
   proof {

@@ -11,7 +11,8 @@ import cpu/simd512
 import ./layout { Extent, Layout, lanes }
 import ./model { Way, lanes_left, taken }
 import ./nearby
-import ./space { Position, Square, Theta }
+import ./settings { Settings }
+import ./space { Position, Square }
 import ./sums { SumRow, Summable, plus_source, plus_totals, sum_from, sum_of }
 import ./walk { Query }
 import ./weights { Source, Totals }
@@ -43,7 +44,7 @@ data Leaf { start: Size, end: Size, queries: u64 }
 
 // It can be used again for any number of packets, which saves allocating its lists.
 type Packet<P: Position> {
-  theta: Theta,
+  settings: Settings,
   coordinates: List<[P.Coordinate; packet_size]>,  // A list of the queries' for each axis.
   box: List<Extent>,                               // Where the queries are, on each axis.
   stack: List<Visit> = [],
@@ -60,18 +61,18 @@ type Packet<P: Position> {
 pub fn sums_at<P: Position, S: Summable>(
   tree: Layout<P>,
   positions: [P],
-  theta: Theta,
+  settings: Settings,
   law: pure fn(P, F64) -> S,
 ) -> List<S>? {
   claim (result is not none) == space.are_finite(positions)
-  claim if result is some(found) { are_sums(found, tree, positions, none, theta, law) }
+  claim if result is some(found) { are_sums(found, tree, positions, none, settings, law) }
 
   if parallel.find_where(positions, position => not space.is_finite(position)) is not none {
     return none
   }
 
   if positions.size < fewest_for_packets {
-    return parallel.map(positions, position => sum_alone(tree, position, theta, law))
+    return parallel.map(positions, position => sum_alone(tree, position, settings, law))
   }
 
   // A large chunk of scattered positions has closer neighbors, but there must be enough for all
@@ -81,7 +82,7 @@ pub fn sums_at<P: Position, S: Summable>(
 
   var sums = List.filled(positions.size, S.zero())
   sums.parallel_chunks(size, (start, edit chunk) => {
-    add_up_in_any_order(tree, positions[start..start + chunk.size], theta, law, edit chunk)
+    add_up_in_any_order(tree, positions[start..start + chunk.size], settings, law, edit chunk)
   })
 
   sums
@@ -90,20 +91,20 @@ pub fn sums_at<P: Position, S: Summable>(
 fn add_up_in_any_order<P: Position, S: Summable>(
   tree: Layout<P>,
   positions: [P],
-  theta: Theta,
+  settings: Settings,
   law: pure fn(P, F64) -> S,
   edit sums: [S],
 ) {
   require positions.size == sums.size
-  claim are_sums(sums, tree, positions, none, theta, law)
+  claim are_sums(sums, tree, positions, none, settings, law)
 
   if not nearby.is_scattered(positions) {
-    add_up(tree, positions, none, theta, law, edit sums)
+    add_up(tree, positions, none, settings, law, edit sums)
     return
   }
 
   order = nearby.order_of(positions)
-  add_up(tree, order.map(index => positions[index]), none, theta, law, edit sums)
+  add_up(tree, order.map(index => positions[index]), none, settings, law, edit sums)
   in_order = copy sums
   scatter(in_order, order, edit sums)
 }
@@ -111,11 +112,11 @@ fn add_up_in_any_order<P: Position, S: Summable>(
 // Returns the sum on each source from all the others.
 pub fn sums_on_sources<P: Position, S: Summable>(
   tree: Layout<P>,
-  theta: Theta,
+  settings: Settings,
   law: pure fn(P, F64) -> S,
 ) -> List<S> {
   claim result.size == tree.sources.size
-  claim every index in 0..result.size { is_sum_on(result[index], tree, index, theta, law) }
+  claim every index in 0..result.size { is_sum_on(result[index], tree, index, settings, law) }
 
   var sums = List<S>()
   var in_tree_order = List.filled(min(tree.order.size, slab_size), S.zero())
@@ -124,13 +125,13 @@ pub fn sums_on_sources<P: Position, S: Summable>(
 
     invariant sums.size == (if slab == 0 { 0 } else { tree.order.size })
     invariant every index in 0..sums.size {
-      not tree.order[..done].has(index) or is_sum_on(sums[index], tree, index, theta, law)
+      not tree.order[..done].has(index) or is_sum_on(sums[index], tree, index, settings, law)
     }
 
     first = slab * slab_size
     indexes = tree.order[first..min(first + slab_size, tree.order.size)]
     in_tree_order.truncate(indexes.size)
-    add_up_slab(tree, first, theta, law, edit in_tree_order)
+    add_up_slab(tree, first, settings, law, edit in_tree_order)
 
     // This isn't filled any sooner, so that it's still in the cache for the writes below.
     sums.grow_to(tree.order.size, S.zero())
@@ -145,25 +146,25 @@ pub fn sums_on_sources<P: Position, S: Summable>(
 fn add_up_slab<P: Position, S: Summable>(
   tree: Layout<P>,
   first: Size,
-  theta: Theta,
+  settings: Settings,
   law: pure fn(P, F64) -> S,
   edit sums: [S],
 ) {
   require first + sums.size <= tree.order.size
   claim every at in 0..sums.size {
-    is_sum_on(sums[at], tree, tree.order[first + at], theta, law)
+    is_sum_on(sums[at], tree, tree.order[first + at], settings, law)
   }
 
   // Small chunks keep the cores evenly busy, and a packet's lists last for a whole chunk.
   size = packet_size * (tree.order.size / 8192).clamp(1, 8)
   sums.parallel_chunks(size, (start, edit chunk) => {
     invariant every at in 0..min(start, sums.size) {
-      is_sum_on(sums[at], tree, tree.order[first + at], theta, law)
+      is_sum_on(sums[at], tree, tree.order[first + at], settings, law)
     }
 
     indexes = tree.order[first + start..first + start + chunk.size]
     positions = indexes.map(index => tree.sources[index].position)
-    add_up(tree, positions, first + start, theta, law, edit chunk)
+    add_up(tree, positions, first + start, settings, law, edit chunk)
   })
 }
 
@@ -185,13 +186,13 @@ inline fn scatter<S: Plain>(values: [S], indexes: [Int], edit out: [S]) {
 fn sum_alone<P: Position, S: Summable>(
   tree: Layout<P>,
   position: P,
-  theta: Theta,
+  settings: Settings,
   law: pure fn(P, F64) -> S,
 ) -> S {
   require space.is_finite(position)
-  claim identical(result, model.sum_for(tree, position, theta, none, law))
+  claim identical(result, model.sum_for(tree, position, settings, none, law))
 
-  plan = walk.plan(tree, Query { position, theta })
+  plan = walk.plan(tree, Query { position, settings })
   var sum = sums.of_sources(tree.sources, plan.singles, position, law)
   spec singles = weights.sources_at(tree.sources, plan.singles)
   for at, place in plan.groups {
@@ -205,7 +206,7 @@ fn sum_alone<P: Position, S: Summable>(
     sum = plus_totals(sum, totals, position, law)
   }
 
-  proof unfold model.terms_for(tree, position, theta, none)
+  proof unfold model.terms_for(tree, position, settings, none)
   sum
 }
 
@@ -215,21 +216,21 @@ fn add_up<P: Position, S: Summable>(
   tree: Layout<P>,
   positions: [P],
   first_own: Int?,
-  theta: Theta,
+  settings: Settings,
   law: pure fn(P, F64) -> S,
   edit sums: [S],
 ) {
   require positions.size == sums.size
   require first_own is none or (first_own is some(own) and own >= 0)
   claim terminates
-  claim are_sums(sums, tree, positions, first_own, theta, law)
+  claim are_sums(sums, tree, positions, first_own, settings, law)
 
-  var packet = Packet<P>.new(theta)
+  var packet = Packet<P>.new(settings)
   for number in 0..sums.size.ceil_div(packet_size) {
     invariant every at in 0..min(number * packet_size, sums.size) {
       identical(
         sums[at],
-        model.sum_for(tree, positions[at], theta, own_of(tree, first_own, at), law),
+        model.sum_for(tree, positions[at], settings, own_of(tree, first_own, at), law),
       )
     }
 
@@ -256,7 +257,8 @@ fn Packet.add_up<P: Position, S: Summable>(
 ) {
   require 0 < sums.size <= packet_size and positions.size == sums.size
   require first_own is none or (first_own is some(own) and own >= 0)
-  claim identical(@theta, old @theta) and are_sums(sums, tree, positions, first_own, @theta, law)
+  claim identical(@settings, old @settings)
+    and are_sums(sums, tree, positions, first_own, @settings, law)
 
   @walk(tree, positions)
   list_singles(tree, @leaves, first_own, edit @singles)
@@ -266,16 +268,20 @@ fn Packet.add_up<P: Position, S: Summable>(
   prove every k, position in positions {
     identical(
       terms_of(@singles, k) + terms_of(@groups, k),
-      model.terms_for(tree, position, @theta, own_of(tree, first_own, k)),
+      model.terms_for(tree, position, @settings, own_of(tree, first_own, k)),
     )
   } by {
-    filter_members(tree, taken(tree, position, @theta, :singly, 0, 0), own_of(tree, first_own, k))
+    filter_members(
+      tree,
+      taken(tree, position, @settings, :singly, 0, 0),
+      own_of(tree, first_own, k),
+    )
   }
 }
 
-fn Packet.new(theta: Theta) -> Packet<P> {
+fn Packet.new(settings: Settings) -> Packet<P> {
   Packet {
-    theta,
+    settings,
     coordinates: List.filled(P.axes, [P.Coordinate(0.0); packet_size]),
     box: List.filled(P.axes, Extent.new(0.0, 0.0)),
   }
@@ -356,7 +362,7 @@ simd fn Packet.walk(edit self, tree: Layout<P>, positions: [P]) {
   stack.clear()
   var at: Size = 0, queries = ~u64(0) >> (packet_size - positions.size)
 
-  spec trip = Trip { tree, positions, theta: @theta }
+  spec trip = Trip { tree, positions, settings: @settings }
   spec var marks: [Mark] = []
 
   while at < nodes.size {
@@ -366,7 +372,7 @@ simd fn Packet.walk(edit self, tree: Layout<P>, positions: [P]) {
       and are_listed(tree, marks, groups, leaves)
 
     nodes.prefetch(at)
-    found = nodes[at].small_from_box(@box, @theta)
+    found = nodes[at].small_from_box(@box, @settings.theta)
     var to_all = found.0, to_some = found.1
     var left = nodes[at].leaves | nodes[at].split
 
@@ -504,7 +510,7 @@ inline fn Packet.small_to_row(self, square: Square<P>, row: Row) -> u64 {
     has_bit(result, k) == (k / row_size == row and @passes(square, k))
   }
 
-  (theta, side, coordinates) = (@theta, square.side, @coordinates[..P.axes])
+  (theta, side, coordinates) = (@settings.theta, square.side, @coordinates[..P.axes])
   var limits = [0.0; row_size], small: u8 = 0
   for axis in 0..P.axes {
     invariant axis == 0 or every k in 0..row_size {

@@ -1,7 +1,8 @@
 // Says what a query takes from a tree, by the obvious recursion. It's only for claims. Both walks
 // are proved to follow it, so what's proved of it here is true of them.
 import ./layout { Layout, lanes }
-import ./space { Position, Theta }
+import ./settings { Settings }
+import ./space { Position }
 import ./sums { Summable }
 import ./weights { Source, Totals }
 
@@ -11,12 +12,12 @@ pub spec type Way = as_group | singly
 pub spec fn is_small<P: Position>(
   tree: Layout<P>,
   position: P,
-  theta: Theta,
+  settings: Settings,
   at: Int,
   lane: Int,
 ) -> Bool {
   node = tree.nodes.get(at) else return false
-  0 <= lane < lanes and node.square(lane).is_small_from(position, theta)
+  0 <= lane < lanes and node.square(lane).is_small_from(position, settings.theta)
 }
 
 // How far ahead the node that a lane leads to is, or 0. One more lane leads to the next siblings.
@@ -34,27 +35,27 @@ pub spec fn distance<P: Position>(tree: Layout<P>, at: Int, lane: Int) -> Int {
 pub spec fn opens<P: Position>(
   tree: Layout<P>,
   position: P,
-  theta: Theta,
+  settings: Settings,
   at: Int,
   lane: Int,
 ) -> Bool {
-  distance(tree, at, lane) > 0 and not is_small(tree, position, theta, at, lane)
+  distance(tree, at, lane) > 0 and not is_small(tree, position, settings, at, lane)
 }
 
 pub spec fn takes<P: Position>(
   tree: Layout<P>,
   position: P,
-  theta: Theta,
+  settings: Settings,
   way: Way,
   at: Int,
   lane: Int,
 ) -> Bool {
   node = tree.nodes.get(at) else return false
   match way {
-    :as_group => is_small(tree, position, theta, at, lane)
+    :as_group => is_small(tree, position, settings, at, lane)
     :singly => 0 <= lane < lanes
       and has_bit(node.leaves, lane)
-      and not is_small(tree, position, theta, at, lane)
+      and not is_small(tree, position, settings, at, lane)
   }
 }
 
@@ -62,7 +63,7 @@ pub spec fn takes<P: Position>(
 pub spec fn taken<P: Position>(
   tree: Layout<P>,
   position: P,
-  theta: Theta,
+  settings: Settings,
   way: Way,
   at: Int,
   lane: Int,
@@ -71,19 +72,19 @@ pub spec fn taken<P: Position>(
 
   decreases (tree.nodes.size - at, lanes + 1 - lane)
   claim every place in result {
-    place >= 0 and takes(tree, position, theta, way, place / lanes, place % lanes)
+    place >= 0 and takes(tree, position, settings, way, place / lanes, place % lanes)
   }
 
   if at < 0 or at >= tree.nodes.size or lane > lanes { return [] }
-  here = if opens(tree, position, theta, at, lane) {
-    taken(tree, position, theta, way, at + distance(tree, at, lane), 0)
-  } else if takes(tree, position, theta, way, at, lane) {
+  here = if opens(tree, position, settings, at, lane) {
+    taken(tree, position, settings, way, at + distance(tree, at, lane), 0)
+  } else if takes(tree, position, settings, way, at, lane) {
     [at * lanes + lane]
   } else {
     []
   }
 
-  here + taken(tree, position, theta, way, at, lane + 1)
+  here + taken(tree, position, settings, way, at, lane + 1)
 }
 
 // How many lanes a walk from here would visit if it opened everything. It's why the walks end.
@@ -132,25 +133,25 @@ pub spec fn totals_in<P: Position>(tree: Layout<P>, places: [Int]) -> [Source<P>
 pub spec fn terms_for<P: Position>(
   tree: Layout<P>,
   position: P,
-  theta: Theta,
+  settings: Settings,
   own: Int?,
 ) -> [Source<P>] {
   opaque
   weights.sources_at(
     tree.sources,
-    others_in(tree, taken(tree, position, theta, :singly, 0, 0), own),
-  ) + totals_in(tree, taken(tree, position, theta, :as_group, 0, 0))
+    others_in(tree, taken(tree, position, settings, :singly, 0, 0), own),
+  ) + totals_in(tree, taken(tree, position, settings, :as_group, 0, 0))
 }
 
 pub spec fn sum_for<P: Position, S: Summable>(
   tree: Layout<P>,
   position: P,
-  theta: Theta,
+  settings: Settings,
   own: Int?,
   law: pure fn(P, F64) -> S,
 ) -> S {
   opaque
-  sums.sum_of(terms_for(tree, position, theta, own), position, law)
+  sums.sum_of(terms_for(tree, position, settings, own), position, law)
 }
 
 // What the layout's claims say of one lane.
@@ -168,7 +169,7 @@ pub spec fn times_in<P: Position>(tree: Layout<P>, places: [Int], index: Int) ->
 proof fn takes_each_once<P: Position>(
   tree: Layout<P>,
   position: P,
-  theta: Theta,
+  settings: Settings,
   at: Int,
   lane: Int,
   index: Int,
@@ -176,26 +177,26 @@ proof fn takes_each_once<P: Position>(
   require 0 <= at < tree.nodes.size, 0 <= lane <= lanes
   decreases (tree.nodes.size - at, lanes - lane)
   claim tree.nodes[at].bounds[lane] <= tree.nodes[at].end <= tree.order.size
-  claim times_in(tree, taken(tree, position, theta, :as_group, at, lane), index)
-      + times_in(tree, taken(tree, position, theta, :singly, at, lane), index)
+  claim times_in(tree, taken(tree, position, settings, :as_group, at, lane), index)
+      + times_in(tree, taken(tree, position, settings, :singly, at, lane), index)
     == tree.order[tree.nodes[at].bounds[lane]..tree.nodes[at].end].count_of(index)
 
   node = tree.nodes[at]
   lane_is_sound(tree, at, min(lane, lanes - 1))
-  unfold taken(tree, position, theta, :as_group, at, lane)
-  unfold taken(tree, position, theta, :singly, at, lane)
-  if opens(tree, position, theta, at, lane) {
-    takes_each_once(tree, position, theta, at + distance(tree, at, lane), 0, index)
+  unfold taken(tree, position, settings, :as_group, at, lane)
+  unfold taken(tree, position, settings, :singly, at, lane)
+  if opens(tree, position, settings, at, lane) {
+    takes_each_once(tree, position, settings, at + distance(tree, at, lane), 0, index)
   }
 
   if lane < lanes {
-    takes_each_once(tree, position, theta, at, lane + 1, index)
+    takes_each_once(tree, position, settings, at, lane + 1, index)
     (from, to) = (node.bounds[lane], node.bounds[lane + 1])
     prove tree.order[from..node.end] == tree.order[from..to] + tree.order[to..node.end]
     prove members_at(tree, at * lanes + lane) == tree.order[from..to]
   } else {
-    unfold taken(tree, position, theta, :as_group, at, lanes + 1)
-    unfold taken(tree, position, theta, :singly, at, lanes + 1)
+    unfold taken(tree, position, settings, :as_group, at, lanes + 1)
+    unfold taken(tree, position, settings, :singly, at, lanes + 1)
   }
 }
 
@@ -205,8 +206,13 @@ proof fn leaves_out_own<P: Position>(tree: Layout<P>, places: [Int], own: Int?, 
 }
 
 // A square that's taken as a group has two members or more, and they lie in it.
-pub proof fn group_is_sound<P: Position>(tree: Layout<P>, position: P, theta: Theta, place: Int) {
-  require place >= 0, is_small(tree, position, theta, place / lanes, place % lanes)
+pub proof fn group_is_sound<P: Position>(
+  tree: Layout<P>,
+  position: P,
+  settings: Settings,
+  place: Int,
+) {
+  require place >= 0, is_small(tree, position, settings, place / lanes, place % lanes)
   claim members_at(tree, place).size > 1
   claim tree.nodes[place / lanes].totals[place % lanes].keep_signs_of(
     tree.sources,
@@ -219,17 +225,22 @@ pub proof fn group_is_sound<P: Position>(tree: Layout<P>, position: P, theta: Th
   )
 
   square = tree.nodes[place / lanes].square(place % lanes)
-  if space.is_endless(square.side) { space.when_never_small(square, position, theta) }
+  if space.is_endless(square.side) { space.when_never_small(square, position, settings.theta) }
 }
 
 // A square contains its members, so one that held the query's own source would look large.
-proof fn own_is_in_no_group<P: Position>(tree: Layout<P>, theta: Theta, own: Int, place: Int) {
+proof fn own_is_in_no_group<P: Position>(
+  tree: Layout<P>,
+  settings: Settings,
+  own: Int,
+  place: Int,
+) {
   require 0 <= own < tree.sources.size, place >= 0
-  require is_small(tree, tree.sources[own].position, theta, place / lanes, place % lanes)
+  require is_small(tree, tree.sources[own].position, settings, place / lanes, place % lanes)
   claim members_at(tree, place).count_of(own) == 0
 
   (position, square) = (tree.sources[own].position, tree.nodes[place / lanes].square(place % lanes))
-  if square.contains(position) { space.when_never_small(square, position, theta) }
+  if square.contains(position) { space.when_never_small(square, position, settings.theta) }
 }
 
 proof fn once_in_range(size: Int, index: Int) {
@@ -239,12 +250,12 @@ proof fn once_in_range(size: Int, index: Int) {
 pub proof fn takes_each_source_once<P: Position>(
   tree: Layout<P>,
   position: P,
-  theta: Theta,
+  settings: Settings,
   own: Int?,
   index: Int,
 ) {
-  spec groups = taken(tree, position, theta, :as_group, 0, 0)
-  spec leaves = taken(tree, position, theta, :singly, 0, 0)
+  spec groups = taken(tree, position, settings, :as_group, 0, 0)
+  spec leaves = taken(tree, position, settings, :singly, 0, 0)
 
   require if own is some(source) {
     0 <= source < tree.sources.size and identical(position, tree.sources[source].position)
@@ -255,11 +266,11 @@ pub proof fn takes_each_source_once<P: Position>(
 
   leaves_out_own(tree, leaves, own, index)
   once_in_range(tree.sources.size, index)
-  if tree.nodes.is_empty() {} else { takes_each_once(tree, position, theta, 0, 0, index) }
+  if tree.nodes.is_empty() {} else { takes_each_once(tree, position, settings, 0, 0, index) }
 
   if index == own {
     prove every place in groups { members_at(tree, place).count_of(index) == 0 } by {
-      own_is_in_no_group(tree, theta, index, place)
+      own_is_in_no_group(tree, settings, index, place)
     }
   }
 }
@@ -268,7 +279,7 @@ pub proof fn takes_each_source_once<P: Position>(
 pub proof fn skips_unused<P: Position>(
   tree: Layout<P>,
   position: P,
-  theta: Theta,
+  settings: Settings,
   way: Way,
   at: Int,
   from: Int,
@@ -280,13 +291,14 @@ pub proof fn skips_unused<P: Position>(
   }
 
   decreases to - from
-  claim taken(tree, position, theta, way, at, from) == taken(tree, position, theta, way, at, to)
+  claim taken(tree, position, settings, way, at, from)
+    == taken(tree, position, settings, way, at, to)
 
   if from < to {
-    skips_unused(tree, position, theta, way, at, from + 1, to)
+    skips_unused(tree, position, settings, way, at, from + 1, to)
     if from < lanes {
       lane_is_sound(tree, at, from)
-      space.when_never_small(tree.nodes[at].square(from), position, theta)
+      space.when_never_small(tree.nodes[at].square(from), position, settings.theta)
     }
   }
 }

@@ -7,10 +7,11 @@ part proofs/walk
 import cpu/simd512
 import ./layout { Layout, Place, lanes }
 import ./model { Way, lanes_left, opens, taken, takes }
-import ./space { Position, Theta }
+import ./settings { Settings }
+import ./space { Position }
 
 // If the query is for one of the sources, `own` is its index.
-pub data Query<P: Position> { position: P, theta: Theta, own: Int? = none }
+pub data Query<P: Position> { position: P, settings: Settings, own: Int? = none }
 
 // A query for a source is made from that source's position.
 pub spec fn Query.fits(self, tree: Layout<P>) -> Bool {
@@ -43,12 +44,12 @@ data Waiting { at: Size, work: Work, lane: ProofOnly<Int> }
 
 pub simd fn plan<P: Position>(tree: Layout<P>, query: Query<P>) -> Plan {
   spec position = query.position
-  spec theta = query.theta
+  spec settings = query.settings
   require space.is_finite(query.position)
   claim terminates
-  claim result.groups == taken(tree, position, theta, :as_group, 0, 0)
+  claim result.groups == taken(tree, position, settings, :as_group, 0, 0)
   claim result.singles
-    == model.others_in(tree, taken(tree, position, theta, :singly, 0, 0), query.own)
+    == model.others_in(tree, taken(tree, position, settings, :singly, 0, 0), query.own)
 
   simd512.enable()
   if tree.nodes.is_empty() { return Plan { groups: [], singles: [] } }
@@ -114,7 +115,7 @@ inline fn work_in<P: Position>(tree: Layout<P>, query: Query<P>, at: Size) -> Wo
 
   node = tree.nodes[at]
   tree.nodes.prefetch(at)  // The rest of the node will be needed for the record.
-  small = Int(node.small_from(query.position, query.theta))
+  small = Int(node.small_from(query.position, query.settings.theta))
   work = (Int(node.split) & ~small) | small << 8 | (Int(node.leaves) & ~small) << 16
   work
 }

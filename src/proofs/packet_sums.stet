@@ -12,11 +12,14 @@ spec fn are_sums<P: Position, S: Summable>(
   tree: Layout<P>,
   positions: [P],
   first_own: Int?,
-  theta: Theta,
+  settings: Settings,
   law: pure fn(P, F64) -> S,
 ) -> Bool {
   sums.size == positions.size and every at in 0..sums.size {
-    identical(sums[at], model.sum_for(tree, positions[at], theta, own_of(tree, first_own, at), law))
+    identical(
+      sums[at],
+      model.sum_for(tree, positions[at], settings, own_of(tree, first_own, at), law),
+    )
   }
 }
 
@@ -236,9 +239,9 @@ spec fn is_sum_on<P: Position, S: Summable>(
   sum: S,
   tree: Layout<P>,
   index: Int,
-  theta: Theta,
+  settings: Settings,
   law: pure fn(P, F64) -> S,
 ) -> Bool {
   source = tree.sources.get(index) else return false
-  identical(sum, model.sum_for(tree, source.position, theta, index, law))
+  identical(sum, model.sum_for(tree, source.position, settings, index, law))
 }

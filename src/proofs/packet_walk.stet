@@ -29,17 +29,17 @@ spec fn Packet.is_at(self, positions: [P]) -> Bool {
 spec fn Packet.passes(self, square: Square<P>, query: Int) -> Bool {
   opaque
   0 <= query < packet_size
-    and square.side * square.side < square.limit(@position(query), @theta, P.axes)
+    and square.side * square.side < square.limit(@position(query), @settings.theta, P.axes)
 }
 
 spec fn Packet.has_walked(self, tree: Layout<P>, positions: [P]) -> Bool {
   are_in_order(tree, @leaves) and every k, position in positions {
     identical(
       terms_of(@groups, k),
-      model.totals_in(tree, taken(tree, position, @theta, :as_group, 0, 0)),
+      model.totals_in(tree, taken(tree, position, @settings, :as_group, 0, 0)),
     )
       and indexes_of(tree, @leaves, k)
-        == members_in(tree, taken(tree, position, @theta, :singly, 0, 0))
+        == members_in(tree, taken(tree, position, @settings, :singly, 0, 0))
   }
 }
 
@@ -108,11 +108,11 @@ spec fn is_listed<P: Position>(
 }
 
 // What stays the same throughout a walk.
-spec data Trip<P: Position> { tree: Layout<P>, positions: [P], theta: Theta }
+spec data Trip<P: Position> { tree: Layout<P>, positions: [P], settings: Settings }
 
 spec fn Trip.is_small(self, k: Int, at: Int, lane: Int) -> Bool {
   position = @positions.get(k) else return false
-  model.is_small(@tree, position, @theta, at, lane)
+  model.is_small(@tree, position, @settings, at, lane)
 }
 
 spec fn Trip.is_visit(self, at: Int, from: Int, left: u8, to_all: u8, to_some: u8) -> Bool {
@@ -146,7 +146,7 @@ spec fn lanes_waiting<P: Position>(tree: Layout<P>, stack: [Visit]) -> Int {
 // What query k takes from these lanes, if it's one of `queries`.
 spec fn Trip.due(self, way: Way, k: Int, at: Int, lane: Int, queries: u64) -> [Int] {
   position = @positions.get(k) else return []
-  if has_bit(queries, k) { taken(@tree, position, @theta, way, at, lane) } else { [] }
+  if has_bit(queries, k) { taken(@tree, position, @settings, way, at, lane) } else { [] }
 }
 
 spec fn Trip.later(self, way: Way, k: Int, stack: [Visit]) -> [Int] {
@@ -180,7 +180,7 @@ spec fn Trip.is_on_course(
   every way: Way {
     every k in 0..@positions.size {
       @course(way, k, marks, at, lane, queries, stack)
-        == taken(@tree, @positions[k], @theta, way, 0, 0)
+        == taken(@tree, @positions[k], @settings, way, 0, 0)
     }
   }
 }
@@ -208,7 +208,7 @@ proof fn enter<P: Position>(
     layout.decides(
       node.square(lane),
       box,
-      trip.theta,
+      trip.settings.theta,
       has_bit(to_all, lane),
       has_bit(to_some, lane),
     )
@@ -246,7 +246,7 @@ proof fn is_finished<P: Position>(
   require trip.is_visit(at, from, 0, to_all, to_some), 0 <= k < trip.positions.size
   claim trip.due(way, k, at, from, queries) == []
 
-  model.skips_unused(trip.tree, trip.positions[k], trip.theta, way, at, from, lanes + 1)
+  model.skips_unused(trip.tree, trip.positions[k], trip.settings, way, at, from, lanes + 1)
 }
 
 proof fn go_up<P: Position>(
@@ -312,7 +312,7 @@ proof fn go_to_lane<P: Position>(
         == trip.course(way, k, marks, at, from, queries, stack)
     }
   } by {
-    model.skips_unused(trip.tree, trip.positions[k], trip.theta, way, at, from, lane)
+    model.skips_unused(trip.tree, trip.positions[k], trip.settings, way, at, from, lane)
   }
 }
 
@@ -351,7 +351,7 @@ proof fn divide<P: Position>(
 
   require 0 <= at < trip.tree.nodes.size, 0 <= lane < lanes
   require packet.is_at(trip.positions),
-    identical(packet.theta, trip.theta),
+    identical(packet.settings, trip.settings),
     trip.is_visit(at, lane + 1, left, to_all, to_some)
   require if has_bit(to_all, lane) {
     grouping == queries
@@ -368,7 +368,7 @@ proof fn divide<P: Position>(
   prove every k in 0..trip.positions.size {
     packet.passes(square, k) == trip.is_small(k, at, lane)
   } by {
-    space.limit_tells(square, trip.positions[k], trip.theta)
+    space.limit_tells(square, trip.positions[k], trip.settings.theta)
   }
 }
 
@@ -508,14 +508,14 @@ proof fn arrive<P: Position>(
   claim every k, position in trip.positions {
     identical(
       terms_of(groups, k),
-      model.totals_in(trip.tree, taken(trip.tree, position, trip.theta, :as_group, 0, 0)),
+      model.totals_in(trip.tree, taken(trip.tree, position, trip.settings, :as_group, 0, 0)),
     )
       and indexes_of(trip.tree, leaves, k)
-        == members_in(trip.tree, taken(trip.tree, position, trip.theta, :singly, 0, 0))
+        == members_in(trip.tree, taken(trip.tree, position, trip.settings, :singly, 0, 0))
   } by {
     prove trip.course(:as_group, k, marks, at, 0, queries, [])
-      == taken(trip.tree, position, trip.theta, :as_group, 0, 0)
+      == taken(trip.tree, position, trip.settings, :as_group, 0, 0)
     prove trip.course(:singly, k, marks, at, 0, queries, [])
-      == taken(trip.tree, position, trip.theta, :singly, 0, 0)
+      == taken(trip.tree, position, trip.settings, :singly, 0, 0)
   }
 }

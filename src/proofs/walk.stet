@@ -29,11 +29,11 @@ spec fn is_work<P: Position>(
 ) -> Bool {
   opaque
   0 <= at < tree.nodes.size and 0 <= from <= lanes + 1 and every lane in 0..8 {
-    is_set(work, lane) == (lane >= from and opens(tree, query.position, query.theta, at, lane))
+    is_set(work, lane) == (lane >= from and opens(tree, query.position, query.settings, at, lane))
       and is_set(work, 8 + lane)
-        == (lane >= from and takes(tree, query.position, query.theta, :as_group, at, lane))
+        == (lane >= from and takes(tree, query.position, query.settings, :as_group, at, lane))
       and is_set(work, 16 + lane)
-        == (lane >= from and takes(tree, query.position, query.theta, :singly, at, lane))
+        == (lane >= from and takes(tree, query.position, query.settings, :singly, at, lane))
   }
 }
 
@@ -59,7 +59,7 @@ spec fn lanes_waiting<P: Position>(tree: Layout<P>, stack: [Waiting]) -> Int {
 
 spec fn later<P: Position>(tree: Layout<P>, query: Query<P>, way: Way, stack: [Waiting]) -> [Int] {
   top = stack.last() else return []
-  taken(tree, query.position, query.theta, way, top.at, top.lane)
+  taken(tree, query.position, query.settings, way, top.at, top.lane)
     + later(tree, query, way, stack[..stack.size - 1])
 }
 
@@ -72,8 +72,8 @@ spec fn is_on_course<P: Position>(
   lane: Int,
   stack: [Waiting],
 ) -> Bool {
-  done + taken(tree, query.position, query.theta, way, at, lane) + later(tree, query, way, stack)
-    == taken(tree, query.position, query.theta, way, 0, 0)
+  done + taken(tree, query.position, query.settings, way, at, lane) + later(tree, query, way, stack)
+    == taken(tree, query.position, query.settings, way, 0, 0)
 }
 
 proof fn shifted_bits(work: Work, way: Way) {
@@ -93,23 +93,23 @@ proof fn pass_lanes<P: Position>(
   bits: Int,
 ) {
   spec position = query.position
-  spec theta = query.theta
+  spec settings = query.settings
 
   require 0 <= at < tree.nodes.size, 0 <= from <= to <= lanes + 1
-  require every lane in from..to { not opens(tree, position, theta, at, lane) }
+  require every lane in from..to { not opens(tree, position, settings, at, lane) }
   require every lane in 0..lanes {
-    is_set(bits, lane) == (from <= lane < to and takes(tree, position, theta, way, at, lane))
+    is_set(bits, lane) == (from <= lane < to and takes(tree, position, settings, way, at, lane))
   }
 
-  claim taken(tree, position, theta, way, at, from)
-    == marked(at, bits) + taken(tree, position, theta, way, at, to)
+  claim taken(tree, position, settings, way, at, from)
+    == marked(at, bits) + taken(tree, position, settings, way, at, to)
 
   prove every lane in from..to {
-    taken(tree, position, theta, way, at, lane)
+    taken(tree, position, settings, way, at, lane)
       == (if lane < lanes { one(at, bits, lane) } else { [] })
-        + taken(tree, position, theta, way, at, lane + 1)
+        + taken(tree, position, settings, way, at, lane + 1)
   } by {
-    unfold taken(tree, position, theta, way, at, lane)
+    unfold taken(tree, position, settings, way, at, lane)
   }
 
   prove every lane in 0..lanes { from <= lane < to or one(at, bits, lane) == [] }
@@ -129,7 +129,7 @@ proof fn finish_node<P: Position>(
   require is_work(tree, query, at, from, work), work & 0xff == 0
   require is_on_course(tree, query, way, done, at, from, stack)
   claim done + marked(at, work >> shift_of(way)) + later(tree, query, way, stack)
-    == taken(tree, query.position, query.theta, way, 0, 0)
+    == taken(tree, query.position, query.settings, way, 0, 0)
 
   pass_lanes(tree, query, way, at, from, lanes + 1, work >> shift_of(way))
 }
@@ -161,10 +161,10 @@ proof fn open_lane<P: Position>(
   claim lanes_left(tree, below, 0) + lanes_waiting(tree, stack)
     < lanes_left(tree, at, from) + lanes_waiting(tree, above)
 
-  (position, theta) = (query.position, query.theta)
-  prove from <= lane <= lanes and opens(tree, position, theta, at, lane)
+  (position, settings) = (query.position, query.settings)
+  prove from <= lane <= lanes and opens(tree, position, settings, at, lane)
   model.lane_is_sound(tree, at, min(lane, lanes - 1))
-  prove not takes(tree, position, theta, way, at, lane)
+  prove not takes(tree, position, settings, way, at, lane)
   prove is_work(tree, query, at, lane + 1, entry.work)
   shifted_bits(due, way)
   pass_lanes(tree, query, way, at, from, lane, due >> shift_of(way))
