@@ -5,12 +5,16 @@
 // source, or to the center of a group's weights of one sign. It's zero for a source that's exactly
 // at the query. A group only stands in well for its sources if the influence is proportional to the
 // weight, and changes smoothly with the offset.
+//
+// A query can also be given a cutoff. It then counts only the sources within that distance, and
+// takes no time over those that are far outside it.
 
 pub module
 
 part src/proofs/answers
 
 import ./src/batch
+import ./src/cutoffs
 import ./src/layout { Layout }
 import ./src/model
 import ./src/settings { Settings }
@@ -26,6 +30,7 @@ pub trait Position = space.Position
 pub trait Summable = sums.Summable
 
 pub type Theta = space.Theta
+pub type Cutoff = cutoffs.Cutoff
 pub type Square<P: Position> = space.Square<P>
 pub type Source<P: Position> = weights.Source<P>
 pub type Totals<P: Position> = weights.Totals<P>
@@ -36,10 +41,36 @@ pub type Tree<P: Position> { layout: Layout<P> }
 // Sources that were taken as one. `members` has their indexes, and is borrowed from the tree.
 pub data Group<P: Position> { square: Square<P>, totals: Totals<P>, members: [Int] }
 
-// A sum, and what it was made of. `exact` has the indexes of the sources that were taken singly.
-pub data Answer<P: Position, S> { sum: S, exact: List<Int>, approximated: List<Group<P>> }
+// The sources that were outside a query's cutoff. `squares` has the members of each square that was
+// left out whole, borrowed from the tree, and `singles` has the indexes of the rest.
+pub data LeftOut { squares: List<[Int]> = [], singles: List<Int> = [] }
 
-// How often the record lists a source, whether singly or in a group. This is for claims.
+// Returns the number of sources, without going through them.
+pub fn LeftOut.count(self) -> Int { @squares.sum(members => members.size) + @singles.size }
+
+// Returns the index of each source, in no particular order.
+pub fn LeftOut.indexes(self) -> List<Int> { @squares.flat_map(members => copy members) + @singles }
+
+// A sum, and what it was made of. `exact` has the indexes of the sources that were taken singly.
+pub data Answer<P: Position, S> {
+  sum: S,
+  exact: List<Int>,
+  approximated: List<Group<P>>,
+  left_out: LeftOut = LeftOut {},
+}
+
+// Whether a source is inside a query's cutoff, as they all are if it has none. This is for claims.
+pub spec fn is_inside<P: Position>(source: P, query: P, cutoff: Cutoff?) -> Bool {
+  limit = cutoff else return true
+  cutoffs.is_inside(source, query, limit)
+}
+
+// How often the record lists a source as left out. This is for claims.
+pub spec fn Answer.times_left_out(self, index: Int) -> Int {
+  @left_out.squares.sum(members => members.count_of(index)) + @left_out.singles.count_of(index)
+}
+
+// How often the record counts a source, whether singly or in a group. This is for claims.
 pub spec fn Answer.times_counted(self, index: Int) -> Int {
   @exact.count_of(index) + @approximated.sum(group => group.members.count_of(index))
 }
@@ -52,6 +83,7 @@ pub spec fn Answer.has_only_small_groups(self, position: P, theta: Theta) -> Boo
 // The record lists only sources, and each group stands for its members.
 pub spec fn Answer.is_record_of(self, sources: [Source<P>]) -> Bool {
   (every index in @exact { 0 <= index < sources.size })
+    and (every index: Int { 0 <= index < sources.size or @times_left_out(index) == 0 })
     and every group in @approximated { group.stands_for_members(sources) }
 }
 
@@ -122,14 +154,24 @@ pub fn Tree.new(take sources: List<Source<P>>) -> Tree<P> fails InvalidSources {
 // Returns the sources, in the order that they were given.
 pub fn Tree.sources(self) -> [Source<P>] { @layout.sources }
 
-// These two name a query's sum, so that claims can say that a batch gives the same one.
+// These name a query's sum, so that claims can say that a batch gives the same one.
 pub spec fn Tree.sum_at<P: Position, S: Summable>(
   self,
   position: P,
   theta: Theta,
   law: pure fn(P, F64) -> S,
 ) -> S {
-  model.sum_for(@layout, position, Settings { theta }, none, law)
+  @sum_at_within(position, theta, law, none)
+}
+
+pub spec fn Tree.sum_at_within<P: Position, S: Summable>(
+  self,
+  position: P,
+  theta: Theta,
+  law: pure fn(P, F64) -> S,
+  cutoff: Cutoff?,
+) -> S {
+  model.sum_for(@layout, position, Settings { theta, cutoff }, none, law)
 }
 
 pub spec fn Tree.sum_on<P: Position, S: Summable>(
@@ -140,26 +182,50 @@ pub spec fn Tree.sum_on<P: Position, S: Summable>(
 ) -> S {
   require 0 <= index < @sources().size
 
-  model.sum_for(@layout, @sources()[index].position, Settings { theta }, index, law)
+  @sum_on_within(index, theta, law, none)
 }
 
-// Adds up the influence of every source at a position.
+pub spec fn Tree.sum_on_within<P: Position, S: Summable>(
+  self,
+  index: Int,
+  theta: Theta,
+  law: pure fn(P, F64) -> S,
+  cutoff: Cutoff?,
+) -> S {
+  require 0 <= index < @sources().size
+
+  model.sum_for(@layout, @sources()[index].position, Settings { theta, cutoff }, index, law)
+}
+
+// Adds up the influence of every source at a position, or of those inside the cutoff.
 pub fn Tree.influence_at<P: Position, S: Summable>(
   self,
   position: P,
   theta: Theta,
   law: pure fn(P, F64) -> S,
+  cutoff: Cutoff? = none,
 ) -> Answer<P, S> fails QueryNotFinite {
   from self
   claim terminates
   claim fails == not space.is_finite(position)
-  claim if succeeds { identical(result.sum, @sum_at(position, theta, law)) }
+  claim if succeeds {
+    identical(result.sum, @sum_at_within(position, theta, law, cutoff))
+  }
+
   claim if succeeds {
     identical(result.sum, result.sum_of_record(@sources(), position, law))
   }
 
   claim if succeeds {
-    every index in 0..@sources().size { result.times_counted(index) == 1 }
+    every index, source in @sources() {
+      result.times_counted(index) == Int(is_inside(source.position, position, cutoff))
+    }
+  }
+
+  claim if succeeds {
+    every index in 0..@sources().size {
+      result.times_counted(index) + result.times_left_out(index) == 1
+    }
   }
 
   claim if succeeds {
@@ -170,23 +236,33 @@ pub fn Tree.influence_at<P: Position, S: Summable>(
   claim if succeeds { result.has_only_small_groups(position, theta) }
   claim if succeeds and theta == 0.0 { result.approximated.is_empty() }
 
-  @answer(query_at(position, Settings { theta }), law)
+  @answer(query_at(position, Settings { theta, cutoff }), law)
 }
 
-// Adds up the influence on one source of all the others, including any at the same position.
+// Adds up the influence on one source of all the others, including any at the same position, or of
+// those inside the cutoff.
 pub fn Tree.influence_on<P: Position, S: Summable>(
   self,
   index: Int,
   theta: Theta,
   law: pure fn(P, F64) -> S,
+  cutoff: Cutoff? = none,
 ) -> Answer<P, S> {
   from self
   require 0 <= index < @sources().size
   claim terminates
-  claim identical(result.sum, @sum_on(index, theta, law))
+  claim identical(result.sum, @sum_on_within(index, theta, law, cutoff))
   claim identical(result.sum, result.sum_of_record(@sources(), @sources()[index].position, law))
-  claim result.times_counted(index) == 0
-  claim every other in 0..@sources().size { other == index or result.times_counted(other) == 1 }
+  claim result.times_counted(index) == 0 and result.times_left_out(index) == 0
+  claim every other, source in @sources() {
+    other == index
+      or result.times_counted(other)
+        == Int(is_inside(source.position, @sources()[index].position, cutoff))
+  }
+
+  claim every other in 0..@sources().size {
+    other == index or result.times_counted(other) + result.times_left_out(other) == 1
+  }
 
   claim every group in result.approximated { not group.square.contains(@sources()[index].position) }
 
@@ -194,7 +270,7 @@ pub fn Tree.influence_on<P: Position, S: Summable>(
   claim result.has_only_small_groups(@sources()[index].position, theta)
   claim if theta == 0.0 { result.approximated.is_empty() }
 
-  @answer(@query_on(index, Settings { theta }), law)
+  @answer(@query_on(index, Settings { theta, cutoff }), law)
 }
 
 // Returns influence_at's sum for each position. It uses every core, and keeps no records.
@@ -248,7 +324,7 @@ fn Tree.answer<P: Position, S: Summable>(
     model.terms_for(@layout, query.position, query.settings, query.own),
   )
   claim if query.fits(@layout) {
-    every index in 0..@sources().size { result.times_counted(index) == Int(index != query.own) }
+    every index in 0..@sources().size { result.accounts_for(@layout, query, index) }
   }
 
   claim every group in result.approximated { not group.square.contains(query.position) }
@@ -256,10 +332,12 @@ fn Tree.answer<P: Position, S: Summable>(
   claim if query.fits(@layout) { result.is_record_of(@sources()) }
   claim result.has_only_small_groups(query.position, query.settings.theta)
 
-  answer = @record(walk.plan(@layout, query), query.position, law)
+  plan = walk.plan(@layout, query)
+  spec planned = plan
+  answer = @record(plan, query.position, law)
   proof {
-    if query.fits(@layout) { counts_each_once(@layout, query, answer) }
-    has_sound_groups(@layout, query, answer)
+    if query.fits(@layout) { counts_each_once(@layout, query, planned, answer) }
+    has_sound_groups(@layout, query, planned, answer)
   }
 
   answer
@@ -277,7 +355,7 @@ simd fn Tree.record<P: Position, S: Summable>(
     result.approximated.flat_map(group => group.totals.terms()),
     model.totals_in(@layout, (old plan).groups),
   )
-  claim result.lists(@layout, (old plan).singles, (old plan).groups)
+  claim result.lists(@layout, old plan)
 
   var sum = sums.of_sources(@layout.sources, plan.singles, origin, law)
   spec singles = weights.sources_at(@layout.sources, plan.singles)
@@ -302,5 +380,7 @@ simd fn Tree.record<P: Position, S: Summable>(
     plan.groups,
     place => model.totals_at(@layout, place),
   )
-  Answer { sum, exact: plan.singles, approximated }
+  squares = plan.outside.map(place => @layout.members(place))
+  left_out = LeftOut { squares, singles: plan.dropped }
+  Answer { sum, exact: plan.singles, approximated, left_out }
 }

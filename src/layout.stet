@@ -5,6 +5,7 @@
 part proofs/layout, proofs/boxes
 
 import parallel
+import ./cutoffs { Cutoff }
 import ./space { Position, Square, Theta, is_endless }
 import ./weights { Source, Totals }
 
@@ -119,6 +120,15 @@ pub inline fn Layout.totals(self, place: Place) -> Totals<P> {
 
 pub inline fn Layout.members(self, place: Place) -> [Int] {
   @nodes[place / lanes].members(place % lanes, @order)
+}
+
+// Whether a square's corners and members are all inside a cutoff. The members are only looked at if
+// the cutoff all but touches a corner.
+pub inline fn Layout.is_all_inside(self, place: Place, query: P, cutoff: Cutoff) -> Bool {
+  square = @square(place)
+  cutoffs.has_corners_inside(square, query, cutoff)
+    and (cutoffs.is_surely_inside(square, query, cutoff)
+      or @members(place).all(index => cutoffs.is_inside(@sources[index].position, query, cutoff)))
 }
 
 // The number of lanes that hold a square.

@@ -1,13 +1,41 @@
 // Says what a query takes from a tree, by the obvious recursion. It's only for claims. Both walks
 // are proved to follow it, so what's proved of it here is true of them.
+import ./cutoffs { Cutoff }
 import ./layout { Layout, lanes }
 import ./settings { Settings }
 import ./space { Position }
 import ./sums { Summable }
 import ./weights { Source, Totals }
 
-// A square that isn't split for a query is taken as a group, or is a leaf that's taken singly.
-pub spec type Way = as_group | singly
+// A square that isn't split for a query is taken as a group, or is a leaf whose sources are taken
+// or left out singly, or is left out whole.
+pub spec type Way = as_group | singly | left_out
+
+// Whether a source is inside a query's cutoff, as they all are if it has none.
+pub spec fn is_inside<P: Position>(
+  tree: Layout<P>,
+  position: P,
+  cutoff: Cutoff?,
+  index: Int,
+) -> Bool {
+  limit = cutoff else return true
+  source = tree.sources.get(index) else return false
+  cutoffs.is_inside(source.position, position, limit)
+}
+
+pub spec fn is_outside<P: Position>(
+  tree: Layout<P>,
+  position: P,
+  settings: Settings,
+  at: Int,
+  lane: Int,
+) -> Bool {
+  node = tree.nodes.get(at) else return false
+  cutoff = settings.cutoff else return false
+  0 <= lane < lanes
+    and (has_bit(node.leaves, lane) or has_bit(node.split, lane))
+    and cutoffs.is_surely_outside(node.square(lane), position, cutoff)
+}
 
 pub spec fn is_small<P: Position>(
   tree: Layout<P>,
@@ -18,6 +46,34 @@ pub spec fn is_small<P: Position>(
 ) -> Bool {
   node = tree.nodes.get(at) else return false
   0 <= lane < lanes and node.square(lane).is_small_from(position, settings.theta)
+}
+
+pub spec fn is_all_inside<P: Position>(
+  tree: Layout<P>,
+  position: P,
+  cutoff: Cutoff?,
+  at: Int,
+  lane: Int,
+) -> Bool {
+  limit = cutoff else return true
+  node = tree.nodes.get(at) else return false
+  0 <= lane < lanes
+    and cutoffs.has_corners_inside(node.square(lane), position, limit)
+    and every index in members_at(tree, at * lanes + lane) {
+      is_inside(tree, position, cutoff, index)
+    }
+}
+
+pub spec fn is_group<P: Position>(
+  tree: Layout<P>,
+  position: P,
+  settings: Settings,
+  at: Int,
+  lane: Int,
+) -> Bool {
+  is_small(tree, position, settings, at, lane)
+    and not is_outside(tree, position, settings, at, lane)
+    and is_all_inside(tree, position, settings.cutoff, at, lane)
 }
 
 // How far ahead the node that a lane leads to is, or 0. One more lane leads to the next siblings.
@@ -39,7 +95,9 @@ pub spec fn opens<P: Position>(
   at: Int,
   lane: Int,
 ) -> Bool {
-  distance(tree, at, lane) > 0 and not is_small(tree, position, settings, at, lane)
+  distance(tree, at, lane) > 0
+    and not is_group(tree, position, settings, at, lane)
+    and not is_outside(tree, position, settings, at, lane)
 }
 
 pub spec fn takes<P: Position>(
@@ -52,10 +110,12 @@ pub spec fn takes<P: Position>(
 ) -> Bool {
   node = tree.nodes.get(at) else return false
   match way {
-    :as_group => is_small(tree, position, settings, at, lane)
+    :as_group => is_group(tree, position, settings, at, lane)
     :singly => 0 <= lane < lanes
       and has_bit(node.leaves, lane)
-      and not is_small(tree, position, settings, at, lane)
+      and not is_group(tree, position, settings, at, lane)
+      and not is_outside(tree, position, settings, at, lane)
+    :left_out => is_outside(tree, position, settings, at, lane)
   }
 }
 
@@ -129,6 +189,34 @@ pub spec fn totals_in<P: Position>(tree: Layout<P>, places: [Int]) -> [Source<P>
   places.flat_map(place => totals_at(tree, place))
 }
 
+// The members of the leaves that a query reaches, on either side of its cutoff.
+pub spec fn reached<P: Position>(
+  tree: Layout<P>,
+  position: P,
+  settings: Settings,
+  own: Int?,
+) -> [Int] {
+  others_in(tree, taken(tree, position, settings, :singly, 0, 0), own)
+}
+
+pub spec fn inside_of<P: Position>(
+  tree: Layout<P>,
+  position: P,
+  cutoff: Cutoff?,
+  indexes: [Int],
+) -> [Int] {
+  indexes.filter(index => is_inside(tree, position, cutoff, index))
+}
+
+pub spec fn outside_of<P: Position>(
+  tree: Layout<P>,
+  position: P,
+  cutoff: Cutoff?,
+  indexes: [Int],
+) -> [Int] {
+  indexes.filter(index => not is_inside(tree, position, cutoff, index))
+}
+
 // All that the law is applied to for a query, in order.
 pub spec fn terms_for<P: Position>(
   tree: Layout<P>,
@@ -139,7 +227,7 @@ pub spec fn terms_for<P: Position>(
   opaque
   weights.sources_at(
     tree.sources,
-    others_in(tree, taken(tree, position, settings, :singly, 0, 0), own),
+    inside_of(tree, position, settings.cutoff, reached(tree, position, settings, own)),
   ) + totals_in(tree, taken(tree, position, settings, :as_group, 0, 0))
 }
 

@@ -1,4 +1,5 @@
 // What a caller chooses for a query, apart from its place and its law. A batch's queries share it.
+import ./cutoffs { Cutoff }
 import ./space { Theta }
 
-pub data Settings { theta: Theta }
+pub data Settings { theta: Theta, cutoff: Cutoff? = none }

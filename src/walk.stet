@@ -1,11 +1,13 @@
-// Decides which squares one query takes as one, and which sources it takes singly.
+// Decides which squares one query takes as one, which sources it takes singly, and which it leaves
+// out.
 //
 // Which way a square's test goes can't be predicted. So the four squares of a node are tested at
 // once, and the walk works on masks with a bit for each, with as few branches as it can.
 part proofs/walk
 
 import cpu/simd512
-import ./layout { Layout, Place, lanes }
+import ./cutoffs { Cutoff }
+import ./layout { Layout, Node, Place, lanes }
 import ./model { Way, lanes_left, opens, taken, takes }
 import ./settings { Settings }
 import ./space { Position }
@@ -19,12 +21,13 @@ pub spec fn Query.fits(self, tree: Layout<P>) -> Bool {
   0 <= own < tree.sources.size and identical(@position, tree.sources[own].position)
 }
 
-// `singles` has indexes of sources. Both lists are in the tree's order.
-pub data Plan { groups: List<Place>, singles: List<Int> }
+// Each list is in the tree's order. `outside` has the squares that are left out whole. `singles`
+// and `dropped` have the indexes of the sources that are taken singly, and left out singly.
+pub data Plan { groups: List<Place>, singles: List<Int>, outside: List<Place>, dropped: List<Int> }
 
-// What's left to do in a node. Its three bytes are masks of the squares to open, those to take as
-// groups, and the leaves to take singly.
-type Work = Int where 0 <= it < 1 << 24
+// What's left to do in a node. Its four bytes are masks of the squares to open, those to take as
+// groups, the leaves to take singly, and the squares to leave out.
+type Work = Int where 0 <= it < 1 << 32
 
 // For each mask, the lanes that are set in it, followed by zeros.
 const set_lanes: List<[Place; lanes]> = List.filled_by(1 << lanes, mask => {
@@ -43,18 +46,17 @@ const set_lanes: List<[Place; lanes]> = List.filled_by(1 << lanes, mask => {
 data Waiting { at: Size, work: Work, lane: ProofOnly<Int> }
 
 pub simd fn plan<P: Position>(tree: Layout<P>, query: Query<P>) -> Plan {
-  spec position = query.position
-  spec settings = query.settings
   require space.is_finite(query.position)
   claim terminates
-  claim result.groups == taken(tree, position, settings, :as_group, 0, 0)
-  claim result.singles
-    == model.others_in(tree, taken(tree, position, settings, :singly, 0, 0), query.own)
+  claim result.is_for(tree, query)
 
   simd512.enable()
-  if tree.nodes.is_empty() { return Plan { groups: [], singles: [] } }
+  if tree.nodes.is_empty() {
+    return Plan { groups: [], singles: [], outside: [], dropped: [] }
+  }
 
-  var groups = List<Place>(), leaves = List<Place>(), stack = List<Waiting>()
+  var groups = List<Place>(), leaves = List<Place>(), outside = List<Place>()
+  var stack = List<Waiting>()
   groups.reserve(min(lanes * (tree.nodes.size + 1), 512))
   leaves.reserve(64)
   stack.reserve(32)
@@ -65,6 +67,7 @@ pub simd fn plan<P: Position>(tree: Layout<P>, query: Query<P>) -> Plan {
     invariant at < tree.nodes.size and can_resume(tree, query, stack)
     invariant is_on_course(tree, query, :as_group, groups, at, 0, stack)
     invariant is_on_course(tree, query, :singly, leaves, at, 0, stack)
+    invariant is_on_course(tree, query, :left_out, outside, at, 0, stack)
 
     spec budget = lanes_left(tree, at, 0) + lanes_waiting(tree, stack)
     spec var from = 0
@@ -79,30 +82,40 @@ pub simd fn plan<P: Position>(tree: Layout<P>, query: Query<P>) -> Plan {
       // What's listed, what's left here and what waits make up all that the model takes.
       invariant is_on_course(tree, query, :as_group, groups, at, from, stack)
       invariant is_on_course(tree, query, :singly, leaves, at, from, stack)
+      invariant is_on_course(tree, query, :left_out, outside, at, from, stack)
 
       proof {
         finish_node(tree, query, :as_group, groups, at, from, work, stack)
         finish_node(tree, query, :singly, leaves, at, from, work, stack)
+        finish_node(tree, query, :left_out, outside, at, from, work, stack)
       }
 
       add_places(edit groups, at, work >> 8)
       add_leaves(tree, edit leaves, at, work >> 16)
-      waiting = stack.pop() else return Plan { groups, singles: members(tree, leaves, query.own) }
+      add_outside(edit outside, at, work >> 24)
+      waiting = stack.pop() else {
+        var singles = members(tree, leaves, query.own)
+        dropped = drop_outside(tree, query, edit singles)
+        return Plan { groups, singles, outside, dropped }
+      }
+
       (at, work) = (waiting.at, waiting.work)
       spec from = waiting.lane
     }
 
     // The lanes up to the first one to open come before its descendants, and the rest wait.
     (lane, due, rest) = first_to_open(work)
-    spec (above, was_groups, was_leaves) = (stack, groups, leaves)
+    spec (above, was_groups, was_leaves, was_outside) = (stack, groups, leaves, outside)
     add_places(edit groups, at, due >> 8)
     add_leaves(tree, edit leaves, at, due >> 16)
+    add_outside(edit outside, at, due >> 24)
     stack.push(Waiting { at, work: rest, lane: proof_only(lane + 1) })
     spec entry = stack[above.size]
     stack.truncate(stack.size - Int(rest == 0))
     proof {
       open_lane(tree, query, :as_group, was_groups, from, work, above, lane, due, entry, stack)
       open_lane(tree, query, :singly, was_leaves, from, work, above, lane, due, entry, stack)
+      open_lane(tree, query, :left_out, was_outside, from, work, above, lane, due, entry, stack)
     }
 
     at += if lane < lanes { tree.nodes[at].children[lane] } else { 1 }
@@ -115,9 +128,46 @@ inline fn work_in<P: Position>(tree: Layout<P>, query: Query<P>, at: Size) -> Wo
 
   node = tree.nodes[at]
   tree.nodes.prefetch(at)  // The rest of the node will be needed for the record.
-  small = Int(node.small_from(query.position, query.settings.theta))
-  work = (Int(node.split) & ~small) | small << 8 | (Int(node.leaves) & ~small) << 16
-  work
+  var grouped = node.small_from(query.position, query.settings.theta), outside: u8 = 0
+  if query.settings.cutoff is some(cutoff) {
+    outside = outside_in(node, query.position, cutoff)
+    grouped = all_inside_in(tree, at, grouped & ~outside, query.position, cutoff)
+  }
+
+  work_of(node.split, node.leaves, grouped, outside)
+}
+
+inline fn work_of(split: u8, leaves: u8, grouped: u8, outside: u8) -> Work {
+  rest = ~(grouped | outside)
+  Int(split & rest) | Int(grouped) << 8 | Int(leaves & rest) << 16 | Int(outside) << 24
+}
+
+// Returns a mask of the squares that are surely outside a cutoff.
+inline fn outside_in<P: Position>(node: Node<P>, position: P, cutoff: Cutoff) -> u8 {
+  var outside: u8 = 0
+  for lane in 0..lanes {
+    outside |= u8(cutoffs.is_surely_outside(node.square(lane), position, cutoff)) << lane
+  }
+
+  outside & (node.leaves | node.split)
+}
+
+// Returns those of a node's squares that are wholly inside a cutoff.
+inline fn all_inside_in<P: Position>(
+  tree: Layout<P>,
+  at: Size,
+  squares: u8,
+  position: P,
+  cutoff: Cutoff,
+) -> u8 {
+  var inside: u8 = 0
+  for lane in 0..lanes {
+    if (squares >> lane) & 1 != 0 {
+      inside |= u8(tree.is_all_inside(at * lanes + lane, position, cutoff)) << lane
+    }
+  }
+
+  inside
 }
 
 // Returns the first lane to open, the work up to and including it, and the rest.
@@ -125,7 +175,7 @@ inline fn first_to_open(work: Work) -> (Int, Work, Work) {
   proved require work & 0xff != 0
   claim is_divided(work, result.0, result.1, result.2) by bits
 
-  due = ((work ^ (work - 1)) & 0xff) * 0x01_01_01
+  due = ((work ^ (work - 1)) & 0xff) * 0x01_01_01_01
   (work.trailing_zeros(), work & due, work & ~due)
 }
 
@@ -152,6 +202,13 @@ inline fn add_leaves<P: Position>(tree: Layout<P>, edit leaves: List<Place>, at:
   add_places(edit leaves, at, mask)
 }
 
+// With no cutoff there are none, so this branch pays too.
+inline fn add_outside(edit outside: List<Place>, at: Size, mask: Work) {
+  claim outside == old outside + marked(at, mask)
+
+  if mask != 0 { add_places(edit outside, at, mask) }
+}
+
 fn members<P: Position>(tree: Layout<P>, leaves: [Place], own: Int?) -> List<Int> {
   claim result == model.others_in(tree, leaves, own)
 
@@ -171,4 +228,28 @@ fn members<P: Position>(tree: Layout<P>, leaves: [Place], own: Int?) -> List<Int
   }
 
   singles
+}
+
+// Removes the sources that are outside the query's cutoff, and returns them.
+inline fn drop_outside<P: Position>(
+  tree: Layout<P>,
+  query: Query<P>,
+  edit singles: List<Int>,
+) -> List<Int> {
+  claim singles == model.inside_of(tree, query.position, query.settings.cutoff, old singles)
+  claim result == model.outside_of(tree, query.position, query.settings.cutoff, old singles)
+
+  cutoff = query.settings.cutoff else return []
+  var kept = List<Int>(), dropped = List<Int>()
+  kept.reserve(singles.size)
+  for index in singles {
+    if cutoffs.is_inside(tree.sources[index].position, query.position, cutoff) {
+      kept.push(index)
+    } else {
+      dropped.push(index)
+    }
+  }
+
+  singles = kept
+  dropped
 }

@@ -1,10 +1,22 @@
 // Why an answer that lists what the model takes keeps the public claims.
 part of farpoints
 
-spec fn Answer.lists(self, tree: Layout<P>, singles: [Int], groups: [Int]) -> Bool {
-  @exact == singles
-    and @approximated.size == groups.size
-    and every at, place in groups { is_group_at(@approximated[at], tree, place) }
+spec fn Answer.lists(self, tree: Layout<P>, plan: Plan) -> Bool {
+  @exact == plan.singles
+    and @left_out.singles == plan.dropped
+    and @approximated.size == plan.groups.size
+    and (every at, place in plan.groups { is_group_at(@approximated[at], tree, place) })
+    and @left_out.squares.size == plan.outside.size
+    and every at, place in plan.outside { @left_out.squares[at] == model.members_at(tree, place) }
+}
+
+// The index is counted once if it's another source's that's inside, and left out once if that's
+// outside.
+spec fn Answer.accounts_for(self, tree: Layout<P>, query: Query<P>, index: Int) -> Bool {
+  is_other = 0 <= index < tree.sources.size and index != query.own
+  is_in = model.is_inside(tree, query.position, query.settings.cutoff, index)
+  @times_counted(index) == Int(is_other and is_in)
+    and @times_left_out(index) == Int(is_other and not is_in)
 }
 
 spec fn is_group_at<P: Position>(group: Group<P>, tree: Layout<P>, place: Int) -> Bool {
@@ -15,46 +27,50 @@ spec fn is_group_at<P: Position>(group: Group<P>, tree: Layout<P>, place: Int) -
     and group.members == model.members_at(tree, place)
 }
 
-spec fn Answer.follows_model(self, tree: Layout<P>, query: Query<P>) -> Bool {
-  leaves = model.taken(tree, query.position, query.settings, :singly, 0, 0)
-  groups = model.taken(tree, query.position, query.settings, :as_group, 0, 0)
-  @lists(tree, model.others_in(tree, leaves, query.own), groups)
-}
-
-proof fn counts_each_once<P: Position, S>(tree: Layout<P>, query: Query<P>, answer: Answer<P, S>) {
-  require query.fits(tree), answer.follows_model(tree, query)
-  claim every index in 0..tree.sources.size {
-    answer.times_counted(index) == Int(index != query.own)
-  } by {
-    counts_one(tree, query, answer, index)
+proof fn counts_each_once<P: Position, S>(
+  tree: Layout<P>,
+  query: Query<P>,
+  plan: Plan,
+  answer: Answer<P, S>,
+) {
+  require query.fits(tree), plan.is_for(tree, query), answer.lists(tree, plan)
+  claim every index: Int { answer.accounts_for(tree, query, index) } by {
+    counts_one(tree, query, plan, answer, index)
   }
 
   claim every index in answer.exact { 0 <= index < tree.sources.size } by {
-    counts_one(tree, query, answer, index)
+    counts_one(tree, query, plan, answer, index)
   }
 }
 
 proof fn counts_one<P: Position, S>(
   tree: Layout<P>,
   query: Query<P>,
+  plan: Plan,
   answer: Answer<P, S>,
   index: Int,
 ) {
-  require query.fits(tree), answer.follows_model(tree, query)
-  claim answer.times_counted(index) == Int(0 <= index < tree.sources.size and index != query.own)
+  require query.fits(tree), plan.is_for(tree, query), answer.lists(tree, plan)
+  claim answer.accounts_for(tree, query, index)
   claim if answer.exact.has(index) { 0 <= index < tree.sources.size }
 
-  groups = model.taken(tree, query.position, query.settings, :as_group, 0, 0)
   model.takes_each_source_once(tree, query.position, query.settings, query.own, index)
   prove answer.approximated.sum(group => group.members.count_of(index))
-    == model.times_in(tree, groups, index)
-  prove model.times_in(tree, groups, index) >= 0
+    == model.times_in(tree, plan.groups, index)
+  prove answer.left_out.squares.sum(members => members.count_of(index))
+    == model.times_in(tree, plan.outside, index)
+  prove model.times_in(tree, plan.groups, index) >= 0
 }
 
-proof fn has_sound_groups<P: Position, S>(tree: Layout<P>, query: Query<P>, answer: Answer<P, S>) {
-  require answer.follows_model(tree, query)
+proof fn has_sound_groups<P: Position, S>(
+  tree: Layout<P>,
+  query: Query<P>,
+  plan: Plan,
+  answer: Answer<P, S>,
+) {
+  require plan.is_for(tree, query), answer.lists(tree, plan)
   claim every at, group in answer.approximated { is_sound(group, tree, query) } by {
-    place = model.taken(tree, query.position, query.settings, :as_group, 0, 0)[at]
+    place = plan.groups[at]
     model.group_is_sound(tree, query.position, query.settings, place)
     if query.settings.theta == 0.0 or group.square.contains(query.position) {
       space.when_never_small(group.square, query.position, query.settings.theta)

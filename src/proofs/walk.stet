@@ -2,8 +2,18 @@
 // waits on the stack always make up the model's whole list.
 part of walk
 
+// The plan has just what the model takes.
+pub spec fn Plan.is_for<P: Position>(self, tree: Layout<P>, query: Query<P>) -> Bool {
+  (position, settings) = (query.position, query.settings)
+  reached = model.reached(tree, position, settings, query.own)
+  @groups == taken(tree, position, settings, :as_group, 0, 0)
+    and @singles == model.inside_of(tree, position, settings.cutoff, reached)
+    and @outside == taken(tree, position, settings, :left_out, 0, 0)
+    and @dropped == model.outside_of(tree, position, settings.cutoff, reached)
+}
+
 spec fn is_set(bits: Int, k: Int) -> Bool {
-  0 <= k < 24 and 0 <= bits < 1 << 24 and (bits >> k) & 1 == 1
+  0 <= k < 32 and 0 <= bits < 1 << 32 and (bits >> k) & 1 == 1
 }
 
 // The places of the squares in the low bits of a mask.
@@ -17,7 +27,11 @@ spec fn one(at: Int, bits: Int, lane: Int) -> [Int] {
 
 // Where a way's mask is in a Work.
 spec fn shift_of(way: Way) -> Int {
-  if way is :as_group { 8 } else { 16 }
+  match way {
+    :as_group => 8
+    :singly => 16
+    :left_out => 24
+  }
 }
 
 spec fn is_work<P: Position>(
@@ -34,6 +48,8 @@ spec fn is_work<P: Position>(
         == (lane >= from and takes(tree, query.position, query.settings, :as_group, at, lane))
       and is_set(work, 16 + lane)
         == (lane >= from and takes(tree, query.position, query.settings, :singly, at, lane))
+      and is_set(work, 24 + lane)
+        == (lane >= from and takes(tree, query.position, query.settings, :left_out, at, lane))
   }
 }
 
@@ -41,7 +57,7 @@ spec fn is_divided(work: Int, first: Int, due: Int, rest: Int) -> Bool {
   0 <= first < 8
     and is_set(work, first)
     and (every lane in 0..8 { lane >= first or not is_set(work, lane) })
-    and every k in 0..24 {
+    and every k in 0..32 {
       is_set(due, k) == (is_set(work, k) and k % 8 <= first)
         and is_set(rest, k) == (is_set(work, k) and k % 8 > first)
     }
@@ -169,7 +185,7 @@ proof fn open_lane<P: Position>(
   shifted_bits(due, way)
   pass_lanes(tree, query, way, at, from, lane, due >> shift_of(way))
   if entry.work == 0 {
-    prove every k in 0..24 { not is_set(entry.work, k) }
+    prove every k in 0..32 { not is_set(entry.work, k) }
     pass_lanes(tree, query, way, at, lane + 1, lanes + 1, 0)
   }
 

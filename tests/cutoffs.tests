@@ -1,0 +1,151 @@
+// Queries with a cutoff, as a user of the package sees them.
+import farpoints { Answer, Cutoff, Position, Source, Tree }
+import sim
+import tasks
+import vectors { Vec2, Vec3, vec2, vec3 }
+
+type Flat = Vec2<F64>
+
+const origin = vec2(0.0, 0.0)
+
+fn source(x: F64, y: F64, weight: F64 = 1.0) -> Source<Flat> {
+  Source { position: vec2(x, y), weight }
+}
+
+fn just_weight(_offset: Flat, weight: F64) -> F64 { weight }
+
+fn never_called(_offset: Flat, _weight: F64) -> F64 { panic("the law was called") }
+
+fn left_out(answer: Answer<Flat, F64>) -> List<Int> {
+  expect answer.left_out.count() == answer.left_out.indexes().size
+  answer.left_out.indexes().sorted()
+}
+
+fn from_to(first: Int, last: Int) -> List<Int> {
+  List.filled_by(last - first + 1, at => first + at)
+}
+
+fn four_sources() -> Tree<Flat> {
+  Tree.new([
+    source(0.0, 0.0),
+    source(3.0, 4.0, 2.0),
+    source(6.0, 8.0, 4.0),
+    source(-5.0, 0.0, -8.0),
+  ])
+}
+
+test "a source at just the cutoff is counted, and one beyond it is left out" {
+  tree = four_sources()
+  wider = tree.influence_at(origin, 0.0, just_weight, cutoff: 5.0)
+  expect wider.sum == -5.0 and wider.exact.sorted() == [0, 1, 3] and left_out(wider) == [2]
+
+  narrower = tree.influence_at(origin, 0.0, just_weight, cutoff: 4.999)
+  expect narrower.sum == 1.0 and left_out(narrower) == [1, 2, 3]
+}
+
+test "the source that a query is about is in no part of its record" {
+  tree = four_sources()
+  answer = tree.influence_on(2, 0.0, just_weight, cutoff: 5.0)
+  expect answer.exact == [1] and answer.approximated.is_empty() and left_out(answer) == [0, 3]
+}
+
+fn distant_row(weight_of: fn(Int) -> F64) -> Tree<Flat> {
+  Tree.new(List.filled_by(100, at => source(F64(1000 + at), 0.0, weight_of(at))))
+}
+
+test "a distant square is one group if it's inside, and is opened if the cutoff crosses it" {
+  tree = distant_row(_ => 1.0)
+  whole = tree.influence_at(origin, 0.5, just_weight, cutoff: 2000.0)
+  expect whole == tree.influence_at(origin, 0.5, just_weight) and left_out(whole).is_empty()
+  expect whole.approximated.map(group => group.members.size) == [100]
+
+  half = tree.influence_at(origin, 0.5, just_weight, cutoff: 1049.0)
+  expect half.sum == 50.0 and left_out(half) == from_to(50, 99)
+  expect half.approximated.all(group => group.members.all(index => index < 50))
+
+  nothing = tree.influence_at(origin, 0.5, never_called, cutoff: 999.0)
+  expect nothing.sum == 0.0 and left_out(nothing) == from_to(0, 99)
+}
+
+test "what's outside adds nothing to a group's weights" {
+  tree = distant_row(at => if at >= 50 { 1e300 } else if at % 2 == 0 { 1.0 } else { -3.0 })
+  expect tree.influence_at(origin, 0.5, just_weight, cutoff: 1049.0).sum == -50.0
+  expect tree.influence_at(origin, 0.5, (_, weight) => weight.abs(), cutoff: 1049.0).sum == 100.0
+}
+
+test "a square whose farthest corner is at just the cutoff is a group" {
+  tree = Tree.new([source(-1.0, 0.0), source(3.0, 4.0)])
+  query = vec2(-2.0, -8.0)
+  expect tree.influence_at(query, 10.0, just_weight, cutoff: 13.0).approximated.size == 1
+  expect tree.influence_at(query, 10.0, just_weight, cutoff: 13.0.nextafter(0.0)).exact == [0]
+}
+
+test "a square isn't a group if rounding has put a member past its corner, and outside" {
+  tree = Tree.new([source(0.2, 0.2), source(0.9, 0.9)])
+  square = tree.influence_at(origin, 10.0, just_weight).approximated[0].square
+  far = square.corner.x + square.side
+  cutoff = 1.2727922061357855
+  expect far * far + far * far <= cutoff * cutoff < 0.9 * 0.9 + 0.9 * 0.9
+
+  answer = tree.influence_at(origin, 10.0, just_weight, cutoff)
+  expect answer.exact == [0] and answer.approximated.is_empty() and left_out(answer) == [1]
+}
+
+test "a member that's past its square's corner isn't left out with the square" {
+  tree = Tree.new([source(-1.0, 0.0), source(1e-17, 0.0)])
+  expect tree.influence_at(vec2(1e-17, 0.0), 0.5, just_weight, cutoff: 0.0).exact == [1]
+}
+
+fn a_pile_and_one_more() -> Tree<Flat> {
+  Tree.new(List.filled(1000, source(2.0, 2.0)) + [source(2.0, 3.0)])
+}
+
+test "at a cutoff of 0, only the sources at the query's very place count" {
+  tree = a_pile_and_one_more()
+  answer = tree.influence_on(0, 0.5, just_weight, cutoff: 0.0)
+  expect answer.sum == 999.0 and answer.approximated.is_empty() and left_out(answer) == [1000]
+  expect tree.influence_on(1000, 0.5, never_called, cutoff: 0.0).sum == 0.0
+  expect tree.influence_on(each(0, 1000), 0.5, just_weight, cutoff: 1.0).sum == 1000.0
+}
+
+test "coincident sources that are only just outside are left out as one" {
+  tree = a_pile_and_one_more()
+  answer = tree.influence_on(1000, each(0.0, 0.5), never_called, cutoff: 1.0.nextafter(0.0))
+  expect answer.left_out.squares.map(members => members.size) == [1000]
+}
+
+// The whole-number points from -10 to 10 on each axis. The one at the origin is source 4630.
+fn lattice() -> List<Vec3<F32>> {
+  List.filled_by(9261, at => vec3(F32(at % 21 - 10), F32(at / 21 % 21 - 10), F32(at / 441 - 10)))
+}
+
+fn within_five(offset: Vec3<F32>, weight: F64) -> F64 {
+  if offset.length_squared() > 5.001 * 5.001 { panic("the law was called outside the cutoff") }
+  weight
+}
+
+test "an octree of F32 counts the points in a ball, at any theta" {
+  tree = Tree.new(lattice().map(position => Source { position, weight: 1.0 }))
+  for theta in [0.0, 0.5, 10.0] {
+    expect tree.influence_at(vec3(0.0, 0.0, 0.0), theta, within_five, cutoff: 5.0).sum == 515.0
+    expect tree.influence_on(4630, theta, within_five, cutoff: 5.0).sum == 514.0
+    expect tree.influence_at(vec3(10.0, 10.0, 10.0), theta, within_five, cutoff: 5.0).sum == 99.0
+  }
+}
+
+test "a cutoff that isn't a finite number from 0 up is refused" {
+  sim.allow_panics(1)
+  (bad, call) = (each(-1.0, F64.infinity(), F64.nan()), each(0..2))
+  tree = four_sources()
+  expect Cutoff.of(bad) is none and Cutoff.of(0.0) is not none
+  expect tasks.isolated(() => match call {
+    0 => tree.influence_at(origin, 0.5, just_weight, cutoff: bad).sum
+    else => tree.influence_on(0, 0.5, just_weight, cutoff: bad).sum
+  }) fails _
+}
+
+test "with no sources, the sum is zero and the record lists nothing" {
+  tree = Tree<Flat>.new([])
+  expect tree.influence_at(origin, 0.5, never_called, cutoff: 5.0)
+    == Answer { sum: 0.0, exact: [], approximated: [] }
+}
