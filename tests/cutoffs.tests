@@ -3,6 +3,7 @@ import farpoints { Answer, Cutoff, Position, Source, Tree }
 import sim
 import tasks
 import vectors { Vec2, Vec3, vec2, vec3 }
+import ../src/samples { Sample }
 
 type Flat = Vec2<F64>
 
@@ -148,4 +149,26 @@ test "with no sources, the sum is zero and the record lists nothing" {
   tree = Tree<Flat>.new([])
   expect tree.influence_at(origin, 0.5, never_called, cutoff: 5.0)
     == Answer { sum: 0.0, exact: [], approximated: [] }
+}
+
+// This uses no tree but the package's. The weights are whole, so their sum is exact in any order.
+test "just the sources inside are counted, and the rest are left out, whatever theta is" (
+  sample: Sample,
+  eighths: u8,
+) {
+  sources = samples.sources<Flat>(sample)
+  (tree, cutoff) = (Tree.new(sources), F64(eighths % 48) / 8.0)
+  for own in 0..sources.size by 50 {
+    query = sources[own].position
+    others = from_to(0, sources.size - 1).filter(index => index != own)
+    inside =
+      others.filter(index => (sources[index].position - query).length_squared() <= cutoff * cutoff)
+    for theta in [0.0, 0.5, 1e9] {
+      answer = tree.influence_on(own, theta, just_weight, cutoff)
+      counted = answer.exact + answer.approximated.flat_map(group => copy group.members)
+      expect counted.sorted() == inside and (counted + left_out(answer)).sorted() == others
+      expect answer.sum == inside.sum(index => sources[index].weight)
+      expect answer.approximated.all(group => theta > 0.0 and not group.square.contains(query))
+    }
+  }
 }

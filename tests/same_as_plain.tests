@@ -1,5 +1,5 @@
 // Every sum and every record has to be exactly the plain version's.
-import farpoints { Position, Source, Summable, Theta, Tree }
+import farpoints { Cutoff, Position, Source, Summable, Theta, Tree }
 import vectors { Vec2, Vec3, vec2 }
 import ../src/samples { Sample }
 import ./plain/answers
@@ -161,14 +161,22 @@ test "with a caller's own positions, each other source is listed once" (
   check_counts<Point<9>>(sample, theta_of(setting))
 }
 
-test "any finite floats give the plain answers" (drawn: List<Vec2<F64>>, theta: Theta) {
+fn with_extremes(drawn: [Vec2<F64>]) -> List<Vec2<F64>> {
   var positions = drawn.filter(at => at.is_finite())
   for x in [F64.min_value(), -1.0, -0.0, 0.0, 5e-324, 1e-170, 1e170, F64.max_value()] {
     positions.extend([vec2(x, 0.0), vec2(x, -x)])
   }
 
-  sources =
-    List.filled_by(positions.size, at => Source { position: positions[at], weight: F64(at).sin() })
+  positions
+}
+
+fn weighted(positions: [Vec2<F64>]) -> List<Source<Vec2<F64>>> {
+  List.filled_by(positions.size, at => Source { position: positions[at], weight: F64(at).sin() })
+}
+
+test "any finite floats give the plain answers" (drawn: List<Vec2<F64>>, theta: Theta) {
+  positions = with_extremes(drawn)
+  sources = weighted(positions)
   compare(sources, positions, theta, digest, 1)
   compare(sources, List.filled_by(260, at => positions[at % positions.size]), theta, digest, 7)
 }
@@ -178,4 +186,74 @@ test "the deepest tree gives the plain answers" {
   positions = List.filled_by(2098, n => vec2(1.0.ldexp(n - 1074), 0.0))
   sources = positions.map(position => Source { position, weight: 1.0 })
   compare(sources, positions.first_items(100), 0.5, digest, 97)
+}
+
+// Compares both single queries, at every `stride`th source and position.
+fn compare_within<P: Position + Equal, S: Summable + Equal>(
+  sources: [Source<P>],
+  positions: [P],
+  theta: Theta,
+  cutoff: Cutoff,
+  law: pure fn(P, F64) -> S,
+  stride: Int,
+) {
+  (tree, plain) = (Tree.new(sources), Layout.new(sources))
+  for own in 0..sources.size by stride {
+    query = Query { position: sources[own].position, theta, own, cutoff }
+    expected = answers.answer(plain, query, law)
+    expect answers.agrees(tree.influence_on(own, theta, law, cutoff), expected)
+  }
+
+  for at in 0..positions.size by stride {
+    expected = answers.answer(plain, Query { position: positions[at], theta, cutoff }, law)
+    expect answers.agrees(tree.influence_at(positions[at], theta, law, cutoff), expected)
+  }
+}
+
+fn distance<P: Position>(a: P, b: P) -> F64 {
+  var total = 0.0
+  for axis in 0..P.axes { total += (a.along(axis) - b.along(axis)).powi(2) }
+  total.sqrt()
+}
+
+// The cutoff is the distance from the first query to a source, so that rounding has to decide.
+fn compare_sample_within<P: Position + Equal, S: Summable + Equal>(
+  sample: Sample,
+  theta: Theta,
+  law: pure fn(P, F64) -> S,
+) {
+  sources =
+    samples.sources<P>(sample).map(source => Source { ..source, weight: source.weight / 7.0 })
+  if sources.is_empty() { return }
+  cutoff = distance(sources[0].position, sources[Int(sample.seed) % sources.size].position)
+  others = samples.sources<P>(Sample { ..sample, count: 255, seed: sample.seed +% 1 })
+  positions = List.filled_by(200 + Int(sample.count), at => others[at % 255].position)
+  compare_within(sources, positions, theta, cutoff, law, 23)
+}
+
+test "with a cutoff, each kind of tree gives the plain answers" (sample: Sample, setting: u8) {
+  theta = theta_of(setting)
+  match (setting / 6) % 4 {
+    0 => compare_sample_within(sample, theta, pull<Vec2<F64>>)
+    1 => compare_sample_within(sample, theta, pull<Vec3<F32>>)
+    2 => compare_sample_within(sample, theta, glow<Vec2<F32>>)
+    else => compare_sample_within(sample, theta, digest<Vec3<F64>>)
+  }
+}
+
+test "with a cutoff, a caller's own types give the plain answers" (sample: Sample, setting: u8) {
+  match sample.seed % 2 {
+    0 => compare_sample_within(sample, theta_of(setting), digest<Point<1>>)
+    else => compare_sample_within(sample, theta_of(setting), digest<Point<4>>)
+  }
+}
+
+test "with any cutoff, any finite floats give the plain answers" (
+  drawn: List<Vec2<F64>>,
+  theta: Theta,
+  cutoff: Cutoff,
+) {
+  positions = with_extremes(drawn)
+  many = List.filled_by(260, at => positions[at % positions.size])
+  compare_within(weighted(positions), many, theta, cutoff, digest, 7)
 }

@@ -1,6 +1,6 @@
 // The plain version of the package, which takes one square and one source at a time. The tests hold
 // the fast version to its answers, bit for bit.
-import ../../farpoints { Answer, Group, Position, Source, Summable }
+import ../../farpoints { Answer, Group, LeftOut, Position, Source, Summable }
 import ./layout { Layout }
 import ./walk { Query }
 
@@ -12,7 +12,11 @@ pub fn answer<P: Position, S: Summable>(
   from tree
   proved require query.fits(tree)
   claim every index in 0..tree.sources.size {
-    result.times_counted(index) == Int(index != query.own)
+    result.times_counted(index) + result.times_left_out(index) == Int(index != query.own)
+  }
+
+  claim if query.cutoff is none {
+    every index in 0..tree.sources.size { result.times_counted(index) == Int(index != query.own) }
   }
 
   claim every group in result.approximated { not group.square.contains(query.position) }
@@ -25,8 +29,22 @@ pub fn answer<P: Position, S: Summable>(
       == plan.groups.sum(at => walk.times_in_cell(tree, at, index))
   }
 
+  var exact = List<Int>(), outside = List<Int>()
+  for at, index in plan.singles {
+    invariant query.cutoff is not none or outside.is_empty()
+    invariant every other in 0..tree.sources.size {
+      exact.count_of(other) + outside.count_of(other) == plan.singles[..at].count_of(other)
+    }
+
+    if query.reaches(tree.sources[index].position) {
+      exact.push(index)
+    } else {
+      outside.push(index)
+    }
+  }
+
   var sum = S.zero()
-  for index in plan.singles {
+  for index in exact {
     sum = sum.plus(influence_of(tree.sources[index], query.position, law))
   }
 
@@ -36,7 +54,20 @@ pub fn answer<P: Position, S: Summable>(
     if totals.negative is some(total) { sum = sum.plus(influence_of(total, query.position, law)) }
   }
 
-  Answer { sum, exact: plan.singles, approximated }
+  Answer { sum, exact, approximated, left_out: LeftOut { singles: outside } }
+}
+
+// Whether an answer is the plain one. The plain version leaves out no square whole, so what's left
+// out is compared as a list of indexes.
+pub fn agrees<P: Position + Equal, S: Equal + Copy>(
+  found: Answer<P, S>,
+  plain: Answer<P, S>,
+) -> Bool {
+  found.sum == plain.sum
+    and found.exact == plain.exact
+    and found.approximated == plain.approximated
+    and found.left_out.count() == plain.left_out.singles.size
+    and found.left_out.indexes().sorted() == plain.left_out.singles.sorted()
 }
 
 fn group_at<P: Position>(tree: Layout<P>, at: Int) -> Group<P> {

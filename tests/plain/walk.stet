@@ -3,7 +3,7 @@ import ./layout { Layout }
 import ../../src/space { Position, Theta }
 
 // If the query is for one of the sources, `own` is its index.
-pub data Query<P: Position> { position: P, theta: Theta, own: Int? = none }
+pub data Query<P: Position> { position: P, theta: Theta, own: Int? = none, cutoff: F64? = none }
 
 // A query for a source is made from that source's position.
 pub spec fn Query.fits(self, tree: Layout<P>) -> Bool {
@@ -11,7 +11,8 @@ pub spec fn Query.fits(self, tree: Layout<P>) -> Bool {
   0 <= own < tree.sources.size and identical(@position, tree.sources[own].position)
 }
 
-// `groups` has indexes of cells, and `singles` has indexes of sources.
+// `groups` has indexes of cells, and `singles` has indexes of sources. It has those outside the
+// cutoff too, since this walk skips nothing.
 pub data Plan { groups: List<Int>, singles: List<Int> }
 
 pub fn plan<P: Position>(tree: Layout<P>, query: Query<P>) -> Plan {
@@ -46,7 +47,9 @@ pub fn plan<P: Position>(tree: Layout<P>, query: Query<P>) -> Plan {
     prove tree.order[..cell.end] == tree.order[..cell.start] + tree.members(at)
 
     // A lone source is always exact, so it isn't recorded as a group.
-    if cell.end - cell.start > 1 and cell.square.looks_small(query.position, query.theta) {
+    if cell.end - cell.start > 1
+        and cell.square.looks_small(query.position, query.theta)
+        and is_all_inside(tree, at, query) {
       // A square contains its members, so one that held the query's own source would look large.
       prove if query.own is some(own) { not tree.members(at).has(own) }
       groups.push(at)
@@ -69,6 +72,34 @@ pub fn plan<P: Position>(tree: Layout<P>, query: Query<P>) -> Plan {
   }
 
   Plan { groups, singles }
+}
+
+// The test of a source, as README.md gives it.
+pub fn Query.reaches(self, position: P) -> Bool { @reaches_point(axis => position.along(axis)) }
+
+fn Query.reaches_point(self, coordinate: fn(Int) -> F64) -> Bool {
+  cutoff = @cutoff else return true
+  power = if cutoff < 1e-120 { 600 } else if cutoff > 1e120 { -600 } else { 0 }
+  scale = 1.0.ldexp(power)
+  var total = 0.0
+  for axis in 0..P.axes {
+    gap = (coordinate(axis) - @position.along(axis)) * scale
+    total += gap * gap
+  }
+
+  total <= (cutoff * scale) * (cutoff * scale)
+}
+
+fn is_all_inside<P: Position>(tree: Layout<P>, at: Int, query: Query<P>) -> Bool {
+  if query.cutoff is none { return true }
+  square = tree.cells[at].square
+  reaches_farthest = query.reaches_point(axis => {
+    (from, low) = (query.position.along(axis), square.corner.along(axis))
+    high = low + square.side
+    if (low - from).abs() > (high - from).abs() { low } else { high }
+  })
+
+  reaches_farthest and tree.members(at).all(index => query.reaches(tree.sources[index].position))
 }
 
 pub spec fn times_counted<P: Position>(
