@@ -279,15 +279,17 @@ pub fn Tree.sums_at<P: Position, S: Summable>(
   positions: [P],
   theta: Theta,
   law: pure fn(P, F64) -> S,
+  cutoff: Cutoff? = none,
 ) -> List<S> fails QueryNotFinite {
   claim terminates
   claim fails == any position in positions { not space.is_finite(position) }
   claim if succeeds {
-    result.size == positions.size
-      and every at, position in positions { identical(result[at], @sum_at(position, theta, law)) }
+    result.size == positions.size and every at, position in positions {
+      identical(result[at], @sum_at_within(position, theta, law, cutoff))
+    }
   }
 
-  batch.sums_at(@layout, positions, Settings { theta }, law) else fail QueryNotFinite {}
+  batch.sums_at(@layout, positions, Settings { theta, cutoff }, law) else fail QueryNotFinite {}
 }
 
 // Returns influence_on's sum for each source. It uses every core, and keeps no records.
@@ -295,12 +297,15 @@ pub fn Tree.sums_on_sources<P: Position, S: Summable>(
   self,
   theta: Theta,
   law: pure fn(P, F64) -> S,
+  cutoff: Cutoff? = none,
 ) -> List<S> {
   claim terminates
   claim result.size == @sources().size
-  claim every index in 0..result.size { identical(result[index], @sum_on(index, theta, law)) }
+  claim every index in 0..result.size {
+    identical(result[index], @sum_on_within(index, theta, law, cutoff))
+  }
 
-  batch.sums_on_sources(@layout, Settings { theta }, law)
+  batch.sums_on_sources(@layout, Settings { theta, cutoff }, law)
 }
 
 fn query_at<P: Position>(position: P, settings: Settings) -> Query<P> {

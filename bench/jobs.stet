@@ -1,4 +1,4 @@
-// Times three callers' jobs: a force layout, a particle sketch and a heat map. The arguments name
+// Times four callers' jobs: a force layout, a particle sketch and two heat maps. The arguments name
 // the jobs to run. Each prints a digest of every bit of its answers, so that builds can be
 // compared, and logs its times.
 import farpoints { Source, Tree }
@@ -116,14 +116,40 @@ fn heat_map() {
   )
 }
 
+const radius = 10.0
+
+fn kernel(offset: Vec2<F64>, power: F64) -> F64 {
+  power * max(1.0 - offset.length_squared() / (radius * radius), 0.0)
+}
+
+// A pixel has about 230 sources in its radius.
+fn map_with_radius() {
+  var rng = random.new(4), digest: u64 = 0
+  tree =
+    Tree.new(clustered(200_000, edit rng).map(at => Source { position: at / 4.0, weight: 1.0 }))
+  pixels = List.filled_by(512 * 512, i => vec2(F64(i % 512), F64(i / 512)))
+  for setting in [0.0, theta] {
+    start = Clock.monotonic()
+    plain = tree.sums_at(pixels, setting, kernel)
+    halfway = Clock.monotonic()
+    cut = tree.sums_at(pixels, setting, kernel, cutoff: radius)
+    (without, within) = (halfway - start, Clock.monotonic() - halfway)
+    for heat in plain + cut { digest = mixed(digest, heat) }
+    Log.line("radius: theta {setting}: no cutoff {without.ms()} ms, cutoff {within.ms()} ms")
+  }
+
+  Console.print("radius: {digest.hex(16)}")
+}
+
 fn main() -> u8 {
   for job in Env.args() {
     match job {
       "layout" => force_layout()
       "particles" => particle_sketch()
       "heat" => heat_map()
+      "radius" => map_with_radius()
       else => {
-        Log.line("the jobs are layout, particles and heat")
+        Log.line("the jobs are layout, particles, heat and radius")
         return 2
       }
     }

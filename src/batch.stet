@@ -8,7 +8,8 @@ part proofs/packet_walk, proofs/packet_sums
 
 import parallel
 import cpu/simd512
-import ./layout { Extent, Layout, lanes }
+import ./cutoffs { Cutoff }
+import ./layout { Extent, Layout, Place, lanes }
 import ./model { Way, lanes_left, taken }
 import ./nearby
 import ./settings { Settings }
@@ -262,6 +263,8 @@ fn Packet.add_up<P: Position, S: Summable>(
 
   @walk(tree, positions)
   list_singles(tree, @leaves, first_own, edit @singles)
+  spec reached = @singles
+  if @settings.cutoff is some(cutoff) { keep_inside(edit @singles, positions, cutoff) }
   find_rows(@singles, edit @single_rows)
   find_rows(@groups, edit @group_rows)
   @apply(law, edit sums)
@@ -410,7 +413,7 @@ simd fn Packet.walk(edit self, tree: Layout<P>, positions: [P]) {
       }
 
       node = nodes[at]
-      grouping = if (to_all >> lane) & 1 != 0 {
+      small = if (to_all >> lane) & 1 != 0 {
         queries
       } else if (to_some >> lane) & 1 != 0 {
         @small_to(node.square(lane), queries)
@@ -418,12 +421,19 @@ simd fn Packet.walk(edit self, tree: Layout<P>, positions: [P]) {
         0
       }
 
-      proof divide(trip, self, at, lane, left, to_all, to_some, queries, grouping)
-      opening = queries & ~grouping
+      proof divide(trip, self, at, lane, left, to_all, to_some, queries, small)
+      (grouping, leaving) = if @settings.cutoff is some(cutoff) {
+        cut_off(tree, at * lanes + lane, positions, cutoff, queries, small)
+      } else {
+        (small, u64(0))
+      }
+
+      opening = queries & ~(grouping | leaving)
       spec (earlier, above, was_groups, was_leaves) = (marks, stack, groups, leaves)
       spec mark = Mark {
         place: at * lanes + lane,
         grouping,
+        leaving,
         singly: if node.children[lane] == 0 { opening } else { 0 },
       }
 
@@ -530,6 +540,48 @@ inline fn Packet.small_to_row(self, square: Square<P>, row: Row) -> u64 {
 
   prove every k in 0..row_size { has_bit(small, k) == @passes(square, row * row_size + k) }
   u64(small) << (row * row_size)
+}
+
+// Returns the queries that take a square as a group, and those that leave it out. It looks small to
+// those in `small`.
+fn cut_off<P: Position>(
+  tree: Layout<P>,
+  place: Place,
+  positions: [P],
+  cutoff: Cutoff,
+  queries: u64,
+  small: u64,
+) -> (u64, u64) {
+  square = tree.square(place)
+  leaving = those_where(queries, positions, at => cutoffs.is_surely_outside(square, at, cutoff))
+  grouping = those_where(small & ~leaving, positions, at => tree.is_all_inside(place, at, cutoff))
+  (grouping, leaving)
+}
+
+// Takes each source away from the queries that it's outside the cutoff of.
+fn keep_inside<P: Position>(edit singles: [Term<P>], positions: [P], cutoff: Cutoff) {
+  for edit term in singles {
+    source = term.source.position
+    term.queries = those_where(term.queries, positions, at => cutoffs.is_inside(source, at, cutoff))
+  }
+}
+
+// Returns those of the queries whose positions pass a test.
+inline fn those_where<P: Position>(
+  queries: u64,
+  positions: [P],
+  passes: pure fn(P) -> Bool,
+) -> u64 {
+  var found: u64 = 0, left = queries
+  while left != 0 {
+    decreases left
+
+    k = left.trailing_zeros()
+    found |= u64(passes(positions[k])) << k
+    left &= left - 1
+  }
+
+  found
 }
 
 // Turns the leaves into terms. A source's own query is left out of its mask.

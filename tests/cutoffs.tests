@@ -44,6 +44,12 @@ test "a source at just the cutoff is counted, and one beyond it is left out" {
   expect narrower.sum == 1.0 and left_out(narrower) == [1, 2, 3]
 }
 
+test "a batch has one cutoff for all its queries" {
+  tree = four_sources()
+  expect tree.sums_on_sources(0.0, just_weight, cutoff: 5.0) == [-6.0, 5.0, 2.0, 1.0]
+  expect tree.sums_at([origin, vec2(9.0, 12.0)], 0.0, just_weight, cutoff: 5.0) == [-5.0, 4.0]
+}
+
 test "the source that a query is about is in no part of its record" {
   tree = four_sources()
   answer = tree.influence_on(2, 0.0, just_weight, cutoff: 5.0)
@@ -63,6 +69,11 @@ test "a distant square is one group if it's inside, and is opened if the cutoff 
   half = tree.influence_at(origin, 0.5, just_weight, cutoff: 1049.0)
   expect half.sum == 50.0 and left_out(half) == from_to(50, 99)
   expect half.approximated.all(group => group.members.all(index => index < 50))
+
+  // A batch of fewer than 256 positions doesn't use packets.
+  many = List.filled(each(1, 300), origin)
+  expect tree.sums_at(many, 0.5, just_weight, cutoff: 1049.0) == List.filled(many.size, 50.0)
+  expect tree.sums_at(many, 0.5, never_called, cutoff: 999.0) == List.filled(many.size, 0.0)
 
   nothing = tree.influence_at(origin, 0.5, never_called, cutoff: 999.0)
   expect nothing.sum == 0.0 and left_out(nothing) == from_to(0, 99)
@@ -90,6 +101,7 @@ test "a square isn't a group if rounding has put a member past its corner, and o
 
   answer = tree.influence_at(origin, 10.0, just_weight, cutoff)
   expect answer.exact == [0] and answer.approximated.is_empty() and left_out(answer) == [1]
+  expect tree.sums_at(List.filled(300, origin), 10.0, just_weight, cutoff) == List.filled(300, 1.0)
 }
 
 test "a member that's past its square's corner isn't left out with the square" {
@@ -134,14 +146,29 @@ test "an octree of F32 counts the points in a ball, at any theta" {
   }
 }
 
+// test/large.sh does this for every point of the lattice.
+test "a batch gives the single queries' sums, and doesn't call the law outside the cutoff" {
+  positions = lattice().filter(at => at.x >= 6.0 and at.y >= 3.0 and at.z >= 3.0)
+  tree = Tree.new(positions.map(position => Source { position, weight: 1.0 }))
+  theta = each(0.0, 0.5, 10.0)
+  on_sources = tree.sums_on_sources(theta, within_five, cutoff: 5.0)
+  at_positions = tree.sums_at(positions, theta, within_five, cutoff: 5.0)
+  for at, position in positions {
+    expect on_sources[at] == tree.influence_on(at, theta, within_five, cutoff: 5.0).sum
+    expect at_positions[at] == tree.influence_at(position, theta, within_five, cutoff: 5.0).sum
+  }
+}
+
 test "a cutoff that isn't a finite number from 0 up is refused" {
   sim.allow_panics(1)
-  (bad, call) = (each(-1.0, F64.infinity(), F64.nan()), each(0..2))
+  (bad, call) = (each(-1.0, F64.infinity(), F64.nan()), each(0..4))
   tree = four_sources()
   expect Cutoff.of(bad) is none and Cutoff.of(0.0) is not none
   expect tasks.isolated(() => match call {
     0 => tree.influence_at(origin, 0.5, just_weight, cutoff: bad).sum
-    else => tree.influence_on(0, 0.5, just_weight, cutoff: bad).sum
+    1 => tree.influence_on(0, 0.5, just_weight, cutoff: bad).sum
+    2 => tree.sums_at([origin], 0.5, just_weight, cutoff: bad)[0]
+    else => tree.sums_on_sources(0.5, just_weight, cutoff: bad)[0]
   }) fails _
 }
 
@@ -149,6 +176,9 @@ test "with no sources, the sum is zero and the record lists nothing" {
   tree = Tree<Flat>.new([])
   expect tree.influence_at(origin, 0.5, never_called, cutoff: 5.0)
     == Answer { sum: 0.0, exact: [], approximated: [] }
+  expect tree.sums_on_sources(0.5, never_called, cutoff: 5.0).is_empty()
+  expect tree.sums_at(List.filled(300, origin), 0.5, never_called, cutoff: 5.0)
+    == List.filled(300, 0.0)
 }
 
 // This uses no tree but the package's. The weights are whole, so their sum is exact in any order.

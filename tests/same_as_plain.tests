@@ -188,7 +188,7 @@ test "the deepest tree gives the plain answers" {
   compare(sources, positions.first_items(100), 0.5, digest, 97)
 }
 
-// Compares both single queries, at every `stride`th source and position.
+// Does what `compare` does, with a cutoff.
 fn compare_within<P: Position + Equal, S: Summable + Equal>(
   sources: [Source<P>],
   positions: [P],
@@ -198,15 +198,21 @@ fn compare_within<P: Position + Equal, S: Summable + Equal>(
   stride: Int,
 ) {
   (tree, plain) = (Tree.new(sources), Layout.new(sources))
+  on_sources = tree.sums_on_sources(theta, law, cutoff)
+  expect on_sources.size == sources.size
   for own in 0..sources.size by stride {
     query = Query { position: sources[own].position, theta, own, cutoff }
     expected = answers.answer(plain, query, law)
     expect answers.agrees(tree.influence_on(own, theta, law, cutoff), expected)
+    expect on_sources[own] == expected.sum
   }
 
+  at_positions = tree.sums_at(positions, theta, law, cutoff)
+  expect at_positions.size == positions.size
   for at in 0..positions.size by stride {
     expected = answers.answer(plain, Query { position: positions[at], theta, cutoff }, law)
     expect answers.agrees(tree.influence_at(positions[at], theta, law, cutoff), expected)
+    expect at_positions[at] == expected.sum
   }
 }
 

@@ -73,7 +73,7 @@ spec fn as_terms<P: Position>(sources: [Source<P>], queries: u64) -> [Term<P>] {
 }
 
 // A square that the walk has been to, and the queries that took it in each way.
-spec data Mark { place: Int, grouping: u64, singly: u64 }
+spec data Mark { place: Int, grouping: u64, singly: u64, leaving: u64 }
 
 spec fn places_of(marks: [Mark], way: Way, query: Int) -> [Int] {
   marks.flat_map(
