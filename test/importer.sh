@@ -45,7 +45,10 @@ fn main() {
   on = [tree.influence_on(0, 0.0, count).sum, tree.sums_on_sources(0.0, count)[0]]
   at = [tree.influence_at(positions[0], 0.0, count).sum, tree.sums_at(positions, 0.0, count)[0]]
   Console.print("{on[0].calls} {on[1].calls} {at[0].calls} {at[1].calls}")
+  near = tree.influence_on(0, 0.0, count, cutoff: 0.0)
+  Console.print("{near.left_out.count()} {tree.sums_on_sources(0.0, count, cutoff: 0.0)[0].calls}")
 }
 END
 stet prove
-test "$(stet run src/main.stet)" = "99 99 100 100"
+test "$(stet run src/main.stet)" = "99 99 100 100
+94 5"

@@ -36,6 +36,10 @@ fn make_every_call<S: Summable>(tree: Tree<Vec2<F64>>, law: pure fn(Vec2<F64>, F
   _ = tree.influence_at(vec2(0.0, 0.0), 0.5, law)
   _ = tree.sums_at([vec2(0.0, 0.0)], 0.5, law)
   _ = tree.sums_on_sources(0.5, law)
+  _ = tree.influence_on(0, 0.5, law, cutoff: 3.0).left_out.count()
+  _ = tree.influence_at(vec2(0.0, 0.0), 0.5, law, cutoff: 3.0).left_out.indexes()
+  _ = tree.sums_at([vec2(0.0, 0.0)], 0.5, law, cutoff: 3.0)
+  _ = tree.sums_on_sources(0.5, law, cutoff: 3.0)
 }
 
 fn twice(x: u8) -> Int {

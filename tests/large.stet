@@ -1,8 +1,9 @@
-// Compares the package with the plain version on large inputs. test/large.sh builds and runs this,
-// because `stet test` uses neither several cores nor vector instructions.
-import farpoints { Position, Source, Summable, Tree }
+// Compares the package with the plain version on large inputs, and checks that a cutoff saves time.
+// test/large.sh builds and runs this, because `stet test` uses neither several cores nor vector
+// instructions.
+import farpoints { Cutoff, Position, Source, Summable, Tree }
 import random
-import vectors { Vec2, Vec3, vec2 }
+import vectors { Vec2, Vec3, vec2, vec3 }
 import ./plain/answers
 import ./plain/layout { Layout }
 import ./plain/walk { Query }
@@ -54,9 +55,102 @@ fn compare<P: Position + Equal, S: Summable + Equal>(
   Console.print("{name}: the same")
 }
 
+// The plain version visits every source that's outside, so here fewer queries are compared.
+fn compare_within<P: Position + Equal, S: Summable + Equal>(
+  name: Str,
+  sources: [Source<P>],
+  positions: [P],
+  cutoff: Cutoff,
+  law: pure fn(P, F64) -> S,
+) {
+  (tree, plain, theta) = (Tree.new(sources), Layout.new(sources), 0.5)
+  on_sources = tree.sums_on_sources(theta, law, cutoff)
+  for own in 0..sources.size by 499 {
+    expected =
+      answers.answer(plain, Query { position: sources[own].position, theta, own, cutoff }, law)
+    if not answers.agrees(tree.influence_on(own, theta, law, cutoff), expected)
+        or on_sources[own] != expected.sum {
+      panic("{name}: the answer on source {own} differs")
+    }
+  }
+
+  at_positions = tree.sums_at(positions, theta, law, cutoff)
+  for at in 0..positions.size by 499 {
+    expected = answers.answer(plain, Query { position: positions[at], theta, cutoff }, law)
+    if not answers.agrees(tree.influence_at(positions[at], theta, law, cutoff), expected)
+        or at_positions[at] != expected.sum {
+      panic("{name}: the answer at position {at} differs")
+    }
+  }
+
+  Console.print("{name}, with a cutoff: the same")
+}
+
 fn compare_clusters<P: Position + Summable + Equal>(name: Str, edit rng: random.Rng) {
   scattered = clustered<P>(20_001, edit rng).map(source => source.position)
-  compare(name, clustered<P>(50_001, edit rng), scattered, pull)
+  sources = clustered<P>(50_001, edit rng)
+  compare(name, sources, scattered, pull)
+  compare_within(name, sources, scattered, 40.0, pull)
+}
+
+fn within_five(offset: Vec3<F32>, weight: F64) -> F64 {
+  if offset.length_squared() > 5.001 * 5.001 { panic("the law was called outside the cutoff") }
+  weight
+}
+
+fn check_lattice() {
+  positions =
+    List.filled_by(9261, at => vec3(F32(at % 21 - 10), F32(at / 21 % 21 - 10), F32(at / 441 - 10)))
+  tree = Tree.new(positions.map(position => Source { position, weight: 1.0 }))
+  for theta in [0.0, 0.5, 10.0] {
+    on_sources = tree.sums_on_sources(theta, within_five, cutoff: 5.0)
+    at_positions = tree.sums_at(positions, theta, within_five, cutoff: 5.0)
+    for at, position in positions {
+      if on_sources[at] != tree.influence_on(at, theta, within_five, cutoff: 5.0).sum
+          or at_positions[at] != tree.influence_at(position, theta, within_five, cutoff: 5.0).sum {
+        panic("a lattice: a batch's sum for point {at} differs")
+      }
+    }
+  }
+}
+
+fn check_time_among_a_million() {
+  tree = Tree.new(List.filled_by(1_000_000, at => Source {
+    position: vec2(F64(at % 1000), F64(at / 1000)),
+    weight: 1.0,
+  }))
+
+  start = Clock.monotonic()
+  for _ in 0..10_000 {
+    answer = tree.influence_at(vec2(500.0, 500.0), 0.0, (_, weight) => weight, cutoff: 2.0)
+    if answer.sum != 13.0 or answer.left_out.count() != 999_987 {
+      panic("a million: the answer is wrong")
+    }
+  }
+
+  elapsed = Clock.monotonic() - start
+  if elapsed >= 1s { panic("a million: 10,000 queries took {elapsed}") }
+  Console.print("a million: 10,000 queries in {elapsed.ms()} ms")
+}
+
+// bench/jobs.stet times a whole map. This takes one row in 25, to be quick without the cutoff.
+fn check_time_of_map(sources: [Source<Vec2<F64>>]) {
+  tree = Tree.new(sources)
+  pixels = List.filled_by(500 * 20, at => vec2(F64(at % 500), F64(at / 500 * 25)))
+  var without = 1h, within = 1h
+  for _ in 0..3 {
+    start = Clock.monotonic()
+    _ = tree.sums_at(pixels, 0.0, warmth)
+    halfway = Clock.monotonic()
+    _ = tree.sums_at(pixels, 0.0, warmth, cutoff: 10.0)
+    (without, within) = (min(without, halfway - start), min(within, Clock.monotonic() - halfway))
+  }
+
+  if within * 10 > without {
+    panic("a map: it took {within} with a cutoff, and {without} without")
+  }
+
+  Console.print("a map: {within.ms()} ms with a cutoff, and {without.ms()} ms without")
 }
 
 fn main() {
@@ -65,9 +159,16 @@ fn main() {
   compare_clusters<Vec3<F32>>("3D, F32", edit rng)
 
   pixels = List.filled_by(500 * 500, at => vec2(F64(at % 500), F64(at / 500)))
-  compare("a grid", clustered<Vec2<F64>>(200_000, edit rng), pixels, warmth)
+  heaters = clustered<Vec2<F64>>(200_000, edit rng)
+  compare("a grid", heaters, pixels, warmth)
+  compare_within("a grid", heaters, pixels, 10.0, warmth)
+  check_time_of_map(heaters)
+  check_time_among_a_million()
+  check_lattice()
 
   // Ten sources at every power of two make the deepest tree, with many large squares.
   powers = List.filled_by(20_980, n => vec2(1.0.ldexp(n / 10 - 1074), 0.0))
-  compare("a deep tree", powers.map(position => Source { position, weight: 1.0 }), powers, warmth)
+  deep = powers.map(position => Source { position, weight: 1.0 })
+  compare("a deep tree", deep, powers, warmth)
+  for cutoff in [0.0, 1e-200, 1e200] { compare_within("a deep tree", deep, powers, cutoff, warmth) }
 }
