@@ -1,7 +1,8 @@
 // Generic code is proved for the types and the laws that it's used with, so this file uses each
 // kind of tree, in the package and in its plain version. Nothing runs it.
 import vectors { Vec2, Vec3 }
-import ./farpoints { Position, Source, Summable, Theta, Tree }
+import ./farpoints { Cutoff, Position, Source, Summable, Theta, Tree }
+import ./src/cutoffs
 import ./tests/plain/answers
 import ./tests/plain/layout { Layout }
 import ./tests/plain/walk { Query }
@@ -29,34 +30,41 @@ pub fn query_each_kind(
   flat_f32: [Source<Vec2<F32>>],
   solid_f32: [Source<Vec3<F32>>],
   theta: Theta,
+  cutoff: Cutoff?,
 ) {
-  query(flat, theta)
-  query(solid, theta)
-  query(flat_f32, theta)
-  query(solid_f32, theta)
+  query(flat, theta, cutoff)
+  query(solid, theta, cutoff)
+  query(flat_f32, theta, cutoff)
+  query(solid_f32, theta, cutoff)
 }
 
-fn query<P: Position + Summable>(sources: [Source<P>], theta: Theta) {
+fn query<P: Position + Summable>(sources: [Source<P>], theta: Theta, cutoff: Cutoff?) {
   tree = Tree.new(sources)
-  query_with(tree, theta, any_number<P>)
-  query_with(tree, theta, any_vector<P>)
+  query_with(tree, theta, cutoff, any_number<P>)
+  query_with(tree, theta, cutoff, any_vector<P>)
 
   plain = Layout.new(sources)
   for index, source in sources {
+    proof cutoffs.is_outside_zero_elsewhere(source.position, sources[0].position)
     _ = answers.answer(
       plain,
-      Query { position: source.position, theta, own: index },
+      Query { position: source.position, theta, own: index, cutoff },
       (_, weight) => weight,
     )
   }
 }
 
-fn query_with<P: Position, S: Summable>(tree: Tree<P>, theta: Theta, law: pure fn(P, F64) -> S) {
+fn query_with<P: Position, S: Summable>(
+  tree: Tree<P>,
+  theta: Theta,
+  cutoff: Cutoff?,
+  law: pure fn(P, F64) -> S,
+) {
   for index, source in tree.sources() {
-    _ = tree.influence_on(index, theta, law)
-    _ = tree.influence_at(source.position, theta, law)
+    _ = tree.influence_on(index, theta, law, cutoff)
+    _ = tree.influence_at(source.position, theta, law, cutoff)
   }
 
-  _ = tree.sums_at(tree.sources().map(source => source.position), theta, law)
-  _ = tree.sums_on_sources(theta, law)
+  _ = tree.sums_at(tree.sources().map(source => source.position), theta, law, cutoff)
+  _ = tree.sums_on_sources(theta, law, cutoff)
 }

@@ -194,6 +194,7 @@ fn sum_alone<P: Position, S: Summable>(
   claim identical(result, model.sum_for(tree, position, settings, none, law))
 
   plan = walk.plan(tree, Query { position, settings })
+  prove every index in plan.singles { 0 <= index < tree.sources.size }
   var sum = sums.of_sources(tree.sources, plan.singles, position, law)
   spec singles = weights.sources_at(tree.sources, plan.singles)
   for at, place in plan.groups {
@@ -274,11 +275,14 @@ fn Packet.add_up<P: Position, S: Summable>(
       model.terms_for(tree, position, @settings, own_of(tree, first_own, k)),
     )
   } by {
-    filter_members(
-      tree,
-      taken(tree, position, @settings, :singly, 0, 0),
-      own_of(tree, first_own, k),
-    )
+    own = own_of(tree, first_own, k)
+    filter_members(tree, taken(tree, position, @settings, :singly, 0, 0), own)
+    indexes = model.reached(tree, position, @settings, own)
+    prove identical(terms_of(reached, k), weights.sources_at(tree.sources, indexes))
+    if @settings.cutoff is some(cutoff) {
+      share_is_kept(@singles, reached, positions, cutoff, k)
+      filter_sources(tree, indexes, position, cutoff)
+    }
   }
 }
 
@@ -428,6 +432,7 @@ simd fn Packet.walk(edit self, tree: Layout<P>, positions: [P]) {
         (small, u64(0))
       }
 
+      proof cut(trip, at, lane, queries, small, grouping, leaving)
       opening = queries & ~(grouping | leaving)
       spec (earlier, above, was_groups, was_leaves) = (marks, stack, groups, leaves)
       spec mark = Mark {
@@ -552,6 +557,22 @@ fn cut_off<P: Position>(
   queries: u64,
   small: u64,
 ) -> (u64, u64) {
+  require place / lanes < tree.nodes.size
+  claim never panics
+  claim if space.are_finite(positions) {
+    is_cut_off(
+      tree,
+      place / lanes,
+      place % lanes,
+      positions,
+      cutoff,
+      queries,
+      small,
+      result.0,
+      result.1,
+    )
+  }
+
   square = tree.square(place)
   leaving = those_where(queries, positions, at => cutoffs.is_surely_outside(square, at, cutoff))
   grouping = those_where(small & ~leaving, positions, at => tree.is_all_inside(place, at, cutoff))
@@ -560,9 +581,16 @@ fn cut_off<P: Position>(
 
 // Takes each source away from the queries that it's outside the cutoff of.
 fn keep_inside<P: Position>(edit singles: [Term<P>], positions: [P], cutoff: Cutoff) {
-  for edit term in singles {
-    source = term.source.position
-    term.queries = those_where(term.queries, positions, at => cutoffs.is_inside(source, at, cutoff))
+  claim never panics
+  claim are_kept(singles, old singles, positions, cutoff)
+
+  for slot in 0..singles.size {
+    invariant are_kept(singles[..slot], (old singles)[..slot], positions, cutoff)
+    invariant identical(singles[slot..], (old singles)[slot..])
+
+    Term { source, queries } = singles[slot]
+    singles[slot].queries =
+      those_where(queries, positions, at => cutoffs.is_inside(source.position, at, cutoff))
   }
 }
 
@@ -572,9 +600,19 @@ inline fn those_where<P: Position>(
   positions: [P],
   passes: pure fn(P) -> Bool,
 ) -> u64 {
+  claim terminates
+  claim every k in 0..positions.size {
+    has_bit(result, k) == (has_bit(queries, k) and passes(positions[k]))
+  }
+
   var found: u64 = 0, left = queries
-  while left != 0 {
+  while left != 0 and left.trailing_zeros() < positions.size {
     decreases left
+    invariant every other in 0..packet_size { has_bit(queries, other) or not has_bit(left, other) }
+    invariant every other in 0..positions.size {
+      has_bit(found, other)
+        == (has_bit(queries, other) and not has_bit(left, other) and passes(positions[other]))
+    }
 
     k = left.trailing_zeros()
     found |= u64(passes(positions[k])) << k

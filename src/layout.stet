@@ -6,6 +6,8 @@ part proofs/layout, proofs/boxes
 
 import parallel
 import ./cutoffs { Cutoff }
+import ./model
+import ./proofs/rounding
 import ./space { Position, Square, Theta, is_endless }
 import ./weights { Source, Totals }
 
@@ -125,7 +127,16 @@ pub inline fn Layout.members(self, place: Place) -> [Int] {
 // Whether a square's corners and members are all inside a cutoff. The members are only looked at if
 // the cutoff all but touches a corner.
 pub inline fn Layout.is_all_inside(self, place: Place, query: P, cutoff: Cutoff) -> Bool {
+  require place / lanes < @nodes.size
+  claim if space.is_finite(query) {
+    result == model.is_all_inside(self, query, cutoff, place / lanes, place % lanes)
+  }
+
   square = @square(place)
+  proof if space.is_finite(query) {
+    model.square_tells(self, query, cutoff, place / lanes, place % lanes)
+  }
+
   cutoffs.has_corners_inside(square, query, cutoff)
     and (cutoffs.is_surely_inside(square, query, cutoff)
       or @members(place).all(index => cutoffs.is_inside(@sources[index].position, query, cutoff)))

@@ -249,6 +249,31 @@ pub proof fn lane_is_sound<P: Position>(tree: Layout<P>, at: Int, lane: Int) {
   claim tree.nodes[at].holds(lane, tree.sources, tree.order, 0)
 }
 
+// What the tests of a square say of its members.
+pub proof fn square_tells<P: Position>(
+  tree: Layout<P>,
+  position: P,
+  cutoff: Cutoff,
+  at: Int,
+  lane: Int,
+) {
+  spec square = tree.nodes[at].square(lane)
+
+  require space.is_finite(position), 0 <= at < tree.nodes.size, 0 <= lane < lanes
+
+  claim every index in members_at(tree, at * lanes + lane) {
+    0 <= index < tree.sources.size
+      and if is_inside(tree, position, cutoff, index) {
+        not cutoffs.is_surely_outside(square, position, cutoff)
+      } else {
+        not cutoffs.is_surely_inside(square, position, cutoff)
+      }
+  } by {
+    lane_is_sound(tree, at, lane)
+    cutoffs.agrees_with_square(square, tree.sources[index].position, position, cutoff)
+  }
+}
+
 pub spec fn times_in<P: Position>(tree: Layout<P>, places: [Int], index: Int) -> Int {
   places.sum(place => members_at(tree, place).count_of(index))
 }
@@ -267,12 +292,14 @@ proof fn takes_each_once<P: Position>(
   claim tree.nodes[at].bounds[lane] <= tree.nodes[at].end <= tree.order.size
   claim times_in(tree, taken(tree, position, settings, :as_group, at, lane), index)
       + times_in(tree, taken(tree, position, settings, :singly, at, lane), index)
+      + times_in(tree, taken(tree, position, settings, :left_out, at, lane), index)
     == tree.order[tree.nodes[at].bounds[lane]..tree.nodes[at].end].count_of(index)
 
   node = tree.nodes[at]
   lane_is_sound(tree, at, min(lane, lanes - 1))
   unfold taken(tree, position, settings, :as_group, at, lane)
   unfold taken(tree, position, settings, :singly, at, lane)
+  unfold taken(tree, position, settings, :left_out, at, lane)
   if opens(tree, position, settings, at, lane) {
     takes_each_once(tree, position, settings, at + distance(tree, at, lane), 0, index)
   }
@@ -285,6 +312,7 @@ proof fn takes_each_once<P: Position>(
   } else {
     unfold taken(tree, position, settings, :as_group, at, lanes + 1)
     unfold taken(tree, position, settings, :singly, at, lanes + 1)
+    unfold taken(tree, position, settings, :left_out, at, lanes + 1)
   }
 }
 
@@ -335,6 +363,45 @@ proof fn once_in_range(size: Int, index: Int) {
   claim range_list(0, size).count_of(index) == Int(0 <= index < size)
 }
 
+// A group's members are all inside, and those of a square that's left out are all outside.
+proof fn is_on_its_side<P: Position>(tree: Layout<P>, position: P, settings: Settings, index: Int) {
+  spec way = if is_inside(tree, position, settings.cutoff, index) {
+    Way.left_out
+  } else {
+    Way.as_group
+  }
+
+  spec places = taken(tree, position, settings, way, 0, 0)
+
+  require space.is_finite(position)
+
+  claim times_in(tree, places, index) == 0
+
+  prove every place in places { members_at(tree, place).count_of(index) == 0 } by {
+    prove takes(tree, position, settings, way, place / lanes, place % lanes)
+    if settings.cutoff is some(cutoff) {
+      square_tells(tree, position, cutoff, place / lanes, place % lanes)
+    }
+  }
+}
+
+pub proof fn counts_on_each_side<P: Position>(
+  tree: Layout<P>,
+  position: P,
+  cutoff: Cutoff?,
+  indexes: [Int],
+  index: Int,
+) {
+  spec is_in = is_inside(tree, position, cutoff, index)
+
+  claim inside_of(tree, position, cutoff, indexes).count_of(index)
+    == if is_in { indexes.count_of(index) } else { 0 }
+  claim outside_of(tree, position, cutoff, indexes).count_of(index)
+    == if is_in { 0 } else { indexes.count_of(index) }
+}
+
+// Each other source is in one place: a leaf that's reached, or else a group if it's inside, and a
+// square that's left out if it isn't.
 pub proof fn takes_each_source_once<P: Position>(
   tree: Layout<P>,
   position: P,
@@ -344,19 +411,30 @@ pub proof fn takes_each_source_once<P: Position>(
 ) {
   spec groups = taken(tree, position, settings, :as_group, 0, 0)
   spec leaves = taken(tree, position, settings, :singly, 0, 0)
+  spec outside = taken(tree, position, settings, :left_out, 0, 0)
 
+  require space.is_finite(position)
   require if own is some(source) {
     0 <= source < tree.sources.size and identical(position, tree.sources[source].position)
   }
 
-  claim others_in(tree, leaves, own).count_of(index) + times_in(tree, groups, index)
+  claim others_in(tree, leaves, own).count_of(index)
+      + times_in(tree, groups, index)
+      + times_in(tree, outside, index)
     == Int(0 <= index < tree.sources.size and index != own)
+  claim if is_inside(tree, position, settings.cutoff, index) {
+    times_in(tree, outside, index) == 0
+  } else {
+    times_in(tree, groups, index) == 0
+  }
 
   leaves_out_own(tree, leaves, own, index)
   once_in_range(tree.sources.size, index)
+  is_on_its_side(tree, position, settings, index)
   if tree.nodes.is_empty() {} else { takes_each_once(tree, position, settings, 0, 0, index) }
 
   if index == own {
+    if settings.cutoff is some(cutoff) { cutoffs.is_inside_at_query(position, cutoff) }
     prove every place in groups { members_at(tree, place).count_of(index) == 0 } by {
       own_is_in_no_group(tree, settings, index, place)
     }

@@ -48,7 +48,9 @@ data Waiting { at: Size, work: Work, lane: ProofOnly<Int> }
 pub simd fn plan<P: Position>(tree: Layout<P>, query: Query<P>) -> Plan {
   require space.is_finite(query.position)
   claim terminates
+  claim never panics
   claim result.is_for(tree, query)
+  claim every index in result.singles { 0 <= index < tree.sources.size }
 
   simd512.enable()
   if tree.nodes.is_empty() {
@@ -95,6 +97,7 @@ pub simd fn plan<P: Position>(tree: Layout<P>, query: Query<P>) -> Plan {
       add_outside(edit outside, at, work >> 24)
       waiting = stack.pop() else {
         var singles = members(tree, leaves, query.own)
+        prove every index in singles { 0 <= index < tree.sources.size }
         dropped = drop_outside(tree, query, edit singles)
         return Plan { groups, singles, outside, dropped }
       }
@@ -138,12 +141,21 @@ inline fn work_in<P: Position>(tree: Layout<P>, query: Query<P>, at: Size) -> Wo
 }
 
 inline fn work_of(split: u8, leaves: u8, grouped: u8, outside: u8) -> Work {
+  claim is_work_of(result, split, leaves, grouped, outside) by bits
+
   rest = ~(grouped | outside)
   Int(split & rest) | Int(grouped) << 8 | Int(leaves & rest) << 16 | Int(outside) << 24
 }
 
 // Returns a mask of the squares that are surely outside a cutoff.
 inline fn outside_in<P: Position>(node: Node<P>, position: P, cutoff: Cutoff) -> u8 {
+  claim every lane in 0..8 {
+    has_bit(result, lane)
+      == (lane < lanes
+        and has_bit(node.leaves | node.split, lane)
+        and cutoffs.is_surely_outside(node.square(lane), position, cutoff))
+  }
+
   var outside: u8 = 0
   for lane in 0..lanes {
     outside |= u8(cutoffs.is_surely_outside(node.square(lane), position, cutoff)) << lane
@@ -160,6 +172,13 @@ inline fn all_inside_in<P: Position>(
   position: P,
   cutoff: Cutoff,
 ) -> u8 {
+  claim if space.is_finite(position) {
+    every lane in 0..8 {
+      has_bit(result, lane)
+        == (has_bit(squares, lane) and model.is_all_inside(tree, position, cutoff, at, lane))
+    }
+  }
+
   var inside: u8 = 0
   for lane in 0..lanes {
     if (squares >> lane) & 1 != 0 {
@@ -211,6 +230,7 @@ inline fn add_outside(edit outside: List<Place>, at: Size, mask: Work) {
 
 fn members<P: Position>(tree: Layout<P>, leaves: [Place], own: Int?) -> List<Int> {
   claim result == model.others_in(tree, leaves, own)
+  claim every index in result { 0 <= index < tree.sources.size }
 
   var singles = List<Int>()
   singles.reserve(8 * leaves.size)
@@ -242,7 +262,10 @@ inline fn drop_outside<P: Position>(
   cutoff = query.settings.cutoff else return []
   var kept = List<Int>(), dropped = List<Int>()
   kept.reserve(singles.size)
-  for index in singles {
+  for at, index in singles {
+    invariant kept == model.inside_of(tree, query.position, cutoff, singles[..at])
+    invariant dropped == model.outside_of(tree, query.position, cutoff, singles[..at])
+
     if cutoffs.is_inside(tree.sources[index].position, query.position, cutoff) {
       kept.push(index)
     } else {

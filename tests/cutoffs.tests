@@ -146,9 +146,9 @@ test "an octree of F32 counts the points in a ball, at any theta" {
   }
 }
 
-// test/large.sh does this for every point of the lattice.
 test "a batch gives the single queries' sums, and doesn't call the law outside the cutoff" {
-  positions = lattice().filter(at => at.x >= 6.0 and at.y >= 3.0 and at.z >= 3.0)
+  set_time_limit(120s)
+  positions = lattice()
   tree = Tree.new(positions.map(position => Source { position, weight: 1.0 }))
   theta = each(0.0, 0.5, 10.0)
   on_sources = tree.sums_on_sources(theta, within_five, cutoff: 5.0)

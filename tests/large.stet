@@ -3,7 +3,7 @@
 // instructions.
 import farpoints { Cutoff, Position, Source, Summable, Tree }
 import random
-import vectors { Vec2, Vec3, vec2, vec3 }
+import vectors { Vec2, Vec3, vec2 }
 import ./plain/answers
 import ./plain/layout { Layout }
 import ./plain/walk { Query }
@@ -93,27 +93,6 @@ fn compare_clusters<P: Position + Summable + Equal>(name: Str, edit rng: random.
   compare_within(name, sources, scattered, 40.0, pull)
 }
 
-fn within_five(offset: Vec3<F32>, weight: F64) -> F64 {
-  if offset.length_squared() > 5.001 * 5.001 { panic("the law was called outside the cutoff") }
-  weight
-}
-
-fn check_lattice() {
-  positions =
-    List.filled_by(9261, at => vec3(F32(at % 21 - 10), F32(at / 21 % 21 - 10), F32(at / 441 - 10)))
-  tree = Tree.new(positions.map(position => Source { position, weight: 1.0 }))
-  for theta in [0.0, 0.5, 10.0] {
-    on_sources = tree.sums_on_sources(theta, within_five, cutoff: 5.0)
-    at_positions = tree.sums_at(positions, theta, within_five, cutoff: 5.0)
-    for at, position in positions {
-      if on_sources[at] != tree.influence_on(at, theta, within_five, cutoff: 5.0).sum
-          or at_positions[at] != tree.influence_at(position, theta, within_five, cutoff: 5.0).sum {
-        panic("a lattice: a batch's sum for point {at} differs")
-      }
-    }
-  }
-}
-
 fn check_time_among_a_million() {
   tree = Tree.new(List.filled_by(1_000_000, at => Source {
     position: vec2(F64(at % 1000), F64(at / 1000)),
@@ -164,7 +143,6 @@ fn main() {
   compare_within("a grid", heaters, pixels, 10.0, warmth)
   check_time_of_map(heaters)
   check_time_among_a_million()
-  check_lattice()
 
   // Ten sources at every power of two make the deepest tree, with many large squares.
   powers = List.filled_by(20_980, n => vec2(1.0.ldexp(n / 10 - 1074), 0.0))

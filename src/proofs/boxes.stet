@@ -88,7 +88,7 @@ proof fn bounds_reach<P: Position>(
 ) {
   require 0 < axes <= P.axes, box.size == P.axes, 0 <= lane < lanes, theta != 0.0
   require square.is_proper(), square.side.is_finite(), is_in_box(position, box)
-  claim are_in_order(
+  claim rounding.are_in_order(
     box_limit(square, box, lane, theta, axes),
     square.reach_squared(position, theta, axes),
     box_limit(square, box, lanes + lane, theta, axes),
@@ -104,15 +104,15 @@ proof fn bounds_reach<P: Position>(
   near = box_gap(extent.before[lane] - corner, extent.after[lane] - corner, side)
   own = space.distance_outside(x - corner, side)
   far = box_gap(extent.before[k] - corner, extent.after[k] - corner, side)
-  squares_keep_order(near, own, far, theta)
+  rounding.squares_keep_order(near, own, far, theta)
 
   (a, b, c) =
     ((theta * near) * (theta * near), (theta * own) * (theta * own), (theta * far) * (theta * far))
   if axes == 1 {
-    zero_keeps_order(a, b, c)
+    rounding.zero_keeps_order(a, b, c)
   } else {
     bounds_reach(square, box, lane, theta, position, axes - 1)
-    sums_keep_order(
+    rounding.sums_keep_order(
       box_limit(square, box, lane, theta, axes - 1),
       square.reach_squared(position, theta, axes - 1),
       box_limit(square, box, k, theta, axes - 1),
@@ -122,8 +122,6 @@ proof fn bounds_reach<P: Position>(
     )
   }
 }
-
-spec fn are_in_order(a: F64, b: F64, c: F64) -> Bool { 0.0 <= a <= b <= c }
 
 proof fn nearest_gap(x: F64, low: F64, high: F64, corner: F64, side: F64) {
   require is_within(x, low, high), corner.is_finite(), side.is_finite(), side >= 0.0
@@ -141,38 +139,4 @@ proof fn farthest_gap(x: F64, low: F64, high: F64, corner: F64, side: F64) {
 
   prove low - corner <= x - corner <= high - corner
   prove x - corner - side <= high - corner - side
-}
-
-proof fn squares_keep_order(a: F64, b: F64, c: F64, theta: Theta) {
-  require are_in_order(a, b, c), theta != 0.0
-  claim are_in_order(
-    (theta * a) * (theta * a),
-    (theta * b) * (theta * b),
-    (theta * c) * (theta * c),
-  )
-
-  prove are_in_order(theta * a, theta * b, theta * c)
-
-  square_keeps_order(theta * a, theta * b)
-  square_keeps_order(theta * b, theta * c)
-}
-
-proof fn square_keeps_order(a: F64, b: F64) {
-  require 0.0 <= a <= b
-  claim 0.0 <= a * a <= b * b
-
-  if a > 0.0 and b.is_finite() { prove a * a <= a * b <= b * b }
-}
-
-proof fn zero_keeps_order(a: F64, b: F64, c: F64) {
-  require are_in_order(a, b, c)
-  claim are_in_order(a, 0.0 + b, c)
-}
-
-proof fn sums_keep_order(a: F64, b: F64, c: F64, x: F64, y: F64, z: F64) {
-  require are_in_order(a, b, c), are_in_order(x, y, z)
-  claim are_in_order(a + x, b + y, c + z)
-
-  prove a + x <= b + x <= b + y
-  prove b + y <= c + y <= c + z
 }

@@ -41,6 +41,64 @@ spec fn others_of<P: Position>(tree: Layout<P>, indexes: [Int], own: Int?) -> [S
   weights.sources_at(tree.sources, indexes.filter(index => index != own))
 }
 
+// Each term is as it was, but is only for the queries that it's inside the cutoff of.
+spec fn are_kept<P: Position>(
+  after: [Term<P>],
+  before: [Term<P>],
+  positions: [P],
+  cutoff: Cutoff,
+) -> Bool {
+  after.size == before.size
+    and every at in 0..after.size { is_kept(after[at], before[at], positions, cutoff) }
+}
+
+spec fn is_kept<P: Position>(
+  after: Term<P>,
+  before: Term<P>,
+  positions: [P],
+  cutoff: Cutoff,
+) -> Bool {
+  identical(after.source, before.source) and every k in 0..positions.size {
+    has_bit(after.queries, k)
+      == (has_bit(before.queries, k)
+        and cutoffs.is_inside(before.source.position, positions[k], cutoff))
+  }
+}
+
+spec fn near_to<P: Position>(sources: [Source<P>], position: P, cutoff: Cutoff) -> [Source<P>] {
+  sources.filter(source => cutoffs.is_inside(source.position, position, cutoff))
+}
+
+proof fn share_is_kept<P: Position>(
+  after: [Term<P>],
+  before: [Term<P>],
+  positions: [P],
+  cutoff: Cutoff,
+  k: Int,
+) {
+  require are_kept(after, before, positions, cutoff), 0 <= k < positions.size
+  decreases after.size
+  claim identical(terms_of(after, k), near_to(terms_of(before, k), positions[k], cutoff))
+
+  if after.size > 0 {
+    last = after.size - 1
+    share_is_kept(after[..last], before[..last], positions, cutoff, k)
+    prove is_kept(after[last], before[last], positions, cutoff)
+  }
+}
+
+proof fn filter_sources<P: Position>(tree: Layout<P>, indexes: [Int], position: P, cutoff: Cutoff) {
+  decreases indexes.size
+  claim identical(
+    near_to(weights.sources_at(tree.sources, indexes), position, cutoff),
+    weights.sources_at(tree.sources, model.inside_of(tree, position, cutoff, indexes)),
+  )
+
+  if indexes.size > 0 {
+    filter_sources(tree, indexes[..indexes.size - 1], position, cutoff)
+  }
+}
+
 spec fn has_rows(rows: u8, queries: u64) -> Bool {
   every k in 0..64 { not has_bit(queries, k) or has_bit(rows, k / 8) }
 }

@@ -75,14 +75,16 @@ spec fn as_terms<P: Position>(sources: [Source<P>], queries: u64) -> [Term<P>] {
 // A square that the walk has been to, and the queries that took it in each way.
 spec data Mark { place: Int, grouping: u64, singly: u64, leaving: u64 }
 
+spec fn Mark.queries(self, way: Way) -> u64 {
+  match way {
+    :as_group => @grouping
+    :singly => @singly
+    :left_out => @leaving
+  }
+}
+
 spec fn places_of(marks: [Mark], way: Way, query: Int) -> [Int] {
-  marks.flat_map(
-    mark => if has_bit(if way is :as_group { mark.grouping } else { mark.singly }, query) {
-      [mark.place]
-    } else {
-      []
-    }
-  )
+  marks.flat_map(mark => if has_bit(mark.queries(way), query) { [mark.place] } else { [] })
 }
 
 spec fn are_listed<P: Position>(
@@ -185,9 +187,26 @@ spec fn Trip.is_on_course(
   }
 }
 
-spec fn Trip.is_divided(self, at: Int, lane: Int, queries: u64, grouping: u64) -> Bool {
+// The square looks small to just those of the queries that are in `small`.
+spec fn Trip.is_small_to(self, at: Int, lane: Int, queries: u64, small: u64) -> Bool {
   every k in 0..@positions.size {
-    has_bit(grouping, k) == (has_bit(queries, k) and @is_small(k, at, lane))
+    has_bit(small, k) == (has_bit(queries, k) and @is_small(k, at, lane))
+  }
+}
+
+spec fn Trip.is_divided(
+  self,
+  at: Int,
+  lane: Int,
+  queries: u64,
+  grouping: u64,
+  leaving: u64,
+) -> Bool {
+  every k, position in @positions {
+    has_bit(grouping, k)
+        == (has_bit(queries, k) and model.is_group(@tree, position, @settings, at, lane))
+      and has_bit(leaving, k)
+        == (has_bit(queries, k) and model.is_outside(@tree, position, @settings, at, lane))
   }
 }
 
@@ -345,7 +364,7 @@ proof fn divide<P: Position>(
   to_all: u8,
   to_some: u8,
   queries: u64,
-  grouping: u64,
+  small: u64,
 ) {
   spec square = trip.tree.nodes[at].square(lane)
 
@@ -354,16 +373,16 @@ proof fn divide<P: Position>(
     identical(packet.settings, trip.settings),
     trip.is_visit(at, lane + 1, left, to_all, to_some)
   require if has_bit(to_all, lane) {
-    grouping == queries
+    small == queries
   } else if has_bit(to_some, lane) {
     every k in 0..packet_size {
-      has_bit(grouping, k) == (has_bit(queries, k) and packet.passes(square, k))
+      has_bit(small, k) == (has_bit(queries, k) and packet.passes(square, k))
     }
   } else {
-    grouping == 0
+    small == 0
   }
 
-  claim trip.is_divided(at, lane, queries, grouping)
+  claim trip.is_small_to(at, lane, queries, small)
 
   prove every k in 0..trip.positions.size {
     packet.passes(square, k) == trip.is_small(k, at, lane)
@@ -372,14 +391,63 @@ proof fn divide<P: Position>(
   }
 }
 
+proof fn cut<P: Position>(
+  trip: Trip<P>,
+  at: Int,
+  lane: Int,
+  queries: u64,
+  small: u64,
+  grouping: u64,
+  leaving: u64,
+) {
+  spec node = trip.tree.nodes[at]
+
+  require 0 <= at < trip.tree.nodes.size,
+    0 <= lane < lanes,
+    trip.is_small_to(at, lane, queries, small)
+  require has_bit(node.leaves, lane) or has_bit(node.split, lane)
+  require if trip.settings.cutoff is some(cutoff) {
+    is_cut_off(trip.tree, at, lane, trip.positions, cutoff, queries, small, grouping, leaving)
+  } else {
+    grouping == small and leaving == 0
+  }
+
+  claim trip.is_divided(at, lane, queries, grouping, leaving)
+}
+
+// What `cut_off` returns.
+spec fn is_cut_off<P: Position>(
+  tree: Layout<P>,
+  at: Int,
+  lane: Int,
+  positions: [P],
+  cutoff: Cutoff,
+  queries: u64,
+  small: u64,
+  grouping: u64,
+  leaving: u64,
+) -> Bool {
+  node = tree.nodes.get(at) else return false
+  0 <= lane < lanes and every k, position in positions {
+    has_bit(leaving, k)
+        == (has_bit(queries, k) and cutoffs.is_surely_outside(node.square(lane), position, cutoff))
+      and has_bit(grouping, k)
+        == (has_bit(small, k)
+          and not has_bit(leaving, k)
+          and model.is_all_inside(tree, position, cutoff, at, lane))
+  }
+}
+
+spec fn Mark.opening(self, queries: u64) -> u64 { queries & ~(@grouping | @leaving) }
+
 spec fn Trip.is_mark(self, at: Int, lane: Int, queries: u64, mark: Mark) -> Bool {
   node = @tree.nodes.get(at) else return false
   0 <= lane < lanes
     and @positions.size <= packet_size
     and mark.place == at * lanes + lane
     and (has_bit(node.leaves, lane) or has_bit(node.split, lane))
-    and @is_divided(at, lane, queries, mark.grouping)
-    and mark.singly == if node.children[lane] == 0 { queries & ~mark.grouping } else { 0 }
+    and @is_divided(at, lane, queries, mark.grouping, mark.leaving)
+    and mark.singly == if node.children[lane] == 0 { mark.opening(queries) } else { 0 }
 }
 
 proof fn stay<P: Position>(
@@ -392,7 +460,7 @@ proof fn stay<P: Position>(
   mark: Mark,
 ) {
   require trip.is_mark(at, lane, queries, mark), trip.is_on_course(marks, at, lane, queries, stack)
-  require queries & ~mark.grouping == 0 or model.distance(trip.tree, at, lane) == 0
+  require mark.opening(queries) == 0 or model.distance(trip.tree, at, lane) == 0
   claim trip.is_on_course(marks + [mark], at, lane + 1, queries, stack)
   claim lanes_left(trip.tree, at, lane + 1) < lanes_left(trip.tree, at, lane)
 
@@ -415,7 +483,7 @@ proof fn go_down<P: Position>(
 ) {
   spec at = visit.at
   spec below = at + model.distance(trip.tree, at, lane)
-  spec opening = visit.queries & ~mark.grouping
+  spec opening = mark.opening(visit.queries)
 
   require trip.is_mark(at, lane, visit.queries, mark),
     trip.is_on_course(marks, at, lane, visit.queries, above),

@@ -53,6 +53,17 @@ spec fn is_work<P: Position>(
   }
 }
 
+spec fn is_work_of(work: Int, split: u8, leaves: u8, grouped: u8, outside: u8) -> Bool {
+  every lane in 0..8 {
+    is_set(work, lane)
+        == (has_bit(split, lane) and not has_bit(grouped, lane) and not has_bit(outside, lane))
+      and is_set(work, 8 + lane) == has_bit(grouped, lane)
+      and is_set(work, 16 + lane)
+        == (has_bit(leaves, lane) and not has_bit(grouped, lane) and not has_bit(outside, lane))
+      and is_set(work, 24 + lane) == has_bit(outside, lane)
+  }
+}
+
 spec fn is_divided(work: Int, first: Int, due: Int, rest: Int) -> Bool {
   0 <= first < 8
     and is_set(work, first)

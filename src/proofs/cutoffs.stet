@@ -1,0 +1,163 @@
+// Why the tests of a square never disagree with the test of a source in it. Each operation is
+// monotonic, even when it's rounded.
+part of cutoffs
+
+// What `is_inside` adds up, over the first few axes.
+spec fn total_to<P: Position>(source: P, query: P, scale: F64, axes: Int) -> F64 {
+  require axes <= P.axes
+
+  if axes <= 0 { return 0.0 }
+  gap = (source.along(axes - 1) - query.along(axes - 1)).abs()
+  total_to(source, query, scale, axes - 1) + scaled_square(gap, scale)
+}
+
+// What `reaches` adds up.
+spec fn total_to_spot<P: Position>(
+  square: Square<P>,
+  spot: Spot,
+  query: P,
+  scale: F64,
+  axes: Int,
+) -> F64 {
+  require axes <= P.axes
+
+  if axes <= 0 { return 0.0 }
+  gap = gap_to(spot, square.corner.along(axes - 1), square.side, query.along(axes - 1))
+  total_to_spot(square, spot, query, scale, axes - 1) + scaled_square(gap, scale)
+}
+
+pub proof fn agrees_with_square<P: Position>(
+  square: Square<P>,
+  source: P,
+  query: P,
+  cutoff: Cutoff,
+) {
+  require space.is_finite(source), space.is_finite(query), square.contains(source)
+  claim if is_surely_outside(square, query, cutoff) { not is_inside(source, query, cutoff) }
+  claim if is_surely_inside(square, query, cutoff) { is_inside(source, query, cutoff) }
+
+  totals_keep_order(square, source, query, scale_for(cutoff), P.axes)
+}
+
+proof fn totals_keep_order<P: Position>(
+  square: Square<P>,
+  source: P,
+  query: P,
+  scale: F64,
+  axes: Int,
+) {
+  require space.is_finite(source), space.is_finite(query), square.contains(source)
+  require 0 <= axes <= P.axes, scale > 0.0, scale.is_finite()
+  claim rounding.are_in_order(
+    total_to_spot(square, :nearest, query, scale, axes),
+    total_to(source, query, scale, axes),
+    total_to_spot(square, :farthest, query, scale, axes),
+  )
+
+  if axes > 0 {
+    totals_keep_order(square, source, query, scale, axes - 1)
+    (x, start, from) =
+      (source.along(axes - 1), square.corner.along(axes - 1), query.along(axes - 1))
+    gaps_keep_order(x, start, square.side, from)
+    (near, own, far) = (
+      gap_to(:nearest, start, square.side, from),
+      (x - from).abs(),
+      gap_to(:farthest, start, square.side, from),
+    )
+    rounding.squares_keep_order(near, own, far, scale)
+    rounding.sums_keep_order(
+      total_to_spot(square, :nearest, query, scale, axes - 1),
+      total_to(source, query, scale, axes - 1),
+      total_to_spot(square, :farthest, query, scale, axes - 1),
+      scaled_square(near, scale),
+      scaled_square(own, scale),
+      scaled_square(far, scale),
+    )
+  }
+}
+
+proof fn gaps_keep_order(x: F64, start: F64, side: F64, from: F64) {
+  require x.is_finite(), from.is_finite(), 0.0 <= x - start <= side
+  claim rounding.are_in_order(
+    gap_to(:nearest, start, side, from),
+    (x - from).abs(),
+    gap_to(:farthest, start, side, from),
+  )
+
+  is_between_edges(x, start, side)
+  prove start - from <= x - from <= outer_edge(start, side) - from
+}
+
+proof fn is_between_edges(x: F64, start: F64, side: F64) {
+  require x.is_finite(), 0.0 <= x - start <= side
+  claim start <= x <= outer_edge(start, side)
+
+  prove start <= x
+
+  edge = outer_edge(start, side)
+  if side == 0.0 {
+    prove x - start == 0.0
+    prove x == start
+  } else if edge < x {
+    prove start.is_finite()
+    prove edge - start <= x - start
+  }
+}
+
+// A query's own source is never left out.
+pub proof fn is_inside_at_query<P: Position>(query: P, cutoff: Cutoff) {
+  require space.is_finite(query)
+  claim is_inside(query, query, cutoff)
+
+  no_total_to_query(query, scale_for(cutoff), P.axes)
+}
+
+proof fn no_total_to_query<P: Position>(query: P, scale: F64, axes: Int) {
+  require space.is_finite(query), 0 <= axes <= P.axes, scale.is_finite()
+  claim total_to(query, query, scale, axes) == 0.0
+
+  if axes > 0 { no_total_to_query(query, scale, axes - 1) }
+}
+
+// However close another place is, its distance doesn't round to 0.
+pub proof fn is_outside_zero_elsewhere<P: Position>(source: P, query: P) {
+  require space.is_finite(source), space.is_finite(query), P.axes > 0
+  claim is_inside(source, query, 0.0)
+    == every axis in 0..P.axes { source.along(axis) == query.along(axis) }
+
+  is_zero_at_query(source, query, P.axes)
+}
+
+proof fn is_zero_at_query<P: Position>(source: P, query: P, axes: Int) {
+  spec total = total_to(source, query, rescaling, axes)
+
+  require space.is_finite(source), space.is_finite(query), 0 <= axes <= P.axes
+
+  claim total >= 0.0
+  claim (total == 0.0) == every axis in 0..axes { source.along(axis) == query.along(axis) }
+
+  if axes > 0 {
+    is_zero_at_query(source, query, axes - 1)
+    adds_gap(
+      total_to(source, query, rescaling, axes - 1),
+      source.along(axes - 1),
+      query.along(axes - 1),
+    )
+  }
+}
+
+proof fn adds_gap(total: F64, x: F64, from: F64) {
+  spec term = scaled_square((x - from).abs(), rescaling)
+
+  require total >= 0.0, x.is_finite(), from.is_finite()
+
+  claim total + term >= 0.0 and (total + term == 0.0) == (total == 0.0 and x == from)
+
+  if x != from {
+    gap = (x - from).abs()
+    prove gap > 0.0
+    prove gap >= 5e-324
+    rounding.squares_keep_order(5e-324, gap, gap, rescaling)
+    prove term > 0.0
+  }
+}
