@@ -41,7 +41,9 @@ demo/main.stet draws a heat map and moves particles in 3D. Run it with `stet run
 | `sums_on_sources(theta, law)` | Just the sum on each source, worked out on all cores. |
 | `sources()` | The sources, in the order that they were given. |
 
-An `Answer` has the `sum`, the indexes of the sources that were taken singly (`exact`), and the groups that were `approximated`. Each group has its `square`, the indexes of its `members`, and its `totals`: a weight and a center for each sign.
+Each of the four queries can also take a [`cutoff`](#cutoffs).
+
+An `Answer` has the `sum`, the indexes of the sources that were taken singly (`exact`), the groups that were `approximated`, and the sources that a cutoff `left_out`. Each group has its `square`, the indexes of its `members`, and its `totals`: a weight and a center for each sign.
 
 A position or a weight that isn't finite is refused, and so are weights whose total overflows.
 
@@ -57,10 +59,50 @@ A position or a weight that isn't finite is refused, and so are weights whose to
 
 Building that tree takes under 10 ms. A million points take 10 to 20 times as long. A square that contains the query is always opened, so n points in the very same place cost n² calls of the law. Spread a layout's points out before you start it.
 
+## Cutoffs
+If your law has a radius, pass it as the query's `cutoff`. Only the sources within that distance are counted, and the law is never called for the others. One tree serves any number of cutoffs.
+
+```stet
+import local/farpoints { Source, Tree }
+import random
+import vectors { Vec2, vec2 }
+
+const radius = 10.0
+
+// Past the radius this would rise again, but it's never called there.
+fn kernel(offset: Vec2<F64>, weight: F64) -> F64 {
+  weight * (1.0 - offset.length_squared() / (radius * radius)).powi(2)
+}
+
+fn main() {
+  var rng = random.new(1)
+  tree = Tree.new(List.filled_by(200_000, _ => Source {
+    position: vec2(256.0, 256.0) + vec2(rng.normal(), rng.normal()) * 60.0,
+    weight: 1.0,
+  }))
+
+  // A 512 by 512 heat map, with nothing approximated.
+  pixels = List.filled_by(512 * 512, i => vec2(F64(i % 512), F64(i / 512)))
+  heats = tree.sums_at(pixels, 0.0, kernel, cutoff: radius)
+  Console.print("heat in the middle: {heats[256 * 512 + 256].to_fixed(1)}")
+
+  spot = tree.influence_at(vec2(256.0, 256.0), 0.0, kernel, cutoff: radius)
+  Console.print("{spot.exact.size} sources were counted, and {spot.left_out.count()} left out")
+}
+```
+
+**A cutoff** is a finite number from 0 up, and any other panics. Test a number from outside with `Cutoff.of(x) else fail …`. Don't leave off the `else`, since a query takes `none` to mean no cutoff.
+
+**A source is inside** if `dx * dx + dy * dy + dz * dz <= cutoff * cutoff`, with one term for each axis, added from left to right. Each `d` is the source's coordinate minus the query's. It's all worked out in F64, even for F32 positions, so the offset that the law is given can be longer than the cutoff by a rounding. For a cutoff under 1e-120, the cutoff and each `d` are first multiplied by 2⁶⁰⁰, and for one over 1e120 they're divided by it. So there's no limit of scale, and at 0 only the sources at the query's very place are inside.
+
+**A square is a group** if it looks small, and its corners and all its members are inside. One that the cutoff crosses is opened whatever theta is, so the sources along the edge are taken singly. A cutoff that takes in much of the tree is therefore slower than none, unless theta is near 0.
+
+**What was left out** is recorded a square at a time, so a query takes no time for each source that's far outside. `left_out.count()` returns how many there are, and `left_out.indexes()` makes a list of them, in no particular order.
+
 ## Speed
 If you don't need records, use `sums_at` or `sums_on_sources`. They share one walk among nearby queries, and apply the law for eight of them at once. That's fastest if the law is plain arithmetic and square roots, and returns a float, a `Vec2` or a `Vec3`. Give `sums_at` all of your positions in one call, in any order.
 
-bench/jobs.stet times three jobs at a theta of 0.5. These are from four shared cores with AVX-512, and include the caller's own work and lists:
+bench/jobs.stet times four jobs, the first three at a theta of 0.5. These are from four shared cores with AVX-512, and include the caller's own work and lists:
 
 | Job | Time | Peak memory |
 |-|-|-|
@@ -69,20 +111,24 @@ bench/jobs.stet times three jobs at a theta of 0.5. These are from four shared c
 | A heat map of 200,000 sources, on a 2048 by 2048 grid | 0.4 s | 118 MB |
 | Then 200,000 single queries on that map, with records | 1.5 s | No more |
 
+The fourth is a 512 by 512 map of 200,000 clustered sources, with about 230 in a pixel's radius. At a theta of 0, it takes about 0.1 s with a cutoff, and 10 s without.
+
 The code is tuned for native builds. It builds for JavaScript and Wasm, but hasn't been timed there, and vector code can be slow in JavaScript.
 
 ## What's proved
 These are proved of the code that you run, for quadtrees and octrees of F64 and F32, and for every law that returns an F64 or a vector like the positions.
 
-**A single query**
-- Its record lists every source exactly once, singly or in one group, and lists nothing else. The exception is the source that `influence_on` is asked about, which it never lists.
-- Its sum is the law applied to just what the record lists, in that order, to the last bit.
+**A single query,** with any cutoff or none
+- Its record lists every source exactly once, singly, in one group or as left out, and lists nothing else. The exception is the source that `influence_on` is asked about, which it never lists.
+- Whatever theta is, the sources that are left out are just those outside the cutoff, by the test above. With no cutoff, none are.
+- At a cutoff of 0, that test passes just for a source at the query's very place.
+- Its sum is the law applied to just the single sources and the groups that the record lists, in that order, to the last bit.
 - Each group has two members or more, and they lie in its square. That square looked small at the query's theta, and doesn't contain the query.
 - At a theta of 0, there are no groups.
 - A group has a total for a sign just when one of its members has that sign, and that total is at least as heavy as any such member. So the signs don't cancel.
 
 **A batch**
-- `sums_at` and `sums_on_sources` return one sum for each query, in order, and it's the single query's sum to the last bit. So all of the above is true of what those sums are made of.
+- `sums_at` and `sums_on_sources` return one sum for each query, in order, and it's the single query's sum at the same cutoff, to the last bit. So all of the above is true of what those sums are made of.
 
 **Building, and ending**
 - Building a tree ends, with at most two squares for each source, even if points coincide. Every square contains its sources.
@@ -90,7 +136,7 @@ These are proved of the code that you run, for quadtrees and octrees of F64 and 
 - A tree keeps the sources that it was given. They're refused for not being finite exactly when one isn't, and so are a query's positions.
 
 **Where the proofs stop**
-- "Contains" and "looked small" are worked out in F64, with its rounding, and an offset in the positions' own floats. Nothing is proved about how near a sum is to the direct one.
+- "Contains" and "looked small" are worked out in F64, with its rounding, and an offset in the positions' own floats. So is "inside". Nothing is proved about how near a sum is to the direct one.
 - They're about calls that return. That the package doesn't panic on good input is only tested.
 - They take it that a parallel loop gives a plain loop's result, and that the stack doesn't run out. Building recurses once for each level, and the most extreme floats make about 2,100 levels, which fit in a native stack of 1 MB.
 - Your own `Position` or `Summable`, and other result types, are only tested here.
@@ -105,7 +151,11 @@ The public claims are in farpoints.stet. src/model.stet says what a query takes 
 - Each group's totals are its members' weights added up, and each center is their weighted mean, apart from rounding. Sources are refused as too heavy just when a total overflows.
 - Each square is the smallest around its sources, so a query opens few of them.
 - Sums match the direct sum at a theta of 0, apart from rounding, and stay near it for small thetas.
-- A batch doesn't call the law for a source and itself. It's only proved that no such call is in a sum.
+- A batch doesn't call the law for a source and itself, and no query calls it for a source outside the cutoff. It's only proved that no such call is in a sum. That no outside source is in a group's totals rests on the first item here.
+- The cutoff's test is right about the true distance, apart from rounding, at every scale.
+- A square that looks small and lies wholly inside the cutoff is still taken as a group.
+- A query's time doesn't depend on how many sources are far outside its cutoff.
+- `left_out.count()` and `left_out.indexes()` give what the record lists.
 - Every record and every sum is exactly that of the plain version in tests/plain, which has proofs of its own. test/large.sh also checks that on large inputs, with several cores and vector instructions.
 
-Theta's range and a source's index are checked at run time, and a bad one panics. `Theta.of(x)` tests a number from outside. Many of the package's own indexes are also checked at run time.
+The ranges of theta and of a cutoff, and a source's index, are checked at run time, and a bad one panics. `Theta.of(x)` tests a number from outside. Many of the package's own indexes are also checked at run time.
