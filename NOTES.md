@@ -14,9 +14,8 @@
 8. The record lists each source exactly once, singly, in a group or as left out, except the query's own, which it never lists.
 
 ## Other rules
-- One test of the two positions and the cutoff says whether a source is inside. Theta, the other sources and batches have no part in it.
-- With a cutoff, a square is a group just when it looks small, and its farthest corner and all its members are inside. So one whose members are all inside is still opened if an empty corner of it isn't.
-- A query's time, and the time to make its record, depend on what's near it and not on how many sources are outside.
+- With a cutoff, a square whose members are all inside is still opened if an empty corner of it is outside.
+- Which sources `left_out` has by the square, and which singly, isn't promised. Only the two together are.
 - A group's center is a position, and is rounded to one at each merge. So F32 points far from the origin lose some accuracy.
 - Each square is fitted to its own sources, starting at their lowest coordinates, and contains its edges. So recorded squares don't lie on a fixed grid, and neighbors can overlap.
 - A square of 8 sources or fewer isn't split. When it's opened, all of them are taken singly.
