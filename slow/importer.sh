@@ -8,7 +8,7 @@ cd "$folder"
 stet new . tool empty
 stet add "$package" local/farpoints
 cat > src/main.stet <<'END'
-import local/farpoints { Answer, Source, Theta, Tree }
+import local/farpoints { Answer, Cutoff, Source, Theta, Tree }
 import vectors { Vec3, vec3 }
 
 type Point = Vec3<F32>
@@ -46,6 +46,23 @@ fn ask_at(tree: Tree<Point>, position: Point, theta: Theta) -> Answer<Point, Poi
   tree.influence_at(position, theta, gravity)
 }
 
+fn ask_within(tree: Tree<Point>, position: Point, cutoff: Cutoff) -> Answer<Point, Point> {
+  claim if succeeds {
+    every index, source in tree.sources() {
+      result.times_left_out(index) == Int(not farpoints.is_inside(source.position, position, cutoff))
+    }
+  }
+
+  tree.influence_at(position, 0.5, gravity, cutoff)
+}
+
+fn sum_on_first(tree: Tree<Point>, law: pure fn(Point, F64) -> Point) -> Point {
+  require tree.sources().size > 0
+  claim identical(result, tree.sum_on(0, 0.5, law))
+
+  tree.sums_on_sources(0.5, law)[0]
+}
+
 fn batches_agree(tree: Tree<Point>, own: Size, law: pure fn(Point, F64) -> Point) -> ProofOnly<Bool> {
   require own < tree.sources().size
   claim if succeeds { result }
@@ -61,6 +78,8 @@ fn main() {
   tree = build(List.filled_by(100, index => vec3(F32(index), 1.0, 2.0)))
   _ = ask_on(tree, 0, 0.5, gravity)
   _ = ask_at(tree, vec3(0.0, 0.0, 0.0), 0.5)
+  _ = ask_within(tree, vec3(0.0, 0.0, 0.0), 10.0)
+  _ = sum_on_first(tree, gravity)
   _ = batches_agree(tree, 0, gravity)
 }
 END
