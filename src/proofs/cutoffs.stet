@@ -4,7 +4,7 @@ part of cutoffs
 
 // What `is_inside` adds up, over the first few axes.
 spec fn total_to<P: Position>(source: P, query: P, scale: F64, axes: Int) -> F64 {
-  require axes <= P.axes
+  require axes <= max(P.axes, 0)
 
   if axes <= 0 { return 0.0 }
   gap = (source.along(axes - 1) - query.along(axes - 1)).abs()
@@ -19,7 +19,7 @@ spec fn total_to_spot<P: Position>(
   scale: F64,
   axes: Int,
 ) -> F64 {
-  require axes <= P.axes
+  require axes <= max(P.axes, 0)
 
   if axes <= 0 { return 0.0 }
   gap = gap_to(spot, square.corner.along(axes - 1), square.side, query.along(axes - 1))
