@@ -45,6 +45,7 @@ fn query<P: Position + Summable>(sources: [Source<P>], theta: Theta, cutoff: Cut
 
   plain = Layout.new(sources)
   for index, source in sources {
+    // No other proof uses this lemma, so this call is what has it proved for each kind of tree.
     proof cutoffs.is_outside_zero_elsewhere(source.position, sources[0].position)
     _ = answers.answer(
       plain,

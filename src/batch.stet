@@ -194,7 +194,6 @@ fn sum_alone<P: Position, S: Summable>(
   claim identical(result, model.sum_for(tree, position, settings, none, law))
 
   plan = walk.plan(tree, Query { position, settings })
-  prove every index in plan.singles { 0 <= index < tree.sources.size }
   var sum = sums.of_sources(tree.sources, plan.singles, position, law)
   spec singles = weights.sources_at(tree.sources, plan.singles)
   for at, place in plan.groups {
@@ -585,9 +584,6 @@ fn keep_inside<P: Position>(edit singles: [Term<P>], positions: [P], cutoff: Cut
   claim are_kept(singles, old singles, positions, cutoff)
 
   for slot in 0..singles.size {
-    invariant are_kept(singles[..slot], (old singles)[..slot], positions, cutoff)
-    invariant identical(singles[slot..], (old singles)[slot..])
-
     Term { source, queries } = singles[slot]
     singles[slot].queries =
       those_where(queries, positions, at => cutoffs.is_inside(source.position, at, cutoff))

@@ -269,7 +269,6 @@ pub proof fn square_tells<P: Position>(
         not cutoffs.is_surely_inside(square, position, cutoff)
       }
   } by {
-    lane_is_sound(tree, at, lane)
     cutoffs.agrees_with_square(square, tree.sources[index].position, position, cutoff)
   }
 }
@@ -378,26 +377,10 @@ proof fn is_on_its_side<P: Position>(tree: Layout<P>, position: P, settings: Set
   claim times_in(tree, places, index) == 0
 
   prove every place in places { members_at(tree, place).count_of(index) == 0 } by {
-    prove takes(tree, position, settings, way, place / lanes, place % lanes)
     if settings.cutoff is some(cutoff) {
       square_tells(tree, position, cutoff, place / lanes, place % lanes)
     }
   }
-}
-
-pub proof fn counts_on_each_side<P: Position>(
-  tree: Layout<P>,
-  position: P,
-  cutoff: Cutoff?,
-  indexes: [Int],
-  index: Int,
-) {
-  spec is_in = is_inside(tree, position, cutoff, index)
-
-  claim inside_of(tree, position, cutoff, indexes).count_of(index)
-    == if is_in { indexes.count_of(index) } else { 0 }
-  claim outside_of(tree, position, cutoff, indexes).count_of(index)
-    == if is_in { 0 } else { indexes.count_of(index) }
 }
 
 // Each other source is in one place: a leaf that's reached, or else a group if it's inside, and a

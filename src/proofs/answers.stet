@@ -55,14 +55,11 @@ proof fn counts_one<P: Position, S>(
   claim if answer.exact.has(index) { 0 <= index < tree.sources.size }
 
   model.takes_each_source_once(tree, query.position, query.settings, query.own, index)
-  reached = model.reached(tree, query.position, query.settings, query.own)
-  model.counts_on_each_side(tree, query.position, query.settings.cutoff, reached, index)
   prove answer.approximated.sum(group => group.members.count_of(index))
     == model.times_in(tree, plan.groups, index)
   prove answer.left_out.squares.sum(members => members.count_of(index))
     == model.times_in(tree, plan.outside, index)
   prove model.times_in(tree, plan.groups, index) >= 0
-  prove model.times_in(tree, plan.outside, index) >= 0
 }
 
 proof fn has_sound_groups<P: Position, S>(

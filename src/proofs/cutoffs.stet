@@ -92,16 +92,10 @@ proof fn is_between_edges(x: F64, start: F64, side: F64) {
   require x.is_finite(), 0.0 <= x - start <= side
   claim start <= x <= outer_edge(start, side)
 
-  prove start <= x
-
   edge = outer_edge(start, side)
-  if side == 0.0 {
-    prove x - start == 0.0
-    prove x == start
-  } else if edge < x {
-    prove start.is_finite()
-    prove edge - start <= x - start
-  }
+
+  // If x were past the edge, it would be farther past the start than the side is long.
+  if side != 0.0 and edge < x { prove edge - start <= x - start }
 }
 
 // A query's own source is never left out.
@@ -155,9 +149,6 @@ proof fn adds_gap(total: F64, x: F64, from: F64) {
 
   if x != from {
     gap = (x - from).abs()
-    prove gap > 0.0
-    prove gap >= 5e-324
     rounding.squares_keep_order(5e-324, gap, gap, rescaling)
-    prove term > 0.0
   }
 }

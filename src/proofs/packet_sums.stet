@@ -83,7 +83,6 @@ proof fn share_is_kept<P: Position>(
   if after.size > 0 {
     last = after.size - 1
     share_is_kept(after[..last], before[..last], positions, cutoff, k)
-    prove is_kept(after[last], before[last], positions, cutoff)
   }
 }
 

@@ -135,11 +135,8 @@ proof fn pass_lanes<P: Position>(
     taken(tree, position, settings, way, at, lane)
       == (if lane < lanes { one(at, bits, lane) } else { [] })
         + taken(tree, position, settings, way, at, lane + 1)
-  } by {
-    unfold taken(tree, position, settings, way, at, lane)
   }
 
-  prove every lane in 0..lanes { from <= lane < to or one(at, bits, lane) == [] }
   cases from, to
 }
 
