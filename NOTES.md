@@ -1,20 +1,26 @@
 # Notes
 
 ## Open questions
-- The ticket gives the record a third part, and says that programs with no cutoff need no edit. Both hold for code that reads, builds or compares an `Answer`. But Stet refuses a pattern that leaves out a field, so `Answer { sum, exact, approximated } = …` now needs a `..` at its end. Avoiding that would take a second set of calls, with a second type of record.
+None.
 
 ## Rules that must always hold
+A trial is a query too. It's made from the trial position, and the source that's tried is its own.
+
 1. At any theta, every source inside the cutoff is counted exactly once in a query, either by itself or in one group. No source outside it is counted at all, or passed to the law. With no cutoff, every source is inside.
-2. A point never influences itself, not even as part of a group, with or without a cutoff.
+2. A point never influences itself, not even as part of a group, with or without a cutoff, and wherever it's tried.
 3. A square that contains the query is always opened, with or without a cutoff.
 4. At the strictest setting, nothing is approximated.
 5. Coincident points never cause endless splitting.
 6. Positive and negative weights never cancel inside a group: each sign keeps its own total and center.
 7. The record tells the truth: the sum is made of what it lists as taken singly or in groups, and nothing else.
 8. The record lists each source exactly once, singly, in a group or as left out, except the query's own, which it never lists.
+9. A trial at the source's own position gives the sum and the record of the plain query on that source, to the last bit.
+10. A trial neither changes the tree nor builds or copies one.
 
 ## Other rules
 - With a cutoff, a square whose members are all inside is still opened if an empty corner of it is outside.
+- A trial opens each square that has its source as a member, however small it looks, and even outside the cutoff. One that only overlaps the source's old place is treated like any other.
+- A trial with a bad index panics, even if its position isn't finite either.
 - Which sources `left_out` has by the square, and which singly, isn't promised. Only the two together are.
 - A group's center is a position, and is rounded to one at each merge. So F32 points far from the origin lose some accuracy.
 - Each square is fitted to its own sources, starting at their lowest coordinates, and contains its edges. So recorded squares don't lie on a fixed grid, and neighbors can overlap.
