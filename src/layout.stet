@@ -124,6 +124,29 @@ pub inline fn Layout.members(self, place: Place) -> [Int] {
   @nodes[place / lanes].members(place % lanes, @order)
 }
 
+// Returns where a source is in the order. A table of these would slow every build, so this searches
+// the squares that contain the source. Neighbors can overlap, so it may have to try several.
+pub fn Layout.slot_of(self, index: Int) -> Size {
+  require 0 <= index < @sources.size
+
+  position = @sources[index].position
+  var waiting: List<Size> = [0]
+  while waiting.pop() is some(at) {
+    node = @nodes[at]
+    if node.has_more() { waiting.push(at + 1) }
+    for lane in 0..lanes {
+      if not node.square(lane).contains(position) { continue }
+      if node.children[lane] > 0 {
+        waiting.push(at + node.children[lane])
+      } else if node.members(lane, @order).find(index) is some(found) {
+        return node.bounds[lane] + found
+      }
+    }
+  }
+
+  panic("a source isn't in the squares that contain it")
+}
+
 // Whether a square's corners and members are all inside a cutoff. The members are only looked at if
 // the cutoff all but touches a corner.
 pub inline fn Layout.is_all_inside(self, place: Place, query: P, cutoff: Cutoff) -> Bool {
