@@ -273,6 +273,23 @@ pub fn Tree.influence_on<P: Position, S: Summable>(
   @answer(@query_on(index, Settings { theta, cutoff }), law)
 }
 
+// Does what influence_on does, as if that source were at another position. The source has no
+// influence from its old place, and the tree doesn't change.
+pub fn Tree.trial<P: Position, S: Summable>(
+  self,
+  index: Int,
+  position: P,
+  theta: Theta,
+  law: pure fn(P, F64) -> S,
+  cutoff: Cutoff? = none,
+) -> Answer<P, S> fails QueryNotFinite {
+  from self
+  require 0 <= index < @sources().size
+
+  settings = Settings { theta, cutoff, tried_slot: @layout.slot_of(index) }
+  @answer(Query { ..query_at(position, settings), own: index }, law)
+}
+
 // Returns influence_at's sum for each position. It uses every core, and keeps no records.
 pub fn Tree.sums_at<P: Position, S: Summable>(
   self,

@@ -181,6 +181,16 @@ pub fn Node.members(self, lane: Lane, order: [Int]) -> [Int] {
   order[@bounds[lane]..@bounds[lane + 1]]
 }
 
+// Returns a mask of the square, if any, that has the source at a slot of the order.
+pub inline fn Node.with_slot(self, slot: Size) -> u8 {
+  var found: u8 = 0
+  for lane in 0..lanes {
+    found |= u8(@bounds[lane] <= slot < @bounds[lane + 1]) << lane
+  }
+
+  found
+}
+
 // Returns a mask of the squares that look small from a position.
 pub inline fn Node.small_from(self, position: P, theta: Theta) -> u8 {
   spec is_valid = @is_proper() and space.is_finite(position)

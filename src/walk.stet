@@ -137,6 +137,11 @@ inline fn work_in<P: Position>(tree: Layout<P>, query: Query<P>, at: Size) -> Wo
     grouped = all_inside_in(tree, at, grouped & ~outside, query.position, cutoff)
   }
 
+  if query.settings.tried_slot is some(slot) {
+    others = ~node.with_slot(slot)
+    (grouped, outside) = (grouped & others, outside & others)
+  }
+
   work_of(node.split, node.leaves, grouped, outside)
 }
 
