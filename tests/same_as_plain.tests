@@ -6,7 +6,7 @@ import ./plain/answers
 import ./plain/layout { Layout }
 import ./plain/walk { Query }
 
-// Compares both batches, and both single queries, at every `stride`th source and position.
+// Compares both batches, both single queries and trials, at every `stride`th source and position.
 fn compare<P: Position + Equal, S: Summable + Equal>(
   sources: [Source<P>],
   positions: [P],
@@ -20,6 +20,7 @@ fn compare<P: Position + Equal, S: Summable + Equal>(
   for own in 0..sources.size by stride {
     expected = answers.answer(plain, Query { position: sources[own].position, theta, own }, law)
     expect tree.influence_on(own, theta, law) == expected
+    expect tree.trial(own, sources[own].position, theta, law) == expected
     expect on_sources[own] == expected.sum
   }
 
@@ -29,6 +30,11 @@ fn compare<P: Position + Equal, S: Summable + Equal>(
     expected = answers.answer(plain, Query { position: positions[at], theta }, law)
     expect tree.influence_at(positions[at], theta, law) == expected
     expect at_positions[at] == expected.sum
+
+    if sources.is_empty() { continue }
+    own = sources.size - 1 - at % sources.size
+    expect tree.trial(own, positions[at], theta, law)
+      == answers.answer(plain, Query { position: positions[at], theta, own }, law)
   }
 }
 
@@ -144,10 +150,12 @@ test "a caller's own positions and sums give the plain answers" (sample: Sample,
 fn check_counts<P: Position>(sample: Sample, theta: Theta) {
   tree = Tree.new(samples.sources<P>(sample))
   for own in 0..tree.sources().size by 17 {
-    answer = tree.influence_on(own, theta, digest)
-    var listed = answer.exact + [own]
-    for group in answer.approximated { listed.extend(group.members) }
-    expect listed.sorted() == List.filled_by(sample.count, index => index)
+    away = P.from_axes(axis => F64(own + axis))
+    for answer in [tree.influence_on(own, theta, digest), tree.trial(own, away, theta, digest)] {
+      var listed = answer.exact + [own]
+      for group in answer.approximated { listed.extend(group.members) }
+      expect listed.sorted() == List.filled_by(sample.count, index => index)
+    }
   }
 }
 
@@ -203,7 +211,9 @@ fn compare_within<P: Position + Equal, S: Summable + Equal>(
   for own in 0..sources.size by stride {
     query = Query { position: sources[own].position, theta, own, cutoff }
     expected = answers.answer(plain, query, law)
-    expect answers.agrees(tree.influence_on(own, theta, law, cutoff), expected)
+    answer = tree.influence_on(own, theta, law, cutoff)
+    expect answers.agrees(answer, expected)
+    expect tree.trial(own, sources[own].position, theta, law, cutoff) == answer
     expect on_sources[own] == expected.sum
   }
 
@@ -213,6 +223,13 @@ fn compare_within<P: Position + Equal, S: Summable + Equal>(
     expected = answers.answer(plain, Query { position: positions[at], theta, cutoff }, law)
     expect answers.agrees(tree.influence_at(positions[at], theta, law, cutoff), expected)
     expect at_positions[at] == expected.sum
+
+    if sources.is_empty() { continue }
+    own = sources.size - 1 - at % sources.size
+    expect answers.agrees(
+      tree.trial(own, positions[at], theta, law, cutoff),
+      answers.answer(plain, Query { position: positions[at], theta, own, cutoff }, law),
+    )
   }
 }
 

@@ -10,7 +10,6 @@ pub fn answer<P: Position, S: Summable>(
   law: pure fn(P, F64) -> S,
 ) -> Answer<P, S> {
   from tree
-  proved require query.fits(tree)
   claim every index in 0..tree.sources.size {
     result.times_counted(index) + result.times_left_out(index) == Int(index != query.own)
   }

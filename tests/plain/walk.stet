@@ -2,21 +2,15 @@
 import ./layout { Layout }
 import ../../src/space { Position, Theta }
 
-// If the query is for one of the sources, `own` is its index.
+// If the query is for one of the sources, `own` is its index. In a trial, `position` needn't be
+// that source's.
 pub data Query<P: Position> { position: P, theta: Theta, own: Int? = none, cutoff: F64? = none }
-
-// A query for a source is made from that source's position.
-pub spec fn Query.fits(self, tree: Layout<P>) -> Bool {
-  own = @own else return true
-  0 <= own < tree.sources.size and identical(@position, tree.sources[own].position)
-}
 
 // `groups` has indexes of cells, and `singles` has indexes of sources. It has those outside the
 // cutoff too, since this walk skips nothing.
 pub data Plan { groups: List<Int>, singles: List<Int> }
 
 pub fn plan<P: Position>(tree: Layout<P>, query: Query<P>) -> Plan {
-  proved require query.fits(tree)
   claim terminates
   claim every index in result.singles { 0 <= index < tree.sources.size }
   claim every at in result.groups {
@@ -49,9 +43,8 @@ pub fn plan<P: Position>(tree: Layout<P>, query: Query<P>) -> Plan {
     // A lone source is always exact, so it isn't recorded as a group.
     if cell.end - cell.start > 1
         and cell.square.looks_small(query.position, query.theta)
-        and is_all_inside(tree, at, query) {
-      // A square contains its members, so one that held the query's own source would look large.
-      prove if query.own is some(own) { not tree.members(at).has(own) }
+        and is_all_inside(tree, at, query)
+        and not (query.own is some(own) and tree.members(at).has(own)) {
       groups.push(at)
       at = cell.next
       continue

@@ -13,8 +13,9 @@ fn check_plan<P: Position>(tree: Layout<P>, query: Query<P>) {
   expect counted.sorted() == indexes.filter(index => index != query.own)
   expect query.theta > 0.0 or groups.is_empty()
 
-  // Only squares that look large are opened.
+  // Only squares that look large are opened, and those that have the query's own source.
   for at, cell in tree.cells {
+    if query.own is some(own) and tree.members(at).has(own) { continue }
     if tree.members(at).size > 1 and cell.square.looks_small(query.position, query.theta) {
       expect groups.any(group => group <= at < tree.cells[group].next)
     }
@@ -27,6 +28,7 @@ fn check_plans<P: Position>(sample: Sample, position: P) {
     check_plan(tree, Query { position, theta })
     for own in 0..tree.sources.size by 100 {
       check_plan(tree, Query { position: tree.sources[own].position, theta, own })
+      check_plan(tree, Query { position, theta, own })
     }
   }
 }
