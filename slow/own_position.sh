@@ -36,6 +36,7 @@ fn make_every_call(tree: Tree<Pixel>, law: pure fn(Pixel, F64) -> F64) {
   _ = tree.sums_on_sources(0.5, law)
   _ = tree.influence_on(0, 0.5, law, cutoff: 3.0)
   _ = tree.sums_on_sources(0.5, law, cutoff: 3.0)
+  _ = tree.trial(0, Pixel { x: 0, y: 0 }, 0.5, law, cutoff: 3.0)
 }
 
 fn twice(x: u8) -> Int {

@@ -47,8 +47,10 @@ fn main() {
   Console.print("{on[0].calls} {on[1].calls} {at[0].calls} {at[1].calls}")
   near = tree.influence_on(0, 0.0, count, cutoff: 0.0)
   Console.print("{near.left_out.count()} {tree.sums_on_sources(0.0, count, cutoff: 0.0)[0].calls}")
+  Console.print("{tree.trial(0, positions[1], 0.0, count, cutoff: 0.0).sum.calls}")
 }
 END
 stet prove
 test "$(stet run src/main.stet)" = "99 99 100 100
-94 5"
+94 5
+6"

@@ -40,6 +40,7 @@ fn make_every_call<S: Summable>(tree: Tree<Vec2<F64>>, law: pure fn(Vec2<F64>, F
   _ = tree.influence_at(vec2(0.0, 0.0), 0.5, law, cutoff: 3.0).left_out.indexes()
   _ = tree.sums_at([vec2(0.0, 0.0)], 0.5, law, cutoff: 3.0)
   _ = tree.sums_on_sources(0.5, law, cutoff: 3.0)
+  _ = tree.trial(0, vec2(0.0, 0.0), 0.5, law, cutoff: 3.0)
 }
 
 fn twice(x: u8) -> Int {

@@ -1,6 +1,6 @@
-// Compares the package with the plain version on large inputs, and checks that a cutoff saves time.
-// test/large.sh builds and runs this, because `stet test` uses neither several cores nor vector
-// instructions.
+// Compares the package with the plain version on large inputs, and checks that a cutoff saves time
+// and that a trial is quick. test/large.sh builds and runs this, because `stet test` uses neither
+// several cores nor vector instructions.
 import farpoints { Cutoff, Position, Source, Summable, Tree }
 import random
 import vectors { Vec2, Vec3, vec2 }
@@ -52,6 +52,7 @@ fn compare<P: Position + Equal, S: Summable + Equal>(
     }
   }
 
+  compare_trials(name, tree, plain, positions, none, law)
   Console.print("{name}: the same")
 }
 
@@ -83,7 +84,28 @@ fn compare_within<P: Position + Equal, S: Summable + Equal>(
     }
   }
 
+  compare_trials(name, tree, plain, positions, cutoff, law)
   Console.print("{name}, with a cutoff: the same")
+}
+
+fn compare_trials<P: Position + Equal, S: Summable + Equal>(
+  name: Str,
+  tree: Tree<P>,
+  plain: Layout<P>,
+  positions: [P],
+  cutoff: Cutoff?,
+  law: pure fn(P, F64) -> S,
+) {
+  (sources, theta) = (tree.sources(), 0.5)
+  for own in 0..sources.size by 499 {
+    position = positions[7 * own % positions.size]
+    expected = answers.answer(plain, Query { position, theta, own, cutoff }, law)
+    if not answers.agrees(tree.trial(own, position, theta, law, cutoff), expected)
+        or tree.trial(own, sources[own].position, theta, law, cutoff)
+          != tree.influence_on(own, theta, law, cutoff) {
+      panic("{name}: a trial of source {own} differs")
+    }
+  }
 }
 
 fn compare_clusters<P: Position + Summable + Equal>(name: Str, edit rng: random.Rng) {
@@ -110,6 +132,24 @@ fn check_time_among_a_million() {
   elapsed = Clock.monotonic() - start
   if elapsed >= 1s { panic("a million: 10,000 queries took {elapsed}") }
   Console.print("a million: 10,000 queries in {elapsed.ms()} ms")
+  check_time_of_trials(tree)
+}
+
+// The second position is so far from the source that its old place is outside the cutoff.
+fn check_time_of_trials(million: Tree<Vec2<F64>>) {
+  for (position, inside) in [(vec2(500.5, 500.5), 3), (vec2(10.5, 10.5), 4)] {
+    start = Clock.monotonic()
+    for _ in 0..10_000 {
+      answer = million.trial(500_500, position, 0.0, (_, weight) => weight, cutoff: 1.0)
+      if answer.sum != F64(inside) or answer.left_out.count() != 999_999 - inside {
+        panic("a million: a trial's answer is wrong")
+      }
+    }
+
+    elapsed = Clock.monotonic() - start
+    if elapsed >= 1s { panic("a million: 10,000 trials took {elapsed}") }
+    Console.print("a million: 10,000 trials in {elapsed.ms()} ms")
+  }
 }
 
 // bench/jobs.stet times a whole map. This takes one row in 25, to be quick without the cutoff.
