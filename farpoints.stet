@@ -285,8 +285,43 @@ pub fn Tree.trial<P: Position, S: Summable>(
 ) -> Answer<P, S> fails QueryNotFinite {
   from self
   require 0 <= index < @sources().size
+  claim terminates
+  claim fails == not space.is_finite(position)
+  claim if succeeds and identical(position, @sources()[index].position) {
+    identical(result, @influence_on(index, theta, law, cutoff))
+  }
+
+  claim if succeeds {
+    identical(result.sum, result.sum_of_record(@sources(), position, law))
+  }
+
+  claim if succeeds {
+    result.times_counted(index) == 0 and result.times_left_out(index) == 0
+  }
+
+  claim if succeeds {
+    every other, source in @sources() {
+      other == index
+        or result.times_counted(other) == Int(is_inside(source.position, position, cutoff))
+    }
+  }
+
+  claim if succeeds {
+    every other in 0..@sources().size {
+      other == index or result.times_counted(other) + result.times_left_out(other) == 1
+    }
+  }
+
+  claim if succeeds {
+    every group in result.approximated { not group.square.contains(position) }
+  }
+
+  claim if succeeds { result.is_record_of(@sources()) }
+  claim if succeeds { result.has_only_small_groups(position, theta) }
+  claim if succeeds and theta == 0.0 { result.approximated.is_empty() }
 
   settings = Settings { theta, cutoff, tried_slot: @layout.slot_of(index) }
+  proof in_place_takes_same(@layout, settings, index)
   @answer(Query { ..query_at(position, settings), own: index }, law)
 }
 
@@ -345,6 +380,7 @@ fn Tree.answer<P: Position, S: Summable>(
     result.terms(@sources()),
     model.terms_for(@layout, query.position, query.settings, query.own),
   )
+  claim result.follows_model(@layout, query)
   claim if query.fits(@layout) {
     every index in 0..@sources().size { result.accounts_for(@layout, query, index) }
   }

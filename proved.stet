@@ -64,6 +64,7 @@ fn query_with<P: Position, S: Summable>(
   for index, source in tree.sources() {
     _ = tree.influence_on(index, theta, law, cutoff)
     _ = tree.influence_at(source.position, theta, law, cutoff)
+    _ = tree.trial(0, source.position, theta, law, cutoff)
   }
 
   _ = tree.sums_at(tree.sources().map(source => source.position), theta, law, cutoff)

@@ -56,6 +56,24 @@ fn ask_within(tree: Tree<Point>, position: Point, cutoff: Cutoff) -> Answer<Poin
   tree.influence_at(position, 0.5, gravity, cutoff)
 }
 
+fn try_first(
+  tree: Tree<Point>,
+  position: Point,
+  law: pure fn(Point, F64) -> Point,
+) -> Answer<Point, Point> {
+  require tree.sources().size > 0
+  claim terminates
+  claim if succeeds {
+    every index in 0..tree.sources().size { result.times_counted(index) == Int(index != 0) }
+  }
+
+  claim if succeeds and identical(position, tree.sources()[0].position) {
+    if tree.influence_on(0, 0.5, law) returns plain { identical(result, plain) }
+  }
+
+  tree.trial(0, position, 0.5, law)
+}
+
 fn sum_on_first(tree: Tree<Point>, law: pure fn(Point, F64) -> Point) -> Point {
   require tree.sources().size > 0
   claim identical(result, tree.sum_on(0, 0.5, law))
@@ -79,6 +97,7 @@ fn main() {
   _ = ask_on(tree, 0, 0.5, gravity)
   _ = ask_at(tree, vec3(0.0, 0.0, 0.0), 0.5)
   _ = ask_within(tree, vec3(0.0, 0.0, 0.0), 10.0)
+  _ = try_first(tree, vec3(0.0, 0.0, 0.0), gravity)
   _ = sum_on_first(tree, gravity)
   _ = batches_agree(tree, 0, gravity)
 }

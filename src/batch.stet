@@ -43,7 +43,8 @@ data Term<P: Position> { source: Source<P>, queries: u64 }
 // A leaf's sources, which are order[start..end], and a bit for each query that takes them singly.
 data Leaf { start: Size, end: Size, queries: u64 }
 
-// It can be used again for any number of packets, which saves allocating its lists.
+// It can be used again for any number of packets, which saves allocating its lists. Its queries are
+// never trials.
 type Packet<P: Position> {
   settings: Settings,
   coordinates: List<[P.Coordinate; packet_size]>,  // A list of the queries' for each axis.
@@ -56,7 +57,7 @@ type Packet<P: Position> {
   // For each of those terms, a bit for each row of queries that it has any influence on.
   single_rows: List<u8> = [],
   group_rows: List<u8> = [],
-} where coordinates.size == P.axes and box.size == P.axes
+} where coordinates.size == P.axes and box.size == P.axes and settings.tried_slot is none
 
 // Returns the sum at each position, or none if any isn't finite.
 pub fn sums_at<P: Position, S: Summable>(

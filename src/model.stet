@@ -23,6 +23,33 @@ pub spec fn is_inside<P: Position>(
   cutoffs.is_inside(source.position, position, limit)
 }
 
+// Whether a square has the source that's being tried, if the query is a trial.
+pub spec fn has_tried<P: Position>(
+  tree: Layout<P>,
+  settings: Settings,
+  at: Int,
+  lane: Int,
+) -> Bool {
+  node = tree.nodes.get(at) else return false
+  slot = settings.tried_slot else return false
+  0 <= lane < lanes and node.bounds[lane] <= slot < node.bounds[lane + 1]
+}
+
+// A query for a source is made from that source's position, or is a trial of it.
+pub spec fn is_query_on<P: Position>(
+  tree: Layout<P>,
+  position: P,
+  settings: Settings,
+  own: Int,
+) -> Bool {
+  0 <= own < tree.sources.size
+    and if settings.tried_slot is some(slot) {
+      slot < tree.order.size and tree.order[slot] == own
+    } else {
+      identical(position, tree.sources[own].position)
+    }
+}
+
 pub spec fn is_outside<P: Position>(
   tree: Layout<P>,
   position: P,
@@ -35,6 +62,7 @@ pub spec fn is_outside<P: Position>(
   0 <= lane < lanes
     and (has_bit(node.leaves, lane) or has_bit(node.split, lane))
     and cutoffs.is_surely_outside(node.square(lane), position, cutoff)
+    and not has_tried(tree, settings, at, lane)
 }
 
 pub spec fn is_small<P: Position>(
@@ -74,6 +102,7 @@ pub spec fn is_group<P: Position>(
   is_small(tree, position, settings, at, lane)
     and not is_outside(tree, position, settings, at, lane)
     and is_all_inside(tree, position, settings.cutoff, at, lane)
+    and not has_tried(tree, settings, at, lane)
 }
 
 // How far ahead the node that a lane leads to is, or 0. One more lane leads to the next siblings.
@@ -343,19 +372,88 @@ pub proof fn group_is_sound<P: Position>(
   if space.is_endless(square.side) { space.when_never_small(square, position, settings.theta) }
 }
 
-// A square contains its members, so one that held the query's own source would look large.
-proof fn own_is_in_no_group<P: Position>(
+// A square contains its members, so from a member's position it neither looks small nor is outside.
+proof fn is_near_member<P: Position>(
   tree: Layout<P>,
   settings: Settings,
   own: Int,
-  place: Int,
+  at: Int,
+  lane: Int,
 ) {
-  require 0 <= own < tree.sources.size, place >= 0
-  require is_small(tree, tree.sources[own].position, settings, place / lanes, place % lanes)
-  claim members_at(tree, place).count_of(own) == 0
+  spec position = tree.sources[own].position
+  spec square = tree.nodes[at].square(lane)
 
-  (position, square) = (tree.sources[own].position, tree.nodes[place / lanes].square(place % lanes))
-  if square.contains(position) { space.when_never_small(square, position, settings.theta) }
+  require 0 <= own < tree.sources.size, 0 <= at < tree.nodes.size, 0 <= lane < lanes
+  require members_at(tree, at * lanes + lane).has(own)
+
+  claim not is_small(tree, position, settings, at, lane)
+  claim if settings.cutoff is some(cutoff) {
+    not cutoffs.is_surely_outside(square, position, cutoff)
+  }
+
+  lane_is_sound(tree, at, lane)
+  space.when_never_small(square, position, settings.theta)
+  if settings.cutoff is some(cutoff) {
+    cutoffs.is_inside_at_query(position, cutoff)
+    square_tells(tree, position, cutoff, at, lane)
+  }
+}
+
+// The query's own source is in no group, and in no square that's left out.
+proof fn own_is_reached<P: Position>(
+  tree: Layout<P>,
+  position: P,
+  settings: Settings,
+  own: Int,
+  way: Way,
+) {
+  spec places = taken(tree, position, settings, way, 0, 0)
+
+  require is_query_on(tree, position, settings, own), way is not :singly
+
+  claim times_in(tree, places, own) == 0
+
+  prove every place in places { members_at(tree, place).count_of(own) == 0 } by {
+    if settings.tried_slot is some(slot) {
+      is_once_in_order(tree, slot)
+    } else if members_at(tree, place).has(own) {
+      is_near_member(tree, settings, own, place / lanes, place % lanes)
+    }
+  }
+}
+
+// From the source's own position, the squares that a trial has to open are opened anyway.
+pub proof fn trial_in_place_takes_same<P: Position>(
+  tree: Layout<P>,
+  settings: Settings,
+  own: Int,
+  way: Way,
+  at: Int,
+  lane: Int,
+) {
+  spec position = tree.sources[own].position
+  spec plain = Settings { ..settings, tried_slot: none }
+
+  require 0 <= own < tree.sources.size, is_query_on(tree, position, settings, own)
+  decreases (tree.nodes.size - at, lanes + 1 - lane)
+
+  claim taken(tree, position, settings, way, at, lane)
+    == taken(tree, position, plain, way, at, lane)
+
+  unfold taken(tree, position, settings, way, at, lane)
+  unfold taken(tree, position, plain, way, at, lane)
+  if 0 <= at < tree.nodes.size and lane <= lanes {
+    if has_tried(tree, settings, at, lane) {
+      lane_is_sound(tree, at, lane)
+      is_near_member(tree, settings, own, at, lane)
+    }
+
+    if distance(tree, at, lane) > 0 {
+      trial_in_place_takes_same(tree, settings, own, way, at + distance(tree, at, lane), 0)
+    }
+
+    trial_in_place_takes_same(tree, settings, own, way, at, lane + 1)
+  }
 }
 
 proof fn once_in_range(size: Int, index: Int) {
@@ -397,9 +495,7 @@ pub proof fn takes_each_source_once<P: Position>(
   spec outside = taken(tree, position, settings, :left_out, 0, 0)
 
   require space.is_finite(position)
-  require if own is some(source) {
-    0 <= source < tree.sources.size and identical(position, tree.sources[source].position)
-  }
+  require if own is some(source) { is_query_on(tree, position, settings, source) }
 
   claim others_in(tree, leaves, own).count_of(index)
       + times_in(tree, groups, index)
@@ -417,10 +513,8 @@ pub proof fn takes_each_source_once<P: Position>(
   if tree.nodes.is_empty() {} else { takes_each_once(tree, position, settings, 0, 0, index) }
 
   if index == own {
-    if settings.cutoff is some(cutoff) { cutoffs.is_inside_at_query(position, cutoff) }
-    prove every place in groups { members_at(tree, place).count_of(index) == 0 } by {
-      own_is_in_no_group(tree, settings, index, place)
-    }
+    own_is_reached(tree, position, settings, index, :as_group)
+    own_is_reached(tree, position, settings, index, :left_out)
   }
 }
 

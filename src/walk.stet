@@ -15,10 +15,9 @@ import ./space { Position }
 // If the query is for one of the sources, `own` is its index.
 pub data Query<P: Position> { position: P, settings: Settings, own: Int? = none }
 
-// A query for a source is made from that source's position.
 pub spec fn Query.fits(self, tree: Layout<P>) -> Bool {
-  own = @own else return space.is_finite(@position)
-  0 <= own < tree.sources.size and identical(@position, tree.sources[own].position)
+  space.is_finite(@position)
+    and if @own is some(own) { model.is_query_on(tree, @position, @settings, own) }
 }
 
 // Each list is in the tree's order. `outside` has the squares that are left out whole. `singles`

@@ -10,6 +10,20 @@ spec fn Answer.lists(self, tree: Layout<P>, plan: Plan) -> Bool {
     and every at, place in plan.outside { @left_out.squares[at] == model.members_at(tree, place) }
 }
 
+// The record has just what the model takes, in the model's order.
+spec fn Answer.follows_model(self, tree: Layout<P>, query: Query<P>) -> Bool {
+  (position, settings) = (query.position, query.settings)
+  reached = model.reached(tree, position, settings, query.own)
+  groups = model.taken(tree, position, settings, :as_group, 0, 0)
+  outside = model.taken(tree, position, settings, :left_out, 0, 0)
+  @exact == model.inside_of(tree, position, settings.cutoff, reached)
+    and @left_out.singles == model.outside_of(tree, position, settings.cutoff, reached)
+    and @approximated.size == groups.size
+    and (every at, place in groups { is_group_at(@approximated[at], tree, place) })
+    and @left_out.squares.size == outside.size
+    and every at, place in outside { @left_out.squares[at] == model.members_at(tree, place) }
+}
+
 // The index is counted once if it's another source's that's inside, and left out once if that's
 // outside.
 spec fn Answer.accounts_for(self, tree: Layout<P>, query: Query<P>, index: Int) -> Bool {
@@ -83,4 +97,18 @@ spec fn is_sound<P: Position>(group: Group<P>, tree: Layout<P>, query: Query<P>)
     and group.square.is_small_from(query.position, query.settings.theta)
     and query.settings.theta != 0.0
     and not group.square.contains(query.position)
+}
+
+proof fn in_place_takes_same<P: Position>(tree: Layout<P>, settings: Settings, own: Int) {
+  spec position = tree.sources[own].position
+  spec plain = Settings { ..settings, tried_slot: none }
+
+  require 0 <= own < tree.sources.size, model.is_query_on(tree, position, settings, own)
+
+  claim every way: model.Way {
+    model.taken(tree, position, settings, way, 0, 0)
+      == model.taken(tree, position, plain, way, 0, 0)
+  } by {
+    model.trial_in_place_takes_same(tree, settings, own, way, 0, 0)
+  }
 }

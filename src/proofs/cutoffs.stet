@@ -47,7 +47,7 @@ proof fn totals_keep_order<P: Position>(
   axes: Int,
 ) {
   require space.is_finite(source), space.is_finite(query), square.contains(source)
-  require 0 <= axes <= P.axes, scale > 0.0, scale.is_finite()
+  require axes <= P.axes, scale > 0.0, scale.is_finite()
   claim rounding.are_in_order(
     total_to_spot(square, :nearest, query, scale, axes),
     total_to(source, query, scale, axes),
@@ -107,7 +107,7 @@ pub proof fn is_inside_at_query<P: Position>(query: P, cutoff: Cutoff) {
 }
 
 proof fn no_total_to_query<P: Position>(query: P, scale: F64, axes: Int) {
-  require space.is_finite(query), 0 <= axes <= P.axes, scale.is_finite()
+  require space.is_finite(query), axes <= P.axes, scale.is_finite()
   claim total_to(query, query, scale, axes) == 0.0
 
   if axes > 0 { no_total_to_query(query, scale, axes - 1) }

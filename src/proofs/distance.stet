@@ -15,7 +15,7 @@ pub proof fn when_never_small<P: Position>(square: Square<P>, query: P, theta: T
 }
 
 proof fn has_no_reach<P: Position>(square: Square<P>, query: P, theta: Theta, axes: Int) {
-  require 0 <= axes <= P.axes, theta == 0.0 or square.contains(query)
+  require axes <= P.axes, theta == 0.0 or square.contains(query)
   claim not square.reach_squared(query, theta, axes) > 0.0
 
   if axes > 0 {

@@ -379,3 +379,16 @@ proof fn holds_properly<P: Position>(node: Node<P>, sources: [Source<P>], order:
   require every lane in 0..lanes { node.holds(lane, sources, order, 0) }
   claim node.is_proper()
 }
+
+// One of the nodes that a search has yet to visit has this slot, or its later siblings do.
+spec fn leads_to<P: Position>(nodes: [Node<P>], waiting: [Size], slot: Int) -> Bool {
+  any at in waiting {
+    at < nodes.size and nodes[at].bounds[0] <= slot < nodes[at].end
+  }
+}
+
+spec fn lanes_waiting<P: Position>(tree: Layout<P>, waiting: [Size]) -> Int {
+  claim result >= 0
+
+  waiting.sum(at => model.lanes_left(tree, at, 0))
+}

@@ -405,6 +405,7 @@ proof fn cut<P: Position>(
   require 0 <= at < trip.tree.nodes.size,
     0 <= lane < lanes,
     trip.is_small_to(at, lane, queries, small)
+  require trip.settings.tried_slot is none
   require has_bit(node.leaves, lane) or has_bit(node.split, lane)
   require if trip.settings.cutoff is some(cutoff) {
     is_cut_off(trip.tree, at, lane, trip.positions, cutoff, queries, small, grouping, leaving)
