@@ -37,11 +37,12 @@ demo/main.stet draws a heat map and moves particles in 3D. Run it with `stet run
 | `Tree.new(sources)` | A quadtree for `Vec2` positions, or an octree for `Vec3`, of F64 or F32. Weights can have either sign. Build a new tree when the points move. |
 | `influence_at(position, theta, law)` | An `Answer`, with the influence of every source at that position. |
 | `influence_on(index, theta, law)` | An `Answer`, with the influence on one source of all the others. |
+| `trial(index, position, theta, law)` | An `Answer`, with the influence that one source would feel [at another position](#trials). |
 | `sums_at(positions, theta, law)` | Just the sum at each position, worked out on all cores. |
 | `sums_on_sources(theta, law)` | Just the sum on each source, worked out on all cores. |
 | `sources()` | The sources, in the order that they were given. |
 
-Each of the four queries can also take a [`cutoff`](#cutoffs).
+Each of the five queries can also take a [`cutoff`](#cutoffs).
 
 An `Answer` has the `sum`, the indexes of the sources that were taken singly (`exact`), the groups that were `approximated`, and the sources that a cutoff `left_out`. Each group has its `square`, the indexes of its `members`, and its `totals`: a weight and a center for each sign.
 
@@ -99,6 +100,37 @@ fn main() {
 
 **What was left out** is recorded a square at a time, so a query takes no time for each source that's far outside. `left_out.count()` returns how many there are, and `left_out.indexes()` makes a list of them, in no particular order.
 
+## Trials
+When someone drags a node, or an annealer tries a move, `trial` says what that one source would feel at the new place. It needs no new tree, and doesn't change the one that you have.
+
+```stet
+import local/farpoints { Source, Tree }
+import vectors { Vec2, vec2 }
+
+fn crowding(offset: Vec2<F64>, weight: F64) -> F64 { weight / (1.0 + offset.length_squared()) }
+
+fn main() {
+  var nodes = List.filled_by(10_000, i => vec2(F64(i % 100), F64(i / 100)))
+  tree = Tree.new(nodes.map(position => Source { position, weight: 1.0 }))
+
+  // Node 5050 is in the middle. Move it to whichever of these places is the least crowded.
+  var least = tree.influence_on(5050, 0.5, crowding).sum
+  for place in [vec2(50.5, 50.5), vec2(-3.0, 50.0), vec2(10.0, 10.0)] {
+    felt = tree.trial(5050, place, 0.5, crowding).sum
+    if felt < least { (nodes[5050], least) = (place, felt) }
+  }
+
+  // The tree still has it in the middle. Build a new one before you ask about other nodes.
+  Console.print("it moves to ({nodes[5050].x}, {nodes[5050].y}), and feels {least.to_fixed(1)}")
+}
+```
+
+Offsets, how large a square looks, and any cutoff are all measured from the trial position. That can be any finite position, even another source's, which then has an offset of zero. At the source's own position, a trial gives just what `influence_on` does.
+
+**The source has no influence from its old place,** and is in no part of the record. So each square that has it as a member is opened, however small it looks, and even if it's outside the cutoff.
+
+A trial takes about as long as `influence_on`. Among 50,000 points in 2D, at a theta of 0.5, both take about 4 microseconds. If the source is one of n in the very same place, both go through all n, wherever it's tried.
+
 ## Speed
 If you don't need records, use `sums_at` or `sums_on_sources`. They share one walk among nearby queries, and apply the law for eight of them at once. That's fastest if the law is plain arithmetic and square roots, and returns a float, a `Vec2` or a `Vec3`. Give `sums_at` all of your positions in one call, in any order.
 
@@ -119,7 +151,7 @@ The code is tuned for native builds. It builds for JavaScript and Wasm, but hasn
 These are proved of the code that you run, for quadtrees and octrees of F64 and F32, and for every law that returns an F64 or a vector like the positions.
 
 **A single query,** with any cutoff or none
-- Its record lists every source exactly once, singly, in one group or as left out, and lists nothing else. The exception is the source that `influence_on` is asked about, which it never lists.
+- Its record lists every source exactly once, singly, in one group or as left out, and lists nothing else. The exception is the source that `influence_on` or `trial` is asked about, which it never lists.
 - Whatever theta is, the sources that are left out are just those outside the cutoff, by the test above. With no cutoff, none are.
 - At a cutoff of 0, that test passes just for a source at the query's very place.
 - Its sum is the law applied to just the single sources and the groups that the record lists, in that order, to the last bit.
@@ -127,13 +159,18 @@ These are proved of the code that you run, for quadtrees and octrees of F64 and 
 - At a theta of 0, there are no groups.
 - A group has a total for a sign just when one of its members has that sign, and that total is at least as heavy as any such member. So the signs don't cancel.
 
+**A trial**
+- All of the above is true of a trial at any finite position, with the query at that position.
+- At the source's own position, its sum and its record are those of `influence_on`, to the last bit.
+- It can't change the tree, since it only borrows it.
+
 **A batch**
 - `sums_at` and `sums_on_sources` return one sum for each query, in order, and it's the single query's sum at the same cutoff, to the last bit. So all of the above is true of what those sums are made of.
 
 **Building, and ending**
 - Building a tree ends, with at most two squares for each source, even if points coincide. Every square contains its sources.
-- Queries and batches end, as long as the law returns.
-- A tree keeps the sources that it was given. They're refused for not being finite exactly when one isn't, and so are a query's positions.
+- Queries, trials and batches end, as long as the law returns.
+- A tree keeps the sources that it was given. They're refused for not being finite exactly when one isn't, and so are the positions of a query or a trial.
 
 **Where the proofs stop**
 - "Contains" and "looked small" are worked out in F64, with its rounding, and an offset in the positions' own floats. So is "inside". Nothing is proved about how near a sum is to the direct one.
@@ -153,8 +190,10 @@ The public claims are in farpoints.stet. src/model.stet says what a query takes 
 - Sums match the direct sum at a theta of 0, apart from rounding, and stay near it for small thetas.
 - A batch doesn't call the law for a source and itself, and no query calls it for a source outside the cutoff. It's only proved that no such call is in a sum. That no outside source is in a group's totals rests on the first item here.
 - The cutoff's test is right about the true distance, apart from rounding, at every scale.
-- A square that looks small and lies wholly inside the cutoff is still taken as a group.
-- A query's time doesn't depend on how many sources are far outside its cutoff.
+- A square that looks small and lies wholly inside the cutoff is still taken as a group. That's so in a trial too, unless the source that's tried is a member.
+- A query's time doesn't depend on how many sources are far outside its cutoff. Nor does a trial's, apart from the levels of the tree above its source, and any sources in that very place.
+- A trial is quick, so it neither builds nor copies a tree.
+- No weight of the source that's tried is in a group's totals. It's only proved that it isn't a member, and the rest is the first item here.
 - `left_out.count()` and `left_out.indexes()` give what the record lists.
 - Every record and every sum is exactly that of the plain version in tests/plain, which has proofs of its own. test/large.sh also checks that on large inputs, with several cores and vector instructions.
 

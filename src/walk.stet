@@ -12,7 +12,8 @@ import ./model { Way, lanes_left, opens, taken, takes }
 import ./settings { Settings }
 import ./space { Position }
 
-// If the query is for one of the sources, `own` is its index.
+// If the query is for one of the sources, `own` is its index. It's then made from that source's
+// position, unless it's a trial.
 pub data Query<P: Position> { position: P, settings: Settings, own: Int? = none }
 
 pub spec fn Query.fits(self, tree: Layout<P>) -> Bool {
