@@ -440,13 +440,8 @@ pub proof fn trial_in_place_takes_same<P: Position>(
   claim taken(tree, position, settings, way, at, lane)
     == taken(tree, position, plain, way, at, lane)
 
-  unfold taken(tree, position, settings, way, at, lane)
-  unfold taken(tree, position, plain, way, at, lane)
   if 0 <= at < tree.nodes.size and lane <= lanes {
-    if has_tried(tree, settings, at, lane) {
-      lane_is_sound(tree, at, lane)
-      is_near_member(tree, settings, own, at, lane)
-    }
+    if has_tried(tree, settings, at, lane) { is_near_member(tree, settings, own, at, lane) }
 
     if distance(tree, at, lane) > 0 {
       trial_in_place_takes_same(tree, settings, own, way, at + distance(tree, at, lane), 0)
@@ -512,6 +507,7 @@ pub proof fn takes_each_source_once<P: Position>(
   is_on_its_side(tree, position, settings, index)
   if tree.nodes.is_empty() {} else { takes_each_once(tree, position, settings, 0, 0, index) }
 
+  // The query's own source is in a leaf that's reached, where it's skipped.
   if index == own {
     own_is_reached(tree, position, settings, index, :as_group)
     own_is_reached(tree, position, settings, index, :left_out)
