@@ -151,13 +151,13 @@ The code is tuned for native builds. It builds for JavaScript and Wasm, but hasn
 These are proved of the code that you run, for quadtrees and octrees of F64 and F32, and for every law that returns an F64 or a vector like the positions.
 
 **A single query,** with any cutoff or none
-- Its record lists every source exactly once, singly, in one group or as left out, and lists nothing else. The exception is the source that `influence_on` or `trial` is asked about, which it never lists.
-- Whatever theta is, the sources that are left out are just those outside the cutoff, by the test above. With no cutoff, none are.
-- At a cutoff of 0, that test passes just for a source at the query's very place.
-- Its sum is the law applied to just the single sources and the groups that the record lists, in that order, to the last bit.
+- Its record lists every source exactly once: singly, in one group or as left out. The exception is the source that `influence_on` or `trial` is asked about, which it never lists. It lists nothing else.
+- Whatever theta is, a source is left out just when the package's test finds it outside the cutoff. With no cutoff, none is.
+- At a cutoff of 0, only the sources at the query's very place are inside.
+- Its sum is made of just what the record lists: the law applied to each single source, and then to each group's totals, to the last bit.
 - Each group has two members or more, and they lie in its square. That square looked small at the query's theta, and doesn't contain the query.
 - At a theta of 0, there are no groups.
-- A group has a total for a sign just when one of its members has that sign, and that total is at least as heavy as any such member. So the signs don't cancel.
+- A group keeps a total for each sign that its members have, and for no other. That total is at least as heavy as the heaviest member of its sign, so one sign can't wipe out the other.
 
 **A trial**
 - All of the above is true of a trial at any finite position, with the query at that position.
@@ -165,15 +165,18 @@ These are proved of the code that you run, for quadtrees and octrees of F64 and 
 - It can't change the tree, since it only borrows it.
 
 **A batch**
-- `sums_at` and `sums_on_sources` return one sum for each query, in order, and it's the single query's sum at the same cutoff, to the last bit. So all of the above is true of what those sums are made of.
+- `sums_at` and `sums_on_sources` return one sum for each query, in order. Each is the sum that `influence_at` or `influence_on` gives, with the same theta and cutoff, to the last bit.
 
 **Building, and ending**
 - Building a tree ends, with at most two squares for each source, even if points coincide. Every square contains its sources.
 - Queries, trials and batches end, as long as the law returns.
-- A tree keeps the sources that it was given. They're refused for not being finite exactly when one isn't, and so are the positions of a query or a trial.
+- A tree keeps the sources that it was given.
+- A position or a weight that isn't finite is refused. The only other failure that a call returns is a build's `too_heavy`.
 
 **Where the proofs stop**
-- "Contains" and "looked small" are worked out in F64, with its rounding, and an offset in the positions' own floats. So is "inside". Nothing is proved about how near a sum is to the direct one.
+- They say which sources are in a group, but not that its totals have the right weights and centers. So these are only tested: that each member's weight is counted once and in full, that the signs don't partly cancel, and that the totals have no weight from the query's own source or from one outside the cutoff.
+- They show that every query obeys the package's test of the cutoff. That this test follows the formula under [Cutoffs](#cutoffs) is only tested, except at a cutoff of 0.
+- Nothing is proved about how near a sum is to the direct one. "Contains", "looked small" and "inside" are worked out in F64, with its rounding. Offsets are worked out in the positions' own floats.
 - They're about calls that return. That the package doesn't panic on good input is only tested.
 - They take it that a parallel loop gives a plain loop's result, and that the stack doesn't run out. Building recurses once for each level, and the most extreme floats make about 2,100 levels, which fit in a native stack of 1 MB.
 - Your own `Position` or `Summable`, and other result types, are only tested here.
@@ -188,12 +191,11 @@ The public claims are in farpoints.stet. src/model.stet says what a query takes 
 - Each group's totals are its members' weights added up, and each center is their weighted mean, apart from rounding. Sources are refused as too heavy just when a total overflows.
 - Each square is the smallest around its sources, so a query opens few of them.
 - Sums match the direct sum at a theta of 0, apart from rounding, and stay near it for small thetas.
-- A batch doesn't call the law for a source and itself, and no query calls it for a source outside the cutoff. It's only proved that no such call is in a sum. That no outside source is in a group's totals rests on the first item here.
+- A batch doesn't call the law for a source and itself, and no query calls it for a source outside the cutoff. It's only proved that no such call is in a sum.
 - The cutoff's test is right about the true distance, apart from rounding, at every scale.
 - A square that looks small and lies wholly inside the cutoff is still taken as a group. That's so in a trial too, unless the source that's tried is a member.
 - A query's time doesn't depend on how many sources are far outside its cutoff. Nor does a trial's, apart from the levels of the tree above its source, and any sources in that very place.
 - A trial is quick, so it neither builds nor copies a tree.
-- No weight of the source that's tried is in a group's totals. It's only proved that it isn't a member, and the rest is the first item here.
 - `left_out.count()` and `left_out.indexes()` give what the record lists.
 - Every record and every sum is exactly that of the plain version in tests/plain, which has proofs of its own. test/large.sh also checks that on large inputs, with several cores and vector instructions.
 
