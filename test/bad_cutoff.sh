@@ -1,5 +1,5 @@
 #!/bin/sh
-# A program can't give a query the result of `Cutoff.of` without looking at it.
+# A program can't give a query the result of `Cutoff.of` or `Theta.of` without looking at it.
 set -e
 mkdir -p tmp
 program=tmp/bad_cutoff.stet
@@ -34,4 +34,14 @@ needs_else() {
   fi
 }
 
-needs_else 'influence_on(0, 0.5, (_, weight) => weight, cutoff: CHECKED)' Cutoff
+for start in 'influence_at(at, ' 'influence_on(0, ' 'trial(0, at, ' 'sums_at([at], ' 'sums_on_sources('
+do
+  needs_else "${start}0.5, (_, weight) => weight, cutoff: CHECKED)" Cutoff
+  needs_else "${start}CHECKED, (_, weight) => weight)" Theta
+done
+
+# The same goes for any call that's added later, and for the names that claims use.
+if grep -nE '(Cutoff|Theta)\?' farpoints.stet; then
+  echo "a setting is optional there, so a failed check would pass for none"
+  exit 1
+fi
