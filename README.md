@@ -92,7 +92,28 @@ fn main() {
 }
 ```
 
-**A cutoff** is a finite number from 0 up, and any other panics. Test a number from outside with `Cutoff.of(x) else fail …`. Don't leave off the `else`, since a query takes `none` to mean no cutoff.
+**A cutoff** is a number from 0 up, and a negative one or a NaN panics. The default is `farpoints.no_cutoff`, which is infinity. Test a number from outside with `Cutoff.of`, whose result a query won't take until you've dealt with a bad one:
+
+```stet
+import local/farpoints { Cutoff, Source, Tree }
+import vectors { vec2 }
+
+fn main() -> u8 {
+  // There's a cutoff only if the program is given one.
+  radius: F64? = Env.args().first().map(arg => arg.to_float() else F64.nan())
+  cutoff = Cutoff.of(radius else farpoints.no_cutoff) else {
+    Log.line("the radius has to be a number from 0 up")
+    return 2
+  }
+
+  positions = List.filled_by(10_000, i => vec2(F64(i % 100), F64(i / 100)))
+  tree = Tree.new(positions.map(position => Source { position, weight: 1.0 }))
+  Console.print("{tree.influence_on(0, 0.5, (_, weight) => weight, cutoff).sum}")
+  0
+}
+```
+
+If your program keeps a `Cutoff?`, make it a `Cutoff`, and write `farpoints.no_cutoff` in place of `none`.
 
 **A source is inside** if `dx * dx + dy * dy + dz * dz <= cutoff * cutoff`, with one term for each axis, added from left to right. Each `d` is the source's coordinate minus the query's. It's all worked out in F64, even for F32 positions, so the offset that the law is given can be longer than the cutoff by a rounding. For a cutoff under 1e-120, the cutoff and each `d` are first multiplied by 2⁶⁰⁰, and for one over 1e120 they're divided by it. So there's no limit of scale, and at 0 only the sources at the query's very place are inside.
 

@@ -35,6 +35,9 @@ pub type Square<P: Position> = space.Square<P>
 pub type Source<P: Position> = weights.Source<P>
 pub type Totals<P: Position> = weights.Totals<P>
 
+// A query's cutoff isn't optional, or the none from a failed `Cutoff.of` would pass for this.
+pub const no_cutoff: Cutoff = F64.infinity()
+
 // A quadtree if P is a Vec2, and an octree if it's a Vec3. When the sources move, build a new one.
 pub type Tree<P: Position> { layout: Layout<P> }
 
@@ -60,9 +63,8 @@ pub data Answer<P: Position, S> {
 }
 
 // Whether a source is inside a query's cutoff, as they all are if it has none. This is for claims.
-pub spec fn is_inside<P: Position>(source: P, query: P, cutoff: Cutoff?) -> Bool {
-  limit = cutoff else return true
-  cutoffs.is_inside(source, query, limit)
+pub spec fn is_inside<P: Position>(source: P, query: P, cutoff: Cutoff) -> Bool {
+  cutoff == no_cutoff or cutoffs.is_inside(source, query, cutoff)
 }
 
 // How often the record lists a source as left out. This is for claims.
@@ -161,7 +163,7 @@ pub spec fn Tree.sum_at<P: Position, S: Summable>(
   theta: Theta,
   law: pure fn(P, F64) -> S,
 ) -> S {
-  @sum_at_within(position, theta, law, none)
+  @sum_at_within(position, theta, law, no_cutoff)
 }
 
 pub spec fn Tree.sum_at_within<P: Position, S: Summable>(
@@ -169,9 +171,9 @@ pub spec fn Tree.sum_at_within<P: Position, S: Summable>(
   position: P,
   theta: Theta,
   law: pure fn(P, F64) -> S,
-  cutoff: Cutoff?,
+  cutoff: Cutoff,
 ) -> S {
-  model.sum_for(@layout, position, Settings { theta, cutoff }, none, law)
+  model.sum_for(@layout, position, settings_for(theta, cutoff), none, law)
 }
 
 pub spec fn Tree.sum_on<P: Position, S: Summable>(
@@ -182,7 +184,7 @@ pub spec fn Tree.sum_on<P: Position, S: Summable>(
 ) -> S {
   require 0 <= index < @sources().size
 
-  @sum_on_within(index, theta, law, none)
+  @sum_on_within(index, theta, law, no_cutoff)
 }
 
 pub spec fn Tree.sum_on_within<P: Position, S: Summable>(
@@ -190,11 +192,11 @@ pub spec fn Tree.sum_on_within<P: Position, S: Summable>(
   index: Int,
   theta: Theta,
   law: pure fn(P, F64) -> S,
-  cutoff: Cutoff?,
+  cutoff: Cutoff,
 ) -> S {
   require 0 <= index < @sources().size
 
-  model.sum_for(@layout, @sources()[index].position, Settings { theta, cutoff }, index, law)
+  model.sum_for(@layout, @sources()[index].position, settings_for(theta, cutoff), index, law)
 }
 
 // Adds up the influence of every source at a position, or of those inside the cutoff.
@@ -203,7 +205,7 @@ pub fn Tree.influence_at<P: Position, S: Summable>(
   position: P,
   theta: Theta,
   law: pure fn(P, F64) -> S,
-  cutoff: Cutoff? = none,
+  cutoff: Cutoff = no_cutoff,
 ) -> Answer<P, S> fails QueryNotFinite {
   from self
   claim terminates
@@ -236,7 +238,7 @@ pub fn Tree.influence_at<P: Position, S: Summable>(
   claim if succeeds { result.has_only_small_groups(position, theta) }
   claim if succeeds and theta == 0.0 { result.approximated.is_empty() }
 
-  @answer(query_at(position, Settings { theta, cutoff }), law)
+  @answer(query_at(position, settings_for(theta, cutoff)), law)
 }
 
 // Adds up the influence on one source of all the others, including any at the same position, or of
@@ -246,7 +248,7 @@ pub fn Tree.influence_on<P: Position, S: Summable>(
   index: Int,
   theta: Theta,
   law: pure fn(P, F64) -> S,
-  cutoff: Cutoff? = none,
+  cutoff: Cutoff = no_cutoff,
 ) -> Answer<P, S> {
   from self
   require 0 <= index < @sources().size
@@ -270,7 +272,7 @@ pub fn Tree.influence_on<P: Position, S: Summable>(
   claim result.has_only_small_groups(@sources()[index].position, theta)
   claim if theta == 0.0 { result.approximated.is_empty() }
 
-  @answer(@query_on(index, Settings { theta, cutoff }), law)
+  @answer(@query_on(index, settings_for(theta, cutoff)), law)
 }
 
 // Does what influence_on does, as if that source were at another position. The source has no
@@ -281,7 +283,7 @@ pub fn Tree.trial<P: Position, S: Summable>(
   position: P,
   theta: Theta,
   law: pure fn(P, F64) -> S,
-  cutoff: Cutoff? = none,
+  cutoff: Cutoff = no_cutoff,
 ) -> Answer<P, S> fails QueryNotFinite {
   from self
   require 0 <= index < @sources().size
@@ -320,7 +322,7 @@ pub fn Tree.trial<P: Position, S: Summable>(
   claim if succeeds { result.has_only_small_groups(position, theta) }
   claim if succeeds and theta == 0.0 { result.approximated.is_empty() }
 
-  settings = Settings { theta, cutoff, tried_slot: @layout.slot_of(index) }
+  settings = Settings { ..settings_for(theta, cutoff), tried_slot: @layout.slot_of(index) }
   proof in_place_takes_same(@layout, settings, index)
   @answer(Query { ..query_at(position, settings), own: index }, law)
 }
@@ -331,7 +333,7 @@ pub fn Tree.sums_at<P: Position, S: Summable>(
   positions: [P],
   theta: Theta,
   law: pure fn(P, F64) -> S,
-  cutoff: Cutoff? = none,
+  cutoff: Cutoff = no_cutoff,
 ) -> List<S> fails QueryNotFinite {
   claim terminates
   claim fails == any position in positions { not space.is_finite(position) }
@@ -341,7 +343,7 @@ pub fn Tree.sums_at<P: Position, S: Summable>(
     }
   }
 
-  batch.sums_at(@layout, positions, Settings { theta, cutoff }, law) else fail QueryNotFinite {}
+  batch.sums_at(@layout, positions, settings_for(theta, cutoff), law) else fail QueryNotFinite {}
 }
 
 // Returns influence_on's sum for each source. It uses every core, and keeps no records.
@@ -349,7 +351,7 @@ pub fn Tree.sums_on_sources<P: Position, S: Summable>(
   self,
   theta: Theta,
   law: pure fn(P, F64) -> S,
-  cutoff: Cutoff? = none,
+  cutoff: Cutoff = no_cutoff,
 ) -> List<S> {
   claim terminates
   claim result.size == @sources().size
@@ -357,7 +359,11 @@ pub fn Tree.sums_on_sources<P: Position, S: Summable>(
     identical(result[index], @sum_on_within(index, theta, law, cutoff))
   }
 
-  batch.sums_on_sources(@layout, Settings { theta, cutoff }, law)
+  batch.sums_on_sources(@layout, settings_for(theta, cutoff), law)
+}
+
+fn settings_for(theta: Theta, cutoff: Cutoff) -> Settings {
+  Settings { theta, cutoff: if cutoff == no_cutoff { none } else { cutoff } }
 }
 
 fn query_at<P: Position>(position: P, settings: Settings) -> Query<P> {

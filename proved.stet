@@ -30,7 +30,7 @@ pub fn query_each_kind(
   flat_f32: [Source<Vec2<F32>>],
   solid_f32: [Source<Vec3<F32>>],
   theta: Theta,
-  cutoff: Cutoff?,
+  cutoff: Cutoff,
 ) {
   query(flat, theta, cutoff)
   query(solid, theta, cutoff)
@@ -38,7 +38,7 @@ pub fn query_each_kind(
   query(solid_f32, theta, cutoff)
 }
 
-fn query<P: Position + Summable>(sources: [Source<P>], theta: Theta, cutoff: Cutoff?) {
+fn query<P: Position + Summable>(sources: [Source<P>], theta: Theta, cutoff: Cutoff) {
   tree = Tree.new(sources)
   query_with(tree, theta, cutoff, any_number<P>)
   query_with(tree, theta, cutoff, any_vector<P>)
@@ -58,7 +58,7 @@ fn query<P: Position + Summable>(sources: [Source<P>], theta: Theta, cutoff: Cut
 fn query_with<P: Position, S: Summable>(
   tree: Tree<P>,
   theta: Theta,
-  cutoff: Cutoff?,
+  cutoff: Cutoff,
   law: pure fn(P, F64) -> S,
 ) {
   for index, source in tree.sources() {

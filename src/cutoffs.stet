@@ -4,8 +4,8 @@ part proofs/cutoffs
 import ./proofs/rounding
 import ./space { Position, Square }
 
-// The greatest distance from a query at which a source still counts.
-pub type Cutoff = F64 where it >= 0.0 and it.is_finite()
+// The greatest distance from a query at which a source still counts. It may be infinite.
+pub type Cutoff = F64 where it >= 0.0
 
 // Beyond these cutoffs, the square of a length near the cutoff could underflow or overflow.
 const least_unscaled = 1e-120

@@ -159,9 +159,9 @@ test "a batch gives the single queries' sums, and doesn't call the law outside t
   }
 }
 
-test "a cutoff that isn't a finite number from 0 up is refused" {
+test "a cutoff that isn't a number from 0 up is refused" {
   sim.allow_panics(1)
-  (bad, call) = (each(-1.0, F64.infinity(), F64.nan()), each(0..4))
+  (bad, call) = (each(-1.0, -F64.infinity(), F64.nan()), each(0..4))
   tree = four_sources()
   expect Cutoff.of(bad) is none and Cutoff.of(0.0) is not none
   expect tasks.isolated(() => match call {
@@ -170,6 +170,26 @@ test "a cutoff that isn't a finite number from 0 up is refused" {
     2 => tree.sums_at([origin], 0.5, just_weight, cutoff: bad)[0]
     else => tree.sums_on_sources(0.5, just_weight, cutoff: bad)[0]
   }) fails _
+}
+
+// This is how README.md chooses a cutoff at run time.
+fn sum_within(tree: Tree<Flat>, radius: F64?) -> F64? {
+  cutoff = try Cutoff.of(radius else farpoints.no_cutoff)
+  tree.influence_on(0, 0.5, just_weight, cutoff).sum
+}
+
+test "a caller can choose a cutoff or none at run time, and report a bad one itself" {
+  tree = Tree.new(List.filled_by(10_000, at => source(F64(at % 100), F64(at / 100))))
+  expect sum_within(tree, 3.0) == 10.0 and sum_within(tree, none) == 9999.0
+  expect sum_within(tree, each(-1.0, F64.nan())) is none
+}
+
+test "an infinite cutoff gives just what no cutoff does, however far the sources are" {
+  most = F64.max_value()
+  tree = Tree.new([source(most, most), source(most, 0.0), source(-most, -most)])
+  expect tree.influence_on(2, 10.0, just_weight, cutoff: F64.infinity())
+    == tree.influence_on(2, 10.0, just_weight)
+  expect tree.sums_on_sources(10.0, just_weight, cutoff: F64.infinity()) == [2.0, 2.0, 2.0]
 }
 
 test "with no sources, the sum is zero and the record lists nothing" {

@@ -52,7 +52,7 @@ fn compare<P: Position + Equal, S: Summable + Equal>(
     }
   }
 
-  compare_trials(name, tree, plain, positions, none, law)
+  compare_trials(name, tree, plain, positions, farpoints.no_cutoff, law)
   Console.print("{name}: the same")
 }
 
@@ -93,7 +93,7 @@ fn compare_trials<P: Position + Equal, S: Summable + Equal>(
   tree: Tree<P>,
   plain: Layout<P>,
   positions: [P],
-  cutoff: Cutoff?,
+  cutoff: Cutoff,
   law: pure fn(P, F64) -> S,
 ) {
   (sources, theta) = (tree.sources(), 0.5)

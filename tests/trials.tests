@@ -113,7 +113,7 @@ fn glow(offset: Vec3<F32>, weight: F64) -> F64 { weight / (1.0 + F64(offset.leng
 test "a trial at the source's own position gives the plain query's sum and record" {
   set_time_limit(120s)
   tree = lattice()
-  cutoff: farpoints.Cutoff? = each(none, 5.0)
+  cutoff = each(farpoints.no_cutoff, 5.0)
   for own, tried in tree.sources() {
     expect tree.trial(own, tried.position, 0.5, glow, cutoff)
       == tree.influence_on(own, 0.5, glow, cutoff)
