@@ -82,6 +82,24 @@ pub spec fn Answer.has_only_small_groups(self, position: P, theta: Theta) -> Boo
   every group in @approximated { group.square.is_small_from(position, theta) }
 }
 
+// With F32 positions and a cutoff from 1e-15 to 1e15, no offset in the sum has a squared length
+// that's more than the cutoff's square, as F32 works them out. That goes for groups' centers too.
+pub spec fn Answer.has_only_safe_offsets(
+  self,
+  sources: [Source<P>],
+  position: P,
+  cutoff: Cutoff,
+) -> Bool {
+  every term in @terms(sources) { is_safe_offset(position, term.position, cutoff) }
+}
+
+spec fn is_safe_offset<P: Position>(from: P, to: P, cutoff: Cutoff) -> Bool {
+  radius = P.Coordinate(cutoff)
+  if P.Coordinate.float_bits() == 32 and 1e-15 <= cutoff <= 1e15 {
+    space.squared_offset(from, to, P.axes) <= radius * radius
+  }
+}
+
 // The record lists only sources, and each group stands for its members.
 pub spec fn Answer.is_record_of(self, sources: [Source<P>]) -> Bool {
   (every index in @exact { 0 <= index < sources.size })
@@ -235,6 +253,7 @@ pub fn Tree.influence_at<P: Position, S: Summable>(
   }
 
   claim if succeeds { result.is_record_of(@sources()) }
+  claim if succeeds { result.has_only_safe_offsets(@sources(), position, cutoff) }
   claim if succeeds { result.has_only_small_groups(position, theta) }
   claim if succeeds and theta == 0.0 { result.approximated.is_empty() }
 
@@ -269,6 +288,7 @@ pub fn Tree.influence_on<P: Position, S: Summable>(
   claim every group in result.approximated { not group.square.contains(@sources()[index].position) }
 
   claim result.is_record_of(@sources())
+  claim result.has_only_safe_offsets(@sources(), @sources()[index].position, cutoff)
   claim result.has_only_small_groups(@sources()[index].position, theta)
   claim if theta == 0.0 { result.approximated.is_empty() }
 
@@ -319,6 +339,7 @@ pub fn Tree.trial<P: Position, S: Summable>(
   }
 
   claim if succeeds { result.is_record_of(@sources()) }
+  claim if succeeds { result.has_only_safe_offsets(@sources(), position, cutoff) }
   claim if succeeds { result.has_only_small_groups(position, theta) }
   claim if succeeds and theta == 0.0 { result.approximated.is_empty() }
 
@@ -395,6 +416,9 @@ fn Tree.answer<P: Position, S: Summable>(
   claim if query.settings.theta == 0.0 { result.approximated.is_empty() }
   claim if query.fits(@layout) { result.is_record_of(@sources()) }
   claim result.has_only_small_groups(query.position, query.settings.theta)
+  claim if query.settings.cutoff is some(cutoff) {
+    result.has_only_safe_offsets(@sources(), query.position, cutoff)
+  }
 
   plan = walk.plan(@layout, query)
   spec planned = plan

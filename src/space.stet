@@ -79,6 +79,15 @@ pub fn offset<P: Position>(from: P, to: P) -> P {
   P.from_coordinates(axis => to.coordinate_on(axis) - from.coordinate_on(axis))
 }
 
+// An offset's squared length along its first few axes, worked out in the position's own floats.
+pub spec fn squared_offset<P: Position>(from: P, to: P, axes: Int) -> P.Coordinate {
+  require axes <= max(P.axes, 0)
+
+  if axes <= 0 { return 0.0 }
+  gap = to.coordinate_on(axes - 1) - from.coordinate_on(axes - 1)
+  squared_offset(from, to, axes - 1) + gap * gap
+}
+
 // The accuracy setting. A square is taken as one if its side is less than theta times its distance
 // from the query. So 0 is the strictest, and larger values are faster and rougher.
 pub type Theta = F64 where it >= 0.0 and it.is_finite()

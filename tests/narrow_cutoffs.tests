@@ -1,6 +1,7 @@
 // Cutoffs with F32 points, which have to keep a law safe that works in F32.
-import farpoints { Source, Tree }
-import vectors { Vec2, vec2 }
+import farpoints { Position, Source, Tree }
+import random
+import vectors { Vec2, Vec3, vec2 }
 
 type Flat = Vec2<F32>
 
@@ -18,4 +19,63 @@ test "a kernel with a square root gives no NaN inside its cutoff" {
     expect tree.influence_on(own, theta, dome, cutoff: 2.5).sum == sums[own]
     expect tree.trial(own, positions[own], theta, dome, cutoff: 2.5).sum == sums[own]
   }
+}
+
+fn distance<P: Position>(a: P, b: P) -> F64 {
+  var total = 0.0
+  for axis in 0..P.axes { total += (a.along(axis) - b.along(axis)).powi(2) }
+  total.sqrt()
+}
+
+// The points are on a grid, or a float away from it, so that many are within a rounding of the
+// cutoff. Their weights are far apart, so that a center can be anywhere among its members.
+fn near_ties<P: Position>(unit: F64, edit rng: random.Rng) -> List<Source<P>> {
+  shift = F64(rng.below(40) - 20)
+  List.filled_by(80, _ => Source {
+    position: P.from_axes(_ => {
+      (shift + F64(rng.below(4))) * unit * (1.0 + F64(F32.epsilon()) * F64(rng.below(3) - 1))
+    }),
+    weight: F64(rng.below(5) - 2).ldexp(20 * rng.below(3)),
+  })
+}
+
+fn check_is_safe<P: Position>(seed: u32, length_squared: pure fn(P) -> F32) {
+  var rng = random.new(seed)
+  sources = near_ties<P>((0.1 + rng.float()).ldexp(rng.below(90) - 45), edit rng)
+  (tree, query) = (Tree.new(sources), sources[0].position)
+  cutoff = distance(query, sources[1].position)
+  if cutoff < 1e-15 { return }
+
+  limit = F32(cutoff) * F32(cutoff)
+  many = List.filled_by(256, at => sources[at % 8].position)
+  for theta in [0.0, 0.5, 1e9] {
+    for sums in [
+      tree.sums_on_sources(theta, (offset, _) => count_past(length_squared(offset), limit), cutoff),
+      tree.sums_at(many, theta, (offset, _) => count_past(length_squared(offset), limit), cutoff),
+    ] {
+      expect sums.sum() == 0.0
+    }
+
+    answer =
+      tree.trial(2, query, theta, (offset, _) => count_past(length_squared(offset), limit), cutoff)
+    expect answer.sum == 0.0
+
+    // Only a source that's within a millionth of the cutoff can be on the wrong side of it.
+    left_out = answer.left_out.indexes()
+    for index, source in sources {
+      away = distance(query, source.position)
+      if index != 2 and (away - cutoff).abs() > 1e-6 * cutoff {
+        expect left_out.has(index) == (away > cutoff)
+      }
+    }
+  }
+}
+
+fn count_past(length_squared: F32, limit: F32) -> F64 {
+  if length_squared > limit { 1.0 } else { 0.0 }
+}
+
+test "a law is never given an offset that it would measure as past the cutoff" (seed: u32) {
+  check_is_safe<Flat>(seed, offset => offset.length_squared())
+  check_is_safe<Vec3<F32>>(seed, offset => offset.length_squared())
 }
