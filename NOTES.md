@@ -16,9 +16,12 @@ A trial is a query too. It's made from the trial position, and the source that's
 8. The record lists each source exactly once, singly, in a group or as left out, except the query's own, which it never lists.
 9. A trial at the source's own position gives the sum and the record of the plain query on that source, to the last bit.
 10. A trial neither changes the tree nor builds or copies one.
+11. With F32 points and a cutoff from 1e-15 to 1e15, the law is never given an offset whose squared length is more than the cutoff squared, both worked out in F32. That goes for groups too.
+12. A cutoff that fails its check never becomes no cutoff, unless the caller says so.
 
 ## Other rules
-- With a cutoff, a square whose members are all inside is still opened if an empty corner of it is outside.
+- With a cutoff, a square whose members are all inside is still opened if an empty corner of it is outside. That corner is measured in F64, even for F32 points.
+- Where sources are tested in F64, a group's center isn't tested, so in rare cases it can be past the cutoff by a rounding.
 - A trial opens each square that has its source as a member, however small it looks, and even outside the cutoff. One that only overlaps the source's old place is treated like any other.
 - A trial with a bad index panics, even if its position isn't finite either.
 - Which sources `left_out` has by the square, and which singly, isn't promised. Only the two together are.

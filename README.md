@@ -115,9 +115,13 @@ fn main() -> u8 {
 
 If your program keeps a `Cutoff?`, make it a `Cutoff`, and write `farpoints.no_cutoff` in place of `none`.
 
-**A source is inside** if `dx * dx + dy * dy + dz * dz <= cutoff * cutoff`, with one term for each axis, added from left to right. Each `d` is the source's coordinate minus the query's. It's all worked out in F64, even for F32 positions, so the offset that the law is given can be longer than the cutoff by a rounding. For a cutoff under 1e-120, the cutoff and each `d` are first multiplied by 2⁶⁰⁰, and for one over 1e120 they're divided by it. So there's no limit of scale, and at 0 only the sources at the query's very place are inside.
+**A source is inside** if `dx * dx + dy * dy + dz * dz <= cutoff * cutoff`, with one term for each axis, added from left to right. Each `d` is the source's coordinate minus the query's.
+- **For F32 positions and a cutoff from 1e-15 to 1e15,** it's all worked out in F32, with the cutoff rounded to one first. So the law is never given an offset whose `length_squared()` is more than `F32(cutoff) * F32(cutoff)`, even for a group. Only a source within one part in a million of the cutoff can be on the wrong side of it, and small whole-number ties are inside. Your own `Position` counts as F32 if it sets `Coordinate = F32`, and then that one part in a million is for up to 25 axes.
+- **Otherwise** it's all worked out in F64, so with F32 positions an offset can then be longer than the cutoff by a rounding. For a cutoff under 1e-120, the cutoff and each `d` are first multiplied by 2⁶⁰⁰, and for one over 1e120 they're divided by it. So there's no limit of scale, and at 0 only the sources at the query's very place are inside.
 
-**A square is a group** if it looks small, and its corners and all its members are inside. One that the cutoff crosses is opened whatever theta is, so the sources along the edge are taken singly. A cutoff that takes in much of the tree is therefore slower than none, unless theta is near 0.
+**A law that rounds differently has to guard itself,** as with `max(x, 0.0).sqrt()`. It does if it uses `length()` or `mul_add`, divides the offset by the radius before it squares it, measures an F32 offset in F64, or squares the cutoff in F64 and then rounds that to an F32.
+
+**A square is a group** if it looks small, and its corners and all its members are inside. Where sources are tested in F32, its centers have to be inside too. One that the cutoff crosses is opened whatever theta is, so the sources along the edge are taken singly. A cutoff that takes in much of the tree is therefore slower than none, unless theta is near 0.
 
 **What was left out** is recorded a square at a time, so a query takes no time for each source that's far outside. `left_out.count()` returns how many there are, and `left_out.indexes()` makes a list of them, in no particular order.
 
@@ -175,6 +179,7 @@ These are proved of the code that you run, for quadtrees and octrees of F64 and 
 - Its record lists every source exactly once: singly, in one group or as left out. The exception is the source that `influence_on` or `trial` is asked about, which it never lists. It lists nothing else.
 - Whatever theta is, a source is left out just when the package's test finds it outside the cutoff. With no cutoff, none is.
 - At a cutoff of 0, only the sources at the query's very place are inside.
+- With F32 positions and a cutoff from 1e-15 to 1e15, no offset in its sum has a squared length that's more than the cutoff's square, as F32 works them out. That includes the offsets to groups' centers.
 - Its sum is made of just what the record lists: the law applied to each single source, and then to each group's totals, to the last bit.
 - Each group has two members or more, and they lie in its square. That square looked small at the query's theta, and doesn't contain the query.
 - At a theta of 0, there are no groups.
@@ -196,8 +201,8 @@ These are proved of the code that you run, for quadtrees and octrees of F64 and 
 
 **Where the proofs stop**
 - They say which sources are in a group, but not that its totals have the right weights and centers. So these are only tested: that each member's weight is counted once and in full, that the signs don't partly cancel, and that the totals have no weight from the query's own source or from one outside the cutoff.
-- They show that every query obeys the package's test of the cutoff. That this test follows the formula under [Cutoffs](#cutoffs) is only tested, except at a cutoff of 0.
-- Nothing is proved about how near a sum is to the direct one. "Contains", "looked small" and "inside" are worked out in F64, with its rounding. Offsets are worked out in the positions' own floats.
+- They show that every query obeys the package's test of the cutoff. That this test follows the formula under [Cutoffs](#cutoffs) is only tested, apart from what's said above of F32 offsets and of a cutoff of 0.
+- Nothing is proved about how near a sum is to the direct one. "Contains" and "looked small" are worked out in F64, with its rounding. Offsets are worked out in the positions' own floats.
 - They're about calls that return. That the package doesn't panic on good input is only tested.
 - They take it that a parallel loop gives a plain loop's result, and that the stack doesn't run out. Building recurses once for each level, and the most extreme floats make about 2,100 levels, which fit in a native stack of 1 MB.
 - Your own `Position` or `Summable`, and other result types, are only tested here.

@@ -426,6 +426,7 @@ fn Tree.answer<P: Position, S: Summable>(
   proof {
     if query.fits(@layout) { counts_each_once(@layout, query, planned, answer) }
     has_sound_groups(@layout, query, planned, answer)
+    if query.settings.cutoff is some(cutoff) { takes_safe_offsets(@layout, query, cutoff) }
   }
 
   answer

@@ -574,9 +574,11 @@ fn cut_off<P: Position>(
   }
 
   square = tree.square(place)
-  leaving = those_where(queries, positions, at => cutoffs.is_surely_outside(square, at, cutoff))
-  grouping = those_where(small & ~leaving, positions, at => tree.is_all_inside(place, at, cutoff))
-  (grouping, leaving)
+  cutoffs.with_test_chosen<P, (u64, u64)>(cutoff, () => {
+    leaving = those_where(queries, positions, at => cutoffs.is_surely_outside(square, at, cutoff))
+    grouping = those_where(small & ~leaving, positions, at => tree.is_all_inside(place, at, cutoff))
+    (grouping, leaving)
+  })
 }
 
 // Takes each source away from the queries that it's outside the cutoff of.

@@ -23,9 +23,16 @@ test "a distance that no F64 can hold is outside the largest cutoff" {
   expect not is_inside(vec2(most, 0.0), vec2(-most, 0.0), most)
 }
 
-test "positions of F32 are measured in F64" {
+test "positions of F32 are measured in F64 if the cutoff is too large or small for their floats" {
   (source, query) = (vec3<F32>(0.0, 0.0, 3e38), vec3<F32>(0.0, 0.0, -3e38))
   expect is_inside(source, query, 7e38) and not is_inside(source, query, 5e38)
+  expect not is_inside(vec3<F32>(1e-30, 0.0, 0.0), vec3<F32>(0.0, 0.0, 0.0), each(0.0, 9e-31))
+}
+
+test "from 1e-15 to 1e15, positions of F32 are measured in F32, against a rounded cutoff" {
+  (cutoff, zero) = (each(1e-15, 0.1, 1e15), vec2<F32>(0.0, 0.0))
+  expect is_inside(vec2(F32(cutoff), 0.0), zero, cutoff)
+  expect not is_inside(vec2(F32(cutoff).nextafter(F32.infinity()), 0.0), zero, cutoff)
 }
 
 test "a square is surely on one side unless the cutoff crosses it, or all but touches it" {

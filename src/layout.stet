@@ -169,8 +169,8 @@ pub fn Layout.slot_of(self, index: Int) -> Size {
   panic("a source isn't in the squares that contain it")
 }
 
-// Whether a square's corners and members are all inside a cutoff. The members are only looked at if
-// the cutoff all but touches a corner.
+// Whether a square's corners, centers and members are all inside a cutoff. The members are only
+// looked at if the cutoff all but touches a corner.
 pub inline fn Layout.is_all_inside(self, place: Place, query: P, cutoff: Cutoff) -> Bool {
   require place / lanes < @nodes.size
   claim if space.is_finite(query) {
@@ -183,6 +183,7 @@ pub inline fn Layout.is_all_inside(self, place: Place, query: P, cutoff: Cutoff)
   }
 
   cutoffs.has_corners_inside(square, query, cutoff)
+    and cutoffs.has_safe_centers(@totals(place), query, cutoff)
     and (cutoffs.is_surely_inside(square, query, cutoff)
       or @members(place).all(index => cutoffs.is_inside(@sources[index].position, query, cutoff)))
 }

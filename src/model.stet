@@ -87,6 +87,7 @@ pub spec fn is_all_inside<P: Position>(
   node = tree.nodes.get(at) else return false
   0 <= lane < lanes
     and cutoffs.has_corners_inside(node.square(lane), position, limit)
+    and cutoffs.has_safe_centers(node.totals[lane], position, limit)
     and every index in members_at(tree, at * lanes + lane) {
       is_inside(tree, position, cutoff, index)
     }
@@ -568,4 +569,31 @@ pub proof fn adds_next_group<P: Position, S: Summable>(
   )
 
   sums.one_more_group(done, totals, origin, law)
+}
+
+// Where sources are tested in F32, all that the law is applied to is inside, even groups' centers.
+pub proof fn terms_are_inside<P: Position>(
+  tree: Layout<P>,
+  position: P,
+  settings: Settings,
+  own: Int?,
+  cutoff: Cutoff,
+) {
+  require settings.cutoff is some(given) and identical(given, cutoff), cutoffs.is_narrow<P>(cutoff)
+  claim every term in terms_for(tree, position, settings, own) {
+    cutoffs.is_inside(term.position, position, cutoff)
+  }
+
+  unfold terms_for(tree, position, settings, own)
+  singles = inside_of(tree, position, settings.cutoff, reached(tree, position, settings, own))
+  groups = taken(tree, position, settings, :as_group, 0, 0)
+  prove every term in weights.sources_at(tree.sources, singles) {
+    cutoffs.is_inside(term.position, position, cutoff)
+  }
+
+  prove every place in groups {
+    every term in totals_at(tree, place) { cutoffs.is_inside(term.position, position, cutoff) }
+  }
+
+  prove every term in totals_in(tree, groups) { cutoffs.is_inside(term.position, position, cutoff) }
 }

@@ -133,7 +133,7 @@ fn lattice() -> List<Vec3<F32>> {
 }
 
 fn within_five(offset: Vec3<F32>, weight: F64) -> F64 {
-  if offset.length_squared() > 5.001 * 5.001 { panic("the law was called outside the cutoff") }
+  if offset.length_squared() > 25.0 { panic("the law was called outside the cutoff") }
   weight
 }
 
@@ -141,7 +141,9 @@ test "an octree of F32 counts the points in a ball, at any theta" {
   tree = Tree.new(lattice().map(position => Source { position, weight: 1.0 }))
   for theta in [0.0, 0.5, 10.0] {
     expect tree.influence_at(vec3(0.0, 0.0, 0.0), theta, within_five, cutoff: 5.0).sum == 515.0
-    expect tree.influence_on(4630, theta, within_five, cutoff: 5.0).sum == 514.0
+    answer = tree.influence_on(4630, theta, within_five, cutoff: 5.0)
+    expect answer.sum == 514.0 and answer.left_out.count() == 8746
+    expect not answer.left_out.indexes().has(4630 + 3 + 4 * 21)  // This one is at (3, 4, 0).
     expect tree.influence_at(vec3(10.0, 10.0, 10.0), theta, within_five, cutoff: 5.0).sum == 99.0
   }
 }

@@ -21,6 +21,27 @@ test "a kernel with a square root gives no NaN inside its cutoff" {
   }
 }
 
+const origin = vec2<F32>(0.0, 0.0)
+
+test "a square isn't a group if its members and corners are inside, but its center isn't" {
+  (x, y, cutoff, weight) = (F32(1.01), F32(1.19), 1.56083315, each(1.0, -1.0))
+  positions = [vec2(x, y.nextafter(0.0)), vec2(x.nextafter(0.0), y)]
+  tree = Tree.new(positions.map(position => Source { position, weight }))
+  totals = tree.influence_at(origin, 0.5, dome).approximated[0].totals
+  expect (totals.positive else totals.negative)?.position == vec2(x, y)
+  expect F64(x).hypot(F64(y)) < cutoff and vec2(x, y).length_squared() > F32(cutoff) * F32(cutoff)
+
+  answer = tree.influence_at(origin, 0.5, dome, cutoff)
+  expect answer.exact == [0, 1] and answer.approximated.is_empty()
+  expect tree.sums_at(List.filled(300, origin), 0.5, dome, cutoff) == List.filled(300, answer.sum)
+}
+
+test "a pile that's only inside by an F32's rounding is still one group" {
+  tree = Tree.new(List.filled(20, Source { position: vec2<F32>(0.1, 0.0), weight: 1.0 }))
+  expect F64(F32(0.1)) > 0.1
+  expect tree.influence_at(origin, 0.5, dome, cutoff: 0.1).approximated.size == 1
+}
+
 fn distance<P: Position>(a: P, b: P) -> F64 {
   var total = 0.0
   for axis in 0..P.axes { total += (a.along(axis) - b.along(axis)).powi(2) }

@@ -112,3 +112,16 @@ proof fn in_place_takes_same<P: Position>(tree: Layout<P>, settings: Settings, o
     model.trial_in_place_takes_same(tree, settings, own, way, 0, 0)
   }
 }
+
+proof fn takes_safe_offsets<P: Position>(tree: Layout<P>, query: Query<P>, cutoff: Cutoff) {
+  spec terms = model.terms_for(tree, query.position, query.settings, query.own)
+
+  require query.settings.cutoff is some(given) and identical(given, cutoff)
+
+  claim every term in terms { is_safe_offset(query.position, term.position, cutoff) } by {
+    if cutoffs.is_narrow<P>(cutoff) {
+      model.terms_are_inside(tree, query.position, query.settings, query.own, cutoff)
+      cutoffs.measures_as_law_does(term.position, query.position, cutoff)
+    }
+  }
+}

@@ -2,27 +2,27 @@
 // monotonic, even when it's rounded.
 part of cutoffs
 
-// What `is_inside` adds up, over the first few axes.
-spec fn total_to<P: Position>(source: P, query: P, scale: F64, axes: Int) -> F64 {
+// What `reaches_source` adds up, over the first few axes.
+spec fn total_to<P: Position, T: Float + Ordered>(source: P, query: P, scale: T, axes: Int) -> T {
   require axes <= max(P.axes, 0)
 
   if axes <= 0 { return 0.0 }
-  gap = (source.along(axes - 1) - query.along(axes - 1)).abs()
+  gap = (T(source.along(axes - 1)) - T(query.along(axes - 1))).abs()
   total_to(source, query, scale, axes - 1) + scaled_square(gap, scale)
 }
 
 // What `reaches` adds up.
-spec fn total_to_spot<P: Position>(
+spec fn total_to_spot<P: Position, T: Float + Ordered>(
   square: Square<P>,
   spot: Spot,
   query: P,
-  scale: F64,
+  scale: T,
   axes: Int,
-) -> F64 {
+) -> T {
   require axes <= max(P.axes, 0)
 
   if axes <= 0 { return 0.0 }
-  gap = gap_to(spot, square.corner.along(axes - 1), square.side, query.along(axes - 1))
+  gap = gap_to(spot, square.corner.along(axes - 1), square.side, T(query.along(axes - 1)))
   total_to_spot(square, spot, query, scale, axes - 1) + scaled_square(gap, scale)
 }
 
@@ -36,14 +36,18 @@ pub proof fn agrees_with_square<P: Position>(
   claim if is_surely_outside(square, query, cutoff) { not is_inside(source, query, cutoff) }
   claim if is_surely_inside(square, query, cutoff) { is_inside(source, query, cutoff) }
 
-  totals_keep_order(square, source, query, scale_for(cutoff), P.axes)
+  if is_narrow<P>(cutoff) {
+    totals_keep_order<P, P.Coordinate>(square, source, query, 1.0, P.axes)
+  } else {
+    totals_keep_order(square, source, query, scale_for(cutoff), P.axes)
+  }
 }
 
-proof fn totals_keep_order<P: Position>(
+proof fn totals_keep_order<P: Position, T: Float + Ordered>(
   square: Square<P>,
   source: P,
   query: P,
-  scale: F64,
+  scale: T,
   axes: Int,
 ) {
   require space.is_finite(source), space.is_finite(query), square.contains(source)
@@ -57,11 +61,12 @@ proof fn totals_keep_order<P: Position>(
   if axes > 0 {
     totals_keep_order(square, source, query, scale, axes - 1)
     (x, start, from) =
-      (source.along(axes - 1), square.corner.along(axes - 1), query.along(axes - 1))
+      (source.along(axes - 1), square.corner.along(axes - 1), T(query.along(axes - 1)))
+    stays_finite<P, T>(query, axes - 1)
     gaps_keep_order(x, start, square.side, from)
     (near, own, far) = (
       gap_to(:nearest, start, square.side, from),
-      (x - from).abs(),
+      (T(x) - from).abs(),
       gap_to(:farthest, start, square.side, from),
     )
     rounding.squares_keep_order(near, own, far, scale)
@@ -76,16 +81,17 @@ proof fn totals_keep_order<P: Position>(
   }
 }
 
-proof fn gaps_keep_order(x: F64, start: F64, side: F64, from: F64) {
+proof fn gaps_keep_order<T: Float + Ordered>(x: F64, start: F64, side: F64, from: T) {
   require x.is_finite(), from.is_finite(), 0.0 <= x - start <= side
   claim rounding.are_in_order(
     gap_to(:nearest, start, side, from),
-    (x - from).abs(),
+    (T(x) - from).abs(),
     gap_to(:farthest, start, side, from),
   )
 
   is_between_edges(x, start, side)
-  prove start - from <= x - from <= outer_edge(start, side) - from
+  prove T(start) <= T(x) <= T(outer_edge(start, side))
+  prove T(start) - from <= T(x) - from <= T(outer_edge(start, side)) - from
 }
 
 proof fn is_between_edges(x: F64, start: F64, side: F64) {
@@ -103,14 +109,87 @@ pub proof fn is_inside_at_query<P: Position>(query: P, cutoff: Cutoff) {
   require space.is_finite(query)
   claim is_inside(query, query, cutoff)
 
-  no_total_to_query(query, scale_for(cutoff), P.axes)
+  if is_narrow<P>(cutoff) {
+    no_total_to_query<P, P.Coordinate>(query, 1.0, P.axes)
+  } else {
+    no_total_to_query(query, scale_for(cutoff), P.axes)
+  }
 }
 
-proof fn no_total_to_query<P: Position>(query: P, scale: F64, axes: Int) {
+proof fn no_total_to_query<P: Position, T: Float + Ordered>(query: P, scale: T, axes: Int) {
   require space.is_finite(query), axes <= P.axes, scale.is_finite()
   claim total_to(query, query, scale, axes) == 0.0
 
-  if axes > 0 { no_total_to_query(query, scale, axes - 1) }
+  if axes > 0 {
+    no_total_to_query(query, scale, axes - 1)
+    stays_finite<P, T>(query, axes - 1)
+  }
+}
+
+// T is F64, or the position's own floats.
+proof fn stays_finite<P: Position, T: Float + Ordered>(position: P, axis: Int) {
+  require space.is_finite(position), 0 <= axis < P.axes
+  claim T(position.along(axis)).is_finite()
+
+  prove position.along(axis).abs() <= F64(T.max_value())
+}
+
+// In F32, the test is just a law's own.
+pub proof fn measures_as_law_does<P: Position>(source: P, query: P, cutoff: Cutoff) {
+  require is_narrow<P>(cutoff), is_inside(source, query, cutoff)
+  claim space.squared_offset(query, source, P.axes) <= P.Coordinate(cutoff) * P.Coordinate(cutoff)
+
+  total_is_squared_offset(source, query, P.axes)
+  scaling_by_one(P.Coordinate(cutoff), 1.0)
+}
+
+proof fn total_is_squared_offset<P: Position>(source: P, query: P, axes: Int) {
+  spec total = total_to<P, P.Coordinate>(source, query, 1.0, axes)
+
+  require axes <= P.axes
+
+  claim total.is_nan() or total == space.squared_offset(query, source, axes)
+
+  if axes > 0 {
+    total_is_squared_offset(source, query, axes - 1)
+    converts_back(source, axes - 1)
+    converts_back(query, axes - 1)
+    same_square(
+      P.Coordinate(source.along(axes - 1)) - P.Coordinate(query.along(axes - 1)),
+      source.coordinate_on(axes - 1) - query.coordinate_on(axes - 1),
+    )
+  }
+}
+
+proof fn converts_back<P: Position>(position: P, axis: Int) {
+  spec x = position.coordinate_on(axis)
+  spec converted = P.Coordinate(position.along(axis))
+
+  require 0 <= axis < P.axes
+
+  claim converted.is_nan() or converted == x
+
+  if x.is_finite() {
+    prove P.Coordinate(F64(x)) == x
+  } else if x.is_nan() {
+    prove F64(x).is_nan()
+  } else {
+    prove F64(x).abs() == F64.infinity()
+  }
+}
+
+proof fn scaling_by_one<T: Float + Ordered>(x: T, one: T) {
+  require one == 1.0, not x.is_nan()
+  claim scaled_square(x, one) == x * x
+
+  prove one * x == x
+}
+
+proof fn same_square<T: Float + Ordered>(a: T, b: T) {
+  require a.is_nan() or a == b
+  claim scaled_square(a.abs(), T(1.0)).is_nan() or scaled_square(a.abs(), T(1.0)) == b * b
+
+  if a < 0.0 { prove identical((-a) * (-a), a * a) } else if a == 0.0 {}
 }
 
 // However close another place is, its distance doesn't round to 0.

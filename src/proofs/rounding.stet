@@ -1,23 +1,22 @@
 // Rounding never reverses the order of two results. This is only for proofs.
-import ../space { Theta }
 
-pub spec fn are_in_order(a: F64, b: F64, c: F64) -> Bool { 0.0 <= a <= b <= c }
+pub spec fn are_in_order<T: Float + Ordered>(a: T, b: T, c: T) -> Bool { 0.0 <= a <= b <= c }
 
-pub proof fn squares_keep_order(a: F64, b: F64, c: F64, theta: Theta) {
-  require are_in_order(a, b, c), theta != 0.0
+pub proof fn squares_keep_order<T: Float + Ordered>(a: T, b: T, c: T, scale: T) {
+  require are_in_order(a, b, c), scale > 0.0, scale.is_finite()
   claim are_in_order(
-    (theta * a) * (theta * a),
-    (theta * b) * (theta * b),
-    (theta * c) * (theta * c),
+    (scale * a) * (scale * a),
+    (scale * b) * (scale * b),
+    (scale * c) * (scale * c),
   )
 
-  prove are_in_order(theta * a, theta * b, theta * c)
+  prove are_in_order(scale * a, scale * b, scale * c)
 
-  square_keeps_order(theta * a, theta * b)
-  square_keeps_order(theta * b, theta * c)
+  square_keeps_order(scale * a, scale * b)
+  square_keeps_order(scale * b, scale * c)
 }
 
-proof fn square_keeps_order(a: F64, b: F64) {
+proof fn square_keeps_order<T: Float + Ordered>(a: T, b: T) {
   require 0.0 <= a <= b
   claim 0.0 <= a * a <= b * b
 
@@ -29,7 +28,7 @@ pub proof fn zero_keeps_order(a: F64, b: F64, c: F64) {
   claim are_in_order(a, 0.0 + b, c)
 }
 
-pub proof fn sums_keep_order(a: F64, b: F64, c: F64, x: F64, y: F64, z: F64) {
+pub proof fn sums_keep_order<T: Float + Ordered>(a: T, b: T, c: T, x: T, y: T, z: T) {
   require are_in_order(a, b, c), are_in_order(x, y, z)
   claim are_in_order(a + x, b + y, c + z)
 

@@ -68,7 +68,23 @@ pub fn plan<P: Position>(tree: Layout<P>, query: Query<P>) -> Plan {
 }
 
 // The test of a source, as README.md gives it.
-pub fn Query.reaches(self, position: P) -> Bool { @reaches_point(axis => position.along(axis)) }
+pub fn Query.reaches(self, position: P) -> Bool {
+  cutoff = @cutoff_in_f32() else return @reaches_point(axis => position.along(axis))
+  var total: F32 = 0.0
+  for axis in 0..P.axes {
+    gap = F32(position.along(axis)) - F32(@position.along(axis))
+    total += gap * gap
+  }
+
+  total <= cutoff * cutoff
+}
+
+// This is none if sources are tested in F64.
+fn Query.cutoff_in_f32(self) -> F32? {
+  cutoff = try @cutoff
+  if P.Coordinate.float_bits() == 64 or cutoff < 1e-15 or cutoff > 1e15 { return none }
+  F32(cutoff)
+}
 
 fn Query.reaches_point(self, coordinate: fn(Int) -> F64) -> Bool {
   cutoff = @cutoff else return true
@@ -92,7 +108,14 @@ fn is_all_inside<P: Position>(tree: Layout<P>, at: Int, query: Query<P>) -> Bool
     if (low - from).abs() > (high - from).abs() { low } else { high }
   })
 
-  reaches_farthest and tree.members(at).all(index => query.reaches(tree.sources[index].position))
+  totals = tree.cells[at].totals
+  reaches_centers = query.cutoff_in_f32() is none
+    or [totals.positive, totals.negative].all(
+      side => query.reaches(side?.position else query.position)
+    )
+  (square.side == 0.0 or reaches_farthest)
+    and reaches_centers
+    and tree.members(at).all(index => query.reaches(tree.sources[index].position))
 }
 
 pub spec fn times_counted<P: Position>(
