@@ -1,7 +1,8 @@
 // Checks that a cutoff which falls exactly on sources costs about what one just past them does.
 // test/ties.sh builds and runs this.
-import farpoints { Cutoff, Source, Tree }
-import vectors { vec2, vec3 }
+import farpoints { Cutoff, Position, Source, Tree }
+import random
+import vectors { Vec2, Vec3, vec2, vec3 }
 
 fn check_four_piles() {
   tree = Tree.new(List.filled_by(1_000_000, i => Source {
@@ -29,7 +30,7 @@ fn check_four_piles() {
 
 // Panics if the work takes more than `ratio` times as long at a tie as just past it. The machine
 // may be busy, so it gets a few tries.
-fn check_times(name: Str, tie: Cutoff, past: Cutoff, ratio: Int, work: fn(Cutoff)) {
+fn check_times<E>(name: Str, tie: Cutoff, past: Cutoff, ratio: Int, work: fn(Cutoff) fails E) {
   var at_tie = 1h, just_past = 1h
   for _ in 0..5 {
     start = Clock.monotonic()
@@ -41,7 +42,8 @@ fn check_times(name: Str, tie: Cutoff, past: Cutoff, ratio: Int, work: fn(Cutoff
     if at_tie <= just_past * ratio { return }
   }
 
-  panic("{name}: a cutoff of {tie} took {at_tie}, and one of {past} took {just_past}")
+  Console.print("{name}: a cutoff of {tie} took {at_tie}, and one of {past} took {just_past}")
+  panic("a tie is too slow")
 }
 
 fn check_colors() {
@@ -63,7 +65,37 @@ fn check_colors() {
   Console.print("colors: as quick at a tie")
 }
 
+// Draws grids of large piles, with whole steps and others, and with some places empty. The cutoff
+// is the distance to a place on the grid, as the floats have it.
+fn check_grids<P: Position>(name: Str, edit rng: random.Rng) {
+  for step in [1.0, 3.0, 0.5, 0.1, 1.0 / 255.0, 1e-9, 1e20] {
+    shift = F64(rng.below(41) - 20)
+    places = List.filled_by(40, _ => P.from_axes(_ => (shift + F64(rng.below(4))) * step))
+    tree = Tree.new(List.filled_by(200_000, i => Source { position: places[i % 40], weight: 1.0 }))
+    for _ in 0..30 {
+      query = P.from_axes(_ => (shift - F64(1 + rng.below(12))) * step)
+      place = P.from_axes(_ => (shift + F64(rng.below(4))) * step)
+      var squared = 0.0
+      for axis in 0..P.axes { squared += (place.along(axis) - query.along(axis)).powi(2) }
+
+      // A tie may open a few more squares. Going through one pile would cost far more than that.
+      check_times(name, squared.sqrt(), squared.sqrt() * 1.0001, 20, cutoff => {
+        for _ in 0..50 {
+          _ = tree.influence_at(query, 1.0, (_, weight) => weight, cutoff)
+        }
+      })
+    }
+  }
+
+  Console.print("{name}: as quick at each tie")
+}
+
 fn main() {
+  var rng = random.new(1)
+  check_grids<Vec2<F64>>("grids in 2D, F64", edit rng)
+  check_grids<Vec2<F32>>("grids in 2D, F32", edit rng)
+  check_grids<Vec3<F64>>("grids in 3D, F64", edit rng)
+  check_grids<Vec3<F32>>("grids in 3D, F32", edit rng)
   check_four_piles()
   check_colors()
 }
