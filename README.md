@@ -221,6 +221,7 @@ The public claims are in farpoints.stet. src/model.stet says what a query takes 
 - The cutoff's test is right about the true distance, apart from rounding, at every scale.
 - A square that looks small and lies wholly inside the cutoff is still taken as a group. That's so in a trial too, unless the source that's tried is a member.
 - A query's time doesn't depend on how many sources are far outside its cutoff. Nor does a trial's, apart from the levels of the tree above its source, and any sources in that very place.
+- A cutoff that falls exactly on sources costs about what one just past them does, however often the points repeat.
 - A trial is quick, so it neither builds nor copies a tree.
 - `left_out.count()` and `left_out.indexes()` give what the record lists.
 - Every record and every sum is exactly that of the plain version in tests/plain, which has proofs of its own. test/large.sh also checks that on large inputs, with several cores and vector instructions.

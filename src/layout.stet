@@ -185,7 +185,75 @@ pub inline fn Layout.is_all_inside(self, place: Place, query: P, cutoff: Cutoff)
   cutoffs.has_corners_inside(square, query, cutoff)
     and cutoffs.has_safe_centers(@totals(place), query, cutoff)
     and (cutoffs.is_surely_inside(square, query, cutoff)
-      or @members(place).all(index => cutoffs.is_inside(@sources[index].position, query, cutoff)))
+      or @has_members_inside(place, query, cutoff))
+}
+
+// Whether a square's members are all inside a cutoff. It passes over each square below that's
+// surely inside, so it takes no time for each source of a pile, or for those that are well inside.
+fn Layout.has_members_inside(self, place: Place, query: P, cutoff: Cutoff) -> Bool {
+  require place / lanes < @nodes.size
+  claim terminates
+  claim never panics
+  claim if space.is_finite(query) {
+    result == every index in model.members_at(self, place) {
+      model.is_inside(self, query, cutoff, index)
+    }
+  }
+
+  (top, top_lane) = (place / lanes, place % lanes)
+  proof model.lane_is_sound(self, top, top_lane)
+  distance = @nodes[top].children[top_lane]
+  if distance == 0 { return @is_each_inside(@members(place), query, cutoff) }
+
+  spec (from, to) = (@nodes[top].bounds[top_lane], @nodes[top].bounds[top_lane + 1])
+
+  // If any member is outside, the search has yet to pass the first of them.
+  spec stray = from
+    + (@order[from..to].find_where(index => not model.is_inside(self, query, cutoff, index))
+      else to - from)
+  spec has_stray = space.is_finite(query) and stray < to
+  prove stray == to or not model.is_inside(self, query, cutoff, @order[stray])
+  var waiting: List<Size> = [top + distance]
+  while waiting.pop() is some(at) {
+    decreases lanes_waiting(self, waiting)
+    invariant are_within(@nodes, waiting, from, to)
+    invariant not has_stray or leads_to(@nodes, waiting, stray)
+
+    node = @nodes[at]
+    spec budget = lanes_waiting(self, waiting) + model.lanes_left(self, at, 0)
+    for lane in 0..lanes {
+      invariant are_within(@nodes, waiting, from, to) and from <= node.bounds[lane]
+      invariant not has_stray
+        or leads_to(@nodes, waiting, stray)
+        or node.bounds[lane] <= stray < node.end
+      invariant lanes_waiting(self, waiting) + model.lanes_left(self, at, lane) <= budget
+
+      proof {
+        model.lane_is_sound(self, at, lane)
+        bounds_rise(self, at, lane)
+        unfold model.lanes_left(self, at, lane)
+        if space.is_finite(query) { model.square_tells(self, query, cutoff, at, lane) }
+      }
+
+      if cutoffs.is_surely_inside(node.square(lane), query, cutoff) { continue }
+      if node.children[lane] > 0 {
+        waiting.push(at + node.children[lane])
+      } else if not @is_each_inside(node.members(lane, @order), query, cutoff) {
+        return false
+      }
+    }
+
+    prove lanes_waiting(self, waiting) + model.lanes_left(self, at, lanes) <= budget
+    proof unfold model.lanes_left(self, at, lanes)
+    if node.has_more() { waiting.push(at + 1) }
+    prove lanes_waiting(self, waiting) < budget
+  }
+
+  true
+}
+
+inline fn Layout.is_each_inside(self, indexes: [Int], query: P, cutoff: Cutoff) -> Bool {
+  indexes.all(index => cutoffs.is_inside(@sources[index].position, query, cutoff))
 }
 
 // The number of lanes that hold a square.

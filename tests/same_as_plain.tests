@@ -271,6 +271,30 @@ test "with a cutoff, a caller's own types give the plain answers" (sample: Sampl
   }
 }
 
+// A square whose corner is at just the cutoff has the squares below it searched for a member that's
+// outside. Steps that aren't whole put some members past their corners.
+fn compare_at_corner<P: Position + Equal>(sample: Sample, step: F64) {
+  sources = samples.sources<P>(Sample { ..sample, shape: :lattice }).map(source => Source {
+    ..source,
+    position: P.from_axes(axis => (source.position.along(axis) + 2.0) * step),
+  })
+
+  query = P.from_axes(axis => -step * F64((sample.seed >> (4 * axis)) & 15))
+  cutoff = distance(query, P.from_axes(_ => 6.0 * step))
+  for near in [cutoff.nextafter(0.0), cutoff, cutoff.nextafter(F64.infinity())] {
+    compare_within(sources, [query], 1e9, near, digest, 300)
+  }
+}
+
+test "with a cutoff that touches a square's corner, it gives the plain answers" (
+  sample: Sample,
+  hundredths: u8,
+) {
+  step = F64(Int(hundredths) + 1) / 100.0
+  compare_at_corner<Vec2<F64>>(sample, step)
+  compare_at_corner<Vec3<F32>>(sample, step)
+}
+
 test "with any cutoff, any finite floats give the plain answers" (
   drawn: List<Vec2<F64>>,
   theta: Theta,

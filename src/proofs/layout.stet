@@ -392,3 +392,19 @@ spec fn lanes_waiting<P: Position>(tree: Layout<P>, waiting: [Size]) -> Int {
 
   waiting.sum(at => model.lanes_left(tree, at, 0))
 }
+
+// The nodes that a search has yet to visit have only sources from order[from..to].
+spec fn are_within<P: Position>(nodes: [Node<P>], waiting: [Size], from: Int, to: Int) -> Bool {
+  every at in waiting {
+    at < nodes.size and from <= nodes[at].bounds[0] and nodes[at].end <= to
+  }
+}
+
+proof fn bounds_rise<P: Position>(tree: Layout<P>, at: Int, lane: Int) {
+  require 0 <= at < tree.nodes.size, 0 <= lane < lanes
+  decreases lanes - lane
+  claim tree.nodes[at].bounds[lane + 1] <= tree.nodes[at].end
+
+  model.lane_is_sound(tree, at, min(lane + 1, lanes - 1))
+  if lane + 1 < lanes { bounds_rise(tree, at, lane + 1) }
+}
