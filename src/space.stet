@@ -152,11 +152,29 @@ inline fn box_around<Item, P: Position>(items: [Item], position_of: fn(Item) -> 
     invariant touches(low, items, position_of) and touches(high, items, position_of)
 
     position = position_of(item)
-    low = low.spliced(position, axis => position.along(axis) < low.along(axis))
-    high = high.spliced(position, axis => position.along(axis) > high.along(axis))
+    spec (was_low, was_high) = (low, high)
+    (low, high) = stretched(low, high, position)
+    proof if is_all_finite {
+      takes_in(was_low, was_high, position, low, high)
+      prove every done in items[..at] { is_between(low, position_of(done), high) } by {
+        stays_between(was_low, was_high, position, low, high, position_of(done))
+      }
+    }
   }
 
   (low, high)
+}
+
+// Returns the smallest box that has both a box and a position.
+inline fn stretched<P: Position>(low: P, high: P, position: P) -> (P, P) {
+  claim every axis in 0..P.axes { is_stretched(low, high, position, result.0, result.1, axis) } by {
+    cases axis
+  }
+
+  (
+    low.spliced(position, axis => position.along(axis) < low.along(axis)),
+    high.spliced(position, axis => position.along(axis) > high.along(axis)),
+  )
 }
 
 inline fn square_from<P: Position>(low: P, high: P) -> Square<P> {
@@ -223,16 +241,32 @@ pub inline fn gap(past: F64, side: F64) -> F64 {
 // Numbers the quarters of a square, or the eighths of a cube, with one bit for each axis.
 internal fn Square.quadrant_of(self, position: P) -> Int {
   claim 0 <= result < 1 << P.axes
+  claim every axis in 0..P.axes {
+    has_bit(u64(result), axis) == @is_past_middle(position, axis)
+  }
 
   var quadrant = 0
   for axis in 0..P.axes {
-    // A midpoint could round to an edge. This separates opposite edges however close they are.
-    quadrant |= Int(2.0 * @past_corner(position, axis) >= @side) << axis
+    invariant 0 <= quadrant < 1 << axis
+    invariant every done in 0..axis {
+      has_bit(u64(quadrant), done) == @is_past_middle(position, done)
+    }
+
+    quadrant |= Int(@is_past_middle(position, axis)) << axis
   }
 
   quadrant
 }
 
+// A midpoint could round to an edge. This separates opposite edges however close they are.
+inline fn Square.is_past_middle(self, position: P, axis: Int) -> Bool {
+  require 0 <= axis < P.axes
+
+  2.0 * @past_corner(position, axis) >= @side
+}
+
 fn Square.past_corner(self, position: P, axis: Int) -> F64 {
+  require 0 <= axis < P.axes
+
   position.along(axis) - @corner.along(axis)
 }

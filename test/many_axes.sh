@@ -12,15 +12,12 @@ stet add "$package" local/farpoints
 
 # Prints its argument once for each axis, with the axis in place of N.
 each_axis() {
-  for axis in $(seq 0 $((axes - 1))); do echo "$1" | sed "s/N/$axis/g"; done
+  for axis in $(seq 0 $((axes - 1))); do echo "$1" | sed "s/N/$axis/g"; done | tr '\n' ' '
 }
 
 if [ "$kind" = fields ]; then
   fields=$(each_axis "xN: $float,")
-  along="match axis {
-    $(each_axis 'N => F64(@xN)')
-    else => panic(\"there's no such axis\")
-  }"
+  along="match axis { $(each_axis 'N => F64(@xN);') else => panic(\"there's no such axis\") }"
   from_axes="Point { $(each_axis "xN: $float(coordinate(N)),") }"
   spliced="Point { $(each_axis 'xN: if is_chosen(N) { other.xN } else { @xN },') }"
 else
@@ -70,6 +67,5 @@ fn main() {
   Console.print("{twice(2)} {on_first} {near[0]}")
 }
 END
-stet fmt src/main.stet
 stet prove --thorough
 test "$(stet run src/main.stet)" = "4 99 99"

@@ -5,6 +5,40 @@ spec fn is_between<P: Position>(low: P, position: P, high: P) -> Bool {
   every axis in 0..P.axes { low.along(axis) <= position.along(axis) <= high.along(axis) }
 }
 
+// This is all that the proofs know of `spliced`. They take one axis at a time, so that they get no
+// harder when a caller's own position has many.
+spec fn is_stretched<P: Position>(
+  low: P,
+  high: P,
+  position: P,
+  lower: P,
+  higher: P,
+  axis: Int,
+) -> Bool {
+  (if position.along(axis) < low.along(axis) {
+    is_level(position, lower, axis)
+  } else {
+    is_level(low, lower, axis)
+  })
+    and if position.along(axis) > high.along(axis) {
+      is_level(position, higher, axis)
+    } else {
+      is_level(high, higher, axis)
+    }
+}
+
+proof fn takes_in<P: Position>(low: P, high: P, position: P, lower: P, higher: P) {
+  require every axis in 0..P.axes { is_stretched(low, high, position, lower, higher, axis) }
+  require is_finite(low), is_finite(high), is_finite(position)
+  claim is_finite(lower) and is_finite(higher) and is_between(lower, position, higher)
+}
+
+proof fn stays_between<P: Position>(low: P, high: P, position: P, lower: P, higher: P, other: P) {
+  require every axis in 0..P.axes { is_stretched(low, high, position, lower, higher, axis) }
+  require is_between(low, other, high)
+  claim is_between(lower, other, higher)
+}
+
 spec fn is_widest<P: Position>(side: F64, low: P, high: P) -> Bool {
   side >= 0.0
     and (every axis in 0..P.axes { high.along(axis) - low.along(axis) <= side })
