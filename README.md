@@ -50,6 +50,8 @@ A position or a weight that isn't finite is refused, and so are weights whose to
 
 **The law** takes an offset and a weight. It returns a float, a `Vec2`, a `Vec3`, or your own type that's `Summable`. A group is passed to it once for each sign that it has, so the result should be proportional to the weight and change smoothly with the offset. A source at the same place as the query has an offset of zero, so soften a law that divides by the distance, or the sum won't be finite.
 
+**An offset** is worked out in the positions' own floats. If it's too large for them on an axis, it's infinite there, with the right sign, and a law such as the force above then gives a NaN. That can't happen if every coordinate, a query's too, is within half the largest float of 0. That's just over 1.7e38 for F32, and 8.9e307 for F64. A law's own `length_squared()` overflows much sooner, at a length of about 1.8e19 or 1.3e154.
+
 **Theta** is the accuracy setting, a finite number from 0 up. A square is taken as one if its side is less than theta times the distance to its nearest point. At 0 nothing is approximated, and 0.5 is a good start. The error depends on the law and the points, so compare a few sums with those at 0. Here is gravity on each of 100,000 random points, on four cores, from bench/main.stet:
 
 | Theta | Time in 2D | Error in 2D | Time in 3D | Error in 3D |
@@ -217,6 +219,7 @@ The public claims are in farpoints.stet. src/model.stet says what a query takes 
 - Each group's totals are its members' weights added up, and each center is their weighted mean, apart from rounding. Sources are refused as too heavy just when a total overflows.
 - Each square is the smallest around its sources, so a query opens few of them.
 - Sums match the direct sum at a theta of 0, apart from rounding, and stay near it for small thetas.
+- An offset that's too large for its floats is infinite on that axis, with the right sign.
 - A batch doesn't call the law for a source and itself, and no query calls it for a source outside the cutoff. It's only proved that no such call is in a sum.
 - The cutoff's test is right about the true distance, apart from rounding, at every scale.
 - A square that looks small and lies wholly inside the cutoff is still taken as a group. That's so in a trial too, unless the source that's tried is a member.

@@ -3,8 +3,9 @@
 //
 // A query is given a law, `(offset, weight) => influence`. The offset goes from the query to a
 // source, or to the center of a group's weights of one sign. It's zero for a source that's exactly
-// at the query. A group only stands in well for its sources if the influence is proportional to the
-// weight, and changes smoothly with the offset.
+// at the query, and infinite on any axis where it's too large for the positions' floats. A group
+// only stands in well for its sources if the influence is proportional to the weight, and changes
+// smoothly with the offset.
 //
 // A query can also be given a cutoff. It then counts only the sources within that distance, and
 // takes no time over those that are far outside it.

@@ -76,6 +76,45 @@ test "the offset points from the query to the source, in F64 and in F32" {
   expect solid.influence_at(origin, 0.5, (offset, _) => offset.z).sum == 2.0
 }
 
+fn offsets_between<T: Float + Ordered>(x: T, cutoff: farpoints.Cutoff) -> List<Vec2<T>> {
+  positions = [vec2(x, T(0.0)), vec2(-x, T(0.0))]
+  tree = Tree.new(positions.map(position => Source { position, weight: 1.0 }))
+  sums = tree.sums_on_sources(0.0, (offset, _) => offset, cutoff)
+  for own, position in positions {
+    expect tree.influence_on(own, 0.0, (offset, _) => offset, cutoff).sum == sums[own]
+    expect tree.trial(own, position, 0.0, (offset, _) => offset, cutoff).sum == sums[own]
+    expect tree.sums_at(List.filled(300, position), 0.0, (offset, _) => offset, cutoff)
+      == List.filled(300, sums[own])
+  }
+
+  sums
+}
+
+fn check_overflow<T: Float + Ordered>(too_large: T, safe: T) {
+  (zero, endless, half) = (T(0.0), T.infinity(), T.max_value() / 2.0)
+  for x in [too_large, half.nextafter(endless)] {
+    expect offsets_between(x, farpoints.no_cutoff) == [vec2(-endless, zero), vec2(endless, zero)]
+    expect offsets_between(x, 10.0) == [vec2(zero, zero), vec2(zero, zero)]
+  }
+
+  for x in [safe, half] {
+    expect (x + x).is_finite()
+    expect offsets_between(x, farpoints.no_cutoff) == [vec2(-x - x, zero), vec2(x + x, zero)]
+  }
+}
+
+test "an offset that's too large for its floats is infinite on that axis, with the right sign" {
+  check_overflow<F32>(3e38, 1.7e38)
+  check_overflow<F64>(1e308, 8.9e307)
+}
+
+test "so is the offset to a group's center" {
+  far = [vec2<F32>(3e38, 1.0), vec2<F32>(3e38, 3.0)]
+  tree = Tree.new(far.map(position => Source { position, weight: 1.0 }))
+  answer = tree.influence_at(vec2(-3e38, 0.0), 0.5, (offset, _) => offset)
+  expect answer.approximated.size == 1 and answer.sum == vec2(F32.infinity(), 2.0)
+}
+
 test "coincident sources influence each other, but not themselves" {
   tree = Tree.new(List.filled_by(20, index => source(3.0, 3.0, F64(index + 1))))
   (index, theta) = (each(0..20), each(0.0, 1e9))
