@@ -213,44 +213,52 @@ fn Layout.has_members_inside(self, place: Place, query: P, cutoff: Cutoff) -> Bo
       else to - from)
   spec has_stray = space.is_finite(query) and stray < to
   prove stray == to or not model.is_inside(self, query, cutoff, @order[stray])
-  var waiting: List<Size> = [top + distance]
-  while waiting.pop() is some(at) {
-    decreases lanes_waiting(self, waiting)
-    invariant are_within(@nodes, waiting, from, to)
-    invariant not has_stray or leads_to(@nodes, waiting, stray)
+  var at: Size = top + distance, lane = 0, above = List<Resume>()
+  loop {
+    decreases model.lanes_left(self, at, lane) + lanes_above(self, above)
+    invariant above.size <= at < @nodes.size and 0 <= lane <= lanes
+    invariant leads_back(@nodes, above, @nodes[at].end, to)
+    invariant from <= @nodes[at].bounds[lane]
+      and (not has_stray or @nodes[at].bounds[lane] <= stray)
 
     node = @nodes[at]
-    spec budget = lanes_waiting(self, waiting) + model.lanes_left(self, at, 0)
-    for lane in 0..lanes {
-      invariant are_within(@nodes, waiting, from, to) and from <= node.bounds[lane]
-      invariant not has_stray
-        or leads_to(@nodes, waiting, stray)
-        or node.bounds[lane] <= stray < node.end
-      invariant lanes_waiting(self, waiting) + model.lanes_left(self, at, lane) <= budget
-
-      proof {
-        model.lane_is_sound(self, at, lane)
-        bounds_rise(self, at, lane)
-        unfold model.lanes_left(self, at, lane)
-        if space.is_finite(query) { model.square_tells(self, query, cutoff, at, lane) }
-      }
-
-      if cutoffs.is_surely_inside(node.square(lane), query, cutoff) { continue }
-      if node.children[lane] > 0 {
-        waiting.push(at + node.children[lane])
-      } else if not @is_each_inside(node.members(lane, @order), query, cutoff) {
-        return false
-      }
+    proof {
+      model.lane_is_sound(self, at, min(lane, lanes - 1))
+      unfold model.lanes_left(self, at, lane)
+      unfold leads_back(@nodes, above, node.end, to)
     }
 
-    prove lanes_waiting(self, waiting) + model.lanes_left(self, at, lanes) <= budget
-    proof unfold model.lanes_left(self, at, lanes)
-    if node.has_more() { waiting.push(at + 1) }
-    prove lanes_waiting(self, waiting) < budget
-  }
+    if lane == lanes {
+      next = if node.has_more() {
+        Resume { at: at + 1, lane: 0 }
+      } else {
+        above.pop() else return true
+      }
 
-  true
+      (at, lane) = (next.at, next.lane)
+      continue
+    }
+
+    proof {
+      bounds_rise(self, at, lane)
+      if space.is_finite(query) { model.square_tells(self, query, cutoff, at, lane) }
+    }
+
+    if cutoffs.is_surely_inside(node.square(lane), query, cutoff) {
+      lane += 1
+    } else if node.children[lane] > 0 {
+      above.push(Resume { at, lane: lane + 1 })
+      (at, lane) = (at + node.children[lane], 0)
+    } else if @is_each_inside(node.members(lane, @order), query, cutoff) {
+      lane += 1
+    } else {
+      return false
+    }
+  }
 }
+
+// Where a search goes on. One past the last lane, it goes on to the node's later siblings.
+data Resume { at: Size, lane: Int }
 
 inline fn Layout.is_each_inside(self, indexes: [Int], query: P, cutoff: Cutoff) -> Bool {
   indexes.all(index => cutoffs.is_inside(@sources[index].position, query, cutoff))

@@ -393,11 +393,21 @@ spec fn lanes_waiting<P: Position>(tree: Layout<P>, waiting: [Size]) -> Int {
   waiting.sum(at => model.lanes_left(tree, at, 0))
 }
 
-// The nodes that a search has yet to visit have only sources from order[from..to].
-spec fn are_within<P: Position>(nodes: [Node<P>], waiting: [Size], from: Int, to: Int) -> Bool {
-  every at in waiting {
-    at < nodes.size and from <= nodes[at].bounds[0] and nodes[at].end <= to
-  }
+// Each place where a search goes on starts at the slot where the one below it ends, and the last
+// ends at `to`. Each is in a later node than the one above, so there can't be too many for a list.
+spec fn leads_back<P: Position>(nodes: [Node<P>], above: [Resume], slot: Int, to: Int) -> Bool {
+  next = above.last() else return slot == to
+  slot <= to
+    and above.size - 1 <= next.at < nodes.size
+    and 0 <= next.lane <= lanes
+    and nodes[next.at].bounds[next.lane] == slot
+    and leads_back(nodes, above[..above.size - 1], nodes[next.at].end, to)
+}
+
+spec fn lanes_above<P: Position>(tree: Layout<P>, above: [Resume]) -> Int {
+  claim result >= 0
+
+  above.sum(next => model.lanes_left(tree, next.at, next.lane))
 }
 
 proof fn bounds_rise<P: Position>(tree: Layout<P>, at: Int, lane: Int) {
