@@ -53,6 +53,8 @@ fn ask_within(tree: Tree<Point>, position: Point, cutoff: Cutoff) -> Answer<Poin
     }
   }
 
+  claim if succeeds { result.has_only_safe_offsets(tree.sources(), position, cutoff) }
+
   tree.influence_at(position, 0.5, gravity, cutoff)
 }
 
