@@ -52,3 +52,7 @@ fn main() {
 }
 END
 stet prove --thorough
+
+# Whole numbers are tested against a cutoff in F32 if they ask for it.
+sed -i 's/^  axes = 2$/&\n  Coordinate = F32/' src/main.stet
+stet prove --thorough

@@ -36,11 +36,70 @@ pub proof fn agrees_with_square<P: Position>(
   claim if is_surely_outside(square, query, cutoff) { not is_inside(source, query, cutoff) }
   claim if is_surely_inside(square, query, cutoff) { is_inside(source, query, cutoff) }
 
-  if is_narrow<P>(cutoff) {
+  if not is_narrow<P>(cutoff) {
+    totals_keep_order(square, source, query, scale_for(cutoff), P.axes)
+  } else if fits_in<P, P.Coordinate>(query, P.axes) {
     totals_keep_order<P, P.Coordinate>(square, source, query, 1.0, P.axes)
   } else {
-    totals_keep_order(square, source, query, scale_for(cutoff), P.axes)
+    totals_overflow<P, P.Coordinate>(square, source, query, 1.0, P.axes)
+    limit_is_finite<P.Coordinate>(cutoff, 1.0)
   }
+}
+
+spec fn fits_in<P: Position, T: Float + Ordered>(position: P, axes: Int) -> Bool {
+  require axes <= max(P.axes, 0)
+
+  every axis in 0..axes { T(position.along(axis)).is_finite() }
+}
+
+// A Coordinate has to hold a position's coordinates, so this case never arises. But an importer
+// couldn't always prove that of its own position.
+proof fn totals_overflow<P: Position, T: Float + Ordered>(
+  square: Square<P>,
+  source: P,
+  query: P,
+  scale: T,
+  axes: Int,
+) {
+  require axes <= P.axes, not fits_in<P, T>(query, axes), scale == 1.0
+  claim is_overflow(total_to(source, query, scale, axes))
+  claim is_overflow(total_to_spot(square, :farthest, query, scale, axes))
+
+  (x, start, from) =
+    (T(source.along(axes - 1)), square.corner.along(axes - 1), T(query.along(axes - 1)))
+  if from.is_finite() {
+    totals_overflow(square, source, query, scale, axes - 1)
+  } else {
+    gaps_overflow(x, start, square.side, from)
+  }
+
+  sum_overflows(total_to(source, query, scale, axes - 1), (x - from).abs(), scale)
+  sum_overflows(
+    total_to_spot(square, :farthest, query, scale, axes - 1),
+    gap_to(:farthest, start, square.side, from),
+    scale,
+  )
+}
+
+spec fn is_overflow<T: Float + Ordered>(x: T) -> Bool { not x < T.infinity() }
+
+proof fn gaps_overflow<T: Float + Ordered>(x: T, start: F64, side: F64, from: T) {
+  require not from.is_finite()
+  claim not (x - from).abs().is_finite() and not gap_to(:farthest, start, side, from).is_finite()
+}
+
+proof fn sum_overflows<T: Float + Ordered>(total: T, gap: T, scale: T) {
+  require scale == 1.0
+  claim if is_overflow(total) or not gap.is_finite() {
+    is_overflow(total + scaled_square(gap, scale))
+  }
+}
+
+proof fn limit_is_finite<T: Float + Ordered>(cutoff: F64, scale: T) {
+  require 1e-15 <= cutoff <= 1e15, scale == 1.0
+  claim scaled_square(T(cutoff), scale).is_finite()
+
+  prove T(cutoff) <= 2e15 and T(cutoff) >= 0.0
 }
 
 proof fn totals_keep_order<P: Position, T: Float + Ordered>(
@@ -51,7 +110,7 @@ proof fn totals_keep_order<P: Position, T: Float + Ordered>(
   axes: Int,
 ) {
   require space.is_finite(source), space.is_finite(query), square.contains(source)
-  require axes <= P.axes, scale > 0.0, scale.is_finite()
+  require axes <= P.axes, scale > 0.0, scale.is_finite(), fits_in<P, T>(query, axes)
   claim rounding.are_in_order(
     total_to_spot(square, :nearest, query, scale, axes),
     total_to(source, query, scale, axes),
@@ -62,7 +121,6 @@ proof fn totals_keep_order<P: Position, T: Float + Ordered>(
     totals_keep_order(square, source, query, scale, axes - 1)
     (x, start, from) =
       (source.along(axes - 1), square.corner.along(axes - 1), T(query.along(axes - 1)))
-    stays_finite<P, T>(query, axes - 1)
     gaps_keep_order(x, start, square.side, from)
     (near, own, far) = (
       gap_to(:nearest, start, square.side, from),
