@@ -1,38 +1,15 @@
 // Queries with a cutoff, as a user of the package sees them.
-import farpoints { Answer, Cutoff, Position, Source, Tree }
+import farpoints { Answer, Cutoff, Tree }
 import sim
 import tasks
-import vectors { Vec2, Vec3, vec2, vec3 }
+import vectors { Vec3, vec2, vec3 }
 import ../src/samples { Sample }
-
-type Flat = Vec2<F64>
+import ./helpers { Flat, four_sources, just_weight, lattice, left_out, never_called, source }
 
 const origin = vec2(0.0, 0.0)
 
-fn source(x: F64, y: F64, weight: F64 = 1.0) -> Source<Flat> {
-  Source { position: vec2(x, y), weight }
-}
-
-fn just_weight(_offset: Flat, weight: F64) -> F64 { weight }
-
-fn never_called(_offset: Flat, _weight: F64) -> F64 { panic("the law was called") }
-
-fn left_out(answer: Answer<Flat, F64>) -> List<Int> {
-  expect answer.left_out.count() == answer.left_out.indexes().size
-  answer.left_out.indexes().sorted()
-}
-
 fn from_to(first: Int, last: Int) -> List<Int> {
   List.filled_by(last - first + 1, at => first + at)
-}
-
-fn four_sources() -> Tree<Flat> {
-  Tree.new([
-    source(0.0, 0.0),
-    source(3.0, 4.0, 2.0),
-    source(6.0, 8.0, 4.0),
-    source(-5.0, 0.0, -8.0),
-  ])
 }
 
 test "a source at just the cutoff is counted, and one beyond it is left out" {
@@ -127,18 +104,13 @@ test "coincident sources that are only just outside are left out as one" {
   expect answer.left_out.squares.map(members => members.size) == [1000]
 }
 
-// The whole-number points from -10 to 10 on each axis. The one at the origin is source 4630.
-fn lattice() -> List<Vec3<F32>> {
-  List.filled_by(9261, at => vec3(F32(at % 21 - 10), F32(at / 21 % 21 - 10), F32(at / 441 - 10)))
-}
-
 fn within_five(offset: Vec3<F32>, weight: F64) -> F64 {
   if offset.length_squared() > 25.0 { panic("the law was called outside the cutoff") }
   weight
 }
 
 test "an octree of F32 counts the points in a ball, at any theta" {
-  tree = Tree.new(lattice().map(position => Source { position, weight: 1.0 }))
+  tree = lattice()
   for theta in [0.0, 0.5, 10.0] {
     expect tree.influence_at(vec3(0.0, 0.0, 0.0), theta, within_five, cutoff: 5.0).sum == 515.0
     answer = tree.influence_on(4630, theta, within_five, cutoff: 5.0)
@@ -150,8 +122,8 @@ test "an octree of F32 counts the points in a ball, at any theta" {
 
 test "a batch gives the single queries' sums, and doesn't call the law outside the cutoff" {
   set_time_limit(120s)
-  positions = lattice()
-  tree = Tree.new(positions.map(position => Source { position, weight: 1.0 }))
+  tree = lattice()
+  positions = tree.sources().map(point => point.position)
   theta = each(0.0, 0.5, 10.0)
   on_sources = tree.sums_on_sources(theta, within_five, cutoff: 5.0)
   at_positions = tree.sums_at(positions, theta, within_five, cutoff: 5.0)
@@ -203,7 +175,6 @@ test "with no sources, the sum is zero and the record lists nothing" {
     == List.filled(300, 0.0)
 }
 
-// This uses no tree but the package's. The weights are whole, so their sum is exact in any order.
 test "just the sources inside are counted, and the rest are left out, whatever theta is" (
   sample: Sample,
   eighths: u8,
@@ -211,16 +182,9 @@ test "just the sources inside are counted, and the rest are left out, whatever t
   sources = samples.sources<Flat>(sample)
   (tree, cutoff) = (Tree.new(sources), F64(eighths % 48) / 8.0)
   for own in 0..sources.size by 50 {
-    query = sources[own].position
-    others = from_to(0, sources.size - 1).filter(index => index != own)
-    inside =
-      others.filter(index => (sources[index].position - query).length_squared() <= cutoff * cutoff)
     for theta in [0.0, 0.5, 1e9] {
       answer = tree.influence_on(own, theta, just_weight, cutoff)
-      counted = answer.exact + answer.approximated.flat_map(group => copy group.members)
-      expect counted.sorted() == inside and (counted + left_out(answer)).sorted() == others
-      expect answer.sum == inside.sum(index => sources[index].weight)
-      expect answer.approximated.all(group => theta > 0.0 and not group.square.contains(query))
+      helpers.check_record(answer, sources, own, sources[own].position, theta, cutoff)
     }
   }
 }

@@ -2,6 +2,7 @@
 import farpoints { Position, Source, Tree }
 import random
 import vectors { Vec2, Vec3, vec2 }
+import ./helpers { distance }
 
 type Flat = Vec2<F32>
 
@@ -40,12 +41,6 @@ test "a pile that's only inside by an F32's rounding is still one group" {
   tree = Tree.new(List.filled(20, Source { position: vec2<F32>(0.1, 0.0), weight: 1.0 }))
   expect F64(F32(0.1)) > 0.1
   expect tree.influence_at(origin, 0.5, dome, cutoff: 0.1).approximated.size == 1
-}
-
-fn distance<P: Position>(a: P, b: P) -> F64 {
-  var total = 0.0
-  for axis in 0..P.axes { total += (a.along(axis) - b.along(axis)).powi(2) }
-  total.sqrt()
 }
 
 // The points are on a grid, or a float away from it, so that many are within a rounding of the

@@ -2,12 +2,7 @@
 import farpoints { Answer, Position, QueryNotFinite, Source, Square, Summable, Totals, Tree }
 import vectors { Vec2, Vec3, vec2, vec3 }
 import ../src/samples { Sample }
-
-fn source(x: F64, y: F64, weight: F64 = 1.0) -> Source<Vec2<F64>> {
-  Source { position: vec2(x, y), weight }
-}
-
-fn just_weight(_offset: Vec2<F64>, weight: F64) -> F64 { weight }
+import ./helpers { just_weight, source }
 
 fn glow(offset: Vec3<F64>, weight: F64) -> F64 { weight / (0.01 + offset.length()) }
 

@@ -2,6 +2,7 @@
 import farpoints { Cutoff, Position, Source, Summable, Theta, Tree }
 import vectors { Vec2, Vec3, vec2 }
 import ../src/samples { Sample }
+import ./helpers { distance }
 import ./plain/answers
 import ./plain/layout { Layout }
 import ./plain/walk { Query }
@@ -231,12 +232,6 @@ fn compare_within<P: Position + Equal, S: Summable + Equal>(
       answers.answer(plain, Query { position: positions[at], theta, own, cutoff }, law),
     )
   }
-}
-
-fn distance<P: Position>(a: P, b: P) -> F64 {
-  var total = 0.0
-  for axis in 0..P.axes { total += (a.along(axis) - b.along(axis)).powi(2) }
-  total.sqrt()
 }
 
 // The cutoff is the distance from the first query to a source, so that rounding has to decide.

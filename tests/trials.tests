@@ -1,32 +1,12 @@
 // Trials of a source at another place, as a user of the package sees them.
-import farpoints { Answer, Position, QueryNotFinite, Source, Tree }
+import farpoints { Answer, QueryNotFinite, Tree }
 import sim
 import tasks
-import vectors { Vec2, Vec3, vec2, vec3 }
+import vectors { Vec3, vec2, vec3 }
 import ../src/samples { Sample }
-
-type Flat = Vec2<F64>
-
-fn source(x: F64, y: F64, weight: F64 = 1.0) -> Source<Flat> {
-  Source { position: vec2(x, y), weight }
-}
-
-fn just_weight<P: Position>(_offset: P, weight: F64) -> F64 { weight }
+import ./helpers { Flat, four_sources, just_weight, lattice, never_called, source, up_to }
 
 fn spring(offset: Flat, weight: F64) -> Flat { offset * weight }
-
-fn never_called(_offset: Flat, _weight: F64) -> F64 { panic("the law was called") }
-
-fn up_to(end: Int) -> List<Int> { List.filled_by(end, index => index) }
-
-fn four_sources() -> Tree<Flat> {
-  Tree.new([
-    source(0.0, 0.0),
-    source(3.0, 4.0, 2.0),
-    source(6.0, 8.0, 4.0),
-    source(-5.0, 0.0, -8.0),
-  ])
-}
 
 test "offsets are measured from the trial position, and the tree stays as it was" {
   tree = four_sources()
@@ -95,14 +75,6 @@ test "the only source feels nothing, wherever it's tried" {
     == Answer { sum: 0.0, exact: [], approximated: [] }
 }
 
-// The whole-number points from -10 to 10 on each axis. The one at the origin is source 4630.
-fn lattice() -> Tree<Vec3<F32>> {
-  Tree.new(List.filled_by(9261, at => Source {
-    position: vec3(F32(at % 21 - 10), F32(at / 21 % 21 - 10), F32(at / 441 - 10)),
-    weight: 1.0,
-  }))
-}
-
 test "a trial in an octree of F32 counts the other points in a ball" {
   answer = lattice().trial(4630, vec3(0.5, 0.0, 0.0), 0.0, just_weight, cutoff: 1.5)
   expect answer.sum == 19.0 and answer.left_out.count() == 9241
@@ -132,7 +104,6 @@ test "a trial with a bad index, theta or cutoff panics" {
   expect tasks.isolated(() => tree.trial(index, position, theta, just_weight, cutoff).sum) fails _
 }
 
-// This uses no tree but the package's. The weights are whole, so their sum is exact in any order.
 test "a trial counts just the other sources that are inside, wherever it is" (
   sample: Sample,
   x: i8,
@@ -142,15 +113,9 @@ test "a trial counts just the other sources that are inside, wherever it is" (
   (tree, position) = (Tree.new(sources), vec2(F64(x) / 8.0, 1.0))
   cutoff = F64(eighths) / 8.0
   for own in 0..sources.size by 50 {
-    others = up_to(sources.size).filter(index => index != own)
-    inside =
-      others.filter(at => (sources[at].position - position).length_squared() <= cutoff * cutoff)
     for theta in [0.0, 0.5, 1e9] {
       answer = tree.trial(own, position, theta, just_weight, cutoff)
-      counted = answer.exact + answer.approximated.flat_map(group => copy group.members)
-      expect counted.sorted() == inside and (counted + answer.left_out.indexes()).sorted() == others
-      expect answer.sum == inside.sum(index => sources[index].weight)
-      expect answer.approximated.all(group => theta > 0.0 and not group.square.contains(position))
+      helpers.check_record(answer, sources, own, position, theta, cutoff)
     }
   }
 }
