@@ -4,9 +4,9 @@ import sim
 import tasks
 import vectors { Vec3, vec2, vec3 }
 import ../src/samples { Sample }
-import ./helpers { Flat, four_sources, just_weight, lattice, left_out, never_called, source }
-
-const origin = vec2(0.0, 0.0)
+import ./helpers {
+  Flat, four_sources, just_weight, lattice, left_out, never_called, origin, source,
+}
 
 fn from_to(first: Int, last: Int) -> List<Int> {
   List.filled_by(last - first + 1, at => first + at)

@@ -4,6 +4,8 @@ import vectors { Vec2, Vec3, vec2, vec3 }
 
 pub type Flat = Vec2<F64>
 
+pub const origin = vec2(0.0, 0.0)
+
 pub fn source(x: F64, y: F64, weight: F64 = 1.0) -> Source<Flat> {
   Source { position: vec2(x, y), weight }
 }

@@ -4,6 +4,7 @@ import sim
 import tasks
 import vectors { Vec2, vec2 }
 import ../src/samples { Sample }
+import ./helpers { just_weight }
 
 fn line(count: Size) -> Tree<Vec2<F64>> {
   Tree.new(List.filled_by(count, x => Source { position: vec2(F64(x), 0.0), weight: 1.0 }))
@@ -155,4 +156,57 @@ test "sources are refused just when one sign's total overflows, wherever its wei
   } else {
     expect Tree.new(sources) succeeds
   }
+}
+
+// A position of F32 fields that leaves `Coordinate` as F64.
+data Dot { x: F32, y: F32 }
+
+Dot is Position {
+  axes = 2
+
+  fn along(self, axis: Int) -> F64 { F64([@x, @y][axis]) }
+
+  fn from_axes(coordinate: fn(Int) -> F64) -> Dot {
+    Dot { x: F32(coordinate(0)), y: F32(coordinate(1)) }
+  }
+
+  fn spliced(self, other: Dot, is_chosen: fn(Int) -> Bool) -> Dot {
+    Dot { x: if is_chosen(0) { other.x } else { @x }, y: if is_chosen(1) { other.y } else { @y } }
+  }
+}
+
+// The same, with its `Coordinate` set.
+data DotInF32 { x: F32, y: F32 }
+
+DotInF32 is Position {
+  axes = 2
+  Coordinate = F32
+
+  fn along(self, axis: Int) -> F64 { F64([@x, @y][axis]) }
+
+  fn from_axes(coordinate: fn(Int) -> F64) -> DotInF32 {
+    DotInF32 { x: F32(coordinate(0)), y: F32(coordinate(1)) }
+  }
+
+  fn spliced(self, other: DotInF32, is_chosen: fn(Int) -> Bool) -> DotInF32 {
+    DotInF32 {
+      x: if is_chosen(0) { other.x } else { @x },
+      y: if is_chosen(1) { other.y } else { @y },
+    }
+  }
+}
+
+// As an F32, 0.1 is just past a cutoff of 0.1, unless that's rounded to an F32 too.
+fn check_a_tenth_apart<P: Position>(inside: Int) {
+  positions = [0.0, 0.1].map(x => P.from_axes(axis => [x, 0.0][axis]))
+  tree = Tree.new(positions.map(position => Source { position, weight: 1.0 }))
+  answer = tree.influence_on(0, 0.5, just_weight, cutoff: 0.1)
+  expect answer.sum == F64(inside) and answer.left_out.count() == 1 - inside
+  expect tree.sums_on_sources(0.5, just_weight, cutoff: 0.1) == [answer.sum, answer.sum]
+  expect tree.trial(0, positions[0], 0.5, just_weight, cutoff: 0.1).sum == answer.sum
+}
+
+test "a caller's own position is tested in F32 only if that's its Coordinate" {
+  check_a_tenth_apart<DotInF32>(1)
+  check_a_tenth_apart<Dot>(0)
 }

@@ -2,7 +2,7 @@
 import farpoints { Answer, Position, QueryNotFinite, Source, Square, Summable, Totals, Tree }
 import vectors { Vec2, Vec3, vec2, vec3 }
 import ../src/samples { Sample }
-import ./helpers { just_weight, source }
+import ./helpers { just_weight, origin, source }
 
 fn glow(offset: Vec3<F64>, weight: F64) -> F64 { weight / (0.01 + offset.length()) }
 
@@ -66,9 +66,9 @@ test "the offset points from the query to the source, in F64 and in F32" {
   expect flat.influence_on(0, 0.5, (offset, weight) => offset * weight).sum == vec2(6.0, 8.0)
 
   solid = Tree.new([Source { position: vec3<F32>(1.0, 2.0, 3.0), weight: 1.0 }])
-  origin = vec3<F32>(1.0, 1.0, 1.0)
-  expect solid.influence_at(origin, 0.5, (offset, _) => offset).sum == vec3<F32>(0.0, 1.0, 2.0)
-  expect solid.influence_at(origin, 0.5, (offset, _) => offset.z).sum == 2.0
+  query = vec3<F32>(1.0, 1.0, 1.0)
+  expect solid.influence_at(query, 0.5, (offset, _) => offset).sum == vec3<F32>(0.0, 1.0, 2.0)
+  expect solid.influence_at(query, 0.5, (offset, _) => offset.z).sum == 2.0
 }
 
 fn offsets_between<T: Float + Ordered>(x: T, cutoff: farpoints.Cutoff) -> List<Vec2<T>> {
@@ -129,6 +129,48 @@ test "a lone source is exact, however far away it is" {
   expect answer.exact == [0] and answer.approximated.is_empty()
 }
 
+test "sources of weight 0 are passed to the law singly, and add nothing to a group" {
+  tree = Tree.new([source(100.0, 0.0, 0.0), source(101.0, 0.0, 0.0)])
+  answer = tree.influence_at(origin, 0.5, (_, _) => 1.0)
+  expect answer.sum == 0.0 and answer.approximated.map(group => group.totals) == [Totals {}]
+  expect tree.influence_at(origin, 0.0, (_, _) => 1.0).sum == 2.0
+  expect tree.sums_at(List.filled(300, origin), 0.5, (_, _) => 1.0) == List.filled(300, 0.0)
+  expect tree.sums_at(List.filled(300, origin), 0.0, (_, _) => 1.0) == List.filled(300, 2.0)
+}
+
+test "a square of 8 sources isn't split, and one of 9 is" {
+  eight = [source(0.0, 0.0)] + List.filled_by(7, at => source(F64(1000 + at), 0.0))
+  whole = Tree.new(eight)
+  singly = whole.influence_on(0, 0.5, just_weight)
+  expect singly.sum == 7.0 and singly.exact.size == 7 and singly.approximated.is_empty()
+
+  split = Tree.new(eight + [source(1007.0, 0.0)])
+  grouped = split.influence_on(0, 0.5, just_weight)
+  expect grouped.sum == 8.0 and grouped.exact.is_empty() and grouped.approximated.size == 1
+}
+
+test "a sum adds the single sources, and then a group's positive and negative totals" {
+  row = List.filled_by(8, at => source(F64(1000 + at), 0.0, [2.5e15, -2.5e15][at % 2]))
+  tree = Tree.new(row + [source(1.0, 0.0)])
+  answer = tree.influence_at(origin, 0.5, just_weight)
+  expect answer.exact == [8] and answer.approximated.size == 1
+
+  // The 1 is lost to rounding when 1e16 is added to it.
+  expect answer.sum == 0.0
+  many = List.filled(each(1, 300), origin)
+  expect tree.sums_at(many, 0.5, just_weight) == List.filled(many.size, 0.0)
+}
+
+test "a distant square is opened if its side is too long to square" {
+  narrow = Tree.new([source(1e200, 0.0), source(1e200, 1e150)])
+  grouped = narrow.influence_at(origin, 0.5, just_weight)
+  expect grouped.sum == 2.0 and grouped.exact.is_empty() and grouped.approximated.size == 1
+
+  wide = Tree.new([source(1e200, 0.0), source(1e200, 1e160)])
+  singly = wide.influence_at(origin, 0.5, just_weight)
+  expect singly.sum == 2.0 and singly.exact == [0, 1] and singly.approximated.is_empty()
+}
+
 data Tally { calls: Int, weight: F64 }
 
 Tally is Summable {
@@ -156,6 +198,19 @@ test "numbers that aren't finite are refused" {
 test "weights whose total overflows are refused" {
   heavy = source(0.0, 0.0, each(1e308, -1e308))
   expect Tree.new([heavy, heavy]) fails :too_heavy
+}
+
+fn refusal_of(sources: [Source<Vec2<F64>>]) -> Text? {
+  _ = Tree.new(sources) catch refusal { return "{refusal}" }
+  none
+}
+
+test "a refusal names the first bad source, and its position before its weight" {
+  (good, heavy, nan) = (source(0.0, 0.0), source(0.0, 0.0, 1e308), F64.nan())
+  expect refusal_of([good, source(0.0, 0.0, nan), source(nan, 0.0)])
+    == "the weight of source 1 isn't finite"
+  expect refusal_of([good, source(nan, 0.0, nan)]) == "the position of source 1 isn't finite"
+  expect refusal_of([heavy, heavy]) == "the weights of one sign add up to more than an F64 can hold"
 }
 
 test "many sums at once are exactly the sums of single queries, in order" (sample: Sample) {

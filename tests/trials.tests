@@ -97,6 +97,18 @@ test "a trial position that isn't finite is refused" {
   expect four_sources().trial(0, bad, 0.0, just_weight) fails QueryNotFinite {}
 }
 
+fn refusal_at_nan(index: Int) -> Text? {
+  tree = Tree.new([source(0.0, 0.0), source(1.0, 0.0)])
+  _ = tree.trial(index, vec2(F64.nan(), 0.0), 0.5, just_weight) catch refusal { return "{refusal}" }
+  none
+}
+
+test "a bad index panics, even where a good one would have its position refused" {
+  sim.allow_panics(1)
+  expect refusal_at_nan(0) == "the position of a query isn't finite"
+  expect tasks.isolated(() => refusal_at_nan(2)) fails _
+}
+
 test "a trial with a bad index, theta or cutoff panics" {
   sim.allow_panics(1)
   (index, theta, cutoff) = each((4, 0.0, 1.0), (-1, 0.0, 1.0), (0, -1.0, 1.0), (0, 0.0, -1.0))
