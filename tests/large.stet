@@ -4,9 +4,7 @@
 import farpoints { Cutoff, Position, Source, Summable, Tree }
 import random
 import vectors { Vec2, Vec3, vec2 }
-import ./plain/answers
-import ./plain/layout { Layout }
-import ./plain/walk { Query }
+import ./comparing { compare }
 
 fn pull<P: Position>(offset: P, weight: F64) -> P {
   var softened = 0.01
@@ -27,92 +25,29 @@ fn clustered<P: Position>(count: Size, edit rng: random.Rng) -> List<Source<P>> 
   })
 }
 
-// Every 13th query is compared, which reaches every lane of a packet.
-fn compare<P: Position + Equal, S: Summable + Equal>(
+// Compares with no cutoff, and then with each of `cutoffs`.
+fn compare_large<P: Position + Equal, S: Summable + Equal>(
   name: Str,
   sources: [Source<P>],
   positions: [P],
   law: pure fn(P, F64) -> S,
+  cutoffs: [Cutoff],
 ) {
-  (tree, plain, theta) = (Tree.new(sources), Layout.new(sources), 0.5)
-  on_sources = tree.sums_on_sources(theta, law)
-  for own in 0..sources.size by 13 {
-    expected = answers.answer(plain, Query { position: sources[own].position, theta, own }, law)
-    if tree.influence_on(own, theta, law) != expected or on_sources[own] != expected.sum {
-      panic("{name}: the answer on source {own} differs")
-    }
-  }
+  // Every 13th query reaches every lane of a packet.
+  Console.print("{name}: comparing")
+  compare(sources, positions, 0.5, law, 13)
 
-  at_positions = tree.sums_at(positions, theta, law)
-  for at in 0..positions.size by 13 {
-    expected = answers.answer(plain, Query { position: positions[at], theta }, law)
-    if tree.influence_at(positions[at], theta, law) != expected
-        or at_positions[at] != expected.sum {
-      panic("{name}: the answer at position {at} differs")
-    }
-  }
-
-  compare_trials(name, tree, plain, positions, farpoints.no_cutoff, law)
-  Console.print("{name}: the same")
-}
-
-// The plain version visits every source that's outside, so here fewer queries are compared.
-fn compare_within<P: Position + Equal, S: Summable + Equal>(
-  name: Str,
-  sources: [Source<P>],
-  positions: [P],
-  cutoff: Cutoff,
-  law: pure fn(P, F64) -> S,
-) {
-  (tree, plain, theta) = (Tree.new(sources), Layout.new(sources), 0.5)
-  on_sources = tree.sums_on_sources(theta, law, cutoff)
-  for own in 0..sources.size by 499 {
-    expected =
-      answers.answer(plain, Query { position: sources[own].position, theta, own, cutoff }, law)
-    if not answers.agrees(tree.influence_on(own, theta, law, cutoff), expected)
-        or on_sources[own] != expected.sum {
-      panic("{name}: the answer on source {own} differs")
-    }
-  }
-
-  at_positions = tree.sums_at(positions, theta, law, cutoff)
-  for at in 0..positions.size by 499 {
-    expected = answers.answer(plain, Query { position: positions[at], theta, cutoff }, law)
-    if not answers.agrees(tree.influence_at(positions[at], theta, law, cutoff), expected)
-        or at_positions[at] != expected.sum {
-      panic("{name}: the answer at position {at} differs")
-    }
-  }
-
-  compare_trials(name, tree, plain, positions, cutoff, law)
-  Console.print("{name}, with a cutoff: the same")
-}
-
-fn compare_trials<P: Position + Equal, S: Summable + Equal>(
-  name: Str,
-  tree: Tree<P>,
-  plain: Layout<P>,
-  positions: [P],
-  cutoff: Cutoff,
-  law: pure fn(P, F64) -> S,
-) {
-  (sources, theta) = (tree.sources(), 0.5)
-  for own in 0..sources.size by 499 {
-    position = positions[7 * own % positions.size]
-    expected = answers.answer(plain, Query { position, theta, own, cutoff }, law)
-    if not answers.agrees(tree.trial(own, position, theta, law, cutoff), expected)
-        or tree.trial(own, sources[own].position, theta, law, cutoff)
-          != tree.influence_on(own, theta, law, cutoff) {
-      panic("{name}: a trial of source {own} differs")
-    }
+  // The plain version visits every source that's outside, so here fewer queries are compared.
+  for cutoff in cutoffs {
+    Console.print("{name}: comparing with a cutoff of {cutoff}")
+    compare(sources, positions, 0.5, law, 499, cutoff)
   }
 }
 
 fn compare_clusters<P: Position + Summable + Equal>(name: Str, edit rng: random.Rng) {
   scattered = clustered<P>(20_001, edit rng).map(source => source.position)
   sources = clustered<P>(50_001, edit rng)
-  compare(name, sources, scattered, pull)
-  compare_within(name, sources, scattered, 40.0, pull)
+  compare_large(name, sources, scattered, pull, [40.0])
 }
 
 fn check_time_among_a_million() {
@@ -179,14 +114,12 @@ fn main() {
 
   pixels = List.filled_by(500 * 500, at => vec2(F64(at % 500), F64(at / 500)))
   heaters = clustered<Vec2<F64>>(200_000, edit rng)
-  compare("a grid", heaters, pixels, warmth)
-  compare_within("a grid", heaters, pixels, 10.0, warmth)
+  compare_large("a grid", heaters, pixels, warmth, [10.0])
   check_time_of_map(heaters)
   check_time_among_a_million()
 
   // Ten sources at every power of two make the deepest tree, with many large squares.
   powers = List.filled_by(20_980, n => vec2(1.0.ldexp(n / 10 - 1074), 0.0))
   deep = powers.map(position => Source { position, weight: 1.0 })
-  compare("a deep tree", deep, powers, warmth)
-  for cutoff in [0.0, 1e-200, 1e200] { compare_within("a deep tree", deep, powers, cutoff, warmth) }
+  compare_large("a deep tree", deep, powers, warmth, [0.0, 1e-200, 1e200])
 }

@@ -2,41 +2,13 @@
 import farpoints { Cutoff, Position, Source, Summable, Theta, Tree }
 import vectors { Vec2, Vec3, vec2 }
 import ../src/samples { Sample }
+import ./comparing { compare }
 import ./helpers { distance }
-import ./plain/answers
-import ./plain/layout { Layout }
-import ./plain/walk { Query }
 
-// Compares both batches, both single queries and trials, at every `stride`th source and position.
-fn compare<P: Position + Equal, S: Summable + Equal>(
-  sources: [Source<P>],
-  positions: [P],
-  theta: Theta,
-  law: pure fn(P, F64) -> S,
-  stride: Int,
-) {
-  (tree, plain) = (Tree.new(sources), Layout.new(sources))
-  on_sources = tree.sums_on_sources(theta, law)
-  expect on_sources.size == sources.size
-  for own in 0..sources.size by stride {
-    expected = answers.answer(plain, Query { position: sources[own].position, theta, own }, law)
-    expect tree.influence_on(own, theta, law) == expected
-    expect tree.trial(own, sources[own].position, theta, law) == expected
-    expect on_sources[own] == expected.sum
-  }
-
-  at_positions = tree.sums_at(positions, theta, law)
-  expect at_positions.size == positions.size
-  for at in 0..positions.size by stride {
-    expected = answers.answer(plain, Query { position: positions[at], theta }, law)
-    expect tree.influence_at(positions[at], theta, law) == expected
-    expect at_positions[at] == expected.sum
-
-    if sources.is_empty() { continue }
-    own = sources.size - 1 - at % sources.size
-    expect tree.trial(own, positions[at], theta, law)
-      == answers.answer(plain, Query { position: positions[at], theta, own }, law)
-  }
+// Returns positions of a sample's shape, other than its sources'. They repeat after 255.
+fn positions_like<P: Position>(sample: Sample, count: Size) -> List<P> {
+  others = samples.sources<P>(Sample { ..sample, count: 255, seed: sample.seed +% 1 })
+  List.filled_by(count, at => others[at % 255].position)
 }
 
 // The weights aren't whole here, so that the order of the additions shows in the last bits.
@@ -44,11 +16,17 @@ fn compare_sample<P: Position + Equal, S: Summable + Equal>(
   sample: Sample,
   theta: Theta,
   law: pure fn(P, F64) -> S,
+  has_cutoff: Bool = false,
 ) {
   sources =
     samples.sources<P>(sample).map(source => Source { ..source, weight: source.weight / 7.0 })
-  others = samples.sources<P>(Sample { ..sample, count: sample.count / 2, seed: sample.seed +% 1 })
-  compare(sources, others.map(other => other.position), theta, law, 7)
+  if not has_cutoff {
+    compare(sources, positions_like<P>(sample, sample.count / 2), theta, law, 7)
+  } else if not sources.is_empty() {
+    // The cutoff is the distance from the first query to a source, so that rounding has to decide.
+    cutoff = distance(sources[0].position, sources[Int(sample.seed) % sources.size].position)
+    compare(sources, positions_like<P>(sample, 200 + Int(sample.count)), theta, law, 23, cutoff)
+  }
 }
 
 fn size_of<P: Position>(offset: P) -> F64 {
@@ -84,10 +62,10 @@ test "an octree of F64 gives the plain answers" (sample: Sample, setting: u8) {
 // A batch of fewer than 256 positions doesn't use packets.
 fn compare_many<P: Position + Equal>(sample: Sample, theta: Theta, count: Size) {
   sources = samples.sources<P>(sample)
-  others = samples.sources<P>(Sample { ..sample, count: 255, seed: sample.seed +% 1 })
+  others = positions_like<P>(sample, count)
   positions = List.filled_by(
     count,
-    at => P.from_axes(axis => others[at % 255].position.along(axis) * (1.0 + F64(at / 255) / 8.0)),
+    at => P.from_axes(axis => others[at].along(axis) * (1.0 + F64(at / 255) / 8.0)),
   )
   compare(sources, positions, theta, digest, 11)
   compare(sources, positions.sorted_by(position => position.along(1)), theta, digest, 11)
@@ -197,72 +175,20 @@ test "the deepest tree gives the plain answers" {
   compare(sources, positions.first_items(100), 0.5, digest, 97)
 }
 
-// Does what `compare` does, with a cutoff.
-fn compare_within<P: Position + Equal, S: Summable + Equal>(
-  sources: [Source<P>],
-  positions: [P],
-  theta: Theta,
-  cutoff: Cutoff,
-  law: pure fn(P, F64) -> S,
-  stride: Int,
-) {
-  (tree, plain) = (Tree.new(sources), Layout.new(sources))
-  on_sources = tree.sums_on_sources(theta, law, cutoff)
-  expect on_sources.size == sources.size
-  for own in 0..sources.size by stride {
-    query = Query { position: sources[own].position, theta, own, cutoff }
-    expected = answers.answer(plain, query, law)
-    answer = tree.influence_on(own, theta, law, cutoff)
-    expect answers.agrees(answer, expected)
-    expect tree.trial(own, sources[own].position, theta, law, cutoff) == answer
-    expect on_sources[own] == expected.sum
-  }
-
-  at_positions = tree.sums_at(positions, theta, law, cutoff)
-  expect at_positions.size == positions.size
-  for at in 0..positions.size by stride {
-    expected = answers.answer(plain, Query { position: positions[at], theta, cutoff }, law)
-    expect answers.agrees(tree.influence_at(positions[at], theta, law, cutoff), expected)
-    expect at_positions[at] == expected.sum
-
-    if sources.is_empty() { continue }
-    own = sources.size - 1 - at % sources.size
-    expect answers.agrees(
-      tree.trial(own, positions[at], theta, law, cutoff),
-      answers.answer(plain, Query { position: positions[at], theta, own, cutoff }, law),
-    )
-  }
-}
-
-// The cutoff is the distance from the first query to a source, so that rounding has to decide.
-fn compare_sample_within<P: Position + Equal, S: Summable + Equal>(
-  sample: Sample,
-  theta: Theta,
-  law: pure fn(P, F64) -> S,
-) {
-  sources =
-    samples.sources<P>(sample).map(source => Source { ..source, weight: source.weight / 7.0 })
-  if sources.is_empty() { return }
-  cutoff = distance(sources[0].position, sources[Int(sample.seed) % sources.size].position)
-  others = samples.sources<P>(Sample { ..sample, count: 255, seed: sample.seed +% 1 })
-  positions = List.filled_by(200 + Int(sample.count), at => others[at % 255].position)
-  compare_within(sources, positions, theta, cutoff, law, 23)
-}
-
 test "with a cutoff, each kind of tree gives the plain answers" (sample: Sample, setting: u8) {
   theta = theta_of(setting)
   match (setting / 6) % 4 {
-    0 => compare_sample_within(sample, theta, pull<Vec2<F64>>)
-    1 => compare_sample_within(sample, theta, pull<Vec3<F32>>)
-    2 => compare_sample_within(sample, theta, glow<Vec2<F32>>)
-    else => compare_sample_within(sample, theta, digest<Vec3<F64>>)
+    0 => compare_sample(sample, theta, pull<Vec2<F64>>, has_cutoff: true)
+    1 => compare_sample(sample, theta, pull<Vec3<F32>>, has_cutoff: true)
+    2 => compare_sample(sample, theta, glow<Vec2<F32>>, has_cutoff: true)
+    else => compare_sample(sample, theta, digest<Vec3<F64>>, has_cutoff: true)
   }
 }
 
 test "with a cutoff, a caller's own types give the plain answers" (sample: Sample, setting: u8) {
   match sample.seed % 2 {
-    0 => compare_sample_within(sample, theta_of(setting), digest<Point<1>>)
-    else => compare_sample_within(sample, theta_of(setting), digest<Point<4>>)
+    0 => compare_sample(sample, theta_of(setting), digest<Point<1>>, has_cutoff: true)
+    else => compare_sample(sample, theta_of(setting), digest<Point<4>>, has_cutoff: true)
   }
 }
 
@@ -277,7 +203,7 @@ fn compare_at_corner<P: Position + Equal>(sample: Sample, step: F64) {
   query = P.from_axes(axis => -step * F64((sample.seed >> (4 * axis)) & 15))
   cutoff = distance(query, P.from_axes(_ => 6.0 * step))
   for near in [cutoff.nextafter(0.0), cutoff, cutoff.nextafter(F64.infinity())] {
-    compare_within(sources, [query], 1e9, near, digest, 300)
+    compare(sources, [query], 1e9, digest, 300, near)
   }
 }
 
@@ -297,5 +223,5 @@ test "with any cutoff, any finite floats give the plain answers" (
 ) {
   positions = with_extremes(drawn)
   many = List.filled_by(260, at => positions[at % positions.size])
-  compare_within(weighted(positions), many, theta, cutoff, digest, 7)
+  compare(weighted(positions), many, theta, digest, 7, cutoff)
 }
