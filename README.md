@@ -209,7 +209,7 @@ These are proved of the code that you run, for quadtrees and octrees of F64 and 
 - They take it that a parallel loop gives a plain loop's result, and that the stack doesn't run out. Building recurses once for each level, and the most extreme floats make about 2,100 levels, which fit in a native stack of 1 MB.
 - Your own `Position` or `Summable`, and other result types, are only tested here.
 
-**To rely on one,** put a claim on your own function that calls the package, and `stet prove` proves it for your types. A claim about a sum has to name the law by a parameter of that function. slow/importer.sh has examples. Such a proof can fail if your law or your sum's `plus` might overflow or panic, or if your own `Position` has whole numbers and sets `Coordinate = F32`.
+**To rely on one,** put a claim on your own function that calls the package, and `stet prove` proves it for your types. A claim about a sum has to name the law by a parameter of that function. slow/relied_on_claims.sh has examples. Such a proof can fail if your law or your sum's `plus` might overflow or panic, or if your own `Position` has whole numbers and sets `Coordinate = F32`.
 
 A program that claims nothing has nothing to prove. One with any claim, even an unrelated one, has to prove that trees are built properly for its positions. For your own `Position`, have `spliced` copy fields, as test/many_axes.sh does, and not go through `from_axes`. `stet prove --thorough` then passes for up to eight axes of F64 or F32, in named fields or an array. With more than eight it isn't promised, since the prover may reach its limit.
 

@@ -2,12 +2,7 @@
 # Does what test/unrelated_claim.sh does, for a program's own position. This one may panic, and can't
 # hold every float. Run this from the project's top.
 set -e
-package=$(pwd)
-folder=$(mktemp -d)
-trap 'rm -rf "$folder"' EXIT
-cd "$folder"
-stet new . tool empty
-stet add "$package" local/farpoints
+. tests/new_importer.sh
 cat > src/main.stet <<'END'
 import local/farpoints { Position, Source, Tree }
 

@@ -3,12 +3,7 @@
 # are how the position is kept ("fields" or "array"), its axes and its floats.
 set -e
 kind=${1:-fields} axes=${2:-7} float=${3:-F64}
-package=$(pwd)
-folder=$(mktemp -d)
-trap 'rm -rf "$folder"' EXIT
-cd "$folder"
-stet new . tool empty
-stet add "$package" local/farpoints
+. tests/new_importer.sh
 
 # Prints its argument once for each axis, with the axis in place of N.
 each_axis() {

@@ -2,12 +2,7 @@
 # A program with a claim of its own has to prove the package's `proved require` lines too. Those
 # mustn't depend on its laws or its sums, so every call here gets some that may overflow or panic.
 set -e
-package=$(pwd)
-folder=$(mktemp -d)
-trap 'rm -rf "$folder"' EXIT
-cd "$folder"
-stet new . tool empty
-stet add "$package" local/farpoints
+. tests/new_importer.sh
 cat > src/main.stet <<'END'
 import local/farpoints { Source, Summable, Tree }
 import vectors { Vec2, vec2 }

@@ -1,12 +1,7 @@
 #!/bin/sh
 # A program's own proofs can rely on the claims of each public call. Run this from the project's top.
 set -e
-package=$(pwd)
-folder=$(mktemp -d)
-trap 'rm -rf "$folder"' EXIT
-cd "$folder"
-stet new . tool empty
-stet add "$package" local/farpoints
+. tests/new_importer.sh
 cat > src/main.stet <<'END'
 import local/farpoints { Answer, Cutoff, Source, Theta, Tree }
 import vectors { Vec3, vec3 }

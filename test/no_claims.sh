@@ -2,12 +2,7 @@
 # A program that claims nothing has nothing to prove, even with its own position and sum, and a law
 # that may panic.
 set -e
-package=$(pwd)
-folder=$(mktemp -d)
-trap 'rm -rf "$folder"' EXIT
-cd "$folder"
-stet new . tool empty
-stet add "$package" local/farpoints
+. tests/new_importer.sh
 cat > src/main.stet <<'END'
 import local/farpoints { Position, Source, Summable, Tree }
 
