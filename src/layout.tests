@@ -1,5 +1,6 @@
 import vectors { Vec2, Vec3, vec2 }
 import ../tests/plain/layout as plain
+import ../tests/plain/walk { looks_small }
 import ./samples { Sample }
 
 // Lists the squares under a node, each before its descendants, which is the plain version's order.
@@ -71,7 +72,7 @@ test "a node's squares look small just when each would by itself" (
     for node in Layout.new(sources).nodes {
       small = node.small_from(query, theta)
       for lane in 0..lanes {
-        expect (small >> lane) & 1 == u8(node.square(lane).looks_small(query, theta))
+        expect (small >> lane) & 1 == u8(looks_small(node.square(lane), query, theta))
       }
     }
   }

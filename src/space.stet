@@ -216,21 +216,6 @@ pub spec fn distance_outside(past: F64, side: F64) -> F64 {
   if past < 0.0 { -past } else if past > side { past - side } else { 0.0 }
 }
 
-// Tests `is_small_from` in the plainest way. From inside the square the distance is 0, so it never
-// looks small from there.
-pub fn Square.looks_small(self, query: P, theta: Theta) -> Bool {
-  claim if theta == 0.0 or @contains(query) { not result }
-
-  var limit_squared = 0.0
-  for axis in 0..P.axes {
-    past = @past_corner(query, axis)
-    scaled_gap = theta * (past - past.clamp(0.0, @side))
-    limit_squared += scaled_gap * scaled_gap
-  }
-
-  @side * @side < limit_squared
-}
-
 // Along one axis, how far a square is from a coordinate that's this far past its corner. It's
 // negative before the corner. Each `if` is one vector instruction, which `clamp` isn't.
 pub inline fn gap(past: F64, side: F64) -> F64 {

@@ -25,17 +25,3 @@ test "a square contains its edges, and nothing beyond them" {
   expect not unit_square.contains(vec2(each(-0.01, 1.01), 0.5))
   expect not unit_square.contains(vec2(0.5, each(-0.01, 1.01)))
 }
-
-test "distance is measured to the nearest point of the square" {
-  expect not unit_square.looks_small(vec2(3.0, 0.5), 0.5)
-  expect unit_square.looks_small(vec2(3.01, 0.5), 0.5)
-
-  // The corner is 5 away.
-  expect not unit_square.looks_small(vec2(-3.0, -4.0), 0.19)
-  expect unit_square.looks_small(vec2(-3.0, -4.0), 0.21)
-}
-
-test "a square never looks small from inside, or at a theta of 0" (theta: Theta, query: Vec2<F64>) {
-  expect not unit_square.looks_small(vec2(each(0.0, 0.3, 1.0), each(0.0, 1.0)), theta)
-  expect not Square { corner: vec2(0.0, 0.0), side: each(0.0, 1.0) }.looks_small(query, 0.0)
-}

@@ -1,6 +1,6 @@
 // Decides which squares a query takes as one, and which sources it takes singly.
 import ./layout { Layout }
-import ../../src/space { Position, Theta }
+import ../../src/space { Position, Square, Theta }
 
 // If the query is for one of the sources, `own` is its index. In a trial, `position` needn't be
 // that source's.
@@ -42,7 +42,7 @@ pub fn plan<P: Position>(tree: Layout<P>, query: Query<P>) -> Plan {
 
     // A lone source is always exact, so it isn't recorded as a group.
     if cell.end - cell.start > 1
-        and cell.square.looks_small(query.position, query.theta)
+        and looks_small(cell.square, query.position, query.theta)
         and is_all_inside(tree, at, query)
         and not (query.own is some(own) and tree.members(at).has(own)) {
       groups.push(at)
@@ -65,6 +65,21 @@ pub fn plan<P: Position>(tree: Layout<P>, query: Query<P>) -> Plan {
   }
 
   Plan { groups, singles }
+}
+
+// Whether the side is less than theta times the distance to the square's nearest point. From inside
+// the square that distance is 0, so it never looks small from there.
+pub fn looks_small<P: Position>(square: Square<P>, query: P, theta: Theta) -> Bool {
+  claim if theta == 0.0 or square.contains(query) { not result }
+
+  var limit_squared = 0.0
+  for axis in 0..P.axes {
+    past = query.along(axis) - square.corner.along(axis)
+    scaled_gap = theta * (past - past.clamp(0.0, square.side))
+    limit_squared += scaled_gap * scaled_gap
+  }
+
+  square.side * square.side < limit_squared
 }
 
 // The test of a source, as README.md gives it.
