@@ -9,10 +9,11 @@ part proofs/packet_walk, proofs/packet_sums
 import parallel
 import cpu/simd512
 import ./cutoffs { Cutoff }
-import ./layout { Extent, Layout, Place, lanes }
+import ./layout { Layout, Place, lanes }
 import ./model { Way, lanes_left, taken }
 import ./nearby
 import ./settings { Settings }
+import ./sight { Extent }
 import ./space { Position, Square }
 import ./sums { SumRow, Summable, plus_source, plus_totals, sum_from, sum_of }
 import ./walk { Query }
@@ -317,7 +318,7 @@ fn Packet.place(edit self, positions: [P]) {
 
   prove every query, position in positions { identical(@position(query), position) }
   prove if space.are_finite(positions) {
-    every position in positions { layout.is_in_box(position, @box) }
+    every position in positions { sight.is_in_box(position, @box) }
   }
 }
 
@@ -379,7 +380,7 @@ simd fn Packet.walk(edit self, tree: Layout<P>, positions: [P]) {
       and are_listed(tree, marks, groups, leaves)
 
     nodes.prefetch(at)
-    found = nodes[at].small_from_box(@box, @settings.theta)
+    found = sight.small_from_box(nodes[at], @box, @settings.theta)
     var to_all = found.0, to_some = found.1
     var left = nodes[at].leaves | nodes[at].split
 

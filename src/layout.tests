@@ -1,6 +1,5 @@
 import vectors { Vec2, Vec3, vec2 }
 import ../tests/plain/layout as plain
-import ../tests/plain/walk { looks_small }
 import ./samples { Sample }
 
 // Lists the squares under a node, each before its descendants, which is the plain version's order.
@@ -60,44 +59,4 @@ test "coincident points share one leaf, however many there are" {
   expect Layout.new(sources).nodes.map(node => node.count()) == [1]
   sources.push(Source { position: vec2(0.1, 0.1000001), weight: 1.0 })
   expect Layout.new(sources).nodes.map(node => node.count()) == [1, 2]
-}
-
-test "a node's squares look small just when each would by itself" (
-  sample: Sample,
-  position: Vec3<F64>,
-  theta: Theta,
-) {
-  sources = samples.sources<Vec3<F64>>(sample)
-  for query in [position, sources.first()?.position else position] {
-    for node in Layout.new(sources).nodes {
-      small = node.small_from(query, theta)
-      for lane in 0..lanes {
-        expect (small >> lane) & 1 == u8(looks_small(node.square(lane), query, theta))
-      }
-    }
-  }
-}
-
-test "a box's two masks bound what each position in it would find" (
-  sample: Sample,
-  drawn: Vec2<F64>,
-  theta: Theta,
-) {
-  sources = samples.sources<Vec2<F64>>(sample)
-  var positions = sources.first_items(3).map(source => source.position * 1.5)
-  if positions.is_empty() { return }
-  if drawn.is_finite() and sample.seed % 2 == 0 { positions.push(drawn) }
-
-  box = List.filled_by(2, axis => {
-    coordinates = positions.map(position => position.along(axis)).sorted()
-    Extent.new(coordinates[0], coordinates[coordinates.size - 1])
-  })
-
-  for node in Layout.new(sources).nodes {
-    (to_all, to_some) = node.small_from_box(box, theta)
-    for position in positions {
-      small = node.small_from(position, theta)
-      expect to_all & ~small == 0 and small & ~to_some == 0
-    }
-  }
 }

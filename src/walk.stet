@@ -10,6 +10,7 @@ import ./cutoffs { Cutoff }
 import ./layout { Layout, Node, Place, lanes }
 import ./model { Way, lanes_left, opens, taken, takes }
 import ./settings { Settings }
+import ./sight
 import ./space { Position }
 
 // If the query is for one of the sources, `own` is its index. It's then made from that source's
@@ -131,7 +132,7 @@ inline fn work_in<P: Position>(tree: Layout<P>, query: Query<P>, at: Size) -> Wo
 
   node = tree.nodes[at]
   tree.nodes.prefetch(at)  // The rest of the node will be needed for the record.
-  var grouped = node.small_from(query.position, query.settings.theta), outside: u8 = 0
+  var grouped = sight.small_from(node, query.position, query.settings.theta), outside: u8 = 0
   if query.settings.cutoff is some(cutoff) {
     outside = outside_in(node, query.position, cutoff)
     grouped = all_inside_in(tree, at, grouped & ~outside, query.position, cutoff)

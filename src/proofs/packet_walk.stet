@@ -22,7 +22,7 @@ spec fn Packet.is_at(self, positions: [P]) -> Bool {
   positions.size <= packet_size
     and space.are_finite(positions)
     and (every query, position in positions { identical(@position(query), position) })
-    and every position in positions { layout.is_in_box(position, @box) }
+    and every position in positions { sight.is_in_box(position, @box) }
 }
 
 // The vector code's test of a square, for one query.
@@ -222,9 +222,9 @@ proof fn enter<P: Position>(
 
   require 0 <= at < trip.tree.nodes.size
   require left == node.leaves | node.split
-  require every position in trip.positions { layout.is_in_box(position, box) }
+  require every position in trip.positions { sight.is_in_box(position, box) }
   require every lane in 0..lanes {
-    layout.decides(
+    sight.decides(
       node.square(lane),
       box,
       trip.settings.theta,

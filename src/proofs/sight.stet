@@ -1,6 +1,6 @@
 // Why the two tests of a box bound the test of each position in it. Each operation is monotonic,
 // even when it's rounded.
-part of layout
+part of sight
 
 // What `small_from_box` adds up for one item of its vector, over the first few axes.
 spec fn box_limit<P: Position>(
