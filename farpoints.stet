@@ -19,6 +19,7 @@ import ./src/cutoffs
 import ./src/layout { Layout }
 import ./src/model
 import ./src/settings { Settings }
+import ./src/slots
 import ./src/space
 import ./src/sums
 import ./src/walk { Plan, Query }
@@ -344,7 +345,7 @@ pub fn Tree.trial<P: Position, S: Summable>(
   claim if succeeds { result.has_only_small_groups(position, theta) }
   claim if succeeds and theta == 0.0 { result.approximated.is_empty() }
 
-  settings = Settings { ..settings_for(theta, cutoff), tried_slot: @layout.slot_of(index) }
+  settings = Settings { ..settings_for(theta, cutoff), tried_slot: slots.slot_of(@layout, index) }
   proof in_place_takes_same(@layout, settings, index)
   @answer(Query { ..query_at(position, settings), own: index }, law)
 }

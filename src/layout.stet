@@ -123,51 +123,6 @@ pub inline fn Layout.members(self, place: Place) -> [Int] {
   @nodes[place / lanes].members(place % lanes, @order)
 }
 
-// Returns where a source is in the order. A table of these would slow every build, so this searches
-// the squares that contain the source. Neighbors can overlap, so it may have to try several.
-pub fn Layout.slot_of(self, index: Int) -> Size {
-  require 0 <= index < @sources.size
-  claim terminates
-  claim never panics
-  claim result < @order.size and @order[result] == index
-
-  position = @sources[index].position
-  spec slot = @order.find(index) else 0
-  prove @order.has(index) and @order[slot] == index
-  var waiting: List<Size> = [0]
-  while waiting.pop() is some(at) {
-    decreases lanes_waiting(self, waiting)
-    invariant (every next in waiting { next < @nodes.size }) and leads_to(@nodes, waiting, slot)
-
-    node = @nodes[at]
-    spec budget = lanes_waiting(self, waiting) + model.lanes_left(self, at, 0)
-    for lane in 0..lanes {
-      invariant every next in waiting { next < @nodes.size }
-      invariant leads_to(@nodes, waiting, slot) or node.bounds[lane] <= slot < node.end
-      invariant lanes_waiting(self, waiting) + model.lanes_left(self, at, lane) <= budget
-
-      proof {
-        model.lane_is_sound(self, at, lane)
-        unfold model.lanes_left(self, at, lane)
-      }
-
-      if not node.square(lane).contains(position) { continue }
-      if node.children[lane] > 0 {
-        waiting.push(at + node.children[lane])
-      } else if node.members(lane, @order).find(index) is some(found) {
-        return node.bounds[lane] + found
-      }
-    }
-
-    prove lanes_waiting(self, waiting) + model.lanes_left(self, at, lanes) <= budget
-    proof unfold model.lanes_left(self, at, lanes)
-    if node.has_more() { waiting.push(at + 1) }
-    prove lanes_waiting(self, waiting) < budget
-  }
-
-  panic("a source isn't in the squares that contain it")
-}
-
 // Whether a square's corners, centers and members are all inside a cutoff. The members are only
 // looked at if the cutoff all but touches a corner.
 pub inline fn Layout.is_all_inside(self, place: Place, query: P, cutoff: Cutoff) -> Bool {
@@ -277,20 +232,6 @@ pub fn Node.members(self, lane: Lane, order: [Int]) -> [Int] {
   from order
 
   order[@bounds[lane]..@bounds[lane + 1]]
-}
-
-// Returns a mask of the square, if any, that has the source at a slot of the order.
-pub inline fn Node.with_slot(self, slot: Size) -> u8 {
-  claim every lane in 0..8 {
-    has_bit(result, lane) == (lane < lanes and @bounds[lane] <= slot < @bounds[lane + 1])
-  }
-
-  var found: u8 = 0
-  for lane in 0..lanes {
-    found |= u8(@bounds[lane] <= slot < @bounds[lane + 1]) << lane
-  }
-
-  found
 }
 
 fn Node.empty(anywhere: P, take end: ProofOnly<Int>) -> Node<P> {

@@ -44,16 +44,6 @@ test "building parts of a tree on other cores doesn't change it" (sample: Sample
   check_against_plain(samples.sources<Vec3<F32>>(sample), most % 32)
 }
 
-fn check_slots<P: Position>(sources: [Source<P>]) {
-  layout = Layout.new(sources)
-  for slot, index in layout.order { expect layout.slot_of(index) == slot }
-}
-
-test "each source is found where it is in the order" (sample: Sample) {
-  check_slots(samples.sources<Vec2<F64>>(sample))
-  check_slots(samples.sources<Vec3<F32>>(sample))
-}
-
 test "coincident points share one leaf, however many there are" {
   var sources = List.filled(10_000, Source { position: vec2(0.1, each(0.1, 5e-324)), weight: 1.0 })
   expect Layout.new(sources).nodes.map(node => node.count()) == [1]

@@ -11,6 +11,7 @@ import ./layout { Layout, Node, Place, lanes }
 import ./model { Way, lanes_left, opens, taken, takes }
 import ./settings { Settings }
 import ./sight
+import ./slots
 import ./space { Position }
 
 // If the query is for one of the sources, `own` is its index. It's then made from that source's
@@ -139,7 +140,7 @@ inline fn work_in<P: Position>(tree: Layout<P>, query: Query<P>, at: Size) -> Wo
   }
 
   if query.settings.tried_slot is some(slot) {
-    others = ~node.with_slot(slot)
+    others = ~slots.with_slot(node, slot)
     (grouped, outside) = (grouped & others, outside & others)
   }
 

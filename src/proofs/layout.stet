@@ -380,19 +380,6 @@ proof fn holds_properly<P: Position>(node: Node<P>, sources: [Source<P>], order:
   claim node.is_proper()
 }
 
-// One of the nodes that a search has yet to visit has this slot, or its later siblings do.
-spec fn leads_to<P: Position>(nodes: [Node<P>], waiting: [Size], slot: Int) -> Bool {
-  any at in waiting {
-    at < nodes.size and nodes[at].bounds[0] <= slot < nodes[at].end
-  }
-}
-
-spec fn lanes_waiting<P: Position>(tree: Layout<P>, waiting: [Size]) -> Int {
-  claim result >= 0
-
-  waiting.sum(at => model.lanes_left(tree, at, 0))
-}
-
 // Each place where a search goes on starts at the slot where the one below it ends, and the last
 // ends at `to`. Each is in a later node than the one above, so there can't be too many for a list.
 spec fn leads_back<P: Position>(nodes: [Node<P>], above: [Resume], slot: Int, to: Int) -> Bool {
