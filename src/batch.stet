@@ -8,6 +8,7 @@ part proofs/packet_walk, proofs/packet_sums
 
 import parallel
 import cpu/simd512
+import ./coverage
 import ./cutoffs { Cutoff }
 import ./layout { Layout, Place, lanes }
 import ./model { Way, lanes_left, taken }
@@ -577,7 +578,11 @@ fn cut_off<P: Position>(
   square = tree.square(place)
   cutoffs.with_test_chosen<P, (u64, u64)>(cutoff, () => {
     leaving = those_where(queries, positions, at => cutoffs.is_surely_outside(square, at, cutoff))
-    grouping = those_where(small & ~leaving, positions, at => tree.is_all_inside(place, at, cutoff))
+    grouping = those_where(
+      small & ~leaving,
+      positions,
+      at => coverage.is_all_inside(tree, place, at, cutoff),
+    )
     (grouping, leaving)
   })
 }

@@ -5,8 +5,6 @@
 part proofs/layout
 
 import parallel
-import ./cutoffs { Cutoff }
-import ./model
 import ./space { Position, Square, is_endless }
 import ./weights { Source, Totals }
 
@@ -57,6 +55,22 @@ pub data Node<P: Position> {
   end: ProofOnly<Int>,
 }
 
+// The number of lanes that hold a square.
+pub fn Node.count(self) -> Int { ((@leaves | @split) & 0b1111).count_ones() }
+
+pub fn Node.has_more(self) -> Bool { @split >> lanes != 0 }
+
+pub fn Node.square(self, lane: Lane) -> Square<P> {
+  Square { corner: @corners[lane], side: @sides[lane] }
+}
+
+// Returns the indexes of a square's sources.
+pub fn Node.members(self, lane: Lane, order: [Int]) -> [Int] {
+  from order
+
+  order[@bounds[lane]..@bounds[lane + 1]]
+}
+
 pub type Layout<P: Position> {
   pub readonly sources: List<Source<P>>,
   pub readonly order: List<Int>,      // Indexes into sources, with each square's side by side.
@@ -73,6 +87,18 @@ pub type Layout<P: Position> {
       }
     }
   }
+
+pub inline fn Layout.square(self, place: Place) -> Square<P> {
+  @nodes[place / lanes].square(place % lanes)
+}
+
+pub inline fn Layout.totals(self, place: Place) -> Totals<P> {
+  @nodes[place / lanes].totals[place % lanes]
+}
+
+pub inline fn Layout.members(self, place: Place) -> [Int] {
+  @nodes[place / lanes].members(place % lanes, @order)
+}
 
 // A square of more sources than `most_on_one_core` has its children built on several cores. That
 // doesn't change the tree.
@@ -109,129 +135,6 @@ pub fn Layout.new(take sources: List<Source<P>>, most_on_one_core: Int = 4096) -
   }
 
   Layout { sources, order, nodes }
-}
-
-pub inline fn Layout.square(self, place: Place) -> Square<P> {
-  @nodes[place / lanes].square(place % lanes)
-}
-
-pub inline fn Layout.totals(self, place: Place) -> Totals<P> {
-  @nodes[place / lanes].totals[place % lanes]
-}
-
-pub inline fn Layout.members(self, place: Place) -> [Int] {
-  @nodes[place / lanes].members(place % lanes, @order)
-}
-
-// Whether a square's corners, centers and members are all inside a cutoff. The members are only
-// looked at if the cutoff all but touches a corner.
-pub inline fn Layout.is_all_inside(self, place: Place, query: P, cutoff: Cutoff) -> Bool {
-  require place / lanes < @nodes.size
-  claim if space.is_finite(query) {
-    result == model.is_all_inside(self, query, cutoff, place / lanes, place % lanes)
-  }
-
-  square = @square(place)
-  proof if space.is_finite(query) {
-    model.square_tells(self, query, cutoff, place / lanes, place % lanes)
-  }
-
-  cutoffs.has_corners_inside(square, query, cutoff)
-    and cutoffs.has_safe_centers(@totals(place), query, cutoff)
-    and (cutoffs.is_surely_inside(square, query, cutoff)
-      or @has_members_inside(place, query, cutoff))
-}
-
-// Whether a square's members are all inside a cutoff. It passes over each square below that's
-// surely inside, so it takes no time for each source of a pile, or for those that are well inside.
-fn Layout.has_members_inside(self, place: Place, query: P, cutoff: Cutoff) -> Bool {
-  require place / lanes < @nodes.size
-  claim terminates
-  claim never panics
-  claim if space.is_finite(query) {
-    result == every index in model.members_at(self, place) {
-      model.is_inside(self, query, cutoff, index)
-    }
-  }
-
-  (top, top_lane) = (place / lanes, place % lanes)
-  proof model.lane_is_sound(self, top, top_lane)
-  distance = @nodes[top].children[top_lane]
-  if distance == 0 { return @is_each_inside(@members(place), query, cutoff) }
-
-  spec (from, to) = (@nodes[top].bounds[top_lane], @nodes[top].bounds[top_lane + 1])
-
-  // If any member is outside, the search has yet to pass the first of them.
-  spec stray = from
-    + (@order[from..to].find_where(index => not model.is_inside(self, query, cutoff, index))
-      else to - from)
-  spec has_stray = space.is_finite(query) and stray < to
-  prove stray == to or not model.is_inside(self, query, cutoff, @order[stray])
-  var at: Size = top + distance, lane = 0, above = List<Resume>()
-  loop {
-    decreases model.lanes_left(self, at, lane) + lanes_above(self, above)
-    invariant above.size <= at < @nodes.size and 0 <= lane <= lanes
-    invariant leads_back(@nodes, above, @nodes[at].end, to)
-    invariant from <= @nodes[at].bounds[lane]
-      and (not has_stray or @nodes[at].bounds[lane] <= stray)
-
-    node = @nodes[at]
-    proof {
-      model.lane_is_sound(self, at, min(lane, lanes - 1))
-      unfold model.lanes_left(self, at, lane)
-      unfold leads_back(@nodes, above, node.end, to)
-    }
-
-    if lane == lanes {
-      next = if node.has_more() {
-        Resume { at: at + 1, lane: 0 }
-      } else {
-        above.pop() else return true
-      }
-
-      (at, lane) = (next.at, next.lane)
-      continue
-    }
-
-    proof {
-      bounds_rise(self, at, lane)
-      if space.is_finite(query) { model.square_tells(self, query, cutoff, at, lane) }
-    }
-
-    if cutoffs.is_surely_inside(node.square(lane), query, cutoff) {
-      lane += 1
-    } else if node.children[lane] > 0 {
-      above.push(Resume { at, lane: lane + 1 })
-      (at, lane) = (at + node.children[lane], 0)
-    } else if @is_each_inside(node.members(lane, @order), query, cutoff) {
-      lane += 1
-    } else {
-      return false
-    }
-  }
-}
-
-// Where a search goes on. One past the last lane, it goes on to the node's later siblings.
-data Resume { at: Size, lane: Int }
-
-inline fn Layout.is_each_inside(self, indexes: [Int], query: P, cutoff: Cutoff) -> Bool {
-  indexes.all(index => cutoffs.is_inside(@sources[index].position, query, cutoff))
-}
-
-// The number of lanes that hold a square.
-pub fn Node.count(self) -> Int { ((@leaves | @split) & 0b1111).count_ones() }
-
-pub fn Node.has_more(self) -> Bool { @split >> lanes != 0 }
-
-pub fn Node.square(self, lane: Lane) -> Square<P> {
-  Square { corner: @corners[lane], side: @sides[lane] }
-}
-
-// Returns the indexes of a square's sources.
-pub fn Node.members(self, lane: Lane, order: [Int]) -> [Int] {
-  from order
-
-  order[@bounds[lane]..@bounds[lane + 1]]
 }
 
 fn Node.empty(anywhere: P, take end: ProofOnly<Int>) -> Node<P> {

@@ -6,6 +6,7 @@
 part proofs/walk
 
 import cpu/simd512
+import ./coverage
 import ./cutoffs { Cutoff }
 import ./layout { Layout, Node, Place, lanes }
 import ./model { Way, lanes_left, opens, taken, takes }
@@ -189,7 +190,7 @@ inline fn all_inside_in<P: Position>(
   var inside: u8 = 0
   for lane in 0..lanes {
     if (squares >> lane) & 1 != 0 {
-      inside |= u8(tree.is_all_inside(at * lanes + lane, position, cutoff)) << lane
+      inside |= u8(coverage.is_all_inside(tree, at * lanes + lane, position, cutoff)) << lane
     }
   }
 

@@ -379,29 +379,3 @@ proof fn holds_properly<P: Position>(node: Node<P>, sources: [Source<P>], order:
   require every lane in 0..lanes { node.holds(lane, sources, order, 0) }
   claim node.is_proper()
 }
-
-// Each place where a search goes on starts at the slot where the one below it ends, and the last
-// ends at `to`. Each is in a later node than the one above, so there can't be too many for a list.
-spec fn leads_back<P: Position>(nodes: [Node<P>], above: [Resume], slot: Int, to: Int) -> Bool {
-  next = above.last() else return slot == to
-  slot <= to
-    and above.size - 1 <= next.at < nodes.size
-    and 0 <= next.lane <= lanes
-    and nodes[next.at].bounds[next.lane] == slot
-    and leads_back(nodes, above[..above.size - 1], nodes[next.at].end, to)
-}
-
-spec fn lanes_above<P: Position>(tree: Layout<P>, above: [Resume]) -> Int {
-  claim result >= 0
-
-  above.sum(next => model.lanes_left(tree, next.at, next.lane))
-}
-
-proof fn bounds_rise<P: Position>(tree: Layout<P>, at: Int, lane: Int) {
-  require 0 <= at < tree.nodes.size, 0 <= lane < lanes
-  decreases lanes - lane
-  claim tree.nodes[at].bounds[lane + 1] <= tree.nodes[at].end
-
-  model.lane_is_sound(tree, at, min(lane + 1, lanes - 1))
-  if lane + 1 < lanes { bounds_rise(tree, at, lane + 1) }
-}
