@@ -20,6 +20,7 @@ import ./sums { SumRow, Summable, plus_source, plus_totals, sum_from, sum_of }
 import ./walk { Query }
 import ./weights { Source, Totals }
 
+// A set of a packet's queries is a u64, with a bit for each.
 const packet_size = 64
 
 // Fewer positions than this would leave packets mostly empty, once they're shared among the cores.
@@ -640,6 +641,9 @@ simd fn list_singles<P: Position>(
   claim if is_valid { are_singles(singles, tree, leaves, first_own) }
 
   singles.clear()
+
+  // Query k is for the source at slot `first + k`. If the queries aren't for sources, they're put
+  // just before slot 0, so that no slot is theirs and the loop needn't ask.
   first = first_own else -packet_size
   for at, leaf in leaves {
     proof if is_valid { start_leaf(singles, tree, leaves[..at], leaf, first_own) }
@@ -648,8 +652,7 @@ simd fn list_singles<P: Position>(
         are_singles(singles, tree, leaves[..at] + [Leaf { ..leaf, end: slot }], first_own)
       }
 
-      own = slot - first
-      queries = leaf.queries & ~(u64((0 <= own) & (own < packet_size)) << (own & 63))
+      queries = leaf.queries & ~query_bit(slot - first)
       proof if is_valid {
         add_single(singles, tree, leaves[..at], leaf, slot, first_own, queries)
       }
@@ -658,6 +661,10 @@ simd fn list_singles<P: Position>(
     }
   }
 }
+
+// Returns the bit for query k, or 0 if a packet has no such query. It takes no branch, so it shifts
+// even then, and the mask keeps that shift in range.
+inline fn query_bit(k: Int) -> u64 { u64((0 <= k) & (k < packet_size)) << (k & (packet_size - 1)) }
 
 // Sets a bit for each row of queries that a term is for, and pads the list to whole blocks.
 simd fn find_rows<P: Position>(terms: [Term<P>], edit rows: List<u8>) {

@@ -10,7 +10,7 @@ import ./weights { Source, Totals }
 
 // A square with this many sources or fewer isn't split, since testing a square costs about as much
 // as applying a law.
-const leaf_size = 8
+pub const leaf_size = 8
 
 // While the tree is built, an index in the order has a quadrant in its top bits, which no list's
 // size can reach.
@@ -22,8 +22,12 @@ const tag_bits = 7
 // alone.
 const parallel_levels = 16
 
-// How many squares a node holds.
+// How many squares a node holds. It can't just be changed: a few arrays are written out with an
+// item for each lane, and the walks keep two sets of lanes, or one set and a flag, in a byte.
 pub const lanes = 4
+
+// A mask with a bit for every lane.
+pub const all_lanes = (1 << lanes) - 1
 
 pub type Lane = Int where 0 <= it < lanes
 
@@ -56,7 +60,7 @@ pub data Node<P: Position> {
 }
 
 // The number of lanes that hold a square.
-pub fn Node.count(self) -> Int { ((@leaves | @split) & 0b1111).count_ones() }
+pub fn Node.count(self) -> Int { ((@leaves | @split) & all_lanes).count_ones() }
 
 pub fn Node.has_more(self) -> Bool { @split >> lanes != 0 }
 
@@ -322,7 +326,7 @@ fn fit_in_parallel<P: Position>(
     }
   }
 
-  nodes.reserve(members.size / 8)
+  nodes.reserve(members.size / leaf_size)  // This is only a guess at how many there will be.
   root = fit(finite, edit members, start, edit nodes)
   Subtree { root, size: nodes.size, pieces: [nodes] }
 }
@@ -478,7 +482,7 @@ simd fn split<P: Position>(
     decreases members.size - done
     invariant is_permutation(members, tagged) and (count > 0 or members == tagged)
     invariant is_cut(cuts, count, start, done, members.size)
-    invariant nodes.size - old nodes.size == (count + 3) / lanes
+    invariant nodes.size - old nodes.size == (count + lanes - 1) / lanes
     invariant done == members.size or count % lanes == 0
     invariant every at in 0..nodes.size - old nodes.size {
       is_head(nodes[old nodes.size + at], at, cuts, start + members.size, 0)

@@ -2,7 +2,7 @@
 // them. Each test is vector code that works on all of the node's lanes at once.
 part proofs/sight
 
-import ./layout { Node, lanes }
+import ./layout { Node, all_lanes, lanes }
 import ./proofs/rounding
 import ./space { Position, Square, Theta }
 
@@ -82,7 +82,7 @@ pub inline fn small_from_box<P: Position>(node: Node<P>, box: [Extent], theta: T
     box_decides(node.square(lane), box, lane, theta)
   }
 
-  (small & 0b1111, small >> lanes)
+  (small & all_lanes, small >> lanes)
 }
 
 // A square looks small from each position in the box if `to_all`, and from none unless `to_some`.
@@ -137,6 +137,7 @@ inline fn box_gap(before: F64, after: F64, side: F64) -> F64 {
   larger(larger(-before, after - side), 0.0)
 }
 
+// This is one vector instruction. `max` takes several, for its rules about NaNs and signed zeros.
 inline fn larger(a: F64, b: F64) -> F64 {
   if a > b { a } else { b }
 }

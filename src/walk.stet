@@ -8,7 +8,7 @@ part proofs/walk
 import cpu/simd512
 import ./coverage
 import ./cutoffs { Cutoff }
-import ./layout { Layout, Node, Place, lanes }
+import ./layout { Layout, Node, Place, all_lanes, lanes, leaf_size }
 import ./model { Way, lanes_left, opens, taken, takes }
 import ./settings { Settings }
 import ./sight
@@ -206,11 +206,12 @@ inline fn first_to_open(work: Work) -> (Int, Work, Work) {
   (work.trailing_zeros(), work & due, work & ~due)
 }
 
-// Adds the squares in the low bits of a mask. Adding four and then dropping some needs no branch.
+// Adds the squares in the low bits of a mask. Adding a whole row and then dropping some needs no
+// branch.
 inline fn add_places(edit places: List<Place>, at: Size, bits: Work) {
   claim places == old places + marked(at, bits)
 
-  mask = bits & 0b1111
+  mask = bits & all_lanes
   var row = set_lanes[mask]
   for k in 0..lanes { row[k] += at * lanes }
   prove row[..mask.count_ones()] == marked(at, bits) by { cases mask }
@@ -241,7 +242,7 @@ fn members<P: Position>(tree: Layout<P>, leaves: [Place], own: Int?) -> List<Int
   claim every index in result { 0 <= index < tree.sources.size }
 
   var singles = List<Int>()
-  singles.reserve(8 * leaves.size)
+  singles.reserve(leaf_size * leaves.size)  // Only a leaf of coincident sources can have more.
   for at, leaf in leaves {
     invariant singles == model.others_in(tree, leaves[..at], own)
 

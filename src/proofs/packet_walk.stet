@@ -244,7 +244,7 @@ proof fn enter<P: Position>(
 }
 
 proof fn used_lanes(leaves: u8, split: u8) {
-  require leaves < 16, split < 32
+  require leaves < 1 << lanes, split < 2 << lanes
   claim every lane in 0..8 {
     has_bit(leaves | split, lane)
       == (lane <= lanes and (has_bit(leaves, lane) or has_bit(split, lane)))
