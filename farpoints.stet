@@ -18,11 +18,11 @@ import ./src/batch
 import ./src/cutoffs
 import ./src/layout { Layout }
 import ./src/model
-import ./src/settings { Settings }
+import ./src/query { Own, Query, Settings }
 import ./src/slots
 import ./src/space
 import ./src/sums
-import ./src/walk { Plan, Query }
+import ./src/walk { Plan }
 import ./src/weights
 
 // A Vec2 or a Vec3, of F64 or F32.
@@ -193,7 +193,7 @@ pub spec fn Tree.sum_at_within<P: Position, S: Summable>(
   law: pure fn(P, F64) -> S,
   cutoff: Cutoff,
 ) -> S {
-  model.sum_for(@layout, position, settings_for(theta, cutoff), none, law)
+  model.sum_for(@layout, Query { position, settings: settings_for(theta, cutoff) }, law)
 }
 
 pub spec fn Tree.sum_on<P: Position, S: Summable>(
@@ -216,7 +216,7 @@ pub spec fn Tree.sum_on_within<P: Position, S: Summable>(
 ) -> S {
   require 0 <= index < @sources().size
 
-  model.sum_for(@layout, @sources()[index].position, settings_for(theta, cutoff), index, law)
+  model.sum_for(@layout, @query_on(index, settings_for(theta, cutoff)), law)
 }
 
 // Adds up the influence of every source at a position, or of those inside the cutoff.
@@ -259,7 +259,7 @@ pub fn Tree.influence_at<P: Position, S: Summable>(
   claim if succeeds { result.has_only_small_groups(position, theta) }
   claim if succeeds and theta == 0.0 { result.approximated.is_empty() }
 
-  @answer(query_at(position, settings_for(theta, cutoff)), law)
+  @answer(query_at(position, settings_for(theta, cutoff), :nobody), law)
 }
 
 // Adds up the influence on one source of all the others, including any at the same position, or of
@@ -345,9 +345,13 @@ pub fn Tree.trial<P: Position, S: Summable>(
   claim if succeeds { result.has_only_small_groups(position, theta) }
   claim if succeeds and theta == 0.0 { result.approximated.is_empty() }
 
-  settings = Settings { ..settings_for(theta, cutoff), tried_slot: slots.slot_of(@layout, index) }
-  proof in_place_takes_same(@layout, settings, index)
-  @answer(Query { ..query_at(position, settings), own: index }, law)
+  settings = settings_for(theta, cutoff)
+  query = query_at(position, settings, :tried(slots.slot_of(@layout, index)))
+  proof if query.is_at_source(@layout, index) {
+    in_place_takes_same(@layout, query, @query_on(index, settings))
+  }
+
+  @answer(query, law)
 }
 
 // Returns influence_at's sum for each position. It uses every core, and keeps no records.
@@ -389,13 +393,13 @@ fn settings_for(theta: Theta, cutoff: Cutoff) -> Settings {
   Settings { theta, cutoff: if cutoff == no_cutoff { none } else { cutoff } }
 }
 
-fn query_at<P: Position>(position: P, settings: Settings) -> Query<P> {
+fn query_at<P: Position>(position: P, settings: Settings, own: Own) -> Query<P> {
   if not space.is_finite(position) { fail QueryNotFinite {} }
-  Query { position, settings }
+  Query { position, settings, own }
 }
 
 fn Tree.query_on(self, index: Int, settings: Settings) -> Query<P> {
-  Query { position: @layout.sources[index].position, settings, own: index }
+  Query { position: @layout.sources[index].position, settings, own: :in_place(index) }
 }
 
 fn Tree.answer<P: Position, S: Summable>(
@@ -405,10 +409,7 @@ fn Tree.answer<P: Position, S: Summable>(
 ) -> Answer<P, S> {
   from self
   claim identical(result.sum, result.sum_of_record(@sources(), query.position, law))
-  claim identical(
-    result.terms(@sources()),
-    model.terms_for(@layout, query.position, query.settings, query.own),
-  )
+  claim identical(result.terms(@sources()), model.terms_for(@layout, query))
   claim result.follows_model(@layout, query)
   claim if query.fits(@layout) {
     every index in 0..@sources().size { result.accounts_for(@layout, query, index) }

@@ -13,11 +13,11 @@ import ./cutoffs { Cutoff }
 import ./layout { Layout, Place, lanes }
 import ./model { Way, lanes_left, taken }
 import ./nearby
-import ./settings { Settings }
+import ./query { Query, Settings }
 import ./sight { Extent }
 import ./space { Position, Square }
 import ./sums { SumRow, Summable, plus_source, plus_totals, sum_from, sum_of }
-import ./walk { Query }
+import ./walk
 import ./weights { Source, Totals }
 
 // A set of a packet's queries is a u64, with a bit for each.
@@ -46,8 +46,7 @@ data Term<P: Position> { source: Source<P>, queries: u64 }
 // A leaf's sources, which are order[start..end], and a bit for each query that takes them singly.
 data Leaf { start: Size, end: Size, queries: u64 }
 
-// It can be used again for any number of packets, which saves allocating its lists. Its queries are
-// never trials.
+// It can be used again for any number of packets, which saves allocating its lists.
 type Packet<P: Position> {
   settings: Settings,
   coordinates: List<[P.Coordinate; packet_size]>,  // A list of the queries' for each axis.
@@ -60,7 +59,7 @@ type Packet<P: Position> {
   // For each of those terms, a bit for each row of queries that it has any influence on.
   single_rows: List<u8> = [],
   group_rows: List<u8> = [],
-} where coordinates.size == P.axes and box.size == P.axes and settings.tried_slot is none
+} where coordinates.size == P.axes and box.size == P.axes
 
 // Returns the sum at each position, or none if any isn't finite.
 pub fn sums_at<P: Position, S: Summable>(
@@ -195,9 +194,10 @@ fn sum_alone<P: Position, S: Summable>(
   law: pure fn(P, F64) -> S,
 ) -> S {
   require space.is_finite(position)
-  claim identical(result, model.sum_for(tree, position, settings, none, law))
+  claim identical(result, model.sum_for(tree, Query { position, settings }, law))
 
-  plan = walk.plan(tree, Query { position, settings })
+  query = Query { position, settings }
+  plan = walk.plan(tree, query)
   var sum = sums.of_sources(tree.sources, plan.singles, position, law)
   spec singles = weights.sources_at(tree.sources, plan.singles)
   for at, place in plan.groups {
@@ -211,7 +211,7 @@ fn sum_alone<P: Position, S: Summable>(
     sum = plus_totals(sum, totals, position, law)
   }
 
-  proof unfold model.terms_for(tree, position, settings, none)
+  proof unfold model.terms_for(tree, query)
   sum
 }
 
@@ -235,7 +235,7 @@ fn add_up<P: Position, S: Summable>(
     invariant every at in 0..min(number * packet_size, sums.size) {
       identical(
         sums[at],
-        model.sum_for(tree, positions[at], settings, own_of(tree, first_own, at), law),
+        model.sum_for(tree, query_of(positions[at], settings, own_of(tree, first_own, at)), law),
       )
     }
 
@@ -275,12 +275,15 @@ fn Packet.add_up<P: Position, S: Summable>(
   prove every k, position in positions {
     identical(
       terms_of(@singles, k) + terms_of(@groups, k),
-      model.terms_for(tree, position, @settings, own_of(tree, first_own, k)),
+      model.terms_for(tree, query_of(position, @settings, own_of(tree, first_own, k))),
     )
   } by {
     own = own_of(tree, first_own, k)
-    filter_members(tree, taken(tree, position, @settings, :singly, 0, 0), own)
-    indexes = model.reached(tree, position, @settings, own)
+    query = query_of(position, @settings, own)
+    model.unmoved_takes_same(tree, query, :as_group, 0, 0)
+    model.unmoved_takes_same(tree, query, :singly, 0, 0)
+    filter_members(tree, taken(tree, query, :singly, 0, 0), own)
+    indexes = model.reached(tree, query)
     prove identical(terms_of(reached, k), weights.sources_at(tree.sources, indexes))
     if @settings.cutoff is some(cutoff) {
       share_is_kept(@singles, reached, positions, cutoff, k)

@@ -2,7 +2,7 @@
 // are proved to follow it, so what's proved of it here is true of them.
 import ./cutoffs { Cutoff }
 import ./layout { Layout, lanes }
-import ./settings { Settings }
+import ./query { Query }
 import ./space { Position }
 import ./sums { Summable }
 import ./weights { Source, Totals }
@@ -24,56 +24,24 @@ pub spec fn is_inside<P: Position>(
 }
 
 // Whether a square has the source that's being tried, if the query is a trial.
-pub spec fn has_tried<P: Position>(
-  tree: Layout<P>,
-  settings: Settings,
-  at: Int,
-  lane: Int,
-) -> Bool {
+pub spec fn has_tried<P: Position>(tree: Layout<P>, query: Query<P>, at: Int, lane: Int) -> Bool {
   node = tree.nodes.get(at) else return false
-  slot = settings.tried_slot else return false
+  :tried(slot) = query.own else return false
   0 <= lane < lanes and node.bounds[lane] <= slot < node.bounds[lane + 1]
 }
 
-// A query for a source is made from that source's position, or is a trial of it.
-pub spec fn is_query_on<P: Position>(
-  tree: Layout<P>,
-  position: P,
-  settings: Settings,
-  own: Int,
-) -> Bool {
-  0 <= own < tree.sources.size
-    and if settings.tried_slot is some(slot) {
-      slot < tree.order.size and tree.order[slot] == own
-    } else {
-      identical(position, tree.sources[own].position)
-    }
-}
-
-pub spec fn is_outside<P: Position>(
-  tree: Layout<P>,
-  position: P,
-  settings: Settings,
-  at: Int,
-  lane: Int,
-) -> Bool {
+pub spec fn is_outside<P: Position>(tree: Layout<P>, query: Query<P>, at: Int, lane: Int) -> Bool {
   node = tree.nodes.get(at) else return false
-  cutoff = settings.cutoff else return false
+  cutoff = query.settings.cutoff else return false
   0 <= lane < lanes
     and (has_bit(node.leaves, lane) or has_bit(node.split, lane))
-    and cutoffs.is_surely_outside(node.square(lane), position, cutoff)
-    and not has_tried(tree, settings, at, lane)
+    and cutoffs.is_surely_outside(node.square(lane), query.position, cutoff)
+    and not has_tried(tree, query, at, lane)
 }
 
-pub spec fn is_small<P: Position>(
-  tree: Layout<P>,
-  position: P,
-  settings: Settings,
-  at: Int,
-  lane: Int,
-) -> Bool {
+pub spec fn is_small<P: Position>(tree: Layout<P>, query: Query<P>, at: Int, lane: Int) -> Bool {
   node = tree.nodes.get(at) else return false
-  0 <= lane < lanes and node.square(lane).is_small_from(position, settings.theta)
+  0 <= lane < lanes and node.square(lane).is_small_from(query.position, query.settings.theta)
 }
 
 pub spec fn is_all_inside<P: Position>(
@@ -93,17 +61,11 @@ pub spec fn is_all_inside<P: Position>(
     }
 }
 
-pub spec fn is_group<P: Position>(
-  tree: Layout<P>,
-  position: P,
-  settings: Settings,
-  at: Int,
-  lane: Int,
-) -> Bool {
-  is_small(tree, position, settings, at, lane)
-    and not is_outside(tree, position, settings, at, lane)
-    and is_all_inside(tree, position, settings.cutoff, at, lane)
-    and not has_tried(tree, settings, at, lane)
+pub spec fn is_group<P: Position>(tree: Layout<P>, query: Query<P>, at: Int, lane: Int) -> Bool {
+  is_small(tree, query, at, lane)
+    and not is_outside(tree, query, at, lane)
+    and is_all_inside(tree, query.position, query.settings.cutoff, at, lane)
+    and not has_tried(tree, query, at, lane)
 }
 
 // How far ahead the node that a lane leads to is, or 0. One more lane leads to the next siblings.
@@ -118,42 +80,34 @@ pub spec fn distance<P: Position>(tree: Layout<P>, at: Int, lane: Int) -> Int {
   }
 }
 
-pub spec fn opens<P: Position>(
-  tree: Layout<P>,
-  position: P,
-  settings: Settings,
-  at: Int,
-  lane: Int,
-) -> Bool {
+pub spec fn opens<P: Position>(tree: Layout<P>, query: Query<P>, at: Int, lane: Int) -> Bool {
   distance(tree, at, lane) > 0
-    and not is_group(tree, position, settings, at, lane)
-    and not is_outside(tree, position, settings, at, lane)
+    and not is_group(tree, query, at, lane)
+    and not is_outside(tree, query, at, lane)
 }
 
 pub spec fn takes<P: Position>(
   tree: Layout<P>,
-  position: P,
-  settings: Settings,
+  query: Query<P>,
   way: Way,
   at: Int,
   lane: Int,
 ) -> Bool {
   node = tree.nodes.get(at) else return false
   match way {
-    :as_group => is_group(tree, position, settings, at, lane)
+    :as_group => is_group(tree, query, at, lane)
     :singly => 0 <= lane < lanes
       and has_bit(node.leaves, lane)
-      and not is_group(tree, position, settings, at, lane)
-      and not is_outside(tree, position, settings, at, lane)
-    :left_out => is_outside(tree, position, settings, at, lane)
+      and not is_group(tree, query, at, lane)
+      and not is_outside(tree, query, at, lane)
+    :left_out => is_outside(tree, query, at, lane)
   }
 }
 
 // The places of the squares that a query takes in one way, under a node's lanes from `lane` on.
 pub spec fn taken<P: Position>(
   tree: Layout<P>,
-  position: P,
-  settings: Settings,
+  query: Query<P>,
   way: Way,
   at: Int,
   lane: Int,
@@ -162,19 +116,19 @@ pub spec fn taken<P: Position>(
 
   decreases (tree.nodes.size - at, lanes + 1 - lane)
   claim every place in result {
-    place >= 0 and takes(tree, position, settings, way, place / lanes, place % lanes)
+    place >= 0 and takes(tree, query, way, place / lanes, place % lanes)
   }
 
   if at < 0 or at >= tree.nodes.size or lane > lanes { return [] }
-  here = if opens(tree, position, settings, at, lane) {
-    taken(tree, position, settings, way, at + distance(tree, at, lane), 0)
-  } else if takes(tree, position, settings, way, at, lane) {
+  here = if opens(tree, query, at, lane) {
+    taken(tree, query, way, at + distance(tree, at, lane), 0)
+  } else if takes(tree, query, way, at, lane) {
     [at * lanes + lane]
   } else {
     []
   }
 
-  here + taken(tree, position, settings, way, at, lane + 1)
+  here + taken(tree, query, way, at, lane + 1)
 }
 
 // How many lanes a walk from here would visit if it opened everything. It's why the walks end.
@@ -220,13 +174,8 @@ pub spec fn totals_in<P: Position>(tree: Layout<P>, places: [Int]) -> [Source<P>
 }
 
 // The members of the leaves that a query reaches, on either side of its cutoff.
-pub spec fn reached<P: Position>(
-  tree: Layout<P>,
-  position: P,
-  settings: Settings,
-  own: Int?,
-) -> [Int] {
-  others_in(tree, taken(tree, position, settings, :singly, 0, 0), own)
+pub spec fn reached<P: Position>(tree: Layout<P>, query: Query<P>) -> [Int] {
+  others_in(tree, taken(tree, query, :singly, 0, 0), query.own_index(tree))
 }
 
 pub spec fn inside_of<P: Position>(
@@ -248,28 +197,21 @@ pub spec fn outside_of<P: Position>(
 }
 
 // All that the law is applied to for a query, in order.
-pub spec fn terms_for<P: Position>(
-  tree: Layout<P>,
-  position: P,
-  settings: Settings,
-  own: Int?,
-) -> [Source<P>] {
+pub spec fn terms_for<P: Position>(tree: Layout<P>, query: Query<P>) -> [Source<P>] {
   opaque
   weights.sources_at(
     tree.sources,
-    inside_of(tree, position, settings.cutoff, reached(tree, position, settings, own)),
-  ) + totals_in(tree, taken(tree, position, settings, :as_group, 0, 0))
+    inside_of(tree, query.position, query.settings.cutoff, reached(tree, query)),
+  ) + totals_in(tree, taken(tree, query, :as_group, 0, 0))
 }
 
 pub spec fn sum_for<P: Position, S: Summable>(
   tree: Layout<P>,
-  position: P,
-  settings: Settings,
-  own: Int?,
+  query: Query<P>,
   law: pure fn(P, F64) -> S,
 ) -> S {
   opaque
-  sums.sum_of(terms_for(tree, position, settings, own), position, law)
+  sums.sum_of(terms_for(tree, query), query.position, law)
 }
 
 // What the layout's claims say of one lane.
@@ -310,8 +252,7 @@ pub spec fn times_in<P: Position>(tree: Layout<P>, places: [Int], index: Int) ->
 // Between them, the squares that are taken from some lanes have just those lanes' sources.
 proof fn takes_each_once<P: Position>(
   tree: Layout<P>,
-  position: P,
-  settings: Settings,
+  query: Query<P>,
   at: Int,
   lane: Int,
   index: Int,
@@ -319,29 +260,29 @@ proof fn takes_each_once<P: Position>(
   require 0 <= at < tree.nodes.size, 0 <= lane <= lanes
   decreases (tree.nodes.size - at, lanes - lane)
   claim tree.nodes[at].bounds[lane] <= tree.nodes[at].end <= tree.order.size
-  claim times_in(tree, taken(tree, position, settings, :as_group, at, lane), index)
-      + times_in(tree, taken(tree, position, settings, :singly, at, lane), index)
-      + times_in(tree, taken(tree, position, settings, :left_out, at, lane), index)
+  claim times_in(tree, taken(tree, query, :as_group, at, lane), index)
+      + times_in(tree, taken(tree, query, :singly, at, lane), index)
+      + times_in(tree, taken(tree, query, :left_out, at, lane), index)
     == tree.order[tree.nodes[at].bounds[lane]..tree.nodes[at].end].count_of(index)
 
   node = tree.nodes[at]
   lane_is_sound(tree, at, min(lane, lanes - 1))
-  unfold taken(tree, position, settings, :as_group, at, lane)
-  unfold taken(tree, position, settings, :singly, at, lane)
-  unfold taken(tree, position, settings, :left_out, at, lane)
-  if opens(tree, position, settings, at, lane) {
-    takes_each_once(tree, position, settings, at + distance(tree, at, lane), 0, index)
+  unfold taken(tree, query, :as_group, at, lane)
+  unfold taken(tree, query, :singly, at, lane)
+  unfold taken(tree, query, :left_out, at, lane)
+  if opens(tree, query, at, lane) {
+    takes_each_once(tree, query, at + distance(tree, at, lane), 0, index)
   }
 
   if lane < lanes {
-    takes_each_once(tree, position, settings, at, lane + 1, index)
+    takes_each_once(tree, query, at, lane + 1, index)
     (from, to) = (node.bounds[lane], node.bounds[lane + 1])
     prove tree.order[from..node.end] == tree.order[from..to] + tree.order[to..node.end]
     prove members_at(tree, at * lanes + lane) == tree.order[from..to]
   } else {
-    unfold taken(tree, position, settings, :as_group, at, lanes + 1)
-    unfold taken(tree, position, settings, :singly, at, lanes + 1)
-    unfold taken(tree, position, settings, :left_out, at, lanes + 1)
+    unfold taken(tree, query, :as_group, at, lanes + 1)
+    unfold taken(tree, query, :singly, at, lanes + 1)
+    unfold taken(tree, query, :left_out, at, lanes + 1)
   }
 }
 
@@ -351,13 +292,8 @@ proof fn leaves_out_own<P: Position>(tree: Layout<P>, places: [Int], own: Int?, 
 }
 
 // A square that's taken as a group has two members or more, and they lie in it.
-pub proof fn group_is_sound<P: Position>(
-  tree: Layout<P>,
-  position: P,
-  settings: Settings,
-  place: Int,
-) {
-  require place >= 0, is_small(tree, position, settings, place / lanes, place % lanes)
+pub proof fn group_is_sound<P: Position>(tree: Layout<P>, query: Query<P>, place: Int) {
+  require place >= 0, is_small(tree, query, place / lanes, place % lanes)
   claim members_at(tree, place).size > 1
   claim tree.nodes[place / lanes].totals[place % lanes].keep_signs_of(
     tree.sources,
@@ -370,85 +306,83 @@ pub proof fn group_is_sound<P: Position>(
   )
 
   square = tree.nodes[place / lanes].square(place % lanes)
-  if space.is_endless(square.side) { space.when_never_small(square, position, settings.theta) }
+  if space.is_endless(square.side) {
+    space.when_never_small(square, query.position, query.settings.theta)
+  }
 }
 
 // A square contains its members, so from a member's position it neither looks small nor is outside.
 proof fn is_near_member<P: Position>(
   tree: Layout<P>,
-  settings: Settings,
+  query: Query<P>,
   own: Int,
   at: Int,
   lane: Int,
 ) {
-  spec position = tree.sources[own].position
   spec square = tree.nodes[at].square(lane)
 
-  require 0 <= own < tree.sources.size, 0 <= at < tree.nodes.size, 0 <= lane < lanes
+  require query.is_at_source(tree, own), 0 <= at < tree.nodes.size, 0 <= lane < lanes
   require members_at(tree, at * lanes + lane).has(own)
 
-  claim not is_small(tree, position, settings, at, lane)
-  claim if settings.cutoff is some(cutoff) {
-    not cutoffs.is_surely_outside(square, position, cutoff)
+  claim not is_small(tree, query, at, lane)
+  claim if query.settings.cutoff is some(cutoff) {
+    not cutoffs.is_surely_outside(square, query.position, cutoff)
   }
 
   lane_is_sound(tree, at, lane)
-  space.when_never_small(square, position, settings.theta)
-  if settings.cutoff is some(cutoff) {
-    cutoffs.is_inside_at_query(position, cutoff)
-    square_tells(tree, position, cutoff, at, lane)
+  space.when_never_small(square, query.position, query.settings.theta)
+  if query.settings.cutoff is some(cutoff) {
+    cutoffs.is_inside_at_query(query.position, cutoff)
+    square_tells(tree, query.position, cutoff, at, lane)
   }
 }
 
 // The query's own source is in no group, and in no square that's left out.
-proof fn own_is_reached<P: Position>(
-  tree: Layout<P>,
-  position: P,
-  settings: Settings,
-  own: Int,
-  way: Way,
-) {
-  spec places = taken(tree, position, settings, way, 0, 0)
+proof fn own_is_reached<P: Position>(tree: Layout<P>, query: Query<P>, own: Int, way: Way) {
+  spec places = taken(tree, query, way, 0, 0)
 
-  require is_query_on(tree, position, settings, own), way is not :singly
+  require query.fits(tree), query.own_index(tree) == own, way is not :singly
 
   claim times_in(tree, places, own) == 0
 
   prove every place in places { members_at(tree, place).count_of(own) == 0 } by {
-    if settings.tried_slot is some(slot) {
+    if query.own is :tried(slot) {
       is_once_in_order(tree, slot)
     } else if members_at(tree, place).has(own) {
-      is_near_member(tree, settings, own, place / lanes, place % lanes)
+      is_near_member(tree, query, own, place / lanes, place % lanes)
     }
   }
 }
 
-// From the source's own position, the squares that a trial has to open are opened anyway.
-pub proof fn trial_in_place_takes_same<P: Position>(
+// The query is no trial, or is a trial at its source's own position.
+pub spec fn is_unmoved<P: Position>(tree: Layout<P>, query: Query<P>) -> Bool {
+  :tried(slot) = query.own else return true
+  slot < tree.order.size and query.is_at_source(tree, tree.order[slot])
+}
+
+// Unless a query's source has moved, it makes no difference to which squares are taken. From its
+// own position, the squares that a trial has to open are opened anyway.
+pub proof fn unmoved_takes_same<P: Position>(
   tree: Layout<P>,
-  settings: Settings,
-  own: Int,
+  query: Query<P>,
   way: Way,
   at: Int,
   lane: Int,
 ) {
-  spec position = tree.sources[own].position
-  spec plain = Settings { ..settings, tried_slot: none }
-
-  require 0 <= own < tree.sources.size, is_query_on(tree, position, settings, own)
+  require is_unmoved(tree, query)
   decreases (tree.nodes.size - at, lanes + 1 - lane)
-
-  claim taken(tree, position, settings, way, at, lane)
-    == taken(tree, position, plain, way, at, lane)
+  claim taken(tree, query, way, at, lane) == taken(tree, query.for_nobody(), way, at, lane)
 
   if 0 <= at < tree.nodes.size and lane <= lanes {
-    if has_tried(tree, settings, at, lane) { is_near_member(tree, settings, own, at, lane) }
-
-    if distance(tree, at, lane) > 0 {
-      trial_in_place_takes_same(tree, settings, own, way, at + distance(tree, at, lane), 0)
+    if query.own is :tried(slot) and has_tried(tree, query, at, lane) {
+      is_near_member(tree, query, tree.order[slot], at, lane)
     }
 
-    trial_in_place_takes_same(tree, settings, own, way, at, lane + 1)
+    if distance(tree, at, lane) > 0 {
+      unmoved_takes_same(tree, query, way, at + distance(tree, at, lane), 0)
+    }
+
+    unmoved_takes_same(tree, query, way, at, lane + 1)
   }
 }
 
@@ -457,47 +391,41 @@ proof fn once_in_range(size: Int, index: Int) {
 }
 
 // A group's members are all inside, and those of a square that's left out are all outside.
-proof fn is_on_its_side<P: Position>(tree: Layout<P>, position: P, settings: Settings, index: Int) {
-  spec way = if is_inside(tree, position, settings.cutoff, index) {
+proof fn is_on_its_side<P: Position>(tree: Layout<P>, query: Query<P>, index: Int) {
+  spec way = if is_inside(tree, query.position, query.settings.cutoff, index) {
     Way.left_out
   } else {
     Way.as_group
   }
 
-  spec places = taken(tree, position, settings, way, 0, 0)
+  spec places = taken(tree, query, way, 0, 0)
 
-  require space.is_finite(position)
+  require space.is_finite(query.position)
 
   claim times_in(tree, places, index) == 0
 
   prove every place in places { members_at(tree, place).count_of(index) == 0 } by {
-    if settings.cutoff is some(cutoff) {
-      square_tells(tree, position, cutoff, place / lanes, place % lanes)
+    if query.settings.cutoff is some(cutoff) {
+      square_tells(tree, query.position, cutoff, place / lanes, place % lanes)
     }
   }
 }
 
 // Each other source is in one place: a leaf that's reached, or else a group if it's inside, and a
 // square that's left out if it isn't.
-pub proof fn takes_each_source_once<P: Position>(
-  tree: Layout<P>,
-  position: P,
-  settings: Settings,
-  own: Int?,
-  index: Int,
-) {
-  spec groups = taken(tree, position, settings, :as_group, 0, 0)
-  spec leaves = taken(tree, position, settings, :singly, 0, 0)
-  spec outside = taken(tree, position, settings, :left_out, 0, 0)
+pub proof fn takes_each_source_once<P: Position>(tree: Layout<P>, query: Query<P>, index: Int) {
+  spec own = query.own_index(tree)
+  spec groups = taken(tree, query, :as_group, 0, 0)
+  spec leaves = taken(tree, query, :singly, 0, 0)
+  spec outside = taken(tree, query, :left_out, 0, 0)
 
-  require space.is_finite(position)
-  require if own is some(source) { is_query_on(tree, position, settings, source) }
+  require query.fits(tree)
 
   claim others_in(tree, leaves, own).count_of(index)
       + times_in(tree, groups, index)
       + times_in(tree, outside, index)
     == Int(0 <= index < tree.sources.size and index != own)
-  claim if is_inside(tree, position, settings.cutoff, index) {
+  claim if is_inside(tree, query.position, query.settings.cutoff, index) {
     times_in(tree, outside, index) == 0
   } else {
     times_in(tree, groups, index) == 0
@@ -505,21 +433,20 @@ pub proof fn takes_each_source_once<P: Position>(
 
   leaves_out_own(tree, leaves, own, index)
   once_in_range(tree.sources.size, index)
-  is_on_its_side(tree, position, settings, index)
-  if tree.nodes.is_empty() {} else { takes_each_once(tree, position, settings, 0, 0, index) }
+  is_on_its_side(tree, query, index)
+  if tree.nodes.is_empty() {} else { takes_each_once(tree, query, 0, 0, index) }
 
   // The query's own source is in a leaf that's reached, where it's skipped.
   if index == own {
-    own_is_reached(tree, position, settings, index, :as_group)
-    own_is_reached(tree, position, settings, index, :left_out)
+    own_is_reached(tree, query, index, :as_group)
+    own_is_reached(tree, query, index, :left_out)
   }
 }
 
 // No query takes or opens a lane that holds no square.
 pub proof fn skips_unused<P: Position>(
   tree: Layout<P>,
-  position: P,
-  settings: Settings,
+  query: Query<P>,
   way: Way,
   at: Int,
   from: Int,
@@ -531,14 +458,13 @@ pub proof fn skips_unused<P: Position>(
   }
 
   decreases to - from
-  claim taken(tree, position, settings, way, at, from)
-    == taken(tree, position, settings, way, at, to)
+  claim taken(tree, query, way, at, from) == taken(tree, query, way, at, to)
 
   if from < to {
-    skips_unused(tree, position, settings, way, at, from + 1, to)
+    skips_unused(tree, query, way, at, from + 1, to)
     if from < lanes {
       lane_is_sound(tree, at, from)
-      space.when_never_small(tree.nodes[at].square(from), position, settings.theta)
+      space.when_never_small(tree.nodes[at].square(from), query.position, query.settings.theta)
     }
   }
 }
@@ -572,28 +498,27 @@ pub proof fn adds_next_group<P: Position, S: Summable>(
 }
 
 // Where sources are tested in F32, all that the law is applied to is inside, even groups' centers.
-pub proof fn terms_are_inside<P: Position>(
-  tree: Layout<P>,
-  position: P,
-  settings: Settings,
-  own: Int?,
-  cutoff: Cutoff,
-) {
-  require settings.cutoff is some(given) and identical(given, cutoff), cutoffs.is_narrow<P>(cutoff)
-  claim every term in terms_for(tree, position, settings, own) {
-    cutoffs.is_inside(term.position, position, cutoff)
+pub proof fn terms_are_inside<P: Position>(tree: Layout<P>, query: Query<P>, cutoff: Cutoff) {
+  require query.settings.cutoff is some(given) and identical(given, cutoff),
+    cutoffs.is_narrow<P>(cutoff)
+  claim every term in terms_for(tree, query) {
+    cutoffs.is_inside(term.position, query.position, cutoff)
   }
 
-  unfold terms_for(tree, position, settings, own)
-  singles = inside_of(tree, position, settings.cutoff, reached(tree, position, settings, own))
-  groups = taken(tree, position, settings, :as_group, 0, 0)
+  unfold terms_for(tree, query)
+  singles = inside_of(tree, query.position, query.settings.cutoff, reached(tree, query))
+  groups = taken(tree, query, :as_group, 0, 0)
   prove every term in weights.sources_at(tree.sources, singles) {
-    cutoffs.is_inside(term.position, position, cutoff)
+    cutoffs.is_inside(term.position, query.position, cutoff)
   }
 
   prove every place in groups {
-    every term in totals_at(tree, place) { cutoffs.is_inside(term.position, position, cutoff) }
+    every term in totals_at(tree, place) {
+      cutoffs.is_inside(term.position, query.position, cutoff)
+    }
   }
 
-  prove every term in totals_in(tree, groups) { cutoffs.is_inside(term.position, position, cutoff) }
+  prove every term in totals_in(tree, groups) {
+    cutoffs.is_inside(term.position, query.position, cutoff)
+  }
 }

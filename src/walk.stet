@@ -10,19 +10,10 @@ import ./coverage
 import ./cutoffs { Cutoff }
 import ./layout { Layout, Node, Place, all_lanes, lanes, leaf_size }
 import ./model { Way, lanes_left, opens, taken, takes }
-import ./settings { Settings }
+import ./query { Query }
 import ./sight
 import ./slots
 import ./space { Position }
-
-// If the query is for one of the sources, `own` is its index. It's then made from that source's
-// position, unless it's a trial.
-pub data Query<P: Position> { position: P, settings: Settings, own: Int? = none }
-
-pub spec fn Query.fits(self, tree: Layout<P>) -> Bool {
-  space.is_finite(@position)
-    and if @own is some(own) { model.is_query_on(tree, @position, @settings, own) }
-}
 
 // Each list is in the tree's order. `outside` has the squares that are left out whole. `singles`
 // and `dropped` have the indexes of the sources that are taken singly, and left out singly.
@@ -99,7 +90,7 @@ pub simd fn plan<P: Position>(tree: Layout<P>, query: Query<P>) -> Plan {
       add_leaves(tree, edit leaves, at, work >> 16)
       add_outside(edit outside, at, work >> 24)
       waiting = stack.pop() else {
-        var singles = members(tree, leaves, query.own)
+        var singles = members(tree, leaves, query.own_index(tree))
         prove every index in singles { 0 <= index < tree.sources.size }
         dropped = drop_outside(tree, query, edit singles)
         return Plan { groups, singles, outside, dropped }
@@ -140,7 +131,7 @@ inline fn work_in<P: Position>(tree: Layout<P>, query: Query<P>, at: Size) -> Wo
     grouped = all_inside_in(tree, at, grouped & ~outside, query.position, cutoff)
   }
 
-  if query.settings.tried_slot is some(slot) {
+  if query.own is :tried(slot) {
     others = ~slots.with_slot(node, slot)
     (grouped, outside) = (grouped & others, outside & others)
   }

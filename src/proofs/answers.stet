@@ -12,12 +12,11 @@ spec fn Answer.lists(self, tree: Layout<P>, plan: Plan) -> Bool {
 
 // The record has just what the model takes, in the model's order.
 spec fn Answer.follows_model(self, tree: Layout<P>, query: Query<P>) -> Bool {
-  (position, settings) = (query.position, query.settings)
-  reached = model.reached(tree, position, settings, query.own)
-  groups = model.taken(tree, position, settings, :as_group, 0, 0)
-  outside = model.taken(tree, position, settings, :left_out, 0, 0)
-  @exact == model.inside_of(tree, position, settings.cutoff, reached)
-    and @left_out.singles == model.outside_of(tree, position, settings.cutoff, reached)
+  (position, cutoff, reached) = (query.position, query.settings.cutoff, model.reached(tree, query))
+  groups = model.taken(tree, query, :as_group, 0, 0)
+  outside = model.taken(tree, query, :left_out, 0, 0)
+  @exact == model.inside_of(tree, position, cutoff, reached)
+    and @left_out.singles == model.outside_of(tree, position, cutoff, reached)
     and @approximated.size == groups.size
     and (every at, place in groups { is_group_at(@approximated[at], tree, place) })
     and @left_out.squares.size == outside.size
@@ -27,7 +26,7 @@ spec fn Answer.follows_model(self, tree: Layout<P>, query: Query<P>) -> Bool {
 // The index is counted once if it's another source's that's inside, and left out once if that's
 // outside.
 spec fn Answer.accounts_for(self, tree: Layout<P>, query: Query<P>, index: Int) -> Bool {
-  is_other = 0 <= index < tree.sources.size and index != query.own
+  is_other = 0 <= index < tree.sources.size and index != query.own_index(tree)
   is_in = model.is_inside(tree, query.position, query.settings.cutoff, index)
   @times_counted(index) == Int(is_other and is_in)
     and @times_left_out(index) == Int(is_other and not is_in)
@@ -68,7 +67,7 @@ proof fn counts_one<P: Position, S>(
   claim answer.accounts_for(tree, query, index)
   claim if answer.exact.has(index) { 0 <= index < tree.sources.size }
 
-  model.takes_each_source_once(tree, query.position, query.settings, query.own, index)
+  model.takes_each_source_once(tree, query, index)
   prove answer.approximated.sum(group => group.members.count_of(index))
     == model.times_in(tree, plan.groups, index)
   prove answer.left_out.squares.sum(members => members.count_of(index))
@@ -85,7 +84,7 @@ proof fn has_sound_groups<P: Position, S>(
   require plan.is_for(tree, query), answer.lists(tree, plan)
   claim every at, group in answer.approximated { is_sound(group, tree, query) } by {
     place = plan.groups[at]
-    model.group_is_sound(tree, query.position, query.settings, place)
+    model.group_is_sound(tree, query, place)
     if query.settings.theta == 0.0 or group.square.contains(query.position) {
       space.when_never_small(group.square, query.position, query.settings.theta)
     }
@@ -99,28 +98,26 @@ spec fn is_sound<P: Position>(group: Group<P>, tree: Layout<P>, query: Query<P>)
     and not group.square.contains(query.position)
 }
 
-proof fn in_place_takes_same<P: Position>(tree: Layout<P>, settings: Settings, own: Int) {
-  spec position = tree.sources[own].position
-  spec plain = Settings { ..settings, tried_slot: none }
-
-  require 0 <= own < tree.sources.size, model.is_query_on(tree, position, settings, own)
-
+// If a trial is at its source's own position, it takes the squares that the plain query does.
+proof fn in_place_takes_same<P: Position>(tree: Layout<P>, trial: Query<P>, plain: Query<P>) {
+  require model.is_unmoved(tree, trial), plain.own is :in_place(_)
+  require identical(trial.for_nobody(), plain.for_nobody())
   claim every way: model.Way {
-    model.taken(tree, position, settings, way, 0, 0)
-      == model.taken(tree, position, plain, way, 0, 0)
+    model.taken(tree, trial, way, 0, 0) == model.taken(tree, plain, way, 0, 0)
   } by {
-    model.trial_in_place_takes_same(tree, settings, own, way, 0, 0)
+    model.unmoved_takes_same(tree, trial, way, 0, 0)
+    model.unmoved_takes_same(tree, plain, way, 0, 0)
   }
 }
 
 proof fn takes_safe_offsets<P: Position>(tree: Layout<P>, query: Query<P>, cutoff: Cutoff) {
-  spec terms = model.terms_for(tree, query.position, query.settings, query.own)
+  spec terms = model.terms_for(tree, query)
 
   require query.settings.cutoff is some(given) and identical(given, cutoff)
 
   claim every term in terms { is_safe_offset(query.position, term.position, cutoff) } by {
     if cutoffs.is_narrow<P>(cutoff) {
-      model.terms_are_inside(tree, query.position, query.settings, query.own, cutoff)
+      model.terms_are_inside(tree, query, cutoff)
       cutoffs.measures_as_law_does(term.position, query.position, cutoff)
     }
   }

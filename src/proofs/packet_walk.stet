@@ -36,10 +36,10 @@ spec fn Packet.has_walked(self, tree: Layout<P>, positions: [P]) -> Bool {
   are_in_order(tree, @leaves) and every k, position in positions {
     identical(
       terms_of(@groups, k),
-      model.totals_in(tree, taken(tree, position, @settings, :as_group, 0, 0)),
+      model.totals_in(tree, taken(tree, Query { position, settings: @settings }, :as_group, 0, 0)),
     )
       and indexes_of(tree, @leaves, k)
-        == members_in(tree, taken(tree, position, @settings, :singly, 0, 0))
+        == members_in(tree, taken(tree, Query { position, settings: @settings }, :singly, 0, 0))
   }
 }
 
@@ -112,9 +112,12 @@ spec fn is_listed<P: Position>(
 // What stays the same throughout a walk.
 spec data Trip<P: Position> { tree: Layout<P>, positions: [P], settings: Settings }
 
+// The walk treats each query as if it were about no source. `list_singles` takes those out later.
+spec fn Trip.query_at(self, position: P) -> Query<P> { Query { position, settings: @settings } }
+
 spec fn Trip.is_small(self, k: Int, at: Int, lane: Int) -> Bool {
   position = @positions.get(k) else return false
-  model.is_small(@tree, position, @settings, at, lane)
+  model.is_small(@tree, @query_at(position), at, lane)
 }
 
 spec fn Trip.is_visit(self, at: Int, from: Int, left: u8, to_all: u8, to_some: u8) -> Bool {
@@ -148,7 +151,7 @@ spec fn lanes_waiting<P: Position>(tree: Layout<P>, stack: [Visit]) -> Int {
 // What query k takes from these lanes, if it's one of `queries`.
 spec fn Trip.due(self, way: Way, k: Int, at: Int, lane: Int, queries: u64) -> [Int] {
   position = @positions.get(k) else return []
-  if has_bit(queries, k) { taken(@tree, position, @settings, way, at, lane) } else { [] }
+  if has_bit(queries, k) { taken(@tree, @query_at(position), way, at, lane) } else { [] }
 }
 
 spec fn Trip.later(self, way: Way, k: Int, stack: [Visit]) -> [Int] {
@@ -182,7 +185,7 @@ spec fn Trip.is_on_course(
   every way: Way {
     every k in 0..@positions.size {
       @course(way, k, marks, at, lane, queries, stack)
-        == taken(@tree, @positions[k], @settings, way, 0, 0)
+        == taken(@tree, @query_at(@positions[k]), way, 0, 0)
     }
   }
 }
@@ -204,9 +207,9 @@ spec fn Trip.is_divided(
 ) -> Bool {
   every k, position in @positions {
     has_bit(grouping, k)
-        == (has_bit(queries, k) and model.is_group(@tree, position, @settings, at, lane))
+        == (has_bit(queries, k) and model.is_group(@tree, @query_at(position), at, lane))
       and has_bit(leaving, k)
-        == (has_bit(queries, k) and model.is_outside(@tree, position, @settings, at, lane))
+        == (has_bit(queries, k) and model.is_outside(@tree, @query_at(position), at, lane))
   }
 }
 
@@ -265,7 +268,7 @@ proof fn is_finished<P: Position>(
   require trip.is_visit(at, from, 0, to_all, to_some), 0 <= k < trip.positions.size
   claim trip.due(way, k, at, from, queries) == []
 
-  model.skips_unused(trip.tree, trip.positions[k], trip.settings, way, at, from, lanes + 1)
+  model.skips_unused(trip.tree, trip.query_at(trip.positions[k]), way, at, from, lanes + 1)
 }
 
 proof fn go_up<P: Position>(
@@ -331,7 +334,7 @@ proof fn go_to_lane<P: Position>(
         == trip.course(way, k, marks, at, from, queries, stack)
     }
   } by {
-    model.skips_unused(trip.tree, trip.positions[k], trip.settings, way, at, from, lane)
+    model.skips_unused(trip.tree, trip.query_at(trip.positions[k]), way, at, from, lane)
   }
 }
 
@@ -405,7 +408,6 @@ proof fn cut<P: Position>(
   require 0 <= at < trip.tree.nodes.size,
     0 <= lane < lanes,
     trip.is_small_to(at, lane, queries, small)
-  require trip.settings.tried_slot is none
   require has_bit(node.leaves, lane) or has_bit(node.split, lane)
   require if trip.settings.cutoff is some(cutoff) {
     is_cut_off(trip.tree, at, lane, trip.positions, cutoff, queries, small, grouping, leaving)
@@ -577,14 +579,14 @@ proof fn arrive<P: Position>(
   claim every k, position in trip.positions {
     identical(
       terms_of(groups, k),
-      model.totals_in(trip.tree, taken(trip.tree, position, trip.settings, :as_group, 0, 0)),
+      model.totals_in(trip.tree, taken(trip.tree, trip.query_at(position), :as_group, 0, 0)),
     )
       and indexes_of(trip.tree, leaves, k)
-        == members_in(trip.tree, taken(trip.tree, position, trip.settings, :singly, 0, 0))
+        == members_in(trip.tree, taken(trip.tree, trip.query_at(position), :singly, 0, 0))
   } by {
     prove trip.course(:as_group, k, marks, at, 0, queries, [])
-      == taken(trip.tree, position, trip.settings, :as_group, 0, 0)
+      == taken(trip.tree, trip.query_at(position), :as_group, 0, 0)
     prove trip.course(:singly, k, marks, at, 0, queries, [])
-      == taken(trip.tree, position, trip.settings, :singly, 0, 0)
+      == taken(trip.tree, trip.query_at(position), :singly, 0, 0)
   }
 }

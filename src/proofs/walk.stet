@@ -4,12 +4,11 @@ part of walk
 
 // The plan has just what the model takes.
 pub spec fn Plan.is_for<P: Position>(self, tree: Layout<P>, query: Query<P>) -> Bool {
-  (position, settings) = (query.position, query.settings)
-  reached = model.reached(tree, position, settings, query.own)
-  @groups == taken(tree, position, settings, :as_group, 0, 0)
-    and @singles == model.inside_of(tree, position, settings.cutoff, reached)
-    and @outside == taken(tree, position, settings, :left_out, 0, 0)
-    and @dropped == model.outside_of(tree, position, settings.cutoff, reached)
+  (position, cutoff, reached) = (query.position, query.settings.cutoff, model.reached(tree, query))
+  @groups == taken(tree, query, :as_group, 0, 0)
+    and @singles == model.inside_of(tree, position, cutoff, reached)
+    and @outside == taken(tree, query, :left_out, 0, 0)
+    and @dropped == model.outside_of(tree, position, cutoff, reached)
 }
 
 spec fn is_set(bits: Int, k: Int) -> Bool {
@@ -43,13 +42,10 @@ spec fn is_work<P: Position>(
 ) -> Bool {
   opaque
   0 <= at < tree.nodes.size and 0 <= from <= lanes + 1 and every lane in 0..8 {
-    is_set(work, lane) == (lane >= from and opens(tree, query.position, query.settings, at, lane))
-      and is_set(work, 8 + lane)
-        == (lane >= from and takes(tree, query.position, query.settings, :as_group, at, lane))
-      and is_set(work, 16 + lane)
-        == (lane >= from and takes(tree, query.position, query.settings, :singly, at, lane))
-      and is_set(work, 24 + lane)
-        == (lane >= from and takes(tree, query.position, query.settings, :left_out, at, lane))
+    is_set(work, lane) == (lane >= from and opens(tree, query, at, lane))
+      and is_set(work, 8 + lane) == (lane >= from and takes(tree, query, :as_group, at, lane))
+      and is_set(work, 16 + lane) == (lane >= from and takes(tree, query, :singly, at, lane))
+      and is_set(work, 24 + lane) == (lane >= from and takes(tree, query, :left_out, at, lane))
   }
 }
 
@@ -86,8 +82,7 @@ spec fn lanes_waiting<P: Position>(tree: Layout<P>, stack: [Waiting]) -> Int {
 
 spec fn later<P: Position>(tree: Layout<P>, query: Query<P>, way: Way, stack: [Waiting]) -> [Int] {
   top = stack.last() else return []
-  taken(tree, query.position, query.settings, way, top.at, top.lane)
-    + later(tree, query, way, stack[..stack.size - 1])
+  taken(tree, query, way, top.at, top.lane) + later(tree, query, way, stack[..stack.size - 1])
 }
 
 spec fn is_on_course<P: Position>(
@@ -99,8 +94,8 @@ spec fn is_on_course<P: Position>(
   lane: Int,
   stack: [Waiting],
 ) -> Bool {
-  done + taken(tree, query.position, query.settings, way, at, lane) + later(tree, query, way, stack)
-    == taken(tree, query.position, query.settings, way, 0, 0)
+  done + taken(tree, query, way, at, lane) + later(tree, query, way, stack)
+    == taken(tree, query, way, 0, 0)
 }
 
 proof fn shifted_bits(work: Work, way: Way) {
@@ -119,22 +114,18 @@ proof fn pass_lanes<P: Position>(
   to: Int,
   bits: Int,
 ) {
-  spec position = query.position
-  spec settings = query.settings
-
   require 0 <= at < tree.nodes.size, 0 <= from <= to <= lanes + 1
-  require every lane in from..to { not opens(tree, position, settings, at, lane) }
+  require every lane in from..to { not opens(tree, query, at, lane) }
   require every lane in 0..lanes {
-    is_set(bits, lane) == (from <= lane < to and takes(tree, position, settings, way, at, lane))
+    is_set(bits, lane) == (from <= lane < to and takes(tree, query, way, at, lane))
   }
 
-  claim taken(tree, position, settings, way, at, from)
-    == marked(at, bits) + taken(tree, position, settings, way, at, to)
+  claim taken(tree, query, way, at, from) == marked(at, bits) + taken(tree, query, way, at, to)
 
   prove every lane in from..to {
-    taken(tree, position, settings, way, at, lane)
+    taken(tree, query, way, at, lane)
       == (if lane < lanes { one(at, bits, lane) } else { [] })
-        + taken(tree, position, settings, way, at, lane + 1)
+        + taken(tree, query, way, at, lane + 1)
   }
 
   cases from, to
@@ -153,7 +144,7 @@ proof fn finish_node<P: Position>(
   require is_work(tree, query, at, from, work), work & 0xff == 0
   require is_on_course(tree, query, way, done, at, from, stack)
   claim done + marked(at, work >> shift_of(way)) + later(tree, query, way, stack)
-    == taken(tree, query.position, query.settings, way, 0, 0)
+    == taken(tree, query, way, 0, 0)
 
   pass_lanes(tree, query, way, at, from, lanes + 1, work >> shift_of(way))
 }
@@ -185,10 +176,9 @@ proof fn open_lane<P: Position>(
   claim lanes_left(tree, below, 0) + lanes_waiting(tree, stack)
     < lanes_left(tree, at, from) + lanes_waiting(tree, above)
 
-  (position, settings) = (query.position, query.settings)
-  prove from <= lane <= lanes and opens(tree, position, settings, at, lane)
+  prove from <= lane <= lanes and opens(tree, query, at, lane)
   model.lane_is_sound(tree, at, min(lane, lanes - 1))
-  prove not takes(tree, position, settings, way, at, lane)
+  prove not takes(tree, query, way, at, lane)
   prove is_work(tree, query, at, lane + 1, entry.work)
   shifted_bits(due, way)
   pass_lanes(tree, query, way, at, from, lane, due >> shift_of(way))
