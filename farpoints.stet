@@ -38,7 +38,7 @@ pub type Source<P: Position> = weights.Source<P>
 pub type Totals<P: Position> = weights.Totals<P>
 
 // A query's cutoff isn't optional, or the none from a failed `Cutoff.of` would pass for this.
-pub const no_cutoff: Cutoff = F64.infinity()
+pub const no_cutoff: Cutoff = cutoffs.no_cutoff
 
 // A quadtree if P is a Vec2, and an octree if it's a Vec3. When the sources move, build a new one.
 pub type Tree<P: Position> { layout: Layout<P> }
@@ -66,7 +66,7 @@ pub data Answer<P: Position, S> {
 
 // Whether a source is inside a query's cutoff, as they all are if it has none. This is for claims.
 pub spec fn is_inside<P: Position>(source: P, query: P, cutoff: Cutoff) -> Bool {
-  cutoff == no_cutoff or cutoffs.is_inside(source, query, cutoff)
+  model.is_inside(source, query, cutoff)
 }
 
 // How often the record lists a source as left out. This is for claims.
@@ -193,7 +193,7 @@ pub spec fn Tree.sum_at_within<P: Position, S: Summable>(
   law: pure fn(P, F64) -> S,
   cutoff: Cutoff,
 ) -> S {
-  model.sum_for(@layout, Query { position, settings: settings_for(theta, cutoff) }, law)
+  model.sum_for(@layout, Query { position, settings: Settings { theta, cutoff } }, law)
 }
 
 pub spec fn Tree.sum_on<P: Position, S: Summable>(
@@ -216,7 +216,7 @@ pub spec fn Tree.sum_on_within<P: Position, S: Summable>(
 ) -> S {
   require 0 <= index < @sources().size
 
-  model.sum_for(@layout, @query_on(index, settings_for(theta, cutoff)), law)
+  model.sum_for(@layout, @query_on(index, Settings { theta, cutoff }), law)
 }
 
 // Adds up the influence of every source at a position, or of those inside the cutoff.
@@ -259,7 +259,7 @@ pub fn Tree.influence_at<P: Position, S: Summable>(
   claim if succeeds { result.has_only_small_groups(position, theta) }
   claim if succeeds and theta == 0.0 { result.approximated.is_empty() }
 
-  @answer(query_at(position, settings_for(theta, cutoff), :nobody), law)
+  @answer(query_at(position, Settings { theta, cutoff }, :nobody), law)
 }
 
 // Adds up the influence on one source of all the others, including any at the same position, or of
@@ -294,7 +294,7 @@ pub fn Tree.influence_on<P: Position, S: Summable>(
   claim result.has_only_small_groups(@sources()[index].position, theta)
   claim if theta == 0.0 { result.approximated.is_empty() }
 
-  @answer(@query_on(index, settings_for(theta, cutoff)), law)
+  @answer(@query_on(index, Settings { theta, cutoff }), law)
 }
 
 // Does what influence_on does, as if that source were at another position. The source has no
@@ -345,7 +345,7 @@ pub fn Tree.trial<P: Position, S: Summable>(
   claim if succeeds { result.has_only_small_groups(position, theta) }
   claim if succeeds and theta == 0.0 { result.approximated.is_empty() }
 
-  settings = settings_for(theta, cutoff)
+  settings = Settings { theta, cutoff }
   query = query_at(position, settings, :tried(slots.slot_of(@layout, index)))
   proof if query.is_at_source(@layout, index) {
     in_place_takes_same(@layout, query, @query_on(index, settings))
@@ -370,7 +370,7 @@ pub fn Tree.sums_at<P: Position, S: Summable>(
     }
   }
 
-  batch.sums_at(@layout, positions, settings_for(theta, cutoff), law) else fail QueryNotFinite {}
+  batch.sums_at(@layout, positions, Settings { theta, cutoff }, law) else fail QueryNotFinite {}
 }
 
 // Returns influence_on's sum for each source. It uses every core, and keeps no records.
@@ -386,11 +386,7 @@ pub fn Tree.sums_on_sources<P: Position, S: Summable>(
     identical(result[index], @sum_on_within(index, theta, law, cutoff))
   }
 
-  batch.sums_on_sources(@layout, settings_for(theta, cutoff), law)
-}
-
-fn settings_for(theta: Theta, cutoff: Cutoff) -> Settings {
-  Settings { theta, cutoff: if cutoff == no_cutoff { none } else { cutoff } }
+  batch.sums_on_sources(@layout, Settings { theta, cutoff }, law)
 }
 
 fn query_at<P: Position>(position: P, settings: Settings, own: Own) -> Query<P> {
@@ -419,9 +415,7 @@ fn Tree.answer<P: Position, S: Summable>(
   claim if query.settings.theta == 0.0 { result.approximated.is_empty() }
   claim if query.fits(@layout) { result.is_record_of(@sources()) }
   claim result.has_only_small_groups(query.position, query.settings.theta)
-  claim if query.settings.cutoff is some(cutoff) {
-    result.has_only_safe_offsets(@sources(), query.position, cutoff)
-  }
+  claim result.has_only_safe_offsets(@sources(), query.position, query.settings.cutoff)
 
   plan = walk.plan(@layout, query)
   spec planned = plan
@@ -429,7 +423,7 @@ fn Tree.answer<P: Position, S: Summable>(
   proof {
     if query.fits(@layout) { counts_each_once(@layout, query, planned, answer) }
     has_sound_groups(@layout, query, planned, answer)
-    if query.settings.cutoff is some(cutoff) { takes_safe_offsets(@layout, query, cutoff) }
+    takes_safe_offsets(@layout, query)
   }
 
   answer

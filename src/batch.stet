@@ -9,7 +9,7 @@ part proofs/packet_walk, proofs/packet_sums
 import parallel
 import cpu/simd512
 import ./coverage
-import ./cutoffs { Cutoff }
+import ./cutoffs { Cutoff, no_cutoff }
 import ./layout { Layout, Place, lanes }
 import ./model { Way, lanes_left, taken }
 import ./nearby
@@ -268,7 +268,7 @@ fn Packet.add_up<P: Position, S: Summable>(
   @walk(tree, positions)
   list_singles(tree, @leaves, first_own, edit @singles)
   spec reached = @singles
-  if @settings.cutoff is some(cutoff) { keep_inside(edit @singles, positions, cutoff) }
+  if @settings.has_cutoff() { keep_inside(edit @singles, positions, @settings.cutoff) }
   find_rows(@singles, edit @single_rows)
   find_rows(@groups, edit @group_rows)
   @apply(law, edit sums)
@@ -285,9 +285,9 @@ fn Packet.add_up<P: Position, S: Summable>(
     filter_members(tree, taken(tree, query, :singly, 0, 0), own)
     indexes = model.reached(tree, query)
     prove identical(terms_of(reached, k), weights.sources_at(tree.sources, indexes))
-    if @settings.cutoff is some(cutoff) {
-      share_is_kept(@singles, reached, positions, cutoff, k)
-      filter_sources(tree, indexes, position, cutoff)
+    if @settings.has_cutoff() {
+      share_is_kept(@singles, reached, positions, @settings.cutoff, k)
+      filter_sources(tree, indexes, position, @settings.cutoff)
     }
   }
 }
@@ -432,8 +432,8 @@ simd fn Packet.walk(edit self, tree: Layout<P>, positions: [P]) {
       }
 
       proof divide(trip, self, at, lane, left, to_all, to_some, queries, small)
-      (grouping, leaving) = if @settings.cutoff is some(cutoff) {
-        cut_off(tree, at * lanes + lane, positions, cutoff, queries, small)
+      (grouping, leaving) = if @settings.has_cutoff() {
+        cut_off(tree, at * lanes + lane, positions, @settings.cutoff, queries, small)
       } else {
         (small, u64(0))
       }
@@ -565,7 +565,7 @@ fn cut_off<P: Position>(
 ) -> (u64, u64) {
   require place / lanes < tree.nodes.size
   claim never panics
-  claim if space.are_finite(positions) {
+  claim if space.are_finite(positions) and cutoff != no_cutoff {
     is_cut_off(
       tree,
       place / lanes,

@@ -1,6 +1,6 @@
 // Tells whether a square is wholly inside a cutoff, so that it can be a group. Where rounding
 // leaves that in doubt, it searches the squares below.
-import ./cutoffs { Cutoff }
+import ./cutoffs { Cutoff, no_cutoff }
 import ./layout { Layout, Node, Place, lanes }
 import ./model
 import ./space { Position }
@@ -14,12 +14,12 @@ pub inline fn is_all_inside<P: Position>(
   cutoff: Cutoff,
 ) -> Bool {
   require place / lanes < tree.nodes.size
-  claim if space.is_finite(query) {
+  claim if is_tested(query, cutoff) {
     result == model.is_all_inside(tree, query, cutoff, place / lanes, place % lanes)
   }
 
   square = tree.square(place)
-  proof if space.is_finite(query) {
+  proof if is_tested(query, cutoff) {
     model.square_tells(tree, query, cutoff, place / lanes, place % lanes)
   }
 
@@ -40,9 +40,9 @@ fn has_members_inside<P: Position>(
   require place / lanes < tree.nodes.size
   claim terminates
   claim never panics
-  claim if space.is_finite(query) {
+  claim if is_tested(query, cutoff) {
     result == every index in model.members_at(tree, place) {
-      model.is_inside(tree, query, cutoff, index)
+      model.has_inside(tree, query, cutoff, index)
     }
   }
 
@@ -57,10 +57,10 @@ fn has_members_inside<P: Position>(
 
   // If any member is outside, the search has yet to pass the first of them.
   spec stray = from
-    + (tree.order[from..to].find_where(index => not model.is_inside(tree, query, cutoff, index))
+    + (tree.order[from..to].find_where(index => not model.has_inside(tree, query, cutoff, index))
       else to - from)
-  spec has_stray = space.is_finite(query) and stray < to
-  prove stray == to or not model.is_inside(tree, query, cutoff, tree.order[stray])
+  spec has_stray = is_tested(query, cutoff) and stray < to
+  prove stray == to or not model.has_inside(tree, query, cutoff, tree.order[stray])
   var at: Size = top + distance, lane = 0, above = List<Resume>()
   loop {
     decreases model.lanes_left(tree, at, lane) + lanes_above(tree, above)
@@ -89,7 +89,7 @@ fn has_members_inside<P: Position>(
 
     proof {
       bounds_rise(tree, at, lane)
-      if space.is_finite(query) { model.square_tells(tree, query, cutoff, at, lane) }
+      if is_tested(query, cutoff) { model.square_tells(tree, query, cutoff, at, lane) }
     }
 
     if cutoffs.is_surely_inside(node.square(lane), query, cutoff) {
@@ -118,6 +118,11 @@ inline fn is_each_inside<P: Position>(
 }
 
 // The rest of this file is only for claims and their proofs.
+
+// The walks only ask about a finite position, and only if there's a cutoff.
+pub spec fn is_tested<P: Position>(query: P, cutoff: Cutoff) -> Bool {
+  space.is_finite(query) and cutoff != no_cutoff
+}
 
 // Each place where a search goes on starts at the slot where the one below it ends, and the last
 // ends at `to`. Each is in a later node than the one above, so there can't be too many for a list.

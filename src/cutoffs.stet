@@ -5,8 +5,11 @@ import ./proofs/rounding
 import ./space { Position, Square }
 import ./weights { Source, Totals }
 
-// The greatest distance from a query at which a source still counts. It may be infinite.
+// The greatest distance from a query at which a source still counts.
 pub type Cutoff = F64 where it >= 0.0
+
+// A query with this cutoff counts every source, and makes none of the tests below.
+pub const no_cutoff: Cutoff = F64.infinity()
 
 // Beyond these cutoffs, the square of a length near the cutoff could underflow or overflow.
 const least_unscaled = 1e-120

@@ -1,6 +1,6 @@
 // Says what a query takes from a tree, by the obvious recursion. It's only for claims. Both walks
 // are proved to follow it, so what's proved of it here is true of them.
-import ./cutoffs { Cutoff }
+import ./cutoffs { Cutoff, no_cutoff }
 import ./layout { Layout, lanes }
 import ./query { Query }
 import ./space { Position }
@@ -12,15 +12,19 @@ import ./weights { Source, Totals }
 pub spec type Way = as_group | singly | left_out
 
 // Whether a source is inside a query's cutoff, as they all are if it has none.
-pub spec fn is_inside<P: Position>(
+pub spec fn is_inside<P: Position>(source: P, position: P, cutoff: Cutoff) -> Bool {
+  cutoff == no_cutoff or cutoffs.is_inside(source, position, cutoff)
+}
+
+// The same, for the source with this index. No index that isn't a source's is outside.
+pub spec fn has_inside<P: Position>(
   tree: Layout<P>,
   position: P,
-  cutoff: Cutoff?,
+  cutoff: Cutoff,
   index: Int,
 ) -> Bool {
-  limit = cutoff else return true
-  source = tree.sources.get(index) else return false
-  cutoffs.is_inside(source.position, position, limit)
+  source = tree.sources.get(index) else return true
+  is_inside(source.position, position, cutoff)
 }
 
 // Whether a square has the source that's being tried, if the query is a trial.
@@ -32,10 +36,10 @@ pub spec fn has_tried<P: Position>(tree: Layout<P>, query: Query<P>, at: Int, la
 
 pub spec fn is_outside<P: Position>(tree: Layout<P>, query: Query<P>, at: Int, lane: Int) -> Bool {
   node = tree.nodes.get(at) else return false
-  cutoff = query.settings.cutoff else return false
-  0 <= lane < lanes
+  query.settings.has_cutoff()
+    and 0 <= lane < lanes
     and (has_bit(node.leaves, lane) or has_bit(node.split, lane))
-    and cutoffs.is_surely_outside(node.square(lane), query.position, cutoff)
+    and cutoffs.is_surely_outside(node.square(lane), query.position, query.settings.cutoff)
     and not has_tried(tree, query, at, lane)
 }
 
@@ -47,17 +51,17 @@ pub spec fn is_small<P: Position>(tree: Layout<P>, query: Query<P>, at: Int, lan
 pub spec fn is_all_inside<P: Position>(
   tree: Layout<P>,
   position: P,
-  cutoff: Cutoff?,
+  cutoff: Cutoff,
   at: Int,
   lane: Int,
 ) -> Bool {
-  limit = cutoff else return true
+  if cutoff == no_cutoff { return true }
   node = tree.nodes.get(at) else return false
   0 <= lane < lanes
-    and cutoffs.has_corners_inside(node.square(lane), position, limit)
-    and cutoffs.has_safe_centers(node.totals[lane], position, limit)
+    and cutoffs.has_corners_inside(node.square(lane), position, cutoff)
+    and cutoffs.has_safe_centers(node.totals[lane], position, cutoff)
     and every index in members_at(tree, at * lanes + lane) {
-      is_inside(tree, position, cutoff, index)
+      has_inside(tree, position, cutoff, index)
     }
 }
 
@@ -181,19 +185,19 @@ pub spec fn reached<P: Position>(tree: Layout<P>, query: Query<P>) -> [Int] {
 pub spec fn inside_of<P: Position>(
   tree: Layout<P>,
   position: P,
-  cutoff: Cutoff?,
+  cutoff: Cutoff,
   indexes: [Int],
 ) -> [Int] {
-  indexes.filter(index => is_inside(tree, position, cutoff, index))
+  indexes.filter(index => has_inside(tree, position, cutoff, index))
 }
 
 pub spec fn outside_of<P: Position>(
   tree: Layout<P>,
   position: P,
-  cutoff: Cutoff?,
+  cutoff: Cutoff,
   indexes: [Int],
 ) -> [Int] {
-  indexes.filter(index => not is_inside(tree, position, cutoff, index))
+  indexes.filter(index => not has_inside(tree, position, cutoff, index))
 }
 
 // All that the law is applied to for a query, in order.
@@ -231,11 +235,12 @@ pub proof fn square_tells<P: Position>(
 ) {
   spec square = tree.nodes[at].square(lane)
 
-  require space.is_finite(position), 0 <= at < tree.nodes.size, 0 <= lane < lanes
+  require space.is_finite(position), cutoff != no_cutoff
+  require 0 <= at < tree.nodes.size, 0 <= lane < lanes
 
   claim every index in members_at(tree, at * lanes + lane) {
     0 <= index < tree.sources.size
-      and if is_inside(tree, position, cutoff, index) {
+      and if has_inside(tree, position, cutoff, index) {
         not cutoffs.is_surely_outside(square, position, cutoff)
       } else {
         not cutoffs.is_surely_inside(square, position, cutoff)
@@ -320,18 +325,19 @@ proof fn is_near_member<P: Position>(
   lane: Int,
 ) {
   spec square = tree.nodes[at].square(lane)
+  spec cutoff = query.settings.cutoff
 
   require query.is_at_source(tree, own), 0 <= at < tree.nodes.size, 0 <= lane < lanes
   require members_at(tree, at * lanes + lane).has(own)
 
   claim not is_small(tree, query, at, lane)
-  claim if query.settings.cutoff is some(cutoff) {
+  claim if query.settings.has_cutoff() {
     not cutoffs.is_surely_outside(square, query.position, cutoff)
   }
 
   lane_is_sound(tree, at, lane)
   space.when_never_small(square, query.position, query.settings.theta)
-  if query.settings.cutoff is some(cutoff) {
+  if query.settings.has_cutoff() {
     cutoffs.is_inside_at_query(query.position, cutoff)
     square_tells(tree, query.position, cutoff, at, lane)
   }
@@ -392,7 +398,7 @@ proof fn once_in_range(size: Int, index: Int) {
 
 // A group's members are all inside, and those of a square that's left out are all outside.
 proof fn is_on_its_side<P: Position>(tree: Layout<P>, query: Query<P>, index: Int) {
-  spec way = if is_inside(tree, query.position, query.settings.cutoff, index) {
+  spec way = if has_inside(tree, query.position, query.settings.cutoff, index) {
     Way.left_out
   } else {
     Way.as_group
@@ -405,8 +411,8 @@ proof fn is_on_its_side<P: Position>(tree: Layout<P>, query: Query<P>, index: In
   claim times_in(tree, places, index) == 0
 
   prove every place in places { members_at(tree, place).count_of(index) == 0 } by {
-    if query.settings.cutoff is some(cutoff) {
-      square_tells(tree, query.position, cutoff, place / lanes, place % lanes)
+    if query.settings.has_cutoff() {
+      square_tells(tree, query.position, query.settings.cutoff, place / lanes, place % lanes)
     }
   }
 }
@@ -425,7 +431,7 @@ pub proof fn takes_each_source_once<P: Position>(tree: Layout<P>, query: Query<P
       + times_in(tree, groups, index)
       + times_in(tree, outside, index)
     == Int(0 <= index < tree.sources.size and index != own)
-  claim if is_inside(tree, query.position, query.settings.cutoff, index) {
+  claim if has_inside(tree, query.position, query.settings.cutoff, index) {
     times_in(tree, outside, index) == 0
   } else {
     times_in(tree, groups, index) == 0
@@ -498,15 +504,17 @@ pub proof fn adds_next_group<P: Position, S: Summable>(
 }
 
 // Where sources are tested in F32, all that the law is applied to is inside, even groups' centers.
-pub proof fn terms_are_inside<P: Position>(tree: Layout<P>, query: Query<P>, cutoff: Cutoff) {
-  require query.settings.cutoff is some(given) and identical(given, cutoff),
-    cutoffs.is_narrow<P>(cutoff)
+pub proof fn terms_are_inside<P: Position>(tree: Layout<P>, query: Query<P>) {
+  spec cutoff = query.settings.cutoff
+
+  require cutoffs.is_narrow<P>(cutoff)
+
   claim every term in terms_for(tree, query) {
     cutoffs.is_inside(term.position, query.position, cutoff)
   }
 
   unfold terms_for(tree, query)
-  singles = inside_of(tree, query.position, query.settings.cutoff, reached(tree, query))
+  singles = inside_of(tree, query.position, cutoff, reached(tree, query))
   groups = taken(tree, query, :as_group, 0, 0)
   prove every term in weights.sources_at(tree.sources, singles) {
     cutoffs.is_inside(term.position, query.position, cutoff)

@@ -1,10 +1,12 @@
 // What a query asks of a tree.
-import ./cutoffs { Cutoff }
+import ./cutoffs { Cutoff, no_cutoff }
 import ./layout { Layout }
 import ./space { Position, Theta }
 
 // What a batch's queries share.
-pub data Settings { theta: Theta, cutoff: Cutoff? = none }
+pub data Settings { theta: Theta, cutoff: Cutoff }
+
+pub inline fn Settings.has_cutoff(self) -> Bool { @cutoff != no_cutoff }
 
 // The source that a query is about, which has no influence on it.
 //

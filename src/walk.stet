@@ -126,7 +126,8 @@ inline fn work_in<P: Position>(tree: Layout<P>, query: Query<P>, at: Size) -> Wo
   node = tree.nodes[at]
   tree.nodes.prefetch(at)  // The rest of the node will be needed for the record.
   var grouped = sight.small_from(node, query.position, query.settings.theta), outside: u8 = 0
-  if query.settings.cutoff is some(cutoff) {
+  if query.settings.has_cutoff() {
+    cutoff = query.settings.cutoff
     outside = outside_in(node, query.position, cutoff)
     grouped = all_inside_in(tree, at, grouped & ~outside, query.position, cutoff)
   }
@@ -171,7 +172,7 @@ inline fn all_inside_in<P: Position>(
   position: P,
   cutoff: Cutoff,
 ) -> u8 {
-  claim if space.is_finite(position) {
+  claim if coverage.is_tested(position, cutoff) {
     every lane in 0..8 {
       has_bit(result, lane)
         == (has_bit(squares, lane) and model.is_all_inside(tree, position, cutoff, at, lane))
@@ -259,7 +260,8 @@ inline fn drop_outside<P: Position>(
   claim singles == model.inside_of(tree, query.position, query.settings.cutoff, old singles)
   claim result == model.outside_of(tree, query.position, query.settings.cutoff, old singles)
 
-  cutoff = query.settings.cutoff else return []
+  if not query.settings.has_cutoff() { return [] }
+  cutoff = query.settings.cutoff
   var kept = List<Int>(), dropped = List<Int>()
   kept.reserve(singles.size)
   for at, index in singles {

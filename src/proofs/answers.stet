@@ -27,7 +27,7 @@ spec fn Answer.follows_model(self, tree: Layout<P>, query: Query<P>) -> Bool {
 // outside.
 spec fn Answer.accounts_for(self, tree: Layout<P>, query: Query<P>, index: Int) -> Bool {
   is_other = 0 <= index < tree.sources.size and index != query.own_index(tree)
-  is_in = model.is_inside(tree, query.position, query.settings.cutoff, index)
+  is_in = model.has_inside(tree, query.position, query.settings.cutoff, index)
   @times_counted(index) == Int(is_other and is_in)
     and @times_left_out(index) == Int(is_other and not is_in)
 }
@@ -110,14 +110,13 @@ proof fn in_place_takes_same<P: Position>(tree: Layout<P>, trial: Query<P>, plai
   }
 }
 
-proof fn takes_safe_offsets<P: Position>(tree: Layout<P>, query: Query<P>, cutoff: Cutoff) {
+proof fn takes_safe_offsets<P: Position>(tree: Layout<P>, query: Query<P>) {
   spec terms = model.terms_for(tree, query)
-
-  require query.settings.cutoff is some(given) and identical(given, cutoff)
+  spec cutoff = query.settings.cutoff
 
   claim every term in terms { is_safe_offset(query.position, term.position, cutoff) } by {
     if cutoffs.is_narrow<P>(cutoff) {
-      model.terms_are_inside(tree, query, cutoff)
+      model.terms_are_inside(tree, query)
       cutoffs.measures_as_law_does(term.position, query.position, cutoff)
     }
   }

@@ -92,6 +92,7 @@ proof fn share_is_kept<P: Position>(
 }
 
 proof fn filter_sources<P: Position>(tree: Layout<P>, indexes: [Int], position: P, cutoff: Cutoff) {
+  require cutoff != no_cutoff
   decreases indexes.size
   claim identical(
     near_to(weights.sources_at(tree.sources, indexes), position, cutoff),

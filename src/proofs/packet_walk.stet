@@ -409,8 +409,10 @@ proof fn cut<P: Position>(
     0 <= lane < lanes,
     trip.is_small_to(at, lane, queries, small)
   require has_bit(node.leaves, lane) or has_bit(node.split, lane)
-  require if trip.settings.cutoff is some(cutoff) {
-    is_cut_off(trip.tree, at, lane, trip.positions, cutoff, queries, small, grouping, leaving)
+  require if trip.settings.has_cutoff() {
+    is_cut_off(
+      trip.tree, at, lane, trip.positions, trip.settings.cutoff, queries, small, grouping, leaving,
+    )
   } else {
     grouping == small and leaving == 0
   }
