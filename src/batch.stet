@@ -580,7 +580,7 @@ fn cut_off<P: Position>(
   }
 
   square = tree.square(place)
-  cutoffs.with_test_chosen<P, (u64, u64)>(cutoff, () => {
+  cutoffs.with_floats_chosen<P, (u64, u64)>(cutoff, () => {
     leaving = those_where(queries, positions, at => cutoffs.is_surely_outside(square, at, cutoff))
     grouping = those_where(
       small & ~leaving,

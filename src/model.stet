@@ -507,7 +507,7 @@ pub proof fn adds_next_group<P: Position, S: Summable>(
 pub proof fn terms_are_inside<P: Position>(tree: Layout<P>, query: Query<P>) {
   spec cutoff = query.settings.cutoff
 
-  require cutoffs.is_narrow<P>(cutoff)
+  require cutoffs.is_tested_in_f32<P>(cutoff)
 
   claim every term in terms_for(tree, query) {
     cutoffs.is_inside(term.position, query.position, cutoff)

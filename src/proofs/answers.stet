@@ -115,7 +115,7 @@ proof fn takes_safe_offsets<P: Position>(tree: Layout<P>, query: Query<P>) {
   spec cutoff = query.settings.cutoff
 
   claim every term in terms { is_safe_offset(query.position, term.position, cutoff) } by {
-    if cutoffs.is_narrow<P>(cutoff) {
+    if cutoffs.is_tested_in_f32<P>(cutoff) {
       model.terms_are_inside(tree, query)
       cutoffs.measures_as_law_does(term.position, query.position, cutoff)
     }

@@ -2,19 +2,9 @@
 // monotonic, even when it's rounded.
 part of cutoffs
 
-// What `reaches_source` adds up, over the first few axes.
-spec fn total_to<P: Position, T: Float + Ordered>(source: P, query: P, scale: T, axes: Int) -> T {
-  require axes <= max(P.axes, 0)
-
-  if axes <= 0 { return 0.0 }
-  gap = (T(source.along(axes - 1)) - T(query.along(axes - 1))).abs()
-  total_to(source, query, scale, axes - 1) + scaled_square(gap, scale)
-}
-
-// What `reaches` adds up.
-spec fn total_to_spot<P: Position, T: Float + Ordered>(
-  square: Square<P>,
-  spot: Spot,
+// What `is_inside_in` adds up, over the first few axes.
+spec fn total_to<P: Position, T: Float + Ordered>(
+  spot: Spot<P>,
   query: P,
   scale: T,
   axes: Int,
@@ -22,8 +12,8 @@ spec fn total_to_spot<P: Position, T: Float + Ordered>(
   require axes <= max(P.axes, 0)
 
   if axes <= 0 { return 0.0 }
-  gap = gap_to(spot, square.corner.along(axes - 1), square.side, T(query.along(axes - 1)))
-  total_to_spot(square, spot, query, scale, axes - 1) + scaled_square(gap, scale)
+  gap = gap_to(spot, axes - 1, T(query.along(axes - 1)))
+  total_to(spot, query, scale, axes - 1) + scaled_square(gap, scale)
 }
 
 pub proof fn agrees_with_square<P: Position>(
@@ -36,7 +26,7 @@ pub proof fn agrees_with_square<P: Position>(
   claim if is_surely_outside(square, query, cutoff) { not is_inside(source, query, cutoff) }
   claim if is_surely_inside(square, query, cutoff) { is_inside(source, query, cutoff) }
 
-  if not is_narrow<P>(cutoff) {
+  if not is_tested_in_f32<P>(cutoff) {
     totals_keep_order(square, source, query, scale_for(cutoff), P.axes)
   } else if fits_in<P, P.Coordinate>(query, P.axes) {
     totals_keep_order<P, P.Coordinate>(square, source, query, 1.0, P.axes)
@@ -62,8 +52,8 @@ proof fn totals_overflow<P: Position, T: Float + Ordered>(
   axes: Int,
 ) {
   require axes <= P.axes, not fits_in<P, T>(query, axes), scale == 1.0
-  claim is_overflow(total_to(source, query, scale, axes))
-  claim is_overflow(total_to_spot(square, :farthest, query, scale, axes))
+  claim is_overflow(total_to(:point(source), query, scale, axes))
+  claim is_overflow(total_to(:farthest(square), query, scale, axes))
 
   (x, start, from) =
     (T(source.along(axes - 1)), square.corner.along(axes - 1), T(query.along(axes - 1)))
@@ -73,10 +63,10 @@ proof fn totals_overflow<P: Position, T: Float + Ordered>(
     gaps_overflow(x, start, square.side, from)
   }
 
-  sum_overflows(total_to(source, query, scale, axes - 1), (x - from).abs(), scale)
+  sum_overflows(total_to(:point(source), query, scale, axes - 1), (x - from).abs(), scale)
   sum_overflows(
-    total_to_spot(square, :farthest, query, scale, axes - 1),
-    gap_to(:farthest, start, square.side, from),
+    total_to(:farthest(square), query, scale, axes - 1),
+    farthest_gap(start, square.side, from),
     scale,
   )
 }
@@ -85,7 +75,7 @@ spec fn is_overflow<T: Float + Ordered>(x: T) -> Bool { not x < T.infinity() }
 
 proof fn gaps_overflow<T: Float + Ordered>(x: T, start: F64, side: F64, from: T) {
   require not from.is_finite()
-  claim not (x - from).abs().is_finite() and not gap_to(:farthest, start, side, from).is_finite()
+  claim not (x - from).abs().is_finite() and not farthest_gap(start, side, from).is_finite()
 }
 
 proof fn sum_overflows<T: Float + Ordered>(total: T, gap: T, scale: T) {
@@ -96,7 +86,7 @@ proof fn sum_overflows<T: Float + Ordered>(total: T, gap: T, scale: T) {
 }
 
 proof fn limit_is_finite<T: Float + Ordered>(cutoff: F64, scale: T) {
-  require 1e-15 <= cutoff <= 1e15, scale == 1.0
+  require least_in_f32 <= cutoff <= most_in_f32, scale == 1.0
   claim scaled_square(T(cutoff), scale).is_finite()
 
   prove T(cutoff) <= 2e15 and T(cutoff) >= 0.0
@@ -112,9 +102,9 @@ proof fn totals_keep_order<P: Position, T: Float + Ordered>(
   require space.is_finite(source), space.is_finite(query), square.contains(source)
   require axes <= P.axes, scale > 0.0, scale.is_finite(), fits_in<P, T>(query, axes)
   claim rounding.are_in_order(
-    total_to_spot(square, :nearest, query, scale, axes),
-    total_to(source, query, scale, axes),
-    total_to_spot(square, :farthest, query, scale, axes),
+    total_to(:nearest(square), query, scale, axes),
+    total_to(:point(source), query, scale, axes),
+    total_to(:farthest(square), query, scale, axes),
   )
 
   if axes > 0 {
@@ -123,15 +113,15 @@ proof fn totals_keep_order<P: Position, T: Float + Ordered>(
       (source.along(axes - 1), square.corner.along(axes - 1), T(query.along(axes - 1)))
     gaps_keep_order(x, start, square.side, from)
     (near, own, far) = (
-      gap_to(:nearest, start, square.side, from),
+      nearest_gap(start, square.side, from),
       (T(x) - from).abs(),
-      gap_to(:farthest, start, square.side, from),
+      farthest_gap(start, square.side, from),
     )
     rounding.squares_keep_order(near, own, far, scale)
     rounding.sums_keep_order(
-      total_to_spot(square, :nearest, query, scale, axes - 1),
-      total_to(source, query, scale, axes - 1),
-      total_to_spot(square, :farthest, query, scale, axes - 1),
+      total_to(:nearest(square), query, scale, axes - 1),
+      total_to(:point(source), query, scale, axes - 1),
+      total_to(:farthest(square), query, scale, axes - 1),
       scaled_square(near, scale),
       scaled_square(own, scale),
       scaled_square(far, scale),
@@ -142,9 +132,9 @@ proof fn totals_keep_order<P: Position, T: Float + Ordered>(
 proof fn gaps_keep_order<T: Float + Ordered>(x: F64, start: F64, side: F64, from: T) {
   require x.is_finite(), from.is_finite(), 0.0 <= x - start <= side
   claim rounding.are_in_order(
-    gap_to(:nearest, start, side, from),
+    nearest_gap(start, side, from),
     (T(x) - from).abs(),
-    gap_to(:farthest, start, side, from),
+    farthest_gap(start, side, from),
   )
 
   is_between_edges(x, start, side)
@@ -167,7 +157,7 @@ pub proof fn is_inside_at_query<P: Position>(query: P, cutoff: Cutoff) {
   require space.is_finite(query)
   claim is_inside(query, query, cutoff)
 
-  if is_narrow<P>(cutoff) {
+  if is_tested_in_f32<P>(cutoff) {
     no_total_to_query<P, P.Coordinate>(query, 1.0, P.axes)
   } else {
     no_total_to_query(query, scale_for(cutoff), P.axes)
@@ -176,7 +166,7 @@ pub proof fn is_inside_at_query<P: Position>(query: P, cutoff: Cutoff) {
 
 proof fn no_total_to_query<P: Position, T: Float + Ordered>(query: P, scale: T, axes: Int) {
   require space.is_finite(query), axes <= P.axes, scale.is_finite()
-  claim total_to(query, query, scale, axes) == 0.0
+  claim total_to(:point(query), query, scale, axes) == 0.0
 
   if axes > 0 {
     no_total_to_query(query, scale, axes - 1)
@@ -194,7 +184,7 @@ proof fn stays_finite<P: Position, T: Float + Ordered>(position: P, axis: Int) {
 
 // In F32, the test is just a law's own.
 pub proof fn measures_as_law_does<P: Position>(source: P, query: P, cutoff: Cutoff) {
-  require is_narrow<P>(cutoff), is_inside(source, query, cutoff)
+  require is_tested_in_f32<P>(cutoff), is_inside(source, query, cutoff)
   claim space.squared_offset(query, source, P.axes) <= P.Coordinate(cutoff) * P.Coordinate(cutoff)
 
   total_is_squared_offset(source, query, P.axes)
@@ -202,7 +192,7 @@ pub proof fn measures_as_law_does<P: Position>(source: P, query: P, cutoff: Cuto
 }
 
 proof fn total_is_squared_offset<P: Position>(source: P, query: P, axes: Int) {
-  spec total = total_to<P, P.Coordinate>(source, query, 1.0, axes)
+  spec total = total_to<P, P.Coordinate>(:point(source), query, 1.0, axes)
 
   require axes <= P.axes
 
@@ -260,7 +250,7 @@ pub proof fn is_outside_zero_elsewhere<P: Position>(source: P, query: P) {
 }
 
 proof fn is_zero_at_query<P: Position>(source: P, query: P, axes: Int) {
-  spec total = total_to(source, query, rescaling, axes)
+  spec total = total_to(:point(source), query, rescaling, axes)
 
   require space.is_finite(source), space.is_finite(query), 0 <= axes <= P.axes
 
@@ -270,7 +260,7 @@ proof fn is_zero_at_query<P: Position>(source: P, query: P, axes: Int) {
   if axes > 0 {
     is_zero_at_query(source, query, axes - 1)
     adds_gap(
-      total_to(source, query, rescaling, axes - 1),
+      total_to(:point(source), query, rescaling, axes - 1),
       source.along(axes - 1),
       query.along(axes - 1),
     )
