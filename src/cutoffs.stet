@@ -48,14 +48,9 @@ pub inline fn is_surely_inside<P: Position>(square: Square<P>, query: P, cutoff:
   is_spot_inside(:farthest(square), query, cutoff)
 }
 
-// A corner is measured in F64, as the side is, unless it's just the place of coincident sources.
 // The side is rounded, so a member may be just past a corner, and be outside even if this is true.
 pub inline fn has_corners_inside<P: Position>(square: Square<P>, query: P, cutoff: Cutoff) -> Bool {
-  if square.side == 0.0 {
-    is_inside(square.corner, query, cutoff)
-  } else {
-    is_inside_in_f64(:far_corner(square), query, cutoff)
-  }
+  is_spot_inside(:far_corner(square), query, cutoff)
 }
 
 // A center is rounded, so it may be outside even if all of its members are inside. That's only
@@ -75,17 +70,16 @@ inline fn is_center_inside<P: Position>(total: Source<P>?, query: P, cutoff: Cut
 // could be, or a square's farthest corner.
 type Spot<P: Position> = point(P) | nearest(Square<P>) | farthest(Square<P>) | far_corner(Square<P>)
 
-// Tests a spot in the floats that sources are tested in. This is where they're chosen.
+// This is where the floats for a test are chosen. A square's far corner is always measured in F64,
+// as its side is, unless it's just the place of coincident sources.
 inline fn is_spot_inside<P: Position>(spot: Spot<P>, query: P, cutoff: Cutoff) -> Bool {
-  if is_tested_in_f32<P>(cutoff) {
-    is_inside_in<P, P.Coordinate>(spot, query, cutoff, 1.0)
+  if not is_tested_in_f32<P>(cutoff) {
+    is_inside_in<P, F64>(spot, query, cutoff, scale_for(cutoff))
+  } else if spot is :far_corner(square) and square.side != 0.0 {
+    is_inside_in<P, F64>(spot, query, cutoff, 1.0)
   } else {
-    is_inside_in_f64(spot, query, cutoff)
+    is_inside_in<P, P.Coordinate>(spot, query, cutoff, 1.0)
   }
-}
-
-inline fn is_inside_in_f64<P: Position>(spot: Spot<P>, query: P, cutoff: Cutoff) -> Bool {
-  is_inside_in<P, F64>(spot, query, cutoff, scale_for(cutoff))
 }
 
 // Tests a spot in the floats T, with every length multiplied by `scale`.
