@@ -6,7 +6,8 @@ import ./space { Position, Theta }
 // What a batch's queries share.
 pub data Settings { theta: Theta, cutoff: Cutoff }
 
-pub inline fn Settings.has_cutoff(self) -> Bool { @cutoff != no_cutoff }
+// The walks ask this at every node, and `<` takes one branch on floats where `!=` takes two.
+pub inline fn Settings.has_cutoff(self) -> Bool { @cutoff < no_cutoff }
 
 // The source that a query is about, which has no influence on it.
 //
