@@ -31,7 +31,3 @@ A trial is a query too. It's made from the trial position, and the source that's
 - A build's refusal names the first bad source, and its position if its weight is bad too.
 - One position that isn't finite fails all of a `sums_at`.
 - A `Summable` that sets `float_parts` to 2 or 3 has to give `float_part` and `from_float_parts`, or a batch may panic. Any other number is ignored.
-- A caller's `Position` can have from 1 to 62 axes. With more, splitting a square panics.
-- A group's center is a position, and is rounded to one at each merge. So F32 points far from the origin lose some accuracy.
-- Where sources are tested in F64, a group's center can be past the cutoff by a rounding.
-- Sizes are compared as squared F64s. A square wider than about 1e154, or one whose distance times theta is under about 1e-162, is always opened, which is slower but loses no accuracy.

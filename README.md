@@ -1,13 +1,22 @@
 # farpoints
-A Barnes-Hut quadtree and octree for Stet. It adds up the influence of many weighted points under your own falloff law, and saves time by taking distant groups as one.
+This Stet package adds up the effect of many points on each other, as a force layout, a particle sketch or a heat map has to. Going through every pair is too slow for large numbers of points. So it sorts them into nested squares, and takes the points in a distant square as one. That's the Barnes-Hut method, with a quadtree in 2D and an octree in 3D.
 
-It suits force layouts, particle sketches and heat maps. Add it to your project with `stet add PATH/TO/THIS/FOLDER local/farpoints`.
+## Finding the force on every point
+Make a program, and add the package to it:
+
+```sh
+stet new forces tool empty
+cd forces
+stet add PATH/TO/THIS/FOLDER local/farpoints
+```
+
+Put this in src/main.stet:
 
 ```stet
 import local/farpoints { Source, Tree }
 import vectors { Vec2, vec2 }
 
-// The offset goes from the query to the source. The 0.01 keeps the result finite if it's zero.
+// The offset goes from a point to the one that pulls it. The 0.01 keeps the result finite at zero.
 fn attraction(offset: Vec2<F64>, weight: F64) -> Vec2<F64> {
   offset * (weight / (0.01 + offset.length_squared()))
 }
@@ -16,43 +25,19 @@ fn main() {
   positions = List.filled_by(10_000, i => vec2(F64(i % 100), F64(i / 100)))
   tree = Tree.new(positions.map(position => Source { position, weight: 1.0 }))
 
-  // The force on every point from all the others, at an accuracy setting of 0.5.
+  // This is the force on each point from all the others, at an accuracy setting of 0.5.
   forces = tree.sums_on_sources(0.5, attraction)
   Console.print("point 0 is pulled {forces[0].x.to_fixed(1)} to the right")
-
-  // The heat at one spot, with the record of what was approximated.
-  heat = tree.influence_at(vec2(-200.0, 50.0), 0.3, (offset, weight) => weight / offset.length())
-  Console.print("heat: {heat.sum.to_fixed(1)}")
-  for group in heat.approximated {
-    Console.print("{group.members.size} points in a square of side {group.square.side}")
-  }
 }
 ```
 
-demo/main.stet draws a heat map and moves particles in 3D. Run it with `stet run demo/main.stet`.
+Then `stet run src/main.stet` prints `point 0 is pulled 114.4 to the right`. Use `stet build` when you want it to run at full speed. The program gives the package three things.
 
-## Calls
-| Call | What it returns |
-|-|-|
-| `Tree.new(sources)` | A quadtree for `Vec2` positions, or an octree for `Vec3`, of F64 or F32. Weights can have either sign. Build a new tree when the points move. |
-| `influence_at(position, theta, law)` | An `Answer`, with the influence of every source at that position. |
-| `influence_on(index, theta, law)` | An `Answer`, with the influence on one source of all the others. |
-| `trial(index, position, theta, law)` | An `Answer`, with the influence that one source would feel [at another position](#trials). |
-| `sums_at(positions, theta, law)` | Just the sum at each position, worked out on all cores. |
-| `sums_on_sources(theta, law)` | Just the sum on each source, worked out on all cores. |
-| `sources()` | The sources, in the order that they were given. |
+**The sources** are the points, and each has a position and a weight. A position is a `Vec2` or a `Vec3` of F64 or F32, or your own type that's a `Position`. A weight can have either sign. A tree never changes, so build a new one when the points move.
 
-Each of the five queries can also take a [`cutoff`](#cutoffs).
+**The law** says what effect one source has on a *query*, which is the place or the source that you're asking about. It takes the offset from the query to the source, and the source's weight. It returns a float, a `Vec2`, a `Vec3`, or your own type that's `Summable`. A *group* of sources that's taken as one is passed to it once for each sign that the group has, with the total weight and the center of that sign. So the result should be proportional to the weight, and change smoothly with the offset.
 
-An `Answer` has the `sum`, the indexes of the sources that were taken singly (`exact`), the groups that were `approximated`, and the sources that a cutoff `left_out`. Each group has its `square`, the indexes of its `members`, and its `totals`: a weight and a center for each sign.
-
-A position or a weight that isn't finite is refused, and so are weights whose total overflows.
-
-**The law** takes an offset and a weight. It returns a float, a `Vec2`, a `Vec3`, or your own type that's `Summable`. A group is passed to it once for each sign that it has, so the result should be proportional to the weight and change smoothly with the offset. A source at the same place as the query has an offset of zero, so soften a law that divides by the distance, or the sum won't be finite.
-
-**An offset** is worked out in the positions' own floats. If it's too large for them on an axis, it's infinite there, with the right sign, and a law such as the force above then gives a NaN. That can't happen if every coordinate, a query's too, is within half the largest float of 0. That's just over 1.7e38 for F32, and 8.9e307 for F64. A law's own `length_squared()` overflows much sooner, at a length of about 1.8e19 or 1.3e154.
-
-**Theta** is the accuracy setting, a finite number from 0 up. A square is taken as one if its side is less than theta times the distance to its nearest point. At 0 nothing is approximated, and 0.5 is a good start. The error depends on the law and the points, so compare a few sums with those at 0. Here is gravity on each of 100,000 random points, on four cores, from bench/main.stet:
+**Theta** is the accuracy setting, a finite number from 0 up. A square *looks small*, and is taken as a group, if its side is less than theta times the distance to its nearest point. Otherwise it's opened. At 0 nothing is approximated, and 0.5 is a good start. The error depends on the law and the points, so compare a few sums with those at 0. This table shows gravity on each of 100,000 random points, on four cores, as bench/main.stet measures it:
 
 | Theta | Time in 2D | Error in 2D | Time in 3D | Error in 3D |
 |-|-|-|-|-|
@@ -60,7 +45,40 @@ A position or a weight that isn't finite is refused, and so are weights whose to
 | 0.5 | 0.033 s | 1.0% | 0.12 s | 0.1% |
 | 1 | 0.017 s | 2.7% | 0.045 s | 0.4% |
 
-Building that tree takes under 10 ms. A million points take 10 to 20 times as long. A square that contains the query is always opened, so n points in the very same place cost n² calls of the law. Spread a layout's points out before you start it.
+Building that tree takes under 10 ms. A million points take 10 to 20 times as long.
+
+For a larger example, run `stet run demo/main.stet` in this folder. It draws a heat map and moves particles in 3D.
+
+## Calls
+| Call | What it does |
+|-|-|
+| `Tree.new(sources)` | It builds a tree. From then on, a source is known by its index in that list. |
+| `sums_on_sources(theta, law)` | It returns the sum on each source from all the others, and uses every core. |
+| `sums_at(positions, theta, law)` | It returns the sum at each position, and uses every core. |
+| `influence_on(index, theta, law)` | It returns an `Answer`, with the sum on one source from all the others. |
+| `influence_at(position, theta, law)` | It returns an `Answer`, with the sum at one position. |
+| `trial(index, position, theta, law)` | It returns an `Answer`, with the sum that one source would feel [at another position](#trials). |
+| `sources()` | It returns the sources, in the order that they were given. |
+
+The two calls that return many sums are called *batches*. Each of the five that take a law can also take a [`cutoff`](#cutoffs).
+
+An `Answer` has the `sum`, and a *record* of how it was made. That has the indexes of the sources that were taken singly (`exact`), the groups that were `approximated`, and the sources that a cutoff `left_out`. Each group has its `square`, the indexes of its `members`, and its `totals`, which are a weight and a center for each sign.
+
+```stet
+import local/farpoints { Source, Tree }
+import vectors { vec2 }
+
+fn main() {
+  positions = List.filled_by(10_000, i => vec2(F64(i % 100), F64(i / 100)))
+  tree = Tree.new(positions.map(position => Source { position, weight: 1.0 }))
+
+  heat = tree.influence_at(vec2(-200.0, 50.0), 0.3, (offset, weight) => weight / offset.length())
+  Console.print("heat: {heat.sum.to_fixed(1)}")
+  for group in heat.approximated {
+    Console.print("{group.members.size} points in a square of side {group.square.side}")
+  }
+}
+```
 
 ## Cutoffs
 If your law has a radius, pass it as the query's `cutoff`. Only the sources within that distance are counted, and the law is never called for the others. One tree serves any number of cutoffs.
@@ -115,15 +133,9 @@ fn main() -> u8 {
 }
 ```
 
-If your program keeps a `Cutoff?`, make it a `Cutoff`, and write `farpoints.no_cutoff` in place of `none`.
+**A source is inside** if `dx * dx + dy * dy + dz * dz <= cutoff * cutoff`, with one term for each axis, added from left to right. Each `d` is the source's coordinate minus the query's. [Rounding at a cutoff](#rounding-at-a-cutoff) says which floats that's worked out in.
 
-**A source is inside** if `dx * dx + dy * dy + dz * dz <= cutoff * cutoff`, with one term for each axis, added from left to right. Each `d` is the source's coordinate minus the query's.
-- **For F32 positions and a cutoff from 1e-15 to 1e15,** it's all worked out in F32, with the cutoff rounded to one first. So the law is never given an offset whose `length_squared()` is more than `F32(cutoff) * F32(cutoff)`, even for a group. Only a source within one part in a million of the cutoff can be on the wrong side of it, and small whole-number ties are inside. Your own `Position` counts as F32 if it sets `Coordinate = F32`, and then that one part in a million is for up to 25 axes.
-- **Otherwise** it's all worked out in F64, so with F32 positions an offset can then be longer than the cutoff by a rounding. For a cutoff under 1e-120, the cutoff and each `d` are first multiplied by 2⁶⁰⁰, and for one over 1e120 they're divided by it. So there's no limit of scale, and at 0 only the sources at the query's very place are inside.
-
-**A law that rounds differently has to guard itself,** as with `max(x, 0.0).sqrt()`. It does if it uses `length()` or `mul_add`, divides the offset by the radius before it squares it, measures an F32 offset in F64, or squares the cutoff in F64 and then rounds that to an F32.
-
-**A square is a group** if it looks small, and its corners and all its members are inside. Where sources are tested in F32, its centers have to be inside too. One that the cutoff crosses is opened whatever theta is, so the sources along the edge are taken singly. A cutoff that takes in much of the tree is therefore slower than none, unless theta is near 0.
+**A square is a group** if it looks small, and its corners and all its members are inside. Where sources are tested in F32, its centers have to be inside too. One that the cutoff crosses is opened whatever theta is, so the sources along the edge are taken singly.
 
 **What was left out** is recorded a square at a time, so a query takes no time for each source that's far outside. `left_out.count()` returns how many there are, and `left_out.indexes()` makes a list of them, in no particular order.
 
@@ -156,7 +168,7 @@ Offsets, how large a square looks, and any cutoff are all measured from the tria
 
 **The source has no influence from its old place,** and is in no part of the record. So each square that has it as a member is opened, however small it looks, and even if it's outside the cutoff.
 
-A trial takes about as long as `influence_on`. Among 50,000 points in 2D, at a theta of 0.5, both take about 4 microseconds. If the source is one of n in the very same place, both go through all n, wherever it's tried.
+A trial takes about as long as `influence_on`. Among 50,000 points in 2D, at a theta of 0.5, both take about 4 microseconds.
 
 ## Speed
 If you don't need records, use `sums_at` or `sums_on_sources`. They share one walk among nearby queries, and apply the law for eight of them at once. That's fastest if the law is plain arithmetic and square roots, and returns a float, a `Vec2` or a `Vec3`. Give `sums_at` all of your positions in one call, in any order.
@@ -172,12 +184,35 @@ bench/jobs.stet times four jobs, the first three at a theta of 0.5. These are fr
 
 The fourth is a 512 by 512 map of 200,000 clustered sources, with about 230 in a pixel's radius. At a theta of 0, it takes about 0.1 s with a cutoff, and 10 s without.
 
-The code is tuned for native builds. It builds for JavaScript and Wasm, but hasn't been timed there, and vector code can be slow in JavaScript.
+## Limits
+### What's refused
+- A position or a weight that isn't finite makes the call fail, and so do weights whose total overflows.
+- A theta or a cutoff that's out of range panics, and so does an index that isn't a source's. `Theta.of(x)` and `Cutoff.of(x)` test a number from outside.
+- Your own `Position` can have from 1 to 62 axes. With more, splitting a square panics.
+
+### What's slow
+- **Points in the very same place can't be split.** A square that contains the query is always opened, so n such points cost n² calls of the law. A single query on one of them goes through all n, and so does a trial of it, wherever it's tried. Spread a layout's points out before you start it.
+- **With many axes, a build takes quadratic time, and little is approximated.** With 20 axes and 100,000 random points, a query at a theta of 0.5 takes 91% of them singly.
+- **A cutoff that takes in much of the tree is slower than none,** unless theta is near 0, since the sources along its edge are taken singly.
+- **A very large or very near square is always opened,** since sizes are compared as squared F64s. That's one wider than about 1e154, or one whose distance times theta is under about 1e-162. It loses no accuracy.
+- **The code is tuned for native builds.** It builds for JavaScript and Wasm too, but vector code can be slow in JavaScript.
+
+### Rounding and overflow
+- **A source at the same place as the query has an offset of zero.** So soften a law that divides by the distance, or the sum won't be finite.
+- **A large F32 sum is a poor reference at a theta of 0,** since it's rounded after every term. One of ten million terms was 6% off. To measure an error, compare with a law that returns an F64.
+- **A group's center is a position,** and is rounded to one each time that two weights are merged. So F32 points far from the origin lose some accuracy, and so do whole-number points that are close together.
+- **An offset is worked out in the positions' own floats.** If it's too large for them on an axis, it's infinite there, with the right sign, and a law such as `attraction` then gives a NaN. That can't happen if every coordinate, a query's too, is within half the largest float of 0. That's just over 1.7e38 for F32, and 8.9e307 for F64. A law's own `length_squared()` overflows much sooner, at a length of about 1.8e19 or 1.3e154.
+
+### Rounding at a cutoff
+- **For F32 positions and a cutoff from 1e-15 to 1e15,** the test of a source is worked out in F32, with the cutoff rounded to one first. So the law is never given an offset whose `length_squared()` is more than `F32(cutoff) * F32(cutoff)`, even for a group. Only a source within one part in a million of the cutoff can be on the wrong side of it, and small whole-number ties are inside. Your own `Position` counts as F32 if it sets `Coordinate = F32`, and then that one part in a million is for up to 25 axes.
+- **Otherwise** it's worked out in F64, so with F32 positions an offset can then be longer than the cutoff by a rounding. For a cutoff under 1e-120, the cutoff and each `d` are first multiplied by 2⁶⁰⁰, and for one over 1e120 they're divided by it. So there's no limit of scale, and at 0 only the sources at the query's very place are inside.
+- **Where sources are tested in F64, a group's center isn't tested,** so in rare cases it can be past the cutoff by a rounding.
+- **A law that rounds differently has to guard itself,** as with `max(x, 0.0).sqrt()`. It does if it uses `length()` or `mul_add`, divides the offset by the radius before it squares it, measures an F32 offset in F64, or squares the cutoff in F64 and then rounds that to an F32.
 
 ## What's proved
 These are proved of the code that you run, for quadtrees and octrees of F64 and F32, and for every law that returns an F64 or a vector like the positions.
 
-**A single query,** with any cutoff or none
+**A single query** keeps these rules, with any cutoff or none.
 - Its record lists every source exactly once: singly, in one group or as left out. The exception is the source that `influence_on` or `trial` is asked about, which it never lists. It lists nothing else.
 - Whatever theta is, a source is left out just when the package's test finds it outside the cutoff. With no cutoff, none is.
 - At a cutoff of 0, only the sources at the query's very place are inside.
@@ -187,21 +222,21 @@ These are proved of the code that you run, for quadtrees and octrees of F64 and 
 - At a theta of 0, there are no groups.
 - A group keeps a total for each sign that its members have, and for no other. That total is at least as heavy as the heaviest member of its sign, so one sign can't wipe out the other.
 
-**A trial**
+**A trial** keeps these too.
 - All of the above is true of a trial at any finite position, with the query at that position.
 - At the source's own position, its sum and its record are those of `influence_on`, to the last bit.
 - It can't change the tree, since it only borrows it.
 
-**A batch**
+**A batch** agrees with the single queries.
 - `sums_at` and `sums_on_sources` return one sum for each query, in order. Each is the sum that `influence_at` or `influence_on` gives, with the same theta and cutoff, to the last bit.
 
-**Building, and ending**
+**A build** keeps these rules, and no call goes on forever.
 - Building a tree ends, with at most two squares for each source, even if points coincide. Every square contains its sources.
 - Queries, trials and batches end, as long as the law returns.
 - A tree keeps the sources that it was given.
 - A position or a weight that isn't finite is refused. The only other failure that a call returns is a build's `too_heavy`.
 
-**Where the proofs stop**
+**The proofs have limits.**
 - They say which sources are in a group, but not that its totals have the right weights and centers. So these are only tested: that each member's weight is counted once and in full, that the signs don't partly cancel, and that the totals have no weight from the query's own source or from one outside the cutoff.
 - They show that every query obeys the package's test of the cutoff. That this test follows the formula under [Cutoffs](#cutoffs) is only tested, apart from what's said above of F32 offsets and of a cutoff of 0.
 - Nothing is proved about how near a sum is to the direct one. "Contains" and "looked small" are worked out in F64, with its rounding. Offsets are worked out in the positions' own floats.
@@ -229,4 +264,4 @@ The public claims are in farpoints.stet. src/model.stet says what a query takes 
 - `left_out.count()` and `left_out.indexes()` give what the record lists.
 - Every record and every sum is exactly that of the plain version in tests/plain, which has proofs of its own. test/large.sh also checks that on large inputs, with several cores and vector instructions.
 
-The ranges of theta and of a cutoff, and a source's index, are checked at run time, and a bad one panics. `Theta.of(x)` tests a number from outside. Many of the package's own indexes are also checked at run time.
+Many of the package's own indexes are checked at run time, and not proved.
