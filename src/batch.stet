@@ -288,6 +288,9 @@ fn Packet.add_up<P: Position, S: Summable>(
     if @settings.has_cutoff() {
       share_is_kept(@singles, reached, positions, @settings.cutoff, k)
       filter_sources(tree, indexes, position, @settings.cutoff)
+    } else {
+      // Without this step, an importer's proof runs out, as slow/relied_on_claims.sh shows.
+      none_filtered(tree, indexes, position, @settings.cutoff)
     }
   }
 }

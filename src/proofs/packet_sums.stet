@@ -104,6 +104,16 @@ proof fn filter_sources<P: Position>(tree: Layout<P>, indexes: [Int], position: 
   }
 }
 
+proof fn none_filtered<P: Position>(tree: Layout<P>, indexes: [Int], position: P, cutoff: Cutoff) {
+  require cutoff == no_cutoff
+  decreases indexes.size
+  claim model.inside_of(tree, position, cutoff, indexes) == indexes
+
+  if indexes.size > 0 {
+    none_filtered(tree, indexes[..indexes.size - 1], position, cutoff)
+  }
+}
+
 spec fn has_rows(rows: u8, queries: u64) -> Bool {
   every k in 0..64 { not has_bit(queries, k) or has_bit(rows, k / 8) }
 }
