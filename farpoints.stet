@@ -193,7 +193,7 @@ pub spec fn Tree.sum_at_within<P: Position, S: Summable>(
   law: pure fn(P, F64) -> S,
   cutoff: Cutoff,
 ) -> S {
-  model.sum_for(@layout, Query { position, settings: Settings { theta, cutoff } }, law)
+  model.sum_for(@layout, position, Settings { theta, cutoff }, none, law)
 }
 
 pub spec fn Tree.sum_on<P: Position, S: Summable>(
@@ -216,7 +216,7 @@ pub spec fn Tree.sum_on_within<P: Position, S: Summable>(
 ) -> S {
   require 0 <= index < @sources().size
 
-  model.sum_for(@layout, @query_on(index, Settings { theta, cutoff }), law)
+  model.sum_for(@layout, @sources()[index].position, Settings { theta, cutoff }, index, law)
 }
 
 // Adds up the influence of every source at a position, or of those inside the cutoff.

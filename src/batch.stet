@@ -194,7 +194,7 @@ fn sum_alone<P: Position, S: Summable>(
   law: pure fn(P, F64) -> S,
 ) -> S {
   require space.is_finite(position)
-  claim identical(result, model.sum_for(tree, Query { position, settings }, law))
+  claim identical(result, model.sum_for(tree, position, settings, none, law))
 
   query = Query { position, settings }
   plan = walk.plan(tree, query)
@@ -235,7 +235,7 @@ fn add_up<P: Position, S: Summable>(
     invariant every at in 0..min(number * packet_size, sums.size) {
       identical(
         sums[at],
-        model.sum_for(tree, query_of(positions[at], settings, own_of(tree, first_own, at)), law),
+        model.sum_for(tree, positions[at], settings, own_of(tree, first_own, at), law),
       )
     }
 
@@ -275,11 +275,11 @@ fn Packet.add_up<P: Position, S: Summable>(
   prove every k, position in positions {
     identical(
       terms_of(@singles, k) + terms_of(@groups, k),
-      model.terms_for(tree, query_of(position, @settings, own_of(tree, first_own, k))),
+      model.terms_for(tree, model.plain_query(position, @settings, own_of(tree, first_own, k))),
     )
   } by {
     own = own_of(tree, first_own, k)
-    query = query_of(position, @settings, own)
+    query = model.plain_query(position, @settings, own)
     model.unmoved_takes_same(tree, query, :as_group, 0, 0)
     model.unmoved_takes_same(tree, query, :singly, 0, 0)
     filter_members(tree, taken(tree, query, :singly, 0, 0), own)

@@ -2,7 +2,7 @@
 // are proved to follow it, so what's proved of it here is true of them.
 import ./cutoffs { Cutoff, no_cutoff }
 import ./layout { Layout, lanes }
-import ./query { Query }
+import ./query { Query, Settings }
 import ./space { Position }
 import ./sums { Summable }
 import ./weights { Source, Totals }
@@ -209,13 +209,21 @@ pub spec fn terms_for<P: Position>(tree: Layout<P>, query: Query<P>) -> [Source<
   ) + totals_in(tree, taken(tree, query, :as_group, 0, 0))
 }
 
+// A query that's no trial. If it's about a source, it's made from that source's place.
+pub spec fn plain_query<P: Position>(position: P, settings: Settings, own: Int?) -> Query<P> {
+  Query { position, settings, own: if own is some(index) { :in_place(index) } else { :nobody } }
+}
+
+// The sum for such a query.
 pub spec fn sum_for<P: Position, S: Summable>(
   tree: Layout<P>,
-  query: Query<P>,
+  position: P,
+  settings: Settings,
+  own: Int?,
   law: pure fn(P, F64) -> S,
 ) -> S {
   opaque
-  sums.sum_of(terms_for(tree, query), query.position, law)
+  sums.sum_of(terms_for(tree, plain_query(position, settings, own)), position, law)
 }
 
 // What the layout's claims say of one lane.

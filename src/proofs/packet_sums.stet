@@ -7,11 +7,6 @@ spec fn own_of<P: Position>(tree: Layout<P>, first_own: Int?, query: Int) -> Int
   tree.order.get(first + query)
 }
 
-// A batch has no trials, so a query that's for a source is made from that source's place.
-spec fn query_of<P: Position>(position: P, settings: Settings, own: Int?) -> Query<P> {
-  Query { position, settings, own: if own is some(index) { :in_place(index) } else { :nobody } }
-}
-
 spec fn are_sums<P: Position, S: Summable>(
   sums: [S],
   tree: Layout<P>,
@@ -23,7 +18,7 @@ spec fn are_sums<P: Position, S: Summable>(
   sums.size == positions.size and every at in 0..sums.size {
     identical(
       sums[at],
-      model.sum_for(tree, query_of(positions[at], settings, own_of(tree, first_own, at)), law),
+      model.sum_for(tree, positions[at], settings, own_of(tree, first_own, at), law),
     )
   }
 }
@@ -316,5 +311,5 @@ spec fn is_sum_on<P: Position, S: Summable>(
   law: pure fn(P, F64) -> S,
 ) -> Bool {
   source = tree.sources.get(index) else return false
-  identical(sum, model.sum_for(tree, query_of(source.position, settings, index), law))
+  identical(sum, model.sum_for(tree, source.position, settings, index, law))
 }
