@@ -2,7 +2,8 @@
 // monotonic, even when it's rounded.
 part of cutoffs
 
-// What `is_inside_in` adds up, over the first few axes.
+// What `is_inside_in` adds up, over the first few axes. A source's gap is written out again here,
+// so that a slip in the code's doesn't change what's claimed.
 spec fn total_to<P: Position, T: Float + Ordered>(
   spot: Spot<P>,
   query: P,
@@ -12,7 +13,13 @@ spec fn total_to<P: Position, T: Float + Ordered>(
   require axes <= max(P.axes, 0)
 
   if axes <= 0 { return 0.0 }
-  gap = gap_to(spot, axes - 1, T(query.along(axes - 1)))
+  from = T(query.along(axes - 1))
+  gap = if spot is :point(source) {
+    (T(source.along(axes - 1)) - from).abs()
+  } else {
+    gap_to(spot, axes - 1, from)
+  }
+
   total_to(spot, query, scale, axes - 1) + scaled_square(gap, scale)
 }
 
