@@ -280,6 +280,8 @@ fn Packet.add_up<P: Position, S: Summable>(
   } by {
     own = own_of(tree, first_own, k)
     query = model.plain_query(position, @settings, own)
+
+    // The walk knew of no own source, which changes neither the groups nor the leaves.
     model.unmoved_takes_same(tree, query, :as_group, 0, 0)
     model.unmoved_takes_same(tree, query, :singly, 0, 0)
     filter_members(tree, taken(tree, query, :singly, 0, 0), own)

@@ -105,6 +105,7 @@ proof fn in_place_takes_same<P: Position>(tree: Layout<P>, trial: Query<P>, plai
   claim every way: model.Way {
     model.taken(tree, trial, way, 0, 0) == model.taken(tree, plain, way, 0, 0)
   } by {
+    // Both take what a query about no source would.
     model.unmoved_takes_same(tree, trial, way, 0, 0)
     model.unmoved_takes_same(tree, plain, way, 0, 0)
   }
