@@ -1,6 +1,5 @@
 // Tells whether a square is wholly inside a cutoff, so that it can be a group. Where rounding
 // leaves that in doubt, it searches the squares below.
-import hint
 import ./cutoffs { Cutoff, no_cutoff }
 import ./layout { Layout, Node, Place, lanes }
 import ./model
@@ -47,9 +46,6 @@ fn has_members_inside<P: Position>(
     }
   }
 
-  // Inlined into a single query's walk, this rare search keeps the test of every node against the
-  // cutoff from becoming vector code, which costs 20 to 30%.
-  hint.no_inline()
   (top, top_lane) = (place / lanes, place % lanes)
   proof model.lane_is_sound(tree, top, top_lane)
   distance = tree.nodes[top].children[top_lane]

@@ -165,13 +165,19 @@ inline fn outside_in<P: Position>(node: Node<P>, position: P, cutoff: Cutoff) ->
 }
 
 // Returns those of a node's squares that are wholly inside a cutoff.
-inline fn all_inside_in<P: Position>(
+//
+// It's kept out of line. With its search of the squares below inlined into the walk, `outside_in`
+// doesn't become vector code, which costs a query 20 to 30%.
+simd fn all_inside_in<P: Position>(
   tree: Layout<P>,
   at: Size,
   squares: u8,
   position: P,
   cutoff: Cutoff,
 ) -> u8 {
+  require at < tree.nodes.size
+  claim terminates
+  claim never panics
   claim if coverage.is_tested(position, cutoff) {
     every lane in 0..8 {
       has_bit(result, lane)
